@@ -1,0 +1,21 @@
+// The classes of bytes. A line's shape has one symbol for each of its bytes, including its ending.
+
+// Returns the symbol for a byte's class. Punctuation stands for itself, apart from the two marks
+// that the notation needs: `_` shows a blank, and `#` begins a comment in a list of shapes.
+pub table symbol_of(byte: u8) -> u8 {
+  '0'..='9'     => '9'
+  'A'..='Z'     => 'A'
+  'a'..='z'     => 'a'
+  ' '           => '_'
+  '_'           => 'U'
+  '#'           => 'H'
+  '\t'          => 'T'
+  '\r'          => 'R'
+  '\n'          => 'N'
+  0..=31 or 127 => 'C'
+  128..=255     => 'X'
+  else          => byte
+}
+
+// A shape is one word of printable ASCII, so it's safe to show and can be read back from a list.
+claim every byte: u8 { '!' <= symbol_of(byte) <= '~' and symbol_of(byte) != '#' }
