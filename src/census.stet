@@ -51,6 +51,23 @@ fn Census.add_line(edit self, text: [u8], shape: [u8]) {
   @bytes += text.size
 }
 
+// Adds the census of the text that comes next in the capture.
+pub fn Census.append(edit self, take next: Census) {
+  Census { groups, lines, bytes } = take next
+  for (shape, group) in take groups.into_list() {
+    if edit @groups.get(shape) is some(known) {
+      known.lines += group.lines
+    } else {
+      Line { number, offset, text } = take group.first
+      first = Line { number: @lines + number, offset: @bytes + offset, text }
+      @groups.put(shape, Group { lines: group.lines, first })
+    }
+  }
+
+  @lines += lines
+  @bytes += bytes
+}
+
 // Returns the positions of the groups, with the largest first. Ties keep the capture's order.
 pub fn Census.by_size(self) -> List<Int> {
   List.filled_by(@groups.size, at => at).sorted_by(at => -@groups.value_at(at).lines)
