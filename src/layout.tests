@@ -1,0 +1,36 @@
+import ./plain
+
+fn reading_in(line: Str) -> Text {
+  found = find(plain.shape_of(line)) else return "none"
+  sign = if found.has_minus { "-" } else { "" }
+  number = line.bytes[found.number.from..found.number.to].utf8_lossy()
+  unit = line.bytes[found.unit.from..found.unit.to].utf8_lossy()
+  "{sign}{number}|{found.places}|{unit}"
+}
+
+test reading_in {
+  "S S     100.00 g\r\n"               => "100.00|2|g"
+  "S D     -0.012 kg\r\n"              => "-0.012|3|kg"
+  "ST,-00123.45  g\r\n"                => "-00123.45|2|g"
+  "-   123.56    \r\n"                 => "-123.56|2|"
+  "N     +   12,5 µg\r\n"              => "12,5|1|µg"
+  "QT,+00000250 PC\r\n"                => "00000250|0|PC"
+  "  100. %\n"                         => "100.|0|%"
+  "17,12.5,g\n"                        => "12.5|1|g"
+  "1.02 g/cm3\n"                       => "1.02|2|g"
+  "1799360321.125 S S 100 g\n"         => "100|0|g"
+  "2027-01-07T12:00:00.125Z -  1.5\n"  => "-1.5|1|"
+  "1.5 g 07.01.2027 12:00:00.125 PM\n" => "1.5|1|g"
+  "2027-01-07 12:00:00.125 S +\r\n"    => "none"
+  "OL,+9999999E+19\r\n"                => "none"
+  "Err 04\r\n"                         => "none"
+  "\n"                                 => "none"
+}
+
+test "a reading lies inside its line" (line: List<u8>) {
+  shape = plain.shape_of(line)
+  if find(shape) is some(found) {
+    expect shape[found.number.from] == '9'
+    expect found.number.to <= found.unit.from and found.unit.to <= shape.size
+  }
+}
