@@ -1,71 +1,176 @@
-// Groups the lines of a capture by their shapes.
+// Groups the lines of a capture by their shapes, and keeps the order in which they came.
 import masks
+import ./layout { Layout, Span }
 import ./marks { block_bytes }
+
+const max_run_lines = 65_535
 
 // A line as it stands in the capture, with its ending. Numbers start at 1, and offsets at 0.
 pub data Line { number: Int, offset: Int, text: List<u8> }
 
-pub data Group { lines: Int, first: Line }
+pub data Group { lines: Int, first: Line, layout: Layout? }
+
+// Consecutive lines that have the same shape and unit, and either all read zero or all don't.
+// Which shapes are rare isn't known until the end, and a pipe can't be read twice, so the runs keep
+// what's needed to find the events afterward. A restless capture has one for each line, so they're
+// kept small.
+pub data Run {
+  group: u32,  // a position in the census's groups
+  unit: u32,   // a position in its units
+  is_zero: Bool,
+  lines: u16,
+}
 
 pub type Census {
   pub readonly groups: Map<List<u8>, Group> = Map(),  // by shape, in order of first appearance
+  pub readonly units: Set<List<u8>> = Set(),          // lines with no unit have the empty one
+  pub readonly runs: List<Run> = [],
   pub readonly lines: Int = 0,
   pub readonly bytes: Int = 0,
+}
+
+// The last line that was looked up, as masks of its columns. Most lines repeat it.
+data Pattern {
+  start: Size = 0,
+  size: Size = 0,  // 0 if no line can match
+  line: u64 = 0,
+  number: u64 = 0,
+  unit: u64 = 0,
+  is_zero: Bool = true,
 }
 
 pub fn Census.new() -> Census { Census {} }
 
 // Counts the lines of `text`, which begins at the start of a line. If bytes follow its last line
 // end, they're a line too.
-pub fn Census.of(text: [u8], line_end: u8) -> Census {
+pub simd fn Census.of(text: [u8], line_end: u8) -> Census {
   tested claim result.groups.values().sum(group => group.lines) == result.lines
+  tested claim result.runs.sum(run => run.lines) == result.lines
   tested claim every _, group in result.groups {
     text[group.first.offset..].starts_with(group.first.text)
   }
 
   marked = marks.mark(text, line_end)
-  var census = Census {}, start = 0
+  var census = Census {}, pattern = Pattern {}, start: Size = 0, repeats = 0
   for block, line_ends in marked.line_ends {
     var left = line_ends
     while left != 0 {
       end = block * block_bytes + masks.first_set_bit(left) + 1
-      census.add_line(text[start..end], marked.symbols[start..end])
+      if end - start == pattern.size and pattern.matches(text, marked.symbols, start) {
+        repeats += 1
+      } else {
+        census.repeat_last_line(repeats, pattern.size)
+        repeats = 0
+        pattern = census.add_line(text[start..end], marked.symbols[start..end])
+      }
+
       start = end
       left = masks.clear_first_set_bit(left)
     }
   }
 
-  if start < text.size { census.add_line(text[start..], marked.symbols[start..]) }
+  census.repeat_last_line(repeats, pattern.size)
+  if start < text.size { _ = census.add_line(text[start..], marked.symbols[start..]) }
   census
 }
 
-fn Census.add_line(edit self, text: [u8], shape: [u8]) {
-  number = @lines + 1
-  offset = @bytes
-  edit group = @groups.get_or_insert_by(shape, () => {
-    Group { lines: 0, first: Line { number, offset, text } }
-  })
+// Compares a whole block, so it may say no to a line that's near the end of the text.
+inline fn Pattern.matches(self, text: [u8], symbols: [u8], start: Size) -> Bool {
+  if start + block_bytes > text.size { return false }
 
-  group.lines += 1
+  line = text[start..start + block_bytes]
+  shape = symbols[start..start + block_bytes]
+  known_line = text[@start..@start + block_bytes]
+  known_shape = symbols[@start..@start + block_bytes]
+  other_symbols = masks.bitmask_x64(k => shape[k] != known_shape[k]) & @line
+  other_unit = masks.bitmask_x64(k => line[k] != known_line[k]) & @unit
+  nonzero_digits = masks.bitmask_x64(k => line[k] > '0') & @number
+  (other_symbols | other_unit) == 0 and (nonzero_digits == 0) == @is_zero
+}
+
+fn columns(span: Span) -> u64 {
+  require span.to < block_bytes
+
+  (u64(1) << span.to) - (u64(1) << span.from)
+}
+
+// Counts any line, and returns the pattern of the lines that would continue its run.
+fn Census.add_line(edit self, text: [u8], shape: [u8]) -> Pattern {
+  start = @bytes
+  group = @groups.position(shape) else @add_group(text, shape)
+  no_columns = Span { from: 0, to: 0 }
+  number = @groups.value_at(group).layout?.number else no_columns
+  unit = @groups.value_at(group).layout?.unit else no_columns
+
+  // Both kinds of decimal point come before '0' in ASCII.
+  is_zero = text[number.from..number.to].all(byte => byte <= '0')
+  @add_run(Run { group: u32(group), unit: @unit_id(text[unit.from..unit.to]), is_zero, lines: 1 })
+  @groups.value_at(group).lines += 1
   @lines += 1
   @bytes += text.size
+  if text.size >= block_bytes { return Pattern {} }
+
+  line = columns(Span { from: 0, to: text.size })
+  Pattern { start, size: text.size, line, number: columns(number), unit: columns(unit), is_zero }
+}
+
+fn Census.add_group(edit self, text: [u8], shape: [u8]) -> Int {
+  first = Line { number: @lines + 1, offset: @bytes, text }
+  @groups.position_or_insert(shape, Group { lines: 0, first, layout: layout.find(shape) })
+}
+
+fn Census.unit_id(edit self, unit: [u8]) -> u32 {
+  if @runs.last() is some(run) and @units.key_at(run.unit) == unit { return run.unit }
+  if @units.position(unit) is some(known) { return u32(known) }
+
+  @units.add(unit)
+  u32(@units.size - 1)
+}
+
+fn Census.add_run(edit self, run: Run) {
+  if edit @runs.last() is some(last)
+      and last == Run { ..run, lines: last.lines }
+      and Int(last.lines) + run.lines <= max_run_lines {
+    last.lines += run.lines
+  } else {
+    @runs.push(run)
+  }
+}
+
+fn Census.repeat_last_line(edit self, repeats: Int, line_bytes: Size) {
+  if repeats == 0 { return }
+
+  last = @runs[@runs.size - 1]
+  for done in 0..repeats by max_run_lines {
+    @add_run(Run { ..last, lines: u16(min(repeats - done, max_run_lines)) })
+  }
+
+  @groups.value_at(last.group).lines += repeats
+  @lines += repeats
+  @bytes += repeats * line_bytes
 }
 
 // Adds the census of the text that comes next in the capture.
-pub fn Census.append(edit self, take next: Census) {
-  Census { groups, lines, bytes } = take next
-  for (shape, group) in take groups.into_list() {
-    if edit @groups.get(shape) is some(known) {
-      known.lines += group.lines
-    } else {
-      Line { number, offset, text } = take group.first
-      first = Line { number: @lines + number, offset: @bytes + offset, text }
-      @groups.put(shape, Group { lines: group.lines, first })
+pub fn Census.append(edit self, next: Census) {
+  var group_ids = List<u32>(), unit_ids = List<u32>()
+  for shape, group in next.groups {
+    at = @groups.position(shape) else {
+      number = @lines + group.first.number
+      first = Line { number, offset: @bytes + group.first.offset, text: group.first.text }
+      @groups.position_or_insert(shape, Group { lines: 0, first, layout: group.layout })
     }
+
+    @groups.value_at(at).lines += group.lines
+    group_ids.push(u32(at))
   }
 
-  @lines += lines
-  @bytes += bytes
+  for unit in next.units { unit_ids.push(@unit_id(unit)) }
+  for run in next.runs {
+    @add_run(Run { ..run, group: group_ids[run.group], unit: unit_ids[run.unit] })
+  }
+
+  @lines += next.lines
+  @bytes += next.bytes
 }
 
 // Returns the positions of the groups, with the largest first. Ties keep the capture's order.
