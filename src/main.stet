@@ -2,15 +2,20 @@
 import cli
 import io
 import ./capture
+import ./census { Census }
 import ./report
+import ./survey { Rules }
 
-// Groups the lines of a balance's output by shape.
+// Groups the lines of a balance's output by shape, and reports the rare shapes. Exits with 1 if
+// there are findings.
 data Options {
   capture: cli.FileOrDash?,  // what the balance printed, or else standard input
+  rare: Size?,               // a shape with at most this many lines is rare (default: 1 in 10,000)
+  shapes: Bool,              // only list the shapes and their counts
   cr: Bool,                  // lines end with CR alone
 }
 
-Options is cli.Cli { capture as "CAPTURE" }
+Options is cli.Cli { capture as "CAPTURE", rare as "--rare LINES" }
 
 fn main() -> u8 {
   options = cli.read<Options>("shape-survey") catch e { return cli.report(e) }
@@ -19,9 +24,20 @@ fn main() -> u8 {
     return io.report(2, "shape-survey: {e}")
   }
 
-  io.with_stdout(add => report.write_shapes(census, add)) catch e {
-    return io.report(3, "shape-survey: the output is incomplete: {e}")
+  rules = Rules { rare_lines: options.rare else survey.default_rare_lines(census.lines) }
+  print_results(census, rules, options.shapes) catch e {
+    io.report(3, "shape-survey: the output is incomplete: {e}")
+  }
+}
+
+// Returns the exit code.
+fn print_results(census: Census, rules: Rules, only_shapes: Bool) -> u8 {
+  if only_shapes {
+    io.with_stdout(add => report.write_shapes(census, add))
+    return 0
   }
 
-  0
+  findings = survey.findings(census, rules)
+  io.with_stdout(add => report.write_survey(census, rules, findings, add))
+  if findings.is_empty() { 0 } else { 1 }
 }

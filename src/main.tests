@@ -10,10 +10,46 @@ fn with_tool(scene: fn()) {
 test "shapes are listed with the commonest first" with scenarios {
   with_tool(() => {
     listed = CommandResult { stdout: "+9.9_aN  # 2\n-9.9_aN  # 1\n" }
-    expect run_command("capture") == listed
-    expect run_command("", input: readings) == listed
-    expect run_command("-", input: readings) == listed
-    expect run_command("--cr", input: "1 g\r2 g\r") == CommandResult { stdout: "9_aR  # 2\n" }
+    expect run_command("--shapes capture") == listed
+    expect run_command("--shapes", input: readings) == listed
+    expect run_command("--shapes -", input: readings) == listed
+    expect run_command("--shapes --cr", input: "1 g\r2 g\r")
+      == CommandResult { stdout: "9_aR  # 2\n" }
+  })
+}
+
+test "a rare shape is a finding, with its first line and where that is" with scenarios {
+  stdout = """
+    3 lines in 2 shapes. A shape is rare if it has at most 1 line.
+
+    lines  shape    first line
+        2  +9.9_aN  "+1.5 g\\n"
+
+    Finding 1: 1 line
+      shape           -9.9_aN
+      first line      "-1.5 g\\n"
+      found at        offset 0, line 1
+
+    1 finding.
+
+    """
+  with_tool(() => {
+    expect run_command("capture") == CommandResult { exit_code: 1, stdout }
+  })
+}
+
+test "the user can say how many lines are rare" with scenarios {
+  with_tool(() => {
+    expect run_command("--rare 0 capture").exit_code == 0
+    expect run_command("--rare 2 capture").stdout.ends_with("\n2 findings.\n")
+    expect run_command("--rare -1 capture").exit_code == 2
+  })
+}
+
+test "an empty capture has no findings" with scenarios {
+  stdout = "0 lines in 0 shapes. A shape is rare if it has at most 0 lines.\n\n0 findings.\n"
+  with_tool(() => {
+    expect run_command("", input: "") == CommandResult { stdout }
   })
 }
 

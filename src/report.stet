@@ -1,5 +1,7 @@
 // Words the results for the terminal.
+import unicode
 import ./census { Census }
+import ./survey { Finding, Rules }
 
 // Lists each shape, with its count as a comment.
 pub fn write_shapes<E>(census: Census, add: fn([u8]) fails E) {
@@ -7,4 +9,59 @@ pub fn write_shapes<E>(census: Census, add: fn([u8]) fails E) {
     add(census.groups.key_at(at))
     add("  # {census.groups.value_at(at).lines}\n")
   }
+}
+
+// Each shape is shown once, either in the table or as a finding.
+pub fn write_survey<E>(census: Census, rules: Rules, findings: [Finding], add: fn([u8]) fails E) {
+  add("{counted(census.lines, "line")} in {counted(census.groups.size, "shape")}.")
+  add(" A shape is rare if it has at most {counted(rules.rare_lines, "line")}.\n")
+  add(usual_table(census, rules))
+  for index, finding in findings {
+    add("\nFinding {index + 1}: {counted(finding.lines, "line")}\n")
+    add(finding_text(finding))
+  }
+
+  add("\n{counted(findings.size, "finding")}.\n")
+}
+
+fn usual_table(census: Census, rules: Rules) -> Text {
+  var rows: List<List<Text>> = [["lines", "shape", "first line"]]
+  for at in census.by_size() {
+    group = census.groups.value_at(at)
+    shape = census.groups.key_at(at)
+    if rules.is_rare(group.lines) { continue }
+    rows.push([group.lines.with_commas(), shape.utf8_lossy(), quoted(group.first.text)])
+  }
+
+  if rows.size == 1 { "" } else { "\n" + unicode.format_table(rows, [:right]) }
+}
+
+fn finding_text(finding: Finding) -> Text {
+  var text = row("shape", finding.shape.utf8_lossy())
+  text += row("first line", quoted(finding.first.text))
+  text += row("found at", "offset {finding.first.offset}, line {finding.first.number}")
+  text
+}
+
+fn row(label: Str, value: Str) -> Text { "  {label.pad_end(16)}{value}\n" }
+
+fn counted(count: Int, noun: Str) -> Text {
+  "{count.with_commas()} {noun}{if count == 1 { "" } else { "s" }}"
+}
+
+// Shows every byte of a line, and lets none of them act on the terminal.
+fn quoted(line: [u8]) -> Text {
+  var text: Text = "\""
+  for byte in line {
+    match byte {
+      '\r' => text += "\\r"
+      '\n' => text += "\\n"
+      '\t' => text += "\\t"
+      '"' | '\\' => text += "\\{Char(byte)}"
+      ' '..='~' => text.push(byte)
+      else => text += "\\x{byte.hex(2)}"
+    }
+  }
+
+  text + "\""
 }

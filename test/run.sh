@@ -20,8 +20,13 @@ expect_text() {
 
 printf 'a\nb\n' > in
 printf 'aN  # 2\n' > expected
-expect_exit 0 "$PROGRAM" in
+expect_exit 0 "$PROGRAM" --shapes in
 diff expected out
+
+expect_exit 0 "$PROGRAM" in
+printf '1\n' >> in
+expect_exit 1 "$PROGRAM" in
+expect_text out 'offset 4, line 3'
 
 expect_exit 2 "$PROGRAM" missing
 expect_text err 'no such file or folder'

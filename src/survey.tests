@@ -1,0 +1,28 @@
+import ./plain { Scrap }
+
+fn flagged(capture: Str, rules: Rules) -> List<Text> {
+  findings(Census.of(capture, '\n'), rules).map(finding => finding.shape.utf8_lossy())
+}
+
+test "one line in 10,000 is rare, rounded up" {
+  expect [0, 1, 10_000, 10_001, 50_000_000].map(n => default_rare_lines(n)) == [0, 1, 1, 2, 5_000]
+}
+
+test "the rarest shapes come first, and ties keep the capture's order" {
+  capture = "1\n1\n1\na\na\n-\n+\n"
+  expect flagged(capture, Rules { rare_lines: 0 }) == []
+  expect flagged(capture, Rules { rare_lines: 1 }) == ["-N", "+N"]
+  expect flagged(capture, Rules { rare_lines: 2 }) == ["-N", "+N", "aN"]
+}
+
+test "each finding has a real line, at its exact offset" (scraps: List<Scrap>, rare_lines: u8) {
+  capture = plain.capture_of(scraps)
+  lines = plain.lines_of(capture, '\n')
+  for finding in findings(Census.of(capture, '\n'), Rules { rare_lines }) {
+    Line { number, offset, text } = finding.first
+    expect text == lines[number - 1]
+    expect offset == lines[..number - 1].sum(line => line.size)
+    expect finding.shape == plain.shape_of(text)
+    expect finding.lines == lines.count(line => plain.shape_of(line) == finding.shape)
+  }
+}
