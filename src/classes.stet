@@ -19,3 +19,8 @@ pub table symbol_of(byte: u8) -> u8 {
 
 // A shape is one word of printable ASCII, so it's safe to show and can be read back from a list.
 claim every byte: u8 { '!' <= symbol_of(byte) <= '~' and symbol_of(byte) != '#' }
+
+pub fn is_symbol(byte: u8) -> Bool { symbol_of(byte) == byte or "_UHTRNCX".has(byte) }
+
+// No shape that a capture can have is refused in a list.
+claim every byte: u8 { is_symbol(symbol_of(byte)) }

@@ -1,6 +1,7 @@
 // The command line, the files and the exit codes.
 import cli
 import io
+import ./approved
 import ./capture
 import ./census { Census }
 import ./report
@@ -10,24 +11,36 @@ import ./survey { Rules }
 // there are findings.
 data Options {
   capture: cli.FileOrDash?,  // what the balance printed, or else standard input
+  approved: cli.File?,       // shapes that are never flagged, one on each line
   rare: Size?,               // a shape with at most this many lines is rare (default: 1 in 10,000)
-  shapes: Bool,              // only list the shapes and their counts
+  shapes: Bool,              // only list the shapes and their counts, as an approved list
   cr: Bool,                  // lines end with CR alone
 }
 
-Options is cli.Cli { capture as "CAPTURE", rare as "--rare LINES" }
+Options is cli.Cli {
+  capture as "CAPTURE", approved as "--approved FILE", rare as "--rare LINES"
+}
 
 fn main() -> u8 {
   options = cli.read<Options>("shape-survey") catch e { return cli.report(e) }
+  approved_shapes = read_approved(options.approved) catch e {
+    return io.report(2, "shape-survey: the approved list: {e}")
+  }
+
   line_end: u8 = if options.cr { '\r' } else { '\n' }
   census = capture.count(options.capture?.path(), line_end) catch e {
     return io.report(2, "shape-survey: {e}")
   }
 
-  rules = Rules { rare_lines: options.rare else survey.default_rare_lines(census.lines) }
+  rare_lines = options.rare else survey.default_rare_lines(census.lines)
+  rules = Rules { rare_lines, approved: approved_shapes }
   print_results(census, rules, options.shapes) catch e {
     io.report(3, "shape-survey: the output is incomplete: {e}")
   }
+}
+
+fn read_approved(file: cli.File?) -> Set<List<u8>> {
+  if file is some(list) { approved.parse(io.read(list.path())) } else { Set() }
 }
 
 // Returns the exit code.

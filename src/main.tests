@@ -2,9 +2,10 @@
 import server/scenarios { CommandResult, run_command, start_command }
 
 const readings = "-1.5 g\n+1.5 g\n+2.0 g\n"
+const list = "-9.9_aN\nAAN  # overload\n"
 
 fn with_tool(scene: fn()) {
-  scenarios.run(main, autostart: false, files: [("capture", readings)], scene)
+  scenarios.run(main, autostart: false, files: [("capture", readings), ("list", list)], scene)
 }
 
 test "shapes are listed with the commonest first" with scenarios {
@@ -22,8 +23,8 @@ test "a rare shape is a finding, with its first line and where that is" with sce
   stdout = """
     3 lines in 2 shapes. A shape is rare if it has at most 1 line.
 
-    lines  shape    first line
-        2  +9.9_aN  "+1.5 g\\n"
+    lines  status  shape    first line
+        2  common  +9.9_aN  "+1.5 g\\n"
 
     Finding 1: 1 line
       shape           -9.9_aN
@@ -35,6 +36,34 @@ test "a rare shape is a finding, with its first line and where that is" with sce
     """
   with_tool(() => {
     expect run_command("capture") == CommandResult { exit_code: 1, stdout }
+  })
+}
+
+test "approved shapes are listed, even if they're never seen, and aren't findings" with scenarios {
+  stdout = """
+    3 lines in 2 shapes. A shape is rare if it has at most 1 line.
+
+    lines  status    shape    first line
+        2  common    +9.9_aN  "+1.5 g\\n"
+        1  approved  -9.9_aN  "-1.5 g\\n"
+        0  approved  AAN      never seen
+
+    0 findings.
+
+    """
+  with_tool(() => {
+    expect run_command("--approved list capture") == CommandResult { stdout }
+  })
+}
+
+test "an approved list that's missing or has a mistake is an error" with scenarios {
+  with_tool(() => {
+    missing = "shape-survey: the approved list: \"x\": no such file or folder\n"
+    expect run_command("--approved x capture") == CommandResult { exit_code: 2, stderr: missing }
+
+    mistaken = run_command("--approved capture capture")
+    expect mistaken.exit_code == 2 and mistaken.stdout == ""
+    expect mistaken.stderr.contains("line 1, column 2: this isn't the symbol of a class")
   })
 }
 

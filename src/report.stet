@@ -3,7 +3,7 @@ import unicode
 import ./census { Census }
 import ./survey { Finding, Rules }
 
-// Lists each shape, with its count as a comment.
+// Lists each shape, with its count as a comment, in the form of an approved list.
 pub fn write_shapes<E>(census: Census, add: fn([u8]) fails E) {
   for at in census.by_size() {
     add(census.groups.key_at(at))
@@ -25,12 +25,21 @@ pub fn write_survey<E>(census: Census, rules: Rules, findings: [Finding], add: f
 }
 
 fn usual_table(census: Census, rules: Rules) -> Text {
-  var rows: List<List<Text>> = [["lines", "shape", "first line"]]
+  var rows: List<List<Text>> = [["lines", "status", "shape", "first line"]]
   for at in census.by_size() {
     group = census.groups.value_at(at)
     shape = census.groups.key_at(at)
-    if rules.is_rare(group.lines) { continue }
-    rows.push([group.lines.with_commas(), shape.utf8_lossy(), quoted(group.first.text)])
+    status = rules.status(shape, group.lines)
+    if status == :rare { continue }
+
+    example = quoted(group.first.text)
+    rows.push([group.lines.with_commas(), status.name, shape.utf8_lossy(), example])
+  }
+
+  for shape in rules.approved {
+    if not census.groups.has(shape) {
+      rows.push(["0", "approved", shape.utf8_lossy(), "never seen"])
+    }
   }
 
   if rows.size == 1 { "" } else { "\n" + unicode.format_table(rows, [:right]) }

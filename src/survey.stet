@@ -4,7 +4,9 @@ import ./census { Census, Line }
 // Unless the user gives a count, a shape is rare if it has one line in this many, or fewer.
 const rare_share = 10_000
 
-pub data Rules { rare_lines: Size }
+pub data Rules { rare_lines: Size, approved: Set<List<u8>> = Set() }
+
+pub type Status = approved | common | rare
 
 pub data Finding { shape: List<u8>, lines: Int, first: Line }
 
@@ -15,19 +17,23 @@ pub fn default_rare_lines(capture_lines: Size) -> Size {
   capture_lines.ceil_div(rare_share)
 }
 
-pub fn Rules.is_rare(self, lines: Int) -> Bool { lines <= @rare_lines }
+pub fn Rules.status(self, shape: [u8], lines: Int) -> Status {
+  if @approved.has(shape) { :approved } else if lines <= @rare_lines { :rare } else { :common }
+}
 
 // Returns the findings with the rarest first. Ties keep the capture's order.
 pub fn findings(census: Census, rules: Rules) -> List<Finding> {
-  claim every shape, group in census.groups {
-    if group.lines <= rules.rare_lines { result.any(finding => finding.shape == shape) }
-  }
-
+  claim every finding in result { not rules.approved.has(finding.shape) }
   claim every finding in result { finding.lines <= rules.rare_lines }
+  claim every shape, group in census.groups {
+    if group.lines <= rules.rare_lines and not rules.approved.has(shape) {
+      result.any(finding => finding.shape == shape)
+    }
+  }
 
   var found = List<Finding>()
   for shape, group in census.groups {
-    if rules.is_rare(group.lines) {
+    if rules.status(shape, group.lines) == :rare {
       found.push(Finding { shape, lines: group.lines, first: group.first })
     }
   }

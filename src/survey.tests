@@ -15,6 +15,11 @@ test "the rarest shapes come first, and ties keep the capture's order" {
   expect flagged(capture, Rules { rare_lines: 2 }) == ["-N", "+N", "aN"]
 }
 
+test "an approved shape isn't flagged, however rare, and the others still are" {
+  rules = Rules { rare_lines: each(1, 2, 1_000), approved: Set.of(["-N".bytes, "9N".bytes]) }
+  expect flagged("1\n1\n-\n+\n", rules) == ["+N"]
+}
+
 test "each finding has a real line, at its exact offset" (scraps: List<Scrap>, rare_lines: u8) {
   capture = plain.capture_of(scraps)
   lines = plain.lines_of(capture, '\n')
