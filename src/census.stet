@@ -177,3 +177,14 @@ pub fn Census.append(edit self, next: Census) {
 pub fn Census.by_size(self) -> List<Int> {
   List.filled_by(@groups.size, at => at).sorted_by(at => -@groups.value_at(at).lines)
 }
+
+// Returns, for each group, the groups of the runs before and after its first one.
+pub fn Census.neighbors(self) -> List<List<Int>> {
+  var found = List<List<Int>>()
+  for at, run in @runs {
+    if run.group < found.size { continue }
+    found.push([at - 1, at + 1].filter_map(beside => @runs.get(beside).map(it => Int(it.group))))
+  }
+
+  found
+}

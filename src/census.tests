@@ -64,3 +64,7 @@ test "a steady reading takes few runs, however long it lasts" {
   expect census.runs.size <= 4
   expect census.runs.sum(run => Int(run.lines)) == 140_000
 }
+
+test "a group's neighbors are those of its first line" {
+  expect Census.of("1\n1\na\n-\na\n+\n", '\n').neighbors() == [[1], [0, 2], [1, 1], [1]]
+}

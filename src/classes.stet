@@ -24,3 +24,22 @@ pub fn is_symbol(byte: u8) -> Bool { symbol_of(byte) == byte or "_UHTRNCX".has(b
 
 // No shape that a capture can have is refused in a list.
 claim every byte: u8 { is_symbol(symbol_of(byte)) }
+
+pub table name_of(symbol: u8) -> Str? {
+  '9'  => "a digit"
+  'A'  => "a capital"
+  'a'  => "a small letter"
+  '_'  => "a blank"
+  'U'  => "an underscore"
+  'H'  => "a hash mark"
+  'T'  => "a tab"
+  'R'  => "a CR"
+  'N'  => "an LF"
+  'C'  => "a control byte"
+  'X'  => "a non-ASCII byte"
+  '+'  => "a plus sign"
+  '-'  => "a minus sign"
+  '.'  => "a point"
+  ','  => "a comma"
+  else => none
+}

@@ -27,9 +27,11 @@ test "a rare shape is a finding, with its first line and where that is" with sce
         2  common  +9.9_aN  "+1.5 g\\n"
 
     Finding 1: 1 line
-      shape           -9.9_aN
       first line      "-1.5 g\\n"
       found at        offset 0, line 1
+      shape           -9.9_aN
+      slipped from    +9.9_aN  (2 lines)
+      slip            a plus sign became a minus sign at column 1
 
     1 finding.
 

@@ -1,6 +1,9 @@
 // Words the results for the terminal.
 import unicode
 import ./census { Census }
+import ./classes
+import ./explain { Explanation }
+import ./slips { Slip }
 import ./survey { Finding, Rules }
 
 // Lists each shape, with its count as a comment, in the form of an approved list.
@@ -46,10 +49,44 @@ fn usual_table(census: Census, rules: Rules) -> Text {
 }
 
 fn finding_text(finding: Finding) -> Text {
-  var text = row("shape", finding.shape.utf8_lossy())
-  text += row("first line", quoted(finding.first.text))
+  var text = row("first line", quoted(finding.first.text))
   text += row("found at", "offset {finding.first.offset}, line {finding.first.number}")
+  text += row("shape", finding.shape.utf8_lossy())
+  text += explanation_text(finding.explanation)
   text
+}
+
+fn explanation_text(explanation: Explanation?) -> Text {
+  found = explanation else return row("slipped from", "no common or approved shape")
+  usual = found.usual
+  var text = row("slipped from", "{usual.shape.utf8_lossy()}  ({counted(usual.lines, "line")})")
+  for slip in found.slips { text += row("slip", slip_text(slip, found.is_joined)) }
+  text
+}
+
+// Columns are those of the usual shape, and count from 1.
+fn slip_text(slip: Slip, is_joined: Bool) -> Text {
+  column = slip.at + 1
+  match slip.change {
+    :extra(symbols) if is_joined =>
+      "it follows {counted(symbols.size, "byte")} of a line that never ended"
+    :extra(symbols) => "{named(symbols)} is extra at column {column}"
+    :missing(symbols) => "{named(symbols)} is missing at column {column}"
+    :replaced(usual, rare) => "{named(usual)} became {named(rare)} at column {column}"
+    :moved_right(symbol, passed) =>
+      "{named([symbol])} moved from column {column} to {column + passed.size}"
+    :moved_left(symbol, passed) =>
+      "{named([symbol])} moved from column {column + passed.size} to {column}"
+    :swapped(left, between, right) => {
+      other_column = column + between.size + 1
+      "{named([left])} at column {column} changed places with {named([right])} at {other_column}"
+    }
+  }
+}
+
+fn named(symbols: [u8]) -> Text {
+  if symbols is [symbol] and classes.name_of(symbol) is some(name) { return name }
+  "`{symbols.utf8_lossy()}`"
 }
 
 fn row(label: Str, value: Str) -> Text { "  {label.pad_end(16)}{value}\n" }

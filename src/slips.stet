@@ -64,7 +64,7 @@ pub spec fn turn_into(slips: [Slip], usual: [u8], rare: [u8]) -> Bool {
   }
 }
 
-// Returns the cheapest account that it finds. That's one slip, unless two cost less.
+// Returns the cheapest account that it finds. A tie goes to two slips, which leave more unchanged.
 pub fn between(usual: [u8], rare: [u8]) -> List<Slip> {
   claim turn_into(result, usual, rare)
 
@@ -78,10 +78,10 @@ pub fn between(usual: [u8], rare: [u8]) -> List<Slip> {
       invariant turn_into(best, usual, rare)
 
       early = two_slips(usual, rare, start + removed, start + added)
-      if early is some(pair) and cost(pair) < cost(best) { best = pair }
+      if early is some(pair) and cost(pair) <= cost(best) { best = pair }
 
       late = two_slips(usual, rare, usual.size - end - removed, rare.size - end - added)
-      if late is some(pair) and cost(pair) < cost(best) { best = pair }
+      if late is some(pair) and cost(pair) <= cost(best) { best = pair }
     }
   }
 
@@ -163,4 +163,11 @@ pub fn cost(slips: [Slip]) -> Int {
     :replaced(usual, rare) => 1 + max(usual.size, rare.size)
     else => 1
   })
+}
+
+pub fn Change.symbols_lost(self) -> Int {
+  match self {
+    :missing(symbols) | :replaced(symbols, _) => symbols.size
+    else => 0
+  }
 }

@@ -36,3 +36,8 @@ test "a symbol that's moved anywhere is found as one move" {
     expect cost(between(usual, rare)) == if rare == usual.bytes { 0 } else { 1 }
   }
 }
+
+test "a symbol between two slips isn't said to have changed" {
+  expect between("+9.9N", "-99N")
+    == only(0, :replaced("+".bytes, "-".bytes)) + only(2, :missing(".".bytes))
+}

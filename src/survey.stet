@@ -1,5 +1,7 @@
 // Decides which shapes are rare, and makes a finding of each.
 import ./census { Census, Line }
+import ./explain { Explanation, Usual }
+import ./slips
 
 // Unless the user gives a count, a shape is rare if it has one line in this many, or fewer.
 const rare_share = 10_000
@@ -8,7 +10,7 @@ pub data Rules { rare_lines: Size, approved: Set<List<u8>> = Set() }
 
 pub type Status = approved | common | rare
 
-pub data Finding { shape: List<u8>, lines: Int, first: Line }
+pub data Finding { shape: List<u8>, lines: Int, first: Line, explanation: Explanation? }
 
 // Rounds up, so that a shape with one line is rare in a capture of any length.
 pub fn default_rare_lines(capture_lines: Size) -> Size {
@@ -31,12 +33,34 @@ pub fn findings(census: Census, rules: Rules) -> List<Finding> {
     }
   }
 
-  var found = List<Finding>()
-  for shape, group in census.groups {
-    if rules.status(shape, group.lines) == :rare {
-      found.push(Finding { shape, lines: group.lines, first: group.first })
+  claim every finding in result {
+    if finding.explanation is some(explanation) {
+      slips.turn_into(explanation.slips, explanation.usual.shape, finding.shape)
     }
   }
 
+  usuals = usual_shapes(census, rules)
+  neighbors = census.neighbors()
+  var found = List<Finding>(), at = 0
+  for shape, group in census.groups {
+    if rules.status(shape, group.lines) == :rare {
+      explanation = explain.nearest(shape, usuals, neighbors[at])
+      found.push(Finding { shape, lines: group.lines, first: group.first, explanation })
+    }
+
+    at += 1
+  }
+
   found.sorted_by(finding => finding.lines)
+}
+
+fn usual_shapes(census: Census, rules: Rules) -> List<Usual> {
+  var usuals = List<Usual>()
+  for group in 0..census.groups.size {
+    shape = census.groups.key_at(group)
+    lines = census.groups.value_at(group).lines
+    if rules.status(shape, lines) != :rare { usuals.push(Usual { group, shape, lines }) }
+  }
+
+  usuals
 }

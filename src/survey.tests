@@ -20,6 +20,15 @@ test "an approved shape isn't flagged, however rare, and the others still are" {
   expect flagged("1\n1\n-\n+\n", rules) == ["+N"]
 }
 
+test "a rare shape is explained by a common or an approved one, and never by another rare one" {
+  census = Census.of("+1.5 g\n+1.5 g\n-1.5 g\n-15 g\n", '\n')
+  unapproved = findings(census, Rules { rare_lines: 1 })
+  expect unapproved[1].explanation?.usual.shape == "+9.9_aN".bytes
+
+  approved = findings(census, Rules { rare_lines: 1, approved: Set.of(["-9.9_aN".bytes]) })
+  expect approved[0].explanation?.usual.shape == "-9.9_aN".bytes
+}
+
 test "each finding has a real line, at its exact offset" (scraps: List<Scrap>, rare_lines: u8) {
   capture = plain.capture_of(scraps)
   lines = plain.lines_of(capture, '\n')

@@ -1,0 +1,40 @@
+// Each shape's group is its position, and the earlier ones have more lines.
+fn explain(rare: Str, shapes: [Str], neighbors: [Int] = []) -> Explanation? {
+  usuals =
+    List.filled_by(shapes.size, at => Usual { group: at, shape: shapes[at].bytes, lines: 100 - at })
+  nearest(rare, usuals, neighbors)
+}
+
+fn source(rare: Str, shapes: [Str], neighbors: [Int] = []) -> Int? {
+  explain(rare, shapes, neighbors)?.usual.group
+}
+
+test "the shape that needs the smallest slip is chosen, even if another is more common" {
+  expect source("__-9.99_aN", ["+__9.99_aN", "-__9.99_aN"]) == 1
+}
+
+test "a tie goes to the shape of a neighboring line, and then to the more common one" {
+  signed: List<Str> = ["+9.99_aN", "-9.99_aN"]
+  expect source("9.99_aN", signed) == 0
+  expect source("9.99_aN", signed, neighbors: [1]) == 1
+  expect source("9.99_aN", signed, neighbors: [1, 0]) == 0
+}
+
+test "a shape that's unlike any usual one isn't explained" {
+  expect source(each("AARN", "RN", "Aaaaa_99RN", "XXCXX&XXXXXRN"), ["AA,+9.99_aRN"]) is none
+  expect source("+9.9N", []) is none
+}
+
+test "a line that the capture begins or ends in is related to a whole one" {
+  expect source(each("AA,", "A", "_aRN", "AA,+9.99_aR"), ["AA,+9.99_aRN"]) == 0
+}
+
+test "a line that never ended is told from the one that follows it" {
+  found = try explain(each("-9.+9.99_aRN", "-9.99_aR+9.99_aRN"), ["-9.99_aRN", "+9.99_aRN"])
+  expect found.is_joined and found.usual.group == 1
+}
+
+test "noise before a line isn't taken for another line" {
+  found = try explain("XX+9.99_aRN", ["+9.99_aRN"])
+  expect not found.is_joined and found.slips == [Slip { at: 0, change: :extra("XX".bytes) }]
+}
