@@ -5,7 +5,7 @@ import ./approved
 import ./capture
 import ./census { Census }
 import ./report
-import ./survey { Rules }
+import ./survey { Rules, Survey }
 
 // Groups the lines of a balance's output by shape, and reports the rare shapes. Exits with 1 if
 // there are findings.
@@ -13,12 +13,14 @@ data Options {
   capture: cli.FileOrDash?,  // what the balance printed, or else standard input
   approved: cli.File?,       // shapes that are never flagged, one on each line
   rare: Size?,               // a shape with at most this many lines is rare (default: 1 in 10,000)
+  window: Size = 3,          // how many lines on each side of an event are near it
   shapes: Bool,              // only list the shapes and their counts, as an approved list
   cr: Bool,                  // lines end with CR alone
 }
 
 Options is cli.Cli {
   capture as "CAPTURE", approved as "--approved FILE", rare as "--rare LINES"
+  window as "--window LINES"
 }
 
 fn main() -> u8 {
@@ -33,7 +35,7 @@ fn main() -> u8 {
   }
 
   rare_lines = options.rare else survey.default_rare_lines(census.lines)
-  rules = Rules { rare_lines, approved: approved_shapes }
+  rules = Rules { rare_lines, approved: approved_shapes, window: options.window }
   print_results(census, rules, options.shapes) catch e {
     io.report(3, "shape-survey: the output is incomplete: {e}")
   }
@@ -50,7 +52,7 @@ fn print_results(census: Census, rules: Rules, only_shapes: Bool) -> u8 {
     return 0
   }
 
-  findings = survey.findings(census, rules)
-  io.with_stdout(add => report.write_survey(census, rules, findings, add))
-  if findings.is_empty() { 0 } else { 1 }
+  found = Survey.of(census, rules)
+  io.with_stdout(add => report.write_survey(census, rules, found, add))
+  if found.findings.is_empty() { 0 } else { 1 }
 }

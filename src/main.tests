@@ -26,12 +26,20 @@ test "a rare shape is a finding, with its first line and where that is" with sce
     lines  status  shape    first line
         2  common  +9.9_aN  "+1.5 g\\n"
 
+    event            times  lines near
+    crossing zero        0          0%
+    changing range       0          0%
+    switching units      0          0%
+
     Finding 1: 1 line
-      first line      "-1.5 g\\n"
-      found at        offset 0, line 1
-      shape           -9.9_aN
-      slipped from    +9.9_aN  (2 lines)
-      slip            a plus sign became a minus sign at column 1
+      first line       "-1.5 g\\n"
+      found at         offset 0, line 1
+      shape            -9.9_aN
+      slipped from     +9.9_aN  (2 lines)
+      slip             a plus sign became a minus sign at column 1
+      crossing zero    no
+      changing range   no
+      switching units  no
 
     1 finding.
 
@@ -49,6 +57,11 @@ test "approved shapes are listed, even if they're never seen, and aren't finding
         2  common    +9.9_aN  "+1.5 g\\n"
         1  approved  -9.9_aN  "-1.5 g\\n"
         0  approved  AAN      never seen
+
+    event            times  lines near
+    crossing zero        1        100%
+    changing range       0          0%
+    switching units      0          0%
 
     0 findings.
 
@@ -74,6 +87,15 @@ test "the user can say how many lines are rare" with scenarios {
     expect run_command("--rare 0 capture").exit_code == 0
     expect run_command("--rare 2 capture").stdout.ends_with("\n2 findings.\n")
     expect run_command("--rare -1 capture").exit_code == 2
+  })
+}
+
+test "the user can say how near an event a line has to be" with scenarios {
+  input = "1 g\n".repeat(500) + "?\n1 g\n1 g\n" + "1 kg\n".repeat(497)
+  with_tool(() => {
+    expect run_command("--window 2", input).stdout.contains("switching units  no\n")
+    expect run_command("", input).stdout
+      .contains("switching units  coincides: 1 of 1 near, against 0.60% of all lines\n")
   })
 }
 

@@ -2,9 +2,11 @@
 import unicode
 import ./census { Census }
 import ./classes
+import ./coincidence { Coincidence }
+import ./events { Timeline }
 import ./explain { Explanation }
 import ./slips { Slip }
-import ./survey { Finding, Rules }
+import ./survey { Finding, Rules, Survey }
 
 // Lists each shape, with its count as a comment, in the form of an approved list.
 pub fn write_shapes<E>(census: Census, add: fn([u8]) fails E) {
@@ -15,16 +17,17 @@ pub fn write_shapes<E>(census: Census, add: fn([u8]) fails E) {
 }
 
 // Each shape is shown once, either in the table or as a finding.
-pub fn write_survey<E>(census: Census, rules: Rules, findings: [Finding], add: fn([u8]) fails E) {
+pub fn write_survey<E>(census: Census, rules: Rules, survey: Survey, add: fn([u8]) fails E) {
   add("{counted(census.lines, "line")} in {counted(census.groups.size, "shape")}.")
   add(" A shape is rare if it has at most {counted(rules.rare_lines, "line")}.\n")
   add(usual_table(census, rules))
-  for index, finding in findings {
+  if census.lines > 0 { add(event_table(survey.timelines, census.lines)) }
+  for index, finding in survey.findings {
     add("\nFinding {index + 1}: {counted(finding.lines, "line")}\n")
-    add(finding_text(finding))
+    add(finding_text(finding, census.lines))
   }
 
-  add("\n{counted(findings.size, "finding")}.\n")
+  add("\n{counted(survey.findings.size, "finding")}.\n")
 }
 
 fn usual_table(census: Census, rules: Rules) -> Text {
@@ -48,12 +51,33 @@ fn usual_table(census: Census, rules: Rules) -> Text {
   if rows.size == 1 { "" } else { "\n" + unicode.format_table(rows, [:right]) }
 }
 
-fn finding_text(finding: Finding) -> Text {
+fn event_table(timelines: [Timeline], lines: Int) -> Text {
+  var rows: List<List<Text>> = [["event", "times", "lines near"]]
+  for timeline in timelines {
+    near = percent(timeline.lines_near(), lines)
+    rows.push([timeline.event.title, timeline.times.with_commas(), near])
+  }
+
+  "\n" + unicode.format_table(rows, [:left, :right, :right])
+}
+
+fn finding_text(finding: Finding, all_lines: Int) -> Text {
   var text = row("first line", quoted(finding.first.text))
   text += row("found at", "offset {finding.first.offset}, line {finding.first.number}")
   text += row("shape", finding.shape.utf8_lossy())
   text += explanation_text(finding.explanation)
+  for found in finding.coincidences {
+    text += row(found.event.title, coincidence_text(found, finding.lines, all_lines))
+  }
+
   text
+}
+
+fn coincidence_text(found: Coincidence, lines: Int, all_lines: Int) -> Text {
+  if found.verdict == :no { return found.verdict.words }
+
+  near = "{found.lines_near.with_commas()} of {lines.with_commas()} near"
+  "{found.verdict.words}: {near}, against {percent(found.all_lines_near, all_lines)} of all lines"
 }
 
 fn explanation_text(explanation: Explanation?) -> Text {
@@ -89,10 +113,18 @@ fn named(symbols: [u8]) -> Text {
   "`{symbols.utf8_lossy()}`"
 }
 
-fn row(label: Str, value: Str) -> Text { "  {label.pad_end(16)}{value}\n" }
+fn row(label: Str, value: Str) -> Text { "  {label.pad_end(17)}{value}\n" }
 
 fn counted(count: Int, noun: Str) -> Text {
   "{count.with_commas()} {noun}{if count == 1 { "" } else { "s" }}"
+}
+
+// Gives two significant digits, however small the part is.
+fn percent(part: Int, whole: Int) -> Text {
+  share = 100.0 * F64(part) / F64(whole)
+  var places = 0
+  while part > 0 and share * F64(10).powi(places) < 10.0 { places += 1 }
+  "{share.to_fixed(places)}%"
 }
 
 // Shows every byte of a line, and lets none of them act on the terminal.

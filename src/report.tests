@@ -21,3 +21,8 @@ test "slips are put in words, with columns that count from 1" {
   expect worded("C-__9.9_a_N")
     == "a control byte is extra at column 1; a CR is missing at column 10"
 }
+
+test "a small share isn't rounded to nothing" {
+  expect [0, 3, 1_250, 500_000, 1_000_000].map(part => percent(part, 1_000_000))
+    == ["0%", "0.00030%", "0.13%", "50%", "100%"]
+}

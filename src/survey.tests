@@ -1,5 +1,7 @@
 import ./plain { Scrap }
 
+fn findings(census: Census, rules: Rules) -> List<Finding> { Survey.of(census, rules).findings }
+
 fn flagged(capture: Str, rules: Rules) -> List<Text> {
   findings(Census.of(capture, '\n'), rules).map(finding => finding.shape.utf8_lossy())
 }
@@ -27,6 +29,24 @@ test "a rare shape is explained by a common or an approved one, and never by ano
 
   approved = findings(census, Rules { rare_lines: 1, approved: Set.of(["-9.9_aN".bytes]) })
   expect approved[0].explanation?.usual.shape == "-9.9_aN".bytes
+}
+
+test "events are read from common and approved lines, and not from rare ones" {
+  census = Census.of("-1.5 g\n1.5 g\n-1.5 g\n", '\n')
+  expect Survey.of(census, Rules { rare_lines: 1 }).timelines[0].times == 0
+
+  rules = Rules { rare_lines: 1, approved: Set.of(["9.9_aN".bytes]) }
+  expect Survey.of(census, rules).timelines[0].times == 2
+}
+
+test "a fault at each crossing of zero coincides with that, and with nothing else" {
+  swing = "1.5 g\n".repeat(30) + "1.5-g\n" + "-1.5 g\n".repeat(30)
+  [finding] = findings(Census.of(swing.repeat(3), '\n'), Rules { rare_lines: 3, window: 1 }) else {
+    panic("there should be one finding")
+  }
+
+  expect finding.coincidences.map(it => (it.event, it.lines_near, it.all_lines_near, it.verdict))
+    == [(:zero, 3, 13, :coincides), (:range, 0, 0, :no), (:unit, 0, 0, :no)]
 }
 
 test "each finding has a real line, at its exact offset" (scraps: List<Scrap>, rare_lines: u8) {

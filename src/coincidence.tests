@@ -1,0 +1,57 @@
+import random
+import ./events { Stretch }
+import ./plain { Scrap }
+
+test "one line coincides only if fewer than 1 in 100 of all lines are near" {
+  expect verdict_on(1.0, 0.009, 1) == :coincides
+  expect verdict_on(1.0, 0.011, 1) == :by_chance
+  expect verdict_on(0.0, each(0.0, 0.5), 1) == :no
+}
+
+test "more bursts are more evidence, unless they do no better than other lines" {
+  expect verdict_on(1.0, 0.2, 2) == :by_chance
+  expect verdict_on(1.0, 0.2, 3) == :coincides
+  expect verdict_on(each(0.1, 0.2), 0.2, 1_000_000) == :by_chance
+  expect verdict_on(1.0, 1.0, 1_000_000) == :by_chance
+}
+
+test "lines that fall at random are seldom said to coincide" {
+  usual_share = each(0.002, 0.05, 0.5)
+  lines = each(1, 5, 40)
+  var rng = random.new(7), mistakes = 0
+  for _ in 0..2_000 {
+    var near = 0
+    for _ in 0..lines {
+      if rng.float() < usual_share { near += 1 }
+    }
+
+    if verdict_on(F64(near) / F64(lines), usual_share, lines) == :coincides { mistakes += 1 }
+  }
+
+  expect mistakes <= 20
+}
+
+test "lines that could be near the same event are one burst" {
+  census = Census.of("?\n?\n1\n1\n?\n1\n1\n1\n?\n", '\n')
+  expect [0, 1, 2].map(window => bursts_by_group(census, window)[0]) == [3, 2, 1]
+}
+
+test "the lines near an event are counted as one by one" (scraps: List<Scrap>, steps: List<u8>) {
+  capture = plain.capture_of(scraps.flat_map(scrap => List.filled(3, scrap)))
+  lines = plain.lines_of(capture, '\n')
+  var near = List<Stretch>(), at = 0
+  for step in steps {
+    from = at + step % 4
+    at = from + 2 + step / 32
+    near.push(Stretch { from, to: at - 1 })
+  }
+
+  var expected = Map<List<u8>, Int>()
+  for index, line in lines {
+    is_near = near.any(stretch => stretch.from <= index < stretch.to)
+    expected.get_or_insert(plain.shape_of(line), 0) += if is_near { 1 } else { 0 }
+  }
+
+  counted = lines_near_by_group(Census.of(capture, '\n'), Timeline { event: :zero, near })
+  expect counted == expected.values()
+}
