@@ -50,6 +50,7 @@ pub table Scrap | text: Str {
   coarse        | "ST,+00120.3  g\r\n"
   kilograms     | "ST,+0000.12 kg\r\n"
   carats        | "ST,+0061.70 ct\r\n"
+  decimal_comma | "ST,+0012,34  g\r\n"
   no_unit       | "US,+0012.30   \r\n"
   overload      | "OL\r\n"
   cut_short     | "ST,+00"
