@@ -7,7 +7,27 @@ const ending = ascii_set("RN")
 const joining_cost = 2
 
 // A shape that's common or approved, and that the capture has.
-pub data Usual { group: Int, shape: List<u8>, lines: Int }
+pub data Usual { group: Int, shape: List<u8>, lines: Int, tally: Tally }
+
+pub fn Usual.new(group: Int, shape: [u8], lines: Int) -> Usual {
+  Usual { group, shape, lines, tally: Tally.of(shape) }
+}
+
+// How often each symbol occurs in a shape. Some symbols share a count, and a count stops at 255,
+// which can only make two shapes look more alike.
+pub data Tally { counts: [u8; 64] }
+
+fn Tally.of(shape: [u8]) -> Tally {
+  var counts = [u8(0); 64]
+  for symbol in shape { counts[symbol % 64] = counts[symbol % 64].saturating_add(1) }
+  Tally { counts }
+}
+
+simd fn Tally.distance(self, other: Tally) -> Int {
+  var total: u32 = 0
+  for k in 0..64 { total += (i32(@counts[k]) - i32(other.counts[k])).abs() }
+  total
+}
 
 pub data Explanation {
   usual: Usual,
@@ -22,10 +42,36 @@ pub fn nearest(rare: [u8], usuals: [Usual], neighbors: [Int]) -> Explanation? {
     usuals.has(found.usual) and slips.turn_into(found.slips, found.usual.shape, rare)
   }
 
-  candidates = usuals.filter_map(usual => from_usual(rare, usual, usuals))
-  candidates.min_by(
-    found => (found.cost(), not neighbors.has(found.usual.group), -found.usual.lines)
-  )
+  // A noisy capture has thousands of shapes, so try the likeliest first, and stop when none can
+  // win.
+  tally = Tally.of(rare)
+  bounds = usuals.map(usual => least_cost(rare, tally, usual))
+  var order = List.filled_by(usuals.size, at => at)
+  order.sort_by_int(at => bounds[at])
+  var best: Explanation? = none
+  for at in order {
+    invariant if best is some(found) {
+      usuals.has(found.usual) and slips.turn_into(found.slips, found.usual.shape, rare)
+    }
+
+    if best is some(found) and found.cost() < bounds[at] { break }
+
+    next = from_usual(rare, usuals[at], usuals) else continue
+    if best is some(found) and found.rank(neighbors) < next.rank(neighbors) { continue }
+    best = next
+  }
+
+  best
+}
+
+// No explanation from this usual shape costs less. Replacing a symbol changes two counts.
+fn least_cost(rare: [u8], tally: Tally, usual: Usual) -> Int {
+  by_slips = 1 + tally.distance(usual.tally).ceil_div(2)
+  if rare.ends_with(usual.shape) { min(by_slips, joining_cost) } else { by_slips }
+}
+
+fn Explanation.rank(self, neighbors: [Int]) -> (Int, Bool, Int, Int) {
+  (@cost(), not neighbors.has(@usual.group), -@usual.lines, @usual.group)
 }
 
 fn Explanation.cost(self) -> Int {

@@ -1,7 +1,6 @@
 // Each shape's group is its position, and the earlier ones have more lines.
 fn explain(rare: Str, shapes: [Str], neighbors: [Int] = []) -> Explanation? {
-  usuals =
-    List.filled_by(shapes.size, at => Usual { group: at, shape: shapes[at].bytes, lines: 100 - at })
+  usuals = List.filled_by(shapes.size, at => Usual.new(at, shapes[at], 100 - at))
   nearest(rare, usuals, neighbors)
 }
 
@@ -37,4 +36,29 @@ test "a line that never ended is told from the one that follows it" {
 test "noise before a line isn't taken for another line" {
   found = try explain("XX+9.99_aRN", ["+9.99_aRN"])
   expect not found.is_joined and found.slips == [Slip { at: 0, change: :extra("XX".bytes) }]
+}
+
+// One byte of noise overwrites a symbol, adds one or drops one.
+fn damaged(noise: [u8]) -> List<u8> {
+  var shape = copy "AA,+__9.99_aRN".bytes
+  for byte in noise.first_items(3) {
+    at = Int(byte) % shape.size
+    symbol = "-_9.X"[byte % 5]
+    match byte % 3 {
+      0 => shape[at] = symbol
+      1 => shape.insert(at, symbol)
+      else => _ = shape.remove(at)
+    }
+  }
+
+  shape
+}
+
+test "stopping early finds what trying every shape does" (noises: List<List<u8>>, noise: List<u8>) {
+  usuals = List.filled_by(noises.size, at => Usual.new(at, damaged(noises[at]), at % 3))
+  rare = concat([each("", "AA,+"), damaged(noise)])
+  if usuals.any(usual => usual.shape == rare) { return }
+
+  candidates = usuals.filter_map(usual => from_usual(rare, usual, usuals))
+  expect nearest(rare, usuals, [2]) == candidates.min_by(found => found.rank([2]))
 }

@@ -78,7 +78,7 @@ fn usual_shapes(census: Census, rules: Rules) -> List<Usual> {
   for group in 0..census.groups.size {
     shape = census.groups.key_at(group)
     lines = census.groups.value_at(group).lines
-    if rules.status(shape, lines) != :rare { usuals.push(Usual { group, shape, lines }) }
+    if rules.status(shape, lines) != :rare { usuals.push(Usual.new(group, shape, lines)) }
   }
 
   usuals
