@@ -38,7 +38,13 @@ pub fn Rules.status(self, shape: [u8], lines: Int) -> Status {
 
 pub fn Survey.of(census: Census, rules: Rules) -> Survey {
   claim every finding in result.findings { not rules.approved.has(finding.shape) }
-  claim every finding in result.findings { finding.lines <= rules.rare_lines }
+  claim every finding in result.findings {
+    census.groups.get(finding.shape) is some(group)
+      and group.lines <= rules.rare_lines
+      and finding.lines == group.lines
+      and finding.first == group.first
+  }
+
   claim every shape, group in census.groups {
     if group.lines <= rules.rare_lines and not rules.approved.has(shape) {
       result.findings.any(finding => finding.shape == shape)
