@@ -12,6 +12,10 @@ SPEC.md is a short brief. These are the answers that the program assumes.
   balance that keeps its places and only takes coarser steps isn't seen to change range.
 - **Does touching zero count as crossing it?** Yes. Reaching zero and leaving it both count, since
   the printed sign can change at either.
+- **Which number on a line is the reading?** The last one that has a decimal point or a unit, and
+  isn't part of a date or a time. Its sign comes before it, and its unit after. A balance that
+  prints its sign last, or a temperature after the weight, still gets the right shapes and slips,
+  but the wrong events.
 - **Is a common shape that isn't approved a finding?** No. It's listed as common.
 
 ## Rules that always hold
@@ -22,3 +26,21 @@ SPEC.md is a short brief. These are the answers that the program assumes.
 5. The slips that I'm told about really do turn the common shape into the rare one.
 6. A faulty line is never its own evidence: a lost sign doesn't count as crossing zero.
 7. I never get a report on part of a capture that looks like a report on all of it.
+
+## Other rules
+- A last line with no ending is a line, and so is an empty one.
+- Findings come rarest first, and then in the capture's order. Each shows its shape's first line.
+- An approved shape that the capture doesn't have is listed as never seen, and explains nothing.
+- A byte in an approved list that isn't a class's symbol is an error, and no report is made.
+- A rare shape is explained by one or two slips from a common or approved shape. A slip costs 1, and
+  1 more for each symbol that's added, lost or replaced, and the cheapest is chosen. A tie goes to
+  the shape of the lines around it, and then to the more common shape.
+- A shape is left unexplained unless more than half of the line is unchanged, not counting its
+  ending. But any start or end of a usual shape is explained, and so are two joined lines.
+- A slip's columns are those of the usual shape, and count from 1.
+- Events are read from common and approved lines only. `-0.00` is zero.
+- A line with no unit doesn't switch units. The switch lies between the two lines that show one.
+- A line is near an event if it's between the two readings, or within the window on either side.
+- A shape coincides with an event if luck would put as many of its lines near one less than once in
+  100. Lines within two windows of each other count as one piece of evidence. If fewer are near, it
+  "could be chance", and if none is, the answer is "no".

@@ -53,7 +53,8 @@ def survey(lines):
     for rows in FINDING.findall(report):
         finding = {row[:19].strip(): row[19:] for row in rows.splitlines()}
         line, offset, number = firsts[finding["shape"]]
-        assert finding["first line"][1:-1].encode().decode("unicode_escape") == line.decode("latin-1")
+        shown = finding["first line"][1:-1].encode().decode("unicode_escape")
+        assert shown == line.decode("latin-1")
         assert finding["found at"] == f"offset {offset}, line {number}"
         findings[finding["shape"]] = finding
 
@@ -71,7 +72,8 @@ def summary(finding):
 
 
 # Each of the firmware's faults is found, explained, and tied to the event that sets it off.
-found = {shape: summary(finding) for shape, finding in survey(list(balance.lines(3_000_000))).items()}
+faults = survey(list(balance.lines(3_000_000)))
+found = {shape: summary(finding) for shape, finding in faults.items()}
 assert found == {
     "AA,___+99.999_a_RN": ("a plus sign moved from column 4 to 7", ["crossing zero"]),
     "AA,+___99999_a_RN": ("a point is missing at column 10", ["changing range"]),
