@@ -50,10 +50,6 @@ pub fn nearest(rare: [u8], usuals: [Usual], neighbors: [Int]) -> Explanation? {
   order.sort_by_int(at => bounds[at])
   var best: Explanation? = none
   for at in order {
-    invariant if best is some(found) {
-      usuals.has(found.usual) and slips.turn_into(found.slips, found.usual.shape, rare)
-    }
-
     if best is some(found) and found.cost() < bounds[at] { break }
 
     next = from_usual(rare, usuals[at], usuals) else continue

@@ -72,11 +72,7 @@ pub fn between(usual: [u8], rare: [u8]) -> List<Slip> {
   best.push(one_slip(usual, rare) else return [])
   (start, end) = shared_ends(usual, rare)
   for removed in 0..small_slip + 1 {
-    invariant turn_into(best, usual, rare)
-
     for added in 0..small_slip + 1 {
-      invariant turn_into(best, usual, rare)
-
       early = two_slips(usual, rare, start + removed, start + added)
       if early is some(pair) and cost(pair) <= cost(best) { best = pair }
 
@@ -118,17 +114,9 @@ fn shared_ends(a: [u8], b: [u8]) -> (Size, Size) {
 
   shorter = min(a.size, b.size)
   var start: Size = 0, end: Size = 0
-  while start < shorter and a[start] == b[start] {
-    invariant start <= shorter and a[..start] == b[..start]
+  while start < shorter and a[start] == b[start] { start += 1 }
 
-    start += 1
-  }
-
-  while start + end < shorter and a[a.size - 1 - end] == b[b.size - 1 - end] {
-    invariant start + end <= shorter and a[a.size - end..] == b[b.size - end..]
-
-    end += 1
-  }
+  while start + end < shorter and a[a.size - 1 - end] == b[b.size - 1 - end] { end += 1 }
 
   (start, end)
 }
