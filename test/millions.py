@@ -10,6 +10,7 @@ import sys
 
 sys.dont_write_bytecode = True
 import balance
+import soak
 
 FINDING = re.compile(r"^Finding \d+: .*\n((?:  .*\n)+)", re.MULTILINE)
 
@@ -67,6 +68,10 @@ def survey(lines):
     return findings
 
 
+def lines_of(capture):
+    return re.findall(rb"[^\n]*\n|[^\n]+", capture)
+
+
 def summary(finding):
     return finding["slip"], [row for row, text in finding.items() if text.startswith("coincides")]
 
@@ -83,6 +88,10 @@ assert found == {
     "AX,-____9.999_a_RN": ("a capital became a non-ASCII byte at column 2", []),
 }, found
 
+# A soak test flickers at zero, and a bad cable gives it thousands of rare shapes.
+for is_dated in [False, True]:
+    survey(lines_of(b"".join(soak.rounds(1_000_000, is_dated, garbled_one_in=500))))
+
 # A wrong baud rate gives noise, and a wrong line ending gives one line that's longer than a piece.
-survey(re.findall(rb"[^\n]*\n|[^\n]+", random.Random(2).randbytes(3_000_000)))
+survey(lines_of(random.Random(2).randbytes(3_000_000)))
 survey([b"+1.5 g\r" * 500_000])
