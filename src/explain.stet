@@ -30,7 +30,7 @@ simd fn Tally.distance(self, other: Tally) -> Int {
 }
 
 pub data Explanation {
-  usual: Usual,
+  usual: read Usual,
   slips: List<Slip>,
   is_joined: Bool,  // the only slip is the start of another line, which never ended
 }
@@ -38,22 +38,23 @@ pub data Explanation {
 // Takes the cheapest explanation. Ties go to a shape in `neighbors`, the groups of the lines around
 // the rare one, and then to the shape with more lines.
 pub fn nearest(rare: [u8], usuals: [Usual], neighbors: [Int]) -> Explanation? {
-  claim if result is some(found) {
+  tested claim if result is some(found) {
     usuals.has(found.usual) and slips.turn_into(found.slips, found.usual.shape, rare)
   }
 
-  // A noisy capture has thousands of shapes, so try the likeliest first, and stop when none can
-  // win.
+  // A noisy capture has thousands of shapes, so try the likeliest first, and then only those that
+  // could still win.
   tally = Tally.of(rare)
-  bounds = usuals.map(usual => least_cost(rare, tally, usual))
-  var order = List.filled_by(usuals.size, at => at)
-  order.sort_by_int(at => bounds[at])
-  var best: Explanation? = none
-  for at in order {
-    if best is some(found) and found.cost() < bounds[at] { break }
+  bounds = usuals.map(usual => usual.rank(least_cost(rare, tally, usual), neighbors))
+  likeliest = try bounds.find_min_by(bound => bound)
+  var best = from_usual(rare, usuals[likeliest], usuals)
+  var best_rank = best.map(found => found.rank(neighbors))
+  for at, bound in bounds {
+    if at == likeliest or (best_rank is some(rank) and rank < bound) { continue }
 
     next = from_usual(rare, usuals[at], usuals) else continue
-    if best is some(found) and found.rank(neighbors) < next.rank(neighbors) { continue }
+    if best_rank is some(rank) and rank < next.rank(neighbors) { continue }
+    best_rank = next.rank(neighbors)
     best = next
   }
 
@@ -66,16 +67,21 @@ fn least_cost(rare: [u8], tally: Tally, usual: Usual) -> Int {
   if rare.ends_with(usual.shape) { min(by_slips, joining_cost) } else { by_slips }
 }
 
-fn Explanation.rank(self, neighbors: [Int]) -> (Int, Bool, Int, Int) {
-  (@cost(), not neighbors.has(@usual.group), -@usual.lines, @usual.group)
+// The lowest rank wins.
+type Rank = (Int, Bool, Int, Int)
+
+fn Usual.rank(self, cost: Int, neighbors: [Int]) -> Rank {
+  (cost, not neighbors.has(@group), -@lines, @group)
 }
+
+fn Explanation.rank(self, neighbors: [Int]) -> Rank { @usual.rank(@cost(), neighbors) }
 
 fn Explanation.cost(self) -> Int {
   if @is_joined { joining_cost } else { slips.cost(@slips) }
 }
 
 fn from_usual(rare: [u8], usual: Usual, usuals: [Usual]) -> Explanation? {
-  claim if result is some(found) {
+  tested claim if result is some(found) {
     found.usual == usual and slips.turn_into(found.slips, usual.shape, rare)
   }
 

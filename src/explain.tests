@@ -1,11 +1,11 @@
 // Each shape's group is its position, and the earlier ones have more lines.
-fn explain(rare: Str, shapes: [Str], neighbors: [Int] = []) -> Explanation? {
-  usuals = List.filled_by(shapes.size, at => Usual.new(at, shapes[at], 100 - at))
-  nearest(rare, usuals, neighbors)
+fn usuals_of(shapes: [Str]) -> List<Usual> {
+  List.filled_by(shapes.size, at => Usual.new(at, shapes[at], 100 - at))
 }
 
 fn source(rare: Str, shapes: [Str], neighbors: [Int] = []) -> Int? {
-  explain(rare, shapes, neighbors)?.usual.group
+  usuals = usuals_of(shapes)
+  nearest(rare, usuals, neighbors)?.usual.group
 }
 
 test "the shape that needs the smallest slip is chosen, even if another is more common" {
@@ -29,12 +29,14 @@ test "a line that the capture begins or ends in is related to a whole one" {
 }
 
 test "a line that never ended is told from the one that follows it" {
-  found = try explain(each("-9.+9.99_aRN", "-9.99_aR+9.99_aRN"), ["-9.99_aRN", "+9.99_aRN"])
+  usuals = usuals_of(["-9.99_aRN", "+9.99_aRN"])
+  found = try nearest(each("-9.+9.99_aRN", "-9.99_aR+9.99_aRN"), usuals, [])
   expect found.is_joined and found.usual.group == 1
 }
 
 test "noise before a line isn't taken for another line" {
-  found = try explain("XX+9.99_aRN", ["+9.99_aRN"])
+  usuals = usuals_of(["+9.99_aRN"])
+  found = try nearest("XX+9.99_aRN", usuals, [])
   expect not found.is_joined and found.slips == [Slip { at: 0, change: :extra("XX".bytes) }]
 }
 

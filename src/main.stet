@@ -53,6 +53,9 @@ fn print_results(census: Census, rules: Rules, only_shapes: Bool) -> u8 {
   }
 
   found = Survey.of(census, rules)
-  io.with_stdout(add => report.write_survey(census, rules, found, add))
-  if found.findings.is_empty() { 0 } else { 1 }
+
+  // The report writes beside a parallel loop, where `add` can't be called. `with_stdout` still
+  // fails if any output was lost.
+  io.with_stdout(_ => report.write_survey(census, rules, found, text => Stdout.write(text)))
+  if found.flagged.is_empty() { 0 } else { 1 }
 }

@@ -1,5 +1,11 @@
 import ./slips
 
+fn quoted(line: [u8]) -> Text {
+  var out: Text = ""
+  add_quoted(edit out, line)
+  out
+}
+
 test "a line is shown with each of its bytes, in printable ASCII" {
   expect quoted("+1.5 \"µ\\\t\u{1b}\r\n") == `"+1.5 \"\xc2\xb5\\\t\x1b\r\n"`
 }
@@ -8,8 +14,14 @@ test "no byte of a capture reaches the terminal as a control code" (line: List<u
   expect quoted(line).bytes.all(byte => byte is ' '..='~')
 }
 
+fn slip_text(slip: Slip) -> Text {
+  var out: Text = ""
+  add_slip(edit out, slip, false)
+  out
+}
+
 fn worded(rare: Str) -> Text {
-  slips.between("-__9.9_a_RN", rare).map(slip => slip_text(slip, false)).join("; ")
+  slips.between("-__9.9_a_RN", rare).map(slip => slip_text(slip)).join("; ")
 }
 
 test "slips are put in words, with columns that count from 1" {
@@ -25,4 +37,17 @@ test "slips are put in words, with columns that count from 1" {
 test "a small share isn't rounded to nothing" {
   expect [0, 3, 1_250, 500_000, 1_000_000].map(part => percent(part, 1_000_000))
     == ["0%", "0.00030%", "0.13%", "50%", "100%"]
+}
+
+test "findings are written once each and in order, however many rounds they take" {
+  count = each(batch_findings + 1, round_findings, 2 * round_findings + 1)
+  lines = List.filled_by(count, at => at.to_radix(2).replace("0", "a") + "\n")
+  census = Census.of(lines.join(""), '\n')
+  var out = List<u8>()
+  write_findings(census, Survey.of(census, Rules { rare_lines: 1 }), text => out.extend(text))
+  findings = out.split_bytes("\nFinding ")[1..]
+  expect findings.size == count
+  for at, finding in findings {
+    expect finding.starts_with("{at + 1}: ") and finding.contains(", line {at + 1}\n")
+  }
 }

@@ -3,13 +3,14 @@
 // Two slips are told apart if one of them touches no more symbols than this.
 const small_slip = 2
 
+// The symbols are borrowed from the two shapes.
 pub type Change =
-  | missing(symbols: List<u8>)
-  | extra(symbols: List<u8>)
-  | replaced(usual: List<u8>, rare: List<u8>)
-  | moved_right(symbol: u8, passed: List<u8>)
-  | moved_left(symbol: u8, passed: List<u8>)
-  | swapped(left: u8, between: List<u8>, right: u8)
+  | missing(symbols: [u8])
+  | extra(symbols: [u8])
+  | replaced(usual: [u8], rare: [u8])
+  | moved_right(symbol: u8, passed: [u8])
+  | moved_left(symbol: u8, passed: [u8])
+  | swapped(left: u8, between: [u8], right: u8)
 
 // The position is in the usual shape, and counts from 0.
 pub data Slip { at: Size, change: Change }
@@ -66,7 +67,7 @@ pub spec fn turn_into(slips: [Slip], usual: [u8], rare: [u8]) -> Bool {
 
 // Returns the cheapest account that it finds. A tie goes to two slips, which leave more unchanged.
 pub fn between(usual: [u8], rare: [u8]) -> List<Slip> {
-  claim turn_into(result, usual, rare)
+  tested claim turn_into(result, usual, rare)
 
   var best = List<Slip>()
   best.push(one_slip(usual, rare) else return [])
@@ -85,8 +86,8 @@ pub fn between(usual: [u8], rare: [u8]) -> List<Slip> {
 }
 
 // Returns a slip from each side of a cut, if the shapes differ on both sides.
-fn two_slips(usual: [u8], rare: [u8], usual_cut: Int, rare_cut: Int) -> List<Slip>? {
-  claim if result is some(pair) { turn_into(pair, usual, rare) }
+fn two_slips(usual: [u8], rare: [u8], usual_cut: Int, rare_cut: Int) -> [Slip; 2]? {
+  tested claim if result is some(pair) { turn_into(pair, usual, rare) }
 
   if not (0 <= usual_cut <= usual.size and 0 <= rare_cut <= rare.size) { return none }
 
@@ -96,7 +97,7 @@ fn two_slips(usual: [u8], rare: [u8], usual_cut: Int, rare_cut: Int) -> List<Sli
 }
 
 fn one_slip(usual: [u8], rare: [u8]) -> Slip? {
-  claim if result is some(slip) { turn_into([slip], usual, rare) } else { usual == rare }
+  tested claim if result is some(slip) { turn_into([slip], usual, rare) } else { usual == rare }
 
   if usual == rare { return none }
 
@@ -109,20 +110,46 @@ fn one_slip(usual: [u8], rare: [u8]) -> Slip? {
 
 // Returns how many symbols the shapes share at the start, and how many more at the end.
 fn shared_ends(a: [u8], b: [u8]) -> (Size, Size) {
-  claim result.0 + result.1 <= min(a.size, b.size)
-  claim a[..result.0] == b[..result.0] and a[a.size - result.1..] == b[b.size - result.1..]
+  tested claim result.0 + result.1 <= min(a.size, b.size)
+  tested claim a[..result.0] == b[..result.0] and a[a.size - result.1..] == b[b.size - result.1..]
 
   shorter = min(a.size, b.size)
-  var start: Size = 0, end: Size = 0
-  while start < shorter and a[start] == b[start] { start += 1 }
+  start = shared_start(a[..shorter], b[..shorter])
+  left = shorter - start
+  (start, shared_end(a[a.size - left..], b[b.size - left..]))
+}
 
-  while start + end < shorter and a[a.size - 1 - end] == b[b.size - 1 - end] { end += 1 }
+// Compares eight symbols at a time.
+inline fn shared_start(a: [u8], b: [u8]) -> Size {
+  require a.size == b.size
 
-  (start, end)
+  var at: Size = 0
+  while at + 8 <= a.size {
+    differences = a.load_le64(at) ^ b.load_le64(at)
+    if differences != 0 { return at + differences.trailing_zeros() / 8 }
+    at += 8
+  }
+
+  while at < a.size and a[at] == b[at] { at += 1 }
+  at
+}
+
+inline fn shared_end(a: [u8], b: [u8]) -> Size {
+  require a.size == b.size
+
+  var at: Size = a.size
+  while at >= 8 {
+    differences = a.load_le64(at - 8) ^ b.load_le64(at - 8)
+    if differences != 0 { return a.size - at + differences.leading_zeros() / 8 }
+    at -= 8
+  }
+
+  while at > 0 and a[at - 1] == b[at - 1] { at -= 1 }
+  a.size - at
 }
 
 fn change_of(usual: [u8], rare: [u8]) -> Change {
-  claim result.before() == usual and result.after() == rare
+  tested claim result.before() == usual and result.after() == rare
 
   if rare.is_empty() { return :missing(usual) }
   if usual.is_empty() { return :extra(rare) }

@@ -13,16 +13,20 @@ pub data Rules { rare_lines: Size, approved: Set<List<u8>> = Set(), window: Size
 pub type Status = approved | common | rare
 
 pub data Finding {
-  shape: List<u8>,
+  shape: [u8],
   lines: Int,
-  first: Line,
+  first: read Line,
   explanation: Explanation?,
   coincidences: List<Coincidence>,  // one for each event
 }
 
-pub data Survey {
-  timelines: List<Timeline>,
-  findings: List<Finding>,  // the rarest first, and then in the capture's order
+// A noisy capture has thousands of findings, so each is made only when it's about to be shown.
+pub type Survey {
+  pub readonly timelines: List<Timeline>,
+  pub readonly flagged: List<Int>,  // groups, the rarest first, and then in the capture's order
+  usuals: List<Usual>,
+  by_event: List<List<Coincidence>>,
+  neighbors: List<List<Int>>,
 }
 
 // Rounds up, so that a shape with one line is rare in a capture of any length.
@@ -37,46 +41,50 @@ pub fn Rules.status(self, shape: [u8], lines: Int) -> Status {
 }
 
 pub fn Survey.of(census: Census, rules: Rules) -> Survey {
-  claim every finding in result.findings { not rules.approved.has(finding.shape) }
-  claim every finding in result.findings {
-    census.groups.get(finding.shape) is some(group)
-      and group.lines <= rules.rare_lines
-      and finding.lines == group.lines
-      and finding.first == group.first
+  tested claim every group in result.flagged {
+    0 <= group < census.groups.size
+      and not rules.approved.has(census.groups.key_at(group))
+      and census.groups.value_at(group).lines <= rules.rare_lines
   }
 
-  claim every shape, group in census.groups {
-    if group.lines <= rules.rare_lines and not rules.approved.has(shape) {
-      result.findings.any(finding => finding.shape == shape)
-    }
-  }
-
-  claim every finding in result.findings {
-    if finding.explanation is some(explanation) {
-      slips.turn_into(explanation.slips, explanation.usual.shape, finding.shape)
+  tested claim every group in 0..census.groups.size {
+    if census.groups.value_at(group).lines <= rules.rare_lines
+        and not rules.approved.has(census.groups.key_at(group)) {
+      result.flagged.has(group)
     }
   }
 
   usuals = usual_shapes(census, rules)
   timelines = events.find(census, usuals.map(usual => usual.group), rules.window)
   by_event = coincidence.of_groups(census, timelines, rules.window)
-  neighbors = census.neighbors()
-  var found = List<Finding>(), at = 0
-  for shape, group in census.groups {
-    if rules.status(shape, group.lines) == :rare {
-      found.push(Finding {
-        shape,
-        lines: group.lines,
-        first: group.first,
-        explanation: explain.nearest(shape, usuals, neighbors[at]),
-        coincidences: by_event.map(by_group => by_group[at]),
-      })
-    }
-
-    at += 1
+  var flagged = List<Int>()
+  for group in 0..census.groups.size {
+    lines = census.groups.value_at(group).lines
+    if rules.status(census.groups.key_at(group), lines) == :rare { flagged.push(group) }
   }
 
-  Survey { timelines, findings: found.sorted_by(finding => finding.lines) }
+  flagged.sort_by_int(group => census.groups.value_at(group).lines)
+  Survey { timelines, flagged, usuals, by_event, neighbors: census.neighbors() }
+}
+
+// Makes the finding for one of the flagged groups.
+pub fn Survey.finding(self, census: Census, group: Int) -> Finding {
+  require 0 <= group < census.groups.size
+  tested claim result.shape == census.groups.key_at(group)
+  tested claim result.lines == census.groups.value_at(group).lines
+  tested claim result.first == census.groups.value_at(group).first
+  tested claim if result.explanation is some(explanation) {
+    slips.turn_into(explanation.slips, explanation.usual.shape, result.shape)
+  }
+
+  shape = census.groups.key_at(group)
+  Finding {
+    shape,
+    lines: census.groups.value_at(group).lines,
+    first: census.groups.value_at(group).first,
+    explanation: explain.nearest(shape, @usuals, @neighbors[group]),
+    coincidences: @by_event.map(by_group => by_group[group]),
+  }
 }
 
 fn usual_shapes(census: Census, rules: Rules) -> List<Usual> {

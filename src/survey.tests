@@ -1,9 +1,12 @@
 import ./plain { Scrap }
 
-fn findings(census: Census, rules: Rules) -> List<Finding> { Survey.of(census, rules).findings }
-
 fn flagged(capture: Str, rules: Rules) -> List<Text> {
-  findings(Census.of(capture, '\n'), rules).map(finding => finding.shape.utf8_lossy())
+  census = Census.of(capture, '\n')
+  Survey.of(census, rules).flagged.map(group => census.groups.key_at(group).utf8_lossy())
+}
+
+fn Survey.findings(self, census: Census) -> List<Finding> {
+  @flagged.map(group => @finding(census, group))
 }
 
 test "one line in 10,000 is rare, rounded up" {
@@ -24,11 +27,11 @@ test "an approved shape isn't flagged, however rare, and the others still are" {
 
 test "a rare shape is explained by a common or an approved one, and never by another rare one" {
   census = Census.of("+1.5 g\n+1.5 g\n-1.5 g\n-15 g\n", '\n')
-  unapproved = findings(census, Rules { rare_lines: 1 })
-  expect unapproved[1].explanation?.usual.shape == "+9.9_aN".bytes
+  unapproved = Survey.of(census, Rules { rare_lines: 1 })
+  expect unapproved.findings(census)[1].explanation?.usual.shape == "+9.9_aN".bytes
 
-  approved = findings(census, Rules { rare_lines: 1, approved: Set.of(["-9.9_aN".bytes]) })
-  expect approved[0].explanation?.usual.shape == "-9.9_aN".bytes
+  approved = Survey.of(census, Rules { rare_lines: 1, approved: Set.of(["-9.9_aN".bytes]) })
+  expect approved.findings(census)[0].explanation?.usual.shape == "-9.9_aN".bytes
 }
 
 test "events are read from common and approved lines, and not from rare ones" {
@@ -41,10 +44,9 @@ test "events are read from common and approved lines, and not from rare ones" {
 
 test "a fault at each crossing of zero coincides with that, and with nothing else" {
   swing = "1.5 g\n".repeat(30) + "1.5-g\n" + "-1.5 g\n".repeat(30)
-  [finding] = findings(Census.of(swing.repeat(3), '\n'), Rules { rare_lines: 3, window: 1 }) else {
-    panic("there should be one finding")
-  }
-
+  census = Census.of(swing.repeat(3), '\n')
+  survey = Survey.of(census, Rules { rare_lines: 3, window: 1 })
+  [finding] = survey.findings(census) else panic("there should be one finding")
   expect finding.coincidences.map(it => (it.event, it.lines_near, it.all_lines_near, it.verdict))
     == [(:zero, 3, 13, :coincides), (:range, 0, 0, :no), (:unit, 0, 0, :no)]
 }
@@ -52,7 +54,9 @@ test "a fault at each crossing of zero coincides with that, and with nothing els
 test "each finding has a real line, at its exact offset" (scraps: List<Scrap>, rare_lines: u8) {
   capture = plain.capture_of(scraps)
   lines = plain.lines_of(capture, '\n')
-  for finding in findings(Census.of(capture, '\n'), Rules { rare_lines }) {
+  census = Census.of(capture, '\n')
+  survey = Survey.of(census, Rules { rare_lines })
+  for finding in survey.findings(census) {
     Line { number, offset, text } = finding.first
     expect text == lines[number - 1]
     expect offset == lines[..number - 1].sum(line => line.size)
