@@ -1,6 +1,7 @@
 import sim
 import system { FakeDisk }
 import ./plain { Scrap }
+import ./samples
 
 with Fs, Disk, FileInfo, FileControl = FakeDisk.new()
 
@@ -9,7 +10,11 @@ fn expect_same_as_whole(text: [u8], line_end: u8, piece_bytes: PieceBytes) {
   expect identical_census(count("capture", line_end, piece_bytes), Census.of(text, line_end))
 }
 
-fn identical_census(a: Census, b: Census) -> Bool { a == b and a.groups.keys() == b.groups.keys() }
+// Only the division into sections may differ.
+fn identical_census(a: Census, b: Census) -> Bool {
+  (a.groups, a.groups.keys(), a.units, a.lines, a.bytes, samples.line_states(a))
+    == (b.groups, b.groups.keys(), b.units, b.lines, b.bytes, samples.line_states(b))
+}
 
 test "it doesn't matter where the pieces are cut" (scraps: List<Scrap>, size: u8) {
   expect_same_as_whole(plain.capture_of(scraps), each('\n', '\r'), Int(size) + 1)

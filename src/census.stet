@@ -1,30 +1,21 @@
 // Groups the lines of a capture by their shapes, and keeps the order in which they came.
 import masks
+import ./history { Cursor, Recorder, Section, State }
 import ./layout { Layout, Span }
 import ./marks { block_bytes }
 
-const max_run_lines = 65_535
+// How far past a shape's first line its neighbor may be.
+const neighbor_reach = 65_535
 
 // A line as it stands in the capture, with its ending. Numbers start at 1, and offsets at 0.
 pub data Line { number: Int, offset: Int, text: List<u8> }
 
 pub data Group { lines: Int, first: Line, layout: Layout? }
 
-// Consecutive lines that have the same shape and unit, and either all read zero or all don't.
-// Which shapes are rare isn't known until the end, and a pipe can't be read twice, so the runs keep
-// what's needed to find the events afterward. A restless capture has one for each line, so they're
-// kept small.
-pub data Run {
-  group: u32,  // a position in the census's groups
-  unit: u32,   // a position in its units
-  is_zero: Bool,
-  lines: u16,
-}
-
 pub type Census {
   pub readonly groups: Map<List<u8>, Group> = Map(),  // by shape, in order of first appearance
   pub readonly units: Set<List<u8>> = Set(),          // lines with no unit have the empty one
-  pub readonly runs: List<Run> = [],
+  pub readonly sections: List<Section> = [],
   pub readonly lines: Int = 0,
   pub readonly bytes: Int = 0,
 }
@@ -37,6 +28,8 @@ data Pattern {
   number: u64 = 0,
   unit: u64 = 0,
   is_zero: Bool = true,
+  group: Int = 0,
+  kind: u16 = 0,
 }
 
 pub fn Census.new() -> Census { Census {} }
@@ -45,23 +38,27 @@ pub fn Census.new() -> Census { Census {} }
 // end, they're a line too.
 pub simd fn Census.of(text: [u8], line_end: u8) -> Census {
   tested claim result.groups.values().sum(group => group.lines) == result.lines
-  tested claim result.runs.sum(run => run.lines) == result.lines
+  tested claim result.sections.sum(section => section.runs.sum(run => Int(run.lines)))
+    == result.lines
   tested claim every _, group in result.groups {
     text[group.first.offset..].starts_with(group.first.text)
   }
 
   marked = marks.mark(text, line_end)
-  var census = Census {}, pattern = Pattern {}, start: Size = 0, repeats = 0
+  var census = Census {}, pattern = Pattern {}, start: Size = 0, repeats: u16 = 0
+  var recorder = Recorder.new()
   for block, line_ends in marked.line_ends {
     var left = line_ends
     while left != 0 {
       end = block * block_bytes + masks.first_set_bit(left) + 1
-      if end - start == pattern.size and pattern.matches(text, marked.symbols, start) {
+      if end - start == pattern.size
+          and repeats < u16.max_value()
+          and pattern.matches(text, marked.symbols, start) {
         repeats += 1
       } else {
-        census.repeat_last_line(repeats, pattern.size)
+        census.repeat(edit recorder, pattern, repeats)
         repeats = 0
-        pattern = census.add_line(text[start..end], marked.symbols[start..end])
+        pattern = census.add_line(edit recorder, text[start..end], marked.symbols[start..end])
       }
 
       start = end
@@ -69,8 +66,12 @@ pub simd fn Census.of(text: [u8], line_end: u8) -> Census {
     }
   }
 
-  census.repeat_last_line(repeats, pattern.size)
-  if start < text.size { _ = census.add_line(text[start..], marked.symbols[start..]) }
+  census.repeat(edit recorder, pattern, repeats)
+  if start < text.size {
+    _ = census.add_line(edit recorder, text[start..], marked.symbols[start..])
+  }
+
+  census.sections = recorder.finish()
   census
 }
 
@@ -95,7 +96,9 @@ fn columns(span: Span) -> u64 {
 }
 
 // Counts any line, and returns the pattern of the lines that would continue its run.
-fn Census.add_line(edit self, text: [u8], shape: [u8]) -> Pattern {
+fn Census.add_line(edit self, edit recorder: Recorder, text: [u8], shape: [u8]) -> Pattern {
+  if recorder.is_section_full() { recorder.close_section() }
+
   start = @bytes
   group = @groups.position(shape) else @add_group(text, shape)
   no_columns = Span { from: 0, to: 0 }
@@ -104,14 +107,25 @@ fn Census.add_line(edit self, text: [u8], shape: [u8]) -> Pattern {
 
   // Both kinds of decimal point come before '0' in ASCII.
   is_zero = text[number.from..number.to].all(byte => byte <= '0')
-  @add_run(Run { group: u32(group), unit: @unit_id(text[unit.from..unit.to]), is_zero, lines: 1 })
+  state = State { group: u32(group), unit: @unit_id(text[unit.from..unit.to]), is_zero }
+  kind = recorder.number_of(state)
+  recorder.add(kind, 1)
   @groups.value_at(group).lines += 1
   @lines += 1
   @bytes += text.size
   if text.size >= block_bytes { return Pattern {} }
 
   line = columns(Span { from: 0, to: text.size })
-  Pattern { start, size: text.size, line, number: columns(number), unit: columns(unit), is_zero }
+  Pattern {
+    start,
+    size: text.size,
+    line,
+    number: columns(number),
+    unit: columns(unit),
+    is_zero,
+    group,
+    kind,
+  }
 }
 
 fn Census.add_group(edit self, text: [u8], shape: [u8]) -> Int {
@@ -120,38 +134,23 @@ fn Census.add_group(edit self, text: [u8], shape: [u8]) -> Int {
 }
 
 fn Census.unit_id(edit self, unit: [u8]) -> u32 {
-  if @runs.last() is some(run) and @units.key_at(run.unit) == unit { return run.unit }
   if @units.position(unit) is some(known) { return u32(known) }
 
   @units.add(unit)
   u32(@units.size - 1)
 }
 
-fn Census.add_run(edit self, run: Run) {
-  if edit @runs.last() is some(last)
-      and last == Run { ..run, lines: last.lines }
-      and Int(last.lines) + run.lines <= max_run_lines {
-    last.lines += run.lines
-  } else {
-    @runs.push(run)
-  }
-}
-
-fn Census.repeat_last_line(edit self, repeats: Int, line_bytes: Size) {
+fn Census.repeat(edit self, edit recorder: Recorder, pattern: Pattern, repeats: u16) {
   if repeats == 0 { return }
 
-  last = @runs[@runs.size - 1]
-  for done in 0..repeats by max_run_lines {
-    @add_run(Run { ..last, lines: u16(min(repeats - done, max_run_lines)) })
-  }
-
-  @groups.value_at(last.group).lines += repeats
+  recorder.add(pattern.kind, repeats)
+  @groups.value_at(pattern.group).lines += repeats
   @lines += repeats
-  @bytes += repeats * line_bytes
+  @bytes += repeats * pattern.size
 }
 
 // Adds the census of the text that comes next in the capture.
-pub fn Census.append(edit self, next: Census) {
+pub fn Census.append(edit self, take next: Census) {
   var group_ids = List<u32>(), unit_ids = List<u32>()
   for shape, group in next.groups {
     at = @groups.position(shape) else {
@@ -165,10 +164,8 @@ pub fn Census.append(edit self, next: Census) {
   }
 
   for unit in next.units { unit_ids.push(@unit_id(unit)) }
-  for run in next.runs {
-    @add_run(Run { ..run, group: group_ids[run.group], unit: unit_ids[run.unit] })
-  }
-
+  for edit section in next.sections { section.renumber(@lines, group_ids, unit_ids) }
+  @sections.append(take next.sections)
   @lines += next.lines
   @bytes += next.bytes
 }
@@ -178,13 +175,36 @@ pub fn Census.by_size(self) -> List<Int> {
   List.filled_by(@groups.size, at => at).sorted_by(at => -@groups.value_at(at).lines)
 }
 
-// Returns, for each group, the groups of the runs before and after its first one.
-pub fn Census.neighbors(self) -> List<List<Int>> {
-  var found = List<List<Int>>()
-  for at, run in @runs {
-    if run.group < found.size { continue }
-    found.push([at - 1, at + 1].filter_map(beside => @runs.get(beside).map(it => Int(it.group))))
-  }
+// The groups of the line before a group's first, and of the next line that differs from that first
+// one in its shape, its unit or whether it reads zero.
+pub data Neighbors { before: u32? = none, after: u32? = none }
 
-  found
+pub fn Neighbors.groups(self) -> List<Int> {
+  [@before, @after].filter_map(group => group.map(it => Int(it)))
+}
+
+// Returns the neighbors of each group.
+pub fn Census.neighbors(self) -> List<Neighbors> {
+  var cursor = Cursor.new(), end = 0
+  List.filled_by(@groups.size, group => {
+    first = @groups.value_at(group).first.number - 1
+
+    // The cursor can't go back, and it's here already if this line ended the last group's search.
+    before: u32? = if first == end {
+      u32.of(group - 1)
+    } else {
+      cursor.state_at(@sections, first - 1).group
+    }
+
+    state = cursor.state_at(@sections, first)
+    end = first + 1
+    while end < min(@lines, first + neighbor_reach) and cursor.state_at(@sections, end) == state {
+      end += 1
+    }
+
+    Neighbors {
+      before,
+      after: if end < @lines { cursor.state_at(@sections, end).group } else { none },
+    }
+  })
 }

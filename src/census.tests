@@ -1,4 +1,5 @@
 import ./plain { PlainGroup, Scrap }
+import ./samples
 
 fn expect_plain_census(capture: [u8], line_end: u8) {
   census = Census.of(capture, line_end)
@@ -10,24 +11,7 @@ fn expect_plain_census(capture: [u8], line_end: u8) {
   expect groups == plain.groups_of(capture, line_end)
   expect census.lines == plain.lines_of(capture, line_end).size
   expect census.bytes == capture.size
-  expect line_states(census) == plain.lines_of(capture, line_end).map(line => plain_state(line))
-}
-
-data LineState { shape: List<u8>, unit: List<u8>, is_zero: Bool }
-
-fn line_states(census: Census) -> List<LineState> {
-  census.runs.flat_map(run => {
-    shape = census.groups.key_at(run.group)
-    unit = census.units.key_at(run.unit)
-    List.filled(run.lines, LineState { shape, unit, is_zero: run.is_zero })
-  })
-}
-
-fn plain_state(line: [u8]) -> LineState {
-  shape = plain.shape_of(line)
-  found = layout.find(shape) else return LineState { shape, unit: [], is_zero: true }
-  is_zero = not line[found.number.from..found.number.to].any(byte => byte is '1'..='9')
-  LineState { shape, unit: line[found.unit.from..found.unit.to], is_zero }
+  expect samples.line_states(census) == plain.states_of(capture, line_end)
 }
 
 test "lines that differ only within their classes share a shape" {
@@ -61,10 +45,36 @@ test "one changed byte is noticed in any column, in lines on both sides of a blo
 
 test "a steady reading takes few runs, however long it lasts" {
   census = Census.of("1 g\n".repeat(140_000), '\n')
-  expect census.runs.size <= 4
-  expect census.runs.sum(run => Int(run.lines)) == 140_000
+  runs = census.sections.flat_map(section => section.runs)
+  expect runs.size <= 4
+  expect runs.sum(run => Int(run.lines)) == 140_000
 }
 
+test "a restless capture is kept in several sections" {
+  capture = "1 g\n22 kg\n0 g\n".repeat(3_000)
+  expect Census.of(capture, '\n').sections.size > 1
+  expect_plain_census(capture, '\n')
+}
+
+fn neighbors_in(census: Census) -> List<List<Int>> { census.neighbors().map(it => it.groups()) }
+
 test "a group's neighbors are those of its first line" {
-  expect Census.of("1\n1\na\n-\na\n+\n", '\n').neighbors() == [[1], [0, 2], [1, 1], [1]]
+  expect neighbors_in(Census.of("1\n1\na\n-\na\n+\n", '\n')) == [[1], [0, 2], [1, 1], [1]]
+}
+
+test "a neighbor has to be within reach" {
+  expect neighbors_in(Census.of("1\n".repeat(65_535) + "a\n", '\n')) == [[1], [0]]
+  expect neighbors_in(Census.of("1\n".repeat(65_536) + "a\n", '\n')) == [[0], [0]]
+}
+
+test "neighbors are found as by reading each line" (seed: u64) {
+  capture = samples.soak(seed)
+  census = samples.census_in_parts(capture, seed)
+  states = plain.states_of(capture, '\n')
+  for group, found in neighbors_in(census) {
+    first = try states.find_where(state => state.shape == census.groups.key_at(group))
+    beside = [states.get(first - 1), states[first..].first_where(state => state != states[first])]
+    expect found.map(at => copy census.groups.key_at(at))
+      == beside.filter_map(state => state?.shape)
+  }
 }

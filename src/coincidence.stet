@@ -18,48 +18,46 @@ pub data Coincidence {
   verdict: Verdict,
 }
 
-// Returns, for each event, how each group coincides with it.
-pub fn of_groups(census: Census, timelines: [Timeline], window: Size) -> List<List<Coincidence>> {
-  bursts = bursts_by_group(census, window)
-  timelines.map(timeline => {
-    all_lines_near = timeline.lines_near()
-    usual_share = F64(all_lines_near) / F64(census.lines)
-    near = lines_near_by_group(census, timeline)
-    List.filled_by(near.size, group => {
-      share = F64(near[group]) / F64(census.groups.value_at(group).lines)
-      verdict = verdict_on(share, usual_share, bursts[group])
-      Coincidence { event: timeline.event, lines_near: near[group], all_lines_near, verdict }
+// What the lines of one group have shown. Lines that are close enough to be near the same event are
+// one piece of evidence, a burst.
+pub type Evidence {
+  lines_near: [Int; 3] = [0; 3],  // by event
+  bursts: Int = 0,
+  end: Int = 0,  // the position after its last line
+}
+
+// Returns the evidence for each group, which is empty unless the group is doubted.
+pub fn gather(
+  census: Census,
+  is_doubted: [Bool],
+  timelines: [Timeline],
+  window: Size,
+) -> List<Evidence> {
+  var by_group = List.filled(census.groups.size, Evidence {}), next = [0; 3]
+  for section in census.sections {
+    section.each_stretch(is_doubted, (state, start, end) => {
+      edit evidence = by_group[state.group]
+      if evidence.bursts == 0 or start - evidence.end > 2 * window { evidence.bursts += 1 }
+      evidence.end = end
+      for timeline in timelines {
+        event = Int(timeline.event)
+        while timeline.near.get(next[event]) is some(stretch) and stretch.from < end {
+          evidence.lines_near[event] += max(min(stretch.to, end) - max(stretch.from, start), 0)
+          if stretch.to > end { break }
+          next[event] += 1
+        }
+      }
     })
-  })
-}
-
-fn lines_near_by_group(census: Census, timeline: Timeline) -> List<Int> {
-  var near = List.filled(census.groups.size, 0), next = 0, start = 0
-  for run in census.runs {
-    end = start + run.lines
-    while timeline.near.get(next) is some(stretch) and stretch.from < end {
-      near[run.group] += min(stretch.to, end) - max(stretch.from, start)
-      if stretch.to > end { break }
-      next += 1
-    }
-
-    start = end
   }
 
-  near
+  by_group
 }
 
-// Lines that are close enough to be near the same event are one piece of evidence, a burst.
-fn bursts_by_group(census: Census, window: Size) -> List<Int> {
-  var bursts = List.filled(census.groups.size, 0), ends = List.filled(census.groups.size, 0)
-  var start = 0
-  for run in census.runs {
-    if bursts[run.group] == 0 or start - ends[run.group] > 2 * window { bursts[run.group] += 1 }
-    start += run.lines
-    ends[run.group] = start
-  }
-
-  bursts
+pub fn Evidence.judge(self, timeline: Timeline, lines: Int, capture_lines: Int) -> Coincidence {
+  lines_near = @lines_near[Int(timeline.event)]
+  usual_share = F64(timeline.lines_near) / F64(capture_lines)
+  verdict = verdict_on(F64(lines_near) / F64(lines), usual_share, @bursts)
+  Coincidence { event: timeline.event, lines_near, all_lines_near: timeline.lines_near, verdict }
 }
 
 // Compares the share of a shape's lines that are near an event with the share of all lines. The

@@ -1,6 +1,7 @@
 // Finds where the readings cross zero, change range or switch units.
-import ./census { Census, Run }
-import ./layout { Layout }
+import parallel
+import ./census { Census }
+import ./history { Section, State }
 
 pub table Event | title: Str {
   zero          | "crossing zero"
@@ -11,22 +12,24 @@ pub table Event | title: Str {
 // The lines from one position up to another, counting from 0.
 pub data Stretch { from: Int, to: Int }
 
-// Where one kind of event happened. The stretches are in order, and don't touch.
-pub data Timeline { event: Event, times: Int = 0, near: List<Stretch> = [] }
-
-pub fn Timeline.lines_near(self) -> Int { @near.sum(stretch => stretch.to - stretch.from) }
+// Where one kind of event happened. The stretches are in order, and don't touch. They have every
+// line that's near an event, and no other doubted line. A restless capture has millions of events,
+// so a stretch may also take in the trusted lines between them.
+pub data Timeline { event: Event, times: Int = 0, lines_near: Int = 0, near: List<Stretch> = [] }
 
 type Side = below | zero | above
 
-// What a run of lines reads, and the position of the line after it.
-data Reading { side: Side, places: Int, unit: u32?, end: Int }
+data Reading { side: Side, places: Int, unit: u32? }
 
-fn Reading.of(run: Run, layout: Layout, end: Int) -> Reading {
+// Returns none for a doubted line, and for one that has no number.
+fn Reading.of(state: State, census: Census, is_doubted: [Bool]) -> Reading? {
+  if is_doubted[state.group] { return none }
+
+  layout = try census.groups.value_at(state.group).layout
   Reading {
-    side: if run.is_zero { :zero } else if layout.has_minus { :below } else { :above },
+    side: if state.is_zero { :zero } else if layout.has_minus { :below } else { :above },
     places: layout.places,
-    unit: if layout.unit.from < layout.unit.to { run.unit } else { none },
-    end,
+    unit: if layout.unit.from < layout.unit.to { state.unit } else { none },
   }
 }
 
@@ -35,44 +38,111 @@ fn Reading.changes_range(self, before: Reading) -> Bool {
   @places != before.places and (@unit is none or before.unit is none or @unit == before.unit)
 }
 
-// Returns a timeline for each event, in order. Only the groups in `trusted` are read, so a faulty
-// line is never its own evidence. An event lies between two readings, and what's near it is any
-// line between them and `window` lines on each side.
-pub fn find(census: Census, trusted: [Int], window: Size) -> List<Timeline> {
-  var layouts = List<Layout?>.filled(census.groups.size, none)
-  for group in trusted { layouts[group] = census.groups.value_at(group).layout }
+// The first and last of some readings. `end` is the position of the line after the last.
+data Ends<T> { first: T, start: Int, last: T, end: Int }
 
-  var zero = Timeline { event: :zero }, range = Timeline { event: :range }
-  var unit = Timeline { event: :unit }
-  var last: Reading? = none, last_with_unit: Reading? = none, end = 0
-  for run in census.runs {
-    start = end
-    end += run.lines
-    reading = Reading.of(run, layouts[run.group] else continue, end)
-    near_end = min(start + window, census.lines)
-    if last is some(before) {
-      if reading.side != before.side { zero.add(before.end - window, near_end) }
-      if reading.changes_range(before) { range.add(before.end - window, near_end) }
-    }
-
-    last = reading
-    if reading.unit is none { continue }
-    if last_with_unit is some(before) and reading.unit != before.unit {
-      unit.add(before.end - window, near_end)
-    }
-
-    last_with_unit = reading
-  }
-
-  [zero, range, unit]
+// The events in consecutive lines, and what's needed to find those at their edges.
+type Tracker {
+  window: Size,
+  capture_lines: Int,
+  zero: Timeline = Timeline { event: :zero },
+  range: Timeline = Timeline { event: :range },
+  unit: Timeline = Timeline { event: :unit },
+  readings: Ends<Reading>? = none,
+  units: Ends<u32>? = none,
+  doubted_end: Int = 0,  // no line from here on is doubted
 }
 
-// The window of an early event may reach back before the first line.
-fn Timeline.add(edit self, from: Int, to: Int) {
+// Returns a timeline for each event, in order. The doubted groups aren't read, so a faulty line is
+// never its own evidence. An event lies between two readings, and what's near it is any line
+// between them and `window` lines on each side.
+pub fn find(census: Census, is_doubted: [Bool], window: Size) -> List<Timeline> {
+  var whole = Tracker { window, capture_lines: census.lines, doubted_end: census.lines }
+  for part in parallel.map(census.sections, section => track(section, census, is_doubted, window)) {
+    whole.append(part)
+  }
+
+  [take whole.zero, take whole.range, take whole.unit]
+}
+
+fn track(section: Section, census: Census, is_doubted: [Bool], window: Size) -> Tracker {
+  readings = section.kinds.map(kind => Reading.of(kind, census, is_doubted))
+  var tracker = Tracker { window, capture_lines: census.lines }, start = section.start
+  for run in section.runs {
+    tracker.add_lines(readings[run.kind], start, start + run.lines)
+    start += run.lines
+  }
+
+  tracker
+}
+
+inline fn Tracker.add_lines(edit self, reading: Reading?, start: Int, end: Int) {
+  if reading is some(it) {
+    @add_readings(Ends { first: it, start, last: it, end })
+    if it.unit is some(unit) { @add_units(Ends { first: unit, start, last: unit, end }) }
+  } else {
+    @doubted_end = end
+  }
+}
+
+// Adds the events that lie between the readings so far and the next ones.
+inline fn Tracker.add_readings(edit self, next: Ends<Reading>) {
+  edit seen = @readings else {
+    @readings = next
+    return
+  }
+
+  (before, gap) = (seen.last, Stretch { from: seen.end, to: next.start })
+  (seen.last, seen.end) = (next.last, next.end)
+  if next.first.side != before.side { @zero.add(@around(gap), @doubted_end) }
+  if next.first.changes_range(before) { @range.add(@around(gap), @doubted_end) }
+}
+
+inline fn Tracker.add_units(edit self, next: Ends<u32>) {
+  edit seen = @units else {
+    @units = next
+    return
+  }
+
+  (before, gap) = (seen.last, Stretch { from: seen.end, to: next.start })
+  (seen.last, seen.end) = (next.last, next.end)
+  if next.first != before { @unit.add(@around(gap), @doubted_end) }
+}
+
+inline fn Tracker.around(self, lines: Stretch) -> Stretch {
+  Stretch { from: max(lines.from - @window, 0), to: min(lines.to + @window, @capture_lines) }
+}
+
+// Adds the tracker of the lines that come next in the capture.
+fn Tracker.append(edit self, next: Tracker) {
+  if next.readings is some(readings) { @add_readings(readings) }
+  if next.units is some(units) { @add_units(units) }
+  @zero.append(next.zero)
+  @range.append(next.range)
+  @unit.append(next.unit)
+}
+
+// Adds an event, given the lines that are near it.
+inline fn Timeline.add(edit self, near: Stretch, doubted_end: Int) {
   @times += 1
-  if edit @near.last() is some(last) and last.to >= from {
-    last.to = to
-  } else if from < to {
-    @near.push(Stretch { from: max(from, 0), to })
+  if edit @near.last() is some(last) and last.to >= min(near.from, doubted_end) {
+    @lines_near += near.to - max(near.from, last.to)
+    last.to = near.to
+  } else {
+    @lines_near += near.to - near.from
+    @near.push(near)
+  }
+}
+
+fn Timeline.append(edit self, next: Timeline) {
+  first = next.near.first() else return
+  @times += next.times
+  @lines_near += next.lines_near
+  if edit @near.last() is some(last) and last.to >= first.from {
+    @lines_near -= last.to - first.from
+    last.to = first.to
+    @near.extend(next.near[1..])
+  } else {
+    @near.extend(next.near)
   }
 }

@@ -1,15 +1,21 @@
 import ./plain { Scrap }
+import ./samples
+import ./layout
 
 // Trusts every shape but those with a `?`. Draws the capture with a `!` for each line that's near.
+// Each line is a section, so no stretch takes in any others.
 fn drawn(event: Event, lines: [Str], window: Size = 1) -> Text {
-  census = Census.of(lines.join("\n") + "\n", '\n')
-  trusted = census.by_size().filter(group => not census.groups.key_at(group).has('?'))
-  near = near_lines(find(census, trusted, window)[Int(event)], census.lines)
+  var census = Census.new()
+  for line in lines { census.append(Census.of("{line}\n", '\n')) }
+  is_doubted = census.groups.map((shape, _) => shape.has('?'))
+  near = near_lines(find(census, is_doubted, window)[Int(event)], census.lines)
   near.map(is_near => if is_near { '!' } else { u8('.') }).utf8_lossy()
 }
 
 fn near_lines(timeline: Timeline, lines: Size) -> List<Bool> {
-  List.filled_by(lines, at => timeline.near.any(stretch => stretch.from <= at < stretch.to))
+  var near = List.filled(lines, false)
+  for stretch in timeline.near { near[stretch.from..stretch.to].fill(true) }
+  near
 }
 
 test "zero is crossed by changing sign, and by reaching or leaving it" {
@@ -55,33 +61,49 @@ fn plain_happens(event: Event, a: PlainReading, b: PlainReading) -> Bool {
   }
 }
 
-test "events are found as by reading each line" (scraps: List<Scrap>, doubted: Scrap) {
-  event = each(Event.all)
-  window = each(0, 1, 3)
-  capture = plain.capture_of(scraps)
+fn expect_plain_events(capture: [u8], census: Census, doubted: [List<u8>], window: Size) {
   lines = plain.lines_of(capture, '\n')
-  rare = plain.shape_of(doubted.text)
-  var readings = List<PlainReading>()
+  doubted_lines = lines.map(line => doubted.has(plain.shape_of(line)))
+  var trusted = List<PlainReading>()
   for at, line in lines {
-    reading = plain_reading(at, line) else continue
-    if plain.shape_of(line) == rare or (event == :unit and reading.unit.is_empty()) { continue }
-    readings.push(reading)
+    if not doubted_lines[at] and plain_reading(at, line) is some(reading) { trusted.push(reading) }
   }
 
-  var near = List.filled(lines.size, false), times = 0
-  for next in 1..readings.size {
-    if not plain_happens(event, readings[next - 1], readings[next]) { continue }
+  timelines = find(census, census.groups.map((shape, _) => doubted.has(shape)), window)
+  for event in Event.all {
+    readings = trusted.filter(reading => event != :unit or not reading.unit.is_empty())
+    var near = List.filled(lines.size, false), times = 0
+    for next in 1..readings.size {
+      if not plain_happens(event, readings[next - 1], readings[next]) { continue }
 
-    times += 1
-    for at in 0..lines.size {
-      if readings[next - 1].at - window < at < readings[next].at + window { near[at] = true }
+      times += 1
+      for at in 0..lines.size {
+        if readings[next - 1].at - window < at < readings[next].at + window { near[at] = true }
+      }
+    }
+
+    timeline = timelines[Int(event)]
+    expect timeline.event == event and timeline.times == times
+    expect timeline.lines_near == near.count(is_near => is_near)
+    for at, is_in_stretch in near_lines(timeline, lines.size) {
+      if near[at] or doubted_lines[at] { expect is_in_stretch == near[at] }
     }
   }
+}
 
+test "events are found as by reading each line" (scraps: List<Scrap>, doubted: Scrap) {
+  capture = plain.capture_of(scraps)
   census = Census.of(capture, '\n')
-  trusted = census.by_size().filter(group => census.groups.key_at(group) != rare)
-  timeline = find(census, trusted, window)[Int(event)]
-  expect timeline.event == event and timeline.times == times
-  expect near_lines(timeline, lines.size) == near
-  expect timeline.lines_near() == near.count(is_near => is_near)
+  expect_plain_events(capture, census, [plain.shape_of(doubted.text)], each(0, 1, 3))
+}
+
+test "a soak test's events are too, whichever shapes are doubted" (seed: u64, doubts: u8) {
+  capture = samples.soak(seed)
+  census = samples.census_in_parts(capture, seed)
+  var doubted = List<List<u8>>()
+  for at, shape in census.groups.keys() {
+    if ((doubts >> (2 * (at % 4))) & 3) == 3 { doubted.push(shape) }
+  }
+
+  for window in [0, 1, 3, 7, 31, 100] { expect_plain_events(capture, census, doubted, window) }
 }

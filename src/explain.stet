@@ -38,6 +38,7 @@ pub data Explanation {
 // Takes the cheapest explanation. Ties go to a shape in `neighbors`, the groups of the lines around
 // the rare one, and then to the shape with more lines.
 pub fn nearest(rare: [u8], usuals: [Usual], neighbors: [Int]) -> Explanation? {
+  from rare, usuals
   tested claim if result is some(found) {
     usuals.has(found.usual) and slips.turn_into(found.slips, found.usual.shape, rare)
   }

@@ -1,4 +1,5 @@
-// A plain pass over a capture, a byte at a time, which shares no code with the program.
+// A plain pass over a capture, a byte at a time, which shares only layout.find with the program.
+import ./layout
 
 pub data PlainGroup { shape: List<u8>, lines: Int, number: Int, offset: Int, text: List<u8> }
 
@@ -39,6 +40,17 @@ pub fn groups_of(capture: [u8], line_end: u8) -> List<PlainGroup> {
   }
 
   groups
+}
+
+pub data LineState { shape: List<u8>, unit: List<u8>, is_zero: Bool }
+
+pub fn states_of(capture: [u8], line_end: u8) -> List<LineState> {
+  lines_of(capture, line_end).map(line => {
+    shape = shape_of(line)
+    found = layout.find(shape) else return LineState { shape, unit: [], is_zero: true }
+    is_zero = not line[found.number.from..found.number.to].any(byte => byte is '1'..='9')
+    LineState { shape, unit: line[found.unit.from..found.unit.to], is_zero }
+  })
 }
 
 // Generated captures are made of these, so that shapes repeat and lines cross the vector blocks.

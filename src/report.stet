@@ -50,7 +50,7 @@ fn write_findings<E>(census: Census, survey: Survey, add: fn([u8]) fails E) {
 
 // Returns a text for each batch in the round that begins with the finding at position `first`.
 fn word_round(census: Census, survey: Survey, first: Size) -> List<Text> {
-  shares_near = survey.timelines.map(timeline => percent(timeline.lines_near(), census.lines))
+  shares_near = survey.timelines.map(timeline => percent(timeline.lines_near, census.lines))
   groups = survey.flagged[first..].first_items(round_findings)
   parallel.filled_by(groups.size.ceil_div(batch_findings), batch => {
     start = batch * batch_findings
@@ -88,7 +88,7 @@ fn usual_table(census: Census, rules: Rules) -> Text {
 fn event_table(timelines: [Timeline], lines: Int) -> Text {
   var rows: List<List<Text>> = [["event", "times", "lines near"]]
   for timeline in timelines {
-    near = percent(timeline.lines_near(), lines)
+    near = percent(timeline.lines_near, lines)
     rows.push([timeline.event.title, timeline.times.with_commas(), near])
   }
 

@@ -1,6 +1,7 @@
 // Decides which shapes are rare, and makes a finding of each.
-import ./census { Census, Line }
-import ./coincidence { Coincidence }
+import parallel
+import ./census { Census, Line, Neighbors }
+import ./coincidence { Coincidence, Evidence }
 import ./events { Timeline }
 import ./explain { Explanation, Usual }
 import ./slips
@@ -25,8 +26,8 @@ pub type Survey {
   pub readonly timelines: List<Timeline>,
   pub readonly flagged: List<Int>,  // groups, the rarest first, and then in the capture's order
   usuals: List<Usual>,
-  by_event: List<List<Coincidence>>,
-  neighbors: List<List<Int>>,
+  evidence: List<Evidence>,    // by group
+  neighbors: List<Neighbors>,  // by group
 }
 
 // Rounds up, so that a shape with one line is rare in a capture of any length.
@@ -54,17 +55,28 @@ pub fn Survey.of(census: Census, rules: Rules) -> Survey {
     }
   }
 
-  usuals = usual_shapes(census, rules)
-  timelines = events.find(census, usuals.map(usual => usual.group), rules.window)
-  by_event = coincidence.of_groups(census, timelines, rules.window)
   var flagged = List<Int>()
+  var usuals = List<Usual>()
+  var is_rare = List.filled(census.groups.size, false)
   for group in 0..census.groups.size {
+    shape = census.groups.key_at(group)
     lines = census.groups.value_at(group).lines
-    if rules.status(census.groups.key_at(group), lines) == :rare { flagged.push(group) }
+    if rules.status(shape, lines) == :rare {
+      flagged.push(group)
+      is_rare[group] = true
+    } else {
+      usuals.push(Usual.new(group, shape, lines))
+    }
   }
 
   flagged.sort_by_int(group => census.groups.value_at(group).lines)
-  Survey { timelines, flagged, usuals, by_event, neighbors: census.neighbors() }
+  timelines = events.find(census, is_rare, rules.window)
+  (evidence, neighbors) = parallel.both_complete(
+    () => coincidence.gather(census, is_rare, timelines, rules.window),
+    () => census.neighbors(),
+  )
+
+  Survey { timelines, flagged, usuals, evidence, neighbors }
 }
 
 // Makes the finding for one of the flagged groups.
@@ -78,22 +90,12 @@ pub fn Survey.finding(self, census: Census, group: Int) -> Finding {
   }
 
   shape = census.groups.key_at(group)
+  lines = census.groups.value_at(group).lines
   Finding {
     shape,
-    lines: census.groups.value_at(group).lines,
+    lines,
     first: census.groups.value_at(group).first,
-    explanation: explain.nearest(shape, @usuals, @neighbors[group]),
-    coincidences: @by_event.map(by_group => by_group[group]),
+    explanation: explain.nearest(shape, @usuals, @neighbors[group].groups()),
+    coincidences: @timelines.map(timeline => @evidence[group].judge(timeline, lines, census.lines)),
   }
-}
-
-fn usual_shapes(census: Census, rules: Rules) -> List<Usual> {
-  var usuals = List<Usual>()
-  for group in 0..census.groups.size {
-    shape = census.groups.key_at(group)
-    lines = census.groups.value_at(group).lines
-    if rules.status(shape, lines) != :rare { usuals.push(Usual.new(group, shape, lines)) }
-  }
-
-  usuals
 }
