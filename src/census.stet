@@ -1,8 +1,7 @@
 // Groups the lines of a capture by their shapes, and keeps the order in which they came.
-import masks
-import ./history { Cursor, Recorder, Section, State }
-import ./layout { Layout, Span }
-import ./marks { block_bytes }
+import ./counter { Counter }
+import ./history { Cursor, Section }
+import ./layout { Layout }
 
 // How far past a shape's first line its neighbor may be.
 const neighbor_reach = 65_535
@@ -20,23 +19,11 @@ pub type Census {
   pub readonly bytes: Int = 0,
 }
 
-// The last line that was looked up, as masks of its columns. Most lines repeat it.
-data Pattern {
-  start: Size = 0,
-  size: Size = 0,  // 0 if no line can match
-  line: u64 = 0,
-  number: u64 = 0,
-  unit: u64 = 0,
-  is_zero: Bool = true,
-  group: Int = 0,
-  kind: u16 = 0,
-}
-
 pub fn Census.new() -> Census { Census {} }
 
 // Counts the lines of `text`, which begins at the start of a line. If bytes follow its last line
 // end, they're a line too.
-pub simd fn Census.of(text: [u8], line_end: u8) -> Census {
+pub fn Census.of(text: [u8], line_end: u8) -> Census {
   tested claim result.groups.values().sum(group => group.lines) == result.lines
   tested claim result.sections.sum(section => section.runs.sum(run => Int(run.lines)))
     == result.lines
@@ -44,110 +31,33 @@ pub simd fn Census.of(text: [u8], line_end: u8) -> Census {
     text[group.first.offset..].starts_with(group.first.text)
   }
 
-  marked = marks.mark(text, line_end)
-  var census = Census {}, pattern = Pattern {}, start: Size = 0, repeats: u16 = 0
-  var recorder = Recorder.new()
-  for block, line_ends in marked.line_ends {
-    var left = line_ends
-    while left != 0 {
-      end = block * block_bytes + masks.first_set_bit(left) + 1
-      if end - start == pattern.size
-          and repeats < u16.max_value()
-          and pattern.matches(text, marked.symbols, start) {
-        repeats += 1
-      } else {
-        census.repeat(edit recorder, pattern, repeats)
-        repeats = 0
-        pattern = census.add_line(edit recorder, text[start..end], marked.symbols[start..end])
-      }
-
-      start = end
-      left = masks.clear_first_set_bit(left)
-    }
-  }
-
-  census.repeat(edit recorder, pattern, repeats)
-  if start < text.size {
-    _ = census.add_line(edit recorder, text[start..], marked.symbols[start..])
-  }
-
-  census.sections = recorder.finish()
-  census
+  Counter.new(line_end).finish(text)
 }
 
-// Compares a whole block, so it may say no to a line that's near the end of the text.
-inline fn Pattern.matches(self, text: [u8], symbols: [u8], start: Size) -> Bool {
-  if start + block_bytes > text.size { return false }
+// Returns the group of the next line, which begins one if its shape is new.
+pub fn Census.group_of(edit self, text: [u8], shape: [u8], guess: u32?) -> u32 {
+  if guess is some(group) and @groups.key_at(group) == shape { return group }
+  if @groups.position(shape) is some(known) { return u32(known) }
 
-  line = text[start..start + block_bytes]
-  shape = symbols[start..start + block_bytes]
-  known_line = text[@start..@start + block_bytes]
-  known_shape = symbols[@start..@start + block_bytes]
-  other_symbols = masks.bitmask_x64(k => shape[k] != known_shape[k]) & @line
-  other_unit = masks.bitmask_x64(k => line[k] != known_line[k]) & @unit
-  nonzero_digits = masks.bitmask_x64(k => line[k] > '0') & @number
-  (other_symbols | other_unit) == 0 and (nonzero_digits == 0) == @is_zero
-}
-
-fn columns(span: Span) -> u64 {
-  require span.to < block_bytes
-
-  (u64(1) << span.to) - (u64(1) << span.from)
-}
-
-// Counts any line, and returns the pattern of the lines that would continue its run.
-fn Census.add_line(edit self, edit recorder: Recorder, text: [u8], shape: [u8]) -> Pattern {
-  if recorder.is_section_full() { recorder.close_section() }
-
-  start = @bytes
-  group = @groups.position(shape) else @add_group(text, shape)
-  no_columns = Span { from: 0, to: 0 }
-  number = @groups.value_at(group).layout?.number else no_columns
-  unit = @groups.value_at(group).layout?.unit else no_columns
-
-  // Both kinds of decimal point come before '0' in ASCII.
-  is_zero = text[number.from..number.to].all(byte => byte <= '0')
-  state = State { group: u32(group), unit: @unit_id(text[unit.from..unit.to]), is_zero }
-  kind = recorder.number_of(state)
-  recorder.add(kind, 1)
-  @groups.value_at(group).lines += 1
-  @lines += 1
-  @bytes += text.size
-  if text.size >= block_bytes { return Pattern {} }
-
-  line = columns(Span { from: 0, to: text.size })
-  Pattern {
-    start,
-    size: text.size,
-    line,
-    number: columns(number),
-    unit: columns(unit),
-    is_zero,
-    group,
-    kind,
-  }
-}
-
-fn Census.add_group(edit self, text: [u8], shape: [u8]) -> Int {
   first = Line { number: @lines + 1, offset: @bytes, text }
-  @groups.position_or_insert(shape, Group { lines: 0, first, layout: layout.find(shape) })
+  u32(@groups.position_or_insert(shape, Group { lines: 0, first, layout: layout.find(shape) }))
 }
 
-fn Census.unit_id(edit self, unit: [u8]) -> u32 {
+pub fn Census.unit_id(edit self, unit: [u8], guess: u32? = none) -> u32 {
+  if guess is some(id) and @units.key_at(id) == unit { return id }
   if @units.position(unit) is some(known) { return u32(known) }
 
   @units.add(unit)
   u32(@units.size - 1)
 }
 
-fn Census.repeat(edit self, edit recorder: Recorder, pattern: Pattern, repeats: u16) {
-  if repeats == 0 { return }
-
-  recorder.add(pattern.kind, repeats)
-  @groups.value_at(pattern.group).lines += repeats
-  @lines += repeats
-  @bytes += repeats * pattern.size
+pub inline fn Census.count(edit self, group: u32, lines: Int, line_bytes: Size) {
+  @groups.value_at(group).lines += lines
+  @lines += lines
+  @bytes += lines * line_bytes
 }
+
+pub fn Census.add_sections(edit self, take sections: List<Section>) { @sections.append(sections) }
 
 // Adds the census of the text that comes next in the capture.
 pub fn Census.append(edit self, take next: Census) {

@@ -29,16 +29,21 @@ test "readings are counted as by a plain pass" (scraps: List<Scrap>) {
   expect_plain_census(plain.capture_of(scraps), each('\n', '\r'))
 }
 
+test "a soak test is counted as by a plain pass" (seed: u64) {
+  expect_plain_census(samples.soak(seed), each('\n', '\r'))
+}
+
 test "any bytes are counted as by a plain pass" (capture: List<u8>) {
   expect_plain_census(capture, each('\n', '\r'))
 }
 
-test "one changed byte is noticed in any column, in lines on both sides of a block's size" {
+test "one changed byte is noticed in any column, in lines on both sides of a row's size" {
   line = "-0.00 kg\r\n".pad_start(each(10, 32, 33, 63, 64, 65))
   byte: u8 = each('1', 'x', '\n')
   for column in 0..line.size {
-    var capture = line.repeat(10).into_bytes()
+    var capture = line.repeat(24).into_bytes()
     capture[2 * line.size + column] = byte
+    capture[14 * line.size + column] = byte  // By now the line has a pattern.
     expect_plain_census(capture, '\n')
   }
 }
@@ -53,6 +58,31 @@ test "a steady reading takes few runs, however long it lasts" {
 test "a restless capture is kept in several sections" {
   capture = "1 g\n22 kg\n0 g\n".repeat(3_000)
   expect Census.of(capture, '\n').sections.size > 1
+  expect_plain_census(capture, '\n')
+}
+
+test "a flicker may last longer than a run, and than a section" {
+  // A section that fills up within one pattern is closed when the next piece comes.
+  capture = "+0.\n+1.\n-1.\n".repeat(90_000).into_bytes()
+  var counting = Counter.new('\n')
+  counted = counting.add(capture[..1_000_000])
+  census = counting.finish(capture[counted..])
+  expect census.sections.size == 2
+  expect census.groups.map((_, group) => group.lines) == [180_000, 90_000]
+  var cursor = Cursor.new()
+  for line in 0..census.lines by 7 {
+    state = cursor.state_at(census.sections, line)
+    expect (Int(state.group), state.is_zero) == (line % 3 / 2, line % 3 == 0)
+  }
+}
+
+test "there may be more steady shapes and units than there's room for patterns" {
+  var capture = ""
+  for n in 0..150 {
+    capture += "{n.to_radix(2).replace("0", ":")} 1 g\n".repeat(10)
+    capture += "1 {Char(u8(65 + n % 26))}\n".repeat(10)
+  }
+
   expect_plain_census(capture, '\n')
 }
 

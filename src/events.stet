@@ -1,7 +1,7 @@
 // Finds where the readings cross zero, change range or switch units.
 import parallel
 import ./census { Census }
-import ./history { Section, State }
+import ./history { Flicker, FlickerLines, Place, Section, State, Twins, flicker_lines }
 
 pub table Event | title: Str {
   zero          | "crossing zero"
@@ -65,15 +65,85 @@ pub fn find(census: Census, is_doubted: [Bool], window: Size) -> List<Timeline> 
   [take whole.zero, take whole.range, take whole.unit]
 }
 
-fn track(section: Section, census: Census, is_doubted: [Bool], window: Size) -> Tracker {
-  readings = section.kinds.map(kind => Reading.of(kind, census, is_doubted))
-  var tracker = Tracker { window, capture_lines: census.lines }, start = section.start
+// What the lines of a kind read. A flickering kind has the reading of a line with only its
+// `nonzero` bit set.
+type Meaning = steady(Reading?) | flickering(Reading) | partly_doubted(Twins)
+
+simd fn track(section: Section, census: Census, is_doubted: [Bool], window: Size) -> Tracker {
+  meanings = section.kinds.map(kind => match kind {
+    :steady(state) => Meaning.steady(Reading.of(state, census, is_doubted))
+    :flickering(twins) => match Reading.of(twins.state(false, false), census, is_doubted) {
+      some(reading) if not is_doubted[twins.minus] => Meaning.flickering(reading)
+      else => Meaning.partly_doubted(twins)
+    }
+  })
+
+  var tracker = Tracker { window, capture_lines: census.lines }
+  var place = Place { line: section.start }
   for run in section.runs {
-    tracker.add_lines(readings[run.kind], start, start + run.lines)
-    start += run.lines
+    match meanings[run.kind] {
+      :steady(reading) => tracker.add_lines(reading, place.line, place.line + run.lines)
+      :flickering(reading) => section.each_flicker(run, place, (flicker, start, lines) => {
+        tracker.add_flicker(reading, flicker, start, lines)
+      })
+      :partly_doubted(twins) => section.each_flicker(run, place, (flicker, start, lines) => {
+        flicker.each_stretch(twins, start, lines, (state, from, to) => {
+          tracker.add_lines(Reading.of(state, census, is_doubted), from, to)
+        })
+      })
+    }
+
+    place = section.place_after(run, place)
   }
 
   tracker
+}
+
+inline fn side_at(nonzero: u64, below: u64, line: FlickerLines) -> Side {
+  sides: [Side; 3] = [:zero, :above, :below]
+  sides[Int(((nonzero >> line) & 1) + ((below >> line) & 1))]
+}
+
+// Finds all the crossings of zero in a flicker of trusted lines at once.
+inline fn Tracker.add_flicker(
+  edit self,
+  reading: Reading,
+  flicker: Flicker,
+  start: Int,
+  lines: FlickerLines,
+) {
+  end = start + lines
+  nonzero = flicker.nonzero
+  below = if reading.side == :below { nonzero } else { nonzero & flicker.minus }
+  first = Reading { ..reading, side: side_at(nonzero, below, 0) }
+  last = Reading { ..reading, side: side_at(nonzero, below, lines - 1) }
+  @add_readings(Ends { first, start, last, end })
+  if reading.unit is some(unit) { @add_units(Ends { first: unit, start, last: unit, end }) }
+
+  // A line's bit is set if the next line is on another side.
+  changes = (below ^ (below >> 1)) | (nonzero ^ (nonzero >> 1))
+  crossings = changes & ((u64(1) << (lines - 1)) - 1)
+  if crossings == 0 { return }
+
+  // Add them as one long event, and then correct the counts.
+  (low, high) = (crossings.trailing_zeros(), 63 - crossings.leading_zeros())
+  @zero.add(@around(Stretch { from: start + low + 1, to: start + high + 1 }), @doubted_end)
+  @zero.times += crossings.count_ones() - 1
+  between = (u64(1) << high) - (u64(1) << low)
+  @zero.lines_near -= (between & ~spread(crossings, min(2 * @window, flicker_lines))).count_ones()
+}
+
+// Widens each set bit upward, to `width` bits.
+inline fn spread(bits: u64, width: FlickerLines) -> u64 {
+  if width == 0 { return 0 }
+
+  var wide = bits, done = 1
+  while 2 * done <= width {
+    wide |= wide <<% done
+    done *= 2
+  }
+
+  wide | (wide <<% (width - done))
 }
 
 inline fn Tracker.add_lines(edit self, reading: Reading?, start: Int, end: Int) {

@@ -43,6 +43,11 @@ test "a faulty line is never its own evidence" {
   expect drawn(each(Event.all), ["-1.5 g", "?1.55 kg", "-1.5 g"]) == "..."
 }
 
+test "a negative reading that flickers to -0.0 stays below zero" {
+  census = Census.of("-0.0\n-0.1\n".repeat(50) + "0.1\n".repeat(50), '\n')
+  expect find(census, [false, false], 0)[0].times == 100
+}
+
 data PlainReading { at: Int, sign: Int, places: Int, unit: List<u8> }
 
 fn plain_reading(at: Int, line: [u8]) -> PlainReading? {

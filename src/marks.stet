@@ -1,17 +1,16 @@
-// The vector pass, which replaces each byte with its class and marks the line ends.
+// The vector lookups, which replace each byte with its class and mark the line ends.
 import masks
+import cpu/simd512
 import ./classes
 
-pub const block_bytes = 64
+pub const row_bytes = 64
+
+// As much text as the widest vector holds.
+pub type Row = [u8; row_bytes]
 
 // A table of up to 64 bytes is read by shuffles, so ASCII takes two.
 const low_symbols: [u8; 64] = symbols_from(0)
 const high_symbols: [u8; 64] = symbols_from(64)
-
-pub data Marks {
-  symbols: List<u8>,     // one for each byte
-  line_ends: List<u64>,  // a mask for each block, in which the first byte has the lowest bit
-}
 
 fn symbols_from(first: u8) -> [u8; 64] {
   var symbols = [u8(0); 64]
@@ -19,7 +18,7 @@ fn symbols_from(first: u8) -> [u8; 64] {
   symbols
 }
 
-inline fn look_up(byte: u8) -> u8 {
+pub inline fn look_up(byte: u8) -> u8 {
   claim result == classes.symbol_of(byte)
 
   low = low_symbols[Int(byte & 63)]
@@ -27,30 +26,42 @@ inline fn look_up(byte: u8) -> u8 {
   if byte < 64 { low } else if byte < 128 { high } else { 'X' }
 }
 
-pub fn mark(text: [u8], line_end: u8) -> Marks {
-  tested claim result.symbols == text.map(byte => classes.symbol_of(byte))
+pub inline fn row_at(text: [u8], at: Size) -> Row {
+  require at + row_bytes <= text.size
 
-  var symbols = List<u8>.filled(text.size, 0)
-  var line_ends = List<u64>.filled(text.size.ceil_div(block_bytes), 0)
-  mark_blocks(text, line_end, edit symbols, edit line_ends)
-  for at in text.size.round_down(block_bytes)..text.size {
-    symbols[at] = look_up(text[at])
-    if text[at] == line_end { line_ends[at / block_bytes] |= u64(1) << (at % block_bytes) }
-  }
-
-  Marks { symbols, line_ends }
+  var row = [u8(0); row_bytes]
+  for k in 0..row_bytes { row[k] = text[at + k] }
+  row
 }
 
-// Marks the whole blocks, and leaves the bytes after the last of them.
-simd fn mark_blocks(text: [u8], line_end: u8, edit symbols: [u8], edit line_ends: [u64]) {
-  require symbols.size == text.size, line_ends.size >= text.size / block_bytes
+pub inline fn symbols_of(row: Row) -> Row {
+  var symbols = [u8(0); row_bytes]
+  for k in 0..row_bytes { symbols[k] = look_up(row[k]) }
+  symbols
+}
 
-  for block in 0..text.size / block_bytes {
-    at = block * block_bytes
-    var row = [u8(0); block_bytes]
-    for k in 0..block_bytes { row[k] = text[at + k] }
-    line_ends[block] = masks.bitmask_x64(k => row[k] == line_end)
-    for k in 0..block_bytes { row[k] = look_up(row[k]) }
-    for k in 0..block_bytes { symbols[at + k] = row[k] }
+// In a row's mask, the first byte has the lowest bit.
+pub inline fn line_ends(row: Row, line_end: u8) -> u64 {
+  masks.bitmask_x64(k => row[k] == line_end)
+}
+
+// Sets `shape` to that of the text's first line, which is all of it if it has no line end.
+pub simd fn first_shape(text: [u8], line_end: u8, edit shape: List<u8>) {
+  tested claim shape
+    == text.first_items(text.find_or_end(line_end) + 1).map(byte => classes.symbol_of(byte))
+
+  simd512.enable()
+  shape.clear()
+  while shape.size + row_bytes <= text.size {
+    at = shape.size
+    row = row_at(text, at)
+    ends = line_ends(row, line_end)
+    shape.extend(symbols_of(row))
+    if ends != 0 { return shape.truncate(at + masks.first_set_bit(ends) + 1) }
+  }
+
+  for byte in text[shape.size..] {
+    shape.push(look_up(byte))
+    if byte == line_end { return }
   }
 }

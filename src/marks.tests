@@ -1,19 +1,33 @@
 import ./classes
+import ./plain
+
+fn shape_of(text: [u8], line_end: u8 = '\n') -> List<u8> {
+  var shape: List<u8> = ['?']
+  first_shape(text, line_end, edit shape)
+  shape
+}
 
 fn expect_plain_marks(text: [u8], line_end: u8) {
-  marks = mark(text, line_end)
-  expect marks.symbols == text.map(byte => classes.symbol_of(byte))
-  expect marks.line_ends.size == (text.size + 63) / 64
-  for at in 0..marks.line_ends.size * 64 {
-    is_marked = ((marks.line_ends[at / 64] >> (at % 64)) & 1) == 1
-    expect is_marked == (text.get(at) == line_end)
+  for at in 0..text.size - row_bytes + 1 by row_bytes {
+    row = row_at(text, at)
+    (symbols, ends) = (symbols_of(row), line_ends(row, line_end))
+    for k in 0..row_bytes {
+      expect symbols[k] == classes.symbol_of(text[at + k])
+      expect (((ends >> k) & 1) == 1) == (text[at + k] == line_end)
+    }
+  }
+
+  var start = 0
+  for line in plain.lines_of(text, line_end) {
+    expect shape_of(text[start..], line_end) == plain.shape_of(line)
+    start += line.size
   }
 }
 
 test "a reading's shape" {
-  expect mark("ST,-0012.5 kg\r\n", '\n').symbols == "AA,-9999.9_aaRN".bytes
-  expect mark("_#\t%µ", '\n').symbols == "UHT%XX".bytes
-  expect mark([0, 27, 127], '\n').symbols == "CCC".bytes
+  expect shape_of("ST,-0012.5 kg\r\n") == "AA,-9999.9_aaRN".bytes
+  expect shape_of("_#\t%µ") == "UHT%XX".bytes
+  expect shape_of([0, 27, 127]) == "CCC".bytes
 }
 
 test "every byte gets its class in every lane" {

@@ -1,0 +1,158 @@
+// Makes a census from text that comes a piece at a time. Most lines fit a pattern, and are counted
+// many at once. The others are looked up one by one, and some of those become patterns.
+import hint
+import cpu/simd512
+import ./census { Census, Line }
+import ./history { KindNumbers, Recorder, State, Twins, flicker_lines }
+import ./layout { Layout, Span }
+import ./marks { row_bytes }
+import ./patterns { Model, Pattern, Patterns, Sign }
+
+// A pattern costs as much as several lookups, so a group is offered one only at this interval.
+const pattern_interval = 8
+
+// It then gets one if it has just repeated, or if it has at least one line in this many.
+const pattern_share = 1000
+
+const no_columns = Span { from: 0, to: 0 }
+
+pub type Counter {
+  line_end: u8,
+  census: Census = Census.new(),
+  recorder: Recorder = Recorder.new(),
+  patterns: Patterns = Patterns.new(),
+  kinds: List<KindNumbers> = [],  // for each pattern, in the open section
+  shape: List<u8> = [],           // of the last line that was looked up
+  last: (State, u16)? = none,     // that line's state, and its number in the open section
+}
+
+pub fn Counter.new(line_end: u8) -> Counter { Counter { line_end } }
+
+// Counts lines from the start of `text`, and returns the bytes that they took. It leaves a line
+// that hasn't ended, and may leave any that begin less than a row from the end.
+pub simd fn Counter.add(edit self, text: [u8]) -> Size {
+  simd512.enable()
+  var at: Size = 0
+  while at + row_bytes <= text.size {
+    if @recorder.is_section_full() { @start_section() }
+    if @patterns.find(marks.row_at(text, at), @line_end) is some(pattern) {
+      at = @follow(pattern, text, at)
+    } else {
+      at += @add_first_line(text[at..]) else break
+    }
+  }
+
+  at
+}
+
+// Counts the rest of the text. If bytes follow its last line end, they're a line too.
+pub fn Counter.finish(take self, text: [u8]) -> Census {
+  var at = @add(text)
+  while @add_first_line(text[at..]) is some(size) { at += size }
+  if at < text.size { _ = @add_line(text[at..]) }
+  @census.add_sections((take @recorder).finish())
+  take @census
+}
+
+fn Counter.start_section(edit self) {
+  @recorder.close_section()
+  @last = none
+  for at, pattern in @patterns.all { @kinds[at] = @recorder.numbers_of(pattern.twins) }
+}
+
+// Counts the lines that fit a pattern, and returns where they end.
+inline fn Counter.follow(edit self, position: Int, text: [u8], start: Size) -> Size {
+  pattern = @patterns.all[position]
+  kinds = @kinds[position]
+  var at = start, lines = 0, minus_lines = 0
+  loop {
+    (flicker, count) = pattern.read(text, at)
+    @recorder.add_flicker(kinds, flicker, count)
+    at += count * pattern.line_bytes
+    lines += count
+    minus_lines += flicker.minus.count_ones()
+    if count < flicker_lines { break }
+  }
+
+  @census.count(pattern.twins.plus, lines - minus_lines, pattern.line_bytes)
+  @census.count(pattern.twins.minus, minus_lines, pattern.line_bytes)
+  at
+}
+
+// Returns the size of the text's first line, or none if that hasn't ended.
+fn Counter.add_first_line(edit self, text: [u8]) -> Size? {
+  hint.no_inline()
+  marks.first_shape(text, @line_end, edit @shape)
+  line = text[..@shape.size]
+  if line.last() != @line_end { return none }
+
+  before = @last?.0.group
+  state = @add_line(line)
+  lines = @census.groups.value_at(state.group).lines
+  keeps_coming = state.group == before or lines >= @census.lines / pattern_share
+  if lines % pattern_interval == 0 and keeps_coming and line.size <= row_bytes <= text.size {
+    @add_pattern(line, state, patterns.slot_of(marks.row_at(text, 0), @line_end))
+  }
+
+  line.size
+}
+
+// Counts the line whose symbols are in `shape`.
+fn Counter.add_line(edit self, line: [u8]) -> State {
+  group = @census.group_of(line, @shape, guess: @last?.0.group)
+  found = @census.groups.value_at(group).layout
+  (number, unit) = (found?.number else no_columns, found?.unit else no_columns)
+
+  // Both kinds of decimal point come before '0' in ASCII.
+  is_zero = line[number.from..number.to].all(byte => byte <= '0')
+  unit_id = @census.unit_id(line[unit.from..unit.to], guess: @last?.0.unit)
+  state = State { group, unit: unit_id, is_zero }
+  kind = if @last is some((known, kind)) and known == state {
+    kind
+  } else {
+    @recorder.number_of(:steady(state))
+  }
+
+  @recorder.add(kind, 1)
+  @census.count(group, 1, line.size)
+  @last = (state, kind)
+  state
+}
+
+fn Counter.add_pattern(edit self, line: [u8], state: State, slot: Size) {
+  if @patterns.is_full() { (@patterns, @kinds) = (Patterns.new(), []) }
+
+  found = @census.groups.value_at(state.group).layout
+  var model = Model {
+    text: line,
+    twins: Twins { plus: state.group, minus: state.group, unit: state.unit },
+    number: found?.number else no_columns,
+    unit: found?.unit else no_columns,
+    sign: none,
+  }
+
+  for other in @patterns.groups_in(slot) {
+    var twins = model.twins
+    if found?.has_minus == true { twins.plus = other } else { twins.minus = other }
+    if sign_between(@census, twins) is some(sign) {
+      (model.twins, model.sign) = (twins, sign)
+      break
+    }
+  }
+
+  @patterns.add(slot, Pattern.of(model))
+  @kinds.push(@recorder.numbers_of(model.twins))
+}
+
+// Returns none unless the groups really are twins.
+fn sign_between(census: Census, twins: Twins) -> Sign? {
+  (plus, minus) = (census.groups.key_at(twins.plus)[..], census.groups.key_at(twins.minus)[..])
+  found = try census.groups.value_at(twins.plus).layout
+  column = plus.common_prefix(minus).size
+  are_twins = not found.has_minus
+    and census.groups.value_at(twins.minus).layout == Layout { ..found, has_minus: true }
+    and plus[column] is '+' | '_'
+    and minus[column] == '-'
+    and plus[column + 1..] == minus[column + 1..]
+  if are_twins { Sign { column, plus: plus[column] } } else { none }
+}

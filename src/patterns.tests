@@ -1,0 +1,36 @@
+test "a column's bits are brought together, for lines of any size" (mask: u64, place: u8) {
+  for line_bytes in 1..=row_bytes {
+    lines = lines_in_row(line_bytes)
+    at = Int(place) % line_bytes
+    column = Column.of(at, line_bytes, lines)
+    together = ((mask & column.bits) *% column.factor) >> (64 - lines)
+    for line in 0..lines {
+      expect ((together >> line) & 1) == ((mask >> (line * line_bytes + at)) & 1)
+    }
+  }
+}
+
+fn read_grams(lines: Str) -> (Flicker, Size) {
+  model = Model {
+    text: "+1.5 g\n",
+    twins: Twins { plus: 0, minus: 1, unit: 0 },
+    number: Span { from: 1, to: 4 },
+    unit: Span { from: 5, to: 6 },
+    sign: Sign { column: 0, plus: '+' },
+  }
+
+  Pattern.of(model).read(lines + "?".repeat(row_bytes), 0)
+}
+
+test "a pattern reads each line's sign, and whether it's zero" {
+  expect read_grams("+0.0 g\n-0.1 g\n-0.0 g\n+9.0 g\n")
+    == (Flicker { minus: 0b0110, nonzero: 0b1010 }, 4)
+}
+
+test "a pattern stops at another shape or unit, wherever that is in a row" {
+  other = each(",1.5 g\n", " 1.5 g\n", "+1,5 g\n", "+1.5 t\n", "+1.5 g\r\n", "+1.5\n")
+  for before in 0..=flicker_lines + 1 {
+    lines = "+0.0 g\n".repeat(before) + other + "-1.0 g\n".repeat(9)
+    expect read_grams(lines) == (Flicker { minus: 0, nonzero: 0 }, min(before, flicker_lines))
+  }
+}
