@@ -1,35 +1,66 @@
-// Reads a capture in pieces, and counts them on all cores.
+// Reads a capture and counts it. A file is counted in parts, on all cores. A pipe is counted on
+// one, which is faster than the system can fill it.
 import cores
 import io
+import system
 import ./census { Census }
+import ./counter { Counter }
 
-// A piece and its symbols fit in one core's cache.
-const default_piece_bytes = 256 * 1024
+type Positive = Size where it > 0
 
-type PieceBytes = Size where it > 0
+pub data Sizes {
+  buffer: Positive = 128 * 1024,  // fits in one core's cache
+  least_part: Positive = 1024 * 1024,
+  parts_for_each_core: Positive = 1,
+}
 
-// A piece is cut at any byte, so its first and last lines may be shared with its neighbors.
-data Piece {
-  head: List<u8>,  // up to and including the first line end, or the whole piece if it has none
+// A part is cut at any byte, so its first and last lines may be shared with its neighbors.
+data Part {
+  head: List<u8>,  // up to and including the first line end, or the whole part if it has none
   body: Census,    // the whole lines after that
   tail: List<u8>,  // what follows the last line end
 }
 
-fn Piece.of(text: [u8], line_end: u8) -> Piece {
-  last = text.find_last(line_end) else return Piece { head: text, body: Census.new(), tail: [] }
-  first = text.find_or_end(line_end)
-  Piece {
-    head: text[..first + 1],
-    body: Census.of(text[first + 1..last + 1], line_end),
-    tail: text[last + 1..],
+// Calls `read_into` until it returns 0. It puts some bytes in a buffer, and returns how many.
+fn Part.read<E>(
+  line_end: u8,
+  buffer_bytes: Positive,
+  read_into: fn(edit [u8]) -> Int fails E,
+) -> Part {
+  var buffer = List<u8>.filled(buffer_bytes, 0), size: Size = 0
+  var head = List<u8>(), counter = Counter.new(line_end)
+  loop {
+    // A line may be of any length.
+    if size == buffer.size { buffer.grow_by(size, 0) }
+
+    kept = size
+    size += read_into(edit buffer[kept..])
+    if size == kept { break }
+
+    first_end = kept + (buffer[kept..size].find(line_end) else continue)
+    var counted: Size = 0
+    if head.is_empty() {
+      counted = first_end + 1
+      head = buffer[..counted]
+    }
+
+    counted += counter.add(buffer[counted..size])
+    size -= counted
+    buffer.copy_items(counted, 0, size)
   }
+
+  buffer.truncate(size)
+  if head.is_empty() { return Part { head: buffer, body: Census.new(), tail: [] } }
+
+  whole = (buffer.find_last(line_end) else -1) + 1
+  Part { head, body: counter.finish(buffer[..whole]), tail: buffer[whole..] }
 }
 
-// Puts the pieces together again, in order.
+// Puts the parts together again, in order.
 type Joiner { line_end: u8, census: Census = Census.new(), open_line: List<u8> = [] }
 
-fn Joiner.add(edit self, take piece: Piece) {
-  Piece { head, body, tail } = take piece
+fn Joiner.add(edit self, take part: Part) {
+  Part { head, body, tail } = take part
   @open_line.extend(head)
   if head.last() != @line_end { return }
 
@@ -43,25 +74,71 @@ fn Joiner.finish(take self) -> Census {
   take @census
 }
 
-fn next_piece(edit reader: io.Reader, piece_bytes: PieceBytes) -> List<u8>? {
-  size = min(reader.fill(piece_bytes), piece_bytes)
-  if size == 0 { return none }
-
-  text = copy reader.buffered()[..size]
-  reader.skip(size)
-  text
+// Counts the lines of a file, or of standard input if there's no path.
+pub fn count(path: Path?, line_end: u8, sizes: Sizes = Sizes {}) -> Census {
+  opened: io.File? = if path is some(named) { io.open(named) } else { io.open_stdin() }
+  match opened {
+    some(file) => count_file(file, line_end, sizes)
+    none => count_stream(line_end, sizes, read_stdin)
+  }
 }
 
-// Counts the lines of a file, or of standard input if there's no path.
-pub fn count(path: Path?, line_end: u8, piece_bytes: PieceBytes = default_piece_bytes) -> Census {
-  (joiner, _) = cores.fold_stream(
-    io.reader_or_stdin(path),
-    (edit reader) => next_piece(edit reader, piece_bytes),
+fn count_file(file: io.File, line_end: u8, sizes: Sizes) -> Census {
+  var reader = file.reader()
+  if reader.size() is some(size) and size >= 2 * sizes.least_part {
+    count_in_parts(file, size, line_end, sizes)
+  } else {
+    count_stream(line_end, sizes, (edit into) => read_next(edit reader, edit into))
+  }
+}
+
+fn count_stream<E>(line_end: u8, sizes: Sizes, read_into: fn(edit [u8]) -> Int fails E) -> Census {
+  var joiner = Joiner { line_end }
+  joiner.add(Part.read(line_end, sizes.buffer, read_into))
+  joiner.finish()
+}
+
+// An io.Reader would copy each byte once more.
+fn read_stdin(edit into: [u8]) -> Int {
+  reason: system.FsError = match Stdin.read_into(edit into) {
+    :ok(size) => return size
+    :closed => return 0
+    :failed(why) => why
+    :timed_out => :busy
+    :canceled => :canceled
+    :malformed => :other
+  }
+
+  fail io.Error { path: "standard input", reason }
+}
+
+fn read_next(edit reader: io.Reader, edit into: [u8]) -> Int {
+  size = min(reader.fill(1), into.size)
+  into[..size].copy_from(reader.buffered()[..size])
+  reader.skip(size)
+  size
+}
+
+// As with an io.Reader, a file that grows is read up to `size`, and one that shrinks is an error.
+fn count_in_parts(file: io.File, size: Size, line_end: u8, sizes: Sizes) -> Census {
+  part_bytes = max(size.ceil_div(cores.count() * sizes.parts_for_each_core), sizes.least_part)
+  joiner = cores.fold(
+    List.filled_by(size.ceil_div(part_bytes), part => part * part_bytes),
     :in_order,
     Joiner { line_end },
-    text => Piece.of(text, line_end),
-    (edit joined, take piece) => joined.add(piece),
+    start => read_part(file, start, min(start + part_bytes, size), line_end, sizes),
+    (edit joined, take part) => joined.add(part),
   )
 
   joiner.finish()
+}
+
+fn read_part(file: io.File, start: Size, end: Size, line_end: u8, sizes: Sizes) -> Part {
+  var at = start
+  Part.read(line_end, sizes.buffer, (edit into) => {
+    size = min(into.size, end - at)
+    if file.read_at(at, edit into[..size]) < size { fail file.error(:busy) }
+    at += size
+    size
+  })
 }

@@ -1,13 +1,22 @@
 import sim
-import system { FakeDisk }
+import system { FakeDisk, FakeStdin }
 import ./plain { Scrap }
 import ./samples
 
 with Fs, Disk, FileInfo, FileControl = FakeDisk.new()
 
-fn expect_same_as_whole(text: [u8], line_end: u8, piece_bytes: PieceBytes) {
+// A small file, or a pipe, is read as a stream, and a large file in parts.
+fn expect_same_as_whole(text: [u8], line_end: u8, buffer: Positive, part: Positive) {
   Fs.files["capture"] = text
-  expect identical_census(count("capture", line_end, piece_bytes), Census.of(text, line_end))
+  whole = Census.of(text, line_end)
+  for least_part in [part, text.size + 1] {
+    sizes = Sizes { buffer, least_part, parts_for_each_core: text.size + 1 }
+    expect identical_census(count("capture", line_end, sizes), whole)
+  }
+
+  with Stdin = FakeStdin.new(text) {
+    expect identical_census(count(none, line_end, Sizes { buffer }), whole)
+  }
 }
 
 // Only the division into sections may differ.
@@ -16,19 +25,35 @@ fn identical_census(a: Census, b: Census) -> Bool {
     == (b.groups, b.groups.keys(), b.units, b.lines, b.bytes, samples.line_states(b))
 }
 
-test "it doesn't matter where the pieces are cut" (scraps: List<Scrap>, size: u8) {
-  expect_same_as_whole(plain.capture_of(scraps), each('\n', '\r'), Int(size) + 1)
+test "it doesn't matter where the pieces are cut" (scraps: List<Scrap>, buffer: u8, part: u8) {
+  expect_same_as_whole(plain.capture_of(scraps), each('\n', '\r'), Int(buffer) + 1, Int(part) + 1)
+}
+
+test "nor does it in a soak test" (seed: u64, buffer: u8, part: u8) {
+  expect_same_as_whole(samples.soak(seed), '\n', 50 + 7 * Int(buffer), 300 + 21 * Int(part))
 }
 
 test "a byte-order mark and a last line with no ending are kept" {
-  expect_same_as_whole("\u{feff}1 g\r\n\n\n22 g\r\n3", '\n', each(1..20))
+  expect_same_as_whole("\u{feff}1 g\r\n\n\n22 g\r\n3", '\n', each(1, 4), each(1..20))
 }
 
 test "with faults, and pieces that finish in any order, the count is whole or it fails" {
   text = "+1.5 g\n-1.5 g\n+2.0 g\nOL\n+2.5 g\n"
   Fs.files["capture"] = text.bytes
+  sizes = Sizes { buffer: 3, least_part: each(5, 99), parts_for_each_core: 9 }
   simulate(() => {
-    counted = count("capture", '\n', 5) catch _ { return }
+    counted = count("capture", '\n', sizes) catch _ { return }
     expect identical_census(counted, Census.of(text, '\n'))
   })
+}
+
+test "a file that ends before the size that it had is an error" {
+  Fs.files["capture"] = "1 g\n2 g\n".bytes
+  file = io.open("capture")
+  expect count_in_parts(file, 9, '\n', Sizes { least_part: 3 }) fails io.Error { reason: :busy, .. }
+}
+
+test "a pipe that fails is an error" with Stdin = FakeStdin.new("1 g\n") {
+  Stdin.read_into.answer_next(each(:failed(:other), :timed_out, :canceled, :malformed))
+  expect count(none, '\n') fails io.Error { path: "standard input", .. }
 }
