@@ -60,18 +60,22 @@ fn Counter.start_section(edit self) {
   for at, pattern in @patterns.all { @kinds[at] = @recorder.numbers_of(pattern.twins) }
 }
 
-// Counts the lines that fit a pattern, and returns where they end.
+// Counts lines that fit a pattern, first steady ones and then any that flicker. Returns where they
+// end.
 inline fn Counter.follow(edit self, position: Int, text: [u8], start: Size) -> Size {
   pattern = @patterns.all[position]
   kinds = @kinds[position]
-  var at = start, lines = 0, minus_lines = 0
-  loop {
-    (flicker, count) = pattern.read(text, at)
+  steady = pattern.read_steady(text, start)
+  var at = steady.end, lines = (steady.end - start) / pattern.line_bytes
+  var minus_lines = lines * Int(steady.has_minus), is_flickering = steady.then_flickers
+  @recorder.add(kinds.of_steady(steady.has_minus, steady.is_zero), u16(lines))
+  while is_flickering {
+    (flicker, count) = pattern.read_flicker(text, at)
     @recorder.add_flicker(kinds, flicker, count)
     at += count * pattern.line_bytes
     lines += count
     minus_lines += flicker.minus.count_ones()
-    if count < flicker_lines { break }
+    is_flickering = count == flicker_lines and not flicker.is_steady(count)
   }
 
   @census.count(pattern.twins.plus, lines - minus_lines, pattern.line_bytes)

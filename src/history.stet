@@ -1,6 +1,8 @@
 // Keeps the order in which the lines came. Which shapes are rare isn't known until the end, and a
 // pipe can't be read twice, so this has what's needed to find the events afterward.
 
+pub const max_run_lines = 65_535
+
 // A section is closed once one of its lists is this long.
 const section_items = 4096
 
@@ -27,6 +29,13 @@ fn Flicker.state_at(self, twins: Twins, line: FlickerLines) -> State {
   twins.state(((@minus >> line) & 1) == 1, ((@nonzero >> line) & 1) == 0)
 }
 
+// A line's bit is set if the next line is in another state.
+inline fn Flicker.changes(self) -> u64 { (@minus ^ (@minus >> 1)) | (@nonzero ^ (@nonzero >> 1)) }
+
+pub inline fn Flicker.is_steady(self, lines: FlickerLines) -> Bool {
+  @changes().trailing_zeros() + 1 >= lines
+}
+
 // Passes `visit` each stretch of one state, with its range of positions.
 pub inline fn Flicker.each_stretch(
   self,
@@ -35,7 +44,7 @@ pub inline fn Flicker.each_stretch(
   lines: FlickerLines,
   visit: fn(State, Int, Int),
 ) {
-  changes = (@minus ^ (@minus >> 1)) | (@nonzero ^ (@nonzero >> 1))
+  changes = @changes()
   var from = 0
   while from < lines {
     to = min(from + (changes >> from).trailing_zeros() + 1, lines)
@@ -146,9 +155,12 @@ pub fn Cursor.state_at(edit self, sections: [Section], line: Int) -> State {
   }
 }
 
-// A section's numbers for the kinds of a pair of twins. The steady ones are in the order of a
-// line's two bits, with the one for minus on top.
-pub type KindNumbers { steady: [u16; 4], flickering: u16 }
+// A section's numbers for the kinds of a pair of twins.
+pub type KindNumbers { steady: [[u16; 2]; 2], flickering: u16 }
+
+pub inline fn KindNumbers.of_steady(self, has_minus: Bool, is_zero: Bool) -> u16 {
+  @steady[Int(has_minus)][Int(is_zero)]
+}
 
 // Makes sections.
 pub type Recorder {
@@ -168,9 +180,11 @@ pub fn Recorder.number_of(edit self, kind: Kind) -> u16 {
 }
 
 pub fn Recorder.numbers_of(edit self, twins: Twins) -> KindNumbers {
-  var steady = [u16(0); 4]
-  for bits in 0..4 {
-    steady[bits] = @number_of(:steady(twins.state(bits >= 2, bits % 2 == 0)))
+  var steady = [[u16(0); 2]; 2]
+  for has_minus in [false, true] {
+    for is_zero in [false, true] {
+      steady[Int(has_minus)][Int(is_zero)] = @number_of(:steady(twins.state(has_minus, is_zero)))
+    }
   }
 
   KindNumbers { steady, flickering: @number_of(:flickering(twins)) }
@@ -181,7 +195,7 @@ pub inline fn Recorder.add(edit self, kind: u16, lines: u16) {
   @lines += lines
   var left = lines
   if edit @runs.last() is some(last) and last.kind == kind {
-    added = min(lines, u16.max_value() - last.lines)
+    added = min(lines, max_run_lines - last.lines)
     last.lines += added
     left -= added
   }
@@ -195,10 +209,8 @@ pub inline fn Recorder.add_flicker(
   flicker: Flicker,
   lines: FlickerLines,
 ) {
-  Flicker { minus, nonzero } = flicker
-  changes = (minus ^ (minus >> 1)) | (nonzero ^ (nonzero >> 1))
-  if changes.trailing_zeros() + 1 >= lines {
-    return @add(kinds.steady[Int(2 * (minus & 1) + (nonzero & 1))], u16(lines))
+  if flicker.is_steady(lines) {
+    return @add(kinds.of_steady(flicker.minus != 0, flicker.nonzero == 0), u16(lines))
   }
 
   @lines += lines
@@ -206,7 +218,7 @@ pub inline fn Recorder.add_flicker(
   if edit @runs.last() is some(last)
       and last.kind == kinds.flickering
       and last.lines % flicker_lines == 0
-      and last.lines <= u16.max_value() - flicker_lines {
+      and last.lines <= max_run_lines - flicker_lines {
     last.lines += u16(lines)
   } else {
     @runs.push(Run { kind: kinds.flickering, lines: u16(lines) })

@@ -18,12 +18,62 @@ fn symbols_from(first: u8) -> [u8; 64] {
   symbols
 }
 
-pub inline fn look_up(byte: u8) -> u8 {
+inline fn look_up(byte: u8) -> u8 {
   claim result == classes.symbol_of(byte)
 
   low = low_symbols[Int(byte & 63)]
   high = high_symbols[Int(byte & 63)]
   if byte < 64 { low } else if byte < 128 { high } else { 'X' }
+}
+
+// Checking a byte's class takes only one lookup, by its low six bits. That gives a bit for each
+// class that the byte can't be in, and the top two bits settle the rest.
+const not_digit: u8 = 1
+const not_capital: u8 = 2
+const not_small: u8 = 4
+const not_plus_or_minus: u8 = 8
+const not_blank_or_minus: u8 = 16
+const class_bits: [u8; 64] = make_class_bits()
+
+fn make_class_bits() -> [u8; 64] {
+  var all = [u8(0); 64]
+  for k, edit bits in all {
+    if low_symbols[k] != '9' { bits |= not_digit }
+    if high_symbols[k] != 'A' { bits |= not_capital }
+    if high_symbols[k] != 'a' { bits |= not_small }
+    if low_symbols[k] is not '+' | '-' { bits |= not_plus_or_minus }
+    if low_symbols[k] is not '_' | '-' { bits |= not_blank_or_minus }
+  }
+
+  all
+}
+
+// The bytes that have none of the `barred` class bits, and that agree with `like` in the `fixed`
+// bits. By default, that's all of them.
+pub data Allowed { barred: u8 = 0, like: u8 = 0, fixed: u8 = 0 }
+
+pub fn Allowed.only(byte: u8) -> Allowed { Allowed { like: byte, fixed: 0xff } }
+
+// Control bytes are too scattered for this, so each allows only itself.
+pub fn Allowed.class_of(byte: u8) -> Allowed {
+  match look_up(byte) {
+    '9' => Allowed { barred: not_digit, like: byte, fixed: 0xc0 }
+    'A' => Allowed { barred: not_capital, like: byte, fixed: 0xc0 }
+    'a' => Allowed { barred: not_small, like: byte, fixed: 0xc0 }
+    'X' => Allowed { like: byte, fixed: 0x80 }
+    else => Allowed.only(byte)
+  }
+}
+
+// A minus sign, or else the class that has the symbol `plus`.
+pub fn Allowed.sign(plus: u8) -> Allowed {
+  require plus is '+' | '_'
+
+  Allowed { barred: if plus == '+' { not_plus_or_minus } else { not_blank_or_minus }, fixed: 0xc0 }
+}
+
+pub inline fn Allowed.lacks(self, byte: u8) -> Bool {
+  ((class_bits[Int(byte & 63)] & @barred) | ((byte ^ @like) & @fixed)) != 0
 }
 
 pub inline fn row_at(text: [u8], at: Size) -> Row {
@@ -34,7 +84,7 @@ pub inline fn row_at(text: [u8], at: Size) -> Row {
   row
 }
 
-pub inline fn symbols_of(row: Row) -> Row {
+inline fn symbols_of(row: Row) -> Row {
   var symbols = [u8(0); row_bytes]
   for k in 0..row_bytes { symbols[k] = look_up(row[k]) }
   symbols

@@ -42,3 +42,18 @@ test "a text may end anywhere in a block" {
 test "any bytes are marked as a plain loop would" (text: List<u8>, line_end: u8) {
   expect_plain_marks(text, line_end)
 }
+
+test "a lane allows just the bytes that it should" {
+  for model in 0..256 {
+    symbol = classes.symbol_of(u8(model))
+    (class, only) = (Allowed.class_of(u8(model)), Allowed.only(u8(model)))
+    for byte in 0..256 {
+      is_other = if symbol == 'C' { byte != model } else { classes.symbol_of(u8(byte)) != symbol }
+      expect class.lacks(u8(byte)) == is_other and only.lacks(u8(byte)) == (byte != model)
+    }
+
+    for plus in "+_".bytes {
+      expect Allowed.sign(plus).lacks(u8(model)) == (symbol != plus and symbol != '-')
+    }
+  }
+}

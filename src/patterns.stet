@@ -1,8 +1,9 @@
 // Recognizes the lines of the shapes that keep coming, as many at a time as fit in a row.
+import arrays
 import masks
-import ./history { Flicker, Kind, Recorder, State, Twins, flicker_lines }
+import ./history { Flicker, Kind, Recorder, State, Twins, flicker_lines, max_run_lines }
 import ./layout { Span }
-import ./marks { Row, row_bytes }
+import ./marks { Allowed, Row, row_bytes }
 
 // Every count up to this divides a flicker's lines.
 const max_lines_in_row = 6
@@ -40,13 +41,14 @@ fn Column.of(column: Size, line_bytes: LineBytes, lines: LinesInRow) -> Column {
   found
 }
 
+inline fn Column.gather(self, mask: u64) -> u64 { (mask & @bits) *% @factor }
+
 // What a row looks like when it's full of lines of one unit, and of one shape or its twin.
 pub type Pattern {
-  plus_key: Row,  // the symbols, but for the unit, which is there as it's printed
-  minus_key: Row,
-  unit_lanes: Row,  // all ones where a unit is
-  floor: Row,       // only a minus sign, or a reading's digit that isn't 0, is above this
-  used: u64,        // the lanes of the whole lines
+  barred: Row,  // these three rows say what's `Allowed` in each lane
+  like: Row,
+  fixed: Row,
+  floor: Row,  // only a minus sign, or a reading's digit that isn't 0, is above this
   line_ends: u64,
   numbers: u64,
   after_number: Column,
@@ -59,24 +61,25 @@ pub type Pattern {
 pub fn Pattern.of(model: Model) -> Pattern {
   line_bytes = model.text.size
   lines = lines_in_row(line_bytes)
-  var key = [u8(0); row_bytes], unit_lanes = [u8(0); row_bytes], floor = [u8(255); row_bytes]
-  for at, byte in model.text { key[at] = marks.look_up(byte) }
-  for at in model.unit.from..model.unit.to { (key[at], unit_lanes[at]) = (model.text[at], 255) }
+  var allowed = [Allowed {}; row_bytes], floor = [u8(255); row_bytes], sign = Column {}
+  for at, byte in model.text { allowed[at] = Allowed.class_of(byte) }
+  for at in model.unit.from..model.unit.to { allowed[at] = Allowed.only(model.text[at]) }
   floor[model.number.from..model.number.to].fill('0')
-
-  var minus_key = key, sign = Column {}
   if model.sign is some(Sign { column, plus }) {
-    (key[column], minus_key[column], floor[column]) = (plus, '-', '-' - 1)
+    (allowed[column], floor[column]) = (Allowed.sign(plus), '-' - 1)
     sign = Column.of(column, line_bytes, lines)
+  }
+
+  for at in line_bytes..lines * line_bytes {
+    (allowed[at], floor[at]) = (allowed[at - line_bytes], floor[at - line_bytes])
   }
 
   after_number = Column.of(model.number.to, line_bytes, lines)
   Pattern {
-    plus_key: repeated(key, line_bytes, lines),
-    minus_key: repeated(minus_key, line_bytes, lines),
-    unit_lanes: repeated(unit_lanes, line_bytes, lines),
-    floor: repeated(floor, line_bytes, lines),
-    used: u64.max_value() >> (row_bytes - lines * line_bytes),
+    barred: arrays.map(allowed, lane => lane.barred),
+    like: arrays.map(allowed, lane => lane.like),
+    fixed: arrays.map(allowed, lane => lane.fixed),
+    floor,
     line_ends: Column.of(line_bytes - 1, line_bytes, lines).bits,
     numbers: after_number.bits - Column.of(model.number.from, line_bytes, lines).bits,
     after_number,
@@ -92,24 +95,60 @@ fn lines_in_row(line_bytes: LineBytes) -> LinesInRow {
   min(row_bytes / line_bytes, min(line_bytes, max_lines_in_row))
 }
 
-fn repeated(take row: Row, line_bytes: LineBytes, lines: LinesInRow) -> Row {
-  for at in line_bytes..lines * line_bytes { row[at] = row[at - line_bytes] }
-  row
-}
-
 // Returns a mask of the bytes that don't fit.
 inline fn Pattern.misfits(self, row: Row) -> u64 {
-  var key = marks.symbols_of(row)
-  for k in 0..row_bytes {
-    key[k] = (key[k] & ~@unit_lanes[k]) | (row[k] & @unit_lanes[k])
+  masks.bitmask_x64(
+    k => Allowed { barred: @barred[k], like: @like[k], fixed: @fixed[k] }.lacks(row[k])
+  )
+}
+
+// Returns a mask with a bit at each minus sign, and after each number that isn't zero. The bits
+// inside the numbers mean nothing.
+inline fn Pattern.states(self, row: Row) -> u64 {
+  // Any digit that isn't 0 makes a carry out of its number.
+  masks.bitmask_x64(k => row[k] > @floor[k]) +% @numbers
+}
+
+// Returns the size of a row's whole lines before the first of the `stops`.
+inline fn Pattern.bytes_before(self, stops: u64) -> Size {
+  (@line_ends & ~stops & (stops -% 1)).bit_width()
+}
+
+// Lines that all have one state.
+pub data Steady {
+  end: Size,
+  has_minus: Bool,
+  is_zero: Bool,
+  then_flickers: Bool = false,  // the line at `end` fits too, but has another state
+}
+
+// Reads the lines from `start` that fit and are in the first one's state, up to a run's worth. It
+// reads only whole rows, so it leaves the last few lines of the text.
+pub inline fn Pattern.read_steady(self, text: [u8], start: Size) -> Steady {
+  step = @lines_in_row * @line_bytes
+  end = min(start + (max_run_lines - max_lines_in_row) * @line_bytes, text.size - row_bytes + 1)
+  first = @states(marks.row_at(text, start)) & (@line_ends ^ (@line_ends - 1))
+  (has_minus, is_zero) = ((first & @sign.bits) != 0, (first & @after_number.bits) == 0)
+  expected = (@sign.bits * u64(Int(has_minus))) | (@after_number.bits * u64(Int(not is_zero)))
+  var at = start
+  while at < end {
+    row = marks.row_at(text, at)
+    (misfits, states) = (@misfits(row), @states(row) & (@sign.bits | @after_number.bits))
+    if misfits != 0 or states != expected {
+      steady = @bytes_before(misfits | (states ^ expected))
+      then_flickers = steady < @bytes_before(misfits)
+      return Steady { end: at + steady, has_minus, is_zero, then_flickers }
+    }
+
+    at += step
   }
 
-  masks.bitmask_x64(k => (key[k] != @plus_key[k]) & (key[k] != @minus_key[k])) & @used
+  Steady { end: at, has_minus, is_zero }
 }
 
 // Reads up to a flicker's worth of the lines from `start` that fit, and returns how many did. It
-// reads only whole rows, so it leaves the last few lines of the text.
-pub inline fn Pattern.read(self, text: [u8], start: Size) -> (Flicker, Size) {
+// too reads only whole rows.
+pub inline fn Pattern.read_flicker(self, text: [u8], start: Size) -> (Flicker, Size) {
   step = @lines_in_row * @line_bytes
   top = ~(u64.max_value() >> @lines_in_row)
   end = min(start + flicker_lines * @line_bytes, text.size - row_bytes + 1)
@@ -118,12 +157,9 @@ pub inline fn Pattern.read(self, text: [u8], start: Size) -> (Flicker, Size) {
   var minus = u64(1) << 63, nonzero: u64 = 0, misfits: u64 = 0, at = start
   while at < end {
     row = marks.row_at(text, at)
-    above = masks.bitmask_x64(k => row[k] > @floor[k])
-
-    // Any digit that isn't 0 makes a carry out of its number.
-    carries = (above +% @numbers) & @after_number.bits
-    nonzero = (nonzero >> @lines_in_row) | ((carries *% @after_number.factor) & top)
-    minus = (minus >> @lines_in_row) | (((above & @sign.bits) *% @sign.factor) & top)
+    states = @states(row)
+    nonzero = (nonzero >> @lines_in_row) | (@after_number.gather(states) & top)
+    minus = (minus >> @lines_in_row) | (@sign.gather(states) & top)
     misfits = @misfits(row)
     if misfits != 0 { break }
     at += step
@@ -149,9 +185,8 @@ pub fn Patterns.new() -> Patterns { Patterns {} }
 
 // Returns the slot for the row's first line.
 pub inline fn slot_of(row: Row, line_end: u8) -> Size {
-  symbols = marks.symbols_of(row)
   ends = marks.line_ends(row, line_end)
-  outline = (masks.bitmask_x64(k => symbols[k] == '9') | ends) & (ends ^ (ends -% 1))
+  outline = (masks.bitmask_x64(k => row[k].is_digit()) | ends) & (ends ^ (ends -% 1))
   Int((outline *% 0x9e37_79b9_7f4a_7c15) >> (64 - slot_bits))
 }
 
