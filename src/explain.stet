@@ -1,5 +1,5 @@
 // Relates a rare shape to the usual one that it most likely slipped from.
-import ./slips { Slip }
+import ./slips { Bounds, Slip }
 
 const ending = ascii_set("RN")
 
@@ -23,10 +23,11 @@ fn Tally.of(shape: [u8]) -> Tally {
   Tally { counts }
 }
 
-simd fn Tally.distance(self, other: Tally) -> Int {
+// At least this many symbols were added, lost or replaced. Replacing one changes two counts.
+inline fn Tally.symbols_changed(self, other: Tally) -> Size {
   var total: u32 = 0
   for k in 0..64 { total += (i32(@counts[k]) - i32(other.counts[k])).abs() }
-  total
+  total.ceil_div(2)
 }
 
 pub data Explanation {
@@ -37,7 +38,7 @@ pub data Explanation {
 
 // Takes the cheapest explanation. Ties go to a shape in `neighbors`, the groups of the lines around
 // the rare one, and then to the shape with more lines.
-pub fn nearest(rare: [u8], usuals: [Usual], neighbors: [Int]) -> Explanation? {
+pub simd fn nearest(rare: [u8], usuals: [Usual], neighbors: [Int]) -> Explanation? {
   from rare, usuals
   tested claim if result is some(found) {
     usuals.has(found.usual) and slips.turn_into(found.slips, found.usual.shape, rare)
@@ -46,30 +47,43 @@ pub fn nearest(rare: [u8], usuals: [Usual], neighbors: [Int]) -> Explanation? {
   // A noisy capture has thousands of shapes, so try the likeliest first, and then only those that
   // could still win.
   tally = Tally.of(rare)
-  bounds = usuals.map(usual => usual.rank(least_cost(rare, tally, usual), neighbors))
-  likeliest = try bounds.find_min_by(bound => bound)
-  var best = from_usual(rare, usuals[likeliest], usuals)
-  var best_rank = best.map(found => found.rank(neighbors))
-  for at, bound in bounds {
-    if at == likeliest or (best_rank is some(rank) and rank < bound) { continue }
+  changed = usuals.map(usual => tally.symbols_changed(usual.tally))
+  fewest = try changed.min()
+  var likeliest = 0, likeliest_rank = no_rank
+  for at, usual in usuals {
+    if changed[at] == fewest and usual.rank(0, neighbors) < likeliest_rank {
+      (likeliest, likeliest_rank) = (at, usual.rank(0, neighbors))
+    }
+  }
 
-    next = from_usual(rare, usuals[at], usuals) else continue
-    if best_rank is some(rank) and rank < next.rank(neighbors) { continue }
-    best_rank = next.rank(neighbors)
-    best = next
+  var best = from_usual(rare, usuals[likeliest], usuals, Bounds { changed: fewest })
+  var best_rank = best?.rank(neighbors) else no_rank
+  for at, usual in usuals {
+    least = least_cost(rare, usual, changed[at])
+    if at == likeliest or least > best_rank.0 { continue }
+
+    loses_ties = usual.rank(best_rank.0, neighbors) > best_rank
+    bounds = Bounds { changed: changed[at], max_cost: best_rank.0 - Int(loses_ties) }
+    if least > bounds.max_cost { continue }
+
+    next = from_usual(rare, usual, usuals, bounds) else continue
+    rank = next.rank(neighbors)
+    if rank < best_rank { (best, best_rank) = (next, rank) }
   }
 
   best
 }
 
-// No explanation from this usual shape costs less. Replacing a symbol changes two counts.
-fn least_cost(rare: [u8], tally: Tally, usual: Usual) -> Int {
-  by_slips = 1 + tally.distance(usual.tally).ceil_div(2)
-  if rare.ends_with(usual.shape) { min(by_slips, joining_cost) } else { by_slips }
+// No explanation from this usual shape costs less.
+inline fn least_cost(rare: [u8], usual: Usual, changed: Size) -> Int {
+  may_be_joined = rare.size > usual.shape.size and rare.ends_with(usual.shape)
+  if may_be_joined { min(1 + changed, joining_cost) } else { 1 + changed }
 }
 
 // The lowest rank wins.
 type Rank = (Int, Bool, Int, Int)
+
+const no_rank: Rank = (Int.max_value(), true, 0, 0)
 
 fn Usual.rank(self, cost: Int, neighbors: [Int]) -> Rank {
   (cost, not neighbors.has(@group), -@lines, @group)
@@ -81,12 +95,13 @@ fn Explanation.cost(self) -> Int {
   if @is_joined { joining_cost } else { slips.cost(@slips) }
 }
 
-fn from_usual(rare: [u8], usual: Usual, usuals: [Usual]) -> Explanation? {
+fn from_usual(rare: [u8], usual: Usual, usuals: [Usual], bounds: Bounds) -> Explanation? {
   tested claim if result is some(found) {
     found.usual == usual and slips.turn_into(found.slips, usual.shape, rare)
   }
 
-  if body_size(rare) == 0 or body_size(usual.shape) == 0 { return none }
+  (rare_body, usual_body) = (body_size(rare), body_size(usual.shape))
+  if rare_body == 0 or usual_body == 0 { return none }
   if rare.strip_suffix(usual.shape) is some(front)
       and front.size > 1
       and usuals.any(other => other.shape.starts_with(front)) {
@@ -95,13 +110,13 @@ fn from_usual(rare: [u8], usual: Usual, usuals: [Usual]) -> Explanation? {
 
   // A capture often begins and ends in the middle of a line, and then any part of it will do.
   is_part = usual.shape.starts_with(rare) or usual.shape.ends_with(rare)
-  longer = max(body_size(rare), body_size(usual.shape))
-  if not is_part and 2 * min(body_size(rare), body_size(usual.shape)) <= longer { return none }
+  longer = max(rare_body, usual_body)
+  if not is_part and 2 * min(rare_body, usual_body) <= longer { return none }
 
   // Any shape can be turned into any other, so most of the line has to be left as it was.
-  found = slips.between(usual.shape, rare)
+  found = slips.between(usual.shape, rare, bounds)
   kept = usual.shape.size - found.sum(slip => slip.change.symbols_lost())
-  shared_ending = min(rare.size - body_size(rare), usual.shape.size - body_size(usual.shape))
+  shared_ending = min(rare.size - rare_body, usual.shape.size - usual_body)
   if not is_part and 2 * (kept - shared_ending) <= longer { return none }
 
   Explanation { usual, slips: found, is_joined: false }

@@ -61,6 +61,6 @@ test "stopping early finds what trying every shape does" (noises: List<List<u8>>
   rare = concat([each("", "AA,+"), damaged(noise)])
   if usuals.any(usual => usual.shape == rare) { return }
 
-  candidates = usuals.filter_map(usual => from_usual(rare, usual, usuals))
+  candidates = usuals.filter_map(usual => from_usual(rare, usual, usuals, Bounds {}))
   expect nearest(rare, usuals, [2]) == candidates.min_by(found => found.rank([2]))
 }

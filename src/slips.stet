@@ -65,90 +65,113 @@ pub spec fn turn_into(slips: [Slip], usual: [u8], rare: [u8]) -> Bool {
   }
 }
 
+// What a caller can say to shorten the search.
+pub data Bounds {
+  changed: Size = 0,                // at least this many symbols were added, lost or replaced
+  max_cost: Int = Int.max_value(),  // if every account costs more, any will do
+}
+
 // Returns the cheapest account that it finds. A tie goes to two slips, which leave more unchanged.
-pub fn between(usual: [u8], rare: [u8]) -> List<Slip> {
+pub fn between(usual: [u8], rare: [u8], bounds: Bounds = Bounds {}) -> List<Slip> {
   tested claim turn_into(result, usual, rare)
 
-  var best = List<Slip>()
-  best.push(one_slip(usual, rare) else return [])
-  (start, end) = shared_ends(usual, rare)
-  for removed in 0..small_slip + 1 {
-    for added in 0..small_slip + 1 {
-      early = two_slips(usual, rare, start + removed, start + added)
-      if early is some(pair) and cost(pair) <= cost(best) { best = pair }
+  shorter = min(usual.size, rare.size)
+  shared = Shared { start: shared_start(usual, rare), end: shared_end(usual, rare) }
+  (start, end) = (shared.start, min(shared.end, shorter - shared.start))
+  only = slip_at(start, usual[start..usual.size - end], rare[start..rare.size - end]) else return []
+  most = min(only.change.cost(), bounds.max_cost)
+  match cheapest_pair(usual, rare, shared, 2 + bounds.changed, most) {
+    some([first, second]) => [first, second]
+    none => [only]
+  }
+}
 
-      late = two_slips(usual, rare, usual.size - end - removed, rare.size - end - added)
-      if late is some(pair) and cost(pair) <= cost(best) { best = pair }
+// Only takes a pair that costs up to `most`, and stops at one that costs `least`.
+fn cheapest_pair(usual: [u8], rare: [u8], shared: Shared, least: Int, most: Int) -> [Slip; 2]? {
+  (start, end) = (shared.start, min(shared.end, min(usual.size, rare.size) - shared.start))
+  var limit = most, best: [Slip; 2]? = none
+  for removed in reverse 0..small_slip + 1 {
+    for added in reverse 0..small_slip + 1 {
+      early = (start + removed, start + added)
+      late = (usual.size - end - removed, rare.size - end - added)
+      for (usual_cut, rare_cut) in [late, early] {
+        if limit < least { return best }
+
+        // On each side, a difference in size takes symbols that were added or lost.
+        shift = rare_cut - usual_cut
+        if 2 + shift.abs() + (rare.size - usual.size - shift).abs() > limit { continue }
+
+        pair = two_slips(usual, rare, shared, usual_cut, rare_cut) else continue
+        pair_cost = pair[0].change.cost() + pair[1].change.cost()
+        if pair_cost <= limit { (limit, best) = (pair_cost - 1, pair) }
+      }
     }
   }
 
   best
 }
 
-// Returns a slip from each side of a cut, if the shapes differ on both sides.
-fn two_slips(usual: [u8], rare: [u8], usual_cut: Int, rare_cut: Int) -> [Slip; 2]? {
-  tested claim if result is some(pair) { turn_into(pair, usual, rare) }
+// How many symbols two shapes share at each end. Those may overlap.
+data Shared { start: Size, end: Size }
 
+// Returns a slip from each side of a cut, if the shapes differ on both sides. On each side, it
+// leaves out all that they share at the start, and then all that they share at the end.
+inline fn two_slips(
+  usual: [u8],
+  rare: [u8],
+  shared: Shared,
+  usual_cut: Int,
+  rare_cut: Int,
+) -> [Slip; 2]? {
   if not (0 <= usual_cut <= usual.size and 0 <= rare_cut <= rare.size) { return none }
 
-  first = try one_slip(usual[..usual_cut], rare[..rare_cut])
-  second = try one_slip(usual[usual_cut..], rare[rare_cut..])
-  [first, Slip { at: usual_cut + second.at, change: second.change }]
+  start = min(shared.start, min(usual_cut, rare_cut))
+  before = shared_end(usual[start..usual_cut], rare[start..rare_cut])
+  first = try slip_at(start, usual[start..usual_cut - before], rare[start..rare_cut - before])
+
+  after = shared_start(usual[usual_cut..], rare[rare_cut..])
+  (usual_at, rare_at) = (usual_cut + after, rare_cut + after)
+  end = min(shared.end, min(usual.size - usual_at, rare.size - rare_at))
+  second = try slip_at(usual_at, usual[usual_at..usual.size - end], rare[rare_at..rare.size - end])
+  [first, second]
 }
 
-fn one_slip(usual: [u8], rare: [u8]) -> Slip? {
-  tested claim if result is some(slip) { turn_into([slip], usual, rare) } else { usual == rare }
-
-  if usual == rare { return none }
-
-  (start, end) = shared_ends(usual, rare)
-  Slip {
-    at: start,
-    change: change_of(usual[start..usual.size - end], rare[start..rare.size - end]),
+// Returns the slip that puts `rare` in the place of `usual`, or none if both are empty.
+inline fn slip_at(at: Size, usual: [u8], rare: [u8]) -> Slip? {
+  if usual.is_empty() and rare.is_empty() {
+    none
+  } else {
+    Slip { at, change: change_of(usual, rare) }
   }
 }
 
-// Returns how many symbols the shapes share at the start, and how many more at the end.
-fn shared_ends(a: [u8], b: [u8]) -> (Size, Size) {
-  tested claim result.0 + result.1 <= min(a.size, b.size)
-  tested claim a[..result.0] == b[..result.0] and a[a.size - result.1..] == b[b.size - result.1..]
-
-  shorter = min(a.size, b.size)
-  start = shared_start(a[..shorter], b[..shorter])
-  left = shorter - start
-  (start, shared_end(a[a.size - left..], b[b.size - left..]))
-}
-
-// Compares eight symbols at a time.
 inline fn shared_start(a: [u8], b: [u8]) -> Size {
-  require a.size == b.size
-
-  var at: Size = 0
-  while at + 8 <= a.size {
-    differences = a.load_le64(at) ^ b.load_le64(at)
-    if differences != 0 { return at + differences.trailing_zeros() / 8 }
-    at += 8
+  shorter = min(a.size, b.size)
+  var size: Size = 0
+  while size + 8 <= shorter {
+    differences = a.load_le64(size) ^ b.load_le64(size)
+    if differences != 0 { return size + differences.trailing_zeros() / 8 }
+    size += 8
   }
 
-  while at < a.size and a[at] == b[at] { at += 1 }
-  at
+  while size < shorter and a[size] == b[size] { size += 1 }
+  size
 }
 
 inline fn shared_end(a: [u8], b: [u8]) -> Size {
-  require a.size == b.size
-
-  var at: Size = a.size
-  while at >= 8 {
-    differences = a.load_le64(at - 8) ^ b.load_le64(at - 8)
-    if differences != 0 { return a.size - at + differences.leading_zeros() / 8 }
-    at -= 8
+  shorter = min(a.size, b.size)
+  var size: Size = 0
+  while size + 8 <= shorter {
+    differences = a.load_le64(a.size - size - 8) ^ b.load_le64(b.size - size - 8)
+    if differences != 0 { return size + differences.leading_zeros() / 8 }
+    size += 8
   }
 
-  while at > 0 and a[at - 1] == b[at - 1] { at -= 1 }
-  a.size - at
+  while size < shorter and a[a.size - 1 - size] == b[b.size - 1 - size] { size += 1 }
+  size
 }
 
-fn change_of(usual: [u8], rare: [u8]) -> Change {
+inline fn change_of(usual: [u8], rare: [u8]) -> Change {
   tested claim result.before() == usual and result.after() == rare
 
   if rare.is_empty() { return :missing(usual) }
@@ -172,13 +195,15 @@ fn change_of(usual: [u8], rare: [u8]) -> Change {
 }
 
 // Each slip costs 1, and so does each symbol that it adds, loses or replaces.
-pub fn cost(slips: [Slip]) -> Int {
-  slips.sum(slip => match slip.change {
+inline fn Change.cost(self) -> Int {
+  match self {
     :missing(symbols) | :extra(symbols) => 1 + symbols.size
     :replaced(usual, rare) => 1 + max(usual.size, rare.size)
     else => 1
-  })
+  }
 }
+
+pub fn cost(slips: [Slip]) -> Int { slips.sum(slip => slip.change.cost()) }
 
 pub fn Change.symbols_lost(self) -> Int {
   match self {

@@ -41,3 +41,51 @@ test "a symbol between two slips isn't said to have changed" {
   expect between("+9.9N", "-99N")
     == only(0, :replaced("+".bytes, "-".bytes)) + only(2, :missing(".".bytes))
 }
+
+fn plain_shared_ends(a: [u8], b: [u8]) -> (Int, Int) {
+  shorter = min(a.size, b.size)
+  var start = 0, end = 0
+  while start < shorter and a[start] == b[start] { start += 1 }
+  while start + end < shorter and a[a.size - 1 - end] == b[b.size - 1 - end] { end += 1 }
+  (start, end)
+}
+
+fn plain_slip(at: Size, usual: [u8], rare: [u8]) -> Slip? {
+  if usual == rare { return none }
+
+  (start, end) = plain_shared_ends(usual, rare)
+  change = change_of(usual[start..usual.size - end], rare[start..rare.size - end])
+  Slip { at: at + start, change }
+}
+
+// Compares the two sides of each cut afresh.
+fn plain_between(usual: [u8], rare: [u8]) -> List<Slip> {
+  var best = List<Slip>()
+  best.push(plain_slip(0, usual, rare) else return [])
+  (start, end) = plain_shared_ends(usual, rare)
+  for removed in 0..=2 {
+    for added in 0..=2 {
+      late = (usual.size - end - removed, rare.size - end - added)
+      for (usual_cut, rare_cut) in [(start + removed, start + added), late] {
+        if not (0 <= usual_cut <= usual.size and 0 <= rare_cut <= rare.size) { continue }
+
+        first = plain_slip(0, usual[..usual_cut], rare[..rare_cut]) else continue
+        second = plain_slip(usual_cut, usual[usual_cut..], rare[rare_cut..]) else continue
+        if cost([first, second]) <= cost(best) { best = [first, second] }
+      }
+    }
+  }
+
+  best
+}
+
+test "the slips are those of a plain search" (noise: [u16; 4]) {
+  usual = each("9_9", "AA,+__9.99_aRN", "9999-99-99_99:99:99.999_AA,+____9.999_aaRN")
+  var rare = copy usual.bytes
+  for number in noise {
+    (at, symbol) = (Int(number) / 15 % (rare.size + 1), "-_9.X"[number % 5])
+    if number % 3 != 0 and at < rare.size { _ = rare.remove(at) }
+    if number % 3 != 1 { rare.insert(at, symbol) }
+    expect between(usual, rare) == plain_between(usual, rare)
+  }
+}
