@@ -9,9 +9,9 @@ import ./counter { Counter }
 type Positive = Size where it > 0
 
 pub data Sizes {
-  buffer: Positive = 128 * 1024,  // fits in one core's cache
+  buffer: Positive = 256 * 1024,  // fits in one core's cache
   least_part: Positive = 1024 * 1024,
-  parts_for_each_core: Positive = 1,
+  largest_part: Positive = 16 * 1024 * 1024,
 }
 
 // A part is cut at any byte, so its first and last lines may be shared with its neighbors.
@@ -21,39 +21,31 @@ data Part {
   tail: List<u8>,  // what follows the last line end
 }
 
-// Calls `read_into` until it returns 0. It puts some bytes in a buffer, and returns how many.
-fn Part.read<E>(
+// Calls `read_into` until it returns 0. That puts some bytes in a buffer, and says how many. When
+// they end a line, `use_up` gets all the unused bytes, and says how many it used. Returns the rest.
+fn read_lines<E>(
   line_end: u8,
   buffer_bytes: Positive,
   read_into: fn(edit [u8]) -> Int fails E,
-) -> Part {
+  use_up: fn([u8]) -> Size,
+) -> List<u8> {
   var buffer = List<u8>.filled(buffer_bytes, 0), size: Size = 0
-  var head = List<u8>(), counter = Counter.new(line_end)
   loop {
     // A line may be of any length.
-    if size == buffer.size { buffer.grow_by(size, 0) }
+    if size == buffer.size { buffer.grow_by(buffer_bytes, 0) }
 
     kept = size
     size += read_into(edit buffer[kept..])
     if size == kept { break }
+    if not buffer[kept..size].has(line_end) { continue }
 
-    first_end = kept + (buffer[kept..size].find(line_end) else continue)
-    var counted: Size = 0
-    if head.is_empty() {
-      counted = first_end + 1
-      head = buffer[..counted]
-    }
-
-    counted += counter.add(buffer[counted..size])
-    size -= counted
-    buffer.copy_items(counted, 0, size)
+    used = use_up(buffer[..size])
+    size -= used
+    buffer.copy_items(used, 0, size)
   }
 
   buffer.truncate(size)
-  if head.is_empty() { return Part { head: buffer, body: Census.new(), tail: [] } }
-
-  whole = (buffer.find_last(line_end) else -1) + 1
-  Part { head, body: counter.finish(buffer[..whole]), tail: buffer[whole..] }
+  buffer
 }
 
 // Puts the parts together again, in order.
@@ -93,9 +85,9 @@ fn count_file(file: io.File, line_end: u8, sizes: Sizes) -> Census {
 }
 
 fn count_stream<E>(line_end: u8, sizes: Sizes, read_into: fn(edit [u8]) -> Int fails E) -> Census {
-  var joiner = Joiner { line_end }
-  joiner.add(Part.read(line_end, sizes.buffer, read_into))
-  joiner.finish()
+  var counter = Counter.new(line_end)
+  rest = read_lines(line_end, sizes.buffer, read_into, text => counter.add(text))
+  counter.finish(rest)
 }
 
 // An io.Reader would copy each byte once more.
@@ -121,7 +113,7 @@ fn read_next(edit reader: io.Reader, edit into: [u8]) -> Int {
 
 // As with an io.Reader, a file that grows is read up to `size`, and one that shrinks is an error.
 fn count_in_parts(file: io.File, size: Size, line_end: u8, sizes: Sizes) -> Census {
-  part_bytes = max(size.ceil_div(cores.count() * sizes.parts_for_each_core), sizes.least_part)
+  part_bytes = max(min(size.ceil_div(cores.count()), sizes.largest_part), sizes.least_part)
   joiner = cores.fold(
     List.filled_by(size.ceil_div(part_bytes), part => part * part_bytes),
     :in_order,
@@ -134,11 +126,26 @@ fn count_in_parts(file: io.File, size: Size, line_end: u8, sizes: Sizes) -> Cens
 }
 
 fn read_part(file: io.File, start: Size, end: Size, line_end: u8, sizes: Sizes) -> Part {
-  var at = start
-  Part.read(line_end, sizes.buffer, (edit into) => {
-    size = min(into.size, end - at)
-    if file.read_at(at, edit into[..size]) < size { fail file.error(:busy) }
-    at += size
-    size
-  })
+  var at = start, head = List<u8>(), counter = Counter.new(line_end)
+  rest = read_lines(
+    line_end,
+    sizes.buffer,
+    (edit into) => {
+      size = min(into.size, end - at)
+      if file.read_at(at, edit into[..size]) < size { fail file.error(:busy) }
+      at += size
+      size
+    },
+    text => {
+      if not head.is_empty() { return counter.add(text) }
+
+      head = text[..text.find_or_end(line_end) + 1]
+      head.size + counter.add(text[head.size..])
+    },
+  )
+
+  if head.is_empty() { return Part { head: rest, body: Census.new(), tail: [] } }
+
+  whole = (rest.find_last(line_end) else -1) + 1
+  Part { head, body: counter.finish(rest[..whole]), tail: rest[whole..] }
 }

@@ -10,7 +10,7 @@ fn expect_same_as_whole(text: [u8], line_end: u8, buffer: Positive, part: Positi
   Fs.files["capture"] = text
   whole = Census.of(text, line_end)
   for least_part in [part, text.size + 1] {
-    sizes = Sizes { buffer, least_part, parts_for_each_core: text.size + 1 }
+    sizes = Sizes { buffer, least_part, largest_part: least_part }
     expect identical_census(count("capture", line_end, sizes), whole)
   }
 
@@ -40,7 +40,7 @@ test "a byte-order mark and a last line with no ending are kept" {
 test "with faults, and pieces that finish in any order, the count is whole or it fails" {
   text = "+1.5 g\n-1.5 g\n+2.0 g\nOL\n+2.5 g\n"
   Fs.files["capture"] = text.bytes
-  sizes = Sizes { buffer: 3, least_part: each(5, 99), parts_for_each_core: 9 }
+  sizes = Sizes { buffer: 3, least_part: each(5, 99), largest_part: 5 }
   simulate(() => {
     counted = count("capture", '\n', sizes) catch _ { return }
     expect identical_census(counted, Census.of(text, '\n'))

@@ -61,6 +61,11 @@ pub fn Census.add_sections(edit self, take sections: List<Section>) { @sections.
 
 // Adds the census of the text that comes next in the capture.
 pub fn Census.append(edit self, take next: Census) {
+  if @lines == 0 {
+    self = next
+    return
+  }
+
   var group_ids = List<u32>(), unit_ids = List<u32>()
   for shape, group in next.groups {
     at = @groups.position(shape) else {

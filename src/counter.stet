@@ -23,7 +23,7 @@ pub type Counter {
   patterns: Patterns = Patterns.new(),
   kinds: List<KindNumbers> = [],  // for each pattern, in the open section
   shape: List<u8> = [],           // of the last line that was looked up
-  last: (State, u16)? = none,     // that line's state, and its number in the open section
+  last: State? = none,            // a guess at the next line's group and unit
 }
 
 pub fn Counter.new(line_end: u8) -> Counter { Counter { line_end } }
@@ -56,7 +56,6 @@ pub fn Counter.finish(take self, text: [u8]) -> Census {
 
 fn Counter.start_section(edit self) {
   @recorder.close_section()
-  @last = none
   for at, pattern in @patterns.all { @kinds[at] = @recorder.numbers_of(pattern.twins) }
 }
 
@@ -80,6 +79,7 @@ inline fn Counter.follow(edit self, position: Int, text: [u8], start: Size) -> S
 
   @census.count(pattern.twins.plus, lines - minus_lines, pattern.line_bytes)
   @census.count(pattern.twins.minus, minus_lines, pattern.line_bytes)
+  @last = pattern.twins.state(steady.has_minus, steady.is_zero)
   at
 }
 
@@ -90,7 +90,7 @@ fn Counter.add_first_line(edit self, text: [u8]) -> Size? {
   line = text[..@shape.size]
   if line.last() != @line_end { return none }
 
-  before = @last?.0.group
+  before = @last?.group
   state = @add_line(line)
   lines = @census.groups.value_at(state.group).lines
   keeps_coming = state.group == before or lines >= @census.lines / pattern_share
@@ -103,23 +103,17 @@ fn Counter.add_first_line(edit self, text: [u8]) -> Size? {
 
 // Counts the line whose symbols are in `shape`.
 fn Counter.add_line(edit self, line: [u8]) -> State {
-  group = @census.group_of(line, @shape, guess: @last?.0.group)
+  group = @census.group_of(line, @shape, guess: @last?.group)
   found = @census.groups.value_at(group).layout
   (number, unit) = (found?.number else no_columns, found?.unit else no_columns)
 
   // Both kinds of decimal point come before '0' in ASCII.
   is_zero = line[number.from..number.to].all(byte => byte <= '0')
-  unit_id = @census.unit_id(line[unit.from..unit.to], guess: @last?.0.unit)
+  unit_id = @census.unit_id(line[unit.from..unit.to], guess: @last?.unit)
   state = State { group, unit: unit_id, is_zero }
-  kind = if @last is some((known, kind)) and known == state {
-    kind
-  } else {
-    @recorder.number_of(:steady(state))
-  }
-
-  @recorder.add(kind, 1)
+  @recorder.add(@recorder.number_of(:steady(state)), 1)
   @census.count(group, 1, line.size)
-  @last = (state, kind)
+  @last = state
   state
 }
 

@@ -6,6 +6,9 @@ pub const max_run_lines = 65_535
 // A section is closed once one of its lists is this long.
 const section_items = 4096
 
+// A kind gets another number unless it's among this many of the section's latest.
+const recent_kinds = 6
+
 // All that matters about a line. The numbers are positions in the census's groups and units.
 pub data State { group: u32, unit: u32, is_zero: Bool }
 
@@ -167,7 +170,7 @@ pub type Recorder {
   pub readonly lines: Int = 0,
   closed: List<Section> = [],
   start: Int = 0,
-  kinds: Map<Kind, u16> = Map(),
+  kinds: List<Kind> = [],
   runs: List<Run> = [],
   flickers: List<Flicker> = [],
 }
@@ -176,7 +179,12 @@ pub fn Recorder.new() -> Recorder { Recorder {} }
 
 // The number is valid until the section is closed.
 pub fn Recorder.number_of(edit self, kind: Kind) -> u16 {
-  @kinds.get_or_insert(kind, u16(@kinds.size))
+  for at in reverse max(@kinds.size - recent_kinds, 0)..@kinds.size {
+    if @kinds[at] == kind { return u16(at) }
+  }
+
+  @kinds.push(kind)
+  u16(@kinds.size - 1)
 }
 
 pub fn Recorder.numbers_of(edit self, twins: Twins) -> KindNumbers {
@@ -232,7 +240,7 @@ pub fn Recorder.is_section_full(self) -> Bool {
 // The section gets copies, which have no spare room.
 pub fn Recorder.close_section(edit self) {
   if not @runs.is_empty() {
-    @closed.push(Section { start: @start, kinds: @kinds.keys(), runs: @runs, flickers: @flickers })
+    @closed.push(Section { start: @start, kinds: @kinds, runs: @runs, flickers: @flickers })
   }
 
   @start = @lines
