@@ -6,6 +6,8 @@ import system
 import ./census { Census }
 import ./counter { Counter }
 
+const cache_line = 64
+
 type Positive = Size where it > 0
 
 pub data Sizes {
@@ -25,26 +27,30 @@ data Part {
 // they end a line, `use_up` gets all the unused bytes, and says how many it used. Returns the rest.
 fn read_lines<E>(
   line_end: u8,
-  buffer_bytes: Positive,
+  read_bytes: Positive,
   read_into: fn(edit [u8]) -> Int fails E,
   use_up: fn([u8]) -> Size,
 ) -> List<u8> {
-  var buffer = List<u8>.filled(buffer_bytes, 0), size: Size = 0
+  var buffer = List<u8>.filled(2 * cache_line + read_bytes, 0), start: Size = 0, end: Size = 0
   loop {
     // A line may be of any length.
-    if size == buffer.size { buffer.grow_by(buffer_bytes, 0) }
+    buffer.grow_to(end + read_bytes + cache_line, 0)
+    size = read_into(edit buffer[end..end + read_bytes])
+    if size == 0 { break }
 
-    kept = size
-    size += read_into(edit buffer[kept..])
-    if size == kept { break }
-    if not buffer[kept..size].has(line_end) { continue }
+    end += size
+    if not buffer[end - size..end].has(line_end) { continue }
 
-    used = use_up(buffer[..size])
-    size -= used
-    buffer.copy_items(used, 0, size)
+    // The system copies faster to the start of a cache line.
+    start += use_up(buffer[start..end])
+    unused = end - start
+    end = unused.round_up(cache_line)
+    buffer.copy_items(start, end - unused, unused)
+    start = end - unused
   }
 
-  buffer.truncate(size)
+  buffer.truncate(end)
+  buffer.remove_range(0, start)
   buffer
 }
 

@@ -6,6 +6,9 @@ import ./layout { Layout }
 // How far past a shape's first line its neighbor may be.
 const neighbor_reach = 65_535
 
+// A core finds the neighbors of this many groups at a time.
+const neighbor_batch = 128
+
 // A line as it stands in the capture, with its ending. Numbers start at 1, and offsets at 0.
 pub data Line { number: Int, offset: Int, text: List<u8> }
 
@@ -100,12 +103,22 @@ pub fn Neighbors.groups(self) -> List<Int> {
 
 // Returns the neighbors of each group.
 pub fn Census.neighbors(self) -> List<Neighbors> {
+  var found = List.filled(@groups.size, Neighbors {})
+  found.parallel_chunks(
+    neighbor_batch,
+    (first_group, edit batch) => @find_neighbors(first_group, edit batch),
+  )
+  found
+}
+
+fn Census.find_neighbors(self, first_group: Int, edit batch: [Neighbors]) {
   var cursor = Cursor.new(), end = 0
-  List.filled_by(@groups.size, group => {
+  for at, edit neighbors in batch {
+    group = first_group + at
     first = @groups.value_at(group).first.number - 1
 
     // The cursor can't go back, and it's here already if this line ended the last group's search.
-    before: u32? = if first == end {
+    neighbors.before = if first == end {
       u32.of(group - 1)
     } else {
       cursor.state_at(@sections, first - 1).group
@@ -117,9 +130,6 @@ pub fn Census.neighbors(self) -> List<Neighbors> {
       end += 1
     }
 
-    Neighbors {
-      before,
-      after: if end < @lines { cursor.state_at(@sections, end).group } else { none },
-    }
-  })
+    if end < @lines { neighbors.after = cursor.state_at(@sections, end).group }
+  }
 }

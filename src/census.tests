@@ -92,6 +92,12 @@ test "a group's neighbors are those of its first line" {
   expect neighbors_in(Census.of("1\n1\na\n-\na\n+\n", '\n')) == [[1], [0, 2], [1, 1], [1]]
 }
 
+test "neighbors are found across batches" {
+  count = 2 * neighbor_batch + 2
+  census = Census.of(List.filled_by(count, n => "a".repeat(n) + "\n").join(""), '\n')
+  expect neighbors_in(census)[1..count - 1] == List.filled_by(count - 2, n => copy [n, n + 2][..])
+}
+
 test "a neighbor has to be within reach" {
   expect neighbors_in(Census.of("1\n".repeat(65_535) + "a\n", '\n')) == [[1], [0]]
   expect neighbors_in(Census.of("1\n".repeat(65_536) + "a\n", '\n')) == [[0], [0]]

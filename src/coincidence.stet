@@ -1,9 +1,12 @@
 // Works out whether the lines of a shape gather near an event more than chance would have them.
+import parallel
 import ./census { Census }
 import ./events { Event, Timeline }
 
 // Lines coincide with an event if luck alone would do as well less often than this.
 const max_chance = 0.01
+
+const hands = 4
 
 pub table Verdict | words: Str {
   no              | "no"
@@ -26,17 +29,32 @@ pub type Evidence {
   end: Int = 0,  // the position after its last line
 }
 
-// Returns the evidence for each group, which is empty unless the group is doubted.
-pub fn gather(
+// The evidence for each group, which is empty unless the group is doubted. The groups are dealt out
+// in turn to several hands, and each hand is gathered on a core of its own.
+pub type Gathered { hands: List<List<Evidence>> }
+
+pub fn Gathered.of(self, group: Size) -> Evidence { @hands[group % hands][group / hands] }
+
+pub fn gather(census: Census, is_doubted: [Bool], timelines: [Timeline], window: Size) -> Gathered {
+  Gathered {
+    hands: parallel.filled_by(min(hands, is_doubted.size), hand => {
+      is_wanted =
+        List.filled_by(is_doubted.size, group => is_doubted[group] and group % hands == hand)
+      gather_hand(census, is_wanted, timelines, window)
+    }),
+  }
+}
+
+fn gather_hand(
   census: Census,
-  is_doubted: [Bool],
+  is_wanted: [Bool],
   timelines: [Timeline],
   window: Size,
 ) -> List<Evidence> {
-  var by_group = List.filled(census.groups.size, Evidence {}), next = [0; 3]
+  var hand = List.filled(is_wanted.size.ceil_div(hands), Evidence {}), next = [0; 3]
   for section in census.sections {
-    section.each_stretch(is_doubted, (state, start, end) => {
-      edit evidence = by_group[state.group]
+    section.each_stretch(is_wanted, (state, start, end) => {
+      edit evidence = hand[state.group / hands]
       if evidence.bursts == 0 or start - evidence.end > 2 * window { evidence.bursts += 1 }
       evidence.end = end
       for timeline in timelines {
@@ -50,7 +68,7 @@ pub fn gather(
     })
   }
 
-  by_group
+  hand
 }
 
 pub fn Evidence.judge(self, timeline: Timeline, lines: Int, capture_lines: Int) -> Coincidence {

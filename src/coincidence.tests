@@ -33,7 +33,8 @@ test "lines that fall at random are seldom said to coincide" {
 
 test "lines that could be near the same event are one burst" {
   census = Census.of("?\n?\n1\n1\n?\n1\n1\n1\n?\n", '\n')
-  expect [0, 1, 2].map(window => gather(census, [true, false], [], window)[0].bursts) == [3, 2, 1]
+  expect [0, 1, 2].map(window => gather(census, [true, false], [], window).of(0).bursts)
+    == [3, 2, 1]
 }
 
 test "the lines near an event are counted as one by one" (scraps: List<Scrap>, steps: List<u8>) {
@@ -57,5 +58,6 @@ test "the lines near an event are counted as one by one" (scraps: List<Scrap>, s
   is_doubted = List.filled_by(census.groups.size, group => group != trusted)
   if 0 <= trusted < expected.size { expected.value_at(trusted) = 0 }
   counted = gather(census, is_doubted, [Timeline { event: :zero, near }], 0)
-  expect counted.map(evidence => evidence.lines_near[0]) == expected.values()
+  expect List.filled_by(is_doubted.size, group => counted.of(group).lines_near[0])
+    == expected.values()
 }

@@ -1,7 +1,6 @@
 // Decides which shapes are rare, and makes a finding of each.
-import parallel
 import ./census { Census, Line, Neighbors }
-import ./coincidence { Coincidence, Evidence }
+import ./coincidence { Coincidence, Gathered }
 import ./events { Timeline }
 import ./explain { Explanation, Usual }
 import ./slips
@@ -26,7 +25,7 @@ pub type Survey {
   pub readonly timelines: List<Timeline>,
   pub readonly flagged: List<Int>,  // groups, the rarest first, and then in the capture's order
   usuals: List<Usual>,
-  evidence: List<Evidence>,    // by group
+  evidence: Gathered,
   neighbors: List<Neighbors>,  // by group
 }
 
@@ -71,12 +70,8 @@ pub fn Survey.of(census: Census, rules: Rules) -> Survey {
 
   flagged.sort_by_int(group => census.groups.value_at(group).lines)
   timelines = events.find(census, is_rare, rules.window)
-  (evidence, neighbors) = parallel.both_complete(
-    () => coincidence.gather(census, is_rare, timelines, rules.window),
-    () => census.neighbors(),
-  )
-
-  Survey { timelines, flagged, usuals, evidence, neighbors }
+  evidence = coincidence.gather(census, is_rare, timelines, rules.window)
+  Survey { timelines, flagged, usuals, evidence, neighbors: census.neighbors() }
 }
 
 // Makes the finding for one of the flagged groups.
@@ -96,6 +91,8 @@ pub fn Survey.finding(self, census: Census, group: Int) -> Finding {
     lines,
     first: census.groups.value_at(group).first,
     explanation: explain.nearest(shape, @usuals, @neighbors[group].groups()),
-    coincidences: @timelines.map(timeline => @evidence[group].judge(timeline, lines, census.lines)),
+    coincidences: @timelines.map(
+      timeline => @evidence.of(group).judge(timeline, lines, census.lines)
+    ),
   }
 }
