@@ -1,7 +1,6 @@
 // Groups the lines of a capture by their shapes, and keeps the order in which they came.
 import ./counter { Counter }
 import ./history { Cursor, Section }
-import ./layout { Layout }
 
 // How far past a shape's first line its neighbor may be.
 const neighbor_reach = 65_535
@@ -12,7 +11,7 @@ const neighbor_batch = 128
 // A line as it stands in the capture, with its ending. Numbers start at 1, and offsets at 0.
 pub data Line { number: Int, offset: Int, text: List<u8> }
 
-pub data Group { lines: Int, first: Line, layout: Layout? }
+pub data Group { lines: Int, first: Line }
 
 pub type Census {
   pub readonly groups: Map<List<u8>, Group> = Map(),  // by shape, in order of first appearance
@@ -43,7 +42,7 @@ pub fn Census.group_of(edit self, text: [u8], shape: [u8], guess: u32?) -> u32 {
   if @groups.position(shape) is some(known) { return u32(known) }
 
   first = Line { number: @lines + 1, offset: @bytes, text }
-  u32(@groups.position_or_insert(shape, Group { lines: 0, first, layout: layout.find(shape) }))
+  u32(@groups.position_or_insert(shape, Group { lines: 0, first }))
 }
 
 pub fn Census.unit_id(edit self, unit: [u8], guess: u32? = none) -> u32 {
@@ -74,7 +73,7 @@ pub fn Census.append(edit self, take next: Census) {
     at = @groups.position(shape) else {
       number = @lines + group.first.number
       first = Line { number, offset: @bytes + group.first.offset, text: group.first.text }
-      @groups.position_or_insert(shape, Group { lines: 0, first, layout: group.layout })
+      @groups.position_or_insert(shape, Group { lines: 0, first })
     }
 
     @groups.value_at(at).lines += group.lines

@@ -19,6 +19,7 @@ const no_columns = Span { from: 0, to: 0 }
 pub type Counter {
   line_end: u8,
   census: Census = Census.new(),
+  layouts: List<Layout?> = [],  // for each group
   recorder: Recorder = Recorder.new(),
   patterns: Patterns = Patterns.new(),
   kinds: List<KindNumbers> = [],  // for each pattern, in the open section
@@ -104,7 +105,9 @@ fn Counter.add_first_line(edit self, text: [u8]) -> Size? {
 // Counts the line whose symbols are in `shape`.
 fn Counter.add_line(edit self, line: [u8]) -> State {
   group = @census.group_of(line, @shape, guess: @last?.group)
-  found = @census.groups.value_at(group).layout
+  if group == @layouts.size { @layouts.push(layout.find(@shape)) }
+
+  found = @layouts[group]
   (number, unit) = (found?.number else no_columns, found?.unit else no_columns)
 
   // Both kinds of decimal point come before '0' in ASCII.
@@ -120,7 +123,7 @@ fn Counter.add_line(edit self, line: [u8]) -> State {
 fn Counter.add_pattern(edit self, line: [u8], state: State, slot: Size) {
   if @patterns.is_full() { (@patterns, @kinds) = (Patterns.new(), []) }
 
-  found = @census.groups.value_at(state.group).layout
+  found = @layouts[state.group]
   var model = Model {
     text: line,
     twins: Twins { plus: state.group, minus: state.group, unit: state.unit },
@@ -132,7 +135,7 @@ fn Counter.add_pattern(edit self, line: [u8], state: State, slot: Size) {
   for other in @patterns.groups_in(slot) {
     var twins = model.twins
     if found?.has_minus == true { twins.plus = other } else { twins.minus = other }
-    if sign_between(@census, twins) is some(sign) {
+    if @sign_between(twins) is some(sign) {
       (model.twins, model.sign) = (twins, sign)
       break
     }
@@ -143,12 +146,12 @@ fn Counter.add_pattern(edit self, line: [u8], state: State, slot: Size) {
 }
 
 // Returns none unless the groups really are twins.
-fn sign_between(census: Census, twins: Twins) -> Sign? {
-  (plus, minus) = (census.groups.key_at(twins.plus)[..], census.groups.key_at(twins.minus)[..])
-  found = try census.groups.value_at(twins.plus).layout
+fn Counter.sign_between(self, twins: Twins) -> Sign? {
+  (plus, minus) = (@census.groups.key_at(twins.plus)[..], @census.groups.key_at(twins.minus)[..])
+  found = try @layouts[twins.plus]
   column = plus.common_prefix(minus).size
   are_twins = not found.has_minus
-    and census.groups.value_at(twins.minus).layout == Layout { ..found, has_minus: true }
+    and @layouts[twins.minus] == Layout { ..found, has_minus: true }
     and plus[column] is '+' | '_'
     and minus[column] == '-'
     and plus[column + 1..] == minus[column + 1..]

@@ -2,6 +2,7 @@
 import parallel
 import ./census { Census }
 import ./history { Flicker, FlickerLines, Place, Section, State, Twins, flicker_lines }
+import ./layout { Layout }
 
 pub table Event | title: Str {
   zero          | "crossing zero"
@@ -21,15 +22,15 @@ type Side = below | zero | above
 
 data Reading { side: Side, places: Int, unit: u32? }
 
-// Returns none for a doubted line, and for one that has no number.
-fn Reading.of(state: State, census: Census, is_doubted: [Bool]) -> Reading? {
-  if is_doubted[state.group] { return none }
+// The layouts of the trusted groups that have a number.
+type Trusted = Map<u32, Layout>
 
-  layout = try census.groups.value_at(state.group).layout
+fn Reading.of(state: State, trusted: Trusted) -> Reading? {
+  found = try trusted.get(state.group)
   Reading {
-    side: if state.is_zero { :zero } else if layout.has_minus { :below } else { :above },
-    places: layout.places,
-    unit: if layout.unit.from < layout.unit.to { state.unit } else { none },
+    side: if state.is_zero { :zero } else if found.has_minus { :below } else { :above },
+    places: found.places,
+    unit: if found.unit.from < found.unit.to { state.unit } else { none },
   }
 }
 
@@ -57,11 +58,18 @@ type Tracker {
 // never its own evidence. An event lies between two readings, and what's near it is any line
 // between them and `window` lines on each side.
 pub fn find(census: Census, is_doubted: [Bool], window: Size) -> List<Timeline> {
-  var whole = Tracker { window, capture_lines: census.lines, doubted_end: census.lines }
-  for part in parallel.map(census.sections, section => track(section, census, is_doubted, window)) {
-    whole.append(part)
+  var trusted = Map<u32, Layout>()
+  for group, doubted in is_doubted {
+    if not doubted and layout.find(census.groups.key_at(group)) is some(found) {
+      trusted[u32(group)] = found
+    }
   }
 
+  empty = Tracker { window, capture_lines: census.lines }
+  parts = parallel.map(census.sections, section => empty.track(section, trusted))
+  var whole = Tracker { ..empty, doubted_end: census.lines }
+  whole.zero.near.reserve_exact(parts.sum(part => part.zero.near.size + 1))
+  for part in parts { whole.append(part) }
   [take whole.zero, take whole.range, take whole.unit]
 }
 
@@ -69,26 +77,25 @@ pub fn find(census: Census, is_doubted: [Bool], window: Size) -> List<Timeline> 
 // `nonzero` bit set.
 type Meaning = steady(Reading?) | flickering(Reading) | partly_doubted(Twins)
 
-simd fn track(section: Section, census: Census, is_doubted: [Bool], window: Size) -> Tracker {
+simd fn Tracker.track(take self, section: Section, trusted: Trusted) -> Tracker {
   meanings = section.kinds.map(kind => match kind {
-    :steady(state) => Meaning.steady(Reading.of(state, census, is_doubted))
-    :flickering(twins) => match Reading.of(twins.state(false, false), census, is_doubted) {
-      some(reading) if not is_doubted[twins.minus] => Meaning.flickering(reading)
+    :steady(state) => Meaning.steady(Reading.of(state, trusted))
+    :flickering(twins) => match Reading.of(twins.state(false, false), trusted) {
+      some(reading) if trusted.has(twins.minus) => Meaning.flickering(reading)
       else => Meaning.partly_doubted(twins)
     }
   })
 
-  var tracker = Tracker { window, capture_lines: census.lines }
   var place = Place { line: section.start }
   for run in section.runs {
     match meanings[run.kind] {
-      :steady(reading) => tracker.add_lines(reading, place.line, place.line + run.lines)
+      :steady(reading) => @add_lines(reading, place.line, place.line + run.lines)
       :flickering(reading) => section.each_flicker(run, place, (flicker, start, lines) => {
-        tracker.add_flicker(reading, flicker, start, lines)
+        @add_flicker(reading, flicker, start, lines)
       })
       :partly_doubted(twins) => section.each_flicker(run, place, (flicker, start, lines) => {
         flicker.each_stretch(twins, start, lines, (state, from, to) => {
-          tracker.add_lines(Reading.of(state, census, is_doubted), from, to)
+          @add_lines(Reading.of(state, trusted), from, to)
         })
       })
     }
@@ -96,7 +103,7 @@ simd fn track(section: Section, census: Census, is_doubted: [Bool], window: Size
     place = section.place_after(run, place)
   }
 
-  tracker
+  self
 }
 
 inline fn side_at(nonzero: u64, below: u64, line: FlickerLines) -> Side {
