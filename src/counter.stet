@@ -14,6 +14,11 @@ const pattern_interval = 8
 // It then gets one if it has just repeated, or if it has at least one line in this many.
 const pattern_share = 1000
 
+// Hundreds of shapes or units that take turns would keep replacing each other's patterns. So after
+// the first few, each new one has to be earned by this many lines.
+const free_patterns = 200
+const lines_to_earn_pattern = 200
+
 const no_columns = Span { from: 0, to: 0 }
 
 pub type Counter {
@@ -22,6 +27,7 @@ pub type Counter {
   layouts: List<Layout?> = [],  // for each group
   recorder: Recorder = Recorder.new(),
   patterns: Patterns = Patterns.new(),
+  patterns_made: Int = 0,
   kinds: List<KindNumbers> = [],  // for each pattern, in the open section
   shape: List<u8> = [],           // of the last line that was looked up
   last: State? = none,            // a guess at the next line's group and unit
@@ -93,13 +99,18 @@ fn Counter.add_first_line(edit self, text: [u8]) -> Size? {
 
   before = @last?.group
   state = @add_line(line)
-  lines = @census.groups.value_at(state.group).lines
-  keeps_coming = state.group == before or lines >= @census.lines / pattern_share
-  if lines % pattern_interval == 0 and keeps_coming and line.size <= row_bytes <= text.size {
+  if line.size <= row_bytes <= text.size and @deserves_pattern(state.group, state.group == before) {
     @add_pattern(line, state, patterns.slot_of(marks.row_at(text, 0), @line_end))
   }
 
   line.size
+}
+
+fn Counter.deserves_pattern(self, group: u32, has_repeated: Bool) -> Bool {
+  lines = @census.groups.value_at(group).lines
+  @patterns_made < free_patterns + @census.lines / lines_to_earn_pattern
+    and lines % pattern_interval == 0
+    and (has_repeated or lines >= @census.lines / pattern_share)
 }
 
 // Counts the line whose symbols are in `shape`.
@@ -141,6 +152,7 @@ fn Counter.add_pattern(edit self, line: [u8], state: State, slot: Size) {
     }
   }
 
+  @patterns_made += 1
   @patterns.add(slot, Pattern.of(model))
   @kinds.push(@recorder.numbers_of(model.twins))
 }

@@ -6,8 +6,7 @@ pub const max_run_lines = 65_535
 // A section is closed once one of its lists is this long.
 const section_items = 4096
 
-// A kind gets another number unless it's among this many of the section's latest.
-const recent_kinds = 6
+const kind_slots = 2048
 
 // All that matters about a line. The numbers are positions in the census's groups and units.
 pub data State { group: u32, unit: u32, is_zero: Bool }
@@ -113,6 +112,8 @@ pub inline fn Section.each_stretch(self, is_wanted: [Bool], visit: fn(State, Int
     :flickering(twins) => is_wanted[twins.plus] or is_wanted[twins.minus]
   })
 
+  if not wanted_kinds.has(true) { return }
+
   var place = Place { line: @start }
   for run in @runs {
     if wanted_kinds[run.kind] {
@@ -171,20 +172,27 @@ pub type Recorder {
   closed: List<Section> = [],
   start: Int = 0,
   kinds: List<Kind> = [],
+  recent_numbers: [u16; kind_slots] = [0; kind_slots],  // guesses, by a kind's hash
   runs: List<Run> = [],
   flickers: List<Flicker> = [],
 }
 
 pub fn Recorder.new() -> Recorder { Recorder {} }
 
-// The number is valid until the section is closed.
+// The number is valid until the section is closed. A kind may get more than one.
 pub fn Recorder.number_of(edit self, kind: Kind) -> u16 {
-  for at in reverse max(@kinds.size - recent_kinds, 0)..@kinds.size {
-    if @kinds[at] == kind { return u16(at) }
+  hash = match kind {
+    :steady(state) => 2 * Int(state.group) + 83 * Int(state.unit) + Int(state.is_zero)
+    :flickering(twins) => Int(twins.plus) + kind_slots / 2
   }
 
-  @kinds.push(kind)
-  u16(@kinds.size - 1)
+  edit number = @recent_numbers[hash % kind_slots]
+  if @kinds.get(number) != kind {
+    number = u16(@kinds.size)
+    @kinds.push(kind)
+  }
+
+  number
 }
 
 pub fn Recorder.numbers_of(edit self, twins: Twins) -> KindNumbers {
