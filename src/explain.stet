@@ -40,7 +40,7 @@ pub data Explanation {
 // the rare one, and then to the shape with more lines.
 pub simd fn nearest(rare: [u8], usuals: [Usual], neighbors: [Int]) -> Explanation? {
   from rare, usuals
-  tested claim if result is some(found) {
+  claim if result is some(found) {
     usuals.has(found.usual) and slips.turn_into(found.slips, found.usual.shape, rare)
   }
 
@@ -96,7 +96,7 @@ fn Explanation.cost(self) -> Int {
 }
 
 fn from_usual(rare: [u8], usual: Usual, usuals: [Usual], bounds: Bounds) -> Explanation? {
-  tested claim if result is some(found) {
+  claim if result is some(found) {
     found.usual == usual and slips.turn_into(found.slips, usual.shape, rare)
   }
 

@@ -73,12 +73,12 @@ pub data Bounds {
 
 // Returns the cheapest account that it finds. A tie goes to two slips, which leave more unchanged.
 pub fn between(usual: [u8], rare: [u8], bounds: Bounds = Bounds {}) -> List<Slip> {
-  tested claim turn_into(result, usual, rare)
+  claim turn_into(result, usual, rare)
 
   shorter = min(usual.size, rare.size)
   shared = Shared { start: shared_start(usual, rare), end: shared_end(usual, rare) }
   (start, end) = (shared.start, min(shared.end, shorter - shared.start))
-  only = slip_at(start, usual[start..usual.size - end], rare[start..rare.size - end]) else return []
+  only = one_slip(usual, rare, Shared { start, end }) else return []
   most = min(only.change.cost(), bounds.max_cost)
   match cheapest_pair(usual, rare, shared, 2 + bounds.changed, most) {
     some([first, second]) => [first, second]
@@ -88,6 +88,9 @@ pub fn between(usual: [u8], rare: [u8], bounds: Bounds = Bounds {}) -> List<Slip
 
 // Only takes a pair that costs up to `most`, and stops at one that costs `least`.
 fn cheapest_pair(usual: [u8], rare: [u8], shared: Shared, least: Int, most: Int) -> [Slip; 2]? {
+  proved require shared.holds_for(usual, rare)
+  claim if result is some(pair) { turn_into(pair, usual, rare) }
+
   (start, end) = (shared.start, min(shared.end, min(usual.size, rare.size) - shared.start))
   var limit = most, best: [Slip; 2]? = none
   for removed in reverse 0..small_slip + 1 {
@@ -114,6 +117,12 @@ fn cheapest_pair(usual: [u8], rare: [u8], shared: Shared, least: Int, most: Int)
 // How many symbols two shapes share at each end. Those may overlap.
 data Shared { start: Size, end: Size }
 
+spec fn Shared.holds_for(self, a: [u8], b: [u8]) -> Bool {
+  max(@start, @end) <= min(a.size, b.size)
+    and a[..@start] == b[..@start]
+    and a[a.size - @end..] == b[b.size - @end..]
+}
+
 // Returns a slip from each side of a cut, if the shapes differ on both sides. On each side, it
 // leaves out all that they share at the start, and then all that they share at the end.
 inline fn two_slips(
@@ -123,56 +132,56 @@ inline fn two_slips(
   usual_cut: Int,
   rare_cut: Int,
 ) -> [Slip; 2]? {
+  proved require shared.holds_for(usual, rare)
+  claim if result is some(pair) { turn_into(pair, usual, rare) }
+
   if not (0 <= usual_cut <= usual.size and 0 <= rare_cut <= rare.size) { return none }
 
   start = min(shared.start, min(usual_cut, rare_cut))
   before = shared_end(usual[start..usual_cut], rare[start..rare_cut])
-  first = try slip_at(start, usual[start..usual_cut - before], rare[start..rare_cut - before])
+  first = try one_slip(usual[..usual_cut], rare[..rare_cut], Shared { start, end: before })
 
   after = shared_start(usual[usual_cut..], rare[rare_cut..])
-  (usual_at, rare_at) = (usual_cut + after, rare_cut + after)
-  end = min(shared.end, min(usual.size - usual_at, rare.size - rare_at))
-  second = try slip_at(usual_at, usual[usual_at..usual.size - end], rare[rare_at..rare.size - end])
-  [first, second]
+  end = min(shared.end, min(usual.size - usual_cut, rare.size - rare_cut) - after)
+  second = try one_slip(usual[usual_cut..], rare[rare_cut..], Shared { start: after, end })
+  [first, Slip { at: usual_cut + second.at, change: second.change }]
 }
 
-// Returns the slip that puts `rare` in the place of `usual`, or none if both are empty.
-inline fn slip_at(at: Size, usual: [u8], rare: [u8]) -> Slip? {
-  if usual.is_empty() and rare.is_empty() {
-    none
-  } else {
-    Slip { at, change: change_of(usual, rare) }
+// Returns the slip between the shared ends, or none if there's nothing there.
+inline fn one_slip(usual: [u8], rare: [u8], shared: Shared) -> Slip? {
+  proved require shared.holds_for(usual, rare)
+  proved require shared.start + shared.end <= min(usual.size, rare.size)
+  claim if result is some(slip) { turn_into([slip], usual, rare) } else { usual == rare }
+
+  Shared { start, end } = shared
+  if start + end == max(usual.size, rare.size) { return none }
+
+  Slip {
+    at: start,
+    change: change_of(usual[start..usual.size - end], rare[start..rare.size - end]),
   }
 }
 
 inline fn shared_start(a: [u8], b: [u8]) -> Size {
+  claim result <= min(a.size, b.size) and a[..result] == b[..result]
+
   shorter = min(a.size, b.size)
   var size: Size = 0
-  while size + 8 <= shorter {
-    differences = a.load_le64(size) ^ b.load_le64(size)
-    if differences != 0 { return size + differences.trailing_zeros() / 8 }
-    size += 8
-  }
-
   while size < shorter and a[size] == b[size] { size += 1 }
   size
 }
 
 inline fn shared_end(a: [u8], b: [u8]) -> Size {
+  claim result <= min(a.size, b.size) and a[a.size - result..] == b[b.size - result..]
+
   shorter = min(a.size, b.size)
   var size: Size = 0
-  while size + 8 <= shorter {
-    differences = a.load_le64(a.size - size - 8) ^ b.load_le64(b.size - size - 8)
-    if differences != 0 { return size + differences.leading_zeros() / 8 }
-    size += 8
-  }
-
   while size < shorter and a[a.size - 1 - size] == b[b.size - 1 - size] { size += 1 }
   size
 }
 
 inline fn change_of(usual: [u8], rare: [u8]) -> Change {
-  tested claim result.before() == usual and result.after() == rare
+  claim result.before() == usual and result.after() == rare
 
   if rare.is_empty() { return :missing(usual) }
   if usual.is_empty() { return :extra(rare) }

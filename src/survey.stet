@@ -41,13 +41,13 @@ pub fn Rules.status(self, shape: [u8], lines: Int) -> Status {
 }
 
 pub fn Survey.of(census: Census, rules: Rules) -> Survey {
-  tested claim every group in result.flagged {
+  claim every group in result.flagged {
     0 <= group < census.groups.size
       and not rules.approved.has(census.groups.key_at(group))
       and census.groups.value_at(group).lines <= rules.rare_lines
   }
 
-  tested claim every group in 0..census.groups.size {
+  claim every group in 0..census.groups.size {
     if census.groups.value_at(group).lines <= rules.rare_lines
         and not rules.approved.has(census.groups.key_at(group)) {
       result.flagged.has(group)
@@ -77,10 +77,10 @@ pub fn Survey.of(census: Census, rules: Rules) -> Survey {
 // Makes the finding for one of the flagged groups.
 pub fn Survey.finding(self, census: Census, group: Int) -> Finding {
   require 0 <= group < census.groups.size
-  tested claim result.shape == census.groups.key_at(group)
-  tested claim result.lines == census.groups.value_at(group).lines
-  tested claim result.first == census.groups.value_at(group).first
-  tested claim if result.explanation is some(explanation) {
+  claim result.shape == census.groups.key_at(group)
+  claim result.lines == census.groups.value_at(group).lines
+  claim result.first == census.groups.value_at(group).first
+  claim if result.explanation is some(explanation) {
     slips.turn_into(explanation.slips, explanation.usual.shape, result.shape)
   }
 
