@@ -16,8 +16,7 @@ pub table Verdict | words: Str {
 
 pub data Coincidence {
   event: Event,
-  lines_near: Int,      // of this shape
-  all_lines_near: Int,  // of the whole capture
+  lines_near: Int,  // of this shape
   verdict: Verdict,
 }
 
@@ -75,7 +74,7 @@ pub fn Evidence.judge(self, timeline: Timeline, lines: Int, capture_lines: Int) 
   lines_near = @lines_near[Int(timeline.event)]
   usual_share = F64(timeline.lines_near) / F64(capture_lines)
   verdict = verdict_on(F64(lines_near) / F64(lines), usual_share, @bursts)
-  Coincidence { event: timeline.event, lines_near, all_lines_near: timeline.lines_near, verdict }
+  Coincidence { event: timeline.event, lines_near, verdict }
 }
 
 // Compares the share of a shape's lines that are near an event with the share of all lines. The

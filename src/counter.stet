@@ -1,8 +1,6 @@
 // Makes a census from text that comes a piece at a time. Most lines fit a pattern, and are counted
 // many at once. The others are looked up one by one, and some of those become patterns.
-import hint
-import cpu/simd512
-import ./census { Census, Line }
+import ./census { Census }
 import ./history { KindNumbers, Recorder, State, Twins, flicker_lines }
 import ./layout { Layout, Span }
 import ./marks { row_bytes }
@@ -38,7 +36,6 @@ pub fn Counter.new(line_end: u8) -> Counter { Counter { line_end } }
 // Counts lines from the start of `text`, and returns the bytes that they took. It leaves a line
 // that hasn't ended, and may leave any that begin less than a row from the end.
 pub simd fn Counter.add(edit self, text: [u8]) -> Size {
-  simd512.enable()
   var at: Size = 0
   while at + row_bytes <= text.size {
     if @recorder.is_section_full() { @start_section() }
@@ -92,7 +89,6 @@ inline fn Counter.follow(edit self, position: Int, text: [u8], start: Size) -> S
 
 // Returns the size of the text's first line, or none if that hasn't ended.
 fn Counter.add_first_line(edit self, text: [u8]) -> Size? {
-  hint.no_inline()
   marks.first_shape(text, @line_end, edit @shape)
   line = text[..@shape.size]
   if line.last() != @line_end { return none }

@@ -1,6 +1,5 @@
 // The vector lookups, which replace each byte with its class and mark the line ends.
 import masks
-import cpu/simd512
 import ./classes
 
 pub const row_bytes = 64
@@ -100,7 +99,6 @@ pub simd fn first_shape(text: [u8], line_end: u8, edit shape: List<u8>) {
   tested claim shape
     == text.first_items(text.find_or_end(line_end) + 1).map(byte => classes.symbol_of(byte))
 
-  simd512.enable()
   shape.clear()
   while shape.size + row_bytes <= text.size {
     at = shape.size

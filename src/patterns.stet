@@ -1,5 +1,4 @@
 // Recognizes the lines of the shapes that keep coming, as many at a time as fit in a row.
-import arrays
 import masks
 import ./history { Flicker, Kind, Recorder, State, Twins, flicker_lines, max_run_lines }
 import ./layout { Span }
@@ -74,11 +73,16 @@ pub fn Pattern.of(model: Model) -> Pattern {
     (allowed[at], floor[at]) = (allowed[at - line_bytes], floor[at - line_bytes])
   }
 
+  var barred = [u8(0); row_bytes], like = [u8(0); row_bytes], fixed = [u8(0); row_bytes]
+  for at, lane in allowed {
+    (barred[at], like[at], fixed[at]) = (lane.barred, lane.like, lane.fixed)
+  }
+
   after_number = Column.of(model.number.to, line_bytes, lines)
   Pattern {
-    barred: arrays.map(allowed, lane => lane.barred),
-    like: arrays.map(allowed, lane => lane.like),
-    fixed: arrays.map(allowed, lane => lane.fixed),
+    barred,
+    like,
+    fixed,
     floor,
     line_ends: Column.of(line_bytes - 1, line_bytes, lines).bits,
     numbers: after_number.bits - Column.of(model.number.from, line_bytes, lines).bits,

@@ -47,8 +47,9 @@ test "a fault at each crossing of zero coincides with that, and with nothing els
   census = Census.of(swing.repeat(3), '\n')
   survey = Survey.of(census, Rules { rare_lines: 3, window: 1 })
   [finding] = survey.findings(census) else panic("there should be one finding")
-  expect finding.coincidences.map(it => (it.event, it.lines_near, it.all_lines_near, it.verdict))
-    == [(:zero, 3, 13, :coincides), (:range, 0, 0, :no), (:unit, 0, 0, :no)]
+  expect finding.coincidences.map(it => (it.event, it.lines_near, it.verdict))
+    == [(:zero, 3, :coincides), (:range, 0, :no), (:unit, 0, :no)]
+  expect survey.timelines.map(timeline => timeline.lines_near) == [13, 0, 0]
 }
 
 test "each finding has a real line, at its exact offset" (scraps: List<Scrap>, rare_lines: u8) {
