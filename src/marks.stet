@@ -75,6 +75,11 @@ pub inline fn Allowed.lacks(self, byte: u8) -> Bool {
   ((class_bits[Int(byte & 63)] & @barred) | ((byte ^ @like) & @fixed)) != 0
 }
 
+// No byte passes for one of another class.
+claim every model: u8, byte: u8 {
+  Allowed.class_of(model).lacks(byte) or classes.symbol_of(byte) == classes.symbol_of(model)
+}
+
 pub inline fn row_at(text: [u8], at: Size) -> Row {
   require at + row_bytes <= text.size
 
