@@ -34,7 +34,8 @@ SPEC.md is a short brief. These are the answers that the program assumes.
 - A byte in an approved list that isn't a class's symbol is an error, and no report is made.
 - A rare shape is explained by one or two slips from a common or approved shape. A slip costs 1, and
   1 more for each symbol that's added, lost or replaced, and the cheapest is chosen. A tie goes to
-  the shape of the lines around it, and then to the more common shape.
+  the shape of the lines around it, and then to the more common shape. Those are the line before its
+  first, and the next line within 65,535 that has another shape or unit, or reaches or leaves zero.
 - A shape is left unexplained unless more than half of the line is unchanged, not counting its
   ending. But any start or end of a usual shape is explained, and so are two joined lines.
 - A slip's columns are those of the usual shape, and count from 1.

@@ -2,8 +2,7 @@
 
 Reduces millions of lines from a laboratory balance to shapes, by replacing each byte with its
 class. It explains each rare shape as a slip from a common one, and shows whether it coincides with
-crossing zero, changing range or switching units. It reads 50 million lines (900 MB, already in the
-page cache) in about 0.15 s on four cores.
+crossing zero, changing range or switching units.
 
 ## Run it
 
@@ -44,18 +43,39 @@ In a shape, `9` is a digit, `A` a capital, `a` a small letter, `_` a blank, `T` 
 an LF, `C` another control byte and `X` a byte that isn't ASCII. `U` is an underscore, `H` is a `#`,
 and all other punctuation stands for itself. A wrong value in a right shape isn't seen.
 
+## Speed
+These are for the full report on a made-up soak test of 50 million lines, on four cores with
+AVX-512, with the file in the page cache. `python3 test/soak.py 50000000` makes one, and takes the
+options in the table.
+
+| Capture | From a file | From `cat`, by a pipe | Memory |
+|-|-|-|-|
+| Lines of 18 bytes | 0.03 s | 0.2 s | 13 MB |
+| A bad cable, with 27,000 findings: `--garbled 500` | 0.06 s | 0.3 s | 28 MB |
+| Lines of 42 bytes: `--dated` | 0.06 s | 0.5 s | 13 MB |
+| Both, with 42,000 findings | 0.09 s | 0.6 s | 32 MB |
+
+A file is counted on all cores and a pipe on one, so name the file or use `< FILE` if you can. Lines
+of over 64 bytes, and captures that change shape at nearly every line, take 10 to 30 times as long
+for each line. Memory grows with the changes of shape, and by two bits for a line that flickers.
+
 ## What's proved
-- Given the counts and the approved shapes, no approved shape is a finding, every other shape with
-  no more lines than the limit is one, and no shape with more lines is.
+- Given the counts and the approved shapes, no approved shape is flagged, every other shape with
+  no more lines than the limit is, and no shape with more lines is. A shape's finding has that
+  shape's own count and first line.
 - The default limit always makes a shape with one line rare.
 - If a finding has slips, they turn the shape that it names into the rare one exactly.
 - The lookup tables give each of the 256 bytes its class, and each class has a printable symbol that
-  an approved list allows.
+  an approved list allows. The shorter lookup for repeated shapes lets no byte pass for one of
+  another class, outside the sign's column.
 
 ## What's only tested
 - Every line belongs to exactly one shape, the counts match a plain pass, and each finding has a
   real line at its exact offset. These are compared with a plain pass on generated captures, however
   they're cut into pieces, and with one in Python on three million lines and on random bytes.
+- Matching repeated shapes with either sign, several lines at a time.
+- The report has one finding for each flagged shape, in order.
 - A read that fails gives an error, and never a report on part of the capture.
 - Reading the approved list, choosing the nearest shape, and the report's wording.
-- Finding the events, which never counts a rare line as evidence, and judging what coincides.
+- Finding the events, which never counts a rare line as evidence, and judging what coincides. The
+  events are compared with a plain pass too, and the crossings of zero on 50 million lines.
