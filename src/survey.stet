@@ -40,24 +40,48 @@ pub fn Rules.status(self, shape: [u8], lines: Int) -> Status {
   if @approved.has(shape) { :approved } else if lines <= @rare_lines { :rare } else { :common }
 }
 
+// Says whether a group has too few lines, and a shape that isn't approved.
+pub spec fn deserves_finding(census: Census, rules: Rules, group: Int) -> Bool {
+  0 <= group < census.groups.size
+    and census.groups.value_at(group).lines <= rules.rare_lines
+    and not rules.approved.has(census.groups.key_at(group))
+}
+
+// Says whether this is one of the census's shapes, with its own count, and is common or approved.
+pub spec fn is_usual(census: Census, rules: Rules, usual: Usual) -> Bool {
+  0 <= usual.group < census.groups.size
+    and usual.shape == census.groups.key_at(usual.group)
+    and usual.lines == census.groups.value_at(usual.group).lines
+    and (usual.lines > rules.rare_lines or rules.approved.has(usual.shape))
+}
+
 pub fn Survey.of(census: Census, rules: Rules) -> Survey {
-  claim every group in result.flagged {
-    0 <= group < census.groups.size
-      and not rules.approved.has(census.groups.key_at(group))
-      and census.groups.value_at(group).lines <= rules.rare_lines
+  // The groups that deserve a finding are flagged, and no others.
+  claim every group in result.flagged { deserves_finding(census, rules, group) }
+  claim every group in 0..census.groups.size {
+    if deserves_finding(census, rules, group) { result.flagged.has(group) }
   }
 
-  claim every group in 0..census.groups.size {
-    if census.groups.value_at(group).lines <= rules.rare_lines
-        and not rules.approved.has(census.groups.key_at(group)) {
-      result.flagged.has(group)
+  // The rarest come first, and then the earliest, so none is flagged twice.
+  claim every j, later in result.flagged {
+    every i in 0..j {
+      earlier = result.flagged[i]
+      (few, more) = (census.groups.value_at(earlier).lines, census.groups.value_at(later).lines)
+      few < more or (few == more and earlier < later)
     }
   }
+
+  claim every usual in result.usuals { is_usual(census, rules, usual) }
 
   var flagged = List<Int>()
   var usuals = List<Usual>()
   var is_rare = List.filled(census.groups.size, false)
   for group in 0..census.groups.size {
+    invariant every earlier in flagged { earlier < group }
+    invariant every j, later in flagged {
+      every i in 0..j { flagged[i] < later }
+    }
+
     shape = census.groups.key_at(group)
     lines = census.groups.value_at(group).lines
     if rules.status(shape, lines) == :rare {
@@ -81,7 +105,8 @@ pub fn Survey.finding(self, census: Census, group: Int) -> Finding {
   claim result.lines == census.groups.value_at(group).lines
   claim result.first == census.groups.value_at(group).first
   claim if result.explanation is some(explanation) {
-    slips.turn_into(explanation.slips, explanation.usual.shape, result.shape)
+    @usuals.has(explanation.usual)
+      and slips.turn_into(explanation.slips, explanation.usual.shape, result.shape)
   }
 
   shape = census.groups.key_at(group)
@@ -94,5 +119,15 @@ pub fn Survey.finding(self, census: Census, group: Int) -> Finding {
     coincidences: @timelines.map(
       timeline => @evidence.of(group).judge(timeline, lines, census.lines)
     ),
+  }
+}
+
+// A finding never slipped from a rare shape, or from an approved one that the census doesn't have.
+pub proof fn slips_are_from_usual_shapes(census: Census, rules: Rules, group: Int) {
+  require 0 <= group < census.groups.size
+  claim if Survey.of(census, rules) returns survey
+      and survey.finding(census, group) returns finding
+      and finding.explanation is some(explanation) {
+    is_usual(census, rules, explanation.usual)
   }
 }
