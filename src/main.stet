@@ -4,6 +4,7 @@ import io
 import ./approved
 import ./capture
 import ./census { Census }
+import ./output { Output }
 import ./report
 import ./survey { Rules, Survey }
 
@@ -56,6 +57,7 @@ fn print_results(census: Census, rules: Rules, only_shapes: Bool) -> u8 {
 
   // The report writes beside a parallel loop, where `add` can't be called. `with_stdout` still
   // fails if any output was lost.
-  io.with_stdout(_ => report.write_survey(census, rules, found, text => Stdout.write(text)))
+  var output = Output.new()
+  io.with_stdout(_ => report.print_survey(edit output, census, rules, found))
   if found.flagged.is_empty() { 0 } else { 1 }
 }

@@ -6,6 +6,7 @@ import ./classes
 import ./coincidence { Coincidence }
 import ./events { Timeline }
 import ./explain { Explanation }
+import ./output { Output }
 import ./slips { Slip }
 import ./survey { Finding, Rules, Survey }
 
@@ -25,43 +26,120 @@ pub fn write_shapes<E>(census: Census, add: fn([u8]) fails E) {
 }
 
 // Each shape is shown once, either in the table or as a finding.
-pub fn write_survey<E>(census: Census, rules: Rules, survey: Survey, add: fn([u8]) fails E) {
-  add("{counted(census.lines, "line")} in {counted(census.groups.size, "shape")}.")
-  add(" A shape is rare if it has at most {counted(rules.rare_lines, "line")}.\n")
-  add(usual_table(census, rules))
-  if census.lines > 0 { add(event_table(survey.timelines, census.lines)) }
-  write_findings(census, survey, add)
-  add("\n{counted(survey.flagged.size, "finding")}.\n")
+pub fn print_survey(edit output: Output, census: Census, rules: Rules, survey: Survey) {
+  claim output.printed
+    == old output.printed
+      + summary(census, rules, survey).bytes
+      + findings_between(census, survey, 0, survey.flagged.size)
+      + last_line(survey).bytes
+  claim never uses Stdout except [Output.print]
+  claim never uses Output.new
+
+  output.print(summary(census, rules, survey))
+  print_findings(edit output, census, survey)
+  output.print(last_line(survey))
 }
 
-fn write_findings<E>(census: Census, survey: Survey, add: fn([u8]) fails E) {
-  var worded = word_round(census, survey, 0)
-  for first in round_findings..survey.flagged.size by round_findings {
+// The findings of the groups at these positions among the flagged ones, each once and in order.
+pub spec fn findings_between(census: Census, survey: Survey, from: Int, to: Int) -> [u8] {
+  range_list(from, to).flat_map(at => (finding_at(census, survey, at) else "").bytes)
+}
+
+// To a proof, this is none if the call wouldn't return.
+fn finding_at(census: Census, survey: Survey, at: Int) -> Text? {
+  word_finding(at + 1, survey.finding(census, survey.flagged[at]), shares_near(census, survey))
+}
+
+fn print_findings(edit output: Output, census: Census, survey: Survey) {
+  claim output.printed
+    == old output.printed + findings_between(census, survey, 0, survey.flagged.size)
+
+  var end = min(round_findings, survey.flagged.size), worded = word_round(census, survey, 0, end)
+  while end < survey.flagged.size {
+    invariant output.printed + joined(worded)
+      == old output.printed + findings_between(census, survey, 0, end)
+
+    start = end
+    end = min(start + round_findings, survey.flagged.size)
     (_, next) = parallel.both_complete(
-      () => for text in worded { add(text) },
-      () => word_round(census, survey, first),
+      () => print_all(edit output, worded),
+      () => word_round(census, survey, start, end),
     )
 
     worded = next
+    proof range_list_join(0, start, end)
   }
 
-  for text in worded { add(text) }
+  print_all(edit output, worded)
 }
 
-// Returns a text for each batch in the round that begins with the finding at position `first`.
-fn word_round(census: Census, survey: Survey, first: Size) -> List<Text> {
-  shares_near = survey.timelines.map(timeline => percent(timeline.lines_near, census.lines))
-  groups = survey.flagged[first..].first_items(round_findings)
-  parallel.filled_by(groups.size.ceil_div(batch_findings), batch => {
-    start = batch * batch_findings
-    var out: Text = ""
-    for index, group in groups[start..].first_items(batch_findings) {
-      add_finding(edit out, first + start + index + 1, survey.finding(census, group), shares_near)
-    }
+spec fn joined(texts: [Text]) -> [u8] { texts.flat_map(text => text.bytes) }
 
-    out
+fn print_all(edit output: Output, texts: [Text]) {
+  claim output.printed == old output.printed + joined(texts)
+
+  for text in texts { output.print(text) }
+}
+
+// Returns a text for each batch.
+fn word_round(census: Census, survey: Survey, from: Size, to: Size) -> List<Text> {
+  require from <= to
+  claim joined(result) == findings_between(census, survey, from, to)
+
+  batches = parallel.filled_by((to - from).ceil_div(batch_findings), batch => {
+    start = from + batch * batch_findings
+    word_batch(census, survey, start, min(start + batch_findings, to))
   })
+
+  proof batches_join(census, survey, from, to, batches)
+  batches
 }
+
+proof fn batches_join(census: Census, survey: Survey, from: Size, to: Size, batches: [Text]) {
+  require from <= to, batches.size == (to - from).ceil_div(batch_findings)
+  require every batch, text in batches {
+    start = from + batch * batch_findings
+    text.bytes == findings_between(census, survey, start, min(start + batch_findings, to))
+  }
+
+  decreases batches.size
+  claim joined(batches) == findings_between(census, survey, from, to)
+
+  if not batches.is_empty() {
+    next = min(from + batch_findings, to)
+    batches_join(census, survey, next, to, batches[1..])
+    range_list_join(from, next, to)
+  }
+}
+
+fn word_batch(census: Census, survey: Survey, from: Size, to: Size) -> Text {
+  claim result.bytes == findings_between(census, survey, from, to)
+
+  shares = shares_near(census, survey)
+  var out: Text = ""
+  for at in from..to {
+    invariant out.bytes == findings_between(census, survey, from, at)
+
+    out.add(word_finding(at + 1, survey.finding(census, survey.flagged[at]), shares))
+  }
+
+  out
+}
+
+// For each event, the share of all lines that are near it.
+fn shares_near(census: Census, survey: Survey) -> List<Text> {
+  survey.timelines.map(timeline => percent(timeline.lines_near, census.lines))
+}
+
+fn summary(census: Census, rules: Rules, survey: Survey) -> Text {
+  var out = "{counted(census.lines, "line")} in {counted(census.groups.size, "shape")}."
+  out.add(" A shape is rare if it has at most {counted(rules.rare_lines, "line")}.\n")
+  out.add(usual_table(census, rules))
+  if census.lines > 0 { out.add(event_table(survey.timelines, census.lines)) }
+  out
+}
+
+fn last_line(survey: Survey) -> Text { "\n{counted(survey.flagged.size, "finding")}.\n" }
 
 fn usual_table(census: Census, rules: Rules) -> Text {
   var rows: List<List<Text>> = [["lines", "status", "shape", "first line"]]
@@ -95,9 +173,8 @@ fn event_table(timelines: [Timeline], lines: Int) -> Text {
   "\n" + unicode.format_table(rows, [:left, :right, :right])
 }
 
-// `shares_near` has, for each event, the share of all lines that are near it.
-fn add_finding(edit out: Text, number: Int, finding: Finding, shares_near: [Text]) {
-  out.add("\nFinding {number}: {counted(finding.lines, "line")}")
+fn word_finding(number: Int, finding: Finding, shares: [Text]) -> Text {
+  var out = "\nFinding {number}: {counted(finding.lines, "line")}"
   start_row(edit out, "first line")
   add_quoted(edit out, finding.first.text)
   start_row(edit out, "found at")
@@ -111,10 +188,11 @@ fn add_finding(edit out: Text, number: Int, finding: Finding, shares_near: [Text
     if found.verdict == :no { continue }
 
     out.add(": {found.lines_near.with_commas()} of {finding.lines.with_commas()} near")
-    out.add(", against {shares_near[Int(found.event)]} of all lines")
+    out.add(", against {shares[Int(found.event)]} of all lines")
   }
 
   out.add("\n")
+  out
 }
 
 fn add_explanation(edit out: Text, explanation: Explanation?) {

@@ -1,3 +1,4 @@
+import system { FakeStdout }
 import ./slips
 
 fn quoted(line: [u8]) -> Text {
@@ -39,12 +40,14 @@ test "a small share isn't rounded to nothing" {
     == ["0%", "0.00030%", "0.13%", "50%", "100%"]
 }
 
-test "findings are written once each and in order, however many rounds they take" {
+test "findings are written once each and in order, however many rounds they take"
+    with Stdout = FakeStdout.new() {
   count = each(batch_findings + 1, round_findings, 2 * round_findings + 1)
   lines = List.filled_by(count, at => at.to_radix(2).replace("0", "a") + "\n")
   census = Census.of(lines.join(""), '\n')
-  var out = List<u8>()
-  write_findings(census, Survey.of(census, Rules { rare_lines: 1 }), text => out.extend(text))
+  var output = Output.new()
+  print_findings(edit output, census, Survey.of(census, Rules { rare_lines: 1 }))
+  out = Stdout.out
   findings = out.split_bytes("\nFinding ")[1..]
   expect findings.size == count
   for at, finding in findings {
