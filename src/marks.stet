@@ -1,6 +1,7 @@
 // The vector lookups, which replace each byte with its class and mark the line ends.
 import masks
 import ./classes
+import ./plain_pass
 
 pub const row_bytes = 64
 
@@ -80,8 +81,18 @@ claim every model: u8, byte: u8 {
   Allowed.class_of(model).lacks(byte) or classes.symbol_of(byte) == classes.symbol_of(model)
 }
 
+// In the sign's column, only a minus sign and the one symbol that stands in its place pass.
+claim every plus in "+_".bytes {
+  every byte: u8 {
+    Allowed.sign(plus).lacks(byte) == (byte != '-' and classes.symbol_of(byte) != plus)
+  }
+}
+
+claim every model: u8, byte: u8 { Allowed.only(model).lacks(byte) == (byte != model) }
+
 pub inline fn row_at(text: [u8], at: Size) -> Row {
   require at + row_bytes <= text.size
+  claim every k in 0..row_bytes { result[k] == text[at + k] }
 
   var row = [u8(0); row_bytes]
   for k in 0..row_bytes { row[k] = text[at + k] }
@@ -89,6 +100,8 @@ pub inline fn row_at(text: [u8], at: Size) -> Row {
 }
 
 inline fn symbols_of(row: Row) -> Row {
+  claim every k in 0..row_bytes { result[k] == classes.symbol_of(row[k]) }
+
   var symbols = [u8(0); row_bytes]
   for k in 0..row_bytes { symbols[k] = look_up(row[k]) }
   symbols
@@ -96,16 +109,19 @@ inline fn symbols_of(row: Row) -> Row {
 
 // In a row's mask, the first byte has the lowest bit.
 pub inline fn line_ends(row: Row, line_end: u8) -> u64 {
+  claim every k in 0..row_bytes { has_bit(result, k) == (row[k] == line_end) }
+
   masks.bitmask_x64(k => row[k] == line_end)
 }
 
 // Sets `shape` to that of the text's first line, which is all of it if it has no line end.
 pub simd fn first_shape(text: [u8], line_end: u8, edit shape: List<u8>) {
-  tested claim shape
-    == text.first_items(text.find_or_end(line_end) + 1).map(byte => classes.symbol_of(byte))
+  claim shape == plain_pass.shape_of(plain_pass.first_line(text, line_end))
 
   shape.clear()
   while shape.size + row_bytes <= text.size {
+    invariant is_unended_start(shape, text, line_end)
+
     at = shape.size
     row = row_at(text, at)
     ends = line_ends(row, line_end)
@@ -113,8 +129,16 @@ pub simd fn first_shape(text: [u8], line_end: u8, edit shape: List<u8>) {
     if ends != 0 { return shape.truncate(at + masks.first_set_bit(ends) + 1) }
   }
 
-  for byte in text[shape.size..] {
+  while text.get(shape.size) is some(byte) {
+    invariant is_unended_start(shape, text, line_end)
+
     shape.push(look_up(byte))
     if byte == line_end { return }
+  }
+}
+
+spec fn is_unended_start(shape: [u8], text: [u8], line_end: u8) -> Bool {
+  shape.size <= text.size and every at in 0..shape.size {
+    text[at] != line_end and shape[at] == classes.symbol_of(text[at])
   }
 }
