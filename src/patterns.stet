@@ -1,11 +1,9 @@
 // Recognizes the lines of the shapes that keep coming, as many at a time as fit in a row.
 import masks
-import ./history { Flicker, Kind, Recorder, State, Twins, flicker_lines, max_run_lines }
+import ./columns { Column, LineBytes, LinesInRow, max_lines_in_row }
+import ./history { Flicker, Twins, flicker_lines, max_run_lines }
 import ./layout { Span }
 import ./marks { Allowed, Row, row_bytes }
-
-// Every count up to this divides a flicker's lines.
-const max_lines_in_row = 6
 
 const max_patterns = 128
 const slot_bits = 9
@@ -13,34 +11,11 @@ const slot_bits = 9
 // Only this many of a slot's newest patterns are tried.
 const slot_patterns = 4
 
-type LinesInRow = Int where 1 <= it <= max_lines_in_row
-type LineBytes = Int where 1 <= it <= row_bytes
-
 // A real line to make a pattern from.
 pub data Model { text: [u8], twins: Twins, number: Span, unit: Span, sign: Sign? }
 
 // Where twins differ, and the symbol that one has there in place of the minus sign.
 pub data Sign { column: Size, plus: u8 } where plus is '+' | '_'
-
-// One bit of a row's mask for each of its lines, and the factor that brings those bits together at
-// the top of a word.
-data Column { bits: u64 = 0, factor: u64 = 0 }
-
-// The product's other terms overflow, or land apart from each other lower down.
-fn Column.of(column: Size, line_bytes: LineBytes, lines: LinesInRow) -> Column {
-  require column < line_bytes, lines <= line_bytes, lines * line_bytes <= row_bytes
-
-  var found = Column {}
-  for line in 0..lines {
-    at = line * line_bytes + column
-    found.bits |= u64(1) << at
-    found.factor |= u64(1) << (64 - lines + line - at)
-  }
-
-  found
-}
-
-inline fn Column.gather(self, mask: u64) -> u64 { (mask & @bits) *% @factor }
 
 // What a row looks like when it's full of lines of one unit, and of one shape or its twin.
 pub type Pattern {
@@ -59,14 +34,14 @@ pub type Pattern {
 
 pub fn Pattern.of(model: Model) -> Pattern {
   line_bytes = model.text.size
-  lines = lines_in_row(line_bytes)
+  lines = columns.lines_in_row(line_bytes)
   var allowed = [Allowed {}; row_bytes], floor = [u8(255); row_bytes], sign = Column {}
   for at, byte in model.text { allowed[at] = Allowed.class_of(byte) }
   for at in model.unit.from..model.unit.to { allowed[at] = Allowed.only(model.text[at]) }
   floor[model.number.from..model.number.to].fill('0')
   if model.sign is some(Sign { column, plus }) {
     (allowed[column], floor[column]) = (Allowed.sign(plus), '-' - 1)
-    sign = Column.of(column, line_bytes, lines)
+    sign = Column.of(column, line_bytes)
   }
 
   for at in line_bytes..lines * line_bytes {
@@ -78,25 +53,20 @@ pub fn Pattern.of(model: Model) -> Pattern {
     (barred[at], like[at], fixed[at]) = (lane.barred, lane.like, lane.fixed)
   }
 
-  after_number = Column.of(model.number.to, line_bytes, lines)
+  after_number = Column.of(model.number.to, line_bytes)
   Pattern {
     barred,
     like,
     fixed,
     floor,
-    line_ends: Column.of(line_bytes - 1, line_bytes, lines).bits,
-    numbers: after_number.bits - Column.of(model.number.from, line_bytes, lines).bits,
+    line_ends: Column.of(line_bytes - 1, line_bytes).bits,
+    numbers: after_number.bits - Column.of(model.number.from, line_bytes).bits,
     after_number,
     sign,
     lines_in_row: lines,
     line_bytes,
     twins: model.twins,
   }
-}
-
-// A column needs its bits to be at least as far apart as there are lines.
-fn lines_in_row(line_bytes: LineBytes) -> LinesInRow {
-  min(row_bytes / line_bytes, min(line_bytes, max_lines_in_row))
 }
 
 // Returns a mask of the bytes that don't fit.

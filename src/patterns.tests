@@ -1,15 +1,3 @@
-test "a column's bits are brought together, for lines of any size" (mask: u64, place: u8) {
-  for line_bytes in 1..=row_bytes {
-    lines = lines_in_row(line_bytes)
-    at = Int(place) % line_bytes
-    column = Column.of(at, line_bytes, lines)
-    together = column.gather(mask) >> (64 - lines)
-    for line in 0..lines {
-      expect ((together >> line) & 1) == ((mask >> (line * line_bytes + at)) & 1)
-    }
-  }
-}
-
 fn grams() -> Pattern {
   Pattern.of(Model {
     text: "+1.5 g\n",
