@@ -20,8 +20,17 @@ pub fn lines_in_row(line_bytes: LineBytes) -> LinesInRow {
 // the top of a word.
 pub data Column { bits: u64 = 0, factor: u64 = 0 }
 
-// The product's other terms overflow, or land apart from each other lower down.
 pub fn Column.of(column: Size, line_bytes: LineBytes) -> Column {
+  require column < line_bytes
+  claim result.is_at(column, line_bytes)
+
+  // The build has tried this column.
+  prove trial.has_passed
+  make(column, line_bytes)
+}
+
+// The product's other terms overflow, or land apart from each other lower down.
+fn make(column: Size, line_bytes: LineBytes) -> Column {
   require column < line_bytes
 
   lines = lines_in_row(line_bytes)

@@ -77,18 +77,16 @@ pub inline fn Allowed.lacks(self, byte: u8) -> Bool {
 }
 
 // No byte passes for one of another class.
-claim every model: u8, byte: u8 {
-  Allowed.class_of(model).lacks(byte) or classes.symbol_of(byte) == classes.symbol_of(model)
+pub proof fn class_is_kept(model: u8, byte: u8) {
+  claim Allowed.class_of(model).lacks(byte) or classes.symbol_of(byte) == classes.symbol_of(model)
+  claim Allowed.only(model).lacks(byte) == (byte != model)
 }
 
 // In the sign's column, only a minus sign and the one symbol that stands in its place pass.
-claim every plus in "+_".bytes {
-  every byte: u8 {
-    Allowed.sign(plus).lacks(byte) == (byte != '-' and classes.symbol_of(byte) != plus)
-  }
+pub proof fn sign_is_kept(plus: u8, byte: u8) {
+  require plus is '+' | '_'
+  claim Allowed.sign(plus).lacks(byte) == (byte != '-' and classes.symbol_of(byte) != plus)
 }
-
-claim every model: u8, byte: u8 { Allowed.only(model).lacks(byte) == (byte != model) }
 
 pub inline fn row_at(text: [u8], at: Size) -> Row {
   require at + row_bytes <= text.size

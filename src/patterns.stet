@@ -1,9 +1,14 @@
 // Recognizes the lines of the shapes that keep coming, as many at a time as fit in a row.
+part proofs/patterns
+
+import arrays
 import masks
+import ./classes
 import ./columns { Column, LineBytes, LinesInRow, max_lines_in_row }
 import ./history { Flicker, Twins, flicker_lines, max_run_lines }
 import ./layout { Span }
 import ./marks { Allowed, Row, row_bytes }
+import ./plain_pass
 
 const max_patterns = 128
 const slot_bits = 9
@@ -13,6 +18,35 @@ const slot_patterns = 4
 
 // A real line to make a pattern from.
 pub data Model { text: [u8], twins: Twins, number: Span, unit: Span, sign: Sign? }
+
+// The shape of a line with either sign. Without a twin, there's only the model's own.
+pub spec fn Model.shape(self, has_minus: Bool) -> List<u8> {
+  own = plain_pass.shape_of(@text)
+  if @sign is some(sign) and sign.column < own.size {
+    own.with_item_at(sign.column, if has_minus { '-' } else { sign.plus })
+  } else {
+    own
+  }
+}
+
+// What a pattern has for one byte of a row.
+data Lane { allowed: Allowed = Allowed {}, floor: u8 = 255 }
+
+fn Model.lane(self, column: Size) -> Lane {
+  if @sign is some(sign) and sign.column == column {
+    return Lane { allowed: Allowed.sign(sign.plus), floor: '-' - 1 }
+  }
+
+  byte = @text[column]
+  Lane {
+    allowed: if @unit.from <= column < @unit.to {
+      Allowed.only(byte)
+    } else {
+      Allowed.class_of(byte)
+    },
+    floor: if @number.from <= column < @number.to { '0' } else { 255 },
+  }
+}
 
 // Where twins differ, and the symbol that one has there in place of the minus sign.
 pub data Sign { column: Size, plus: u8 } where plus is '+' | '_'
@@ -30,47 +64,72 @@ pub type Pattern {
   lines_in_row: LinesInRow,
   pub readonly line_bytes: LineBytes,
   pub readonly twins: Twins,
+  pub readonly model: ProofOnly<Model>,
 }
+  // Each part agrees with the model.
+  claim @model.text.size == @line_bytes and @lines_in_row == columns.lines_in_row(@line_bytes)
+  claim every k in 0..row_bytes {
+    if k < @lines_in_row * @line_bytes {
+      @model.lane(k % @line_bytes) == Lane {
+        allowed: Allowed { barred: @barred[k], like: @like[k], fixed: @fixed[k] },
+        floor: @floor[k],
+      }
+    }
+  }
+  claim every k in 0..row_bytes { has_bit(@numbers, k) == (@floor[k] == '0') }
+  claim columns.measures_lines(@line_ends, @line_bytes)
+  claim if @model.sign is some(sign) {
+    sign.column < @model.number.from and @sign.is_at(sign.column, @line_bytes)
+  }
+  claim @model.number.to < @line_bytes and @after_number.is_at(@model.number.to, @line_bytes)
 
 pub fn Pattern.of(model: Model) -> Pattern {
+  require if model.sign is some(sign) { sign.column < model.number.from }
+  claim result.model == model and result.twins == model.twins
+
   line_bytes = model.text.size
   lines = columns.lines_in_row(line_bytes)
-  var allowed = [Allowed {}; row_bytes], floor = [u8(255); row_bytes], sign = Column {}
-  for at, byte in model.text { allowed[at] = Allowed.class_of(byte) }
-  for at in model.unit.from..model.unit.to { allowed[at] = Allowed.only(model.text[at]) }
-  floor[model.number.from..model.number.to].fill('0')
-  if model.sign is some(Sign { column, plus }) {
-    (allowed[column], floor[column]) = (Allowed.sign(plus), '-' - 1)
-    sign = Column.of(column, line_bytes)
-  }
-
-  for at in line_bytes..lines * line_bytes {
-    (allowed[at], floor[at]) = (allowed[at - line_bytes], floor[at - line_bytes])
-  }
-
-  var barred = [u8(0); row_bytes], like = [u8(0); row_bytes], fixed = [u8(0); row_bytes]
-  for at, lane in allowed {
-    (barred[at], like[at], fixed[at]) = (lane.barred, lane.like, lane.fixed)
-  }
-
-  after_number = Column.of(model.number.to, line_bytes)
+  lanes = model.lanes(lines * line_bytes)
+  floor = arrays.map(lanes, lane => lane.floor)
   Pattern {
-    barred,
-    like,
-    fixed,
+    barred: arrays.map(lanes, lane => lane.allowed.barred),
+    like: arrays.map(lanes, lane => lane.allowed.like),
+    fixed: arrays.map(lanes, lane => lane.allowed.fixed),
     floor,
     line_ends: Column.of(line_bytes - 1, line_bytes).bits,
-    numbers: after_number.bits - Column.of(model.number.from, line_bytes).bits,
-    after_number,
-    sign,
+    numbers: masks.bitmask_x64(k => floor[k] == '0'),
+    after_number: Column.of(model.number.to, line_bytes),
+    sign: if model.sign is some(sign) { Column.of(sign.column, line_bytes) } else { Column {} },
     lines_in_row: lines,
     line_bytes,
     twins: model.twins,
+    model: proof_only(model),
   }
+}
+
+// Repeats the line's lanes. Those after the first `used` allow any byte.
+fn Model.lanes(self, used: Size) -> [Lane; row_bytes] {
+  require 0 < @text.size <= used <= row_bytes
+  claim every k in 0..used { result[k] == @lane(k % @text.size) }
+
+  var lanes = [Lane {}; row_bytes]
+  for at in 0..used {
+    invariant every k in 0..at { lanes[k] == @lane(k % @text.size) }
+
+    lanes[at] = if at < @text.size { @lane(at) } else { lanes[at - @text.size] }
+  }
+
+  lanes
 }
 
 // Returns a mask of the bytes that don't fit.
 inline fn Pattern.misfits(self, row: Row) -> u64 {
+  claim every k in 0..row_bytes {
+    if k < @lines_in_row * @line_bytes {
+      has_bit(result, k) == @model.lane(k % @line_bytes).allowed.lacks(row[k])
+    }
+  }
+
   masks.bitmask_x64(
     k => Allowed { barred: @barred[k], like: @like[k], fixed: @fixed[k] }.lacks(row[k])
   )
@@ -79,12 +138,23 @@ inline fn Pattern.misfits(self, row: Row) -> u64 {
 // Returns a mask with a bit at each minus sign, and after each number that isn't zero. The bits
 // inside the numbers mean nothing.
 inline fn Pattern.states(self, row: Row) -> u64 {
+  claim every k in 0..row_bytes {
+    if @floor[k] != '0' and (k == 0 or @floor[k - 1] == 255) {
+      has_bit(result, k) == (row[k] > @floor[k])
+    }
+  }
+
   // Any digit that isn't 0 makes a carry out of its number.
-  masks.bitmask_x64(k => row[k] > @floor[k]) +% @numbers
+  above = masks.bitmask_x64(k => row[k] > @floor[k])
+  proof carries_stop(above, @numbers)
+  above +% @numbers
 }
 
 // Returns the size of a row's whole lines before the first of the `stops`.
 inline fn Pattern.bytes_before(self, stops: u64) -> Size {
+  claim result == @lines_before(stops) * @line_bytes
+
+  proof measure_lines(self, stops)
   (@line_ends & ~stops & (stops -% 1)).bit_width()
 }
 
@@ -99,42 +169,72 @@ pub data Steady {
 // Reads the lines from `start` that fit and are in the first one's state, up to a run's worth. It
 // reads only whole rows, so it leaves the last few lines of the text.
 pub inline fn Pattern.read_steady(self, text: [u8], start: Size) -> Steady {
+  // They're whole lines, and each has the shape that goes with the result's sign.
+  claim start <= result.end and (result.end - start) % @line_bytes == 0
+  claim @are_steady_lines(text, start, (result.end - start) / @line_bytes, result.has_minus)
+
   step = @lines_in_row * @line_bytes
   end = min(start + (max_run_lines - max_lines_in_row) * @line_bytes, text.size - row_bytes + 1)
   first = @states(marks.row_at(text, start)) & (@line_ends ^ (@line_ends - 1))
   (has_minus, is_zero) = ((first & @sign.bits) != 0, (first & @after_number.bits) == 0)
   expected = (@sign.bits * u64(Int(has_minus))) | (@after_number.bits * u64(Int(not is_zero)))
   var at = start
+  spec var done = 0
+  proof expects_sign(self, expected, has_minus, is_zero)
   while at < end {
+    invariant done >= 0 and at == start + done * @line_bytes
+    invariant @are_steady_lines(text, start, done, has_minus)
+
     row = marks.row_at(text, at)
     (misfits, states) = (@misfits(row), @states(row) & (@sign.bits | @after_number.bits))
+    spec stops = misfits | (states ^ expected)
+    proof steady_row(self, text, start, done, row, has_minus, expected, stops)
+    spec done += @lines_before(stops)
     if misfits != 0 or states != expected {
       steady = @bytes_before(misfits | (states ^ expected))
       then_flickers = steady < @bytes_before(misfits)
+      proof whole_lines(done, @line_bytes)
       return Steady { end: at + steady, has_minus, is_zero, then_flickers }
     }
 
     at += step
   }
 
+  proof whole_lines(done, @line_bytes)
   Steady { end: at, has_minus, is_zero }
 }
 
 // Reads up to a flicker's worth of the lines from `start` that fit, and returns how many did. It
 // too reads only whole rows.
 pub inline fn Pattern.read_flicker(self, text: [u8], start: Size) -> (Flicker, Size) {
+  // Each line has the shape that goes with its bit, and no other bit is set.
+  claim result.1 <= flicker_lines and (result.0.minus >> result.1) == 0
+  claim every line in 0..result.1 {
+    @is_line_at(text, start + line * @line_bytes, has_bit(result.0.minus, line))
+  }
+
   step = @lines_in_row * @line_bytes
   top = ~(u64.max_value() >> @lines_in_row)
   end = min(start + flicker_lines * @line_bytes, text.size - row_bytes + 1)
 
   // Each row's bits come in at the top. The one that `minus` starts with shows how far they got.
   var minus = u64(1) << 63, nonzero: u64 = 0, misfits: u64 = 0, at = start
+  spec var taken = 0, fitting = 0
   while at < end {
+    invariant 0 <= taken <= flicker_lines and taken % @lines_in_row == 0
+    invariant at == start + taken * @line_bytes and misfits == 0 and fitting == taken
+    invariant @has_taken(text, start, minus, taken, fitting)
+
+    proof row_has_room(taken, @lines_in_row, @line_bytes)
+    spec before = minus
     row = marks.row_at(text, at)
     states = @states(row)
     nonzero = (nonzero >> @lines_in_row) | (@after_number.gather(states) & top)
     minus = (minus >> @lines_in_row) | (@sign.gather(states) & top)
     misfits = @misfits(row)
+    proof flicker_row(self, text, start, taken, row, before, minus)
+    spec fitting += @lines_before(misfits)
+    spec taken += @lines_in_row
     if misfits != 0 { break }
     at += step
   }
@@ -142,6 +242,8 @@ pub inline fn Pattern.read_flicker(self, text: [u8], start: Size) -> (Flicker, S
   unused = minus.trailing_zeros()
   lines = 63 - unused - (@line_ends & (misfits | (0 -% misfits))).count_ones()
   kept = (u64(1) << lines) - 1
+  prove lines == fitting by { measure_lines(self, misfits) }
+  proof bits_come_down(minus, unused, lines)
   (
     Flicker { minus: (minus >> unused >> 1) & kept, nonzero: (nonzero >> unused >> 1) & kept },
     lines,

@@ -2,19 +2,12 @@
 // each, so the build tries them all.
 part of columns
 
-pub proof fn column_is_right(column: Size, line_bytes: LineBytes) {
-  require column < line_bytes
-  claim Column.of(column, line_bytes).is_at(column, line_bytes)
-
-  prove trial.has_passed
-}
-
 const trial = Trial.run()
 
 type Trial { has_passed: Bool }
   claim if @has_passed {
     every line_bytes in 1..row_bytes + 1 {
-      every column in 0..line_bytes { Column.of(column, line_bytes).is_at(column, line_bytes) }
+      every column in 0..line_bytes { make(column, line_bytes).is_at(column, line_bytes) }
     }
   }
 
@@ -24,10 +17,10 @@ fn Trial.run() -> Trial {
 
 fn check_size(line_bytes: LineBytes) -> Bool {
   claim if result {
-    every column in 0..line_bytes { Column.of(column, line_bytes).is_at(column, line_bytes) }
+    every column in 0..line_bytes { make(column, line_bytes).is_at(column, line_bytes) }
   }
 
-  every column in 0..line_bytes { Column.of(column, line_bytes).check(column, line_bytes) }
+  every column in 0..line_bytes { make(column, line_bytes).check(column, line_bytes) }
 }
 
 fn Column.check(self, column: Size, line_bytes: LineBytes) -> Bool {
