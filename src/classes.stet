@@ -1,5 +1,7 @@
 // The classes of bytes. A line's shape has one symbol for each of its bytes, including its ending.
 
+pub type LineEnd = u8 where it is '\n' | '\r'
+
 // Returns the symbol for a byte's class. Punctuation stands for itself, apart from the two marks
 // that the notation needs: `_` shows a blank, and `#` begins a comment in a list of shapes.
 pub table symbol_of(byte: u8) -> u8 {
