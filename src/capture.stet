@@ -4,6 +4,7 @@ import cores
 import io
 import system
 import ./census { Census }
+import ./classes { LineEnd }
 import ./counter { Counter }
 
 const cache_line = 64
@@ -26,7 +27,7 @@ data Part {
 // Calls `read_into` until it returns 0. That puts some bytes in a buffer, and says how many. When
 // they end a line, `use_up` gets all the unused bytes, and says how many it used. Returns the rest.
 fn read_lines<E>(
-  line_end: u8,
+  line_end: LineEnd,
   read_bytes: Positive,
   read_into: fn(edit [u8]) -> Int fails E,
   use_up: fn([u8]) -> Size,
@@ -55,7 +56,7 @@ fn read_lines<E>(
 }
 
 // Puts the parts together again, in order.
-type Joiner { line_end: u8, census: Census = Census.new(), open_line: List<u8> = [] }
+type Joiner { line_end: LineEnd, census: Census = Census.new(), open_line: List<u8> = [] }
 
 fn Joiner.add(edit self, take part: Part) {
   Part { head, body, tail } = take part
@@ -73,7 +74,7 @@ fn Joiner.finish(take self) -> Census {
 }
 
 // Counts the lines of a file, or of standard input if there's no path.
-pub fn count(path: Path?, line_end: u8, sizes: Sizes = Sizes {}) -> Census {
+pub fn count(path: Path?, line_end: LineEnd, sizes: Sizes = Sizes {}) -> Census {
   opened: io.File? = if path is some(named) { io.open(named) } else { io.open_stdin() }
   match opened {
     some(file) => count_file(file, line_end, sizes)
@@ -81,7 +82,7 @@ pub fn count(path: Path?, line_end: u8, sizes: Sizes = Sizes {}) -> Census {
   }
 }
 
-fn count_file(file: io.File, line_end: u8, sizes: Sizes) -> Census {
+fn count_file(file: io.File, line_end: LineEnd, sizes: Sizes) -> Census {
   var reader = file.reader()
   if reader.size() is some(size) and size >= 2 * sizes.least_part {
     count_in_parts(file, size, line_end, sizes)
@@ -90,7 +91,11 @@ fn count_file(file: io.File, line_end: u8, sizes: Sizes) -> Census {
   }
 }
 
-fn count_stream<E>(line_end: u8, sizes: Sizes, read_into: fn(edit [u8]) -> Int fails E) -> Census {
+fn count_stream<E>(
+  line_end: LineEnd,
+  sizes: Sizes,
+  read_into: fn(edit [u8]) -> Int fails E,
+) -> Census {
   var counter = Counter.new(line_end)
   rest = read_lines(line_end, sizes.buffer, read_into, text => counter.add(text))
   counter.finish(rest)
@@ -118,7 +123,7 @@ fn read_next(edit reader: io.Reader, edit into: [u8]) -> Int {
 }
 
 // As with an io.Reader, a file that grows is read up to `size`, and one that shrinks is an error.
-fn count_in_parts(file: io.File, size: Size, line_end: u8, sizes: Sizes) -> Census {
+fn count_in_parts(file: io.File, size: Size, line_end: LineEnd, sizes: Sizes) -> Census {
   part_bytes = max(min(size.ceil_div(cores.count()), sizes.largest_part), sizes.least_part)
   joiner = cores.fold(
     List.filled_by(size.ceil_div(part_bytes), part => part * part_bytes),
@@ -131,7 +136,7 @@ fn count_in_parts(file: io.File, size: Size, line_end: u8, sizes: Sizes) -> Cens
   joiner.finish()
 }
 
-fn read_part(file: io.File, start: Size, end: Size, line_end: u8, sizes: Sizes) -> Part {
+fn read_part(file: io.File, start: Size, end: Size, line_end: LineEnd, sizes: Sizes) -> Part {
   var at = start, head = List<u8>(), counter = Counter.new(line_end)
   rest = read_lines(
     line_end,

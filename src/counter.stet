@@ -1,10 +1,14 @@
 // Makes a census from text that comes a piece at a time. Most lines fit a pattern, and are counted
 // many at once. The others are looked up one by one, and some of those become patterns.
+part proofs/counter
+
 import ./census { Census }
-import ./history { KindNumbers, Recorder, State, Twins, flicker_lines }
+import ./classes { LineEnd }
+import ./history { Flicker, KindNumbers, Recorder, State, Twins, flicker_lines }
 import ./layout { Layout, Span }
 import ./marks { row_bytes }
 import ./patterns { Model, Pattern, Patterns, Sign }
+import ./plain_pass { is_one_line, lines_of, shape_of }
 
 // A pattern costs as much as several lookups, so a group is offered one only at this interval.
 const pattern_interval = 8
@@ -20,8 +24,8 @@ const lines_to_earn_pattern = 200
 const no_columns = Span { from: 0, to: 0 }
 
 pub type Counter {
-  line_end: u8,
-  census: Census = Census.new(),
+  pub readonly line_end: LineEnd,
+  pub readonly census: Census = Census.new(),
   layouts: List<Layout?> = [],  // for each group
   recorder: Recorder = Recorder.new(),
   patterns: Patterns = Patterns.new(),
@@ -30,20 +34,46 @@ pub type Counter {
   shape: List<u8> = [],           // of the last line that was looked up
   last: State? = none,            // a guess at the next line's group and unit
 }
+  // A line that fits a pattern has the shape that it's counted under.
+  claim every pattern in @patterns.all { stands_for_groups(pattern.model, @census, @line_end) }
 
-pub fn Counter.new(line_end: u8) -> Counter { Counter { line_end } }
+pub fn Counter.new(line_end: LineEnd) -> Counter { Counter { line_end } }
+
+// Says whether the model is of a whole line, and has its twins' shapes.
+spec fn stands_for_groups(model: Model, census: Census, line_end: LineEnd) -> Bool {
+  every has_minus: Bool {
+    group = model.twins.state(has_minus, false).group
+    group < census.groups.size
+      and census.groups.key_at(group) == model.shape(has_minus)
+      and is_one_line(model.shape(has_minus), classes.symbol_of(line_end))
+  }
+}
+
+// Says whether the text is whole lines, and they're all that's been counted since it was `earlier`.
+pub spec fn Counter.has_added(self, earlier: Counter, text: [u8]) -> Bool {
+  @line_end == earlier.line_end
+    and plain_pass.is_whole_lines(text, @line_end)
+    and @census.counted == earlier.census.counted + lines_of(text, @line_end)
+}
 
 // Counts lines from the start of `text`, and returns the bytes that they took. It leaves a line
 // that hasn't ended, and may leave any that begin less than a row from the end.
 pub simd fn Counter.add(edit self, text: [u8]) -> Size {
+  claim result <= text.size and @has_added(old self, text[..result])
+
   var at: Size = 0
   while at + row_bytes <= text.size {
+    invariant at <= text.size and @has_added(old self, text[..at])
+
     if @recorder.is_section_full() { @start_section() }
+    spec (before, start) = (self, at)
     if @patterns.find(marks.row_at(text, at), @line_end) is some(pattern) {
       at = @follow(pattern, text, at)
     } else {
       at += @add_first_line(text[at..]) else break
     }
+
+    proof additions_join(old self, before, self, text, start, at)
   }
 
   at
@@ -51,8 +81,19 @@ pub simd fn Counter.add(edit self, text: [u8]) -> Size {
 
 // Counts the rest of the text. If bytes follow its last line end, they're a line too.
 pub fn Counter.finish(take self, text: [u8]) -> Census {
+  claim result.counted == @census.counted + lines_of(text, @line_end)
+
+  spec earlier = self
   var at = @add(text)
-  while @add_first_line(text[at..]) is some(size) { at += size }
+  loop {
+    invariant at <= text.size and @has_added(earlier, text[..at])
+
+    spec (before, start) = (self, at)
+    at += @add_first_line(text[at..]) else break
+    proof additions_join(earlier, before, self, text, start, at)
+  }
+
+  proof last_line_joins(text, at, @line_end)
   if at < text.size { _ = @add_line(text[at..]) }
   @census.add_sections((take @recorder).finish())
   take @census
@@ -66,33 +107,46 @@ fn Counter.start_section(edit self) {
 // Counts lines that fit a pattern, first steady ones and then any that flicker. Returns where they
 // end.
 inline fn Counter.follow(edit self, position: Int, text: [u8], start: Size) -> Size {
+  claim start <= result <= text.size and @has_added(old self, text[start..result])
+
   pattern = @patterns.all[position]
   kinds = @kinds[position]
   steady = pattern.read_steady(text, start)
   var at = steady.end, lines = (steady.end - start) / pattern.line_bytes
   var minus_lines = lines * Int(steady.has_minus), is_flickering = steady.then_flickers
   @recorder.add(kinds.of_steady(steady.has_minus, steady.is_zero), u16(lines))
+  spec var signs = range_list(0, lines).map(_ => steady.has_minus)
   while is_flickering {
+    invariant lines == signs.size and at == start + lines * pattern.line_bytes
+    invariant minus_lines == signs.count_of(true) and has_lines(pattern, text, start, signs)
+
     (flicker, count) = pattern.read_flicker(text, at)
     @recorder.add_flicker(kinds, flicker, count)
+    proof flicker_joins(pattern, text, start, signs, flicker, count)
+    spec signs += flicker.signs(count)
     at += count * pattern.line_bytes
     lines += count
     minus_lines += flicker.minus.count_ones()
     is_flickering = count == flicker_lines and not flicker.is_steady(count)
   }
 
-  @census.count(pattern.twins.plus, lines - minus_lines, pattern.line_bytes)
-  @census.count(pattern.twins.minus, minus_lines, pattern.line_bytes)
+  proof lines_are_twins(pattern, @census, @line_end, text, start, signs)
+  spec added = lines_of(text[start..at], @line_end)
+  @census.add_twins(pattern.twins, lines, minus_lines, at - start, proof_only(added))
   @last = pattern.twins.state(steady.has_minus, steady.is_zero)
   at
 }
 
 // Returns the size of the text's first line, or none if that hasn't ended.
 fn Counter.add_first_line(edit self, text: [u8]) -> Size? {
+  claim (result else 0) <= text.size and @has_added(old self, text[..result else 0])
+  claim if result is none { not text.has(@line_end) and @shape == shape_of(text) }
+
   marks.first_shape(text, @line_end, edit @shape)
   line = text[..@shape.size]
   if line.last() != @line_end { return none }
 
+  proof plain_pass.one_line(line, @line_end)
   before = @last?.group
   state = @add_line(line)
   if line.size <= row_bytes <= text.size and @deserves_pattern(state.group, state.group == before) {
@@ -111,7 +165,11 @@ fn Counter.deserves_pattern(self, group: u32, has_repeated: Bool) -> Bool {
 
 // Counts the line whose symbols are in `shape`.
 fn Counter.add_line(edit self, line: [u8]) -> State {
-  group = @census.group_of(line, @shape, guess: @last?.group)
+  proved require @shape == shape_of(line)
+  claim @census.counted == old @census.counted + [line]
+  claim result.group < @census.groups.size and @census.groups.key_at(result.group) == shape_of(line)
+
+  group = @census.add_line(line, @shape, guess: @last?.group)
   if group == @layouts.size { @layouts.push(layout.find(@shape)) }
 
   found = @layouts[group]
@@ -122,12 +180,15 @@ fn Counter.add_line(edit self, line: [u8]) -> State {
   unit_id = @census.unit_id(line[unit.from..unit.to], guess: @last?.unit)
   state = State { group, unit: unit_id, is_zero }
   @recorder.add(@recorder.number_of(:steady(state)), 1)
-  @census.count(group, 1, line.size)
   @last = state
   state
 }
 
 fn Counter.add_pattern(edit self, line: [u8], state: State, slot: Size) {
+  proved require is_one_line(line, @line_end)
+  proved require state.group < @census.groups.size
+    and @census.groups.key_at(state.group) == shape_of(line)
+
   if @patterns.is_full() { (@patterns, @kinds) = (Patterns.new(), []) }
 
   found = @layouts[state.group]
@@ -139,6 +200,7 @@ fn Counter.add_pattern(edit self, line: [u8], state: State, slot: Size) {
     sign: none,
   }
 
+  proof plain_pass.shape_shows_ending(line, @line_end)
   for other in @patterns.groups_in(slot) {
     var twins = model.twins
     if found?.has_minus == true { twins.plus = other } else { twins.minus = other }
@@ -148,6 +210,7 @@ fn Counter.add_pattern(edit self, line: [u8], state: State, slot: Size) {
     }
   }
 
+  prove stands_for_groups(model, @census, @line_end)
   @patterns_made += 1
   @patterns.add(slot, Pattern.of(model))
   @kinds.push(@recorder.numbers_of(model.twins))
@@ -155,13 +218,25 @@ fn Counter.add_pattern(edit self, line: [u8], state: State, slot: Size) {
 
 // Returns none unless the groups really are twins.
 fn Counter.sign_between(self, twins: Twins) -> Sign? {
+  claim if result is some(sign) {
+    max(twins.plus, twins.minus) < @census.groups.size
+      and differ_by(sign, @census.groups.key_at(twins.plus), @census.groups.key_at(twins.minus))
+  }
+
   (plus, minus) = (@census.groups.key_at(twins.plus)[..], @census.groups.key_at(twins.minus)[..])
   found = try @layouts[twins.plus]
   column = plus.common_prefix(minus).size
   are_twins = not found.has_minus
     and @layouts[twins.minus] == Layout { ..found, has_minus: true }
+    and column < found.number.from
     and plus[column] is '+' | '_'
     and minus[column] == '-'
     and plus[column + 1..] == minus[column + 1..]
   if are_twins { Sign { column, plus: plus[column] } } else { none }
+}
+
+spec fn differ_by(sign: Sign, plus: [u8], minus: [u8]) -> Bool {
+  sign.column < plus.size
+    and plus[sign.column] == sign.plus
+    and minus == plus.with_item_at(sign.column, '-')
 }

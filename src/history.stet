@@ -31,6 +31,11 @@ fn Flicker.state_at(self, twins: Twins, line: FlickerLines) -> State {
   twins.state(((@minus >> line) & 1) == 1, ((@nonzero >> line) & 1) == 0)
 }
 
+// For each line, whether it has a minus sign.
+pub spec fn Flicker.signs(self, lines: Int) -> List<Bool> {
+  range_list(0, lines).map(line => has_bit(@minus, line))
+}
+
 // A line's bit is set if the next line is in another state.
 inline fn Flicker.changes(self) -> u64 { (@minus ^ (@minus >> 1)) | (@nonzero ^ (@nonzero >> 1)) }
 

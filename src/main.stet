@@ -4,6 +4,7 @@ import io
 import ./approved
 import ./capture
 import ./census { Census }
+import ./classes { LineEnd }
 import ./output { Output }
 import ./report
 import ./survey { Rules, Survey }
@@ -30,7 +31,7 @@ fn main() -> u8 {
     return io.report(2, "shape-survey: the approved list: {e}")
   }
 
-  line_end: u8 = if options.cr { '\r' } else { '\n' }
+  line_end: LineEnd = if options.cr { '\r' } else { '\n' }
   census = capture.count(options.capture?.path(), line_end) catch e {
     return io.report(2, "shape-survey: {e}")
   }

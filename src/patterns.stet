@@ -67,7 +67,8 @@ pub type Pattern {
   pub readonly model: ProofOnly<Model>,
 }
   // Each part agrees with the model.
-  claim @model.text.size == @line_bytes and @lines_in_row == columns.lines_in_row(@line_bytes)
+  claim @model.twins == @twins and @model.text.size == @line_bytes
+  claim @lines_in_row == columns.lines_in_row(@line_bytes)
   claim every k in 0..row_bytes {
     if k < @lines_in_row * @line_bytes {
       @model.lane(k % @line_bytes) == Lane {
@@ -85,7 +86,7 @@ pub type Pattern {
 
 pub fn Pattern.of(model: Model) -> Pattern {
   require if model.sign is some(sign) { sign.column < model.number.from }
-  claim result.model == model and result.twins == model.twins
+  claim result.model == model
 
   line_bytes = model.text.size
   lines = columns.lines_in_row(line_bytes)
