@@ -38,6 +38,7 @@ pub spec fn is_whole_lines(text: [u8], line_end: u8) -> Bool {
 pub proof fn lines_make_up_text(text: [u8], line_end: u8) {
   decreases text.size
   claim lines_of(text, line_end).flat_map(line => line) == text
+  claim size_of(lines_of(text, line_end)) == text.size
 
   if not text.is_empty() {
     lines_make_up_text(text[first_line(text, line_end).size..], line_end)
