@@ -36,6 +36,8 @@ pub type Counter {
 }
   // A line that fits a pattern has the shape that it's counted under.
   claim every pattern in @patterns.all { stands_for_groups(pattern.model, @census, @line_end) }
+  claim @kinds.size == @patterns.all.size
+    and every at, kinds in @kinds { kinds.are_for(@patterns.all[at].twins, @recorder.open.kinds) }
 
 pub fn Counter.new(line_end: LineEnd) -> Counter { Counter { line_end } }
 
@@ -101,7 +103,14 @@ pub fn Counter.finish(take self, text: [u8]) -> Census {
 
 fn Counter.start_section(edit self) {
   @recorder.close_section()
-  for at, pattern in @patterns.all { @kinds[at] = @recorder.numbers_of(pattern.twins) }
+  for at, pattern in @patterns.all {
+    invariant @kinds.size == @patterns.all.size
+    invariant every done in 0..at {
+      @kinds[done].are_for(@patterns.all[done].twins, @recorder.open.kinds)
+    }
+
+    @kinds[at] = @recorder.numbers_of(pattern.twins)
+  }
 }
 
 // Counts lines that fit a pattern, first steady ones and then any that flicker. Returns where they
@@ -121,7 +130,7 @@ inline fn Counter.follow(edit self, position: Int, text: [u8], start: Size) -> S
     invariant minus_lines == signs.count_of(true) and has_lines(pattern, text, start, signs)
 
     (flicker, count) = pattern.read_flicker(text, at)
-    @recorder.add_flicker(kinds, flicker, count)
+    @recorder.add_flicker(proof_only(pattern.twins), kinds, flicker, count)
     proof flicker_joins(pattern, text, start, signs, flicker, count)
     spec signs += flicker.signs(count)
     at += count * pattern.line_bytes

@@ -1,5 +1,6 @@
 // Keeps the order in which the lines came. Which shapes are rare isn't known until the end, and a
 // pipe can't be read twice, so this has what's needed to find the events afterward.
+part proofs/history
 
 pub const max_run_lines = 65_535
 
@@ -29,6 +30,14 @@ pub type FlickerLines = Int where 0 <= it <= flicker_lines
 
 fn Flicker.state_at(self, twins: Twins, line: FlickerLines) -> State {
   twins.state(((@minus >> line) & 1) == 1, ((@nonzero >> line) & 1) == 0)
+}
+
+pub spec fn Flicker.state(self, twins: Twins, line: Int) -> State {
+  twins.state(has_bit(@minus, line), not has_bit(@nonzero, line))
+}
+
+pub spec fn Flicker.has_only(self, lines: FlickerLines) -> Bool {
+  (@minus >> lines) == 0 and (@nonzero >> lines) == 0
 }
 
 // For each line, whether it has a minus sign.
@@ -74,6 +83,56 @@ pub data Section {
   flickers: List<Flicker> = [],  // for the flickering runs. All but the last of a run's are full.
 }
 
+// The state of each line that the sections have recorded.
+pub spec fn states_in(sections: [Section]) -> List<State> {
+  sections.flat_map(section => section.states())
+}
+
+// Says whether each section is complete, and starts where those before it end.
+pub spec fn are_consecutive(sections: [Section]) -> Bool {
+  every at, section in sections {
+    section.is_complete() and section.start == states_in(sections[..at]).size
+  }
+}
+
+pub spec fn Section.states(self) -> List<State> { @states_of(@runs) }
+
+// The states of its first few runs.
+pub spec fn Section.states_of(self, runs: [Run]) -> List<State> {
+  decreases runs.size
+  claim result.size == runs.sum(run => Int(run.lines))
+
+  last = runs.last() else return []
+  earlier = runs[..runs.size - 1]
+  @states_of(earlier) + @run_states(last, @flickers_of(earlier))
+}
+
+pub spec fn Section.run_states(self, run: Run, first_flicker: Int) -> List<State> {
+  range_list(0, run.lines).map(line => match @kind_of(run) {
+    :steady(state) => state
+    :flickering(twins) => {
+      flicker = @flickers.get(first_flicker + line / flicker_lines)
+        else Flicker { minus: 0, nonzero: 0 }
+      flicker.state(twins, line % flicker_lines)
+    }
+  })
+}
+
+pub spec fn Section.flickers_of(self, runs: [Run]) -> Int {
+  claim result >= 0
+
+  runs.sum(run => if @kind_of(run) is :flickering(_) {
+    Int(run.lines).ceil_div(flicker_lines)
+  } else {
+    0
+  })
+}
+
+// A spec needs a value even for a kind that's missing, which a recorder's never is.
+pub spec fn Section.kind_of(self, run: Run) -> Kind {
+  @kinds.get(run.kind) else :steady(State { group: 0, unit: 0, is_zero: true })
+}
+
 pub inline fn Section.flickers_in(self, run: Run) -> Size {
   Int(@kinds[run.kind] is :flickering(_)) * ((Int(run.lines) + flicker_lines - 1) / flicker_lines)
 }
@@ -100,14 +159,30 @@ pub inline fn Section.place_after(self, run: Run, place: Place) -> Place {
 
 // Moves the section to another census, where it comes `lines` later.
 pub fn Section.renumber(edit self, lines: Int, groups: [u32], units: [u32]) {
+  claim @is_renumbered(old self, lines, groups)
+
   @start += lines
-  for edit kind in @kinds {
-    kind = match kind {
-      :steady(it) => :steady(State { ..it, group: groups[it.group], unit: units[it.unit] })
-      :flickering(it) =>
-        :flickering(Twins { plus: groups[it.plus], minus: groups[it.minus], unit: units[it.unit] })
-    }
-  }
+  @kinds = @kinds.map(kind => match kind {
+    :steady(it) => Kind.steady(State { ..it, group: groups[it.group], unit: units[it.unit] })
+    :flickering(it) => Kind.flickering(Twins {
+      plus: groups[it.plus],
+      minus: groups[it.minus],
+      unit: units[it.unit],
+    })
+  })
+
+  proof if (old self).is_complete() { runs_are_renumbered(old self, self, groups, @runs) }
+}
+
+pub spec fn Section.is_renumbered(self, was: Section, lines: Int, groups: [u32]) -> Bool {
+  @start == was.start + lines
+    and (not was.is_complete()
+      or (@is_complete() and are_regrouped(@states(), was.states(), groups)))
+}
+
+pub spec fn are_regrouped(states: [State], were: [State], groups: [u32]) -> Bool {
+  states.size == were.size
+    and every at, state in states { groups.get(were[at].group) == state.group }
 }
 
 // Passes `visit` the lines of the wanted groups, in order, as a state and a range of positions.
@@ -171,98 +246,140 @@ pub inline fn KindNumbers.of_steady(self, has_minus: Bool, is_zero: Bool) -> u16
   @steady[Int(has_minus)][Int(is_zero)]
 }
 
+// Says whether these are the positions of the twins' kinds.
+pub spec fn KindNumbers.are_for(self, twins: Twins, kinds: [Kind]) -> Bool {
+  kinds.get(@flickering) == Kind.flickering(twins) and every has_minus: Bool, is_zero: Bool {
+    kinds.get(@of_steady(has_minus, is_zero)) == Kind.steady(twins.state(has_minus, is_zero))
+  }
+}
+
 // Makes sections.
 pub type Recorder {
-  pub readonly lines: Int = 0,
+  lines: Int = 0,
   closed: List<Section> = [],
-  start: Int = 0,
-  kinds: List<Kind> = [],
+  pub readonly open: Section = Section {},
   recent_numbers: [u16; kind_slots] = [0; kind_slots],  // guesses, by a kind's hash
-  runs: List<Run> = [],
-  flickers: List<Flicker> = [],
+  // of each line that it's been given
+  pub readonly states: ProofOnly<List<State>> = proof_only([]),
+}
+  // The sections give back just what was recorded.
+  claim @states == states_in(@closed) + @open.states() and @lines == @states.size
+  claim are_consecutive(@closed) and @open.is_complete() and @open.start == states_in(@closed).size
+
+// Says whether it has each run's kind, and just the flickers that the runs need.
+pub spec fn Section.is_complete(self) -> Bool {
+  @flickers.size == @flickers_of(@runs) and every run in @runs { run.kind < @kinds.size }
 }
 
 pub fn Recorder.new() -> Recorder { Recorder {} }
 
 // The number is valid until the section is closed. A kind may get more than one.
 pub fn Recorder.number_of(edit self, kind: Kind) -> u16 {
+  claim @open.kinds.get(result) == kind and (old @open.kinds).is_prefix_of(@open.kinds)
+
   hash = match kind {
     :steady(state) => 2 * Int(state.group) + 83 * Int(state.unit) + Int(state.is_zero)
     :flickering(twins) => Int(twins.plus) + kind_slots / 2
   }
 
   edit number = @recent_numbers[hash % kind_slots]
-  if @kinds.get(number) != kind {
-    number = u16(@kinds.size)
-    @kinds.push(kind)
+  if @open.kinds.get(number) != kind {
+    number = u16(@open.kinds.size)
+    @open.kinds.push(kind)
+    proof runs_are_kept(old @open, @open, @open.runs)
   }
 
   number
 }
 
 pub fn Recorder.numbers_of(edit self, twins: Twins) -> KindNumbers {
-  var steady = [[u16(0); 2]; 2]
-  for has_minus in [false, true] {
-    for is_zero in [false, true] {
-      steady[Int(has_minus)][Int(is_zero)] = @number_of(:steady(twins.state(has_minus, is_zero)))
-    }
-  }
+  claim result.are_for(twins, @open.kinds) and (old @open.kinds).is_prefix_of(@open.kinds)
 
-  KindNumbers { steady, flickering: @number_of(:flickering(twins)) }
+  plus = @number_of(:steady(twins.state(false, false)))
+  plus_zero = @number_of(:steady(twins.state(false, true)))
+  minus = @number_of(:steady(twins.state(true, false)))
+  minus_zero = @number_of(:steady(twins.state(true, true)))
+  flickering = @number_of(:flickering(twins))
+  KindNumbers { steady: [[plus, plus_zero], [minus, minus_zero]], flickering }
 }
 
 // Adds lines of a steady kind.
 pub inline fn Recorder.add(edit self, kind: u16, lines: u16) {
+  proved require @open.kinds.get(kind) is some(:steady(_))
+  claim @open.kinds[kind] is :steady(state)
+    and @states == old @states + range_list(0, lines).map(_ => state)
+
   @lines += lines
+  @states = proof_only(@states + @open.run_states(Run { kind, lines }, 0))
   var left = lines
-  if edit @runs.last() is some(last) and last.kind == kind {
+  if edit @open.runs.last() is some(last) and last.kind == kind {
     added = min(lines, max_run_lines - last.lines)
     last.lines += added
     left -= added
   }
 
-  if left > 0 { @runs.push(Run { kind, lines: left }) }
+  proof if left < lines {
+    last_run_grows(old @open, @open, @open.run_states(Run { kind, lines: lines - left }, 0))
+  }
+
+  spec grown = @open
+  prove grown.states()
+    == (old @open).states() + grown.run_states(Run { kind, lines: lines - left }, 0)
+  if left > 0 {
+    @open.runs.push(Run { kind, lines: left })
+    proof run_is_pushed(grown, @open, Run { kind, lines: left })
+  }
 }
 
 pub inline fn Recorder.add_flicker(
   edit self,
+  twins: ProofOnly<Twins>,
   kinds: KindNumbers,
   flicker: Flicker,
   lines: FlickerLines,
 ) {
+  proved require kinds.are_for(twins, @open.kinds) and flicker.has_only(lines)
+  spec added = range_list(0, lines).map(line => flicker.state(twins, line))
+  claim @states == old @states + added
+
   if flicker.is_steady(lines) {
+    proof steady_flicker_has_one_state(flicker, lines)
     return @add(kinds.of_steady(flicker.minus != 0, flicker.nonzero == 0), u16(lines))
   }
 
   @lines += lines
-  @flickers.push(flicker)
-  if edit @runs.last() is some(last)
+  @states = proof_only(@states + added)
+  @open.flickers.push(flicker)
+  if edit @open.runs.last() is some(last)
       and last.kind == kinds.flickering
       and last.lines % flicker_lines == 0
       and last.lines <= max_run_lines - flicker_lines {
     last.lines += u16(lines)
+    proof last_run_grows(old @open, @open, added)
   } else {
-    @runs.push(Run { kind: kinds.flickering, lines: u16(lines) })
+    run = Run { kind: kinds.flickering, lines: u16(lines) }
+    @open.runs.push(run)
+    proof run_is_pushed(old @open, @open, run)
   }
 }
 
 pub fn Recorder.is_section_full(self) -> Bool {
-  max(@runs.size, max(@kinds.size, @flickers.size)) >= section_items
+  max(@open.runs.size, max(@open.kinds.size, @open.flickers.size)) >= section_items
 }
 
-// The section gets copies, which have no spare room.
+// The closed section is a copy, which has no spare room.
 pub fn Recorder.close_section(edit self) {
-  if not @runs.is_empty() {
-    @closed.push(Section { start: @start, kinds: @kinds, runs: @runs, flickers: @flickers })
-  }
+  if not @open.runs.is_empty() { @closed.push(@open) }
 
-  @start = @lines
-  @kinds.clear()
-  @runs.clear()
-  @flickers.clear()
+  @open.start = @lines
+  @open.kinds.clear()
+  @open.runs.clear()
+  @open.flickers.clear()
 }
 
 pub fn Recorder.finish(take self) -> List<Section> {
+  claim states_in(result) == @states and are_consecutive(result)
+
   @close_section()
   take @closed
 }

@@ -209,7 +209,7 @@ pub inline fn Pattern.read_steady(self, text: [u8], start: Size) -> Steady {
 // too reads only whole rows.
 pub inline fn Pattern.read_flicker(self, text: [u8], start: Size) -> (Flicker, Size) {
   // Each line has the shape that goes with its bit, and no other bit is set.
-  claim result.1 <= flicker_lines and (result.0.minus >> result.1) == 0
+  claim result.1 <= flicker_lines and result.0.has_only(result.1)
   claim every line in 0..result.1 {
     @is_line_at(text, start + line * @line_bytes, has_bit(result.0.minus, line))
   }
@@ -245,6 +245,7 @@ pub inline fn Pattern.read_flicker(self, text: [u8], start: Size) -> (Flicker, S
   kept = (u64(1) << lines) - 1
   prove lines == fitting by { measure_lines(self, misfits) }
   proof bits_come_down(minus, unused, lines)
+  proof bits_come_down(nonzero, unused, lines)
   (
     Flicker { minus: (minus >> unused >> 1) & kept, nonzero: (nonzero >> unused >> 1) & kept },
     lines,

@@ -1,0 +1,101 @@
+// Why a section's runs still mean the same as it's changed.
+part of history
+
+spec fn Section.extends(self, earlier: Section) -> Bool {
+  earlier.kinds.is_prefix_of(@kinds) and earlier.flickers.is_prefix_of(@flickers)
+}
+
+proof fn runs_are_kept(before: Section, after: Section, runs: [Run]) {
+  require after.extends(before), before.flickers_of(runs) <= before.flickers.size
+  require every run in runs { run.kind < before.kinds.size }
+  decreases runs.size
+  claim after.flickers_of(runs) == before.flickers_of(runs)
+  claim after.states_of(runs) == before.states_of(runs)
+
+  if runs.last() is some(last) {
+    earlier = runs[..runs.size - 1]
+    runs_are_kept(before, after, earlier)
+    first_flicker = before.flickers_of(earlier)
+    prove after.kind_of(last) == before.kind_of(last)
+    prove after.run_states(last, first_flicker) == before.run_states(last, first_flicker)
+  }
+}
+
+proof fn run_is_pushed(before: Section, after: Section, run: Run) {
+  require before.is_complete(), after.extends(before), after.runs == before.runs + [run]
+  claim after.flickers_of(after.runs) == before.flickers.size + after.flickers_of([run])
+  claim after.states() == before.states() + after.run_states(run, before.flickers.size)
+
+  runs_are_kept(before, after, before.runs)
+}
+
+proof fn last_run_grows(before: Section, after: Section, added: [State]) {
+  spec last = before.runs.size - 1
+
+  require before.is_complete(), after.extends(before), last >= 0, after.runs.size == last + 1
+  require after.runs[..last] == before.runs[..last]
+
+  spec first_flicker = before.flickers_of(before.runs[..last])
+
+  require after.run_states(after.runs[last], first_flicker)
+    == before.run_states(before.runs[last], first_flicker) + added
+
+  claim after.flickers_of(after.runs)
+    == before.flickers.size
+      - before.flickers_of([before.runs[last]])
+      + after.flickers_of([after.runs[last]])
+  claim after.states() == before.states() + added
+
+  runs_are_kept(before, after, before.runs[..last])
+}
+
+proof fn steady_flicker_has_one_state(flicker: Flicker, lines: FlickerLines) {
+  require flicker.has_only(lines), flicker.is_steady(lines)
+  claim every line in 0..lines {
+    has_bit(flicker.minus, line) == (flicker.minus != 0)
+      and has_bit(flicker.nonzero, line) == (flicker.nonzero != 0)
+  }
+
+  prove flicker.changes().trailing_zeros()
+    <= (flicker.minus ^ (flicker.minus >> 1)).trailing_zeros()
+  prove flicker.changes().trailing_zeros()
+    <= (flicker.nonzero ^ (flicker.nonzero >> 1)).trailing_zeros()
+
+  bits_are_alike(flicker.minus, lines)
+  bits_are_alike(flicker.nonzero, lines)
+}
+
+proof fn bits_are_alike(word: u64, lines: FlickerLines) {
+  require (word >> lines) == 0, (word ^ (word >> 1)).trailing_zeros() + 1 >= lines
+  claim every line in 0..lines { has_bit(word, line) == (word != 0) }
+
+  prove word == 0 or word == (u64(1) << lines) - 1 by bits
+}
+
+proof fn runs_are_renumbered(before: Section, after: Section, groups: [u32], runs: [Run]) {
+  require after.flickers == before.flickers, after.kinds.size == before.kinds.size
+  require every at, kind in before.kinds {
+    match (kind, after.kinds[at]) {
+      (:steady(was), :steady(now)) => groups.get(was.group) == now.group
+      (:flickering(was), :flickering(now)) =>
+        groups.get(was.plus) == now.plus and groups.get(was.minus) == now.minus
+      else => false
+    }
+  }
+
+  require every run in runs { run.kind < before.kinds.size }
+  decreases runs.size
+  claim after.flickers_of(runs) == before.flickers_of(runs)
+  claim are_regrouped(after.states_of(runs), before.states_of(runs), groups)
+
+  if runs.last() is some(last) {
+    earlier = runs[..runs.size - 1]
+    runs_are_renumbered(before, after, groups, earlier)
+    first_flicker = before.flickers_of(earlier)
+    prove are_regrouped(
+      after.run_states(last, first_flicker),
+      before.run_states(last, first_flicker),
+      groups,
+    )
+  }
+}
