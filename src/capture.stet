@@ -26,6 +26,8 @@ pub fn count(path: Path?, line_end: LineEnd, sizes: Sizes = Sizes {}) -> Census 
     }
   }
 
+  claim if succeeds { result.has_history() }
+
   opened: io.File? = if path is some(named) { io.open(named) } else { io.open_stdin() }
   match opened {
     some(file) => count_file(file, line_end, sizes)
@@ -37,6 +39,8 @@ fn count_file(file: io.File, line_end: LineEnd, sizes: Sizes) -> Census {
   claim every contents: List<u8> {
     if succeeds and io.holds(file.name, contents) { result.is_of(contents, line_end) }
   }
+
+  claim if succeeds { result.has_history() }
 
   var reader = file.reader()
   if reader.size() is some(size) and size >= 2 * sizes.least_part {
@@ -65,7 +69,7 @@ fn count_pipe(line_end: LineEnd, sizes: Sizes) -> Census {
   // There's no census until the pipe has closed, and then it has as many bytes as the pipe gave. A
   // claim can't name the bytes themselves.
   claim if succeeds {
-    last Stdin.read_into returned :closed and result.bytes == piped_bytes()
+    last Stdin.read_into returned :closed and result.bytes == piped_bytes() and result.has_history()
   }
 
   var intake = Intake.of_whole(line_end)
@@ -102,6 +106,8 @@ fn count_in_parts(file: io.File, size: Size, line_end: LineEnd, sizes: Sizes) ->
       result.is_of(contents, line_end)
     }
   }
+
+  claim if succeeds { result.has_history() }
 
   part_bytes = max(min(size.ceil_div(cores.count()), sizes.largest_part), sizes.least_part)
   starts = List.filled_by(size.ceil_div(part_bytes), part => part * part_bytes)

@@ -3,7 +3,7 @@ part proofs/census
 
 import ./classes { LineEnd }
 import ./counter { Counter }
-import ./history { Cursor, Section, Twins }
+import ./history { Cursor, Section, State, Twins }
 import ./plain_pass { shape_of, size_of }
 
 // How far past a shape's first line its neighbor may be.
@@ -46,25 +46,39 @@ pub type Census {
 
 pub fn Census.new() -> Census { Census {} }
 
-// Says whether it has counted just the lines that a plain pass finds in the text.
+// Says whether it has counted and recorded just the lines that a plain pass finds in the text.
 pub spec fn Census.is_of(self, text: [u8], line_end: u8) -> Bool {
-  @counted == plain_pass.lines_of(text, line_end)
+  @counted == plain_pass.lines_of(text, line_end) and @has_history()
 }
 
-// Says whether each of the earlier census's shapes is still at its position.
-pub spec fn Census.keeps_groups_of(self, earlier: Census) -> Bool {
-  earlier.groups.size <= @groups.size
-    and every at in 0..earlier.groups.size { @groups.key_at(at) == earlier.groups.key_at(at) }
+// Says whether the sections have each line, in order, under its own shape. A counter only adds them
+// when it finishes.
+pub spec fn Census.has_history(self) -> Bool {
+  history.are_consecutive(@sections)
+    and are_grouped(history.states_in(@sections), @counted, @groups)
+}
+
+pub spec fn are_grouped(states: [State], lines: [List<u8>], groups: Groups) -> Bool {
+  states.size == lines.size and every at, state in states {
+    state.group < groups.size and groups.key_at(state.group) == shape_of(lines[at])
+  }
+}
+
+// Says whether each of the earlier shapes is still at its position.
+pub spec fn keeps_shapes(groups: Groups, earlier: Groups) -> Bool {
+  earlier.size <= groups.size
+    and every at in 0..earlier.size { groups.key_at(at) == earlier.key_at(at) }
 }
 
 // Counts the lines of `text`, which begins at the start of a line. If bytes follow its last line
 // end, they're a line too.
 pub fn Census.of(text: [u8], line_end: LineEnd) -> Census {
   claim result.is_of(text, line_end)
-  tested claim result.sections.sum(section => section.runs.sum(run => Int(run.lines)))
-    == result.lines
+  claim result.sections.sum(section => section.runs.sum(run => Int(run.lines))) == result.lines
 
-  Counter.new(line_end).finish(text)
+  census = Counter.new(line_end).finish(text)
+  proof history.runs_add_up(census.sections)
+  census
 }
 
 // A group's first line is a whole line of the text, at its exact offset, with the group's shape.
@@ -83,7 +97,7 @@ pub proof fn first_lines_are_real(census: Census, text: [u8], line_end: u8, grou
 // Counts the next line, and returns its group, which it begins if its shape is new.
 pub fn Census.add_line(edit self, text: [u8], shape: [u8], guess: u32?) -> u32 {
   proved require shape == shape_of(text)
-  claim @counted == old @counted + [text] and @keeps_groups_of(old self)
+  claim @counted == old @counted + [text] and keeps_shapes(@groups, old @groups)
   claim result < @groups.size and @groups.key_at(result) == shape
 
   proof line_is_added(self, text)
@@ -122,7 +136,7 @@ pub inline fn Census.add_twins(
 ) {
   proved require lines == added.size and bytes == size_of(added)
   proved require @are_twins_lines(twins, added, minus_lines)
-  claim @counted == old @counted + added and @keeps_groups_of(old self)
+  claim @counted == old @counted + added and keeps_shapes(@groups, old @groups)
 
   proof groups_grow(self, added)
   @groups.value_at(twins.plus).lines += lines - minus_lines
@@ -151,6 +165,7 @@ pub fn Census.add_sections(edit self, take sections: List<Section>) { @sections.
 // Adds the census of the text that comes next in the capture.
 pub fn Census.append(edit self, take next: Census) {
   claim @counted == old @counted + next.counted
+  claim if (old self).has_history() and next.has_history() { @has_history() }
 
   if @lines == 0 {
     self = next
@@ -159,10 +174,25 @@ pub fn Census.append(edit self, take next: Census) {
 
   var unit_ids = List<u32>()
   for unit in next.units { unit_ids.push(@unit_id(unit)) }
-  spec earlier = self
+  spec (earlier, later) = (self, next)
   group_ids = merge_groups(edit @groups, next.groups, @lines, @bytes)
   proof groups_merge(earlier, next, @groups)
-  for edit section in next.sections { section.renumber(@lines, group_ids, unit_ids) }
+  for at, edit section in next.sections {
+    invariant next.sections.size == later.sections.size
+    invariant every done in 0..at {
+      next.sections[done].is_renumbered(later.sections[done], @lines, group_ids)
+    }
+
+    invariant every left in at..later.sections.size { next.sections[left] == later.sections[left] }
+
+    section.renumber(@lines, group_ids, unit_ids)
+  }
+
+  proof if earlier.has_history() and later.has_history() {
+    history.sections_join(earlier.sections, later.sections, next.sections, group_ids)
+    states_merge(earlier, later, history.states_in(next.sections), @groups, group_ids)
+  }
+
   @lines += next.lines
   @bytes += next.bytes
   @counted = proof_only(@counted + next.counted)
@@ -176,9 +206,17 @@ fn merge_groups(edit groups: Groups, next: Groups, lines: Int, bytes: Int) -> Li
   }
 
   claim total(groups) == total(old groups) + total(next)
+  claim keeps_shapes(groups, old groups)
+    and are_positions(result, next, groups)
+    and result.size == next.size
 
   var positions = List<u32>()
-  for shape, group in next {
+  for position in 0..next.size {
+    invariant positions.size == position
+    invariant keeps_shapes(groups, old groups) and are_positions(positions, next, groups)
+
+    shape = next.key_at(position)
+    group = next.value_at(position)
     at = groups.position(shape) else {
       number = lines + group.first.number
       first = Line { number, offset: bytes + group.first.offset, text: group.first.text }

@@ -36,6 +36,9 @@ pub type Counter {
 }
   // A line that fits a pattern has the shape that it's counted under.
   claim every pattern in @patterns.all { stands_for_groups(pattern.model, @census, @line_end) }
+  // Each line is recorded under its own shape.
+  claim census.are_grouped(@recorder.states, @census.counted, @census.groups)
+  claim @census.sections.is_empty()
   claim @kinds.size == @patterns.all.size
     and every at, kinds in @kinds { kinds.are_for(@patterns.all[at].twins, @recorder.open.kinds) }
 
@@ -128,6 +131,7 @@ inline fn Counter.follow(edit self, position: Int, text: [u8], start: Size) -> S
   while is_flickering {
     invariant lines == signs.size and at == start + lines * pattern.line_bytes
     invariant minus_lines == signs.count_of(true) and has_lines(pattern, text, start, signs)
+    invariant has_recorded(@recorder.states, old @recorder.states, pattern.twins, signs)
 
     (flicker, count) = pattern.read_flicker(text, at)
     @recorder.add_flicker(proof_only(pattern.twins), kinds, flicker, count)
@@ -142,6 +146,7 @@ inline fn Counter.follow(edit self, position: Int, text: [u8], start: Size) -> S
   proof lines_are_twins(pattern, @census, @line_end, text, start, signs)
   spec added = lines_of(text[start..at], @line_end)
   @census.add_twins(pattern.twins, lines, minus_lines, at - start, proof_only(added))
+  proof twins_are_grouped(old self, @recorder.states, pattern.model, signs, added)
   @last = pattern.twins.state(steady.has_minus, steady.is_zero)
   at
 }

@@ -32,7 +32,8 @@ pub type Intake {
   body: ProofOnly<List<u8>> = proof_only([]),  // what the counter has had
   buffer: Buffer = Buffer {},
 }
-  claim @counter.census.is_of(@body, @counter.line_end) and is_whole_lines(@body, @counter.line_end)
+  claim @counter.census.counted == plain_pass.lines_of(@body, @counter.line_end)
+  claim is_whole_lines(@body, @counter.line_end)
   claim is_whole_lines(@head, @counter.line_end) and (@is_part or @head.is_empty())
   claim if @is_part and @head.is_empty() {
     @body.is_empty() and not @buffer.unused().has(@counter.line_end)

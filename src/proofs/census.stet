@@ -82,3 +82,27 @@ proof fn groups_merge(front: Census, back: Census, groups: Groups) {
     }
   }
 }
+
+// Says whether these are where the first few of `next`'s shapes stand in `groups`.
+spec fn are_positions(positions: [u32], next: Groups, groups: Groups) -> Bool {
+  positions.size <= next.size and every at, position in positions {
+    position < groups.size and groups.key_at(position) == next.key_at(at)
+  }
+}
+
+proof fn states_merge(
+  front: Census,
+  back: Census,
+  states: [State],
+  groups: Groups,
+  positions: [u32],
+) {
+  require front.has_history(), back.has_history(), keeps_shapes(groups, front.groups)
+  require are_positions(positions, back.groups, groups)
+  require history.are_regrouped(states, history.states_in(back.sections), positions)
+  claim are_grouped(
+    history.states_in(front.sections) + states,
+    front.counted + back.counted,
+    groups,
+  )
+}

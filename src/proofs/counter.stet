@@ -169,3 +169,26 @@ proof fn lines_are_twins(
     shapes_are_counted(lines, pattern.model, signs, census.groups.key_at(at))
   }
 }
+
+// Says whether the states after the earlier ones are of the twins that go with these signs.
+spec fn has_recorded(states: [State], earlier: [State], twins: Twins, signs: [Bool]) -> Bool {
+  states.size == earlier.size + signs.size and every at, state in states {
+    if at < earlier.size {
+      state == earlier[at]
+    } else {
+      state.group == twins.state(signs[at - earlier.size], false).group
+    }
+  }
+}
+
+proof fn twins_are_grouped(
+  before: Counter,
+  states: [State],
+  model: Model,
+  signs: [Bool],
+  added: [List<u8>],
+) {
+  require has_recorded(states, before.recorder.states, model.twins, signs)
+  require have_shapes(added, model, signs), stands_for_groups(model, before.census, before.line_end)
+  claim census.are_grouped(states, before.census.counted + added, before.census.groups)
+}

@@ -99,3 +99,27 @@ proof fn runs_are_renumbered(before: Section, after: Section, groups: [u32], run
     )
   }
 }
+
+pub proof fn sections_join(front: [Section], back: [Section], moved: [Section], groups: [u32]) {
+  require are_consecutive(front), are_consecutive(back), moved.size == back.size
+  require every at, section in moved {
+    section.is_renumbered(back[at], states_in(front).size, groups)
+  }
+
+  decreases back.size
+  claim are_regrouped(states_in(moved), states_in(back), groups)
+  claim states_in(front + moved) == states_in(front) + states_in(moved)
+  claim are_consecutive(front + moved)
+
+  if back.size > 0 {
+    last = back.size - 1
+    sections_join(front, back[..last], moved[..last], groups)
+    prove states_in(back) == states_in(back[..last]) + back[last].states()
+    prove states_in(moved) == states_in(moved[..last]) + moved[last].states()
+    prove front + moved == front + moved[..last] + [moved[last]]
+  }
+}
+
+pub proof fn runs_add_up(sections: [Section]) {
+  claim sections.sum(section => section.runs.sum(run => Int(run.lines))) == states_in(sections).size
+}
