@@ -1,8 +1,11 @@
 // Finds where the readings cross zero, change range or switch units.
+part proofs/events
+
 import parallel
 import ./census { Census }
-import ./history { Flicker, FlickerLines, Place, Section, State, Twins, flicker_lines }
+import ./history { Flicker, FlickerLines, Kind, Place, Run, Section, State, Twins, flicker_lines }
 import ./layout { Layout }
+import ./plain_events { Readings }
 
 pub table Event | title: Str {
   zero          | "crossing zero"
@@ -18,9 +21,9 @@ pub data Stretch { from: Int, to: Int }
 // so a stretch may also take in the trusted lines between them.
 pub data Timeline { event: Event, times: Int = 0, lines_near: Int = 0, near: List<Stretch> = [] }
 
-type Side = below | zero | above
+pub type Side = below | zero | above
 
-data Reading { side: Side, places: Int, unit: u32? }
+pub data Reading { side: Side, places: Int, unit: u32? }
 
 // The layouts of the trusted groups that have a number.
 type Trusted = Map<u32, Layout>
@@ -40,7 +43,7 @@ fn Reading.changes_range(self, before: Reading) -> Bool {
 }
 
 // The first and last of some readings. `end` is the position of the line after the last.
-data Ends<T> { first: T, start: Int, last: T, end: Int }
+data Ends { first: Reading, start: Int, last: Reading, end: Int }
 
 // The events in consecutive lines, and what's needed to find those at their edges.
 type Tracker {
@@ -49,92 +52,246 @@ type Tracker {
   zero: Timeline = Timeline { event: :zero },
   range: Timeline = Timeline { event: :range },
   unit: Timeline = Timeline { event: :unit },
-  readings: Ends<Reading>? = none,
-  units: Ends<u32>? = none,
+  readings: Ends? = none,
+  units: Ends? = none,   // of the readings that show one
   doubted_end: Int = 0,  // no line from here on is doubted
+  start: ProofOnly<Int> = proof_only(0),
+  all: ProofOnly<Readings>,  // of the whole capture
 }
 
 // Returns a timeline for each event, in order. The doubted groups aren't read, so a faulty line is
 // never its own evidence. An event lies between two readings, and what's near it is any line
 // between them and `window` lines on each side.
 pub fn find(census: Census, is_doubted: [Bool], window: Size) -> List<Timeline> {
+  proved require census.has_history()
+
+  // Each timeline counts just the events that reading each trusted line finds.
+  claim result.map(timeline => timeline.event) == [Event.zero, :range, :unit]
+  claim every timeline in result { Readings.of(census, is_doubted, window).bear_out(timeline) }
+
+  all: ProofOnly<Readings> = proof_only(Readings.of(census, is_doubted, window))
+  trusted = find_trusted(census, is_doubted)
+  prove read_as(all, 0, history.states_in(census.sections), trusted)
+  prove every at, section in census.sections {
+    read_as(all, section.start, section.states(), trusted)
+  } by {
+    history.section_is_in_place(census.sections, at)
+  }
+
+  parts =
+    parallel.map(census.sections, section => track(section, trusted, window, census.lines, all))
+  var whole = Tracker { window, capture_lines: census.lines, doubted_end: census.lines, all }
+  whole.zero.near.reserve_exact(parts.sum(part => part.zero.near.size + 1))
+  for at, part in parts {
+    invariant whole.is_right_up_to(history.states_in(census.sections[..at]).size)
+
+    spec end = part.start + census.sections[at].states().size
+    proof history.section_is_in_place(census.sections, at)
+    prove end == history.states_in(census.sections[..at + 1]).size
+    whole.append(part, proof_only(end))
+  }
+
+  proof {
+    ends_hold_all_events(all, :zero, whole.readings)
+    ends_hold_all_events(all, :range, whole.readings)
+    ends_hold_all_events(all, :unit, whole.units)
+  }
+
+  [take whole.zero, take whole.range, take whole.unit]
+}
+
+fn find_trusted(census: Census, is_doubted: [Bool]) -> Trusted {
+  require is_doubted.size == census.groups.size
+  claim every group: u32 {
+    result.get(group)
+      == if is_doubted.get(group) == false {
+        layout.find(census.groups.key_at(group))
+      } else {
+        none
+      }
+  }
+
   var trusted = Map<u32, Layout>()
   for group, doubted in is_doubted {
+    invariant every done: u32 {
+      trusted.get(done)
+        == if done < group and not is_doubted[done] {
+          layout.find(census.groups.key_at(done))
+        } else {
+          none
+        }
+    }
+
     if not doubted and layout.find(census.groups.key_at(group)) is some(found) {
       trusted[u32(group)] = found
     }
   }
 
-  empty = Tracker { window, capture_lines: census.lines }
-  parts = parallel.map(census.sections, section => empty.track(section, trusted))
-  var whole = Tracker { ..empty, doubted_end: census.lines }
-  whole.zero.near.reserve_exact(parts.sum(part => part.zero.near.size + 1))
-  for part in parts { whole.append(part) }
-  [take whole.zero, take whole.range, take whole.unit]
+  trusted
 }
 
-// What the lines of a kind read. A flickering kind has the reading of a line with only its
-// `nonzero` bit set.
-type Meaning = steady(Reading?) | flickering(Reading) | partly_doubted(Twins)
+// What the lines of a kind read. Twins that read alike but for their side are taken a flicker at a
+// time, and have the reading of a `plus` line that isn't zero, and the side of such a `minus` line.
+type Meaning = steady(Reading?) | flickering(Reading, minus_side: Side) | partly_doubted(Twins)
 
-simd fn Tracker.track(take self, section: Section, trusted: Trusted) -> Tracker {
-  meanings = section.kinds.map(kind => match kind {
-    :steady(state) => Meaning.steady(Reading.of(state, trusted))
-    :flickering(twins) => match Reading.of(twins.state(false, false), trusted) {
-      some(reading) if trusted.has(twins.minus) => Meaning.flickering(reading)
-      else => Meaning.partly_doubted(twins)
+fn Meaning.of(kind: Kind, trusted: Trusted) -> Meaning {
+  match kind {
+    :steady(state) => :steady(Reading.of(state, trusted))
+    :flickering(twins) => {
+      if Reading.of(twins.state(false, false), trusted) is some(plus)
+          and Reading.of(twins.state(true, false), trusted) is some(minus)
+          and (plus.places, plus.unit) == (minus.places, minus.unit) {
+        :flickering(plus, minus.side)
+      } else {
+        :partly_doubted(twins)
+      }
     }
-  })
+  }
+}
 
+simd fn track(
+  section: Section,
+  trusted: Trusted,
+  window: Size,
+  capture_lines: Int,
+  all: ProofOnly<Readings>,
+) -> Tracker {
+  proved require all.window == window and section.is_complete()
+  proved require read_as(all, section.start, section.states(), trusted)
+  claim result.all == all and result.start == section.start
+  claim result.is_right_up_to(section.start + section.states().size)
+
+  meanings = section.kinds.map(kind => Meaning.of(kind, trusted))
   var place = Place { line: section.start }
-  for run in section.runs {
-    match meanings[run.kind] {
-      :steady(reading) => @add_lines(reading, place.line, place.line + run.lines)
-      :flickering(reading) => section.each_flicker(run, place, (flicker, start, lines) => {
-        @add_flicker(reading, flicker, start, lines)
-      })
-      :partly_doubted(twins) => section.each_flicker(run, place, (flicker, start, lines) => {
-        flicker.each_stretch(twins, start, lines, (state, from, to) => {
-          @add_lines(Reading.of(state, trusted), from, to)
-        })
-      })
-    }
+  var tracker = Tracker {
+    window,
+    capture_lines,
+    doubted_end: place.line,
+    start: proof_only(place.line),
+    all,
+  }
 
+  for at, run in section.runs {
+    invariant place.line == section.start + section.states_of(section.runs[..at]).size
+    invariant place.flicker == section.flickers_of(section.runs[..at])
+    invariant tracker.is_right_up_to(place.line)
+
+    proof run_is_read(all, section, at, trusted)
+    tracker.add_run(section, run, place, meanings[run.kind], trusted)
     place = section.place_after(run, place)
   }
 
-  self
+  tracker
+}
+
+inline fn Tracker.add_run(
+  edit self,
+  section: Section,
+  run: Run,
+  place: Place,
+  meaning: Meaning,
+  trusted: Trusted,
+) {
+  proved require section.kinds.get(run.kind) is some(kind) and meaning == Meaning.of(kind, trusted)
+  proved require run.lines > 0 and @is_right_up_to(place.line)
+  proved require read_as(@all, place.line, section.run_states(run, place.flicker), trusted)
+  claim @is_right_up_to(place.line + run.lines)
+
+  end = place.line + run.lines
+  match meaning {
+    :steady(reading) => @add_lines(reading, place.line, end)
+    :flickering(reading, minus_side) => section.each_flicker(
+      run,
+      place,
+      (flicker, start, lines) => {
+        invariant @is_right_up_to(min(start, end))
+
+        below = lines_below(flicker, reading.side, minus_side)
+        proof if section.kind_of(run) is :flickering(twins) {
+          flicker_is_read(@all, section, run, place, twins, start, trusted)
+          flicker_has_sides(@all, flicker, twins, start, lines, trusted, reading, minus_side)
+        }
+
+        @add_flicker(reading, flicker.nonzero, below, start, lines)
+      },
+    )
+    :partly_doubted(twins) => section.each_flicker(run, place, (flicker, start, lines) => {
+      invariant @is_right_up_to(min(start, end))
+
+      proof flicker_is_read(@all, section, run, place, twins, start, trusted)
+      @add_stretches(flicker, twins, start, lines, trusted)
+    })
+  }
+}
+
+inline fn Tracker.add_stretches(
+  edit self,
+  flicker: Flicker,
+  twins: Twins,
+  start: Int,
+  lines: FlickerLines,
+  trusted: Trusted,
+) {
+  proved require @is_right_up_to(start)
+    and flicker_reads(@all, flicker, twins, start, lines, trusted)
+  claim @is_right_up_to(start + lines)
+
+  flicker.each_stretch(twins, start, lines, (state, from, to) => {
+    invariant from <= start + lines and @is_right_up_to(from)
+
+    prove every line in from..to { flicker.state(twins, line - start) == state }
+    @add_lines(Reading.of(state, trusted), from, to)
+  })
+}
+
+inline fn lines_below(flicker: Flicker, plus_side: Side, minus_side: Side) -> u64 {
+  plus_below = if plus_side == :below { ~flicker.minus } else { 0 }
+  minus_below = if minus_side == :below { flicker.minus } else { 0 }
+  flicker.nonzero & (plus_below | minus_below)
 }
 
 inline fn side_at(nonzero: u64, below: u64, line: FlickerLines) -> Side {
+  claim if (below & ~nonzero) == 0 { result == side_of(nonzero, below, line) }
+
   sides: [Side; 3] = [:zero, :above, :below]
   sides[Int(((nonzero >> line) & 1) + ((below >> line) & 1))]
+}
+
+// A line's bit is set if the next line is on another side.
+inline fn crossings_in(nonzero: u64, below: u64, lines: FlickerLines) -> u64 {
+  require lines > 0
+
+  ((below ^ (below >> 1)) | (nonzero ^ (nonzero >> 1))) & ((u64(1) << (lines - 1)) - 1)
 }
 
 // Finds all the crossings of zero in a flicker of trusted lines at once.
 inline fn Tracker.add_flicker(
   edit self,
   reading: Reading,
-  flicker: Flicker,
+  nonzero: u64,
+  below: u64,
   start: Int,
   lines: FlickerLines,
 ) {
+  proved require @is_right_up_to(start) and lines > 0
+  proved require (below & ~nonzero) == 0 and have_sides(@all, start, lines, reading, nonzero, below)
+  claim @is_right_up_to(start + lines)
+
   end = start + lines
-  nonzero = flicker.nonzero
-  below = if reading.side == :below { nonzero } else { nonzero & flicker.minus }
   first = Reading { ..reading, side: side_at(nonzero, below, 0) }
   last = Reading { ..reading, side: side_at(nonzero, below, lines - 1) }
-  @add_readings(Ends { first, start, last, end })
-  if reading.unit is some(unit) { @add_units(Ends { first: unit, start, last: unit, end }) }
+  @add_alike(Ends { first, start, last, end })
 
-  // A line's bit is set if the next line is on another side.
-  changes = (below ^ (below >> 1)) | (nonzero ^ (nonzero >> 1))
-  crossings = changes & ((u64(1) << (lines - 1)) - 1)
+  crossings = crossings_in(nonzero, below, lines)
+  proof crossings_happen(@all, start, lines, reading, nonzero, below, crossings)
   if crossings == 0 { return }
 
   // Add them as one long event, and then correct the counts.
   (low, high) = (crossings.trailing_zeros(), 63 - crossings.leading_zeros())
-  @zero.add(@around(Stretch { from: start + low + 1, to: start + high + 1 }), @doubted_end)
+  near = @around(Stretch { from: start + low + 1, to: start + high + 1 })
+  prove has_bit(crossings, low) and has_bit(crossings, high)
+  proof long_event_is_supported(@all, start + low + 1, start + high + 1, near)
+  @zero.add(near, @doubted_end, @all)
   @zero.times += crossings.count_ones() - 1
   between = (u64(1) << high) - (u64(1) << low)
   @zero.lines_near -= (between & ~spread(crossings, min(2 * @window, flicker_lines))).count_ones()
@@ -154,36 +311,64 @@ inline fn spread(bits: u64, width: FlickerLines) -> u64 {
 }
 
 inline fn Tracker.add_lines(edit self, reading: Reading?, start: Int, end: Int) {
+  proved require @is_right_up_to(start) and all_read(@all, reading, start, end)
+  claim @is_right_up_to(end)
+
   if reading is some(it) {
-    @add_readings(Ends { first: it, start, last: it, end })
-    if it.unit is some(unit) { @add_units(Ends { first: unit, start, last: unit, end }) }
+    proof nothing_happens(@all, :zero, it, start, end)
+    @add_alike(Ends { first: it, start, last: it, end })
   } else {
     @doubted_end = end
   }
 }
 
+// Adds trusted lines that differ only in their sides, but not the crossings of zero among them.
+inline fn Tracker.add_alike(edit self, next: Ends) {
+  proved require @is_right_up_to(next.start) and are_alike(@all, next.first, next.start, next.end)
+  proved require are_ends(next, @all, :zero, next.start, next.end)
+  claim @knows_doubted(next.end) and @has_tracked(:zero, next.end, times_within(next, @all, :zero))
+  claim @has_tracked(:range, next.end, 0) and @has_tracked(:unit, next.end, 0)
+
+  proof nothing_happens(@all, :range, next.first, next.start, next.end)
+  proof nothing_happens(@all, :unit, next.first, next.start, next.end)
+  @add_readings(next)
+  if next.first.unit is not none { @add_units(next) }
+}
+
 // Adds the events that lie between the readings so far and the next ones.
-inline fn Tracker.add_readings(edit self, next: Ends<Reading>) {
+inline fn Tracker.add_readings(edit self, next: Ends) {
+  proved require @is_ready_for(:zero, next) and @is_ready_for(:range, next)
+  claim @has_tracked(:zero, next.end, times_within(next, @all, :zero))
+  claim @has_tracked(:range, next.end, times_within(next, @all, :range))
+
   edit seen = @readings else {
     @readings = next
     return
   }
 
+  spec earlier = seen
   (before, gap) = (seen.last, Stretch { from: seen.end, to: next.start })
   (seen.last, seen.end) = (next.last, next.end)
-  if next.first.side != before.side { @zero.add(@around(gap), @doubted_end) }
-  if next.first.changes_range(before) { @range.add(@around(gap), @doubted_end) }
+  proof ends_join(@all, :zero, earlier, next)
+  proof ends_join(@all, :range, earlier, next)
+  if next.first.side != before.side { @zero.add(@around(gap), @doubted_end, @all) }
+  if next.first.changes_range(before) { @range.add(@around(gap), @doubted_end, @all) }
 }
 
-inline fn Tracker.add_units(edit self, next: Ends<u32>) {
+inline fn Tracker.add_units(edit self, next: Ends) {
+  proved require @is_ready_for(:unit, next)
+  claim @has_tracked(:unit, next.end, times_within(next, @all, :unit))
+
   edit seen = @units else {
     @units = next
     return
   }
 
-  (before, gap) = (seen.last, Stretch { from: seen.end, to: next.start })
+  spec earlier = seen
+  (before, gap) = (seen.last.unit, Stretch { from: seen.end, to: next.start })
   (seen.last, seen.end) = (next.last, next.end)
-  if next.first != before { @unit.add(@around(gap), @doubted_end) }
+  proof ends_join(@all, :unit, earlier, next)
+  if next.first.unit != before { @unit.add(@around(gap), @doubted_end, @all) }
 }
 
 inline fn Tracker.around(self, lines: Stretch) -> Stretch {
@@ -191,7 +376,11 @@ inline fn Tracker.around(self, lines: Stretch) -> Stretch {
 }
 
 // Adds the tracker of the lines that come next in the capture.
-fn Tracker.append(edit self, next: Tracker) {
+fn Tracker.append(edit self, next: Tracker, end: ProofOnly<Int>) {
+  proved require @is_right_up_to(next.start) and next.is_right_up_to(end)
+  proved require next.all == @all and end <= @doubted_end
+  claim @is_right_up_to(end)
+
   if next.readings is some(readings) { @add_readings(readings) }
   if next.units is some(units) { @add_units(units) }
   @zero.append(next.zero)
@@ -200,7 +389,11 @@ fn Tracker.append(edit self, next: Tracker) {
 }
 
 // Adds an event, given the lines that are near it.
-inline fn Timeline.add(edit self, near: Stretch, doubted_end: Int) {
+inline fn Timeline.add(edit self, near: Stretch, doubted_end: Int, all: ProofOnly<Readings>) {
+  proved require @is_supported(all, @event) and all.support(@event, near)
+  proved require every line in doubted_end..near.from { all.lines.get(line) is not some(none) }
+  claim @is_supported(all, @event) and @times == old @times + 1
+
   @times += 1
   if edit @near.last() is some(last) and last.to >= min(near.from, doubted_end) {
     @lines_near += near.to - max(near.from, last.to)
@@ -212,9 +405,9 @@ inline fn Timeline.add(edit self, near: Stretch, doubted_end: Int) {
 }
 
 fn Timeline.append(edit self, next: Timeline) {
-  first = next.near.first() else return
   @times += next.times
   @lines_near += next.lines_near
+  first = next.near.first() else return
   if edit @near.last() is some(last) and last.to >= first.from {
     @lines_near -= last.to - first.from
     last.to = first.to

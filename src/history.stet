@@ -52,6 +52,28 @@ pub inline fn Flicker.is_steady(self, lines: FlickerLines) -> Bool {
   @changes().trailing_zeros() + 1 >= lines
 }
 
+// Returns where the lines in the same state as this one end, which may be past the last line.
+inline fn Flicker.stretch_end(self, from: FlickerLines) -> Int {
+  claim result > from
+  claim every line in from..min(result, 64) {
+    has_bit(@minus, line) == has_bit(@minus, from)
+      and has_bit(@nonzero, line) == has_bit(@nonzero, from)
+  }
+
+  end = from + (@changes() >> from).trailing_zeros() + 1
+  prove every line in from..min(end, 64) {
+    has_bit(@minus, line) == has_bit(@minus, from)
+      and has_bit(@nonzero, line) == has_bit(@nonzero, from)
+  } by {
+    prove not has_bit(@changes() >> from, line - 1 - from)
+    prove not has_bit(@changes(), line - 1)
+    prove has_bit(@minus, line) == has_bit(@minus, line - 1)
+      and has_bit(@nonzero, line) == has_bit(@nonzero, line - 1)
+  }
+
+  end
+}
+
 // Passes `visit` each stretch of one state, with its range of positions.
 pub inline fn Flicker.each_stretch(
   self,
@@ -60,10 +82,9 @@ pub inline fn Flicker.each_stretch(
   lines: FlickerLines,
   visit: fn(State, Int, Int),
 ) {
-  changes = @changes()
   var from = 0
   while from < lines {
-    to = min(from + (changes >> from).trailing_zeros() + 1, lines)
+    to = min(@stretch_end(from), lines)
     visit(@state_at(twins, from), start + from, start + to)
     from = to
   }
@@ -266,9 +287,10 @@ pub type Recorder {
   claim @states == states_in(@closed) + @open.states() and @lines == @states.size
   claim are_consecutive(@closed) and @open.is_complete() and @open.start == states_in(@closed).size
 
-// Says whether it has each run's kind, and just the flickers that the runs need.
+// Says whether each run has lines and a kind, and there are just the flickers that they need.
 pub spec fn Section.is_complete(self) -> Bool {
-  @flickers.size == @flickers_of(@runs) and every run in @runs { run.kind < @kinds.size }
+  @flickers.size == @flickers_of(@runs)
+    and every run in @runs { run.kind < @kinds.size and run.lines > 0 }
 }
 
 pub fn Recorder.new() -> Recorder { Recorder {} }

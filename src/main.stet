@@ -49,6 +49,8 @@ fn read_approved(file: cli.File?) -> Set<List<u8>> {
 
 // Returns the exit code.
 fn print_results(census: Census, rules: Rules, only_shapes: Bool) -> u8 {
+  proved require census.has_history()
+
   if only_shapes {
     io.with_stdout(add => report.write_shapes(census, add))
     return 0

@@ -1,8 +1,9 @@
 // Decides which shapes are rare, and makes a finding of each.
 import ./census { Census, Line, Neighbors }
 import ./coincidence { Coincidence, Gathered }
-import ./events { Timeline }
+import ./events { Event, Timeline }
 import ./explain { Explanation, Usual }
+import ./plain_events { Readings }
 import ./slips
 
 // Unless the user gives a count, a shape is rare if it has one line in this many, or fewer.
@@ -56,6 +57,8 @@ pub spec fn is_usual(census: Census, rules: Rules, usual: Usual) -> Bool {
 }
 
 pub fn Survey.of(census: Census, rules: Rules) -> Survey {
+  proved require census.has_history()
+
   // The groups that deserve a finding are flagged, and no others.
   claim every group in result.flagged { deserves_finding(census, rules, group) }
   claim every group in 0..census.groups.size {
@@ -72,6 +75,14 @@ pub fn Survey.of(census: Census, rules: Rules) -> Survey {
   }
 
   claim every usual in result.usuals { is_usual(census, rules, usual) }
+
+  // A faulty line is never its own evidence: the events are those of the lines with no finding.
+  spec has_finding =
+    range_list(0, census.groups.size).map(group => deserves_finding(census, rules, group))
+  claim result.timelines.map(timeline => timeline.event) == [Event.zero, :range, :unit]
+  claim every timeline in result.timelines {
+    Readings.of(census, has_finding, rules.window).bear_out(timeline)
+  }
 
   var flagged = List<Int>()
   var usuals = List<Usual>()
@@ -93,6 +104,7 @@ pub fn Survey.of(census: Census, rules: Rules) -> Survey {
   }
 
   flagged.sort_by_int(group => census.groups.value_at(group).lines)
+  prove is_rare == has_finding
   timelines = events.find(census, is_rare, rules.window)
   evidence = coincidence.gather(census, is_rare, timelines, rules.window)
   Survey { timelines, flagged, usuals, evidence, neighbors: census.neighbors() }
@@ -124,7 +136,7 @@ pub fn Survey.finding(self, census: Census, group: Int) -> Finding {
 
 // A finding never slipped from a rare shape, or from an approved one that the census doesn't have.
 pub proof fn slips_are_from_usual_shapes(census: Census, rules: Rules, group: Int) {
-  require 0 <= group < census.groups.size
+  require census.has_history(), 0 <= group < census.groups.size
   claim if Survey.of(census, rules) returns survey
       and survey.finding(census, group) returns finding
       and finding.explanation is some(explanation) {

@@ -47,14 +47,8 @@ proof fn signs_are_counted(flicker: Flicker, lines: Size) {
   if lines > 0 {
     signs_are_counted(flicker, lines - 1)
     prove flicker.signs(lines) == flicker.signs(lines - 1) + [has_bit(flicker.minus, lines - 1)]
-    one_more_bit(flicker.minus, lines - 1)
+    history.one_more_bit(flicker.minus, lines - 1)
   }
-}
-
-proof fn one_more_bit(word: u64, bits: Size) {
-  require bits < 63
-  claim (word & ((u64(1) << (bits + 1)) - 1)).count_ones()
-    == (word & ((u64(1) << bits) - 1)).count_ones() + Int(has_bit(word, bits))
 }
 
 proof fn flicker_joins(

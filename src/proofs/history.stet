@@ -123,3 +123,32 @@ pub proof fn sections_join(front: [Section], back: [Section], moved: [Section], 
 pub proof fn runs_add_up(sections: [Section]) {
   claim sections.sum(section => section.runs.sum(run => Int(run.lines))) == states_in(sections).size
 }
+
+pub proof fn one_more_bit(word: u64, bits: Size) {
+  require bits < 63
+  claim (word & ((u64(1) << (bits + 1)) - 1)).count_ones()
+    == (word & ((u64(1) << bits) - 1)).count_ones() + Int(has_bit(word, bits))
+}
+
+// A section's states are among all of them, from its start.
+pub proof fn section_is_in_place(sections: [Section], at: Size) {
+  require are_consecutive(sections), at < sections.size
+
+  spec (start, states) = (sections[at].start, sections[at].states())
+  claim 0 <= start <= states_in(sections).size - states.size
+    and states_in(sections)[start..start + states.size] == states
+
+  prove sections == sections[..at] + [sections[at]] + sections[at + 1..]
+  prove states_in(sections) == states_in(sections[..at]) + states + states_in(sections[at + 1..])
+}
+
+pub proof fn early_runs_come_first(section: Section, count: Size) {
+  require count <= section.runs.size
+  decreases section.runs.size - count
+  claim section.states_of(section.runs[..count]).is_prefix_of(section.states())
+
+  if count < section.runs.size {
+    early_runs_come_first(section, count + 1)
+    prove section.runs[..count + 1][..count] == section.runs[..count]
+  }
+}
