@@ -26,6 +26,15 @@ Options is cli.Cli {
 }
 
 fn main() -> u8 {
+  // Results are printed only once, and only for what a count that succeeded returned.
+  claim before print_results(census, rules, _) {
+    (last capture.count returned counted and identical(counted, census))
+      and (last read_approved returned shapes and identical(shapes, rules.approved))
+  }
+
+  claim print_results.calls.size <= 1
+  claim if capture.count failed _ { result == 2 }
+
   options = cli.read<Options>("shape-survey") catch e { return cli.report(e) }
   approved_shapes = read_approved(options.approved) catch e {
     return io.report(2, "shape-survey: the approved list: {e}")
@@ -50,6 +59,22 @@ fn read_approved(file: cli.File?) -> Set<List<u8>> {
 // Returns the exit code.
 fn print_results(census: Census, rules: Rules, only_shapes: Bool) -> u8 {
   proved require census.has_history()
+
+  // The code is 1 just when some shape is rare and isn't approved.
+  claim if succeeds and not only_shapes {
+    result
+      == if any group in 0..census.groups.size { survey.deserves_finding(census, rules, group) } {
+        1
+      } else {
+        0
+      }
+  }
+
+  // The report is of this census's own survey.
+  claim if succeeds and not only_shapes { report.print_survey.calls.size == 1 }
+  claim before report.print_survey(_, reported, _, found) {
+    identical(reported, census) and identical(found, Survey.of(census, rules))
+  }
 
   if only_shapes {
     io.with_stdout(add => report.write_shapes(census, add))
