@@ -24,6 +24,11 @@ test "a shape that's unlike any usual one isn't explained" {
   expect source("+9.9N", []) is none
 }
 
+test "more than half of the line has to be unchanged, not counting its ending" {
+  expect source("AAXXRN", ["AA99RN"]) is none
+  expect source("AAAXXRN", ["AAA99RN"]) == 0
+}
+
 test "a line that the capture begins or ends in is related to a whole one" {
   expect source(each("AA,", "A", "_aRN", "AA,+9.99_aR"), ["AA,+9.99_aRN"]) == 0
 }

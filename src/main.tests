@@ -90,6 +90,44 @@ test "the user can say how many lines are rare" with scenarios {
   })
 }
 
+test "the default limit goes by the capture's lines" with scenarios {
+  input = "?\n?\n" + "1 g\n".repeat(9_998)
+  with_tool(() => {
+    expect run_command("", input).exit_code == 0
+    expect run_command("", input + "1 g\n").exit_code == 1
+  })
+}
+
+test "each finding has its own count and evidence, against its own event's share" with scenarios {
+  (above, below) = ("1 g\n".repeat(50), "-1 g\n".repeat(50))
+  input = above + "?\n" + below + "?\n" + below + "!\n" + "-1 t\n".repeat(40) + "-1 g\n".repeat(7)
+  findings = """
+    Finding 1: 1 line
+      first line       "!\\n"
+      found at         offset 704, line 153
+      shape            !N
+      slipped from     no common or approved shape
+      crossing zero    no
+      changing range   no
+      switching units  could be chance: 1 of 1 near, against 6.5% of all lines
+
+    Finding 2: 2 lines
+      first line       "?\\n"
+      found at         offset 200, line 51
+      shape            ?N
+      slipped from     no common or approved shape
+      crossing zero    could be chance: 1 of 2 near, against 3.5% of all lines
+      changing range   no
+      switching units  no
+
+    2 findings.
+
+    """
+  with_tool(() => {
+    expect run_command("--rare 2", input).stdout.last_bytes(findings.size) == findings
+  })
+}
+
 test "the user can say how near an event a line has to be" with scenarios {
   input = "1 g\n".repeat(500) + "?\n1 g\n1 g\n" + "1 kg\n".repeat(497)
   with_tool(() => {

@@ -1,4 +1,5 @@
 import ./plain { Scrap }
+import ./samples
 
 fn flagged(capture: Str, rules: Rules) -> List<Text> {
   census = Census.of(capture, '\n')
@@ -34,6 +35,13 @@ test "a rare shape is explained by a common or an approved one, and never by ano
   expect approved.findings(census)[0].explanation?.usual.shape == "-9.9_aN".bytes
 }
 
+test "a tie goes to the shape of the lines around the rare one" {
+  positive = "OL\n".repeat(2) + "+1.5 g\n".repeat(5)
+  census = Census.of(positive + "-1.5 g\n1.5 g\n-1.5 g\n", '\n')
+  survey = Survey.of(census, Rules { rare_lines: 1 })
+  expect survey.findings(census)[0].explanation?.usual.shape == "-9.9_aN".bytes
+}
+
 test "events are read from common and approved lines, and not from rare ones" {
   census = Census.of("-1.5 g\n1.5 g\n-1.5 g\n", '\n')
   expect Survey.of(census, Rules { rare_lines: 1 }).timelines[0].times == 0
@@ -50,6 +58,30 @@ test "a fault at each crossing of zero coincides with that, and with nothing els
   expect finding.coincidences.map(it => (it.event, it.lines_near, it.verdict))
     == [(:zero, 3, :coincides), (:range, 0, :no), (:unit, 0, :no)]
   expect survey.timelines.map(timeline => timeline.lines_near) == [13, 0, 0]
+}
+
+test "several faults at one crossing are only one piece of evidence" {
+  faults = "?\n1.5 g\n?\n-1.5 g\n?\n"
+  census = Census.of("1.5 g\n".repeat(20) + faults + "-1.5 g\n".repeat(20), '\n')
+  survey = Survey.of(census, Rules { rare_lines: 3, window: 3 })
+  expect survey.findings(census)[0].coincidences[0]
+    == Coincidence { event: :zero, lines_near: 3, verdict: :by_chance }
+}
+
+// Puts a line into a soak test whose own shapes are all approved, and says what's found of events.
+fn events_with_fault(seed: u64, place: u16, fault: Str) -> (List<(Int, Int)>, List<Coincidence>) {
+  var lines = plain.lines_of(samples.soak(seed), '\n')
+  approved = Set.of(lines.map(line => plain.shape_of(line)))
+  lines.insert(Int(place) % lines.size, fault.bytes)
+  census = samples.census_in_parts(lines.flat_map(line => line), seed)
+  survey = Survey.of(census, Rules { rare_lines: 1, approved, window: 3 })
+  [finding] = survey.findings(census) else panic("there should be one finding")
+  (survey.timelines.map(timeline => (timeline.times, timeline.lines_near)), finding.coincidences)
+}
+
+test "what a faulty line seems to read changes no event and no verdict" (seed: u64, place: u16) {
+  fault = each("?+1.2345 oz\n", "?-1.2345 oz\n", "?0. g\n")
+  expect events_with_fault(seed, place, fault) == events_with_fault(seed, place, "?\n")
 }
 
 test "each finding has a real line, at its exact offset" (scraps: List<Scrap>, rare_lines: u8) {

@@ -31,5 +31,17 @@ expect_text out 'offset 4, line 3'
 expect_exit 2 "$PROGRAM" missing
 expect_text err 'no such file or folder'
 
+# A folder can be opened, and only fails when it's read.
+mkdir folder
+expect_exit 2 "$PROGRAM" folder
+diff /dev/null out
+
+to_full_disk() { "$@" > /dev/full; }
+if [ -c /dev/full ]; then
+  expect_exit 3 to_full_disk "$PROGRAM" in
+  expect_text err 'the output is incomplete'
+  expect_exit 3 to_full_disk "$PROGRAM" --shapes in
+fi
+
 expect_exit 0 "$PROGRAM" --help
 expect_text out usage
