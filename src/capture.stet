@@ -149,7 +149,6 @@ fn read_part(file: io.File, start: Size, end: Size, line_end: LineEnd, sizes: Si
 
   var intake = Intake.of_part(line_end), at = start
   while at < end {
-    invariant start <= at <= end
     invariant every contents: List<u8> {
       if io.holds(file.name, contents) and end <= contents.size {
         intake.text() == contents[start..at]

@@ -177,16 +177,7 @@ pub fn Census.append(edit self, take next: Census) {
   spec (earlier, later) = (self, next)
   group_ids = merge_groups(edit @groups, next.groups, @lines, @bytes)
   proof groups_merge(earlier, next, @groups)
-  for at, edit section in next.sections {
-    invariant next.sections.size == later.sections.size
-    invariant every done in 0..at {
-      next.sections[done].is_renumbered(later.sections[done], @lines, group_ids)
-    }
-
-    invariant every left in at..later.sections.size { next.sections[left] == later.sections[left] }
-
-    section.renumber(@lines, group_ids, unit_ids)
-  }
+  for edit section in next.sections { section.renumber(@lines, group_ids, unit_ids) }
 
   proof if earlier.has_history() and later.has_history() {
     history.sections_join(earlier.sections, later.sections, next.sections, group_ids)
@@ -212,9 +203,6 @@ fn merge_groups(edit groups: Groups, next: Groups, lines: Int, bytes: Int) -> Li
 
   var positions = List<u32>()
   for position in 0..next.size {
-    invariant positions.size == position
-    invariant keeps_shapes(groups, old groups) and are_positions(positions, next, groups)
-
     shape = next.key_at(position)
     group = next.value_at(position)
     at = groups.position(shape) else {

@@ -68,8 +68,6 @@ pub simd fn Counter.add(edit self, text: [u8]) -> Size {
 
   var at: Size = 0
   while at + row_bytes <= text.size {
-    invariant at <= text.size and @has_added(old self, text[..at])
-
     if @recorder.is_section_full() { @start_section() }
     spec (before, start) = (self, at)
     if @patterns.find(marks.row_at(text, at), @line_end) is some(pattern) {
@@ -160,7 +158,6 @@ fn Counter.add_first_line(edit self, text: [u8]) -> Size? {
   line = text[..@shape.size]
   if line.last() != @line_end { return none }
 
-  proof plain_pass.one_line(line, @line_end)
   before = @last?.group
   state = @add_line(line)
   if line.size <= row_bytes <= text.size and @deserves_pattern(state.group, state.group == before) {
@@ -224,7 +221,6 @@ fn Counter.add_pattern(edit self, line: [u8], state: State, slot: Size) {
     }
   }
 
-  prove stands_for_groups(model, @census, @line_end)
   @patterns_made += 1
   @patterns.add(slot, Pattern.of(model))
   @kinds.push(@recorder.numbers_of(model.twins))

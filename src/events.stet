@@ -71,7 +71,6 @@ pub fn find(census: Census, is_doubted: [Bool], window: Size) -> List<Timeline> 
 
   all: ProofOnly<Readings> = proof_only(Readings.of(census, is_doubted, window))
   trusted = find_trusted(census, is_doubted)
-  prove read_as(all, 0, history.states_in(census.sections), trusted)
   prove every at, section in census.sections {
     read_as(all, section.start, section.states(), trusted)
   } by {
@@ -174,7 +173,6 @@ simd fn track(
   for at, run in section.runs {
     invariant place.line == section.start + section.states_of(section.runs[..at]).size
     invariant place.flicker == section.flickers_of(section.runs[..at])
-    invariant tracker.is_right_up_to(place.line)
 
     proof run_is_read(all, section, at, trusted)
     tracker.add_run(section, run, place, meanings[run.kind], trusted)
@@ -237,9 +235,6 @@ inline fn Tracker.add_stretches(
   claim @is_right_up_to(start + lines)
 
   flicker.each_stretch(twins, start, lines, (state, from, to) => {
-    invariant from <= start + lines and @is_right_up_to(from)
-
-    prove every line in from..to { flicker.state(twins, line - start) == state }
     @add_lines(Reading.of(state, trusted), from, to)
   })
 }

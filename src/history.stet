@@ -66,7 +66,6 @@ inline fn Flicker.stretch_end(self, from: FlickerLines) -> Int {
       and has_bit(@nonzero, line) == has_bit(@nonzero, from)
   } by {
     prove not has_bit(@changes() >> from, line - 1 - from)
-    prove not has_bit(@changes(), line - 1)
     prove has_bit(@minus, line) == has_bit(@minus, line - 1)
       and has_bit(@nonzero, line) == has_bit(@nonzero, line - 1)
   }
@@ -345,8 +344,6 @@ pub inline fn Recorder.add(edit self, kind: u16, lines: u16) {
   }
 
   spec grown = @open
-  prove grown.states()
-    == (old @open).states() + grown.run_states(Run { kind, lines: lines - left }, 0)
   if left > 0 {
     @open.runs.push(Run { kind, lines: left })
     proof run_is_pushed(grown, @open, Run { kind, lines: left })

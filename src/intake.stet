@@ -154,7 +154,6 @@ pub fn Joiner.add(edit self, take part: Part) {
   if head.last() != @line_end { return }
 
   proof plain_pass.lines_join(@body, @open_line, @line_end)
-  proof plain_pass.lines_join(@body + @open_line, body, @line_end)
   @census.append(Census.of(@open_line, @line_end))
   @census.append(census)
   @body = proof_only(@body + @open_line + body)

@@ -118,8 +118,6 @@ pub simd fn first_shape(text: [u8], line_end: u8, edit shape: List<u8>) {
 
   shape.clear()
   while shape.size + row_bytes <= text.size {
-    invariant is_unended_start(shape, text, line_end)
-
     at = shape.size
     row = row_at(text, at)
     ends = line_ends(row, line_end)

@@ -115,8 +115,6 @@ fn Model.lanes(self, used: Size) -> [Lane; row_bytes] {
 
   var lanes = [Lane {}; row_bytes]
   for at in 0..used {
-    invariant every k in 0..at { lanes[k] == @lane(k % @text.size) }
-
     lanes[at] = if at < @text.size { @lane(at) } else { lanes[at - @text.size] }
   }
 
@@ -147,7 +145,6 @@ inline fn Pattern.states(self, row: Row) -> u64 {
 
   // Any digit that isn't 0 makes a carry out of its number.
   above = masks.bitmask_x64(k => row[k] > @floor[k])
-  proof carries_stop(above, @numbers)
   above +% @numbers
 }
 
@@ -184,6 +181,8 @@ pub inline fn Pattern.read_steady(self, text: [u8], start: Size) -> Steady {
   proof expects_sign(self, expected, has_minus, is_zero)
   while at < end {
     invariant done >= 0 and at == start + done * @line_bytes
+
+    // Each line so far fits, with the first one's sign.
     invariant @are_steady_lines(text, start, done, has_minus)
 
     row = marks.row_at(text, at)
@@ -194,14 +193,12 @@ pub inline fn Pattern.read_steady(self, text: [u8], start: Size) -> Steady {
     if misfits != 0 or states != expected {
       steady = @bytes_before(misfits | (states ^ expected))
       then_flickers = steady < @bytes_before(misfits)
-      proof whole_lines(done, @line_bytes)
       return Steady { end: at + steady, has_minus, is_zero, then_flickers }
     }
 
     at += step
   }
 
-  proof whole_lines(done, @line_bytes)
   Steady { end: at, has_minus, is_zero }
 }
 

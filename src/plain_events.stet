@@ -100,6 +100,4 @@ pub proof fn lost_sign_is_no_crossing(all: Readings, timeline: Timeline, side: S
   claim every stretch in timeline.near {
     every line in stretch.from..stretch.to { all.lines.get(line) is not some(none) }
   }
-
-  prove every at in 0..all.lines.size { not all.happens_at(:zero, at) }
 }

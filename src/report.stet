@@ -56,6 +56,7 @@ fn print_findings(edit output: Output, census: Census, survey: Survey) {
 
   var end = min(round_findings, survey.flagged.size), worded = word_round(census, survey, 0, end)
   while end < survey.flagged.size {
+    // Each finding so far has been printed, or is about to be.
     invariant output.printed + joined(worded)
       == old output.printed + findings_between(census, survey, 0, end)
 

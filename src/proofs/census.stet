@@ -27,16 +27,12 @@ spec fn total(groups: Groups) -> Int { groups.values().sum(group => group.lines)
 proof fn group_grows(group: Group, grown: Group, shape: [u8], front: [List<u8>], back: [List<u8>]) {
   require group.sums_up(shape, front), grown.has_grown(group, plain_pass.count(back, shape))
   claim grown.sums_up(shape, front + back)
-
-  prove (front + back)[..group.first.number - 1] == front[..group.first.number - 1]
 }
 
 proof fn group_moves(group: Group, moved: Group, shape: [u8], front: [List<u8>], back: [List<u8>]) {
   require group.sums_up(shape, back), plain_pass.count(front, shape) == 0
   require moved.has_moved(group, front.size, size_of(front))
   claim moved.sums_up(shape, front + back)
-
-  prove (front + back)[..moved.first.number - 1] == front + back[..group.first.number - 1]
 }
 
 proof fn missing_shape_has_no_lines(census: Census, shape: [u8]) {

@@ -13,8 +13,6 @@ proof fn additions_join(
   require second.has_added(first, text[..start]), third.has_added(second, text[start..end])
   claim third.has_added(first, text[..end])
 
-  prove text[..end] == text[..start] + text[start..end]
-
   plain_pass.lines_join(text[..start], text[start..end], first.line_end)
 }
 
@@ -26,10 +24,7 @@ proof fn last_line_joins(text: [u8], at: Size, line_end: u8) {
     lines_of(text, line_end) == lines_of(text[..at], line_end) + [text[at..]]
   }
 
-  prove text == text[..at] + text[at..]
-
   plain_pass.lines_join(text[..at], text[at..], line_end)
-  if at < text.size { plain_pass.one_line(text[at..], line_end) }
 }
 
 // Says whether the lines from `start` fit the pattern, and have a minus sign where `signs` says so.
@@ -46,7 +41,6 @@ proof fn signs_are_counted(flicker: Flicker, lines: Size) {
 
   if lines > 0 {
     signs_are_counted(flicker, lines - 1)
-    prove flicker.signs(lines) == flicker.signs(lines - 1) + [has_bit(flicker.minus, lines - 1)]
     history.one_more_bit(flicker.minus, lines - 1)
   }
 }
@@ -75,8 +69,6 @@ proof fn flicker_joins(
   prove (flicker.minus & ((u64(1) << lines) - 1)) == flicker.minus
   prove every line in signs.size..signs.size + lines {
     pattern.is_line_at(text, start + line * size, has_bit(flicker.minus, line - signs.size))
-  } by {
-    prove start + line * size == start + signs.size * size + (line - signs.size) * size
   }
 }
 
@@ -111,7 +103,6 @@ proof fn lines_have_shapes(
     plain_pass.shape_shows_ending(text[at..end], line_end)
     plain_pass.one_line(text[at..end], line_end)
     plain_pass.lines_join(text[start..at], text[at..end], line_end)
-    prove text[start..end] == text[start..at] + text[at..end]
   }
 }
 

@@ -67,20 +67,12 @@ proof fn ends_join(all: Readings, event: Event, seen: Ends, next: Ends) {
     every line in seen.end - all.window..next.start + all.window { all.is_near(event, line) }
   }
 
-  prove all.previous(event, next.start) == seen.end - 1
-  prove all.happens_at(event, next.start) == happens
   prove all.times(event, seen.end, next.start) == 0
-  prove all.times(event, next.start, next.start + 1) == Int(happens)
-  times_join(all, event, seen.start + 1, seen.end, next.start)
-  times_join(all, event, seen.start + 1, next.start, next.start + 1)
-  times_join(all, event, seen.start + 1, next.start + 1, next.end)
 }
 
 proof fn times_join(all: Readings, event: Event, from: Int, middle: Int, to: Int) {
   require from <= middle <= to
   claim all.times(event, from, to) == all.times(event, from, middle) + all.times(event, middle, to)
-
-  range_list_join(from, middle, to)
 }
 
 proof fn ends_hold_all_events(all: Readings, event: Event, ends: Ends?) {
@@ -88,9 +80,7 @@ proof fn ends_hold_all_events(all: Readings, event: Event, ends: Ends?) {
   claim times_within(ends, all, event) == all.times(event, 0, all.lines.size)
 
   if ends is some(it) {
-    prove not all.happens_at(event, it.start)
     prove all.times(event, 0, it.start + 1) == 0
-    prove all.times(event, it.end, all.lines.size) == 0
     times_join(all, event, 0, it.start + 1, it.end)
     times_join(all, event, 0, it.end, all.lines.size)
   }
@@ -109,11 +99,6 @@ spec fn are_alike(all: Readings, like: Reading, from: Int, to: Int) -> Bool {
 proof fn nothing_happens(all: Readings, event: Event, like: Reading, from: Int, to: Int) {
   require are_alike(all, like, from, to), event != :zero or all_read(all, like, from, to)
   claim all.times(event, from + 1, to) == 0
-
-  prove every at in from + 1..to { not all.happens_at(event, at) } by {
-    prove all.evidence(event, at - 1) is not none
-    prove all.previous(event, at) == at - 1
-  }
 }
 
 // Says whether the lines from `start` read as these states do.
@@ -161,11 +146,6 @@ proof fn crossings_happen(
     }
   }
 
-  prove every k in 0..lines - 1 {
-    all.previous(:zero, start + k + 1) == start + k
-      and all.happens_at(:zero, start + k + 1) == has_bit(crossings, k)
-  }
-
   crossings_are_counted(all, start, crossings, lines - 1)
 }
 
@@ -181,8 +161,6 @@ proof fn crossings_are_counted(all: Readings, start: Int, crossings: u64, bits: 
     crossings_are_counted(all, start, crossings, bits - 1)
     history.one_more_bit(crossings, bits - 1)
     times_join(all, :zero, start + 1, start + bits, start + bits + 1)
-    prove all.happens_at(:zero, start + (bits - 1) + 1) == has_bit(crossings, bits - 1)
-    prove all.times(:zero, start + bits, start + bits + 1) == Int(has_bit(crossings, bits - 1))
   }
 }
 
@@ -202,8 +180,6 @@ proof fn run_is_read(all: Readings, section: Section, at: Size, trusted: Trusted
   claim read_as(all, section.start + section.states_of(earlier).size, states, trusted)
 
   history.early_runs_come_first(section, at + 1)
-  prove section.runs[..at + 1][..at] == earlier
-  prove section.states_of(section.runs[..at + 1]) == section.states_of(earlier) + states
 }
 
 spec fn flicker_reads(
@@ -243,14 +219,6 @@ proof fn flicker_is_read(
     min(run.lines - done, flicker_lines),
     trusted,
   )
-
-  prove every line in start..start + min(run.lines - done, flicker_lines) {
-    section.run_states(run, place.flicker)[line - place.line]
-      == section.flickers[at].state(twins, line - start)
-  } by {
-    prove (line - place.line) / flicker_lines == done / flicker_lines
-    prove (line - place.line) % flicker_lines == line - start
-  }
 }
 
 proof fn flicker_has_sides(
@@ -268,9 +236,4 @@ proof fn flicker_has_sides(
 
   spec below = lines_below(flicker, like.side, minus_side)
   claim have_sides(all, start, lines, like, flicker.nonzero, below)
-
-  prove every k in 0..64 {
-    side = if has_bit(flicker.minus, k) { minus_side } else { like.side }
-    has_bit(below, k) == (has_bit(flicker.nonzero, k) and side == :below)
-  }
 }

@@ -15,9 +15,7 @@ proof fn runs_are_kept(before: Section, after: Section, runs: [Run]) {
   if runs.last() is some(last) {
     earlier = runs[..runs.size - 1]
     runs_are_kept(before, after, earlier)
-    first_flicker = before.flickers_of(earlier)
     prove after.kind_of(last) == before.kind_of(last)
-    prove after.run_states(last, first_flicker) == before.run_states(last, first_flicker)
   }
 }
 
@@ -115,8 +113,6 @@ pub proof fn sections_join(front: [Section], back: [Section], moved: [Section], 
     last = back.size - 1
     sections_join(front, back[..last], moved[..last], groups)
     prove states_in(back) == states_in(back[..last]) + back[last].states()
-    prove states_in(moved) == states_in(moved[..last]) + moved[last].states()
-    prove front + moved == front + moved[..last] + [moved[last]]
   }
 }
 
@@ -137,9 +133,6 @@ pub proof fn section_is_in_place(sections: [Section], at: Size) {
   spec (start, states) = (sections[at].start, sections[at].states())
   claim 0 <= start <= states_in(sections).size - states.size
     and states_in(sections)[start..start + states.size] == states
-
-  prove sections == sections[..at] + [sections[at]] + sections[at + 1..]
-  prove states_in(sections) == states_in(sections[..at]) + states + states_in(sections[at + 1..])
 }
 
 pub proof fn early_runs_come_first(section: Section, count: Size) {
@@ -147,8 +140,5 @@ pub proof fn early_runs_come_first(section: Section, count: Size) {
   decreases section.runs.size - count
   claim section.states_of(section.runs[..count]).is_prefix_of(section.states())
 
-  if count < section.runs.size {
-    early_runs_come_first(section, count + 1)
-    prove section.runs[..count + 1][..count] == section.runs[..count]
-  }
+  if count < section.runs.size { early_runs_come_first(section, count + 1) }
 }

@@ -16,15 +16,6 @@ proof fn first_stop_splits_lanes(mask: u64, stops: u64) {
   claim (mask & (stops | (0 -% stops))) == (mask & ~before)
 }
 
-// No carry gets past a bit that neither word has.
-proof fn carries_stop(a: u64, b: u64) {
-  claim every k in 0..64 {
-    if not (has_bit(a, k - 1) or has_bit(b, k - 1) or has_bit(b, k)) {
-      has_bit(a +% b, k) == has_bit(a, k)
-    }
-  } by bits
-}
-
 // Says whether the bytes from `at` have the shape that goes with this sign.
 pub spec fn Pattern.is_line_at(self, text: [u8], at: Int, has_minus: Bool) -> Bool {
   opaque
@@ -69,16 +60,9 @@ proof fn sign_is_read(pattern: Pattern, row: Row, line: Size, sign: Sign) {
   claim lane < row_bytes and has_bit(pattern.states(row), lane) == (row[lane] >= '-')
 
   lane_of(line, sign.column, pattern.line_bytes, pattern.lines_in_row)
-  prove pattern.floor[lane] == '-' - 1
-  if sign.column > 0 {
-    lane_of(line, sign.column - 1, pattern.line_bytes, pattern.lines_in_row)
-    prove pattern.floor[lane - 1] == 255
-  } else {
-    if line > 0 {
-      lane_of(line - 1, pattern.line_bytes - 1, pattern.line_bytes, pattern.lines_in_row)
-      prove pattern.floor[lane - 1] == 255
-    }
-  }
+
+  // The lane before a sign isn't part of a number, so no carry reaches the sign's bit.
+  prove lane == 0 or pattern.floor[lane - 1] == 255
 }
 
 proof fn line_fits(pattern: Pattern, text: [u8], at: Size, row: Row, line: Size, has_minus: Bool) {
@@ -87,13 +71,9 @@ proof fn line_fits(pattern: Pattern, text: [u8], at: Size, row: Row, line: Size,
   require pattern.shows_sign(pattern.states(row), line, has_minus)
   claim pattern.is_line_at(text, at + line * pattern.line_bytes, has_minus)
 
-  (size, lines) = (pattern.line_bytes, pattern.lines_before(pattern.misfits(row)))
-  lane_of(line, 0, size, pattern.lines_in_row)
+  size = pattern.line_bytes
   bytes = text[at + line * size..at + line * size + size]
-  prove every column, byte in bytes { not pattern.model.lane(column).allowed.lacks(byte) } by {
-    lane_of(line, column, size, lines)
-    prove not has_bit(pattern.misfits(row), line * size + column)
-  }
+  prove every column, byte in bytes { not pattern.model.lane(column).allowed.lacks(byte) }
 
   if pattern.model.sign is some(sign) { sign_is_read(pattern, row, line, sign) }
   lanes_give_shape(pattern.model, bytes, has_minus)
@@ -105,11 +85,6 @@ proof fn measure_lines(pattern: Pattern, stops: u64) {
   claim (pattern.line_ends & (stops | (0 -% stops))).count_ones() == pattern.lines_in_row - whole
 
   first_stop_splits_lanes(pattern.line_ends, stops)
-}
-
-proof fn whole_lines(lines: Int, line_bytes: LineBytes) {
-  require lines >= 0
-  claim (lines * line_bytes) % line_bytes == 0 and (lines * line_bytes) / line_bytes == lines
 }
 
 pub spec fn Pattern.are_steady_lines(
@@ -126,13 +101,7 @@ proof fn expects_sign(pattern: Pattern, expected: u64, has_minus: Bool, is_zero:
   require expected
     == ((if has_minus { pattern.sign.bits } else { 0 })
       | (if is_zero { 0 } else { pattern.after_number.bits }))
-  claim every line in 0..pattern.lines_in_row { pattern.shows_sign(expected, line, has_minus) } by {
-    if pattern.model.sign is some(sign) {
-      lane_of(line, sign.column, pattern.line_bytes, pattern.lines_in_row)
-      lane = line * pattern.line_bytes + sign.column
-      prove has_bit(pattern.sign.bits, lane) and not has_bit(pattern.after_number.bits, lane)
-    }
-  }
+  claim every line in 0..pattern.lines_in_row { pattern.shows_sign(expected, line, has_minus) }
 }
 
 proof fn steady_row(
@@ -163,7 +132,6 @@ proof fn steady_row(
     if pattern.model.sign is some(sign) {
       lane_of(line - done, sign.column, pattern.line_bytes, pattern.lines_before(stops))
       lane = (line - done) * pattern.line_bytes + sign.column
-      prove has_bit(pattern.sign.bits, lane) and not has_bit(stops, lane)
       prove has_bit(pattern.states(row), lane) == has_bit(expected, lane)
     }
 
@@ -188,21 +156,11 @@ spec fn Pattern.has_taken(
 
 proof fn row_has_room(taken: Int, lines: LinesInRow, line_bytes: LineBytes) {
   require 0 <= taken, taken % lines == 0, taken * line_bytes < flicker_lines * line_bytes
-  claim taken + lines <= flicker_lines and (taken + lines) % lines == 0 by { cases lines }
+  claim taken + lines <= flicker_lines and (taken + lines) % lines == 0
 }
 
 spec fn shifted_in(word: u64, top: u64, lines: LinesInRow) -> u64 {
   (word >> lines) | (top & ~(u64.max_value() >> lines))
-}
-
-proof fn bits_shift_in(word: u64, top: u64, lines: LinesInRow) {
-  require lines <= word.trailing_zeros() < 64
-
-  spec after = shifted_in(word, top, lines)
-  claim after.trailing_zeros() == word.trailing_zeros() - lines
-  claim every k in 0..64 {
-    has_bit(after, k) == if k < 64 - lines { has_bit(word, k + lines) } else { has_bit(top, k) }
-  }
 }
 
 proof fn flicker_row(
@@ -226,7 +184,6 @@ proof fn flicker_row(
 
   claim pattern.has_taken(text, start, after, taken + lines, fitting)
 
-  bits_shift_in(before, signs, lines)
   prove every line in 0..fitting {
     pattern.is_line_at(
       text,
@@ -235,10 +192,7 @@ proof fn flicker_row(
     )
   } by {
     has_minus = has_bit(after, 64 - (taken + lines) + line)
-    if line < taken {
-      prove has_minus == has_bit(before, 64 - taken + line)
-    } else {
-      prove has_minus == has_bit(signs, 64 - lines + (line - taken))
+    if line >= taken {
       if pattern.model.sign is some(sign) {
         lane_of(line - taken, sign.column, pattern.line_bytes, lines)
         lane = (line - taken) * pattern.line_bytes + sign.column
@@ -249,7 +203,6 @@ proof fn flicker_row(
           sign.column,
           pattern.line_bytes,
         )
-        prove has_minus == has_bit(pattern.states(row) & pattern.sign.bits, lane)
       }
 
       line_fits(pattern, text, at, row, line - taken, has_minus)

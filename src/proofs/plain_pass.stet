@@ -8,8 +8,6 @@ pub proof fn lines_join(front: [u8], back: [u8], line_end: u8) {
 
   if not front.is_empty() {
     line = first_line(front, line_end)
-    prove first_line(front + back, line_end) == line
-    prove (front + back)[line.size..] == front[line.size..] + back
     lines_join(front[line.size..], back, line_end)
   }
 }
@@ -17,15 +15,9 @@ pub proof fn lines_join(front: [u8], back: [u8], line_end: u8) {
 pub proof fn one_line(text: [u8], line_end: u8) {
   require text.size > 0, every at in 0..text.size - 1 { text[at] != line_end }
   claim lines_of(text, line_end) == [text]
-
-  prove first_line(text, line_end) == text
 }
 
 // A line end is the only byte in its class.
 pub proof fn shape_shows_ending(text: [u8], line_end: classes.LineEnd) {
   claim is_one_line(text, line_end) == is_one_line(shape_of(text), classes.symbol_of(line_end))
-
-  prove every at, byte in text {
-    (byte == line_end) == (shape_of(text)[at] == classes.symbol_of(line_end))
-  }
 }
