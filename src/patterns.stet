@@ -1,7 +1,6 @@
 // Recognizes the lines of the shapes that keep coming, as many at a time as fit in a row.
 part proofs/patterns
 
-import arrays
 import masks
 import ./classes
 import ./columns { Column, LineBytes, LinesInRow, max_lines_in_row }
@@ -91,11 +90,17 @@ pub fn Pattern.of(model: Model) -> Pattern {
   line_bytes = model.text.size
   lines = columns.lines_in_row(line_bytes)
   lanes = model.lanes(lines * line_bytes)
-  floor = arrays.map(lanes, lane => lane.floor)
+  var barred = [u8(0); row_bytes], like = [u8(0); row_bytes]
+  var fixed = [u8(0); row_bytes], floor = [u8(0); row_bytes]
+  for k, lane in lanes {
+    (barred[k], like[k]) = (lane.allowed.barred, lane.allowed.like)
+    (fixed[k], floor[k]) = (lane.allowed.fixed, lane.floor)
+  }
+
   Pattern {
-    barred: arrays.map(lanes, lane => lane.allowed.barred),
-    like: arrays.map(lanes, lane => lane.allowed.like),
-    fixed: arrays.map(lanes, lane => lane.allowed.fixed),
+    barred,
+    like,
+    fixed,
     floor,
     line_ends: Column.of(line_bytes - 1, line_bytes).bits,
     numbers: masks.bitmask_x64(k => floor[k] == '0'),
