@@ -121,7 +121,9 @@ fn word_batch(census: Census, survey: Survey, from: Size, to: Size) -> Text {
   for at in from..to {
     invariant out.bytes == findings_between(census, survey, from, at)
 
-    out.add(word_finding(at + 1, survey.finding(census, survey.flagged[at]), shares))
+    // With the wrong line ending, the only finding has the whole capture, so don't copy the first.
+    text = word_finding(at + 1, survey.finding(census, survey.flagged[at]), shares)
+    if at == from { out = text } else { out.add(text) }
   }
 
   out
