@@ -60,22 +60,36 @@ of over 64 bytes, and captures that change shape at nearly every line, take 10 t
 for each line. Memory grows with the changes of shape, and by two bits for a line that flickers.
 
 ## What's proved
-- Given the counts and the approved shapes, no approved shape is flagged, every other shape with
-  no more lines than the limit is, and no shape with more lines is. A shape's finding has that
-  shape's own count and first line.
-- The default limit always makes a shape with one line rare.
-- If a finding has slips, they turn the shape that it names into the rare one exactly.
-- The lookup tables give each of the 256 bytes its class, and each class has a printable symbol that
-  an approved list allows. The shorter lookup for repeated shapes lets no byte pass for one of
-  another class, outside the sign's column.
+The proofs are about runs that finish, and don't rule out a panic. They compare the program with the
+plain passes in src/plain_pass.stet and src/plain_events.stet.
+
+- **Counts.** If a file doesn't change while it's read, each of its lines is counted once, under its
+  own shape, however it's cut into parts and pieces. That covers the vector lookups, and repeated
+  shapes with either sign. It assumes that the library hands back the parts in order.
+- **Pipes.** A pipe on standard input is counted by the same code, until it closes, and as many bytes
+  are counted as it gave. That they're the very same bytes is only tested.
+- **Real lines.** A finding has its shape's own count and first line. That's a whole line of the
+  capture, with that shape, at its exact offset and line number.
+- **Findings.** The report has one finding for each shape that isn't approved and has no more lines
+  than the limit, rarest first, and none for any other shape. The exit code after a whole report is
+  1 just when there's a finding. The proof stops at the wording of each finding.
+- **The default limit** always makes a shape with one line rare.
+- **Slips.** The shape that a finding slipped from is in the capture, and is common or approved. The
+  slips turn it into the rare one exactly. Which shape is chosen, if any, is only tested.
+- **A faulty line is never its own evidence.** Each event is counted just as often as the common and
+  approved lines show it, and a rare line is only marked as near one of those. That starts from
+  what each line was taken to read, and stops before a shape's marked lines are added up.
+- **Failed reads.** If counting fails, there's no report, and the exit code is 2.
 
 ## What's only tested
-- Every line belongs to exactly one shape, the counts match a plain pass, and each finding has a
-  real line at its exact offset. These are compared with a plain pass on generated captures, however
-  they're cut into pieces, and with one in Python on three million lines and on random bytes.
-- Matching repeated shapes with either sign, several lines at a time.
-- The report has one finding for each flagged shape, in order.
-- A read that fails gives an error, and never a report on part of the capture.
-- Reading the approved list, choosing the nearest shape, and the report's wording.
-- Finding the events, which never counts a rare line as evidence, and judging what coincides. The
-  events are compared with a plain pass too, and the crossings of zero on 50 million lines.
+- Which class each byte is in, and where a shape has its sign, number and unit. The claims use the
+  program's own definitions of those.
+- Whether each line reads zero, and which unit it shows.
+- That every line near an event is marked, the counts and shares of lines near, and the verdicts.
+- That findings with equal counts come in the capture's order.
+- The options, reading the approved list, the list that `--shapes` prints, the report's wording and
+  its tables, and exit code 3.
+
+The tests compare the counts and events with a separate plain pass, on generated captures. Scripts
+check the built program's counts and offsets against Python on three million lines and on random
+bytes, and its crossings of zero on 50 million lines.

@@ -33,6 +33,7 @@ fn main() -> u8 {
   }
 
   claim print_results.calls.size <= 1
+  claim every print_results returned code { result == code }
   claim if capture.count failed _ { result == 2 }
 
   options = cli.read<Options>("shape-survey") catch e { return cli.report(e) }
