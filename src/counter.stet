@@ -117,6 +117,7 @@ fn Counter.start_section(edit self) {
 // Counts lines that fit a pattern, first steady ones and then any that flicker. Returns where they
 // end.
 inline fn Counter.follow(edit self, position: Int, text: [u8], start: Size) -> Size {
+  proved require start <= text.size
   claim start <= result <= text.size and @has_added(old self, text[start..result])
 
   pattern = @patterns.all[position]
