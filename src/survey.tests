@@ -68,6 +68,47 @@ test "several faults at one crossing are only one piece of evidence" {
     == Coincidence { event: :zero, lines_near: 3, verdict: :by_chance }
 }
 
+// Readings whose sign changes after every `period` lines.
+fn swings(lines: Size, period: Size) -> List<Text> {
+  List.filled_by(lines, at => if at / period % 2 == 0 { "+1." } else { "-1." })
+}
+
+fn census_of(lines: [Text]) -> Census { Census.of(lines.join("\n") + "\n", '\n') }
+
+// Says whether the lines that were garbled to a `?` coincide with crossing zero.
+fn zero_verdict(census: Census, window: Size = 3) -> coincidence.Verdict {
+  approved: Set<List<u8>> = Set.of(["+9.N".bytes, "-9.N".bytes])
+  survey = Survey.of(census, Rules { rare_lines: census.lines, approved, window })
+  [finding] = survey.findings(census) else panic("there should be one finding")
+  finding.coincidences[0].verdict
+}
+
+test "one long burst at a crossing doesn't outweigh several faults elsewhere" {
+  var lines = swings(20_000, 1_000)
+  lines[990..1_010].fill("?")
+  for at in 2_500..8_000 by 1_000 { lines[at] = "?" }
+  expect zero_verdict(census_of(lines)) == :by_chance
+}
+
+test "one long burst elsewhere doesn't outweigh several faults at crossings" {
+  var lines = swings(20_000, 1_000)
+  lines[500..550].fill("?")
+  for at in [2_000, 3_000, 4_000] { lines[at] = "?" }
+  expect zero_verdict(census_of(lines)) == :coincides
+}
+
+test "a long burst may well take in a crossing by luck" {
+  var lines = swings(40_000, 1_000)
+  lines[950..1_050].fill("?")
+  expect zero_verdict(census_of(lines)) == :by_chance
+}
+
+test "with no window, a fault may still fall at a crossing by luck" {
+  var lines = swings(1_000, 4)
+  lines[500] = "?"
+  expect zero_verdict(census_of(lines), window: 0) == :by_chance
+}
+
 // Puts a line into a soak test whose own shapes are all approved, and says what's found of events.
 fn events_with_fault(seed: u64, place: u16, fault: Str) -> (List<(Int, Int)>, List<Coincidence>) {
   var lines = plain.lines_of(samples.soak(seed), '\n')
