@@ -1,3 +1,4 @@
+import random
 import ./plain { Scrap }
 import ./samples
 
@@ -107,6 +108,38 @@ test "with no window, a fault may still fall at a crossing by luck" {
   var lines = swings(1_000, 4)
   lines[500] = "?"
   expect zero_verdict(census_of(lines), window: 0) == :by_chance
+}
+
+test "a fault coincides in at most 1 in 100 of the places where it could fall" (seed: u64) {
+  var rng = random.new(seed)
+  (length, window) = (1 + rng.below([2, 12][rng.below(2)]), each(0, 1, 3))
+
+  // Only the places in the restless start have to be tried.
+  calm = List.filled(length + window, Text("+1."))
+  restless = calm + swings(1 + rng.below(80), 1 + rng.below(15)) + calm
+  rest = Census.of("+1.\n".repeat(rng.below(100 * restless.size)), '\n')
+  var coinciding = 0
+  for at in 0..=restless.size - length {
+    var lines = copy restless
+    lines[at..at + length].fill("?")
+    var census = census_of(lines)
+    census.append(rest)
+    if zero_verdict(census, window) == :coincides { coinciding += 1 }
+  }
+
+  expect 100 * coinciding <= restless.size + rest.lines
+}
+
+test "a verdict goes by the bursts that are near, whichever are the longest" (seed: u64) {
+  // Luck puts a burst of up to 12 lines at a crossing between 1 and 4 times in 100.
+  (near, far, verdict) = each((1, 4, coincidence.Verdict.by_chance), (3, 2, :coincides))
+  var rng = random.new(seed), lines = swings(4_000, 500)
+  for burst in 1..=near + far {
+    at = 500 * burst + if burst <= near { 0 } else { 250 }
+    lines[at..at + [1, 1, 2, 12][rng.below(4)]].fill("?")
+  }
+
+  expect zero_verdict(census_of(lines)) == verdict
 }
 
 // Puts a line into a soak test whose own shapes are all approved, and says what's found of events.
