@@ -42,6 +42,8 @@ SPEC.md is a short brief. These are the answers that the program assumes.
 - Events are read from common and approved lines only. `-0.00` is zero.
 - A line with no unit doesn't switch units. The switch lies between the two lines that show one.
 - A line is near an event if it's between the two readings, or within the window on either side.
-- A shape coincides with an event if luck would put as many of its lines near one less than once in
-  100. Lines within two windows of each other count as one piece of evidence. If fewer are near, it
-  "could be chance", and if none is, the answer is "no".
+- A shape's lines within two windows of each other are one piece of evidence, a burst, which is near
+  an event if any of its lines is. The longer a burst is, the likelier that is to happen by luck.
+- A shape coincides with an event if luck would put as many of its bursts near one less than once in
+  100. If fewer are near, it "could be chance", and if none is, the answer is "no". For bursts of
+  several lines, luck is estimated on the high side.

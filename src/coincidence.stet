@@ -1,7 +1,7 @@
 // Works out whether the lines of a shape gather near an event more than chance would have them.
 import parallel
 import ./census { Census }
-import ./events { Event, Timeline }
+import ./events { Event, Stretch, Timeline }
 
 // Lines coincide with an event if luck alone would do as well less often than this.
 const max_chance = 0.01
@@ -17,15 +17,24 @@ pub table Verdict | words: Str {
 pub data Coincidence {
   event: Event,
   lines_near: Int,  // of this shape
+  bursts_near: Int,
   verdict: Verdict,
 }
 
 // What the lines of one group have shown. Lines that are close enough to be near the same event are
 // one piece of evidence, a burst.
 pub type Evidence {
-  lines_near: [Int; 3] = [0; 3],  // by event
+  pub readonly bursts: Int = 0,
+  burst: Stretch = Stretch { from: 0, to: 0 },  // the latest
+  hits: [Hits; 3] = [Hits {}; 3],               // by event
+}
+
+// How much of a group is near one kind of event.
+data Hits {
+  lines: Int = 0,
   bursts: Int = 0,
-  end: Int = 0,  // the position after its last line
+  last_burst: Int = 0,        // the latest that's near, counting from 1
+  bursts_by_luck: F64 = 0.0,  // on average, if they fell at random
 }
 
 // The evidence for each group, which is empty unless the group is doubted. The groups are dealt out
@@ -54,12 +63,12 @@ fn gather_hand(
   for section in census.sections {
     section.each_stretch(is_wanted, (state, start, end) => {
       edit evidence = hand[state.group / hands]
-      if evidence.bursts == 0 or start - evidence.end > 2 * window { evidence.bursts += 1 }
-      evidence.end = end
+      evidence.add_lines(start, end, timelines, window, census.lines)
       for timeline in timelines {
         event = Int(timeline.event)
         while timeline.near.get(next[event]) is some(stretch) and stretch.from < end {
-          evidence.lines_near[event] += max(min(stretch.to, end) - max(stretch.from, start), 0)
+          lines_near = min(stretch.to, end) - max(stretch.from, start)
+          if lines_near > 0 { evidence.hits[event].add(lines_near, evidence.bursts) }
           if stretch.to > end { break }
           next[event] += 1
         }
@@ -70,15 +79,52 @@ fn gather_hand(
   hand
 }
 
-pub fn Evidence.judge(self, timeline: Timeline, lines: Int, capture_lines: Int) -> Coincidence {
-  lines_near = @lines_near[Int(timeline.event)]
-  usual_share = F64(timeline.lines_near) / F64(capture_lines)
-  verdict = verdict_on(F64(lines_near) / F64(lines), usual_share, @bursts)
-  Coincidence { event: timeline.event, lines_near, verdict }
+// Begins a burst with these lines, or makes the latest one longer.
+inline fn Evidence.add_lines(
+  edit self,
+  start: Int,
+  end: Int,
+  timelines: [Timeline],
+  window: Size,
+  capture_lines: Int,
+) {
+  if @bursts == 0 or start - @burst.to > 2 * window {
+    @bursts += 1
+    @burst = Stretch { from: start, to: start }
+  }
+
+  for timeline in timelines {
+    before = places_near(timeline, @burst.to - @burst.from, window, capture_lines)
+    after = places_near(timeline, end - @burst.from, window, capture_lines)
+    @hits[Int(timeline.event)].bursts_by_luck += (after - before) / F64(capture_lines)
+  }
+
+  @burst.to = end
 }
 
-// Compares the share of a shape's lines that are near an event with the share of all lines. The
-// chance that its bursts did that well by luck is at most the Chernoff bound.
+// In at most how many places a burst of this length would be near an event. It needs only to touch
+// a cluster. Even with no window, a fault in either of an event's own two readings is near it.
+inline fn places_near(timeline: Timeline, length: Int, window: Size, capture_lines: Int) -> F64 {
+  if length == 0 { return 0.0 }
+
+  reach = length - 1 + if window == 0 { 2 } else { 0 }
+  min(F64(timeline.lines_near) + F64(timeline.clusters) * F64(reach), F64(capture_lines))
+}
+
+inline fn Hits.add(edit self, lines: Int, burst: Int) {
+  @lines += lines
+  @bursts += Int(burst != @last_burst)
+  @last_burst = burst
+}
+
+pub fn Evidence.judge(self, event: Event) -> Coincidence {
+  hits = @hits[Int(event)]
+  verdict = verdict_on(F64(hits.bursts) / F64(@bursts), hits.bursts_by_luck / F64(@bursts), @bursts)
+  Coincidence { event, lines_near: hits.lines, bursts_near: hits.bursts, verdict }
+}
+
+// Compares the share of a shape's bursts that are near an event with the share that luck gives. The
+// chance that they did that well by luck is at most the Chernoff bound.
 fn verdict_on(share: F64, usual_share: F64, bursts: Int) -> Verdict {
   if share == 0.0 { return :no }
   if share <= usual_share { return :by_chance }

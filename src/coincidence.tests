@@ -1,5 +1,4 @@
 import random
-import ./events { Stretch }
 import ./plain { Scrap }
 
 test "one line coincides only if fewer than 1 in 100 of all lines are near" {
@@ -58,6 +57,6 @@ test "the lines near an event are counted as one by one" (scraps: List<Scrap>, s
   is_doubted = List.filled_by(census.groups.size, group => group != trusted)
   if 0 <= trusted < expected.size { expected.value_at(trusted) = 0 }
   counted = gather(census, is_doubted, [Timeline { event: :zero, near }], 0)
-  expect List.filled_by(is_doubted.size, group => counted.of(group).lines_near[0])
+  expect List.filled_by(is_doubted.size, group => counted.of(group).hits[0].lines)
     == expected.values()
 }

@@ -19,7 +19,13 @@ pub data Stretch { from: Int, to: Int }
 // Where one kind of event happened. The stretches are in order, and don't touch. They have every
 // line that's near an event, and no other doubted line. A restless capture has millions of events,
 // so a stretch may also take in the trusted lines between them.
-pub data Timeline { event: Event, times: Int = 0, lines_near: Int = 0, near: List<Stretch> = [] }
+pub data Timeline {
+  event: Event,
+  times: Int = 0,
+  lines_near: Int = 0,
+  clusters: Int = 0,  // events are in one cluster if every line between them is near one
+  near: List<Stretch> = [],
+}
 
 pub type Side = below | zero | above
 
@@ -289,7 +295,9 @@ inline fn Tracker.add_flicker(
   @zero.add(near, @doubted_end, @all)
   @zero.times += crossings.count_ones() - 1
   between = (u64(1) << high) - (u64(1) << low)
-  @zero.lines_near -= (between & ~spread(crossings, min(2 * @window, flicker_lines))).count_ones()
+  reached = spread(crossings, min(2 * @window, flicker_lines))
+  @zero.lines_near -= (between & ~reached).count_ones()
+  @zero.clusters += (crossings & ~(reached <<% 1)).count_ones() - 1
 }
 
 // Widens each set bit upward, to `width` bits.
@@ -392,9 +400,11 @@ inline fn Timeline.add(edit self, near: Stretch, doubted_end: Int, all: ProofOnl
   @times += 1
   if edit @near.last() is some(last) and last.to >= min(near.from, doubted_end) {
     @lines_near += near.to - max(near.from, last.to)
+    @clusters += Int(near.from > last.to)
     last.to = near.to
   } else {
     @lines_near += near.to - near.from
+    @clusters += 1
     @near.push(near)
   }
 }
@@ -402,9 +412,11 @@ inline fn Timeline.add(edit self, near: Stretch, doubted_end: Int, all: ProofOnl
 fn Timeline.append(edit self, next: Timeline) {
   @times += next.times
   @lines_near += next.lines_near
+  @clusters += next.clusters
   first = next.near.first() else return
   if edit @near.last() is some(last) and last.to >= first.from {
     @lines_near -= last.to - first.from
+    @clusters -= 1
     last.to = first.to
     @near.extend(next.near[1..])
   } else {

@@ -77,10 +77,12 @@ fn expect_plain_events(capture: [u8], census: Census, doubted: [List<u8>], windo
   timelines = find(census, census.groups.map((shape, _) => doubted.has(shape)), window)
   for event in Event.all {
     readings = trusted.filter(reading => event != :unit or not reading.unit.is_empty())
-    var near = List.filled(lines.size, false), times = 0
+    var near = List.filled(lines.size, false), times = 0, clusters = 0, last_event = 0
     for next in 1..readings.size {
       if not plain_happens(event, readings[next - 1], readings[next]) { continue }
 
+      if times == 0 or readings[next - 1].at - last_event >= 2 * window { clusters += 1 }
+      last_event = readings[next].at
       times += 1
       for at in 0..lines.size {
         if readings[next - 1].at - window < at < readings[next].at + window { near[at] = true }
@@ -88,7 +90,7 @@ fn expect_plain_events(capture: [u8], census: Census, doubted: [List<u8>], windo
     }
 
     timeline = timelines[Int(event)]
-    expect timeline.event == event and timeline.times == times
+    expect timeline.event == event and timeline.times == times and timeline.clusters == clusters
     expect timeline.lines_near == near.count(is_near => is_near)
     for at, is_in_stretch in near_lines(timeline, lines.size) {
       if near[at] or doubted_lines[at] { expect is_in_stretch == near[at] }

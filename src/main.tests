@@ -128,6 +128,14 @@ test "each finding has its own count and evidence, against its own event's share
   })
 }
 
+test "a finding whose lines come in bursts says how many of those are near" with scenarios {
+  input = "1 g\n".repeat(48) + "?\n?\n?\n" + "-1 g\n".repeat(48) + "?\n"
+  with_tool(() => {
+    expect run_command("--rare 4", input).stdout
+      .contains("could be chance: 3 of 4 near, in 1 of 2 bursts, against 9.0% of all lines\n")
+  })
+}
+
 test "the user can say how near an event a line has to be" with scenarios {
   input = "1 g\n".repeat(500) + "?\n1 g\n1 g\n" + "1 kg\n".repeat(497)
   with_tool(() => {

@@ -191,6 +191,10 @@ fn word_finding(number: Int, finding: Finding, shares: [Text]) -> Text {
     if found.verdict == :no { continue }
 
     out.add(": {found.lines_near.with_commas()} of {finding.lines.with_commas()} near")
+    if finding.bursts < finding.lines {
+      out.add(", in {found.bursts_near.with_commas()} of {counted(finding.bursts, "burst")}")
+    }
+
     out.add(", against {shares[Int(found.event)]} of all lines")
   }
 

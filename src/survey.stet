@@ -16,6 +16,7 @@ pub type Status = approved | common | rare
 pub data Finding {
   shape: [u8],
   lines: Int,
+  bursts: Int,
   first: read Line,
   explanation: Explanation?,
   coincidences: List<Coincidence>,  // one for each event
@@ -123,14 +124,14 @@ pub fn Survey.finding(self, census: Census, group: Int) -> Finding {
 
   shape = census.groups.key_at(group)
   lines = census.groups.value_at(group).lines
+  evidence = @evidence.of(group)
   Finding {
     shape,
     lines,
+    bursts: evidence.bursts,
     first: census.groups.value_at(group).first,
     explanation: explain.nearest(shape, @usuals, @neighbors[group].groups()),
-    coincidences: @timelines.map(
-      timeline => @evidence.of(group).judge(timeline, lines, census.lines)
-    ),
+    coincidences: @timelines.map(timeline => evidence.judge(timeline.event)),
   }
 }
 

@@ -66,7 +66,7 @@ test "several faults at one crossing are only one piece of evidence" {
   census = Census.of("1.5 g\n".repeat(20) + faults + "-1.5 g\n".repeat(20), '\n')
   survey = Survey.of(census, Rules { rare_lines: 3, window: 3 })
   expect survey.findings(census)[0].coincidences[0]
-    == Coincidence { event: :zero, lines_near: 3, verdict: :by_chance }
+    == Coincidence { event: :zero, lines_near: 3, bursts_near: 1, verdict: :by_chance }
 }
 
 // Readings whose sign changes after every `period` lines.
