@@ -110,6 +110,13 @@ test "with no window, a fault may still fall at a crossing by luck" {
   expect zero_verdict(census_of(lines), window: 0) == :by_chance
 }
 
+test "a fault coincides even if only some of its lines are near, when luck would seldom do that" {
+  // Luck puts one of two lines near a crossing about once in 140.
+  var lines = swings(10_000, 1_500)
+  for at in [2_000, 3_000] { lines[at] = "?" }
+  expect zero_verdict(census_of(lines)) == :coincides
+}
+
 test "a fault coincides in at most 1 in 100 of the places where it could fall" (seed: u64) {
   var rng = random.new(seed)
   (length, window) = (1 + rng.below([2, 12][rng.below(2)]), each(0, 1, 3))
