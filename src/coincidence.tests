@@ -14,6 +14,22 @@ test "more bursts are more evidence, unless they do no better than other lines" 
   expect verdict_on(1.0, 1.0, 1_000_000) == :by_chance
 }
 
+test "bursts coincide just when luck would put as many near less than once in 100" {
+  usual_share = each(0.000_001, 0.003, 0.02, 0.3, 0.97)
+  var chances: List<F64> = [1.0]  // of each count of bursts near
+  for bursts in 1..=60 {
+    chances = List.filled_by(bursts + 1, near => {
+      (chances.get(near) else 0.0) * (1.0 - usual_share)
+        + (chances.get(near - 1) else 0.0) * usual_share
+    })
+
+    for near in 1..=bursts {
+      expected: Verdict = if chances[near..].sum() < 0.01 { :coincides } else { :by_chance }
+      expect verdict_on(F64(near) / F64(bursts), usual_share, bursts) == expected
+    }
+  }
+}
+
 test "lines that fall at random are seldom said to coincide" {
   usual_share = each(0.002, 0.05, 0.5)
   lines = each(1, 5, 40)
