@@ -119,20 +119,30 @@ inline fn Hits.add(edit self, lines: Int, burst: Int) {
 
 pub fn Evidence.judge(self, event: Event) -> Coincidence {
   hits = @hits[Int(event)]
-  verdict = verdict_on(F64(hits.bursts) / F64(@bursts), hits.bursts_by_luck / F64(@bursts), @bursts)
+  verdict = verdict_on(hits.bursts, @bursts, hits.bursts_by_luck / F64(@bursts))
   Coincidence { event, lines_near: hits.lines, bursts_near: hits.bursts, verdict }
 }
 
-// Compares the share of a shape's bursts that are near an event with the share that luck gives. The
-// chance that they did that well by luck is at most the Chernoff bound.
-fn verdict_on(share: F64, usual_share: F64, bursts: Int) -> Verdict {
-  if share == 0.0 { return :no }
-  if share <= usual_share { return :by_chance }
-
-  divergence = surprise(share, usual_share) + surprise(1.0 - share, 1.0 - usual_share)
-  if (-F64(bursts) * divergence).exp() < max_chance { :coincides } else { :by_chance }
+// `usual_share` is the share of bursts that luck would put near the event. If they differ in
+// length, they stray less far from that share than equal bursts would (Hoeffding, 1956).
+fn verdict_on(near: Int, bursts: Int, usual_share: F64) -> Verdict {
+  if near == 0 { return :no }
+  if F64(near) <= usual_share * F64(bursts) { return :by_chance }
+  if chance_of_at_least(near, bursts, usual_share) < max_chance { :coincides } else { :by_chance }
 }
 
-fn surprise(seen: F64, expected: F64) -> F64 {
-  if seen == 0.0 { 0.0 } else { seen * (seen / expected).ln() }
+// The tail of the binomial distribution.
+fn chance_of_at_least(hits: Int, tries: Int, share: F64) -> F64 {
+  misses = tries - hits
+  ln_ways = ln_factorial(tries) - ln_factorial(hits) - ln_factorial(misses)
+  var exactly = (ln_ways + F64(hits) * share.ln() + F64(misses) * (1.0 - share).ln()).exp()
+  var total = 0.0
+  for count in hits..=tries {
+    total += exactly
+    exactly *= F64(tries - count) / F64(count + 1) * share / (1.0 - share)
+  }
+
+  total
 }
+
+fn ln_factorial(count: Int) -> F64 { F64(count + 1).ln_gamma() }

@@ -2,16 +2,17 @@ import random
 import ./plain { Scrap }
 
 test "one line coincides only if fewer than 1 in 100 of all lines are near" {
-  expect verdict_on(1.0, 0.009, 1) == :coincides
-  expect verdict_on(1.0, 0.011, 1) == :by_chance
-  expect verdict_on(0.0, each(0.0, 0.5), 1) == :no
+  expect verdict_on(1, 1, 0.009) == :coincides
+  expect verdict_on(1, 1, each(0.01, 0.011)) == :by_chance
+  expect verdict_on(0, 1, each(0.0, 0.5)) == :no
 }
 
 test "more bursts are more evidence, unless they do no better than other lines" {
-  expect verdict_on(1.0, 0.2, 2) == :by_chance
-  expect verdict_on(1.0, 0.2, 3) == :coincides
-  expect verdict_on(each(0.1, 0.2), 0.2, 1_000_000) == :by_chance
-  expect verdict_on(1.0, 1.0, 1_000_000) == :by_chance
+  expect verdict_on(2, 2, 0.2) == :by_chance
+  expect verdict_on(3, 3, 0.2) == :coincides
+  expect verdict_on(each(100_000, 200_000, 200_900), 1_000_000, 0.2) == :by_chance
+  expect verdict_on(each(200_960, 999_000), 1_000_000, 0.2) == :coincides
+  expect verdict_on(1_000_000, 1_000_000, 1.0) == :by_chance
 }
 
 test "bursts coincide just when luck would put as many near less than once in 100" {
@@ -25,7 +26,7 @@ test "bursts coincide just when luck would put as many near less than once in 10
 
     for near in 1..=bursts {
       expected: Verdict = if chances[near..].sum() < 0.01 { :coincides } else { :by_chance }
-      expect verdict_on(F64(near) / F64(bursts), usual_share, bursts) == expected
+      expect verdict_on(near, bursts, usual_share) == expected
     }
   }
 }
@@ -40,7 +41,7 @@ test "lines that fall at random are seldom said to coincide" {
       if rng.float() < usual_share { near += 1 }
     }
 
-    if verdict_on(F64(near) / F64(lines), usual_share, lines) == :coincides { mistakes += 1 }
+    if verdict_on(near, lines, usual_share) == :coincides { mistakes += 1 }
   }
 
   expect mistakes <= 20
