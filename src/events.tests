@@ -32,6 +32,18 @@ test "a reading with no unit doesn't switch units, or hide a switch" {
   expect drawn(:unit, ["1.0 kg", "1.0 ct"]) == "!!"
 }
 
+test "a reading needs no digit before its point" {
+  expect drawn(:zero, ["+.2 g", "+.1 g", "-.1 g", "-.2 g"]) == ".!!."
+  expect drawn(each(Event.all), ["- .99 g", "-1.00 g"]) == ".."
+}
+
+test "a unit may be in the field after the reading" {
+  separator = each(",", ";", "\t")
+  (grams, carats) = ("1.5{separator}g", "7.50{separator}ct")
+  expect drawn(:unit, [grams, carats]) == "!!"
+  expect drawn(:range, [grams, carats]) == ".."
+}
+
 test "the window reaches both ways, and takes in the lines between the two readings" {
   lines: List<Str> = ["3.0", "2.0", "1.0", "OL", "-1.0", "-2.0", "-3.0", "-4.0"]
   expect drawn(:zero, lines, window: 0) == "...!...."
