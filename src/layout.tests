@@ -27,6 +27,20 @@ test reading_in {
   "\n"                                 => "none"
 }
 
+test "a reading is found as it was printed, however that's laid out" {
+  before = each("", "ST,", "S S ", "17;", "Net...... ", "2027-01-07 12:00:00.125\t")
+  after = each("", "\r\n", " 07.01.2027\n", "\t17\tOK\n")
+  sign = each("", "+", "-", "-  ")
+  (number, places) = each(("12.5", 1), ("0,125", 3), ("100.", 0), (".05", 2))
+  (gap, unit) = each(("", ""), ("", "%"), ("  ", "g"), (",", "kg"), (";", "ct"), ("\t", "µg"))
+
+  line = "{before}{sign}{number}{gap}{unit}{after}"
+  found = try find(plain.shape_of(line))
+  expect found.has_minus == sign.starts_with("-") and found.places == places
+  expect line.bytes[found.number.from..found.number.to] == number.trim_prefix(".").bytes
+  expect line.bytes[found.unit.from..found.unit.to] == unit.bytes
+}
+
 test "a reading lies inside its line" (line: List<u8>) {
   shape = plain.shape_of(line)
   if find(shape) is some(found) {
