@@ -17,6 +17,8 @@ test reading_in {
   "QT,+00000250 PC\r\n"                => "00000250|0|PC"
   "  100. %\n"                         => "100.|0|%"
   "17,12.5,g\n"                        => "12.5|1|g"
+  "No.5 g\n"                           => "5|0|g"
+  "Net .12.5 g\n"                      => "12.5|1|g"
   "1.02 g/cm3\n"                       => "1.02|2|g"
   "1799360321.125 S S 100 g\n"         => "100|0|g"
   "2027-01-07T12:00:00.125Z -  1.5\n"  => "-1.5|1|"
