@@ -26,6 +26,11 @@ test "two slips are told apart, whether the small one is first or last" {
     == only(0, :replaced("A".bytes, "X".bytes)) + only(2, :moved_right('-', "___".bytes))
 }
 
+test "a sign and a point that have both moved are two moves" {
+  expect between("+___99.999N", "___+99999.N")
+    == only(0, :moved_right('+', "___".bytes)) + only(6, :moved_right('.', "999".bytes))
+}
+
 test "a symbol that's moved anywhere is found as one move" {
   usual = "AA,+__99.999_aRN"
   from = each(0..usual.size)
