@@ -1,3 +1,5 @@
+import random { Rng }
+
 fn only(at: Size, take change: Change) -> List<Slip> { [Slip { at, change }] }
 
 test "a symbol that's lost, added or replaced is one slip" {
@@ -92,5 +94,33 @@ test "the slips are those of a plain search" (noise: [u16; 4]) {
     if number % 3 != 0 and at < rare.size { _ = rare.remove(at) }
     if number % 3 != 1 { rare.insert(at, symbol) }
     expect between(usual, rare) == plain_between(usual, rare)
+  }
+}
+
+// Moves, swaps, replaces, loses or adds one symbol, and returns what that costs.
+fn make_slip(edit shape: List<u8>, edit rng: Rng) -> Int {
+  (at, other, symbol) = (rng.below(shape.size), rng.below(shape.size), "-_9.X"[rng.below(5)])
+  kind = rng.below(5)
+  match kind {
+    0 => {
+      moved = shape.remove(at)
+      shape.insert(other, moved)
+    }
+    1 => shape.swap(at, other)
+    2 => shape[at] = symbol
+    3 => _ = shape.remove(at)
+    else => shape.insert(at, symbol)
+  }
+
+  if kind <= 1 { 1 } else { 2 }
+}
+
+test "no account costs more than the two slips that were really made" (seed: u64) {
+  usual = each("AA,+___99.999_a_RN", "9999-99-99_99:99:99.999_AA,+____9.999_aaRN").bytes
+  var rng = random.new(seed)
+  for cut in 1..usual.size {
+    var front = copy usual[..cut], back = copy usual[cut..]
+    made = make_slip(edit front, edit rng) + make_slip(edit back, edit rng)
+    expect cost(between(usual, front + back)) <= made
   }
 }
