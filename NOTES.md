@@ -36,6 +36,8 @@ SPEC.md is a short brief. These are the answers that the program assumes.
   1 more for each symbol that's added, lost or replaced, and the cheapest is chosen. A tie goes to
   the shape of the lines around it, and then to the more common shape. Those are the line before its
   first, and the next line within 65,535 that has another shape or unit, or reaches or leaves zero.
+- Two slips are always told apart if they cost up to 4 together, in a line of up to 1,000 bytes.
+  Dearer ones may be run together if both touch more than two symbols.
 - A shape is left unexplained unless more than half of the line is unchanged, not counting its
   ending. But any start or end of a usual shape is explained, and so are two joined lines.
 - A slip's columns are those of the usual shape, and count from 1.

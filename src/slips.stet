@@ -3,6 +3,11 @@
 // Two slips are told apart if one of them touches no more symbols than this.
 const small_slip = 2
 
+// So are any two that cost up to this, as long moves do. Finding those takes a try at every cut,
+// which can be slow for a shape that's far longer than a balance's line.
+const cheap_pair = 4
+const longest_searched = 1000
+
 // The symbols are borrowed from the two shapes.
 pub type Change =
   | missing(symbols: [u8])
@@ -79,15 +84,17 @@ pub fn between(usual: [u8], rare: [u8], bounds: Bounds = Bounds {}) -> List<Slip
   shared = Shared { start: shared_start(usual, rare), end: shared_end(usual, rare) }
   (start, end) = (shared.start, min(shared.end, shorter - shared.start))
   only = one_slip(usual, rare, Shared { start, end }) else return []
-  most = min(only.change.cost(), bounds.max_cost)
-  match cheapest_pair(usual, rare, shared, 2 + bounds.changed, most) {
+  least = 2 + bounds.changed
+  quick = pair_at_ends(usual, rare, shared, least, min(only.change.cost(), bounds.max_cost))
+  to_beat = if quick is some(pair) { cost(pair) } else { only.change.cost() }
+  match pair_anywhere(usual, rare, shared, least, min(to_beat - 1, bounds.max_cost)) else quick {
     some([first, second]) => [first, second]
     none => [only]
   }
 }
 
 // Only takes a pair that costs up to `most`, and stops at one that costs `least`.
-fn cheapest_pair(usual: [u8], rare: [u8], shared: Shared, least: Int, most: Int) -> [Slip; 2]? {
+fn pair_at_ends(usual: [u8], rare: [u8], shared: Shared, least: Int, most: Int) -> [Slip; 2]? {
   proved require shared.holds_for(usual, rare)
   claim if result is some(pair) { turn_into(pair, usual, rare) }
 
@@ -99,10 +106,7 @@ fn cheapest_pair(usual: [u8], rare: [u8], shared: Shared, least: Int, most: Int)
       late = (usual.size - end - removed, rare.size - end - added)
       for (usual_cut, rare_cut) in [late, early] {
         if limit < least { return best }
-
-        // On each side, a difference in size takes symbols that were added or lost.
-        shift = rare_cut - usual_cut
-        if 2 + shift.abs() + (rare.size - usual.size - shift).abs() > limit { continue }
+        if least_with_shift(usual, rare, rare_cut - usual_cut) > limit { continue }
 
         pair = two_slips(usual, rare, shared, usual_cut, rare_cut) else continue
         pair_cost = pair[0].change.cost() + pair[1].change.cost()
@@ -112,6 +116,34 @@ fn cheapest_pair(usual: [u8], rare: [u8], shared: Shared, least: Int, most: Int)
   }
 
   best
+}
+
+// The same, for a cheap pair on the two sides of any cut.
+fn pair_anywhere(usual: [u8], rare: [u8], shared: Shared, least: Int, most: Int) -> [Slip; 2]? {
+  proved require shared.holds_for(usual, rare)
+  claim if result is some(pair) { turn_into(pair, usual, rare) }
+
+  if usual.size > longest_searched { return none }
+
+  var limit = min(most, cheap_pair), best: [Slip; 2]? = none
+  for shift in 2 - cheap_pair..cheap_pair - 1 {
+    for cut in max(-shift, 0)..min(usual.size, rare.size - shift) + 1 {
+      if limit < max(least, least_with_shift(usual, rare, shift)) { break }
+
+      // Cutting after a symbol that they share is no better than cutting before it.
+      if usual.get(cut - 1) is some(symbol) and rare.get(cut + shift - 1) == symbol { continue }
+
+      pair = two_slips(usual, rare, shared, cut, cut + shift) else continue
+      if cost(pair) <= limit { (limit, best) = (cost(pair) - 1, pair) }
+    }
+  }
+
+  best
+}
+
+// On each side of a cut, a difference in size takes symbols that were added or lost.
+inline fn least_with_shift(usual: [u8], rare: [u8], shift: Int) -> Int {
+  2 + shift.abs() + (rare.size - usual.size - shift).abs()
 }
 
 // How many symbols two shapes share at each end. Those may overlap.

@@ -65,6 +65,13 @@ fn plain_slip(at: Size, usual: [u8], rare: [u8]) -> Slip? {
   Slip { at: at + start, change }
 }
 
+fn plain_pair(usual: [u8], rare: [u8], usual_cut: Int, rare_cut: Int) -> List<Slip>? {
+  if not (0 <= usual_cut <= usual.size and 0 <= rare_cut <= rare.size) { return none }
+
+  first = try plain_slip(0, usual[..usual_cut], rare[..rare_cut])
+  [first, try plain_slip(usual_cut, usual[usual_cut..], rare[rare_cut..])]
+}
+
 // Compares the two sides of each cut afresh.
 fn plain_between(usual: [u8], rare: [u8]) -> List<Slip> {
   var best = List<Slip>()
@@ -74,12 +81,16 @@ fn plain_between(usual: [u8], rare: [u8]) -> List<Slip> {
     for added in 0..=2 {
       late = (usual.size - end - removed, rare.size - end - added)
       for (usual_cut, rare_cut) in [(start + removed, start + added), late] {
-        if not (0 <= usual_cut <= usual.size and 0 <= rare_cut <= rare.size) { continue }
-
-        first = plain_slip(0, usual[..usual_cut], rare[..rare_cut]) else continue
-        second = plain_slip(usual_cut, usual[usual_cut..], rare[rare_cut..]) else continue
-        if cost([first, second]) <= cost(best) { best = [first, second] }
+        pair = plain_pair(usual, rare, usual_cut, rare_cut) else continue
+        if cost(pair) <= cost(best) { best = pair }
       }
+    }
+  }
+
+  for shift in -2..=2 {
+    for cut in 0..=usual.size {
+      pair = plain_pair(usual, rare, cut, cut + shift) else continue
+      if cost(pair) < cost(best) and cost(pair) <= 4 { best = pair }
     }
   }
 
