@@ -18,6 +18,7 @@ test "a misplaced sign has moved, and isn't one that's lost and another that's a
 
 test "a sign or a point moves past its neighbor, and not the other way round" {
   expect between("-_9N", "_-9N") == only(0, :moved_right('-', "_".bytes))
+  expect between("A,-9N", "A-,9N") == only(1, :moved_left('-', ",".bytes))
   expect between("99.9N", "9.99N") == only(1, :moved_left('.', "9".bytes))
 }
 
