@@ -22,6 +22,17 @@ test "a sign or a point moves past its neighbor, and not the other way round" {
   expect between("99.9N", "9.99N") == only(1, :moved_left('.', "9".bytes))
 }
 
+test "that holds for any neighbor on either side, and a sign moves past a point" {
+  mover: u8 = each('+', '-', '.')
+  for neighbor in u8('!')..='~' {
+    if neighbor == mover or neighbor is '+' | '-' { continue }
+
+    (early, late, passed) = ([mover, neighbor], [neighbor, mover], [neighbor])
+    expect between(early, late) == only(0, :moved_right(mover, passed))
+    expect between(late, early) == only(0, :moved_left(mover, passed))
+  }
+}
+
 test "two slips are told apart, whether the small one is first or last" {
   expect between("A,-___9.9RN", "A,___-9.9N")
     == only(2, :moved_right('-', "___".bytes)) + only(9, :missing("R".bytes))
