@@ -222,9 +222,7 @@ inline fn change_of(usual: [u8], rare: [u8]) -> Change {
   last = usual.size - 1
   moved_right = usual[0] == rare[last] and usual[1..] == rare[..last]
   moved_left = usual[last] == rare[0] and usual[..last] == rare[1..]
-
-  // If either of two neighbors could be the one that moved, it's the sign or the point.
-  if moved_left and (not moved_right or usual[0] is '_' | '9') {
+  if moved_left and (not moved_right or mobility(usual[last]) >= mobility(usual[0])) {
     :moved_left(usual[last], usual[..last])
   } else if moved_right {
     :moved_right(usual[0], usual[1..])
@@ -233,6 +231,14 @@ inline fn change_of(usual: [u8], rare: [u8]) -> Change {
   } else {
     :replaced(usual, rare)
   }
+}
+
+// If either of two neighbors could be the one that moved, it's the one that has more of this.
+table mobility(symbol: u8) -> Int {
+  '+' or '-' => 3
+  '.'        => 2
+  '_' or '9' => 0
+  else       => 1
 }
 
 // Each slip costs 1, and so does each symbol that it adds, loses or replaces.
