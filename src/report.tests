@@ -40,6 +40,14 @@ test "a small share isn't rounded to nothing" {
     == ["0%", "0.00030%", "0.13%", "50%", "100%"]
 }
 
+fn table_of(lines: [Text]) -> Text {
+  usual_table(Census.of(lines.join("\n") + "\n", '\n'), Rules { rare_lines: 0 })
+}
+
+test "one very long shape doesn't widen the table's other rows" {
+  expect table_of(["1 g", "22 kg", "\0".repeat(5_000)]).starts_with(table_of(["1 g", "22 kg"]))
+}
+
 test "findings are written once each and in order, however many rounds they take"
     with Stdout = FakeStdout.new() {
   count = each(batch_findings + 1, round_findings, 2 * round_findings + 1)
