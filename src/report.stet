@@ -17,6 +17,9 @@ const round_findings = 32 * batch_findings
 
 const blank_label: Text = " ".repeat(17)
 
+// A longer shape overflows its column in the table, so that it doesn't widen every other row.
+const widest_aligned = 120
+
 // Lists each shape, with its count as a comment, in the form of an approved list.
 pub fn write_shapes<E>(census: Census, add: fn([u8]) fails E) {
   for at in census.by_size() {
@@ -163,7 +166,16 @@ fn usual_table(census: Census, rules: Rules) -> Text {
     }
   }
 
-  if rows.size == 1 { "" } else { "\n" + unicode.format_table(rows, [:right]) }
+  if rows.size == 1 { return "" }
+
+  var width = 0
+  for row in rows {
+    if row[2].size <= widest_aligned { width = max(width, row[2].size) }
+  }
+
+  for edit row in rows { row = [row[0], row[1], "{row[2].pad_end(width)}  {row[3]}"] }
+
+  "\n" + unicode.format_table(rows, [:right])
 }
 
 fn event_table(timelines: [Timeline], lines: Int) -> Text {
