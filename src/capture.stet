@@ -26,6 +26,20 @@ pub fn count(path: Path?, line_end: LineEnd, sizes: Sizes = Sizes {}) -> Census 
     }
   }
 
+  // So it is for `< FILE`. For any other standard input, it's the pipe's census.
+  claim every contents: List<u8> {
+    every io.open_stdin returned stdin {
+      if succeeds and stdin is some(file) and io.holds(file.name, contents) {
+        result.is_of(contents, line_end)
+      }
+    }
+  }
+
+  claim if succeeds and path is none {
+    (io.open_stdin returned some(_))
+      or (last count_pipe(line_end, _) returned piped and identical(piped, result))
+  }
+
   claim if succeeds { result.has_history() }
 
   opened: io.File? = if path is some(named) { io.open(named) } else { io.open_stdin() }

@@ -32,9 +32,19 @@ fn main() -> u8 {
       and (last read_approved returned shapes and identical(shapes, rules.approved))
   }
 
+  // They're printed for every such count, by the limits that the user asked for.
+  claim after capture.count(_, _, _) returned _ { print_results called }
+  claim before print_results(census, rules, only_shapes) {
+    last cli.read<Options> returned asked
+      and rules.rare_lines == (asked.rare else survey.default_rare_lines(census.lines))
+      and rules.window == asked.window
+      and only_shapes == asked.shapes
+  }
+
   claim print_results.calls.size <= 1
   claim every print_results returned code { result == code }
   claim if capture.count failed _ { result == 2 }
+  claim if print_results failed _ { result == 3 }
 
   options = cli.read<Options>("shape-survey") catch e { return cli.report(e) }
   approved_shapes = read_approved(options.approved) catch e {

@@ -34,6 +34,7 @@ pub type Survey {
 // Rounds up, so that a shape with one line is rare in a capture of any length.
 pub fn default_rare_lines(capture_lines: Size) -> Size {
   claim if capture_lines > 0 { result >= 1 }
+  claim (result - 1) * 10_000 < capture_lines <= result * 10_000
 
   capture_lines.ceil_div(rare_share)
 }
