@@ -222,7 +222,7 @@ inline fn change_of(usual: [u8], rare: [u8]) -> Change {
   last = usual.size - 1
   moved_right = usual[0] == rare[last] and usual[1..] == rare[..last]
   moved_left = usual[last] == rare[0] and usual[..last] == rare[1..]
-  if moved_left and (not moved_right or mobility(usual[last]) >= mobility(usual[0])) {
+  if moved_left and (not moved_right or is_mover(usual[last], usual[0])) {
     :moved_left(usual[last], usual[..last])
   } else if moved_right {
     :moved_right(usual[0], usual[1..])
@@ -233,12 +233,12 @@ inline fn change_of(usual: [u8], rare: [u8]) -> Change {
   }
 }
 
-// If either of two neighbors could be the one that moved, it's the one that has more of this.
-table mobility(symbol: u8) -> Int {
-  '+' or '-' => 3
-  '.'        => 2
-  '_' or '9' => 0
-  else       => 1
+// If either of two neighbors could be the one that moved, it's the sign, or else the point.
+table is_mover(symbol: u8, neighbor: u8) -> Bool {
+  _                 | '+' or '-' => false
+  '+' or '-' or '.' | _          => true
+  _                 | '_' or '9' => true
+  _                 | _          => false
 }
 
 // Each slip costs 1, and so does each symbol that it adds, loses or replaces.
