@@ -22,6 +22,9 @@ The report lists the common shapes and the events, and then has a finding for ea
       changing range   no
       switching units  no
 
+Luck alone says "coincides" up to once in 100, so among thousands of findings, some will. A shape's
+lines that come close together are one burst, and count only once toward that.
+
 Offsets count bytes from 0. To stop a shape from being flagged, put it on an approved list. Start
 from a list of all the shapes, and delete the wrong ones. A `#` begins a comment.
 
@@ -37,7 +40,8 @@ from a list of all the shapes, and delete the wrong ones. A `#` begins a comment
 | `--cr` | Lines end with CR alone, and not with LF or CR LF |
 
 With no file, it reads standard input. It exits with 0 if there are no findings, 1 if there are, 2
-for a bad argument or a file that can't be read, and 3 if the report couldn't be written.
+for a bad argument or a file that can't be read, and 3 if the report couldn't be written. If its
+reader goes away, as `head` does, it exits with 141.
 
 In a shape, `9` is a digit, `A` a capital, `a` a small letter, `_` a blank, `T` a tab, `R` a CR, `N`
 an LF, `C` another control byte and `X` a byte that isn't ASCII. `U` is an underscore, `H` is a `#`,
@@ -59,13 +63,17 @@ A file is counted on all cores and a pipe on one, so name the file or use `< FIL
 of over 64 bytes, and captures that change shape at nearly every line, take 10 to 30 times as long
 for each line. Memory grows with the changes of shape, and by two bits for a line that flickers.
 
+Each rare shape is compared with every common or approved one. `--rare 1` on the bad cable takes
+under a second, but 25,000 random shapes of each sort take over a minute.
+
 ## What's proved
 The proofs are about runs that finish, and don't rule out a panic. They compare the program with the
 plain passes in src/plain_pass.stet and src/plain_events.stet.
 
-- **Counts.** If a file doesn't change while it's read, each of its lines is counted once, under its
-  own shape, however it's cut into parts and pieces. That covers the vector lookups, and repeated
-  shapes with either sign. It assumes that the library hands back the parts in order.
+- **Counts.** If a file, named or given by `< FILE`, doesn't change while it's read, each of its
+  lines is counted once, under its own shape, however it's cut into parts and pieces. That covers
+  the vector lookups, and repeated shapes with either sign. It assumes that the library hands back
+  the parts in order.
 - **Pipes.** A pipe on standard input is counted by the same code, until it closes, and as many bytes
   are counted as it gave. That they're the very same bytes is only tested.
 - **Real lines.** A finding has its shape's own count and first line. That's a whole line of the
@@ -73,13 +81,14 @@ plain passes in src/plain_pass.stet and src/plain_events.stet.
 - **Findings.** The report has one finding for each shape that isn't approved and has no more lines
   than the limit, rarest first, and none for any other shape. The exit code after a whole report is
   1 just when there's a finding. The proof stops at the wording of each finding.
-- **The default limit** always makes a shape with one line rare.
+- **The limit** is the one from `--rare`, or else one in 10,000 of the lines, rounded up.
 - **Slips.** The shape that a finding slipped from is in the capture, and is common or approved. The
   slips turn it into the rare one exactly. Which shape is chosen, if any, is only tested.
 - **A faulty line is never its own evidence.** Each event is counted just as often as the common and
   approved lines show it, and a rare line is only marked as near one of those. That starts from
   what each line was taken to read, and stops before a shape's marked lines are added up.
-- **Failed reads.** If counting fails, there's no report, and the exit code is 2.
+- **Failed reads.** If counting fails, there's no report, and the exit code is 2. If it succeeds,
+  the results are printed, and the exit code is 3 if that fails.
 
 ## What's only tested
 - Which class each byte is in, and where a shape has its sign, number and unit. The claims use the
@@ -87,8 +96,9 @@ plain passes in src/plain_pass.stet and src/plain_events.stet.
 - Whether each line reads zero, and which unit it shows.
 - That every line near an event is marked, the counts and shares of lines near, and the verdicts.
 - That findings with equal counts come in the capture's order.
-- The options, reading the approved list, the list that `--shapes` prints, the report's wording and
-  its tables, and exit code 3.
+- Reading the options and the approved list, and that the capture and line ending are those asked for.
+- The list that `--shapes` prints, the report's wording and its tables, and that lost output is
+  noticed.
 
 The tests compare the counts and events with a separate plain pass, on generated captures. Scripts
 check the built program's counts and offsets against Python on three million lines and on random
