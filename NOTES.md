@@ -8,26 +8,13 @@ SPEC.md is a short brief. These are the answers that the program assumes.
   for a point shows. The line's ending is part of its shape, so that a lost CR shows too.
 - **How rare is rare?** At most one line in 10,000, rounded up, so a shape that occurs once is
   always rare. The user can set another count.
-- **What is a change of range?** A change in the number of decimal places, in the same unit. A
-  balance that keeps its places and only takes coarser steps isn't seen to change range. A line
-  with no unit is taken to be in its neighbor's. So `1.000 g`, `5.00`, `5.00 ct` is a change of range
-  as well as a switch of units. Should it be only the switch?
 - **Does touching zero count as crossing it?** Yes. Reaching zero and leaving it both count, since
   the printed sign can change at either.
-- **Which number on a line is the reading?** The last one that has a decimal point or a unit, and
-  isn't part of a date or a time. Its sign comes before it, and its unit after. A balance that
-  prints its sign last, or a temperature after the weight, still gets the right shapes and slips,
-  but the wrong events, with no warning. So do `-1,000.01 g`, `1.23[4] g`, `1.23/4 g`, `1.5E+01 g`,
-  `g/l` beside `g/cm3`, quoted fields, and `12:00:00,150 g`. So does a whole number with a tab or a
-  semicolon before its unit, and a line with no weight whose stamp looks like one, as
-  `1799360321.125 S -` does. Which formats matter? The user could give the reading's columns instead.
 - **Is a common shape that isn't approved a finding?** No. It's listed as common.
 - **Is extra padding a joined line?** Yes, if it's two symbols or more and a usual shape begins with
   them. So two extra leading blanks "follow a line that never ended". They could just be extra.
 - **Does an empty capture pass?** Yes, with no findings and exit code 0, even if it's empty because
   the logger or the pipe's writer died. It could be an error.
-- **May a capture still be growing?** Yes. It's read up to the size that it had at the start, with no
-  warning, and a half-written last line is a finding. Rule 7 could instead make that an error.
 
 ## Rules that always hold
 1. Every line belongs to exactly one shape, and the counts match a plain pass.
@@ -53,6 +40,10 @@ SPEC.md is a short brief. These are the answers that the program assumes.
   ending. A symbol that only moved is unchanged. But any start or end of a usual shape is explained,
   unless it's only an ending, and so are two joined lines.
 - A slip's columns are those of the usual shape, and count from 1.
+- The reading is the last number that has a decimal point or a unit, and isn't part of a date or a
+  time. Its sign comes before it, and its unit after. A whole number takes no unit from beyond a tab
+  or a semicolon.
+- A change of range is a change in the number of decimal places, in the same unit.
 - Events are read from common and approved lines only. `-0.00` is zero.
 - A line with no unit doesn't switch units. The switch lies between the two lines that show one.
 - A line is near an event if it's between the two readings, or within the window on either side.

@@ -47,6 +47,17 @@ In a shape, `9` is a digit, `A` a capital, `a` a small letter, `_` a blank, `T` 
 an LF, `C` another control byte and `X` a byte that isn't ASCII. `U` is an underscore, `H` is a `#`,
 and all other punctuation stands for itself. A wrong value in a right shape isn't seen.
 
+## Limits
+- A sign after the number, a separator of thousands, an exponent, quoted fields and the second part
+  of a unit such as `g/cm3` aren't read. Such lines get the right shapes and findings, but may give
+  the wrong events.
+- A line with no unit is taken to be in its neighbor's. So `1.000 g`, `5.00`, `5.00 ct` is a change
+  of range as well as a switch of units.
+- Coarser steps alone are no change of range. The number of decimal places has to change.
+- A growing file is surveyed as it stood at the start, so a half-written last line is a finding.
+- The limit for "coincides" stays at 1 in 100, however many findings there are.
+- There's no cap on explaining. Every rare shape is tried, however long that takes.
+
 ## Speed
 These are for the full report on a made-up soak test of 50 million lines, on four cores with
 AVX-512, with the file in the page cache. `python3 test/soak.py 50000000` makes one, and takes the
