@@ -145,10 +145,20 @@ test "the user can say how near an event a line has to be" with scenarios {
   })
 }
 
-test "an empty capture has no findings" with scenarios {
-  stdout = "0 lines in 0 shapes. A shape is rare if it has at most 0 lines.\n\n0 findings.\n"
+test "an empty capture is an error, from a file or a pipe" with scenarios {
+  command = each("", "--shapes ", "--cr ", "--approved list ") + each("", "-", "capture")
   with_tool(() => {
-    expect run_command("", input: "") == CommandResult { stdout }
+    scenarios.write_file("capture", "")
+    expect run_command(command, input: "")
+      == CommandResult { exit_code: 2, stderr: "shape-survey: the capture is empty\n" }
+  })
+}
+
+test "a lone line ending is still a line" with scenarios {
+  with_tool(() => {
+    expect run_command("--shapes", input: "\n") == CommandResult { stdout: "N  # 1\n" }
+    expect run_command("--shapes --cr", input: "\r") == CommandResult { stdout: "R  # 1\n" }
+    expect run_command("", input: "\n").exit_code == 1
   })
 }
 

@@ -31,6 +31,11 @@ expect_text out 'offset 4, line 3'
 expect_exit 2 "$PROGRAM" missing
 expect_text err 'no such file or folder'
 
+: > nothing
+expect_exit 2 "$PROGRAM" < nothing
+expect_text err 'the capture is empty'
+diff /dev/null out
+
 # A folder can be opened, and only fails when it's read.
 mkdir folder
 expect_exit 2 "$PROGRAM" folder
