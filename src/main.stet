@@ -71,6 +71,9 @@ fn read_approved(file: cli.File?) -> Set<List<u8>> {
 fn print_results(census: Census, rules: Rules, only_shapes: Bool) -> u8 {
   proved require census.has_history()
 
+  // Firmware never passes without a line to show for it.
+  proved require census.lines > 0
+
   // The code is 1 just when some shape is rare and isn't approved.
   claim if succeeds and not only_shapes {
     result
