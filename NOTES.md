@@ -13,8 +13,6 @@ SPEC.md is a short brief. These are the answers that the program assumes.
 - **Is a common shape that isn't approved a finding?** No. It's listed as common.
 - **Is extra padding a joined line?** Yes, if it's two symbols or more and a usual shape begins with
   them. So two extra leading blanks "follow a line that never ended". They could just be extra.
-- **Does an empty capture pass?** Yes, with no findings and exit code 0, even if it's empty because
-  the logger or the pipe's writer died. It could be an error.
 
 ## Rules that always hold
 1. Every line belongs to exactly one shape, and the counts match a plain pass.

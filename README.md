@@ -40,8 +40,8 @@ from a list of all the shapes, and delete the wrong ones. A `#` begins a comment
 | `--cr` | Lines end with CR alone, and not with LF or CR LF |
 
 With no file, it reads standard input. It exits with 0 if there are no findings, 1 if there are, 2
-for a bad argument or a file that can't be read, and 3 if the report couldn't be written. If its
-reader goes away, as `head` does, it exits with 141.
+for a bad argument, a file that can't be read or a capture of no bytes, and 3 if the report couldn't
+be written. If its reader goes away, as `head` does, it exits with 141.
 
 In a shape, `9` is a digit, `A` a capital, `a` a small letter, `_` a blank, `T` a tab, `R` a CR, `N`
 an LF, `C` another control byte and `X` a byte that isn't ASCII. `U` is an underscore, `H` is a `#`,
@@ -98,8 +98,8 @@ plain passes in src/plain_pass.stet and src/plain_events.stet.
 - **A faulty line is never its own evidence.** Each event is counted just as often as the common and
   approved lines show it, and a rare line is only marked as near one of those. That starts from
   what each line was taken to read, and stops before a shape's marked lines are added up.
-- **Failed reads.** If counting fails, there's no report, and the exit code is 2. If it succeeds,
-  the results are printed, and the exit code is 3 if that fails.
+- **Failed reads and empty captures.** If counting fails or finds no bytes, there's no report or
+  list, and the exit code is 2. Otherwise the results are printed, and the code is 3 if that fails.
 
 ## What's only tested
 - Which class each byte is in, and where a shape has its sign, number and unit. The claims use the

@@ -32,8 +32,11 @@ fn main() -> u8 {
       and (last read_approved returned shapes and identical(shapes, rules.approved))
   }
 
-  // They're printed for every such count, by the limits that the user asked for.
-  claim after capture.count(_, _, _) returned _ { print_results called }
+  // They're printed unless the capture is empty, and by the limits that the user asked for.
+  claim after capture.count returned counted {
+    if counted.bytes > 0 { print_results called } else { result == 2 }
+  }
+
   claim before print_results(census, rules, only_shapes) {
     last cli.read<Options> returned asked
       and rules.rare_lines == (asked.rare else survey.default_rare_lines(census.lines))
@@ -55,6 +58,8 @@ fn main() -> u8 {
   census = capture.count(options.capture?.path(), line_end) catch e {
     return io.report(2, "shape-survey: {e}")
   }
+
+  if census.bytes == 0 { return io.report(2, "shape-survey: the capture is empty") }
 
   rare_lines = options.rare else survey.default_rare_lines(census.lines)
   rules = Rules { rare_lines, approved: approved_shapes, window: options.window }
