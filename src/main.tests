@@ -24,7 +24,7 @@ test "a rare shape is a finding, with its first line and where that is" with sce
     3 lines in 2 shapes. A shape is rare if it has at most 1 line.
 
     lines  status  shape    first line
-        2  common  +9.9_aN  "+1.5 g\\n"
+        2  common  +9.9_aN  "+1.5 g\\n"  reads 1.5 g
 
     event            times  lines near
     crossing zero        0          0%
@@ -54,8 +54,8 @@ test "approved shapes are listed, even if they're never seen, and aren't finding
     3 lines in 2 shapes. A shape is rare if it has at most 1 line.
 
     lines  status    shape    first line
-        2  common    +9.9_aN  "+1.5 g\\n"
-        1  approved  -9.9_aN  "-1.5 g\\n"
+        2  common    +9.9_aN  "+1.5 g\\n"  reads 1.5 g
+        1  approved  -9.9_aN  "-1.5 g\\n"  reads -1.5 g
         0  approved  AAN      never seen
 
     event            times  lines near
@@ -142,6 +142,29 @@ test "the user can say how near an event a line has to be" with scenarios {
     expect run_command("--window 2", input).stdout.contains("switching units  no\n")
     expect run_command("", input).stdout
       .contains("switching units  coincides: 1 of 1 near, against 0.60% of all lines\n")
+  })
+}
+
+test "the table shows which number was taken for the reading" with scenarios {
+  input = "+ 1.000 g  21.5 C\n- 1.000 g  21.5 C\n- 1.000 g  21.6 C\n- 5.000 ct 21.6 C\n"
+  stdout = """
+    4 lines in 3 shapes. A shape is rare if it has at most 0 lines.
+
+    lines  status  shape               first line
+        2  common  -_9.999_a__99.9_AN  "- 1.000 g  21.5 C\\n"  reads 21.5 C
+        1  common  +_9.999_a__99.9_AN  "+ 1.000 g  21.5 C\\n"  reads 21.5 C
+        1  common  -_9.999_aa_99.9_AN  "- 5.000 ct 21.6 C\\n"  reads 21.6 C
+
+    event            times  lines near
+    crossing zero        0          0%
+    changing range       0          0%
+    switching units      0          0%
+
+    0 findings.
+
+    """
+  with_tool(() => {
+    expect run_command("--rare 0 --window 1", input) == CommandResult { stdout }
   })
 }
 
