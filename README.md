@@ -25,6 +25,12 @@ The report lists the common shapes and the events, and then has a finding for ea
 Luck alone says "coincides" up to once in 100, so among thousands of findings, some will. A shape's
 lines that come close together are one burst, and count only once toward that.
 
+The events come from each line's reading, and the table of common and approved shapes shows what was
+taken for that, or says `reads nothing`. Check it first. Here it's the temperature:
+
+    lines  status  shape               first line
+        2  common  -_9.999_a__99.9_AN  "- 1.000 g  21.5 C\n"  reads 21.5 C
+
 Offsets count bytes from 0. To stop a shape from being flagged, put it on an approved list. Start
 from a list of all the shapes, and delete the wrong ones. A `#` begins a comment.
 

@@ -4,6 +4,7 @@ part proofs/census
 import ./classes { LineEnd }
 import ./counter { Counter }
 import ./history { Cursor, Section, State, Twins }
+import ./layout { Layout }
 import ./plain_pass { shape_of, size_of }
 
 // How far past a shape's first line its neighbor may be.
@@ -116,6 +117,9 @@ pub fn Census.add_line(edit self, text: [u8], shape: [u8], guess: u32?) -> u32 {
   @counted = proof_only(@counted + [text])
   u32(at)
 }
+
+// Where a group's lines have their reading. The counter, the events and the table all go by this.
+pub fn Census.layout_of(self, group: Int) -> Layout? { layout.find(@groups.key_at(group)) }
 
 pub fn Census.unit_id(edit self, unit: [u8], guess: u32? = none) -> u32 {
   if guess is some(id) and @units.key_at(id) == unit { return id }

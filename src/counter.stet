@@ -182,7 +182,7 @@ fn Counter.add_line(edit self, line: [u8]) -> State {
   claim result.group < @census.groups.size and @census.groups.key_at(result.group) == shape_of(line)
 
   group = @census.add_line(line, @shape, guess: @last?.group)
-  if group == @layouts.size { @layouts.push(layout.find(@shape)) }
+  if group == @layouts.size { @layouts.push(@census.layout_of(group)) }
 
   found = @layouts[group]
   (number, unit) = (found?.number else no_columns, found?.unit else no_columns)

@@ -108,28 +108,17 @@ pub fn find(census: Census, is_doubted: [Bool], window: Size) -> List<Timeline> 
 fn find_trusted(census: Census, is_doubted: [Bool]) -> Trusted {
   require is_doubted.size == census.groups.size
   claim every group: u32 {
-    result.get(group)
-      == if is_doubted.get(group) == false {
-        layout.find(census.groups.key_at(group))
-      } else {
-        none
-      }
+    result.get(group) == if is_doubted.get(group) == false { census.layout_of(group) } else { none }
   }
 
   var trusted = Map<u32, Layout>()
   for group, doubted in is_doubted {
     invariant every done: u32 {
       trusted.get(done)
-        == if done < group and not is_doubted[done] {
-          layout.find(census.groups.key_at(done))
-        } else {
-          none
-        }
+        == if done < group and not is_doubted[done] { census.layout_of(done) } else { none }
     }
 
-    if not doubted and layout.find(census.groups.key_at(group)) is some(found) {
-      trusted[u32(group)] = found
-    }
+    if not doubted and census.layout_of(group) is some(found) { trusted[u32(group)] = found }
   }
 
   trusted

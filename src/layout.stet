@@ -10,7 +10,7 @@ const date_separator = ascii_set(":/-.")
 pub data Span { from: Size, to: Size } where from <= to
 
 pub data Layout {
-  number: Span,  // from its first digit
+  number: Span,  // as it's printed, without its sign
   places: Int,   // digits after the decimal point
   has_minus: Bool,
   unit: Span,  // empty if the line shows no unit, as some don't until the reading is stable
@@ -31,7 +31,7 @@ pub fn find(shape: [u8]) -> Layout? {
     unit = unit_after(shape, at, if has_point { before_unit_field } else { before_unit })
     if (has_point or unit.from < unit.to) and not is_in_date(shape, from, at) {
       found = Layout {
-        number: Span { from, to: at },
+        number: Span { from: start, to: at },
         places: if has_point { at - whole_end - 1 } else { 0 },
         has_minus: shape[..start].trim_end_chars(blank).ends_with("-"),
         unit,

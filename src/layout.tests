@@ -39,14 +39,14 @@ test "a reading is found as it was printed, however that's laid out" {
   line = "{before}{sign}{number}{gap}{unit}{after}"
   found = try find(plain.shape_of(line))
   expect found.has_minus == sign.starts_with("-") and found.places == places
-  expect line.bytes[found.number.from..found.number.to] == number.trim_prefix(".").bytes
+  expect line.bytes[found.number.from..found.number.to] == number.bytes
   expect line.bytes[found.unit.from..found.unit.to] == unit.bytes
 }
 
 test "a reading lies inside its line" (line: List<u8>) {
   shape = plain.shape_of(line)
   if find(shape) is some(found) {
-    expect shape[found.number.from] == '9'
+    expect shape[found.number.from..found.number.to] is ['9', ..] | ['.', '9', ..]
     expect found.number.to <= found.unit.from and found.unit.to <= shape.size
   }
 }

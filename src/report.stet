@@ -6,6 +6,7 @@ import ./classes
 import ./coincidence { Coincidence }
 import ./events { Timeline }
 import ./explain { Explanation }
+import ./layout { Layout }
 import ./output { Output }
 import ./slips { Slip }
 import ./survey { Finding, Rules, Survey }
@@ -157,6 +158,8 @@ fn usual_table(census: Census, rules: Rules) -> Text {
 
     var example: Text = ""
     add_quoted(edit example, group.first.text)
+    example.add("  reads ")
+    add_reading(edit example, group.first.text, census.layout_of(at))
     rows.push([group.lines.with_commas(), status.name, shape.utf8_lossy(), example])
   }
 
@@ -176,6 +179,14 @@ fn usual_table(census: Census, rules: Rules) -> Text {
   for edit row in rows { row = [row[0], row[1], "{row[2].pad_end(width)}  {row[3]}"] }
 
   "\n" + unicode.format_table(rows, [:right])
+}
+
+fn add_reading(edit out: Text, line: [u8], found: Layout?) {
+  some(Layout { number, has_minus, unit, .. }) = found else return out.add("nothing")
+  if has_minus { out.push('-') }
+  add_escaped(edit out, line[number.from..number.to])
+  if unit.from < unit.to { out.push(' ') }
+  add_escaped(edit out, line[unit.from..unit.to])
 }
 
 fn event_table(timelines: [Timeline], lines: Int) -> Text {
@@ -270,10 +281,15 @@ fn percent(part: Int, whole: Int) -> Text {
   "{share.to_fixed(places)}%"
 }
 
-// Shows every byte of a line, and lets none of them act on the terminal.
 fn add_quoted(edit out: Text, line: [u8]) {
   out.push('"')
-  for byte in line {
+  add_escaped(edit out, line)
+  out.push('"')
+}
+
+// Shows every byte, and lets none of them act on the terminal.
+fn add_escaped(edit out: Text, bytes: [u8]) {
+  for byte in bytes {
     match byte {
       '\r' => out.add("\\r")
       '\n' => out.add("\\n")
@@ -283,6 +299,4 @@ fn add_quoted(edit out: Text, line: [u8]) {
       else => out.add("\\x{byte.hex(2)}")
     }
   }
-
-  out.push('"')
 }
