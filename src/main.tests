@@ -168,6 +168,103 @@ test "the table shows which number was taken for the reading" with scenarios {
   })
 }
 
+test "the user can say which columns have the reading" with scenarios {
+  input = "+ 1.000 g  21.5 C\n- 1.000 g  21.5 C\n- 1.000 g  21.6 C\n- 5.000 ct 21.6 C\n"
+  stdout = """
+    4 lines in 3 shapes. A shape is rare if it has at most 0 lines.
+
+    lines  status  shape               first line
+        2  common  -_9.999_a__99.9_AN  "- 1.000 g  21.5 C\\n"  reads -1.000 g
+        1  common  +_9.999_a__99.9_AN  "+ 1.000 g  21.5 C\\n"  reads 1.000 g
+        1  common  -_9.999_aa_99.9_AN  "- 5.000 ct 21.6 C\\n"  reads -5.000 ct
+
+    event            times  lines near
+    crossing zero        1         50%
+    changing range       0          0%
+    switching units      1         50%
+
+    0 findings.
+
+    """
+  with_tool(() => {
+    expect run_command("--reading 1-10 --rare 0 --window 1", input) == CommandResult { stdout }
+  })
+}
+
+test "a fault outside those columns is found, and a short line gives what it has" with scenarios {
+  input = "10:00:01-0012.50 g\n10:00:02-0012.50 g\n10;00:03-0012.50 g\n10:00:04+0012.50 g\n"
+    + "10:00:05+0012.50 g\nv1.0\nv1.0\n10:00:06+0012.50 g\n"
+    + "10:00:07+0012.51\n10:00:08+0012.52\n"
+  stdout = """
+    10 lines in 5 shapes. A shape is rare if it has at most 1 line.
+
+    lines  status  shape                first line
+        3  common  99:99:99+9999.99_aN  "10:00:04+0012.50 g\\n"  reads 0012.50 g
+        2  common  99:99:99-9999.99_aN  "10:00:01-0012.50 g\\n"  reads -0012.50 g
+        2  common  a9.9N                "v1.0\\n"  reads nothing
+        2  common  99:99:99+9999.99N    "10:00:07+0012.51\\n"  reads 0012.51
+
+    event            times  lines near
+    crossing zero        1         30%
+    changing range       0          0%
+    switching units      0          0%
+
+    Finding 1: 1 line
+      first line       "10;00:03-0012.50 g\\n"
+      found at         offset 38, line 3
+      shape            99;99:99-9999.99_aN
+      slipped from     99:99:99-9999.99_aN  (2 lines)
+      slip             `:` became `;` at column 3
+      crossing zero    could be chance: 1 of 1 near, against 30% of all lines
+      changing range   no
+      switching units  no
+
+    1 finding.
+
+    """
+  with_tool(() => {
+    expect run_command("--reading 9-99 --window 1", input) == CommandResult { exit_code: 1, stdout }
+  })
+}
+
+test "the columns have to be two whole numbers in order, from 1" with scenarios {
+  columns = each(
+    "9-3",
+    "2-1",
+    "0-3",
+    "0-0",
+    "3",
+    "3-",
+    "-3",
+    "-1-3",
+    "1--3",
+    "+1-3",
+    "1-+3",
+    "1-2-3",
+    "1.0-3",
+    "a-b",
+    "",
+    "100000000000000000001-100000000000000000000",
+  )
+  with_tool(() => {
+    refused = run_command("capture --reading {columns}")
+    expect refused.exit_code == 2 and refused.stdout == "" and refused.stderr.contains("--reading")
+  })
+}
+
+test "the columns may be a single one, or go any distance past the line's end" with scenarios {
+  far = "100000000000000000000"
+  (columns, reading) = each(
+    (Text("3-3"), "nothing"),
+    ("002-4", "1.5"),
+    ("1-{far}", "1.5 g"),
+    ("{far}-{far}", "nothing"),
+  )
+  with_tool(() => {
+    expect run_command("--reading {columns} capture").stdout.contains("  reads {reading}\n")
+  })
+}
+
 test "an empty capture is an error, from a file or a pipe" with scenarios {
   command = each("", "--shapes ", "--cr ", "--approved list ") + each("", "-", "capture")
   with_tool(() => {
