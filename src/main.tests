@@ -1,5 +1,8 @@
 // These tests run the real main on a simulated machine.
+import random
 import server/scenarios { CommandResult, run_command, start_command }
+import ./plain
+import ./samples
 
 const readings = "-1.5 g\n+1.5 g\n+2.0 g\n"
 const list = "-9.9_aN\nAAN  # overload\n"
@@ -262,6 +265,56 @@ test "the columns may be a single one, or go any distance past the line's end" w
   )
   with_tool(() => {
     expect run_command("--reading {columns} capture").stdout.contains("  reads {reading}\n")
+  })
+}
+
+// A soak test with a temperature after each weight, and columns that may cut through either.
+fn soak_and_columns(seed: u64) -> (List<u8>, Int, Int) {
+  var rng = random.new(seed)
+  soak = samples.soak(seed)
+  last = max(soak.find_or_end('\n') - 3, 1) + rng.below(14)
+  (soak.replace("\n", "  21.5 C\n"), max(last - rng.below(16), 1), last)
+}
+
+fn report_on(capture: [u8], options: Str) -> Text {
+  scenarios.write_file("capture", capture)
+  run = run_command("{options} capture")
+  expect run.stderr == ""
+  run.stdout
+}
+
+fn event_rows(report: Str) -> Text {
+  report.cut_text("\nevent  ").1 else panic("the report has no events")
+}
+
+test "the events are those of the columns, as if they were the whole line" (seed: u64)
+    with scenarios {
+  (soak, first, last) = soak_and_columns(seed)
+  columns = plain.lines_of(soak, '\n').flat_map(line => {
+    concat([line[min(first - 1, line.size)..min(last, line.size)].trim_end_chars("\n"), "\n"])
+  })
+
+  with_tool(() => {
+    expect event_rows(report_on(soak, "--rare 0 --reading {first}-{last}"))
+      == event_rows(report_on(columns, "--rare 0"))
+  })
+}
+
+// The rows that give a shape, its count or its first line, without what that reads.
+fn shape_rows(report: Str) -> List<Text> {
+  labels: List<Str> = ["  common  ", "Finding ", "  first line ", "  found at ", "  shape "]
+  report.lines()
+    .filter(row => labels.any(label => row.contains(label)))
+    .map(row => Text(row.cut_text("  reads ").0))
+}
+
+test "the columns change no shape, count or finding" (seed: u64) with scenarios {
+  (soak, first, last) = soak_and_columns(seed)
+  reading = "--reading {first}-{last}"
+  with_tool(() => {
+    expect report_on(soak, "--shapes {reading}") == report_on(soak, "--shapes")
+    expect shape_rows(report_on(soak, "--rare 3 {reading}"))
+      == shape_rows(report_on(soak, "--rare 3"))
   })
 }
 
