@@ -21,7 +21,12 @@ SPEC.md is a short brief. These are the answers that the program assumes.
 4. Each finding includes a real line and its exact offset.
 5. The slips that I'm told about really do turn the common shape into the rare one.
 6. A faulty line is never its own evidence: a lost sign doesn't count as crossing zero.
-7. I never get a report on part of a capture that looks like a report on all of it.
+7. I never get a report on part of a capture that looks like a report on all of it. A growing
+   file's capture is what it had at the start.
+8. The events come from the same reading that the table shows me, on every line of that shape, from
+   a file or a pipe, however long the capture is.
+9. `--reading` never changes the shapes, their counts, which of them are findings, or a finding's
+   line and offset.
 
 ## Other rules
 - A last line with no ending is a line, and so is an empty one.

@@ -31,6 +31,10 @@ taken for that, or says `reads nothing`. Check it first. Here it's the temperatu
     lines  status  shape               first line
         2  common  -_9.999_a__99.9_AN  "- 1.000 g  21.5 C\n"  reads 21.5 C
 
+With `--reading 1-10`, that line `reads -1.000 g`. The sign, number and unit are looked for in just
+those columns, as if they were the whole line. Columns count bytes from 1 and include both ends, and
+a shorter line gives those that it has. A fault outside them is still found.
+
 Offsets count bytes from 0. To stop a shape from being flagged, put it on an approved list. Start
 from a list of all the shapes, and delete the wrong ones. A `#` begins a comment.
 
@@ -42,6 +46,7 @@ from a list of all the shapes, and delete the wrong ones. A `#` begins a comment
 | `--approved FILE` | Shapes that are never flagged, one on each line |
 | `--rare LINES` | A shape with at most this many lines is rare. The default is 1 in 10,000. |
 | `--window LINES` | How many lines on each side of an event are near it. The default is 3. |
+| `--reading FROM-TO` | The columns that have the reading. The default is the whole line. |
 | `--shapes` | Only list the shapes and their counts |
 | `--cr` | Lines end with CR alone, and not with LF or CR LF |
 

@@ -6,6 +6,7 @@ import system
 import ./census { Census }
 import ./classes { LineEnd }
 import ./intake { Intake, Joiner, Part }
+import ./layout { Span }
 import ./plain_pass
 
 type Positive = Size where it > 0
@@ -17,7 +18,7 @@ pub data Sizes {
 }
 
 // Counts the lines of a file, or of standard input if there's no path.
-pub fn count(path: Path?, line_end: LineEnd, sizes: Sizes = Sizes {}) -> Census {
+pub fn count(path: Path?, line_end: LineEnd, columns: Span, sizes: Sizes = Sizes {}) -> Census {
   // If nothing changes the file meanwhile, the census is of all of it, or else there's none.
   claim never uses files except [files.read]
   claim every contents: List<u8> {
@@ -37,31 +38,31 @@ pub fn count(path: Path?, line_end: LineEnd, sizes: Sizes = Sizes {}) -> Census 
 
   claim if succeeds and path is none {
     (io.open_stdin returned some(_))
-      or (last count_pipe(line_end, _) returned piped and identical(piped, result))
+      or (last count_pipe(line_end, columns, _) returned piped and identical(piped, result))
   }
 
-  claim if succeeds { result.has_history() }
+  claim if succeeds { result.has_history() and result.columns == columns }
 
   opened: io.File? = if path is some(named) { io.open(named) } else { io.open_stdin() }
   match opened {
-    some(file) => count_file(file, line_end, sizes)
-    none => count_pipe(line_end, sizes)
+    some(file) => count_file(file, line_end, columns, sizes)
+    none => count_pipe(line_end, columns, sizes)
   }
 }
 
-fn count_file(file: io.File, line_end: LineEnd, sizes: Sizes) -> Census {
+fn count_file(file: io.File, line_end: LineEnd, columns: Span, sizes: Sizes) -> Census {
   claim every contents: List<u8> {
     if succeeds and io.holds(file.name, contents) { result.is_of(contents, line_end) }
   }
 
-  claim if succeeds { result.has_history() }
+  claim if succeeds { result.has_history() and result.columns == columns }
 
   var reader = file.reader()
   if reader.size() is some(size) and size >= 2 * sizes.least_part {
-    return count_in_parts(file, file.size(), line_end, sizes)
+    return count_in_parts(file, file.size(), line_end, columns, sizes)
   }
 
-  var intake = Intake.of_whole(line_end)
+  var intake = Intake.of_whole(line_end, columns)
   while reader.fill(1) > 0 {
     invariant reader.name == file.name and reader.end == system.no_limit
     invariant intake.counter.line_end == line_end
@@ -79,14 +80,16 @@ fn count_file(file: io.File, line_end: LineEnd, sizes: Sizes) -> Census {
   intake.finish()
 }
 
-fn count_pipe(line_end: LineEnd, sizes: Sizes) -> Census {
+fn count_pipe(line_end: LineEnd, columns: Span, sizes: Sizes) -> Census {
   // There's no census until the pipe has closed, and then it has as many bytes as the pipe gave. A
   // claim can't name the bytes themselves.
   claim if succeeds {
-    last Stdin.read_into returned :closed and result.bytes == piped_bytes() and result.has_history()
+    last Stdin.read_into returned :closed and result.bytes == piped_bytes()
   }
 
-  var intake = Intake.of_whole(line_end)
+  claim if succeeds { result.has_history() and result.columns == columns }
+
+  var intake = Intake.of_whole(line_end, columns)
   while intake.read(sizes.buffer, read_stdin) > 0 {
     invariant intake.text().size == piped_bytes()
   }
@@ -114,18 +117,24 @@ fn read_stdin(edit into: [u8]) -> Size {
 }
 
 // As with an io.Reader, a file that grows is read up to `size`, and one that shrinks is an error.
-fn count_in_parts(file: io.File, size: Size, line_end: LineEnd, sizes: Sizes) -> Census {
+fn count_in_parts(
+  file: io.File,
+  size: Size,
+  line_end: LineEnd,
+  columns: Span,
+  sizes: Sizes,
+) -> Census {
   claim every contents: List<u8> {
     if succeeds and io.holds(file.name, contents) and size == contents.size {
       result.is_of(contents, line_end)
     }
   }
 
-  claim if succeeds { result.has_history() }
+  claim if succeeds { result.has_history() and result.columns == columns }
 
   part_bytes = max(min(size.ceil_div(cores.count()), sizes.largest_part), sizes.least_part)
   starts = List.filled_by(size.ceil_div(part_bytes), part => part * part_bytes)
-  join_parts(file, size, starts, part_bytes, line_end, sizes).finish()
+  join_parts(file, size, starts, part_bytes, line_end, columns, sizes).finish()
 }
 
 fn join_parts(
@@ -134,10 +143,14 @@ fn join_parts(
   starts: [Int],
   part_bytes: Positive,
   line_end: LineEnd,
+  columns: Span,
   sizes: Sizes,
 ) -> Joiner {
   proved require every part, start in starts { start == part * part_bytes }
-  claim if succeeds { result.line_end == line_end }
+  claim if succeeds {
+    result.line_end == line_end and result.census.columns == columns
+  }
+
   claim every contents: List<u8> {
     if succeeds and io.holds(file.name, contents) and size == contents.size {
       result.text() == contents[..min(starts.size * part_bytes, size)]
@@ -147,13 +160,20 @@ fn join_parts(
   cores.fold(
     starts,
     :in_order,
-    Joiner.new(line_end),
-    start => read_part(file, start, min(start + part_bytes, size), line_end, sizes),
+    Joiner.new(line_end, columns),
+    start => read_part(file, start, min(start + part_bytes, size), line_end, columns, sizes),
     (edit joined, take part) => joined.add(part),
   )
 }
 
-fn read_part(file: io.File, start: Size, end: Size, line_end: LineEnd, sizes: Sizes) -> Part {
+fn read_part(
+  file: io.File,
+  start: Size,
+  end: Size,
+  line_end: LineEnd,
+  columns: Span,
+  sizes: Sizes,
+) -> Part {
   require start <= end
   claim every contents: List<u8> {
     if succeeds and io.holds(file.name, contents) and end <= contents.size {
@@ -161,7 +181,7 @@ fn read_part(file: io.File, start: Size, end: Size, line_end: LineEnd, sizes: Si
     }
   }
 
-  var intake = Intake.of_part(line_end), at = start
+  var intake = Intake.of_part(line_end, columns), at = start
   while at < end {
     invariant every contents: List<u8> {
       if io.holds(file.name, contents) and end <= contents.size {

@@ -4,7 +4,7 @@ part proofs/census
 import ./classes { LineEnd }
 import ./counter { Counter }
 import ./history { Cursor, Section, State, Twins }
-import ./layout { Layout }
+import ./layout { Layout, Span }
 import ./plain_pass { shape_of, size_of }
 
 // How far past a shape's first line its neighbor may be.
@@ -32,6 +32,7 @@ pub spec fn Group.sums_up(self, shape: [u8], lines: [List<u8>]) -> Bool {
 }
 
 pub type Census {
+  pub readonly columns: Span,                 // where each line's reading is looked for
   pub readonly groups: Groups = Map(),        // by shape, in order of first appearance
   pub readonly units: Set<List<u8>> = Set(),  // lines with no unit have the empty one
   pub readonly sections: List<Section> = [],
@@ -45,7 +46,7 @@ pub type Census {
   claim @lines == @counted.size and @bytes == size_of(@counted)
   claim @groups.values().sum(group => group.lines) == @lines
 
-pub fn Census.new() -> Census { Census {} }
+pub fn Census.new(columns: Span = layout.whole_line) -> Census { Census { columns } }
 
 // Says whether it has counted and recorded just the lines that a plain pass finds in the text.
 pub spec fn Census.is_of(self, text: [u8], line_end: u8) -> Bool {
@@ -73,11 +74,11 @@ pub spec fn keeps_shapes(groups: Groups, earlier: Groups) -> Bool {
 
 // Counts the lines of `text`, which begins at the start of a line. If bytes follow its last line
 // end, they're a line too.
-pub fn Census.of(text: [u8], line_end: LineEnd) -> Census {
-  claim result.is_of(text, line_end)
+pub fn Census.of(text: [u8], line_end: LineEnd, columns: Span = layout.whole_line) -> Census {
+  claim result.is_of(text, line_end) and result.columns == columns
   claim result.sections.sum(section => section.runs.sum(run => Int(run.lines))) == result.lines
 
-  census = Counter.new(line_end).finish(text)
+  census = Counter.new(line_end, columns).finish(text)
   proof history.runs_add_up(census.sections)
   census
 }
@@ -119,7 +120,9 @@ pub fn Census.add_line(edit self, text: [u8], shape: [u8], guess: u32?) -> u32 {
 }
 
 // Where a group's lines have their reading. The counter, the events and the table all go by this.
-pub fn Census.layout_of(self, group: Int) -> Layout? { layout.find(@groups.key_at(group)) }
+pub fn Census.layout_of(self, group: Int) -> Layout? {
+  layout.find_in(@groups.key_at(group), @columns)
+}
 
 pub fn Census.unit_id(edit self, unit: [u8], guess: u32? = none) -> u32 {
   if guess is some(id) and @units.key_at(id) == unit { return id }
@@ -168,7 +171,8 @@ pub fn Census.add_sections(edit self, take sections: List<Section>) { @sections.
 
 // Adds the census of the text that comes next in the capture.
 pub fn Census.append(edit self, take next: Census) {
-  claim @counted == old @counted + next.counted
+  proved require next.columns == @columns
+  claim @counted == old @counted + next.counted and @columns == old @columns
   claim if (old self).has_history() and next.has_history() { @has_history() }
 
   if @lines == 0 {

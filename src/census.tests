@@ -1,8 +1,8 @@
 import ./plain { PlainGroup, Scrap }
 import ./samples
 
-fn expect_plain_census(capture: [u8], line_end: u8) {
-  census = Census.of(capture, line_end)
+fn expect_plain_census(capture: [u8], line_end: u8, columns: Span = layout.whole_line) {
+  census = Census.of(capture, line_end, columns)
   groups = census.groups.map((shape, group) => {
     Line { number, offset, text } = group.first
     PlainGroup { shape, lines: group.lines, number, offset, text }
@@ -11,7 +11,7 @@ fn expect_plain_census(capture: [u8], line_end: u8) {
   expect groups == plain.groups_of(capture, line_end)
   expect census.lines == plain.lines_of(capture, line_end).size
   expect census.bytes == capture.size
-  expect samples.line_states(census) == plain.states_of(capture, line_end)
+  expect samples.line_states(census) == plain.states_of(capture, line_end, columns)
 }
 
 test "lines that differ only within their classes share a shape" {
@@ -31,6 +31,11 @@ test "readings are counted as by a plain pass" (scraps: List<Scrap>) {
 
 test "a soak test is counted as by a plain pass" (seed: u64) {
   expect_plain_census(samples.soak(seed), each('\n', '\r'))
+}
+
+test "so it is whichever columns have the reading" (seed: u64) {
+  (soak, columns) = samples.soak_and_columns(seed)
+  expect_plain_census(soak, '\n', columns)
 }
 
 test "any bytes are counted as by a plain pass" (capture: List<u8>) {
@@ -64,7 +69,7 @@ test "a restless capture is kept in several sections" {
 test "a flicker may last longer than a run, and than a section" {
   // A section that fills up within one pattern is closed when the next piece comes.
   capture = "+0.\n+1.\n-1.\n".repeat(90_000).into_bytes()
-  var counting = Counter.new('\n')
+  var counting = Counter.new('\n', layout.whole_line)
   counted = counting.add(capture[..1_000_000])
   census = counting.finish(capture[counted..])
   expect census.sections.size == 2

@@ -25,7 +25,7 @@ const no_columns = Span { from: 0, to: 0 }
 
 pub type Counter {
   pub readonly line_end: LineEnd,
-  pub readonly census: Census = Census.new(),
+  pub readonly census: Census,
   layouts: List<Layout?> = [],  // for each group
   recorder: Recorder = Recorder.new(),
   patterns: Patterns = Patterns.new(),
@@ -42,7 +42,9 @@ pub type Counter {
   claim @kinds.size == @patterns.all.size
     and every at, kinds in @kinds { kinds.are_for(@patterns.all[at].twins, @recorder.open.kinds) }
 
-pub fn Counter.new(line_end: LineEnd) -> Counter { Counter { line_end } }
+pub fn Counter.new(line_end: LineEnd, columns: Span) -> Counter {
+  Counter { line_end, census: Census.new(columns) }
+}
 
 // Says whether the model is of a whole line, and has its twins' shapes.
 spec fn stands_for_groups(model: Model, census: Census, line_end: LineEnd) -> Bool {
@@ -85,6 +87,7 @@ pub simd fn Counter.add(edit self, text: [u8]) -> Size {
 // Counts the rest of the text. If bytes follow its last line end, they're a line too.
 pub fn Counter.finish(take self, text: [u8]) -> Census {
   claim result.counted == @census.counted + lines_of(text, @line_end)
+  claim result.columns == @census.columns
 
   spec earlier = self
   var at = @add(text)

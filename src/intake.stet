@@ -2,6 +2,7 @@
 import ./census { Census }
 import ./classes { LineEnd }
 import ./counter { Counter }
+import ./layout { Span }
 import ./plain_pass { is_whole_lines }
 
 const cache_line = 64
@@ -39,12 +40,12 @@ pub type Intake {
     @body.is_empty() and not @buffer.unused().has(@counter.line_end)
   }
 
-pub fn Intake.of_whole(line_end: LineEnd) -> Intake {
-  Intake { is_part: false, counter: Counter.new(line_end) }
+pub fn Intake.of_whole(line_end: LineEnd, columns: Span) -> Intake {
+  Intake { is_part: false, counter: Counter.new(line_end, columns) }
 }
 
-pub fn Intake.of_part(line_end: LineEnd) -> Intake {
-  Intake { is_part: true, counter: Counter.new(line_end) }
+pub fn Intake.of_part(line_end: LineEnd, columns: Span) -> Intake {
+  Intake { is_part: true, counter: Counter.new(line_end, columns) }
 }
 
 // All that has been read.
@@ -93,7 +94,7 @@ fn Intake.accept(edit self, size: Size) {
 
 pub fn Intake.finish(take self) -> Census {
   require not @is_part
-  claim result.is_of(@text(), @counter.line_end)
+  claim result.is_of(@text(), @counter.line_end) and result.columns == @counter.census.columns
 
   Intake { counter, buffer, body, .. } = take self
   proof plain_pass.lines_join(body, buffer.unused(), counter.line_end)
@@ -106,7 +107,9 @@ pub fn Intake.finish_part(take self) -> Part {
 
   Intake { counter, head, body, buffer, .. } = take self
   (rest, line_end) = (buffer.unused(), counter.line_end)
-  if head.is_empty() { return Part { line_end, head: rest } }
+  if head.is_empty() {
+    return Part { line_end, head: rest, census: Census.new(counter.census.columns) }
+  }
 
   whole = (rest.find_last(line_end) else -1) + 1
   proof plain_pass.lines_join(body, rest[..whole], line_end)
@@ -124,7 +127,7 @@ pub type Part {
   pub readonly line_end: LineEnd,
   head: List<u8>,  // up to and including the first line end, or the whole part if it has none
   body: ProofOnly<List<u8>> = proof_only([]),  // the whole lines after that
-  census: Census = Census.new(),  // of the body
+  census: Census,  // of the body
   tail: List<u8> = [],  // what follows the last line end
 }
   claim @census.is_of(@body, @line_end) and is_whole_lines(@body, @line_end)
@@ -136,36 +139,38 @@ pub spec fn Part.text(self) -> List<u8> { @head + @body + @tail }
 pub type Joiner {
   pub readonly line_end: LineEnd,
   body: ProofOnly<List<u8>> = proof_only([]),
-  census: Census = Census.new(),  // of the body
+  pub readonly census: Census,  // of the body
   open_line: List<u8> = [],
 }
   claim @census.is_of(@body, @line_end) and is_whole_lines(@body, @line_end)
 
-pub fn Joiner.new(line_end: LineEnd) -> Joiner { Joiner { line_end } }
+pub fn Joiner.new(line_end: LineEnd, columns: Span) -> Joiner {
+  Joiner { line_end, census: Census.new(columns) }
+}
 
 pub spec fn Joiner.text(self) -> List<u8> { @body + @open_line }
 
 pub fn Joiner.add(edit self, take part: Part) {
-  require part.line_end == @line_end
-  claim @text() == (old self).text() + part.text()
+  require part.line_end == @line_end and part.census.columns == @census.columns
+  claim @text() == (old self).text() + part.text() and @census.columns == old @census.columns
 
   Part { head, body, census, tail, .. } = take part
   @open_line.extend(head)
   if head.last() != @line_end { return }
 
   proof plain_pass.lines_join(@body, @open_line, @line_end)
-  @census.append(Census.of(@open_line, @line_end))
+  @census.append(Census.of(@open_line, @line_end, @census.columns))
   @census.append(census)
   @body = proof_only(@body + @open_line + body)
   @open_line = tail
 }
 
 pub fn Joiner.finish(take self) -> Census {
-  claim result.is_of(@text(), @line_end)
+  claim result.is_of(@text(), @line_end) and result.columns == @census.columns
 
   Joiner { line_end, body, census, open_line } = take self
   proof plain_pass.lines_join(body, open_line, line_end)
   var whole = census
-  whole.append(Census.of(open_line, line_end))
+  whole.append(Census.of(open_line, line_end, whole.columns))
   whole
 }

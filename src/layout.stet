@@ -9,11 +9,23 @@ const date_separator = ascii_set(":/-.")
 
 pub data Span { from: Size, to: Size } where from <= to
 
+pub const whole_line = Span { from: 0, to: Size.largest() }
+
+fn Span.moved_by(self, bytes: Size) -> Span { Span { from: @from + bytes, to: @to + bytes } }
+
 pub data Layout {
   number: Span,  // as it's printed, without its sign
   places: Int,   // digits after the decimal point
   has_minus: Bool,
   unit: Span,  // empty if the line shows no unit, as some don't until the reading is stable
+}
+
+// Looks in just these columns, as if they were the whole line. The result's spans are still counted
+// from the line's start.
+pub fn find_in(shape: [u8], columns: Span) -> Layout? {
+  from = min(columns.from, shape.size)
+  found = try find(shape[from..min(columns.to, shape.size)])
+  Layout { ..found, number: found.number.moved_by(from), unit: found.unit.moved_by(from) }
 }
 
 // The reading is the last number that has a decimal point or a unit, and isn't part of a date or a

@@ -5,6 +5,7 @@ import ./approved
 import ./capture
 import ./census { Census }
 import ./classes { LineEnd }
+import ./layout { Span }
 import ./output { Output }
 import ./report
 import ./survey { Rules, Survey }
@@ -16,13 +17,37 @@ data Options {
   approved: cli.File?,       // shapes that are never flagged, one on each line
   rare: Size?,               // a shape with at most this many lines is rare (default: 1 in 10,000)
   window: Size = 3,          // how many lines on each side of an event are near it
+  reading: Columns?,         // the columns that have the sign, number and unit, counting from 1
   shapes: Bool,              // only list the shapes and their counts, as an approved list
   cr: Bool,                  // lines end with CR alone
 }
 
 Options is cli.Cli {
   capture as "CAPTURE", approved as "--approved FILE", rare as "--rare LINES"
-  window as "--window LINES"
+  window as "--window LINES", reading as "--reading FROM-TO"
+}
+
+// A span as the user writes it, which counts from 1 and includes both ends.
+data Columns { span: Span }
+
+Columns is Shown {
+  fn text(self) -> Text { "{@span.from + 1}-{@span.to}" }
+}
+
+Columns is FromText {
+  misfit = "must be FROM-TO, two whole numbers with 1 <= FROM <= TO"
+
+  fn read(text: Str) -> Columns? {
+    (first, some(last)) = text.cut('-') else return none
+    (from, to) = (try first.parse_size_clamped(), try last.parse_size_clamped())
+
+    // No line reaches a column that's too large for a Size, but two of those still have an order.
+    if from == 0 or first.pad_start(last.size, '0') > last.pad_start(first.size, '0') {
+      return none
+    }
+
+    Columns { span: Span { from: from - 1, to } }
+  }
 }
 
 fn main() -> u8 {
@@ -32,7 +57,7 @@ fn main() -> u8 {
       and (last read_approved returned shapes and identical(shapes, rules.approved))
   }
 
-  // They're printed unless the capture is empty, and by the limits that the user asked for.
+  // They're printed unless the capture is empty, and by the options that the user asked for.
   claim after capture.count returned counted {
     if counted.bytes > 0 { print_results called } else { result == 2 }
   }
@@ -41,6 +66,7 @@ fn main() -> u8 {
     last cli.read<Options> returned asked
       and rules.rare_lines == (asked.rare else survey.default_rare_lines(census.lines))
       and rules.window == asked.window
+      and census.columns == (asked.reading?.span else layout.whole_line)
       and only_shapes == asked.shapes
   }
 
@@ -55,7 +81,8 @@ fn main() -> u8 {
   }
 
   line_end: LineEnd = if options.cr { '\r' } else { '\n' }
-  census = capture.count(options.capture?.path(), line_end) catch e {
+  columns = options.reading?.span else layout.whole_line
+  census = capture.count(options.capture?.path(), line_end, columns) catch e {
     return io.report(2, "shape-survey: {e}")
   }
 

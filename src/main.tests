@@ -1,5 +1,4 @@
 // These tests run the real main on a simulated machine.
-import random
 import server/scenarios { CommandResult, run_command, start_command }
 import ./plain
 import ./samples
@@ -268,14 +267,6 @@ test "the columns may be a single one, or go any distance past the line's end" w
   })
 }
 
-// A soak test with a temperature after each weight, and columns that may cut through either.
-fn soak_and_columns(seed: u64) -> (List<u8>, Int, Int) {
-  var rng = random.new(seed)
-  soak = samples.soak(seed)
-  last = max(soak.find_or_end('\n') - 3, 1) + rng.below(14)
-  (soak.replace("\n", "  21.5 C\n"), max(last - rng.below(16), 1), last)
-}
-
 fn report_on(capture: [u8], options: Str) -> Text {
   scenarios.write_file("capture", capture)
   run = run_command("{options} capture")
@@ -289,14 +280,17 @@ fn event_rows(report: Str) -> Text {
 
 test "the events are those of the columns, as if they were the whole line" (seed: u64)
     with scenarios {
-  (soak, first, last) = soak_and_columns(seed)
-  columns = plain.lines_of(soak, '\n').flat_map(line => {
-    concat([line[min(first - 1, line.size)..min(last, line.size)].trim_end_chars("\n"), "\n"])
+  (soak, columns) = samples.soak_and_columns(seed)
+  cut_out = plain.lines_of(soak, '\n').flat_map(line => {
+    concat([
+      line[min(columns.from, line.size)..min(columns.to, line.size)].trim_end_chars("\n"),
+      "\n",
+    ])
   })
 
   with_tool(() => {
-    expect event_rows(report_on(soak, "--rare 0 --reading {first}-{last}"))
-      == event_rows(report_on(columns, "--rare 0"))
+    expect event_rows(report_on(soak, "--rare 0 --reading {columns.from + 1}-{columns.to}"))
+      == event_rows(report_on(cut_out, "--rare 0"))
   })
 }
 
@@ -309,8 +303,8 @@ fn shape_rows(report: Str) -> List<Text> {
 }
 
 test "the columns change no shape, count or finding" (seed: u64) with scenarios {
-  (soak, first, last) = soak_and_columns(seed)
-  reading = "--reading {first}-{last}"
+  (soak, columns) = samples.soak_and_columns(seed)
+  reading = "--reading {columns.from + 1}-{columns.to}"
   with_tool(() => {
     expect report_on(soak, "--shapes {reading}") == report_on(soak, "--shapes")
     expect shape_rows(report_on(soak, "--rare 3 {reading}"))

@@ -1,5 +1,5 @@
 // A plain pass over a capture, a byte at a time, which shares only layout.find with the program.
-import ./layout
+import ./layout { Span }
 
 pub data PlainGroup { shape: List<u8>, lines: Int, number: Int, offset: Int, text: List<u8> }
 
@@ -44,12 +44,17 @@ pub fn groups_of(capture: [u8], line_end: u8) -> List<PlainGroup> {
 
 pub data LineState { shape: List<u8>, unit: List<u8>, is_zero: Bool }
 
-pub fn states_of(capture: [u8], line_end: u8) -> List<LineState> {
+pub fn states_of(
+  capture: [u8],
+  line_end: u8,
+  columns: Span = layout.whole_line,
+) -> List<LineState> {
   lines_of(capture, line_end).map(line => {
     shape = shape_of(line)
-    found = layout.find(shape) else return LineState { shape, unit: [], is_zero: true }
-    is_zero = not line[found.number.from..found.number.to].any(byte => byte is '1'..='9')
-    LineState { shape, unit: line[found.unit.from..found.unit.to], is_zero }
+    text = line[min(columns.from, line.size)..min(columns.to, line.size)]
+    found = layout.find(shape_of(text)) else return LineState { shape, unit: [], is_zero: true }
+    is_zero = not text[found.number.from..found.number.to].any(byte => byte is '1'..='9')
+    LineState { shape, unit: text[found.unit.from..found.unit.to], is_zero }
   })
 }
 

@@ -1,6 +1,7 @@
 // Makes up small soak tests in many formats, and takes censuses apart, for the other tests.
 import random { Rng }
 import ./census { Census }
+import ./layout { Span }
 import ./plain { LineState }
 
 const date = "2027-01-07 12:00:00.125 "
@@ -30,6 +31,14 @@ pub fn soak(seed: u64) -> List<u8> {
   }
 
   capture
+}
+
+// A soak test with a temperature after each weight, and columns that may cut through either.
+pub fn soak_and_columns(seed: u64) -> (List<u8>, Span) {
+  var rng = random.new(~seed)
+  weights = soak(seed)
+  to = max(weights.find_or_end('\n') - 3, 1) + rng.below(14)
+  (weights.replace("\n", "  21.5 C\n"), Span { from: max(to - 1 - rng.below(16), 0), to })
 }
 
 // Counts a capture in parts of a few lines or many, so that it has several sections.
