@@ -24,6 +24,20 @@ test reading_in {
   "2027-01-07T12:00:00.125Z -  1.5\n"  => "-1.5|1|"
   "1.5 g 07.01.2027 12:00:00.125 PM\n" => "1.5|1|g"
   "2027-01-07 12:00:00.125 S +\r\n"    => "none"
+  "1.23[4] g\n"                        => "1.23[4]|3|g"
+  "1.23/4 g\n"                         => "1.23/4|3|g"
+  "-12,[5] g\n"                        => "-12,[5]|1|g"
+  "-./5 g\n"                           => "-./5|1|g"
+  "1.2[34] g\n"                        => "1.2|1|"
+  "1.2[3][4] g\n"                      => "1.2[3]|2|"
+  "1.23 [4] g\n"                       => "1.23|2|"
+  "[1]-5.0 g\n"                        => "-5.0|1|g"
+  "1.5 g 8.1/2/2027 PM\n"              => "1.5|1|g"
+  "1.5 g 08.01/27 Fri\n"               => "1.5|1|g"
+  "1.5 g 08.01/9:30 PM\n"              => "1.5|1|g"
+  "1.5 g 1/8 Fri\n"                    => "1.5|1|g"
+  "12:00:00.12[5] PM\n"                => "none"
+  "12[3] g\n"                          => "none"
   "OL,+9999999E+19\r\n"                => "none"
   "Err 04\r\n"                         => "none"
   "\n"                                 => "none"

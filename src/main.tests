@@ -312,6 +312,53 @@ test "the columns change no shape, count or finding" (seed: u64) with scenarios 
   })
 }
 
+test "a last digit in brackets is part of the reading" with scenarios {
+  input = "+ 0.00[0] g\n+ 0.00[1] g\n+   90.00 g\n+   90.00 g\n+ 5.00[5] ct\n"
+  stdout = """
+    5 lines in 3 shapes. A shape is rare if it has at most 0 lines.
+
+    lines  status  shape          first line
+        2  common  +_9.99[9]_aN   "+ 0.00[0] g\\n"  reads 0.00[0] g
+        2  common  +___99.99_aN   "+   90.00 g\\n"  reads 90.00 g
+        1  common  +_9.99[9]_aaN  "+ 5.00[5] ct\\n"  reads 5.00[5] ct
+
+    event            times  lines near
+    crossing zero        1         40%
+    changing range       1         40%
+    switching units      1         40%
+
+    0 findings.
+
+    """
+  with_tool(() => {
+    expect run_command("--rare 0 --window 1", input) == CommandResult { stdout }
+  })
+}
+
+test "so is one after a slash" with scenarios {
+  input = "- 0.00/1 g\n- 0.00/0 g\n+ 0.00/0 g\n+  0.000 g\n+ 0.00/0 ct\n"
+  stdout = """
+    5 lines in 4 shapes. A shape is rare if it has at most 0 lines.
+
+    lines  status  shape         first line
+        2  common  -_9.99/9_aN   "- 0.00/1 g\\n"  reads -0.00/1 g
+        1  common  +_9.99/9_aN   "+ 0.00/0 g\\n"  reads 0.00/0 g
+        1  common  +__9.999_aN   "+  0.000 g\\n"  reads 0.000 g
+        1  common  +_9.99/9_aaN  "+ 0.00/0 ct\\n"  reads 0.00/0 ct
+
+    event            times  lines near
+    crossing zero        1         40%
+    changing range       0          0%
+    switching units      1         40%
+
+    0 findings.
+
+    """
+  with_tool(() => {
+    expect run_command("--rare 0 --window 1", input) == CommandResult { stdout }
+  })
+}
+
 test "an empty capture is an error, from a file or a pipe" with scenarios {
   command = each("", "--shapes ", "--cr ", "--approved list ") + each("", "-", "capture")
   with_tool(() => {
