@@ -1,3 +1,4 @@
+import random
 import ./plain { Scrap }
 import ./samples
 import ./layout
@@ -58,6 +59,35 @@ test "a faulty line is never its own evidence" {
 test "a negative reading that flickers to -0.0 stays below zero" {
   census = Census.of("-0.0\n-0.1\n".repeat(50) + "0.1\n".repeat(50), '\n')
   expect find(census, [false, false], 0)[0].times == 100
+}
+
+// Steady and flickering readings, whose last place stands between `open` and `close`.
+fn marked_capture(seed: u64, open: Str, close: Str) -> List<u8> {
+  var rng = random.new(seed), capture = List<u8>()
+  padding = " ".repeat(rng.below(60))
+  for _ in 0..6 {
+    digits = ["0.00", "0.00", "0,", ".", "10.", "0.1"][rng.below(6)]
+    unit = [" g", " t", "ct", ""][rng.below(4)]
+    (minus_odds, digit_odds) = (rng.below(3), rng.below(3))
+    for _ in 0..rng.below(150) {
+      sign = if rng.below(2) < minus_odds { "-" } else { "+" }
+      last = if rng.below(2) < digit_odds { 1 + rng.below(9) } else { 0 }
+      capture.extend("{sign}{padding}{digits}{open}{last}{close}{unit}\n")
+    }
+  }
+
+  capture
+}
+
+fn event_counts(capture: [u8]) -> List<(Int, Int)> {
+  census = Census.of(capture, '\n')
+  find(census, List.filled(census.groups.size, false), 3).map(it => (it.times, it.lines_near))
+}
+
+test "marking the last place of every reading changes no count of events" (seed: u64) {
+  (open, close) = each(("[", "]"), ("/", ""))
+  expect event_counts(marked_capture(seed, open, close))
+    == event_counts(marked_capture(seed, "", ""))
 }
 
 data PlainReading { at: Int, sign: Int, places: Int, unit: List<u8> }

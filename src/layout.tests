@@ -47,7 +47,16 @@ test "a reading is found as it was printed, however that's laid out" {
   before = each("", "ST,", "S S ", "17;", "Net...... ", "2027-01-07 12:00:00.125\t")
   after = each("", "\r\n", " 07.01.2027\n", "\t17\tOK\n")
   sign = each("", "+", "-", "-  ")
-  (number, places) = each(("12.5", 1), ("0,125", 3), ("100.", 0), (".05", 2))
+  (number, places) = each(
+    ("12.5", 1),
+    ("0,125", 3),
+    ("100.", 0),
+    (".05", 2),
+    ("1.23[4]", 3),
+    ("1.23/4", 3),
+    ("0,[5]", 1),
+    ("./5", 1),
+  )
   (gap, unit) = each(("", ""), ("", "%"), ("  ", "g"), (",", "kg"), (";", "ct"), ("\t", "µg"))
 
   line = "{before}{sign}{number}{gap}{unit}{after}"
@@ -57,10 +66,35 @@ test "a reading is found as it was printed, however that's laid out" {
   expect line.bytes[found.unit.from..found.unit.to] == unit.bytes
 }
 
+// Every line of five of these symbols, with a unit after it.
+fn short_lines() -> List<Text> {
+  var lines: List<Text> = [" g"]
+  for _ in 0..5 {
+    lines = lines.flat_map(line => "5.,/:- g".char_list().map(first => "{first}{line}"))
+  }
+
+  lines
+}
+
+test "a reading is the same with its last place marked, whatever is around it" {
+  mark = each("[5]", "/5")
+  for line in short_lines() {
+    found = find(plain.shape_of(line)) else continue
+    (end, added) = (found.number.to, mark.size - 1)
+    if found.places == 0 or line[end - 2] == '/' { continue }
+
+    number = Span { ..found.number, to: end + added }
+    expect find(plain.shape_of("{line[..end - 1]}{mark}{line[end..]}"))
+      == Layout { ..found, number, unit: found.unit.moved_by(added) }
+  }
+}
+
 test "a reading lies inside its line" (line: List<u8>) {
   shape = plain.shape_of(line)
   if find(shape) is some(found) {
-    expect shape[found.number.from..found.number.to] is ['9', ..] | ['.', '9', ..]
+    expect shape[found.number.from..found.number.to] is ['9', ..]
+      | ['.', '9', ..]
+      | ['.', '[' | '/', '9', ..]
     expect found.number.to <= found.unit.from and found.unit.to <= shape.size
   }
 }
