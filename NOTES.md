@@ -10,6 +10,8 @@ SPEC.md is a short brief. These are the answers that the program assumes.
   always rare. The user can set another count.
 - **Does touching zero count as crossing it?** Yes. Reaching zero and leaving it both count, since
   the printed sign can change at either.
+- **May a whole number have a marked digit?** No. A mark has to follow a decimal point or places, so
+  `12[3] g` reads nothing, and `12/3 g` is passed over as a date.
 - **Is a common shape that isn't approved a finding?** No. It's listed as common.
 - **Is extra padding a joined line?** Yes, if it's two symbols or more and a usual shape begins with
   them. So two extra leading blanks "follow a line that never ended". They could just be extra.
@@ -27,6 +29,7 @@ SPEC.md is a short brief. These are the answers that the program assumes.
    a file or a pipe, however long the capture is.
 9. `--reading` never changes the shapes, their counts, which of them are findings, or a finding's
    line and offset.
+10. With no shape rare, marking the last place of every reading changes no count of events.
 
 ## Other rules
 - A last line with no ending is a line, and so is an empty one.

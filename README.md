@@ -35,6 +35,9 @@ With `--reading 1-10`, that line `reads -1.000 g`. The sign, number and unit are
 those columns, as if they were the whole line. Columns count bytes from 1 and include both ends, and
 a shorter line gives those that it has. A fault outside them is still found.
 
+A balance for use in trade marks its last place. `1.23[4] g` and `1.23/4 g` both read as `1.234 g`
+does, and the table shows them as they're printed.
+
 Offsets count bytes from 0. To stop a shape from being flagged, put it on an approved list. Start
 from a list of all the shapes, and delete the wrong ones. A `#` begins a comment.
 

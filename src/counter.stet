@@ -189,9 +189,7 @@ fn Counter.add_line(edit self, line: [u8]) -> State {
 
   found = @layouts[group]
   (number, unit) = (found?.number else no_columns, found?.unit else no_columns)
-
-  // Both kinds of decimal point come before '0' in ASCII.
-  is_zero = line[number.from..number.to].all(byte => byte <= '0')
+  is_zero = line[number.from..number.to].all(byte => byte is not '1'..='9')
   unit_id = @census.unit_id(line[unit.from..unit.to], guess: @last?.unit)
   state = State { group, unit: unit_id, is_zero }
   @recorder.add(@recorder.number_of(:steady(state)), 1)

@@ -94,7 +94,8 @@ data PlainReading { at: Int, sign: Int, places: Int, unit: List<u8> }
 
 fn plain_reading(at: Int, line: [u8]) -> PlainReading? {
   found = try layout.find(plain.shape_of(line))
-  value = try line[found.number.from..found.number.to].replace(",", ".").to_float()
+  unmarked = line[found.number.from..found.number.to].filter(byte => byte is not '[' | ']' | '/')
+  value = try unmarked.replace(",", ".").to_float()
   sign = if value == 0.0 { 0 } else if found.has_minus { -1 } else { 1 }
   PlainReading { at, sign, places: found.places, unit: line[found.unit.from..found.unit.to] }
 }

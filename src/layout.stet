@@ -15,7 +15,7 @@ fn Span.moved_by(self, bytes: Size) -> Span { Span { from: @from + bytes, to: @t
 
 pub data Layout {
   number: Span,  // as it's printed, without its sign
-  places: Int,   // digits after the decimal point
+  places: Int,   // digits after the decimal point, including a marked one
   has_minus: Bool,
   unit: Span,  // empty if the line shows no unit, as some don't until the reading is stable
 }
@@ -34,17 +34,17 @@ pub fn find(shape: [u8]) -> Layout? {
   var found: Layout? = none, at = 0
   while shape[at..].find('9') is some(gap) {
     from = at + gap
-    start = if follows_bare_point(shape, from) { from - 1 } else { from }
+    start = bare_point_before(shape, from) else from
     whole_end = shape.skip(start, digit)
     has_point = is_decimal_point(shape, whole_end)
-    at = if has_point { shape.skip(whole_end + 1, digit) } else { whole_end }
+    at = if has_point { places_end(shape, whole_end) } else { whole_end }
 
     // A whole number in a field of its own is likelier to be the logger's count.
     unit = unit_after(shape, at, if has_point { before_unit_field } else { before_unit })
     if (has_point or unit.from < unit.to) and not is_in_date(shape, from, at) {
       found = Layout {
         number: Span { from: start, to: at },
-        places: if has_point { at - whole_end - 1 } else { 0 },
+        places: shape[whole_end..at].count(symbol => symbol == '9'),
         has_minus: shape[..start].trim_end_chars(blank).ends_with("-"),
         unit,
       }
@@ -54,17 +54,33 @@ pub fn find(shape: [u8]) -> Layout? {
   found
 }
 
-// Says whether these digits are the places of a number such as -.05, and not as in No.5 or ...12.5.
-fn follows_bare_point(shape: [u8], from: Size) -> Bool {
-  shape.get(from - 1) == '.'
-    and shape.get(from - 2) is not some('9' | 'A' | 'a' | '.')
-    and shape.get(shape.skip(from, digit)) != '.'
+// Finds the point if this digit is the first place of a number such as -.05 or .[5], and not as in
+// No.5 or ...12.5.
+fn bare_point_before(shape: [u8], from: Size) -> Size? {
+  point = try Size.of(if shape.get(from - 1) is some('[' | '/') { from - 2 } else { from - 1 })
+  is_bare = shape[point] == '.' and shape.get(point - 1) is not some('9' | 'A' | 'a' | '.')
+  if is_bare and has_own_places(shape, point) { point } else { none }
 }
 
 // A comma is a decimal point between digits, unless it separates fields, as in 17,12.5.
 fn is_decimal_point(shape: [u8], at: Size) -> Bool {
-  if shape.get(at) == '.' { return true }
-  shape[at..].starts_with(",9") and shape.get(shape.skip(at + 1, digit)) != '.'
+  shape.get(at) == '.' or (shape.get(at) == ',' and has_own_places(shape, at))
+}
+
+// Says whether places follow the point, and no other point follows those.
+fn has_own_places(shape: [u8], point: Size) -> Bool {
+  end = places_end(shape, point)
+  end > point + 1 and shape.get(end) != '.'
+}
+
+// A balance for use in trade marks its last place, as in 1.23[4] or 1.23/4.
+fn places_end(shape: [u8], point: Size) -> Size {
+  end = shape.skip(point + 1, digit)
+  match shape[end..] {
+    ['[', '9', ']', ..] => end + 3
+    ['/', '9', ..] if shape.get(end + 2) != '9' => end + 2
+    else => end
+  }
 }
 
 fn unit_after(shape: [u8], number_end: Size, gap: AsciiSet) -> Span {

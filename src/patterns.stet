@@ -43,9 +43,16 @@ fn Model.lane(self, column: Size) -> Lane {
     } else {
       Allowed.class_of(byte)
     },
-    floor: if @number.from <= column < @number.to { '0' } else { 255 },
+    floor: if @number.from <= column < @number.to { floor_in_number(byte) } else { 255 },
   }
 }
+
+// A number's point and marks stay under the highest of them, so they never pass for a digit.
+fn floor_in_number(byte: u8) -> u8 {
+  if byte.is_digit() { '0' } else { ']' }
+}
+
+inline fn is_in_number(floor: u8) -> Bool { floor is '0' | ']' }
 
 // Where twins differ, and the symbol that one has there in place of the minus sign.
 pub data Sign { column: Size, plus: u8 } where plus is '+' | '_'
@@ -76,7 +83,7 @@ pub type Pattern {
       }
     }
   }
-  claim every k in 0..row_bytes { has_bit(@numbers, k) == (@floor[k] == '0') }
+  claim every k in 0..row_bytes { has_bit(@numbers, k) == is_in_number(@floor[k]) }
   claim columns.measures_lines(@line_ends, @line_bytes)
   claim if @model.sign is some(sign) {
     sign.column < @model.number.from and @sign.is_at(sign.column, @line_bytes)
@@ -103,7 +110,7 @@ pub fn Pattern.of(model: Model) -> Pattern {
     fixed,
     floor,
     line_ends: Column.of(line_bytes - 1, line_bytes).bits,
-    numbers: masks.bitmask_x64(k => floor[k] == '0'),
+    numbers: masks.bitmask_x64(k => is_in_number(floor[k])),
     after_number: Column.of(model.number.to, line_bytes),
     sign: if model.sign is some(sign) { Column.of(sign.column, line_bytes) } else { Column {} },
     lines_in_row: lines,
@@ -143,7 +150,7 @@ inline fn Pattern.misfits(self, row: Row) -> u64 {
 // inside the numbers mean nothing.
 inline fn Pattern.states(self, row: Row) -> u64 {
   claim every k in 0..row_bytes {
-    if @floor[k] != '0' and (k == 0 or @floor[k - 1] == 255) {
+    if not is_in_number(@floor[k]) and (k == 0 or @floor[k - 1] == 255) {
       has_bit(result, k) == (row[k] > @floor[k])
     }
   }

@@ -68,6 +68,8 @@ pub table Scrap | text: Str {
   kilograms     | "ST,+0000.12 kg\r\n"
   carats        | "ST,+0061.70 ct\r\n"
   decimal_comma | "ST,+0012,34  g\r\n"
+  marked_zero   | "ST,+000.0[0]  g\r\n"
+  marked        | "ST,-0000.0/1 kg\r\n"
   no_unit       | "US,+0012.30   \r\n"
   overload      | "OL\r\n"
   cut_short     | "ST,+00"
