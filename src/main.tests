@@ -359,6 +359,37 @@ test "so is one after a slash" with scenarios {
   })
 }
 
+test "extra padding is an ordinary slip" with scenarios {
+  input = "    1.000 g\r\n    1.000 g\r\n      1.000 g\r\n    1.000 g\r\n"
+  stdout = """
+    4 lines in 2 shapes. A shape is rare if it has at most 1 line.
+
+    lines  status  shape          first line
+        3  common  ____9.999_aRN  "    1.000 g\\r\\n"  reads 1.000 g
+
+    event            times  lines near
+    crossing zero        0          0%
+    changing range       0          0%
+    switching units      0          0%
+
+    Finding 1: 1 line
+      first line       "      1.000 g\\r\\n"
+      found at         offset 26, line 3
+      shape            ______9.999_aRN
+      slipped from     ____9.999_aRN  (3 lines)
+      slip             `__` is extra at column 5
+      crossing zero    no
+      changing range   no
+      switching units  no
+
+    1 finding.
+
+    """
+  with_tool(() => {
+    expect run_command("", input) == CommandResult { exit_code: 1, stdout }
+  })
+}
+
 test "an empty capture is an error, from a file or a pipe" with scenarios {
   command = each("", "--shapes ", "--cr ", "--approved list ") + each("", "-", "capture")
   with_tool(() => {
