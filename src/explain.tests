@@ -45,6 +45,31 @@ test "noise before a line isn't taken for another line" {
   expect not found.is_joined and found.slips == [Slip { at: 0, change: :extra("XX".bytes) }]
 }
 
+test "any blanks and tabs before a line are ordinary slips, at their ordinary cost" (
+  tabs: [Bool; 6],
+) {
+  padding = tabs.map(is_tab => if is_tab { 'T' } else { u8('_') }).utf8_lossy()
+  usual = each("", padding) + "+999.999_aRN"
+  usuals = usuals_of([usual, padding + "AARN"])
+  for extra in 1..=padding.size {
+    rare = padding[..extra] + usual
+    found = try nearest(rare, usuals, [])
+    expect not found.is_joined and found.slips == slips.between(usual, rare)
+    expect found.cost() == 1 + extra
+  }
+}
+
+test "so a shape with nearly as much padding is the nearer one" {
+  expect source("______9.999_aN", ["____9.999_aN", "_____9.999_aN"], neighbors: [0]) == 1
+}
+
+test "padding with anything else in it may still be a line that never ended" {
+  front = each("__9", "-__", "_T_R", "UU")
+  usuals = usuals_of(["__9.99_aRN", front + "N"])
+  rare = front + "__9.99_aRN"
+  expect nearest(rare, usuals, [])?.is_joined == true
+}
+
 // One byte of noise overwrites a symbol, adds one or drops one.
 fn damaged(noise: [u8]) -> List<u8> {
   var shape = copy "AA,+__9.99_aRN".bytes
@@ -63,7 +88,7 @@ fn damaged(noise: [u8]) -> List<u8> {
 
 test "stopping early finds what trying every shape does" (noises: List<List<u8>>, noise: List<u8>) {
   usuals = List.filled_by(noises.size, at => Usual.new(at, damaged(noises[at]), at % 3))
-  rare = concat([each("", "AA,+"), damaged(noise)])
+  rare = concat([each("", "AA,+", "__"), damaged(noise)])
   if usuals.any(usual => usual.shape == rare) { return }
 
   candidates = usuals.filter_map(usual => from_usual(rare, usual, usuals, Bounds {}))
