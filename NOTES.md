@@ -13,8 +13,6 @@ SPEC.md is a short brief. These are the answers that the program assumes.
 - **May a whole number have a marked digit?** No. A mark has to follow a decimal point or places, so
   `12[3] g` reads nothing, and `12/3 g` is passed over as a date.
 - **Is a common shape that isn't approved a finding?** No. It's listed as common.
-- **Is extra padding a joined line?** Yes, if it's two symbols or more and a usual shape begins with
-  them. So two extra leading blanks "follow a line that never ended". They could just be extra.
 
 ## Rules that always hold
 1. Every line belongs to exactly one shape, and the counts match a plain pass.
@@ -45,6 +43,7 @@ SPEC.md is a short brief. These are the answers that the program assumes.
 - A shape is left unexplained unless more than half of the line is unchanged, not counting its
   ending. A symbol that only moved is unchanged. But any start or end of a usual shape is explained,
   unless it's only an ending, and so are two joined lines.
+- Bytes that are only blanks and tabs are never a line that didn't end. They're ordinary slips.
 - A slip's columns are those of the usual shape, and count from 1.
 - The reading is the last number that has a decimal point or a unit, and isn't part of a date or a
   time. Its sign comes before it, and its unit after. A whole number takes no unit from beyond a tab

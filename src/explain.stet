@@ -2,6 +2,7 @@
 import ./slips { Bounds, Slip }
 
 const ending = ascii_set("RN")
+const padding_symbol = ascii_set("_T")
 
 // What it costs to lose the end of a line, however much of it. That's the same as for one symbol.
 const joining_cost = 2
@@ -104,6 +105,7 @@ fn from_usual(rare: [u8], usual: Usual, usuals: [Usual], bounds: Bounds) -> Expl
   if rare_body == 0 or usual_body == 0 { return none }
   if rare.strip_suffix(usual.shape) is some(front)
       and front.size > 1
+      and not front.all(symbol => padding_symbol.has(symbol))
       and usuals.any(other => other.shape.starts_with(front)) {
     return Explanation { usual, slips: [Slip { at: 0, change: :extra(front) }], is_joined: true }
   }
