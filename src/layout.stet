@@ -23,6 +23,15 @@ pub data Layout {
 // Looks in just these columns, as if they were the whole line. The result's spans are still counted
 // from the line's start.
 pub fn find_in(shape: [u8], columns: Span) -> Layout? {
+  claim if result is some(Layout { number, unit, .. }) {
+    columns.from <= number.from
+      and number.to <= unit.from
+      and unit.to <= min(columns.to, shape.size)
+  }
+
+  claim never panics
+  claim terminates
+
   from = min(columns.from, shape.size)
   found = try find(shape[from..min(columns.to, shape.size)])
   Layout { ..found, number: found.number.moved_by(from), unit: found.unit.moved_by(from) }

@@ -3,6 +3,7 @@
 import ./census { Census }
 import ./events { Event, Reading, Side, Stretch, Timeline }
 import ./history { State }
+import ./layout
 import ./plain_pass
 
 // What each line reads, which is nothing if it's doubted or has no number.
@@ -15,7 +16,7 @@ pub spec fn Readings.of(census: Census, is_doubted: [Bool], window: Int) -> Read
 
 pub spec fn reading_of(state: State, census: Census, is_doubted: [Bool]) -> Reading? {
   if state.group >= census.groups.size or is_doubted.get(state.group) != false { return none }
-  found = census.layout_of(state.group) else return none
+  found = layout.find_in(census.groups.key_at(state.group), census.columns) else return none
   Reading {
     side: if state.is_zero { :zero } else if found.has_minus { :below } else { :above },
     places: found.places,
