@@ -1,6 +1,7 @@
 #!/usr/bin/env python3
 """Runs the built program, $PROGRAM, on millions of lines, and checks it against a plain pass."""
 import collections
+import itertools
 import os
 import random
 import re
@@ -76,6 +77,10 @@ def summary(finding):
     return finding["slip"], [row for row, text in finding.items() if text.startswith("coincides")]
 
 
+def event_rows(report):
+    return report[report.index("\nevent  "):]
+
+
 # Each of the firmware's faults is found, explained, and tied to the event that sets it off.
 faults = survey(list(balance.lines(3_000_000)))
 found = {shape: summary(finding) for shape, finding in faults.items()}
@@ -91,6 +96,17 @@ assert found == {
 # A soak test flickers at zero, and a bad cable gives it thousands of rare shapes.
 for is_dated in [False, True]:
     survey(lines_of(b"".join(soak.rounds(1_000_000, is_dated, garbled_one_in=500))))
+
+# A marked last place, and a temperature outside the reading's columns, change no event.
+weights = [line[:-2] for line in itertools.islice(soak.readings(random.Random(3)), 1_000_000)]
+events = event_rows(run(0, "--rare", "0", stdin=b"\n".join(weights)))
+for mark in [b"[%c]", b"/%c"]:
+    capture = b"".join(line[:12] + mark % line[12] + line[13:] + b"  21.5 C\n" for line in weights)
+    with open("capture", "wb") as file:
+        file.write(capture)
+    report = run(0, "--rare", "0", "--reading", "4-18", "capture")
+    assert run(0, "--rare", "0", "--reading", "4-18", stdin=capture) == report
+    assert event_rows(report) == events, report
 
 # A wrong baud rate gives noise, and a wrong line ending gives one line that's longer than a piece.
 survey(lines_of(random.Random(2).randbytes(3_000_000)))
