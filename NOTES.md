@@ -27,7 +27,8 @@ SPEC.md is a short brief. These are the answers that the program assumes.
    a file or a pipe, however long the capture is.
 9. `--reading` never changes the shapes, their counts, which of them are findings, or a finding's
    line and offset.
-10. With no shape rare, marking the last place of every reading changes no count of events.
+10. With no shape rare, marking the last place of every reading changes no count of events. Marks
+    take up columns, so `--reading` has to be as much wider.
 
 ## Other rules
 - A last line with no ending is a line, and so is an empty one.
@@ -48,6 +49,8 @@ SPEC.md is a short brief. These are the answers that the program assumes.
 - The reading is the last number that has a decimal point or a unit, and isn't part of a date or a
   time. Its sign comes before it, and its unit after. A whole number takes no unit from beyond a tab
   or a semicolon.
+- A digit after a slash is a marked place unless another digit follows it, or the rest of a date or
+  a time. So `08.01/27` and `8.1/2/2027` are passed over.
 - A change of range is a change in the number of decimal places, in the same unit.
 - Events are read from common and approved lines only. `-0.00` is zero.
 - A line with no unit doesn't switch units. The switch lies between the two lines that show one.

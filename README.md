@@ -107,6 +107,8 @@ plain passes in src/plain_pass.stet and src/plain_events.stet.
   than the limit, rarest first, and none for any other shape. The exit code after a whole report is
   1 just when there's a finding. The proof stops at the wording of each finding.
 - **The limit** is the one from `--rare`, or else one in 10,000 of the lines, rounded up.
+- **Columns.** All of that holds whatever `--reading` says. The events go by a number and a unit
+  that lie inside its columns.
 - **Slips.** The shape that a finding slipped from is in the capture, and is common or approved. The
   slips turn it into the rare one exactly. Which shape is chosen, if any, is only tested.
 - **A faulty line is never its own evidence.** Each event is counted just as often as the common and
@@ -119,6 +121,9 @@ plain passes in src/plain_pass.stet and src/plain_events.stet.
 - Which class each byte is in, and where a shape has its sign, number and unit. The claims use the
   program's own definitions of those.
 - Whether each line reads zero, and which unit it shows.
+- That the table shows the reading that the events go by, that the columns are read as a whole line
+  would be, and that a marked last place changes no event.
+- That blanks and tabs alone are never called a line that didn't end.
 - That every line near an event is marked, the counts and shares of lines near, and the verdicts.
 - That findings with equal counts come in the capture's order.
 - Reading the options and the approved list, and that the capture and line ending are those asked for.
@@ -127,4 +132,5 @@ plain passes in src/plain_pass.stet and src/plain_events.stet.
 
 The tests compare the counts and events with a separate plain pass, on generated captures. Scripts
 check the built program's counts and offsets against Python on three million lines and on random
-bytes, and its crossings of zero on 50 million lines.
+bytes, and its crossings of zero on 50 million lines. They also compare the events of a million
+marked readings under `--reading`, from a file and a pipe, with those of the plain readings.
