@@ -10,9 +10,9 @@ SPEC.md is a short brief. These are the answers that the program assumes.
   always rare. The user can set another count.
 - **Does touching zero count as crossing it?** Yes. Reaching zero and leaving it both count, since
   the printed sign can change at either.
-- **May a whole number have a marked digit?** No. A mark has to follow a decimal point or places, so
-  `12[3] g` reads nothing, and `12/3 g` is passed over as a date.
 - **Is a common shape that isn't approved a finding?** No. It's listed as common.
+- **Has a sign moved if it changed places with another symbol?** Not for the order of faults. Only
+  a slip that's worded `a plus sign moved` or `a minus sign moved` puts its fault among the first.
 
 ## Rules that always hold
 1. Every line belongs to exactly one shape, and the counts match a plain pass.
@@ -29,6 +29,12 @@ SPEC.md is a short brief. These are the answers that the program assumes.
    line and offset.
 10. With no shape rare, marking the last place of every reading changes no count of events. Marks
     take up columns, so `--reading` has to be as much wider.
+11. Every finding is in exactly one fault, with its real line and exact offset, and no other shape is
+    in any. A fault's count is the sum of its findings'.
+12. A fault's bursts and verdicts are just what they'd be if all its lines had one rare shape, from a
+    file or a pipe.
+13. `--faults` never changes which shapes are rare, the events or the exit code. A fault with more
+    lines than the limit for rare is still shown, and is never its own evidence.
 
 ## Other rules
 - A last line with no ending is a line, and so is an empty one.
@@ -60,3 +66,8 @@ SPEC.md is a short brief. These are the answers that the program assumes.
 - A shape coincides with an event if luck would put as many of its bursts near one less than once in
   100. If fewer are near, it "could be chance", and if none is, the answer is "no". For bursts of
   several lines, luck is estimated on the high side.
+- A fault's name has its slips in the order of their columns, so the same two slips in the other
+  order are another fault.
+- A fault's findings come with the most lines first, and then the earliest. Faults of one class come
+  in that order too, by their total and their earliest line.
+- A fault with more than six bursts shows where the first three and the last three begin.

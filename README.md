@@ -65,6 +65,8 @@ and all other punctuation stands for itself. A wrong value in a right shape isn'
 - A sign after the number, a separator of thousands, an exponent, quoted fields and the second part
   of a unit such as `g/cm3` aren't read. Such lines get the right shapes and findings, but may give
   the wrong events.
+- A whole number has no marked digit. `12[3] g` reads nothing, and `12/3 g` is passed over as a date.
+- Extra padding after a leading sign may be taken for a line that never ended.
 - A line with no unit is taken to be in its neighbor's. So `1.000 g`, `5.00`, `5.00 ct` is a change
   of range as well as a switch of units.
 - Coarser steps alone are no change of range. The number of decimal places has to change.
