@@ -33,8 +33,11 @@ pub type Evidence {
 data Hits {
   lines: Int = 0,
   bursts: Int = 0,
-  last_burst: Int = 0,        // the latest that's near, counting from 1
-  bursts_by_luck: F64 = 0.0,  // on average, if they fell at random
+  last_burst: Int = 0,  // the latest that's near, counting from 1
+
+  // In how many places each burst would be near, added up. It's a whole number, so the sum is the
+  // same however a burst's lines are cut into stretches.
+  places: F64 = 0.0,
 }
 
 // The evidence for each group, which is empty unless the group is doubted. The groups are dealt out
@@ -96,7 +99,7 @@ inline fn Evidence.add_lines(
   for timeline in timelines {
     before = places_near(timeline, @burst.to - @burst.from, window, capture_lines)
     after = places_near(timeline, end - @burst.from, window, capture_lines)
-    @hits[Int(timeline.event)].bursts_by_luck += (after - before) / F64(capture_lines)
+    @hits[Int(timeline.event)].places += after - before
   }
 
   @burst.to = end
@@ -117,9 +120,9 @@ inline fn Hits.add(edit self, lines: Int, burst: Int) {
   @last_burst = burst
 }
 
-pub fn Evidence.judge(self, event: Event) -> Coincidence {
+pub fn Evidence.judge(self, event: Event, capture_lines: Int) -> Coincidence {
   hits = @hits[Int(event)]
-  verdict = verdict_on(hits.bursts, @bursts, hits.bursts_by_luck / F64(@bursts))
+  verdict = verdict_on(hits.bursts, @bursts, hits.places / F64(capture_lines) / F64(@bursts))
   Coincidence { event, lines_near: hits.lines, bursts_near: hits.bursts, verdict }
 }
 

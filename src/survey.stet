@@ -132,7 +132,7 @@ pub fn Survey.finding(self, census: Census, group: Int) -> Finding {
     bursts: evidence.bursts,
     first: census.groups.value_at(group).first,
     explanation: explain.nearest(shape, @usuals, @neighbors[group].groups()),
-    coincidences: @timelines.map(timeline => evidence.judge(timeline.event)),
+    coincidences: @timelines.map(timeline => evidence.judge(timeline.event, census.lines)),
   }
 }
 

@@ -110,6 +110,16 @@ test "with no window, a fault may still fall at a crossing by luck" {
   expect zero_verdict(census_of(lines), window: 0) == :by_chance
 }
 
+test "luck of exactly 1 in 100 could be chance, whatever a burst's lines seem to read" {
+  // Nine lines are near the crossing, so a burst of two touches them in 10 places of 1,000.
+  burst = each("?1 g\n?1 g\n", "?1 g\n?1 t\n", "?1 g\n?0 g\n")
+  census = Census.of("+1.\n".repeat(500) + burst + "OL\n" + "-1.\n".repeat(496) + "OL\n", '\n')
+  approved: Set<List<u8>> = Set.of(["AAN".bytes])
+  survey = Survey.of(census, Rules { rare_lines: 2, approved, window: 3 })
+  expect census.lines == 1_000 and survey.timelines[0].lines_near == 9
+  expect survey.findings(census)[0].coincidences[0].verdict == :by_chance
+}
+
 test "a fault coincides even if only some of its lines are near, when luck would seldom do that" {
   // Luck puts one of two lines near a crossing about once in 140.
   var lines = swings(10_000, 1_500)
