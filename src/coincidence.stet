@@ -16,12 +16,12 @@ pub table Verdict | words: Str {
 
 pub data Coincidence {
   event: Event,
-  lines_near: Int,  // of this shape
+  lines_near: Int,  // of those that are judged
   bursts_near: Int,
   verdict: Verdict,
 }
 
-// What the lines of one group have shown. Lines that are close enough to be near the same event are
+// What the lines of one pool have shown. Lines that are close enough to be near the same event are
 // one piece of evidence, a burst.
 pub type Evidence {
   pub readonly bursts: Int = 0,
@@ -29,7 +29,7 @@ pub type Evidence {
   hits: [Hits; 3] = [Hits {}; 3],               // by event
 }
 
-// How much of a group is near one kind of event.
+// How much of a pool is near one kind of event.
 data Hits {
   lines: Int = 0,
   bursts: Int = 0,
@@ -40,18 +40,30 @@ data Hits {
   places: F64 = 0.0,
 }
 
-// The evidence for each group, which is empty unless the group is doubted. The groups are dealt out
-// in turn to several hands, and each hand is gathered on a core of its own.
+// The evidence for each pool, which is some doubted groups that are judged as one. The pools are
+// dealt out in turn to several hands, and each hand is gathered on a core of its own.
 pub type Gathered { hands: List<List<Evidence>> }
 
-pub fn Gathered.of(self, group: Size) -> Evidence { @hands[group % hands][group / hands] }
+pub fn Gathered.of(self, pool: Size) -> Evidence { @hands[pool % hands][pool / hands] }
 
+// Each group is its own pool, which is empty unless the group is doubted.
 pub fn gather(census: Census, is_doubted: [Bool], timelines: [Timeline], window: Size) -> Gathered {
+  pool_of = List.filled_by(is_doubted.size, group => if is_doubted[group] { group } else { none })
+  gather_pools(census, pool_of, is_doubted.size, timelines, window)
+}
+
+// `pool_of` has each group's pool, if it's in one.
+pub fn gather_pools(
+  census: Census,
+  pool_of: [Int?],
+  pools: Size,
+  timelines: [Timeline],
+  window: Size,
+) -> Gathered {
   Gathered {
-    hands: parallel.filled_by(min(hands, is_doubted.size), hand => {
-      is_wanted =
-        List.filled_by(is_doubted.size, group => is_doubted[group] and group % hands == hand)
-      gather_hand(census, is_wanted, timelines, window)
+    hands: parallel.filled_by(min(hands, pools), hand => {
+      is_wanted = pool_of.map(it => it is some(pool) and pool % hands == hand)
+      gather_hand(census, is_wanted, pool_of, pools, timelines, window)
     }),
   }
 }
@@ -59,13 +71,16 @@ pub fn gather(census: Census, is_doubted: [Bool], timelines: [Timeline], window:
 fn gather_hand(
   census: Census,
   is_wanted: [Bool],
+  pool_of: [Int?],
+  pools: Size,
   timelines: [Timeline],
   window: Size,
 ) -> List<Evidence> {
-  var hand = List.filled(is_wanted.size.ceil_div(hands), Evidence {}), next = [0; 3]
+  var hand = List.filled(pools.ceil_div(hands), Evidence {}), next = [0; 3]
   for section in census.sections {
     section.each_stretch(is_wanted, (state, start, end) => {
-      edit evidence = hand[state.group / hands]
+      pool = pool_of[state.group] else panic("a wanted group is in a pool")
+      edit evidence = hand[pool / hands]
       evidence.add_lines(start, end, timelines, window, census.lines)
       for timeline in timelines {
         event = Int(timeline.event)

@@ -77,3 +77,13 @@ test "the lines near an event are counted as one by one" (scraps: List<Scrap>, s
   expect List.filled_by(is_doubted.size, group => counted.of(group).hits[0].lines)
     == expected.values()
 }
+
+test "a burst can have lines of several groups, if they're in one pool" {
+  census = Census.of("?\n!\n1\n1\n*\n!\n1\n?\n", '\n')
+  timeline = Timeline { event: :zero, near: [Stretch { from: 0, to: 5 }] }
+  gathered = gather_pools(census, [1, 1, none, 0], 2, [timeline], 0)
+  expect [0, 1]
+      .map(pool => gathered.of(pool))
+      .map(it => (it.bursts, it.hits[0].bursts, it.hits[0].lines))
+    == [(1, 1, 1), (3, 1, 2)]
+}
