@@ -8,6 +8,10 @@ const max_chance = 0.01
 
 const hands = 4
 
+// Where a burst begins is kept for this many of the first bursts, and as many of the last.
+pub const end_bursts = 3
+const kept_bursts = 2 * end_bursts
+
 pub table Verdict | words: Str {
   no              | "no"
   by_chance       | "could be chance"
@@ -25,8 +29,9 @@ pub data Coincidence {
 // one piece of evidence, a burst.
 pub type Evidence {
   pub readonly bursts: Int = 0,
-  burst: Stretch = Stretch { from: 0, to: 0 },  // the latest
-  hits: [Hits; 3] = [Hits {}; 3],               // by event
+  burst: Stretch = Stretch { from: 0, to: 0 },    // the latest
+  starts: [Int; kept_bursts] = [0; kept_bursts],  // line numbers
+  hits: [Hits; 3] = [Hits {}; 3],                 // by event
 }
 
 // How much of a pool is near one kind of event.
@@ -107,6 +112,11 @@ inline fn Evidence.add_lines(
   capture_lines: Int,
 ) {
   if @bursts == 0 or start - @burst.to > 2 * window {
+    if @bursts >= kept_bursts {
+      for at in end_bursts..kept_bursts - 1 { @starts[at] = @starts[at + 1] }
+    }
+
+    @starts[min(@bursts, kept_bursts - 1)] = start + 1
     @bursts += 1
     @burst = Stretch { from: start, to: start }
   }
@@ -134,6 +144,9 @@ inline fn Hits.add(edit self, lines: Int, burst: Int) {
   @bursts += Int(burst != @last_burst)
   @last_burst = burst
 }
+
+// The numbers of the lines at which the first few and the last few bursts begin.
+pub fn Evidence.burst_starts(self) -> [Int] { @starts.first_items(@bursts) }
 
 pub fn Evidence.judge(self, event: Event, capture_lines: Int) -> Coincidence {
   hits = @hits[Int(event)]

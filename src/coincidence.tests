@@ -87,3 +87,11 @@ test "a burst can have lines of several groups, if they're in one pool" {
       .map(it => (it.bursts, it.hits[0].bursts, it.hits[0].lines))
     == [(1, 1, 1), (3, 1, 2)]
 }
+
+test "the first three and the last three bursts are known by their first lines" {
+  bursts = each(0..12)
+  census = Census.of("1\n" + "?\n?\n1\n".repeat(bursts), '\n')
+  all = List.filled_by(bursts, at => 2 + 3 * at)
+  evidence = gather(census, [false, true].first_items(census.groups.size), [], 0).of(min(bursts, 1))
+  expect evidence.burst_starts() == if bursts <= 6 { all } else { all[..3] + all[bursts - 3..] }
+}
