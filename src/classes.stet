@@ -27,7 +27,7 @@ pub fn is_symbol(byte: u8) -> Bool { symbol_of(byte) == byte or "_UHTRNCX".has(b
 // No shape that a capture can have is refused in a list.
 claim every byte: u8 { is_symbol(symbol_of(byte)) }
 
-pub table name_of(symbol: u8) -> Str? {
+table name_of(symbol: u8) -> Str? {
   '9'  => "a digit"
   'A'  => "a capital"
   'a'  => "a small letter"
@@ -44,4 +44,9 @@ pub table name_of(symbol: u8) -> Str? {
   '.'  => "a point"
   ','  => "a comma"
   else => none
+}
+
+pub fn named(symbols: [u8]) -> Text {
+  if symbols is [symbol] and name_of(symbol) is some(name) { return name }
+  "`{symbols.utf8_lossy()}`"
 }

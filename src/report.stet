@@ -2,7 +2,7 @@
 import parallel
 import unicode
 import ./census { Census }
-import ./classes
+import ./classes { named }
 import ./coincidence { Coincidence }
 import ./events { Timeline }
 import ./explain { Explanation }
@@ -254,11 +254,6 @@ fn add_slip(edit out: Text, slip: Slip, is_joined: Bool) {
       out.add(" at {column + between.size + 1}")
     }
   }
-}
-
-fn named(symbols: [u8]) -> Text {
-  if symbols is [symbol] and classes.name_of(symbol) is some(name) { return name }
-  "`{symbols.utf8_lossy()}`"
 }
 
 fn add_symbols(edit out: Text, symbols: [u8]) {
