@@ -1,6 +1,6 @@
 // Decides which shapes are rare, and makes a finding of each.
 import ./census { Census, Line, Neighbors }
-import ./coincidence { Coincidence, Gathered }
+import ./coincidence { Coincidence, Evidence, Gathered }
 import ./events { Event, Timeline }
 import ./explain { Explanation, Usual }
 import ./plain_events { Readings }
@@ -132,8 +132,13 @@ pub fn Survey.finding(self, census: Census, group: Int) -> Finding {
     bursts: evidence.bursts,
     first: census.groups.value_at(group).first,
     explanation: explain.nearest(shape, @usuals, @neighbors[group].groups()),
-    coincidences: @timelines.map(timeline => evidence.judge(timeline.event, census.lines)),
+    coincidences: @judge(census, evidence),
   }
+}
+
+// Returns a coincidence for each event.
+pub fn Survey.judge(self, census: Census, evidence: Evidence) -> List<Coincidence> {
+  @timelines.map(timeline => evidence.judge(timeline.event, census.lines))
 }
 
 // A finding never slipped from a rare shape, or from an approved one that the census doesn't have.
