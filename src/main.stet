@@ -19,8 +19,12 @@ data Options {
   window: Size = 3,          // how many lines on each side of an event are near it
   reading: Columns?,         // the columns that have the sign, number and unit, counting from 1
   shapes: Bool,              // only list the shapes and their counts, as an approved list
+  faults: Bool,              // gather the findings into faults
   cr: Bool,                  // lines end with CR alone
-}
+} where not (shapes and faults), "--faults can't be used with --shapes"
+
+// What's printed.
+type View = shapes | findings | faults
 
 Options is cli.Cli {
   capture as "CAPTURE", approved as "--approved FILE", rare as "--rare LINES"
@@ -62,12 +66,13 @@ fn main() -> u8 {
     if counted.bytes > 0 { print_results called } else { result == 2 }
   }
 
-  claim before print_results(census, rules, only_shapes) {
+  claim before print_results(census, rules, view) {
     last cli.read<Options> returned asked
       and rules.rare_lines == (asked.rare else survey.default_rare_lines(census.lines))
       and rules.window == asked.window
       and census.columns == (asked.reading?.span else layout.whole_line)
-      and only_shapes == asked.shapes
+      and (view == :shapes) == asked.shapes
+      and (view == :faults) == asked.faults
   }
 
   claim print_results.calls.size <= 1
@@ -90,7 +95,8 @@ fn main() -> u8 {
 
   rare_lines = options.rare else survey.default_rare_lines(census.lines)
   rules = Rules { rare_lines, approved: approved_shapes, window: options.window }
-  print_results(census, rules, options.shapes) catch e {
+  view: View = if options.shapes { :shapes } else if options.faults { :faults } else { :findings }
+  print_results(census, rules, view) catch e {
     io.report(3, "shape-survey: the output is incomplete: {e}")
   }
 }
@@ -100,14 +106,14 @@ fn read_approved(file: cli.File?) -> Set<List<u8>> {
 }
 
 // Returns the exit code.
-fn print_results(census: Census, rules: Rules, only_shapes: Bool) -> u8 {
+fn print_results(census: Census, rules: Rules, view: View) -> u8 {
   proved require census.has_history()
 
   // Firmware never passes without a line to show for it.
   proved require census.lines > 0
 
   // The code is 1 just when some shape is rare and isn't approved.
-  claim if succeeds and not only_shapes {
+  claim if succeeds and view != :shapes {
     result
       == if any group in 0..census.groups.size { survey.deserves_finding(census, rules, group) } {
         1
@@ -117,12 +123,22 @@ fn print_results(census: Census, rules: Rules, only_shapes: Bool) -> u8 {
   }
 
   // The report is of this census's own survey.
-  claim if succeeds and not only_shapes { report.print_survey.calls.size == 1 }
+  claim if succeeds {
+    report.print_survey.calls.size == Int(view == :findings)
+      and report.print_faults.calls.size == Int(view == :faults)
+  }
+
   claim before report.print_survey(_, reported, _, found) {
     identical(reported, census) and identical(found, Survey.of(census, rules))
   }
 
-  if only_shapes {
+  claim before report.print_faults(_, reported, used, found) {
+    identical(reported, census)
+      and identical(used, rules)
+      and identical(found, Survey.of(census, rules))
+  }
+
+  if view == :shapes {
     io.with_stdout(add => report.write_shapes(census, add))
     return 0
   }
@@ -132,6 +148,11 @@ fn print_results(census: Census, rules: Rules, only_shapes: Bool) -> u8 {
   // The report writes beside a parallel loop, where `add` can't be called. `with_stdout` still
   // fails if any output was lost.
   var output = Output.new()
-  io.with_stdout(_ => report.print_survey(edit output, census, rules, found))
+  io.with_stdout(_ => if view == :faults {
+    report.print_faults(edit output, census, rules, found)
+  } else {
+    report.print_survey(edit output, census, rules, found)
+  })
+
   if found.flagged.is_empty() { 0 } else { 1 }
 }

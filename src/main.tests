@@ -421,3 +421,75 @@ test "a reader that goes away ends the tool with 141" with scenarios {
     expect process.wait_for_exit(1m) == 141
   })
 }
+
+test "a slip that occurs once in each unit is one fault, which coincides" with scenarios {
+  input = "+  5.00 g\n".repeat(10)
+    + "  -5.00 g\n"
+    + "-  5.00 g\n".repeat(10)
+    + "-  5.00 ct\n".repeat(10)
+    + "  -5.00 ct\n"
+    + "+  5.00 ct\n".repeat(10)
+    + "+  5.00 ozt\n".repeat(10)
+    + "  -5.00 ozt\n"
+    + "-  5.00 ozt\n".repeat(10)
+  stdout = """
+    63 lines in 9 shapes. A shape is rare if it has at most 1 line.
+
+    lines  status  shape         first line
+       10  common  +__9.99_aN    "+  5.00 g\\n"  reads 5.00 g
+       10  common  -__9.99_aN    "-  5.00 g\\n"  reads -5.00 g
+       10  common  -__9.99_aaN   "-  5.00 ct\\n"  reads -5.00 ct
+       10  common  +__9.99_aaN   "+  5.00 ct\\n"  reads 5.00 ct
+       10  common  +__9.99_aaaN  "+  5.00 ozt\\n"  reads 5.00 ozt
+       10  common  -__9.99_aaaN  "-  5.00 ozt\\n"  reads -5.00 ozt
+
+    event            times  lines near
+    crossing zero        3         14%
+    changing range       0          0%
+    switching units      2        6.3%
+
+    Fault 1: a minus sign moved (3 lines in 3 shapes)
+      bursts at line   11, 32, 53
+      crossing zero    coincides: 3 of 3 near, against 14% of all lines
+      changing range   no
+      switching units  no
+      finding 1        1 line  offset 100, line 11  "  -5.00 g\\n"
+      finding 2        1 line  offset 320, line 32  "  -5.00 ct\\n"
+      finding 3        1 line  offset 561, line 53  "  -5.00 ozt\\n"
+
+    3 findings in 1 fault.
+
+    """
+  with_tool(() => {
+    scenarios.write_file("capture", input)
+    expect run_command("--faults --window 1 capture") == CommandResult { exit_code: 1, stdout }
+  })
+}
+
+test "with no findings there are no faults" with scenarios {
+  input = "+  5.000 g\n+  5.000 g\n"
+  stdout = """
+    2 lines in 1 shape. A shape is rare if it has at most 1 line.
+
+    lines  status  shape        first line
+        2  common  +__9.999_aN  "+  5.000 g\\n"  reads 5.000 g
+
+    event            times  lines near
+    crossing zero        0          0%
+    changing range       0          0%
+    switching units      0          0%
+
+    0 findings in 0 faults.
+
+    """
+  with_tool(() => {
+    expect run_command("--faults", input) == CommandResult { stdout }
+  })
+}
+
+test "faults and a list of shapes can't both be asked for" with scenarios {
+  with_tool(() => {
+    refused = run_command("--faults --shapes", input: "+  5.000 g\n")
+    expect refused.exit_code == 2 and refused.stdout == "" and refused.stderr.contains("--faults")
+  })
+}

@@ -1,11 +1,12 @@
 // Words the results for the terminal.
 import parallel
 import unicode
-import ./census { Census }
+import ./census { Census, Group }
 import ./classes { named }
-import ./coincidence { Coincidence }
+import ./coincidence { Coincidence, end_bursts }
 import ./events { Timeline }
 import ./explain { Explanation }
+import ./faults { Fault }
 import ./layout { Layout }
 import ./output { Output }
 import ./slips { Slip }
@@ -208,21 +209,65 @@ fn word_finding(number: Int, finding: Finding, shares: [Text]) -> Text {
   start_row(edit out, "shape")
   add_symbols(edit out, finding.shape)
   add_explanation(edit out, finding.explanation)
-  for found in finding.coincidences {
+  add_verdicts(edit out, finding.coincidences, finding.lines, finding.bursts, shares)
+  out.add("\n")
+  out
+}
+
+// The same report, with the findings gathered into faults.
+pub fn print_faults(edit output: Output, census: Census, rules: Rules, survey: Survey) {
+  found = faults.find(census, survey, rules.window)
+  shares = shares_near(census, survey)
+  worded =
+    parallel.filled_by(found.size, at => word_fault(at + 1, found[at], census, survey, shares))
+  output.print(summary(census, rules, survey))
+  print_all(edit output, worded)
+  output.print("\n{counted(survey.flagged.size, "finding")} in {counted(found.size, "fault")}.\n")
+}
+
+fn word_fault(number: Int, fault: Fault, census: Census, survey: Survey, shares: [Text]) -> Text {
+  var out = "\nFault {number}: {fault.name.words()}"
+  out.add(" ({counted(fault.lines, "line")} in {counted(fault.findings.size, "shape")})")
+  start_row(edit out, "bursts at line")
+  var starts = fault.burst_starts.map(line => Text("{line}"))
+  if starts.size < fault.bursts { starts.insert(end_bursts, "...") }
+  out.add(starts.join(", "))
+  add_verdicts(edit out, fault.coincidences, fault.lines, fault.bursts, shares)
+  for at in fault.findings { add_finding_row(edit out, census, survey, at) }
+  out.add("\n")
+  out
+}
+
+fn add_finding_row(edit out: Text, census: Census, survey: Survey, at: Int) {
+  group = survey.flagged[at]
+  Group { lines, first } = census.groups.value_at(group)
+  start_row(edit out, "finding {at + 1}")
+  out.add("{counted(lines, "line")}  offset {first.offset}, line {first.number}  ")
+  add_quoted(edit out, first.text)
+  for found in survey.judge(census, survey.evidence_of(group)) {
+    if found.verdict == :coincides { out.add("  coincides with {found.event.title}") }
+  }
+}
+
+fn add_verdicts(
+  edit out: Text,
+  coincidences: [Coincidence],
+  lines: Int,
+  bursts: Int,
+  shares: [Text],
+) {
+  for found in coincidences {
     start_row(edit out, found.event.title)
     out.add(found.verdict.words)
     if found.verdict == :no { continue }
 
-    out.add(": {found.lines_near.with_commas()} of {finding.lines.with_commas()} near")
-    if finding.bursts < finding.lines {
-      out.add(", in {found.bursts_near.with_commas()} of {counted(finding.bursts, "burst")}")
+    out.add(": {found.lines_near.with_commas()} of {lines.with_commas()} near")
+    if bursts < lines {
+      out.add(", in {found.bursts_near.with_commas()} of {counted(bursts, "burst")}")
     }
 
     out.add(", against {shares[Int(found.event)]} of all lines")
   }
-
-  out.add("\n")
-  out
 }
 
 fn add_explanation(edit out: Text, explanation: Explanation?) {

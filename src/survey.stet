@@ -136,6 +136,8 @@ pub fn Survey.finding(self, census: Census, group: Int) -> Finding {
   }
 }
 
+pub fn Survey.evidence_of(self, group: Size) -> Evidence { @evidence.of(group) }
+
 // Returns a coincidence for each event.
 pub fn Survey.judge(self, census: Census, evidence: Evidence) -> List<Coincidence> {
   @timelines.map(timeline => evidence.judge(timeline.event, census.lines))
