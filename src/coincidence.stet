@@ -29,9 +29,8 @@ pub data Coincidence {
 // one piece of evidence, a burst.
 pub type Evidence {
   pub readonly bursts: Int = 0,
-  burst: Stretch = Stretch { from: 0, to: 0 },    // the latest
-  starts: [Int; kept_bursts] = [0; kept_bursts],  // line numbers
-  hits: [Hits; 3] = [Hits {}; 3],                 // by event
+  burst: Stretch = Stretch { from: 0, to: 0 },  // the latest
+  hits: [Hits; 3] = [Hits {}; 3],               // by event
 }
 
 // How much of a pool is near one kind of event.
@@ -47,46 +46,69 @@ data Hits {
 
 // The evidence for each pool, which is some doubted groups that are judged as one. The pools are
 // dealt out in turn to several hands, and each hand is gathered on a core of its own.
-pub type Gathered { hands: List<List<Evidence>> }
+pub type Gathered { hands: List<Hand> }
 
-pub fn Gathered.of(self, pool: Size) -> Evidence { @hands[pool % hands][pool / hands] }
+// Findings don't show where their bursts begin, and thousands of them are gathered faster without.
+data Hand { evidence: List<Evidence>, starts: List<Starts> }
+
+// The numbers of the lines at which the first few and the last few bursts begin.
+type Starts = [Int; kept_bursts]
+
+pub fn Gathered.of(self, pool: Size) -> Evidence { @hands[pool % hands].evidence[pool / hands] }
+
+pub fn Gathered.burst_starts(self, pool: Size) -> [Int] {
+  @hands[pool % hands].starts[pool / hands].first_items(@of(pool).bursts)
+}
 
 // Each group is its own pool, which is empty unless the group is doubted.
 pub fn gather(census: Census, is_doubted: [Bool], timelines: [Timeline], window: Size) -> Gathered {
-  pool_of = List.filled_by(is_doubted.size, group => if is_doubted[group] { group } else { none })
-  gather_pools(census, pool_of, is_doubted.size, timelines, window)
+  pool_of =
+    List.filled_by(is_doubted.size, group => if is_doubted[group] { u32(group) } else { none })
+  gather_pools(census, pool_of, is_doubted.size, timelines, window, keeps_starts: false)
 }
 
 // `pool_of` has each group's pool, if it's in one.
 pub fn gather_pools(
   census: Census,
-  pool_of: [Int?],
+  pool_of: [u32?],
   pools: Size,
   timelines: [Timeline],
   window: Size,
+  keeps_starts: Bool = true,
 ) -> Gathered {
+  size = pools.ceil_div(hands)
   Gathered {
-    hands: parallel.filled_by(min(hands, pools), hand => {
-      is_wanted = pool_of.map(it => it is some(pool) and pool % hands == hand)
-      gather_hand(census, is_wanted, pool_of, pools, timelines, window)
+    hands: parallel.filled_by(min(hands, pools), at => {
+      is_wanted = pool_of.map(it => it is some(pool) and Int(pool) % hands == at)
+      var hand = Hand {
+        evidence: List.filled(size, Evidence {}),
+        starts: List.filled(if keeps_starts { size } else { 0 }, [0; kept_bursts]),
+      }
+
+      hand.gather(census, is_wanted, pool_of, timelines, window)
+      hand
     }),
   }
 }
 
-fn gather_hand(
+fn Hand.gather(
+  edit self,
   census: Census,
   is_wanted: [Bool],
-  pool_of: [Int?],
-  pools: Size,
+  pool_of: [u32?],
   timelines: [Timeline],
   window: Size,
-) -> List<Evidence> {
-  var hand = List.filled(pools.ceil_div(hands), Evidence {}), next = [0; 3]
+) {
+  var next = [0; 3]
   for section in census.sections {
     section.each_stretch(is_wanted, (state, start, end) => {
-      pool = pool_of[state.group] else panic("a wanted group is in a pool")
-      edit evidence = hand[pool / hands]
+      at = Int(pool_of[state.group] else panic("a wanted group is in a pool")) / hands
+      edit evidence = @evidence[at]
       evidence.add_lines(start, end, timelines, window, census.lines)
+      if evidence.burst.from == start and edit @starts.get(at) is some(starts) {
+        keep_start(edit starts, evidence.bursts, start + 1)
+      }
+
       for timeline in timelines {
         event = Int(timeline.event)
         while timeline.near.get(next[event]) is some(stretch) and stretch.from < end {
@@ -98,8 +120,15 @@ fn gather_hand(
       }
     })
   }
+}
 
-  hand
+// Bursts count from 1.
+fn keep_start(edit starts: Starts, burst: Int, line_number: Int) {
+  if burst > kept_bursts {
+    for at in end_bursts..kept_bursts - 1 { starts[at] = starts[at + 1] }
+  }
+
+  starts[min(burst, kept_bursts) - 1] = line_number
 }
 
 // Begins a burst with these lines, or makes the latest one longer.
@@ -112,11 +141,6 @@ inline fn Evidence.add_lines(
   capture_lines: Int,
 ) {
   if @bursts == 0 or start - @burst.to > 2 * window {
-    if @bursts >= kept_bursts {
-      for at in end_bursts..kept_bursts - 1 { @starts[at] = @starts[at + 1] }
-    }
-
-    @starts[min(@bursts, kept_bursts - 1)] = start + 1
     @bursts += 1
     @burst = Stretch { from: start, to: start }
   }
@@ -144,9 +168,6 @@ inline fn Hits.add(edit self, lines: Int, burst: Int) {
   @bursts += Int(burst != @last_burst)
   @last_burst = burst
 }
-
-// The numbers of the lines at which the first few and the last few bursts begin.
-pub fn Evidence.burst_starts(self) -> [Int] { @starts.first_items(@bursts) }
 
 pub fn Evidence.judge(self, event: Event, capture_lines: Int) -> Coincidence {
   hits = @hits[Int(event)]

@@ -92,6 +92,7 @@ test "the first three and the last three bursts are known by their first lines" 
   bursts = each(0..12)
   census = Census.of("1\n" + "?\n?\n1\n".repeat(bursts), '\n')
   all = List.filled_by(bursts, at => 2 + 3 * at)
-  evidence = gather(census, [false, true].first_items(census.groups.size), [], 0).of(min(bursts, 1))
-  expect evidence.burst_starts() == if bursts <= 6 { all } else { all[..3] + all[bursts - 3..] }
+  pool_of: List<u32?> = [none, 0]
+  gathered = gather_pools(census, pool_of.first_items(census.groups.size), 1, [], 0)
+  expect gathered.burst_starts(0) == if bursts <= 6 { all } else { all[..3] + all[bursts - 3..] }
 }

@@ -27,9 +27,9 @@ pub fn find(census: Census, survey: Survey, window: Size) -> List<Fault> {
   positions.sort_by_int(at => -lines_at(census, survey, at))
   by_name = positions.group_by(at => names[at])
 
-  var pool_of = List<Int?>.filled(census.groups.size, none)
+  var pool_of = List<u32?>.filled(census.groups.size, none)
   for pool in 0..by_name.size {
-    for at in by_name.value_at(pool) { pool_of[survey.flagged[at]] = pool }
+    for at in by_name.value_at(pool) { pool_of[survey.flagged[at]] = u32(pool) }
   }
 
   gathered = coincidence.gather_pools(census, pool_of, by_name.size, survey.timelines, window)
@@ -41,7 +41,7 @@ pub fn find(census: Census, survey: Survey, window: Size) -> List<Fault> {
       findings,
       lines: findings.sum(at => lines_at(census, survey, at)),
       bursts: evidence.bursts,
-      burst_starts: evidence.burst_starts(),
+      burst_starts: gathered.burst_starts(pool),
       coincidences: survey.judge(census, evidence),
     }
   })
