@@ -14,6 +14,8 @@ import balance
 import soak
 
 FINDING = re.compile(r"^Finding \d+: .*\n((?:  .*\n)+)", re.MULTILINE)
+FAULT = re.compile(r"^Fault \d+: (.*)\n((?:  .*\n)+)", re.MULTILINE)
+EVENTS = ["crossing zero", "changing range", "switching units"]
 
 
 def symbol(byte):
@@ -33,19 +35,74 @@ def run(exit_code, *args, stdin=b""):
     return done.stdout.decode("ascii")
 
 
+def by_label(rows):
+    return {row[:19].strip(): row[19:] for row in rows.splitlines()}
+
+
+def counted(count, noun):
+    return f"{count:,} {noun}{'s' * (count != 1)}"
+
+
+def coinciding(rows):
+    return [event for event in EVENTS if rows[event].startswith("coincides")]
+
+
+def fault_name(finding):
+    if any(slip.endswith("a line that never ended") for slip in finding["slips"]):
+        return "a line never ended"
+    usual = finding["slipped from"].split()[0] if finding["slips"] else ""
+    if len(re.findall("[CX]", finding["shape"])) > len(re.findall("[CX]", usual)):
+        return "stray bytes"
+    columns = r" at (column )?\d+| from column \d+ to \d+"
+    return re.sub(columns, "", " and ".join(finding["slips"])) or "unexplained"
+
+
+def check_faults(report, findings, numbers):
+    """Gathers the findings by the words that they're reported in, and expects the same faults."""
+    by_name = collections.defaultdict(list)
+    for number, (shape, finding) in enumerate(findings.items(), 1):
+        count = len(numbers[shape])
+        row = (f"  finding {number:<9}{counted(count, 'line')}  {finding['found at']}"
+               f"  {finding['first line']}")
+        row += "".join(f"  coincides with {event}" for event in coinciding(finding))
+        by_name[fault_name(finding)].append((-count, numbers[shape], row))
+
+    assert report.endswith(f"\n{counted(len(findings), 'finding')} in "
+                           f"{counted(len(by_name), 'fault')}.\n")
+    ranks = []
+    for heading, rows in FAULT.findall(report):
+        name = heading.rpartition(" (")[0]
+        members = sorted(by_name.pop(name))
+        lines = sorted(number for member in members for number in member[1])
+        size = f"{counted(len(lines), 'line')} in {counted(len(members), 'shape')}"
+        assert heading == f"{name} ({size})"
+        assert rows.splitlines()[4:] == [member[2] for member in members]
+
+        # Up to two windows of other lines may lie within a burst.
+        starts = [line for before, line in zip([-7, *lines], lines) if line - before > 7]
+        shown = starts if len(starts) <= 6 else [*starts[:3], "...", *starts[-3:]]
+        fault = by_label(rows)
+        assert fault["bursts at line"] == ", ".join(map(str, shown))
+        is_first = coinciding(fault) or re.search("(plus|minus) sign moved", name)
+        ranks.append((name == "stray bytes", not is_first, -len(lines), lines[0]))
+
+    assert not by_name and ranks == sorted(ranks)
+
+
 def survey(lines):
-    """Checks the counts and each finding's line, and returns the findings by shape."""
+    """Checks the counts, each finding's line and the faults, and returns the findings by shape."""
     capture = b"".join(lines)
     with open("capture", "wb") as file:
         file.write(capture)
 
-    counts, firsts, offset = collections.Counter(), {}, 0
+    numbers, firsts, offset = collections.defaultdict(list), {}, 0
     for number, line in enumerate(lines, 1):
         shape = line.translate(SYMBOLS).decode()
-        counts[shape] += 1
+        numbers[shape].append(number)
         firsts.setdefault(shape, (line, offset, number))
         offset += len(line)
 
+    counts = collections.Counter({shape: len(found) for shape, found in numbers.items()})
     listed = run(0, "--shapes", "capture")
     assert listed == "".join(f"{shape}  # {count}\n" for shape, count in counts.most_common())
 
@@ -53,7 +110,8 @@ def survey(lines):
     assert run(1, stdin=capture) == report
     findings = {}
     for rows in FINDING.findall(report):
-        finding = {row[:19].strip(): row[19:] for row in rows.splitlines()}
+        finding = by_label(rows)
+        finding["slips"] = re.findall(r"^  slip  +(.*)", rows, re.MULTILINE)
         line, offset, number = firsts[finding["shape"]]
         shown = finding["first line"][1:-1].encode().decode("unicode_escape")
         assert shown == line.decode("latin-1")
@@ -62,6 +120,11 @@ def survey(lines):
 
     rare_lines = -(-len(lines) // 10_000)
     assert set(findings) == {shape for shape, count in counts.items() if count <= rare_lines}
+
+    gathered = run(1, "--faults", "capture")
+    assert run(1, "--faults", stdin=capture) == gathered
+    assert gathered.split("\nFault 1: ")[0] == report.split("\nFinding 1: ")[0]
+    check_faults(gathered, findings, numbers)
 
     with open("approved", "w") as file:
         file.write(listed)
@@ -74,7 +137,7 @@ def lines_of(capture):
 
 
 def summary(finding):
-    return finding["slip"], [row for row, text in finding.items() if text.startswith("coincides")]
+    return finding["slip"], coinciding(finding)
 
 
 def event_rows(report):
