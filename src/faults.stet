@@ -19,14 +19,38 @@ pub data Fault {
 // Findings with the same name are one fault.
 pub type Name = never_ended | stray_bytes | unexplained | slips(words: Text, moves_sign: Bool)
 
+// Says whether these are some findings with this name, each of them once.
+spec fn are_named(findings: [Int], name: Name, census: Census, survey: Survey) -> Bool {
+  findings.size > 0 and every at in findings {
+    0 <= at < survey.flagged.size
+      and findings.count(it => it == at) == 1
+      and name_of(census, survey, survey.flagged[at]) == name
+  }
+}
+
 // Returns the faults in the report's order. They're judged by the survey's own events, so however
 // many lines a fault has, none of them is read.
 pub fn find(census: Census, survey: Survey, window: Size) -> List<Fault> {
-  names = parallel.map(survey.flagged, group => name_of(census, survey, group))
-  var positions = List.filled_by(survey.flagged.size, at => at)
-  positions.sort_by_int(at => -lines_at(census, survey, at))
-  by_name = positions.group_by(at => names[at])
+  // Every finding is in a fault, and nothing else is.
+  claim every at in 0..survey.flagged.size {
+    any fault in result { fault.findings.has(at) }
+  }
 
+  claim every fault in result { are_named(fault.findings, fault.name, census, survey) }
+
+  // A finding is only in a fault of its own name, so it's in no other.
+  claim every j, later in result {
+    every i in 0..j { result[i].name != later.name }
+  }
+
+  claim every fault in result {
+    fault.lines == fault.findings.sum(at => census.groups.value_at(survey.flagged[at]).lines)
+  }
+
+  // However noisy the cable is, it never buries another fault.
+  claim every j in 1..result.size { result[j - 1].name is not :stray_bytes }
+
+  by_name = findings_by_name(census, survey)
   var pool_of = List<u32?>.filled(census.groups.size, none)
   for pool in 0..by_name.size {
     for at in by_name.value_at(pool) { pool_of[survey.flagged[at]] = u32(pool) }
@@ -48,6 +72,47 @@ pub fn find(census: Census, survey: Survey, window: Size) -> List<Fault> {
 
   faults.sort_by(fault => (fault.class(), -fault.lines, fault.burst_starts[0]))
   faults
+}
+
+fn findings_by_name(census: Census, survey: Survey) -> Map<Name, List<Int>> {
+  claim every at in 0..survey.flagged.size {
+    any pool in 0..result.size { result.value_at(pool).has(at) }
+  }
+
+  claim every name, findings in result { are_named(findings, name, census, survey) }
+
+  names = parallel.map(survey.flagged, group => name_of(census, survey, group))
+  var positions = List.filled_by(survey.flagged.size, at => at)
+  prove every at in 0..survey.flagged.size { positions.count(it => it == at) == 1 }
+  positions.sort_by_int(at => -lines_at(census, survey, at))
+  prove every at in 0..survey.flagged.size { positions.count(it => it == at) == 1 }
+  prove every at in 0..survey.flagged.size { positions.has(at) }
+  by_name = positions.group_by(at => names[at])
+  prove every at in 0..survey.flagged.size {
+    by_name.get(names[at]) is some(found) and found.has(at)
+  }
+
+  prove every name, findings in by_name {
+    findings == positions.filter(at => names.get(at) == name)
+  }
+
+  prove every name, findings in by_name {
+    every at in findings { findings.count(it => it == at) == 1 }
+  } by {
+    filter_keeps_counts(positions, names, name)
+  }
+
+  by_name
+}
+
+proof fn filter_keeps_counts(positions: [Int], names: [Name], name: Name) {
+  decreases positions.size
+  claim every at: Int {
+    positions.filter(it => names.get(it) == name).count(it => it == at)
+      == if names.get(at) == name { positions.count(it => it == at) } else { 0 }
+  }
+
+  if not positions.is_empty() { filter_keeps_counts(positions[1..], names, name) }
 }
 
 fn name_of(census: Census, survey: Survey, group: Int) -> Name {

@@ -216,13 +216,33 @@ fn word_finding(number: Int, finding: Finding, shares: [Text]) -> Text {
 
 // The same report, with the findings gathered into faults.
 pub fn print_faults(edit output: Output, census: Census, rules: Rules, survey: Survey) {
+  spec all = faults.find(census, survey, rules.window)
+  claim output.printed
+    == old output.printed
+      + summary(census, rules, survey).bytes
+      + joined(word_faults(all, census, survey))
+      + last_fault_line(survey, all).bytes
+  claim never uses Stdout except [Output.print]
+  claim never uses Output.new
+
   found = faults.find(census, survey, rules.window)
-  shares = shares_near(census, survey)
-  worded =
-    parallel.filled_by(found.size, at => word_fault(at + 1, found[at], census, survey, shares))
   output.print(summary(census, rules, survey))
-  print_all(edit output, worded)
-  output.print("\n{counted(survey.flagged.size, "finding")} in {counted(found.size, "fault")}.\n")
+  print_all(edit output, word_faults(found, census, survey))
+  output.print(last_fault_line(survey, found))
+}
+
+fn last_fault_line(survey: Survey, found: [Fault]) -> Text {
+  "\n{counted(survey.flagged.size, "finding")} in {counted(found.size, "fault")}.\n"
+}
+
+fn word_faults(found: [Fault], census: Census, survey: Survey) -> List<Text> {
+  claim result.size == found.size
+  claim every at, text in result {
+    text == word_fault(at + 1, found[at], census, survey, shares_near(census, survey))
+  }
+
+  shares = shares_near(census, survey)
+  parallel.filled_by(found.size, at => word_fault(at + 1, found[at], census, survey, shares))
 }
 
 fn word_fault(number: Int, fault: Fault, census: Census, survey: Survey, shares: [Text]) -> Text {
