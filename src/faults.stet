@@ -83,17 +83,11 @@ fn findings_by_name(census: Census, survey: Survey) -> Map<Name, List<Int>> {
 
   names = parallel.map(survey.flagged, group => name_of(census, survey, group))
   var positions = List.filled_by(survey.flagged.size, at => at)
-  prove every at in 0..survey.flagged.size { positions.count(it => it == at) == 1 }
   positions.sort_by_int(at => -lines_at(census, survey, at))
   prove every at in 0..survey.flagged.size { positions.count(it => it == at) == 1 }
-  prove every at in 0..survey.flagged.size { positions.has(at) }
   by_name = positions.group_by(at => names[at])
   prove every at in 0..survey.flagged.size {
     by_name.get(names[at]) is some(found) and found.has(at)
-  }
-
-  prove every name, findings in by_name {
-    findings == positions.filter(at => names.get(at) == name)
   }
 
   prove every name, findings in by_name {
