@@ -46,6 +46,7 @@ if [ -c /dev/full ]; then
   expect_exit 3 to_full_disk "$PROGRAM" in
   expect_text err 'the output is incomplete'
   expect_exit 3 to_full_disk "$PROGRAM" --shapes in
+  expect_exit 3 to_full_disk "$PROGRAM" --faults in
 fi
 
 expect_exit 0 "$PROGRAM" --help
