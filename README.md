@@ -25,6 +25,28 @@ The report lists the common shapes and the events, and then has a finding for ea
 Luck alone says "coincides" up to once in 100, so among thousands of findings, some will. A shape's
 lines that come close together are one burst, and count only once toward that.
 
+One slip can be spread over many findings, by unit and width. `--faults` gathers the findings that
+have the same name, and judges their lines together, as if they all had one shape:
+
+    Fault 1: a minus sign moved (3 lines in 2 shapes)
+      bursts at line   11, 32, 53
+      crossing zero    coincides: 3 of 3 near, against 14% of all lines
+      changing range   no
+      switching units  no
+      finding 2        2 lines  offset 100, line 11  "  -5.00 g\n"
+      finding 1        1 line  offset 561, line 53  "  -5.00 ct\n"
+
+A finding takes the first name that fits:
+
+1. `a line never ended`, if it follows such a line.
+2. `stray bytes`, if it has more control and non-ASCII bytes than the shape that it slipped from, or
+   has any and is unexplained.
+3. `unexplained`.
+4. Its slips, without their columns.
+
+Faults that coincide with an event, or in which a sign moved, come first, and `stray bytes` is always
+last. A finding keeps its number, and its row says what it coincides with on its own.
+
 The events come from each line's reading, and the table of common and approved shapes shows what was
 taken for that, or says `reads nothing`. Check it first. Here it's the temperature:
 
@@ -50,6 +72,7 @@ from a list of all the shapes, and delete the wrong ones. A `#` begins a comment
 | `--rare LINES` | A shape with at most this many lines is rare. The default is 1 in 10,000. |
 | `--window LINES` | How many lines on each side of an event are near it. The default is 3. |
 | `--reading FROM-TO` | The columns that have the reading. The default is the whole line. |
+| `--faults` | Gather the findings into faults. It can't be used with `--shapes`. |
 | `--shapes` | Only list the shapes and their counts |
 | `--cr` | Lines end with CR alone, and not with LF or CR LF |
 
@@ -90,6 +113,9 @@ A file is counted on all cores and a pipe on one, so name the file or use `< FIL
 of over 64 bytes, and captures that change shape at nearly every line, take 10 to 30 times as long
 for each line. Memory grows with the changes of shape, and by two bits for a line that flickers.
 
+`--faults` takes about 15% longer on the bad cable, and 4 MB more. If every shape is rare, it takes
+twice as long.
+
 Each rare shape is compared with every common or approved one. `--rare 1` on the bad cable takes
 under a second, but 25,000 random shapes of each sort take over a minute.
 
@@ -108,6 +134,10 @@ plain passes in src/plain_pass.stet and src/plain_events.stet.
 - **Findings.** The report has one finding for each shape that isn't approved and has no more lines
   than the limit, rarest first, and none for any other shape. The exit code after a whole report is
   1 just when there's a finding. The proof stops at the wording of each finding.
+- **Faults.** Every finding is in exactly one fault, once, and no other shape is in any. A fault's
+  count is the sum of its findings', and `stray bytes` comes last. `--faults` prints the same report
+  up to the end of the events, and then each fault once, and has the same exit code. The proof stops
+  at the wording of each fault, which includes its findings' rows.
 - **The limit** is the one from `--rare`, or else one in 10,000 of the lines, rounded up.
 - **Columns.** All of that holds whatever `--reading` says. The events go by a number and a unit
   that lie inside its columns.
@@ -128,11 +158,14 @@ plain passes in src/plain_pass.stet and src/plain_events.stet.
 - That blanks and tabs alone are never called a line that didn't end.
 - That every line near an event is marked, the counts and shares of lines near, and the verdicts.
 - That findings with equal counts come in the capture's order.
+- Which name a finding takes, the rest of the faults' order, and that each row shows its finding's
+  own number, count, line and offset.
+- That a fault's bursts and verdicts are those that its lines would have in one shape.
 - Reading the options and the approved list, and that the capture and line ending are those asked for.
 - The list that `--shapes` prints, the report's wording and its tables, and that lost output is
   noticed.
 
 The tests compare the counts and events with a separate plain pass, on generated captures. Scripts
-check the built program's counts and offsets against Python on three million lines and on random
-bytes, and its crossings of zero on 50 million lines. They also compare the events of a million
+check the built program's counts, offsets and faults against Python on three million lines and on
+random bytes, and its crossings of zero on 50 million lines. They also compare the events of a million
 marked readings under `--reading`, from a file and a pipe, with those of the plain readings.
