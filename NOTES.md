@@ -3,6 +3,8 @@
 ## Open questions
 SPEC.md is a short brief. These are the answers that the program assumes.
 
+- **Is a shape that's both approved and suspect a finding?** No. It stays in the table as approved.
+  A suspect shape counts as rare, and SPEC.md says that an approved one is never flagged for that.
 - **Which classes are there?** Digit, capital, small letter, blank, tab, CR, LF, other control byte
   and non-ASCII byte. Each punctuation mark is a class of its own, so that a wrong sign or a comma
   for a point shows. The line's ending is part of its shape, so that a lost CR shows too.
@@ -10,9 +12,8 @@ SPEC.md is a short brief. These are the answers that the program assumes.
   always rare. The user can set another count.
 - **Does touching zero count as crossing it?** Yes. Reaching zero and leaving it both count, since
   the printed sign can change at either.
-- **Is a common shape that isn't approved a finding?** No. It's listed as common.
-- **Has a sign moved if it changed places with another symbol?** Not for the order of faults. Only
-  a slip that's worded `a plus sign moved` or `a minus sign moved` puts its fault among the first.
+- **Is a common shape that isn't approved a finding?** Only if it's suspect. Otherwise it's listed
+  as common.
 
 ## Rules that always hold
 1. Every line belongs to exactly one shape, and the counts match a plain pass.
@@ -35,12 +36,19 @@ SPEC.md is a short brief. These are the answers that the program assumes.
     file or a pipe.
 13. `--faults` never changes which shapes are rare, the events or the exit code. A fault with more
     lines than the limit for rare is still shown, and is never its own evidence.
+14. Having many lines never keeps a suspect shape from being a finding, from a file or a pipe.
+15. `--suspect` never changes the shapes or their counts, or whether a shape that I didn't list is a
+    finding.
 
 ## Other rules
 - A last line with no ending is a line, and so is an empty one.
-- Findings come rarest first, and then in the capture's order. Each shows its shape's first line.
+- Findings, suspect or not, come with the fewest lines first, and then in the capture's order. Each
+  shows its shape's first line.
 - An approved shape that the capture doesn't have is listed as never seen, and explains nothing.
-- A byte in an approved list that isn't a class's symbol is an error, and no report is made.
+- A suspect shape is rare in all of these rules. One that the capture doesn't have isn't mentioned.
+- With `--suspect`, the report's first line ends in `or is suspect.`, even if the list is empty.
+- An approved or suspect list that can't be read, or has a byte that isn't a class's symbol, is an
+  error that says which list it is. Nothing else is printed, even with `--shapes`.
 - A rare shape is explained by one or two slips from a common or approved shape. A slip costs 1, and
   1 more for each symbol that's added, lost or replaced, and the cheapest is chosen. A tie goes to
   the shape of the lines around it, and then to the more common shape. Those are the line before its

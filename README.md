@@ -94,7 +94,10 @@ and all other punctuation stands for itself. A wrong value in a right shape isn'
   of range as well as a switch of units.
 - Coarser steps alone are no change of range. The number of decimal places has to change.
 - A growing file is surveyed as it stood at the start, so a half-written last line is a finding.
-- The limit for "coincides" stays at 1 in 100, however many findings there are.
+- The limit for "coincides" stays at 1 in 100, however many findings there are. Luck of exactly 1 in
+  100 "could be chance".
+- A sign that changed places with another symbol hasn't "moved" for the order of faults. Only the
+  slips `a plus sign moved` and `a minus sign moved` count.
 - There's no cap on explaining. Every rare shape is tried, however long that takes.
 
 ## Speed
