@@ -1,13 +1,13 @@
 // The command line, the files and the exit codes.
 import cli
 import io
-import ./approved
 import ./capture
 import ./census { Census }
 import ./classes { LineEnd }
 import ./layout { Span }
 import ./output { Output }
 import ./report
+import ./shape_list
 import ./survey { Rules, Survey }
 
 // Groups the lines of a balance's output by shape, and reports the rare shapes. Exits with 1 if
@@ -58,7 +58,7 @@ fn main() -> u8 {
   // Results are printed only once, and only for what a count that succeeded returned.
   claim before print_results(census, rules, _) {
     (last capture.count returned counted and identical(counted, census))
-      and (last read_approved returned shapes and identical(shapes, rules.approved))
+      and (last read_list returned shapes and identical(shapes, rules.approved))
   }
 
   // They're printed unless the capture is empty, and by the options that the user asked for.
@@ -81,7 +81,7 @@ fn main() -> u8 {
   claim if print_results failed _ { result == 3 }
 
   options = cli.read<Options>("shape-survey") catch e { return cli.report(e) }
-  approved_shapes = read_approved(options.approved) catch e {
+  approved_shapes = read_list(options.approved) catch e {
     return io.report(2, "shape-survey: the approved list: {e}")
   }
 
@@ -101,8 +101,8 @@ fn main() -> u8 {
   }
 }
 
-fn read_approved(file: cli.File?) -> Set<List<u8>> {
-  if file is some(list) { approved.parse(io.read(list.path())) } else { Set() }
+fn read_list(file: cli.File?) -> Set<List<u8>> {
+  if file is some(list) { shape_list.parse(io.read(list.path())) } else { Set() }
 }
 
 // Returns the exit code.

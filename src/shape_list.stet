@@ -1,4 +1,4 @@
-// Reads the list of approved shapes, which has one on each line. A comment begins with `#`.
+// Reads a list of shapes, which has one on each line. A comment begins with `#`.
 import ./classes
 
 pub data NotAShape { line: Int, column: Int }
