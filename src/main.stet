@@ -112,7 +112,7 @@ fn print_results(census: Census, rules: Rules, view: View) -> u8 {
   // Firmware never passes without a line to show for it.
   proved require census.lines > 0
 
-  // The code is 1 just when some shape is rare and isn't approved.
+  // The code is 1 just when some shape is rare or suspect, and isn't approved.
   claim if succeeds and view != :shapes {
     result
       == if any group in 0..census.groups.size { survey.deserves_finding(census, rules, group) } {

@@ -9,7 +9,12 @@ import ./slips
 // Unless the user gives a count, a shape is rare if it has one line in this many, or fewer.
 const rare_share = 10_000
 
-pub data Rules { rare_lines: Size, approved: Set<List<u8>> = Set(), window: Size = 0 }
+pub data Rules {
+  rare_lines: Size,
+  approved: Set<List<u8>> = Set(),
+  suspect: Set<List<u8>>? = none,  // the report says that there's a list, even if it's empty
+  window: Size = 0,
+}
 
 pub type Status = approved | common | rare
 
@@ -39,14 +44,21 @@ pub fn default_rare_lines(capture_lines: Size) -> Size {
   capture_lines.ceil_div(rare_share)
 }
 
+// A suspect shape is rare however many lines it has, but an approved one is never flagged.
 pub fn Rules.status(self, shape: [u8], lines: Int) -> Status {
-  if @approved.has(shape) { :approved } else if lines <= @rare_lines { :rare } else { :common }
+  if @approved.has(shape) { return :approved }
+  if lines <= @rare_lines or @suspect?.has(shape) == true { :rare } else { :common }
 }
 
-// Says whether a group has too few lines, and a shape that isn't approved.
+pub spec fn Rules.suspects(self, shape: [u8]) -> Bool {
+  @suspect is some(listed) and listed.has(shape)
+}
+
+// Says whether a group is suspect or has too few lines, and its shape isn't approved.
 pub spec fn deserves_finding(census: Census, rules: Rules, group: Int) -> Bool {
   0 <= group < census.groups.size
-    and census.groups.value_at(group).lines <= rules.rare_lines
+    and (census.groups.value_at(group).lines <= rules.rare_lines
+      or rules.suspects(census.groups.key_at(group)))
     and not rules.approved.has(census.groups.key_at(group))
 }
 
@@ -55,7 +67,8 @@ pub spec fn is_usual(census: Census, rules: Rules, usual: Usual) -> Bool {
   0 <= usual.group < census.groups.size
     and usual.shape == census.groups.key_at(usual.group)
     and usual.lines == census.groups.value_at(usual.group).lines
-    and (usual.lines > rules.rare_lines or rules.approved.has(usual.shape))
+    and ((usual.lines > rules.rare_lines and not rules.suspects(usual.shape))
+      or rules.approved.has(usual.shape))
 }
 
 pub fn Survey.of(census: Census, rules: Rules) -> Survey {
@@ -143,7 +156,8 @@ pub fn Survey.judge(self, census: Census, evidence: Evidence) -> List<Coincidenc
   @timelines.map(timeline => evidence.judge(timeline.event, census.lines))
 }
 
-// A finding never slipped from a rare shape, or from an approved one that the census doesn't have.
+// A finding never slipped from a rare or suspect shape, or from an approved one that the census
+// doesn't have.
 pub proof fn slips_are_from_usual_shapes(census: Census, rules: Rules, group: Int) {
   require census.has_history(), 0 <= group < census.groups.size
   claim if Survey.of(census, rules) returns survey

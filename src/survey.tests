@@ -188,3 +188,45 @@ test "each finding has a real line, at its exact offset" (scraps: List<Scrap>, r
     expect finding.lines == lines.count(line => plain.shape_of(line) == finding.shape)
   }
 }
+
+fn shapes(listed: [Str]) -> Set<List<u8>> { Set.of(listed.map(shape => copy shape.bytes)) }
+
+test "a suspect shape is flagged once, in its place among the rare ones" {
+  rules = Rules { rare_lines: 1, suspect: shapes(["9N", "AN", "aN", "+N", "?N"]) }
+  expect flagged("1\n1\n1\na\nA\nA\na\n.\n.\n-\n+\n", rules) == ["-N", "+N", "aN", "AN", "9N"]
+}
+
+test "an approved shape isn't flagged, even if it's suspect too" {
+  rules = Rules { rare_lines: each(0, 2), approved: shapes(["9N"]), suspect: shapes(["9N", "aN"]) }
+  expect flagged("1\n1\na\na\n", rules) == ["aN"]
+}
+
+test "no finding slipped from a suspect shape, though that's the nearest" {
+  census = Census.of("+1.5 g\n+1.5 g\n-1.5 g\n-15 g\n-1.5 g\n", '\n')
+  survey = Survey.of(census, Rules { rare_lines: 1, suspect: shapes(["-9.9_aN"]) })
+  expect survey.findings(census).map(it => it.explanation?.usual.group) == [0, 0]
+}
+
+test "a suspect line that lost its sign doesn't count as crossing zero" {
+  census = Census.of("-1.5 g\n1.5 g\n".repeat(100), '\n')
+  expect Survey.of(census, Rules { rare_lines: 1 }).timelines[0].times == 199
+
+  survey = Survey.of(census, Rules { rare_lines: 1, suspect: shapes(["9.9_aN"]) })
+  expect survey.timelines[0].times == 0
+  expect survey.findings(census)[0].coincidences[0].verdict == :no
+}
+
+test "a suspect shape with thousands of bursts is still judged against luck" {
+  // A fifth of the lines are near a crossing, so luck puts 400 of 2,000 there, give or take 18.
+  (near, verdict) =
+    each((420, coincidence.Verdict.by_chance), (500, :coincides), (2_000, :coincides))
+  var lines = swings(60_030, 30)
+  for burst in 1..=2_000 {
+    lines[30 * burst + if burst <= near { 1 } else { 15 }] = "?"
+  }
+
+  census = census_of(lines)
+  survey = Survey.of(census, Rules { rare_lines: 1, suspect: shapes(["?N"]), window: 3 })
+  expect survey.findings(census)[0].coincidences[0]
+    == Coincidence { event: :zero, lines_near: near, bursts_near: near, verdict }
+}
