@@ -15,6 +15,7 @@ import ./survey { Rules, Survey }
 data Options {
   capture: cli.FileOrDash?,  // what the balance printed, or else standard input
   approved: cli.File?,       // shapes that are never flagged, one on each line
+  suspect: cli.File?,        // shapes that are flagged however common, unless they're approved
   rare: Size?,               // a shape with at most this many lines is rare (default: 1 in 10,000)
   window: Size = 3,          // how many lines on each side of an event are near it
   reading: Columns?,         // the columns that have the sign, number and unit, counting from 1
@@ -27,8 +28,8 @@ data Options {
 type View = shapes | findings | faults
 
 Options is cli.Cli {
-  capture as "CAPTURE", approved as "--approved FILE", rare as "--rare LINES"
-  window as "--window LINES", reading as "--reading FROM-TO"
+  capture as "CAPTURE", approved as "--approved FILE", suspect as "--suspect FILE"
+  rare as "--rare LINES", window as "--window LINES", reading as "--reading FROM-TO"
 }
 
 // A span as the user writes it, which counts from 1 and includes both ends.
@@ -56,9 +57,19 @@ Columns is FromText {
 
 fn main() -> u8 {
   // Results are printed only once, and only for what a count that succeeded returned.
-  claim before print_results(census, rules, _) {
-    (last capture.count returned counted and identical(counted, census))
-      and (last read_list returned shapes and identical(shapes, rules.approved))
+  claim before print_results(census, _, _) {
+    last capture.count returned counted and identical(counted, census)
+  }
+
+  // Both lists have been read by then, each from the file that its own option names.
+  claim before print_results(_, rules, _) {
+    last cli.read<Options> returned asked
+      and (any read_list(file) returned shapes {
+        identical(file, asked.approved) and identical(shapes else Set(), rules.approved)
+      })
+      and (any read_list(file) returned shapes {
+        identical(file, asked.suspect) and identical(shapes, rules.suspect)
+      })
   }
 
   // They're printed unless the capture is empty, and by the options that the user asked for.
@@ -77,12 +88,17 @@ fn main() -> u8 {
 
   claim print_results.calls.size <= 1
   claim every print_results returned code { result == code }
+  claim if read_list failed _ { result == 2 }
   claim if capture.count failed _ { result == 2 }
   claim if print_results failed _ { result == 3 }
 
   options = cli.read<Options>("shape-survey") catch e { return cli.report(e) }
-  approved_shapes = read_list(options.approved) catch e {
+  approved = read_list(options.approved) catch e {
     return io.report(2, "shape-survey: the approved list: {e}")
+  }
+
+  suspect = read_list(options.suspect) catch e {
+    return io.report(2, "shape-survey: the suspect list: {e}")
   }
 
   line_end: LineEnd = if options.cr { '\r' } else { '\n' }
@@ -94,15 +110,16 @@ fn main() -> u8 {
   if census.bytes == 0 { return io.report(2, "shape-survey: the capture is empty") }
 
   rare_lines = options.rare else survey.default_rare_lines(census.lines)
-  rules = Rules { rare_lines, approved: approved_shapes, window: options.window }
+  rules = Rules { rare_lines, approved: approved else Set(), suspect, window: options.window }
   view: View = if options.shapes { :shapes } else if options.faults { :faults } else { :findings }
   print_results(census, rules, view) catch e {
     io.report(3, "shape-survey: the output is incomplete: {e}")
   }
 }
 
-fn read_list(file: cli.File?) -> Set<List<u8>> {
-  if file is some(list) { shape_list.parse(io.read(list.path())) } else { Set() }
+fn read_list(file: cli.File?) -> Set<List<u8>>? {
+  list = try file
+  shape_list.parse(io.read(list.path()))
 }
 
 // Returns the exit code.

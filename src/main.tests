@@ -754,3 +754,218 @@ test "faults have each finding once, and change no shape, event or exit code" (s
     expect rows.sorted() == findings[1..].map(finding => row_of(finding)).sorted()
   })
 }
+
+const sound = "+  5.00 g\n"
+const late_sign = "  +5.00 g\n"
+
+fn run_with_suspects(suspects: Str, options: Str, input: Str = "") -> CommandResult {
+  scenarios.write_file("listed", suspects)
+  run_command("--suspect listed {options}", input)
+}
+
+test "a suspect shape leaves the table, and is a finding like any other" with scenarios {
+  input = (sound.repeat(8) + late_sign).repeat(3) + sound.repeat(2)
+  stdout = """
+    29 lines in 2 shapes. A shape is rare if it has at most 1 line or is suspect.
+
+    lines  status  shape       first line
+       26  common  +__9.99_aN  "+  5.00 g\\n"  reads 5.00 g
+
+    event            times  lines near
+    crossing zero        0          0%
+    changing range       0          0%
+    switching units      0          0%
+
+    Finding 1: 3 lines
+      first line       "  +5.00 g\\n"
+      found at         offset 80, line 9
+      shape            __+9.99_aN
+      slipped from     +__9.99_aN  (26 lines)
+      slip             a plus sign moved from column 1 to 3
+      crossing zero    no
+      changing range   no
+      switching units  no
+
+    1 finding.
+
+    """
+  with_tool(() => {
+    expect run_with_suspects("__+9.99_aN  # 3\n", "", input)
+      == CommandResult { exit_code: 1, stdout }
+  })
+}
+
+test "a shape that's listed twice, or is rare already, has one finding" with scenarios {
+  suspects = "# seen on the bench\n\n__+9.99_aN\nAAN  # 2\n__+9.99_aN\n__+9.99_AN\n"
+  capture = sound.repeat(4)
+    + "OL\nOL\n"
+    + sound.repeat(2)
+    + late_sign.repeat(2)
+    + "  +5.00 G\n"
+    + sound.repeat(4)
+  stdout = """
+    15 lines in 4 shapes. A shape is rare if it has at most 1 line or is suspect.
+
+    lines  status  shape       first line
+       10  common  +__9.99_aN  "+  5.00 g\\n"  reads 5.00 g
+
+    event            times  lines near
+    crossing zero        0          0%
+    changing range       0          0%
+    switching units      0          0%
+
+    Finding 1: 1 line
+      first line       "  +5.00 G\\n"
+      found at         offset 86, line 11
+      shape            __+9.99_AN
+      slipped from     +__9.99_aN  (10 lines)
+      slip             a plus sign moved from column 1 to 3
+      slip             a small letter became a capital at column 9
+      crossing zero    no
+      changing range   no
+      switching units  no
+
+    Finding 2: 2 lines
+      first line       "OL\\n"
+      found at         offset 40, line 5
+      shape            AAN
+      slipped from     no common or approved shape
+      crossing zero    no
+      changing range   no
+      switching units  no
+
+    Finding 3: 2 lines
+      first line       "  +5.00 g\\n"
+      found at         offset 66, line 9
+      shape            __+9.99_aN
+      slipped from     +__9.99_aN  (10 lines)
+      slip             a plus sign moved from column 1 to 3
+      crossing zero    no
+      changing range   no
+      switching units  no
+
+    3 findings.
+
+    """
+  with_tool(() => {
+    scenarios.write_file("capture", capture)
+    expect run_with_suspects(suspects, "capture") == CommandResult { exit_code: 1, stdout }
+  })
+}
+
+test "a suspect shape joins the fault of its name" with scenarios {
+  input = (sound.repeat(8) + late_sign).repeat(2)
+    + sound.repeat(6)
+    + "+  5.00 ct\n".repeat(6)
+    + "  +5.00 ct\n"
+    + "+  5.00 ct\n".repeat(3)
+  stdout = """
+    34 lines in 4 shapes. A shape is rare if it has at most 1 line or is suspect.
+
+    lines  status  shape        first line
+       22  common  +__9.99_aN   "+  5.00 g\\n"  reads 5.00 g
+        9  common  +__9.99_aaN  "+  5.00 ct\\n"  reads 5.00 ct
+
+    event            times  lines near
+    crossing zero        0          0%
+    changing range       0          0%
+    switching units      1         18%
+
+    Fault 1: a plus sign moved (3 lines in 2 shapes)
+      bursts at line   9, 18, 31
+      crossing zero    no
+      changing range   no
+      switching units  no
+      finding 2        2 lines  offset 80, line 9  "  +5.00 g\\n"
+      finding 1        1 line  offset 306, line 31  "  +5.00 ct\\n"
+
+    2 findings in 1 fault.
+
+    """
+  with_tool(() => {
+    expect run_with_suspects("__+9.99_aN\n", "--faults", input)
+      == CommandResult { exit_code: 1, stdout }
+  })
+}
+
+test "even the commonest shape can be suspect, with no other rare" with scenarios {
+  input = sound + late_sign.repeat(6) + sound + "OL\n"
+  stdout = """
+    9 lines in 3 shapes. A shape is rare if it has at most 0 lines or is suspect.
+
+    lines  status  shape       first line
+        2  common  +__9.99_aN  "+  5.00 g\\n"  reads 5.00 g
+        1  common  AAN         "OL\\n"  reads nothing
+
+    event            times  lines near
+    crossing zero        0          0%
+    changing range       0          0%
+    switching units      0          0%
+
+    Finding 1: 6 lines
+      first line       "  +5.00 g\\n"
+      found at         offset 10, line 2
+      shape            __+9.99_aN
+      slipped from     +__9.99_aN  (2 lines)
+      slip             a plus sign moved from column 1 to 3
+      crossing zero    no
+      changing range   no
+      switching units  no
+
+    1 finding.
+
+    """
+  with_tool(() => {
+    expect run_with_suspects("__+9.99_aN\n", "--rare 0", input)
+      == CommandResult { exit_code: 1, stdout }
+  })
+}
+
+test "a suspect list with none of the capture's shapes changes only the first line" with scenarios {
+  suspects = each("__+9.99_aN\n", "", "# none yet\n")
+  stdout = """
+    5 lines in 1 shape. A shape is rare if it has at most 1 line or is suspect.
+
+    lines  status  shape       first line
+        5  common  +__9.99_aN  "+  5.00 g\\n"  reads 5.00 g
+
+    event            times  lines near
+    crossing zero        0          0%
+    changing range       0          0%
+    switching units      0          0%
+
+    0 findings.
+
+    """
+  with_tool(() => {
+    expect run_with_suspects(suspects, "", sound.repeat(5)) == CommandResult { stdout }
+  })
+}
+
+test "a suspect shape is listed among the shapes like any other" with scenarios {
+  with_tool(() => {
+    expect run_with_suspects("__+9.99_aN\n", "--shapes", sound.repeat(3) + late_sign.repeat(2))
+      == CommandResult { stdout: "+__9.99_aN  # 3\n__+9.99_aN  # 2\n" }
+  })
+}
+
+test "a suspect list that's missing or has a mistake is an error" with scenarios {
+  view = each("", "--shapes", "--faults")
+  missing = "shape-survey: the suspect list: \"x\": no such file or folder\n"
+  mistaken =
+    "shape-survey: the suspect list: \"line 1, column 4: this isn't the symbol of a class\"\n"
+  with_tool(() => {
+    expect run_command("--suspect x {view} capture")
+      == CommandResult { exit_code: 2, stderr: missing }
+    expect run_with_suspects("__+5.00_gN\n", view, sound.repeat(3))
+      == CommandResult { exit_code: 2, stderr: mistaken }
+  })
+}
+
+test "a shape that's on both lists stays in the table as approved" with scenarios {
+  with_tool(() => {
+    stdout =
+      run_command("--approved list capture").stdout.replace("1 line.", "1 line or is suspect.")
+    expect run_command("--approved list --suspect list capture") == CommandResult { stdout }
+  })
+}

@@ -141,7 +141,8 @@ fn shares_near(census: Census, survey: Survey) -> List<Text> {
 
 fn summary(census: Census, rules: Rules, survey: Survey) -> Text {
   var out = "{counted(census.lines, "line")} in {counted(census.groups.size, "shape")}."
-  out.add(" A shape is rare if it has at most {counted(rules.rare_lines, "line")}.\n")
+  out.add(" A shape is rare if it has at most {counted(rules.rare_lines, "line")}")
+  out.add(if rules.suspect is none { ".\n" } else { " or is suspect.\n" })
   out.add(usual_table(census, rules))
   if census.lines > 0 { out.add(event_table(survey.timelines, census.lines)) }
   out
