@@ -969,3 +969,38 @@ test "a shape that's on both lists stays in the table as approved" with scenario
     expect run_command("--approved list --suspect list capture") == CommandResult { stdout }
   })
 }
+
+// Leaves out the first line and the table's statuses, with their padding.
+fn without_statuses(report: Str) -> List<Text> {
+  report.lines()[1..].map(row => {
+    row.replace("  approved  ", "  common  ").replace("  status    ", "  status  ")
+  })
+}
+
+test "suspect shapes are reported as rare ones are, and flag no other" (seed: u64, picks: u8)
+    with scenarios {
+  options = each("", "--faults", "--window 0 --reading 2-9")
+  capture = samples.soak(seed)
+  var suspects: Text = "", unflagged: Text = ""
+  for at, group in plain.groups_of(capture, '\n') {
+    entry = "{group.shape.utf8_lossy()}\n"
+    if ((picks >> (at % 8)) & 1) == 1 {
+      suspects.add(entry)
+    } else if group.lines > 2 {
+      unflagged.add(entry)
+    }
+  }
+
+  with_tool(() => {
+    scenarios.write_file("capture", capture)
+    found = run_with_suspects(suspects, "--rare 2 {options} capture")
+    expect run_command("--suspect listed --rare 2 {options}", input: capture) == found
+    expect run_with_suspects(suspects, "--shapes capture") == run_command("--shapes capture")
+
+    // The same shapes are flagged without the option, if every shape is rare and the rest approved.
+    scenarios.write_file("unflagged", unflagged)
+    as_rare = run_command("--approved unflagged --rare {capture.size} {options} capture")
+    expect found.exit_code == as_rare.exit_code and found.stderr == ""
+    expect without_statuses(found.stdout) == without_statuses(as_rare.stdout)
+  })
+}

@@ -89,11 +89,15 @@ def check_faults(report, findings, numbers):
     assert not by_name and ranks == sorted(ranks)
 
 
-def survey(lines):
+def survey(lines, suspects=()):
     """Checks the counts, each finding's line and the faults, and returns the findings by shape."""
     capture = b"".join(lines)
     with open("capture", "wb") as file:
         file.write(capture)
+
+    with open("suspects", "w") as file:
+        file.write("\n".join(suspects))
+    options = ["--suspect", "suspects"] if suspects else []
 
     numbers, firsts, offset = collections.defaultdict(list), {}, 0
     for number, line in enumerate(lines, 1):
@@ -103,11 +107,11 @@ def survey(lines):
         offset += len(line)
 
     counts = collections.Counter({shape: len(found) for shape, found in numbers.items()})
-    listed = run(0, "--shapes", "capture")
+    listed = run(0, *options, "--shapes", "capture")
     assert listed == "".join(f"{shape}  # {count}\n" for shape, count in counts.most_common())
 
-    report = run(1, "capture")
-    assert run(1, stdin=capture) == report
+    report = run(1, *options, "capture")
+    assert run(1, *options, stdin=capture) == report
     findings = {}
     for rows in FINDING.findall(report):
         finding = by_label(rows)
@@ -119,16 +123,17 @@ def survey(lines):
         findings[finding["shape"]] = finding
 
     rare_lines = -(-len(lines) // 10_000)
-    assert set(findings) == {shape for shape, count in counts.items() if count <= rare_lines}
+    assert set(findings) == {
+        shape for shape, count in counts.items() if count <= rare_lines or shape in suspects}
 
-    gathered = run(1, "--faults", "capture")
-    assert run(1, "--faults", stdin=capture) == gathered
+    gathered = run(1, *options, "--faults", "capture")
+    assert run(1, *options, "--faults", stdin=capture) == gathered
     assert gathered.split("\nFault 1: ")[0] == report.split("\nFinding 1: ")[0]
     check_faults(gathered, findings, numbers)
 
     with open("approved", "w") as file:
         file.write(listed)
-    assert run(0, "--approved", "approved", "capture").endswith("\n0 findings.\n")
+    assert run(0, *options, "--approved", "approved", "capture").endswith("\n0 findings.\n")
     return findings
 
 
@@ -160,8 +165,21 @@ assert found == {
 for is_dated in [False, True]:
     survey(lines_of(b"".join(soak.rounds(1_000_000, is_dated, garbled_one_in=500))))
 
+# A sign that's misplaced in one line of 500 has common shapes, which are findings once suspected.
+clean = list(itertools.islice(soak.readings(random.Random(3)), 1_000_000))
+faulty = list(clean)
+faulty[::500] = map(soak.misplace_sign, clean[::500])
+wrong = collections.Counter(line.translate(SYMBOLS).decode() for line in faulty[::500])
+assert max(wrong.values()) > len(faulty) / 10_000
+suspected = survey(faulty, suspects=wrong)
+assert {fault_name(suspected[shape]) for shape in wrong} == {
+    "a plus sign moved", "a minus sign moved"}
+
+# So is the commonest shape, which flickers with its twin at zero.
+survey(clean, suspects=["AA,+____9.999_aaRN"])
+
 # A marked last place, and a temperature outside the reading's columns, change no event.
-weights = [line[:-2] for line in itertools.islice(soak.readings(random.Random(3)), 1_000_000)]
+weights = [line[:-2] for line in clean]
 events = event_rows(run(0, "--rare", "0", stdin=b"\n".join(weights)))
 for mark in [b"[%c]", b"/%c"]:
     capture = b"".join(line[:12] + mark % line[12] + line[13:] + b"  21.5 C\n" for line in weights)

@@ -41,6 +41,12 @@ mkdir folder
 expect_exit 2 "$PROGRAM" folder
 diff /dev/null out
 
+for list in missing folder; do
+  expect_exit 2 "$PROGRAM" --suspect "$list" in
+  expect_text err suspect
+  diff /dev/null out
+done
+
 to_full_disk() { "$@" > /dev/full; }
 if [ -c /dev/full ]; then
   expect_exit 3 to_full_disk "$PROGRAM" in
