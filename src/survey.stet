@@ -166,3 +166,20 @@ pub proof fn slips_are_from_usual_shapes(census: Census, rules: Rules, group: In
     is_usual(census, rules, explanation.usual)
   }
 }
+
+// A suspect list hides no finding, and flags no shape that the user left off it or approved. Any
+// other shape on it is flagged, whatever its count.
+pub proof fn suspects_flag_only_themselves(census: Census, rules: Rules, listed: Set<List<u8>>) {
+  require census.has_history(), rules.suspect is none
+  claim if Survey.of(census, rules) returns without_list
+      and Survey.of(census, Rules { ..rules, suspect: listed }) returns with_list {
+    every group in 0..census.groups.size {
+      shape = census.groups.key_at(group)
+      if listed.has(shape) and not rules.approved.has(shape) {
+        with_list.flagged.has(group)
+      } else {
+        with_list.flagged.has(group) == without_list.flagged.has(group)
+      }
+    }
+  }
+}
