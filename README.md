@@ -66,9 +66,18 @@ from a list of all the shapes, and delete the wrong ones. A `#` begins a comment
     tmp/shape-survey --shapes tmp/capture > tmp/approved
     tmp/shape-survey --approved tmp/approved tmp/capture
 
+A wrong shape may be too common to be rare. Put it on a suspect list, which has the same form, and it
+counts as rare however many lines it has. So it gets a finding, no other is said to have slipped from
+it, and its lines aren't read for events. A listed shape that the capture doesn't have isn't
+mentioned. A shape that's on both lists stays approved, so take it off that list to have it flagged.
+
+    echo 'AA,___+99.999_a_RN' > tmp/suspect
+    tmp/shape-survey --suspect tmp/suspect tmp/capture
+
 | Option | Meaning |
 |-|-|
 | `--approved FILE` | Shapes that are never flagged, one on each line |
+| `--suspect FILE` | Shapes that are flagged however common, unless they're approved |
 | `--rare LINES` | A shape with at most this many lines is rare. The default is 1 in 10,000. |
 | `--window LINES` | How many lines on each side of an event are near it. The default is 3. |
 | `--reading FROM-TO` | The columns that have the reading. The default is the whole line. |
@@ -119,6 +128,9 @@ for each line. Memory grows with the changes of shape, and by two bits for a lin
 `--faults` takes about 15% longer on the bad cable, and 4 MB more. If every shape is rare, it takes
 twice as long.
 
+Suspecting the soak test's misplaced signs takes about 10% longer. Suspecting its commonest shape,
+a third of its lines, takes five times as long.
+
 Each rare shape is compared with every common or approved one. `--rare 1` on the bad cable takes
 under a second, but 25,000 random shapes of each sort take over a minute.
 
@@ -134,9 +146,10 @@ plain passes in src/plain_pass.stet and src/plain_events.stet.
   are counted as it gave. That they're the very same bytes is only tested.
 - **Real lines.** A finding has its shape's own count and first line. That's a whole line of the
   capture, with that shape, at its exact offset and line number.
-- **Findings.** The report has one finding for each shape that isn't approved and has no more lines
-  than the limit, rarest first, and none for any other shape. The exit code after a whole report is
-  1 just when there's a finding. The proof stops at the wording of each finding.
+- **Findings.** The report has one finding for each shape that isn't approved, and is suspect or has
+  no more lines than the limit, rarest first, and none for any other shape. The exit code after a
+  whole report is 1 just when there's a finding. The proof stops at the wording of each finding.
+- **Suspects.** A suspect list never changes whether a shape that isn't on it is a finding.
 - **Faults.** Every finding is in exactly one fault, once, and no other shape is in any. A fault's
   count is the sum of its findings', and `stray bytes` comes last. `--faults` prints the same report
   up to the end of the events, and then each fault once, and has the same exit code. The proof stops
@@ -144,11 +157,12 @@ plain passes in src/plain_pass.stet and src/plain_events.stet.
 - **The limit** is the one from `--rare`, or else one in 10,000 of the lines, rounded up.
 - **Columns.** All of that holds whatever `--reading` says. The events go by a number and a unit
   that lie inside its columns.
-- **Slips.** The shape that a finding slipped from is in the capture, and is common or approved. The
-  slips turn it into the rare one exactly. Which shape is chosen, if any, is only tested.
+- **Slips.** The shape that a finding slipped from is in the capture, and is common or approved, so
+  it has no finding itself. The slips turn it into the rare one exactly. Which shape is chosen, if
+  any, is only tested.
 - **A faulty line is never its own evidence.** Each event is counted just as often as the common and
-  approved lines show it, and a rare line is only marked as near one of those. That starts from
-  what each line was taken to read, and stops before a shape's marked lines are added up.
+  approved lines show it, and a rare or suspect line is only marked as near one of those. That starts
+  from what each line was taken to read, and stops before a shape's marked lines are added up.
 - **Failed reads and empty captures.** If counting fails or finds no bytes, there's no report or
   list, and the exit code is 2. Otherwise the results are printed, and the code is 3 if that fails.
 
@@ -164,7 +178,8 @@ plain passes in src/plain_pass.stet and src/plain_events.stet.
 - Which name a finding takes, the rest of the faults' order, and that each row shows its finding's
   own number, count, line and offset.
 - That a fault's bursts and verdicts are those that its lines would have in one shape.
-- Reading the options and the approved list, and that the capture and line ending are those asked for.
+- That a suspect shape's finding and fault are worded and judged as a rare one's are.
+- Reading the options and the two lists, and that the capture and line ending are those asked for.
 - The list that `--shapes` prints, the report's wording and its tables, and that lost output is
   noticed.
 
