@@ -135,36 +135,37 @@ Each rare shape is compared with every common or approved one. `--rare 1` on the
 under a second, but 25,000 random shapes of each sort take over a minute.
 
 ## What's proved
-The proofs are about runs that finish, and don't rule out a panic. They compare the program with the
-plain passes in src/plain_pass.stet and src/plain_events.stet.
+The proofs are about runs that finish, and don't rule out a panic. They cover what a finding or a fault
+holds, but not the words and figures that are printed for it. They compare the program with the plain
+passes in src/plain_pass.stet and src/plain_events.stet.
 
-- **Counts.** If a file, named or given by `< FILE`, doesn't change while it's read, each of its
-  lines is counted once, under its own shape, however it's cut into parts and pieces. That covers
-  the vector lookups, and repeated shapes with either sign. It assumes that the library hands back
-  the parts in order.
-- **Pipes.** A pipe on standard input is counted by the same code, until it closes, and as many bytes
-  are counted as it gave. That they're the very same bytes is only tested.
+- **Counts.** Each line of a file is counted once, under its own shape, whether the file is named or
+  given by `< FILE`. That covers the vector lookups. It assumes that the file doesn't change while
+  it's read, and that Stet's library hands back each core's part of it in order.
+- **Pipes.** A pipe on standard input is read until it closes, and as many bytes are counted as it
+  gave. That they're the very same bytes is only tested.
 - **Real lines.** A finding has its shape's own count and first line. That's a whole line of the
   capture, with that shape, at its exact offset and line number.
-- **Findings.** The report has one finding for each shape that isn't approved, and is suspect or has
-  no more lines than the limit, rarest first, and none for any other shape. The exit code after a
-  whole report is 1 just when there's a finding. The proof stops at the wording of each finding.
+- **Findings.** A shape is rare if it's suspect, or has no more lines than the limit. The report has
+  one finding for each rare shape that isn't approved, with the fewest lines first, and none for any
+  other shape. The exit code after a whole report is 1 just when there's a finding.
+- **The limit** is the one from `--rare`, or else one in 10,000 of the lines, rounded up.
 - **Suspects.** A suspect list never changes whether a shape that isn't on it is a finding.
 - **Faults.** Every finding is in exactly one fault, once, and no other shape is in any. A fault's
   count is the sum of its findings', and `stray bytes` comes last. `--faults` prints the same report
-  up to the end of the events, and then each fault once, and has the same exit code. The proof stops
-  at the wording of each fault, which includes its findings' rows.
-- **The limit** is the one from `--rare`, or else one in 10,000 of the lines, rounded up.
-- **Columns.** All of that holds whatever `--reading` says. The events go by a number and a unit
-  that lie inside its columns.
+  up to the end of the events, and then each fault once, and has the same exit code.
+- **Columns.** The rules above hold whatever `--reading` says. The events go by a number and a unit
+  inside its columns, but it's only proved that a shape's number and unit are found there. That each
+  line is then read at those places is only tested.
 - **Slips.** The shape that a finding slipped from is in the capture, and is common or approved, so
   it has no finding itself. The slips turn it into the rare one exactly. Which shape is chosen, if
   any, is only tested.
-- **A faulty line is never its own evidence.** Each event is counted just as often as the common and
-  approved lines show it, and a rare or suspect line is only marked as near one of those. That starts
-  from what each line was taken to read, and stops before a shape's marked lines are added up.
+- **A faulty line is never its own evidence,** if its shape has a finding. Events are counted from
+  just the common and approved lines, and a finding's line is near only those events. What each line
+  reads, and how many of a finding's lines are near, are only tested.
 - **Failed reads and empty captures.** If counting fails or finds no bytes, there's no report or
   list, and the exit code is 2. Otherwise the results are printed, and the code is 3 if that fails.
+  That counting does fail when a file shrinks meanwhile is only tested.
 
 ## What's only tested
 - Which class each byte is in, and where a shape has its sign, number and unit. The claims use the
