@@ -1004,3 +1004,62 @@ test "suspect shapes are reported as rare ones are, and flag no other" (seed: u6
     expect without_statuses(found.stdout) == without_statuses(as_rare.stdout)
   })
 }
+
+// Two of its shapes are wrong but common, and two are sound but rare.
+const mixed_capture = "+  1.00 g\n".repeat(4)
+  + "  +1.00 g\n".repeat(3)
+  + "+  1.00 g\n"
+  + "+  1,00 g\n".repeat(2)
+  + "OL\n+  1.00 g\nErr 1\n+  1.00 g\n"
+
+const mixed_report = """
+  14 lines in 5 shapes. A shape is rare if it has at most 1 line or is suspect.
+
+  lines  status    shape       first line
+      7  common    +__9.99_aN  "+  1.00 g\\n"  reads 1.00 g
+      1  approved  AAN         "OL\\n"  reads nothing
+      1  approved  Aaa_9N      "Err 1\\n"  reads nothing
+
+  event            times  lines near
+  crossing zero        0          0%
+  changing range       0          0%
+  switching units      0          0%
+
+  Finding 1: 2 lines
+    first line       "+  1,00 g\\n"
+    found at         offset 80, line 9
+    shape            +__9,99_aN
+    slipped from     +__9.99_aN  (7 lines)
+    slip             a point became a comma at column 5
+    crossing zero    no
+    changing range   no
+    switching units  no
+
+  Finding 2: 3 lines
+    first line       "  +1.00 g\\n"
+    found at         offset 40, line 5
+    shape            __+9.99_aN
+    slipped from     +__9.99_aN  (7 lines)
+    slip             a plus sign moved from column 1 to 3
+    crossing zero    no
+    changing range   no
+    switching units  no
+
+  2 findings.
+
+  """
+
+test "each kind of list can be given several times" with scenarios {
+  options = each(
+    "--suspect signs --approved overload --suspect commas --approved errors",
+    "--approved errors --approved overload --suspect commas --suspect signs",
+  )
+  with_tool(() => {
+    scenarios.write_file("signs", "__+9.99_aN")
+    scenarios.write_file("commas", "+__9,99_aN\n")
+    scenarios.write_file("overload", "AAN\n")
+    scenarios.write_file("errors", "Aaa_9N\n")
+    expect run_command(options, input: mixed_capture)
+      == CommandResult { exit_code: 1, stdout: mixed_report }
+  })
+}
