@@ -1,4 +1,5 @@
 // These tests run the real main on a simulated machine.
+import random
 import server/scenarios { CommandResult, run_command, start_command }
 import ./plain
 import ./samples
@@ -1061,5 +1062,36 @@ test "each kind of list can be given several times" with scenarios {
     scenarios.write_file("errors", "Aaa_9N\n")
     expect run_command(options, input: mixed_capture)
       == CommandResult { exit_code: 1, stdout: mixed_report }
+  })
+}
+
+test "shapes count the same however they're dealt out among lists" (seed: u64) with scenarios {
+  (option, rare) = each(("--suspect", 0), ("--approved", 1_000))
+  capture = samples.soak(seed)
+  var rng = random.new(seed), lists = List.filled(2 + rng.below(3), List<Text>())
+  for group in plain.groups_of(capture, '\n') {
+    for _ in 0..rng.below(3) { lists[rng.below(lists.size)].push(group.shape.utf8_lossy()) }
+  }
+
+  with_tool(() => {
+    var options = "--rare {rare}"
+    for at, shapes in lists {
+      scenarios.write_file("part{at}", shapes.join("\n"))
+      options.add(" {option} part{at}")
+    }
+
+    scenarios.write_file("whole", lists.flat_map(shapes => shapes).join("\n"))
+    expect report_on(capture, options) == report_on(capture, "--rare {rare} {option} whole")
+  })
+}
+
+test "a bad list is an error that names it, wherever it is among the others" with scenarios {
+  (kind, bad) = (each("approved", "suspect"), each("missing", "capture"))
+  var files: List<Str> = ["list", "list"]
+  files.insert(each(0..=2), bad)
+  with_tool(() => {
+    run = run_command(files.map(file => Text("--{kind} {file}")).join(" "), input: readings)
+    expect run.exit_code == 2 and run.stdout == ""
+    expect run.stderr.starts_with("shape-survey: the {kind} list: \"{bad}\": ")
   })
 }
