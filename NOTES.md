@@ -39,16 +39,19 @@ SPEC.md is a short brief. These are the answers that the program assumes.
 14. Having many lines never keeps a suspect shape from being a finding, from a file or a pipe.
 15. `--suspect` never changes the shapes or their counts, or whether a shape that I didn't list is a
     finding.
+16. Every shape on every list that I give counts, or I get an error.
 
 ## Other rules
 - A last line with no ending is a line, and so is an empty one.
 - Findings, suspect or not, come with the fewest lines first, and then in the capture's order. Each
   shows its shape's first line.
 - An approved shape that the capture doesn't have is listed as never seen, and explains nothing.
+  Such shapes come in the order in which they were given.
 - A suspect shape is rare in all of these rules. One that the capture doesn't have isn't mentioned.
 - With `--suspect`, the report's first line ends in `or is suspect.`, even if the list is empty.
 - An approved or suspect list that can't be read, or has a byte that isn't a class's symbol, is an
-  error that says which list it is. Nothing else is printed, even with `--shapes`.
+  error that says which kind it is, and names its file if there are several of that kind. Nothing
+  else is printed, even with `--shapes`.
 - A rare shape is explained by one or two slips from a common or approved shape. A slip costs 1, and
   1 more for each symbol that's added, lost or replaced, and the cheapest is chosen. A tie goes to
   the shape of the lines around it, and then to the more common shape. Those are the line before its

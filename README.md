@@ -74,6 +74,9 @@ mentioned. A shape that's on both lists stays approved, so take it off that list
     echo 'AA,___+99.999_a_RN' > tmp/suspect
     tmp/shape-survey --suspect tmp/suspect tmp/capture
 
+`--approved` and `--suspect` may each be given several times. All of an option's lists count, in any
+order, as if they were one, and a bad one among them is an error.
+
 | Option | Meaning |
 |-|-|
 | `--approved FILE` | Shapes that are never flagged, one on each line |

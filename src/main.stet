@@ -7,15 +7,15 @@ import ./classes { LineEnd }
 import ./layout { Span }
 import ./output { Output }
 import ./report
-import ./shape_list
+import ./shape_list { NotAShape }
 import ./survey { Rules, Survey }
 
 // Groups the lines of a balance's output by shape, and reports the rare shapes. Exits with 1 if
 // there are findings.
 data Options {
   capture: cli.FileOrDash?,  // what the balance printed, or else standard input
-  approved: cli.File?,       // shapes that are never flagged, one on each line
-  suspect: cli.File?,        // shapes that are flagged however common, unless they're approved
+  approved: List<cli.File>,  // shapes that are never flagged, one on each line
+  suspect: List<cli.File>,   // shapes that are flagged however common, unless they're approved
   rare: Size?,               // a shape with at most this many lines is rare (default: 1 in 10,000)
   window: Size = 3,          // how many lines on each side of an event are near it
   reading: Columns?,         // the columns that have the sign, number and unit, counting from 1
@@ -61,14 +61,14 @@ fn main() -> u8 {
     last capture.count returned counted and identical(counted, census)
   }
 
-  // Both lists have been read by then, each from the file that its own option names.
+  // Both kinds of list have been read by then, each from all the files that its own option names.
   claim before print_results(_, rules, _) {
     last cli.read<Options> returned asked
-      and (any read_list(file) returned shapes {
-        identical(file, asked.approved) and identical(shapes else Set(), rules.approved)
+      and (any read_lists(files) returned shapes {
+        identical(files, asked.approved) and identical(shapes else Set(), rules.approved)
       })
-      and (any read_list(file) returned shapes {
-        identical(file, asked.suspect) and identical(shapes, rules.suspect)
+      and (any read_lists(files) returned shapes {
+        identical(files, asked.suspect) and identical(shapes, rules.suspect)
       })
   }
 
@@ -93,11 +93,11 @@ fn main() -> u8 {
   claim if print_results failed _ { result == 3 }
 
   options = cli.read<Options>("shape-survey") catch e { return cli.report(e) }
-  approved = read_list(options.approved) catch e {
+  approved = read_lists(options.approved) catch e {
     return io.report(2, "shape-survey: the approved list: {e}")
   }
 
-  suspect = read_list(options.suspect) catch e {
+  suspect = read_lists(options.suspect) catch e {
     return io.report(2, "shape-survey: the suspect list: {e}")
   }
 
@@ -117,9 +117,46 @@ fn main() -> u8 {
   }
 }
 
-fn read_list(file: cli.File?) -> Set<List<u8>>? {
-  list = try file
-  shape_list.parse(io.read(list.path()))
+fn read_lists(files: [cli.File]) -> Set<List<u8>>? {
+  // Every shape on every list counts, and no other does, or there's an error.
+  claim if succeeds {
+    every file in files {
+      any read_list(list, _) returned listed {
+        identical(list, file) and result is some(shapes) and shapes.has_all(listed)
+      }
+    }
+  }
+
+  claim if succeeds and result is some(shapes) {
+    every shape in shapes {
+      any read_list returned listed { listed.has(shape) }
+    }
+  }
+
+  claim if read_list failed _ { fails }
+
+  if files.is_empty() { return none }
+
+  var shapes = Set<List<u8>>()
+  for file in files {
+    shapes.add_all(read_list(file, is_one_of_several: files.size > 1))
+  }
+
+  shapes
+}
+
+// The kind of list doesn't say which one has the mistake, if there are several.
+data MistakeIn { file: cli.File, mistake: NotAShape }
+
+MistakeIn is Shown {
+  fn text(self) -> LogLine { "{@file}: {@mistake}" }
+}
+
+fn read_list(file: cli.File, is_one_of_several: Bool) -> Set<List<u8>> {
+  shape_list.parse(io.read(file.path())) catch NotAShape(mistake) {
+    if is_one_of_several { fail MistakeIn { file, mistake } }
+    fail mistake
+  }
 }
 
 // Returns the exit code.

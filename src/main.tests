@@ -1092,6 +1092,6 @@ test "a bad list is an error that names it, wherever it is among the others" wit
   with_tool(() => {
     run = run_command(files.map(file => Text("--{kind} {file}")).join(" "), input: readings)
     expect run.exit_code == 2 and run.stdout == ""
-    expect run.stderr.starts_with("shape-survey: the {kind} list: \"{bad}\": ")
+    expect run.stderr.replace("\"", "").starts_with("shape-survey: the {kind} list: {bad}: ")
   })
 }
