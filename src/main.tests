@@ -1095,3 +1095,13 @@ test "a bad list is an error that names it, wherever it is among the others" wit
     expect run.stderr.replace("\"", "").starts_with("shape-survey: the {kind} list: {bad}: ")
   })
 }
+
+test "a list's lines may end with CR alone" with scenarios {
+  with_tool(() => {
+    scenarios.write_file("suspect", "# wrong shapes\r__+9.99_aN  # 3\r+__9,99_aN  # 2\r")
+    scenarios.write_file("approved", "# sound\r\nAAN\rAaa_9N\r")
+    expect run_command("--suspect suspect --approved approved", input: mixed_capture)
+      == CommandResult { exit_code: 1, stdout: mixed_report }
+    expect run_with_suspects("# wrong\r9_aR\r", "--cr", "1 g\r1 g\r").exit_code == 1
+  })
+}
