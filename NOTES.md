@@ -51,7 +51,7 @@ SPEC.md is a short brief. These are the answers that the program assumes.
 - With `--suspect`, the report's first line ends in `or is suspect.`, even if the list is empty.
 - An approved or suspect list that can't be read, or has a byte that isn't a class's symbol, is an
   error that says which kind it is, and names its file if there are several of that kind. Nothing
-  else is printed, even with `--shapes`.
+  else is printed, even with `--shapes`. A CR LF is one ending for the error's line number.
 - A rare shape is explained by one or two slips from a common or approved shape. A slip costs 1, and
   1 more for each symbol that's added, lost or replaced, and the cheapest is chosen. A tie goes to
   the shape of the lines around it, and then to the more common shape. Those are the line before its

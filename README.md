@@ -61,7 +61,8 @@ A balance for use in trade marks its last place. `1.23[4] g` and `1.23/4 g` both
 does, and the table shows them as they're printed.
 
 Offsets count bytes from 0. To stop a shape from being flagged, put it on an approved list. Start
-from a list of all the shapes, and delete the wrong ones. A `#` begins a comment.
+from a list of all the shapes, and delete the wrong ones. A `#` begins a comment. A CR, an LF or a
+CR LF ends a line and its comment, with or without `--cr`.
 
     tmp/shape-survey --shapes tmp/capture > tmp/approved
     tmp/shape-survey --approved tmp/approved tmp/capture

@@ -11,7 +11,7 @@ NotAShape is Shown {
 
 pub fn parse(list: [u8]) -> Set<List<u8>> {
   var shapes = Set<List<u8>>()
-  for index, line in list.split('\n').list() {
+  for index, line in list.replace("\r\n", "\n").split_where(byte => byte is '\r' | '\n') {
     entry = line.cut('#').0.trim_end()
     shape = entry.trim_start()
     if shape.find_where(byte => not classes.is_symbol(byte)) is some(at) {
