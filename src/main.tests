@@ -1105,3 +1105,109 @@ test "a list's lines may end with CR alone" with scenarios {
     expect run_with_suspects("# wrong\r9_aR\r", "--cr", "1 g\r1 g\r").exit_code == 1
   })
 }
+
+test "a finding that dips below zero can't be said not to cross it" with scenarios {
+  (resting, below) = ("+  0.00 g\n", "-  5.00 g\n")
+  input = [
+    resting.repeat(4) + "  -0.01 g\n",
+    resting.repeat(3) + "-  0.00 G\n",
+    resting.repeat(3) + below.repeat(4) + " - 5.00 g\n",
+    below.repeat(2) + "   5.00 g\n",
+    below.repeat(2),
+  ].join("")
+  stdout = """
+    22 lines in 6 shapes. A shape is rare if it has at most 1 line.
+
+    lines  status  shape       first line
+       10  common  +__9.99_aN  "+  0.00 g\\n"  reads 0.00 g
+        8  common  -__9.99_aN  "-  5.00 g\\n"  reads -5.00 g
+
+    event            times  lines near
+    crossing zero        1        9.1%
+    changing range       0          0%
+    switching units      0          0%
+
+    Finding 1: 1 line
+      first line       "  -0.01 g\\n"
+      found at         offset 40, line 5
+      shape            __-9.99_aN
+      slipped from     -__9.99_aN  (8 lines)
+      slip             a minus sign moved from column 1 to 3
+      crossing zero    can't tell: its first line reads below zero
+      changing range   no
+      switching units  no
+
+    Finding 2: 1 line
+      first line       "-  0.00 G\\n"
+      found at         offset 80, line 9
+      shape            -__9.99_AN
+      slipped from     -__9.99_aN  (8 lines)
+      slip             a small letter became a capital at column 9
+      crossing zero    no
+      changing range   no
+      switching units  no
+
+    Finding 3: 1 line
+      first line       " - 5.00 g\\n"
+      found at         offset 160, line 17
+      shape            _-_9.99_aN
+      slipped from     -__9.99_aN  (8 lines)
+      slip             a minus sign moved from column 1 to 2
+      crossing zero    no
+      changing range   no
+      switching units  no
+
+    Finding 4: 1 line
+      first line       "   5.00 g\\n"
+      found at         offset 190, line 20
+      shape            ___9.99_aN
+      slipped from     -__9.99_aN  (8 lines)
+      slip             a minus sign became a blank at column 1
+      crossing zero    no
+      changing range   no
+      switching units  no
+
+    4 findings.
+
+    """
+  with_tool(() => {
+    expect run_command("--window 1", input) == CommandResult { exit_code: 1, stdout }
+  })
+}
+
+test "a fault's dip goes by its earliest line" with scenarios {
+  (above, below) = ("+  1.00 g\n".repeat(4), "-  5.00 g\n")
+  input = [
+    above + " -12.00 g\n",
+    above + below.repeat(4) + "  -5.00 g\n".repeat(3),
+    below.repeat(2) + "- 12.00 g\n".repeat(2),
+  ].join("")
+  stdout = """
+    20 lines in 5 shapes. A shape is rare if it has at most 1 line or is suspect.
+
+    lines  status  shape       first line
+        8  common  +__9.99_aN  "+  1.00 g\\n"  reads 1.00 g
+        6  common  -__9.99_aN  "-  5.00 g\\n"  reads -5.00 g
+        2  common  -_99.99_aN  "- 12.00 g\\n"  reads -12.00 g
+
+    event            times  lines near
+    crossing zero        1         10%
+    changing range       0          0%
+    switching units      0          0%
+
+    Fault 1: a minus sign moved (4 lines in 2 shapes)
+      bursts at line   5, 14
+      crossing zero    can't tell: its first line reads below zero
+      changing range   no
+      switching units  no
+      finding 2        3 lines  offset 130, line 14  "  -5.00 g\\n"
+      finding 1        1 line  offset 40, line 5  " -12.00 g\\n"
+
+    2 findings in 1 fault.
+
+    """
+  with_tool(() => {
+    expect run_with_suspects("__-9.99_aN\n", "--faults --window 1", input)
+      == CommandResult { exit_code: 1, stdout }
+  })
+}
