@@ -42,11 +42,11 @@ pub fn soak_and_columns(seed: u64) -> (List<u8>, Span) {
 }
 
 // Counts a capture in parts of a few lines or many, so that it has several sections.
-pub fn census_in_parts(capture: [u8], seed: u64) -> Census {
-  var rng = random.new(seed), census = Census.new()
+pub fn census_in_parts(capture: [u8], seed: u64, columns: Span = layout.whole_line) -> Census {
+  var rng = random.new(seed), census = Census.new(columns)
   lines = plain.lines_of(capture, '\n')
   for part in lines.chunks(1 + rng.below([3, 200, 1000][rng.below(3)])) {
-    census.append(Census.of(part.flat_map(line => line), '\n'))
+    census.append(Census.of(part.flat_map(line => line), '\n', columns))
   }
 
   census

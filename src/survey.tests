@@ -1,4 +1,5 @@
 import random
+import ./layout
 import ./plain { Scrap }
 import ./samples
 
@@ -229,4 +230,34 @@ test "a suspect shape with thousands of bursts is still judged against luck" {
   survey = Survey.of(census, Rules { rare_lines: 1, suspect: shapes(["?N"]), window: 3 })
   expect survey.findings(census)[0].coincidences[0]
     == Coincidence { event: :zero, lines_near: near, bursts_near: near, verdict }
+}
+
+test "with no line near an event, the answer is no, unless a finding begins in a dip" (
+  seed: u64,
+  picks: u8,
+) {
+  (capture, columns) = if each(false, true) {
+    samples.soak_and_columns(seed)
+  } else {
+    (samples.soak(seed), layout.whole_line)
+  }
+
+  lines = plain.lines_of(capture, '\n')
+  census = samples.census_in_parts(capture, seed, columns)
+  var suspect = Set<List<u8>>()
+  for at, shape in census.groups.keys() {
+    if ((picks >> (at % 8)) & 1) == 1 { suspect.add(shape) }
+  }
+
+  survey = Survey.of(census, Rules { rare_lines: 1, suspect, window: each(0, 3) })
+  findings = survey.findings(census)
+  faulty_shapes = findings.map(finding => copy finding.shape)
+  for finding in findings {
+    is_dip = plain.ends_in_dip(lines[..finding.first.number], faulty_shapes, columns)
+    for found in finding.coincidences {
+      is_hidden = found.event == :zero and is_dip
+      expect (found.verdict == :no) == (found.lines_near == 0 and not is_hidden)
+      expect found.verdict.words.starts_with("can't tell") == (found.lines_near == 0 and is_hidden)
+    }
+  }
 }
