@@ -77,6 +77,8 @@ SPEC.md is a short brief. These are the answers that the program assumes.
 - A shape coincides with an event if luck would put as many of its bursts near one less than once in
   100. If fewer are near, it "could be chance", and if none is, the answer is "no". For bursts of
   several lines, luck is estimated on the high side.
+- "Can't tell" only ever replaces a "no" for crossing zero, and doesn't move a fault up the order.
+  The line that it goes by still counts toward no event.
 - A fault's name has its slips in the order of their columns, so the same two slips in the other
   order are another fault.
 - A fault's findings come with the most lines first, and then the earliest. Faults of one class come

@@ -25,6 +25,12 @@ The report lists the common shapes and the events, and then has a finding for ea
 Luck alone says "coincides" up to once in 100, so among thousands of findings, some will. A shape's
 lines that come close together are one burst, and count only once toward that.
 
+Faulty lines don't count toward events, so a dip below zero isn't seen if all its lines are faulty.
+In place of `no`, crossing zero then says `can't tell: its first line reads below zero`. That's when
+the finding's first line is below zero, read as the table would read it, and the last reading before
+it on a common or approved line is zero or above, or there's none. `-0.00` is zero. A fault goes by
+its own verdict and its earliest line.
+
 One slip can be spread over many findings, by unit and width. `--faults` gathers the findings that
 have the same name, and judges their lines together, as if they all had one shape:
 
@@ -105,6 +111,8 @@ and all other punctuation stands for itself. A wrong value in a right shape isn'
 - Extra padding after a leading sign may be taken for a line that never ended.
 - A line with no unit is taken to be in its neighbor's. So `1.000 g`, `5.00`, `5.00 ct` is a change
   of range as well as a switch of units.
+- For "can't tell", only the first line is looked at, and only for a dip below zero. A finding may
+  still say `no` though its later lines dip, or its lines hide a rise above zero or another event.
 - Coarser steps alone are no change of range. The number of decimal places has to change.
 - A growing file is surveyed as it stood at the start, so a half-written last line is a finding.
 - The limit for "coincides" stays at 1 in 100, however many findings there are. Luck of exactly 1 in

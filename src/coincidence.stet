@@ -14,6 +14,7 @@ const kept_bursts = 2 * end_bursts
 
 pub table Verdict | words: Str {
   no              | "no"
+  hidden_dip      | "can't tell: its first line reads below zero"
   by_chance       | "could be chance"
   coincides       | "coincides"
 }
@@ -169,9 +170,10 @@ inline fn Hits.add(edit self, lines: Int, burst: Int) {
   @last_burst = burst
 }
 
-pub fn Evidence.judge(self, event: Event, capture_lines: Int) -> Coincidence {
+pub fn Evidence.judge(self, event: Event, capture_lines: Int, begins_in_dip: Bool) -> Coincidence {
   hits = @hits[Int(event)]
-  verdict = verdict_on(hits.bursts, @bursts, hits.places / F64(capture_lines) / F64(@bursts))
+  var verdict = verdict_on(hits.bursts, @bursts, hits.places / F64(capture_lines) / F64(@bursts))
+  if verdict == :no and event == :zero and begins_in_dip { verdict = :hidden_dip }
   Coincidence { event, lines_near: hits.lines, bursts_near: hits.bursts, verdict }
 }
 

@@ -60,13 +60,14 @@ pub fn find(census: Census, survey: Survey, window: Size) -> List<Fault> {
   var faults = List.filled_by(by_name.size, pool => {
     findings = by_name.value_at(pool)
     evidence = gathered.of(pool)
+    earliest = findings.map(at => survey.flagged[at]).min() else panic("a fault has a finding")
     Fault {
       name: by_name.key_at(pool),
       findings,
       lines: findings.sum(at => lines_at(census, survey, at)),
       bursts: evidence.bursts,
       burst_starts: gathered.burst_starts(pool),
-      coincidences: survey.judge(census, evidence),
+      coincidences: survey.judge(census, evidence, earliest),
     }
   })
 

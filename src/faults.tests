@@ -103,11 +103,14 @@ test "a fault is judged as if all its lines had one rare shape" (seed: u64, rare
   for fault in find(census, survey, window) {
     shapes = fault.findings.map(at => copy census.groups.key_at(survey.flagged[at]))
     is_faulty = lines.map(line => shapes.has(plain.shape_of(line)))
-    as_one =
-      List.filled_by(lines.size, at => if is_faulty[at] { copy "?\n".bytes } else { lines[at] })
+    as_one = List.filled_by(lines.size, at => {
+      if not is_faulty[at] { return copy lines[at] }
+      concat(["?-{Int(plain.is_below_zero(lines[at]) == true)} g\n"])
+    })
+
     one_census = Census.of(as_one.flat_map(line => line), '\n')
     finding = Survey.of(one_census, Rules { rare_lines: lines.size, approved, window })
-      .finding(one_census, try one_census.groups.position("?N"))
+      .finding(one_census, try one_census.groups.position("?-9_aN"))
     expect (fault.lines, fault.bursts, fault.coincidences)
       == (finding.lines, finding.bursts, finding.coincidences)
 

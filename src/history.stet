@@ -91,6 +91,13 @@ pub inline fn Flicker.each_stretch(
 
 pub type Kind = steady(State) | flickering(Twins)
 
+inline fn Kind.may_have(self, is_wanted: [Bool]) -> Bool {
+  match self {
+    :steady(state) => is_wanted[state.group]
+    :flickering(twins) => is_wanted[twins.plus] or is_wanted[twins.minus]
+  }
+}
+
 // Consecutive lines of one kind, which is a position in their section's kinds.
 pub data Run { kind: u16, lines: u16 }
 
@@ -177,6 +184,10 @@ pub inline fn Section.place_after(self, run: Run, place: Place) -> Place {
   Place { line: place.line + run.lines, flicker: place.flicker + @flickers_in(run) }
 }
 
+inline fn Section.place_before(self, run: Run, after: Place) -> Place {
+  Place { line: after.line - run.lines, flicker: after.flicker - @flickers_in(run) }
+}
+
 // Moves the section to another census, where it comes `lines` later.
 pub fn Section.renumber(edit self, lines: Int, groups: [u32], units: [u32]) {
   claim @is_renumbered(old self, lines, groups)
@@ -207,11 +218,7 @@ pub spec fn are_regrouped(states: [State], were: [State], groups: [u32]) -> Bool
 
 // Passes `visit` the lines of the wanted groups, in order, as a state and a range of positions.
 pub inline fn Section.each_stretch(self, is_wanted: [Bool], visit: fn(State, Int, Int)) {
-  wanted_kinds = @kinds.map(kind => match kind {
-    :steady(state) => is_wanted[state.group]
-    :flickering(twins) => is_wanted[twins.plus] or is_wanted[twins.minus]
-  })
-
+  wanted_kinds = @kinds.map(kind => kind.may_have(is_wanted))
   if not wanted_kinds.has(true) { return }
 
   var place = Place { line: @start }
@@ -231,13 +238,17 @@ pub inline fn Section.each_stretch(self, is_wanted: [Bool], visit: fn(State, Int
   }
 }
 
-// A place among the sections, which only moves forward.
+// A place among the sections, from which the lines nearby are quick to reach.
 pub type Cursor { section: Size = 0, run: Size = 0, place: Place = Place { line: 0 } }
 
 pub fn Cursor.new() -> Cursor { Cursor {} }
 
 pub fn Cursor.state_at(edit self, sections: [Section], line: Int) -> State {
-  require line >= @place.line
+  require line >= 0
+
+  while sections[@section].start > line {
+    self = Cursor { section: @section - 1, place: Place { line: sections[@section - 1].start } }
+  }
 
   while sections.get(@section + 1) is some(next) and next.start <= line {
     self = Cursor { section: @section + 1, place: Place { line: next.start } }
@@ -245,6 +256,11 @@ pub fn Cursor.state_at(edit self, sections: [Section], line: Int) -> State {
 
   section = sections[@section]
   var place = @place, run = @run
+  while place.line > line {
+    run -= 1
+    place = section.place_before(section.runs[run], place)
+  }
+
   while place.line + section.runs[run].lines <= line {
     place = section.place_after(section.runs[run], place)
     run += 1
@@ -257,6 +273,27 @@ pub fn Cursor.state_at(edit self, sections: [Section], line: Int) -> State {
     :flickering(twins) =>
       section.flickers[place.flicker + into / flicker_lines].state_at(twins, into % flicker_lines)
   }
+}
+
+// Returns the state of the last line in a range of positions that's in a wanted group.
+pub fn Cursor.last_wanted(
+  edit self,
+  sections: [Section],
+  is_wanted: [Bool],
+  from: Int,
+  to: Int,
+) -> State? {
+  var end = to
+  while end > from {
+    state = @state_at(sections, end - 1)
+    if is_wanted[state.group] { return state }
+
+    section = sections[@section]
+    kind = section.kinds[section.runs[@run].kind]
+    end = if kind.may_have(is_wanted) { end - 1 } else { @place.line }
+  }
+
+  none
 }
 
 // A section's numbers for the kinds of a pair of twins.

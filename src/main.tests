@@ -40,7 +40,7 @@ test "a rare shape is a finding, with its first line and where that is" with sce
       shape            -9.9_aN
       slipped from     +9.9_aN  (2 lines)
       slip             a plus sign became a minus sign at column 1
-      crossing zero    no
+      crossing zero    can't tell: its first line reads below zero
       changing range   no
       switching units  no
 

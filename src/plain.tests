@@ -58,13 +58,13 @@ pub fn states_of(
   })
 }
 
-fn is_below_zero(line: [u8], columns: Span) -> Bool? {
+pub fn is_below_zero(line: [u8], columns: Span = layout.whole_line) -> Bool? {
   text = line[min(columns.from, line.size)..min(columns.to, line.size)]
   found = try layout.find(shape_of(text))
   found.has_minus and text[found.number.from..found.number.to].any(byte => byte is '1'..='9')
 }
 
-// Says whether the last of the lines reads below zero, and the last sound reading before it doesn't.
+// Says whether the last line reads below zero, and the last sound reading before it doesn't.
 pub fn ends_in_dip(lines: [List<u8>], faulty_shapes: [List<u8>], columns: Span) -> Bool {
   sound = lines.filter(line => not faulty_shapes.has(shape_of(line)))
   is_below_zero(lines[lines.size - 1], columns) == true

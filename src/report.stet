@@ -265,7 +265,7 @@ fn add_finding_row(edit out: Text, census: Census, survey: Survey, at: Int) {
   start_row(edit out, "finding {at + 1}")
   out.add("{counted(lines, "line")}  offset {first.offset}, line {first.number}  ")
   add_quoted(edit out, first.text)
-  for found in survey.judge(census, survey.evidence_of(group)) {
+  for found in survey.judge(census, survey.evidence_of(group), group) {
     if found.verdict == :coincides { out.add("  coincides with {found.event.title}") }
   }
 }
@@ -280,7 +280,7 @@ fn add_verdicts(
   for found in coincidences {
     start_row(edit out, found.event.title)
     out.add(found.verdict.words)
-    if found.verdict == :no { continue }
+    if found.verdict is :no | :hidden_dip { continue }
 
     out.add(": {found.lines_near.with_commas()} of {lines.with_commas()} near")
     if bursts < lines {

@@ -1,6 +1,7 @@
 // Decides which shapes are rare, and makes a finding of each.
 import ./census { Census, Line, Neighbors }
 import ./coincidence { Coincidence, Evidence, Gathered }
+import ./dips
 import ./events { Event, Timeline }
 import ./explain { Explanation, Usual }
 import ./plain_events { Readings }
@@ -34,6 +35,7 @@ pub type Survey {
   usuals: List<Usual>,
   evidence: Gathered,
   neighbors: List<Neighbors>,  // by group
+  begins_in_dip: List<Bool>,   // by group
 }
 
 // Rounds up, so that a shape with one line is rare in a capture of any length.
@@ -122,7 +124,8 @@ pub fn Survey.of(census: Census, rules: Rules) -> Survey {
   prove is_rare == has_finding
   timelines = events.find(census, is_rare, rules.window)
   evidence = coincidence.gather(census, is_rare, timelines, rules.window)
-  Survey { timelines, flagged, usuals, evidence, neighbors: census.neighbors() }
+  begins_in_dip = dips.find(census, is_rare)
+  Survey { timelines, flagged, usuals, evidence, neighbors: census.neighbors(), begins_in_dip }
 }
 
 // Makes the finding for one of the flagged groups.
@@ -145,15 +148,15 @@ pub fn Survey.finding(self, census: Census, group: Int) -> Finding {
     bursts: evidence.bursts,
     first: census.groups.value_at(group).first,
     explanation: explain.nearest(shape, @usuals, @neighbors[group].groups()),
-    coincidences: @judge(census, evidence),
+    coincidences: @judge(census, evidence, group),
   }
 }
 
 pub fn Survey.evidence_of(self, group: Size) -> Evidence { @evidence.of(group) }
 
-// Returns a coincidence for each event.
-pub fn Survey.judge(self, census: Census, evidence: Evidence) -> List<Coincidence> {
-  @timelines.map(timeline => evidence.judge(timeline.event, census.lines))
+// Returns a coincidence for each event. `earliest` is the group of the first line that's judged.
+pub fn Survey.judge(self, census: Census, evidence: Evidence, earliest: Int) -> List<Coincidence> {
+  @timelines.map(timeline => evidence.judge(timeline.event, census.lines, @begins_in_dip[earliest]))
 }
 
 // A finding never slipped from a rare or suspect shape, or from an approved one that the census

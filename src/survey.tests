@@ -161,6 +161,7 @@ test "a verdict goes by the bursts that are near, whichever are the longest" (se
 }
 
 // Puts a line into a soak test whose own shapes are all approved, and says what's found of events.
+// Where that line is in a dip, "can't tell" stands for "no".
 fn events_with_fault(seed: u64, place: u16, fault: Str) -> (List<(Int, Int)>, List<Coincidence>) {
   var lines = plain.lines_of(samples.soak(seed), '\n')
   approved = Set.of(lines.map(line => plain.shape_of(line)))
@@ -168,10 +169,19 @@ fn events_with_fault(seed: u64, place: u16, fault: Str) -> (List<(Int, Int)>, Li
   census = samples.census_in_parts(lines.flat_map(line => line), seed)
   survey = Survey.of(census, Rules { rare_lines: 1, approved, window: 3 })
   [finding] = survey.findings(census) else panic("there should be one finding")
-  (survey.timelines.map(timeline => (timeline.times, timeline.lines_near)), finding.coincidences)
+  var found = copy finding.coincidences
+  if plain.ends_in_dip(lines[..finding.first.number], [finding.shape], layout.whole_line) {
+    expect found[0].verdict != :no
+    if found[0].verdict == :hidden_dip { found[0].verdict = :no }
+  }
+
+  (survey.timelines.map(timeline => (timeline.times, timeline.lines_near)), found)
 }
 
-test "what a faulty line seems to read changes no event and no verdict" (seed: u64, place: u16) {
+test "what a faulty line seems to read changes no event, and no verdict but for a dip" (
+  seed: u64,
+  place: u16,
+) {
   fault = each("?+1.2345 oz\n", "?-1.2345 oz\n", "?0. g\n")
   expect events_with_fault(seed, place, fault) == events_with_fault(seed, place, "?\n")
 }
@@ -257,7 +267,15 @@ test "with no line near an event, the answer is no, unless a finding begins in a
     for found in finding.coincidences {
       is_hidden = found.event == :zero and is_dip
       expect (found.verdict == :no) == (found.lines_near == 0 and not is_hidden)
-      expect found.verdict.words.starts_with("can't tell") == (found.lines_near == 0 and is_hidden)
+      expect (found.verdict == :hidden_dip) == (found.lines_near == 0 and is_hidden)
     }
   }
+}
+
+test "a dip goes by the last sound reading, however far back that is" {
+  (reading, verdict) =
+    each(("-1.5 g\n", coincidence.Verdict.no), ("-0.0 g\n", :hidden_dip), ("", :hidden_dip))
+  census = Census.of(reading.repeat(2) + "OL\n".repeat(70_000) + " -1.5 g\n-1.5 G\n", '\n')
+  survey = Survey.of(census, Rules { rare_lines: 1 })
+  expect survey.findings(census).map(it => it.coincidences[0].verdict) == [verdict, verdict]
 }
