@@ -1211,3 +1211,109 @@ test "a fault's dip goes by its earliest line" with scenarios {
       == CommandResult { exit_code: 1, stdout }
   })
 }
+
+test "a small slip isn't blamed on a line that never ended" with scenarios {
+  carats = "+  1.000 ct\n".repeat(3)
+  stdout = """
+    9 lines in 3 shapes. A shape is rare if it has at most 1 line.
+
+    lines  status  shape         first line
+        6  common  +__9.999_aaN  "+  1.000 ct\\n"  reads 1.000 ct
+        2  common  AAN           "OL\\n"  reads nothing
+
+    event            times  lines near
+    crossing zero        0          0%
+    changing range       0          0%
+    switching units      0          0%
+
+    Finding 1: 1 line
+      first line       "+  1.000 CT\\n"
+      found at         offset 36, line 4
+      shape            +__9.999_AAN
+      slipped from     +__9.999_aaN  (6 lines)
+      slip             `aa` became `AA` at column 10
+      crossing zero    no
+      changing range   no
+      switching units  no
+
+    1 finding.
+
+    """
+  with_tool(() => {
+    expect run_command("", "{carats}+  1.000 CT\n{carats}OL\nOL\n")
+      == CommandResult { exit_code: 1, stdout }
+  })
+}
+
+test "nor is an extra digit" with scenarios {
+  grams = "1.000 g\n".repeat(3)
+  stdout = """
+    9 lines in 3 shapes. A shape is rare if it has at most 1 line.
+
+    lines  status  shape      first line
+        6  common  9.999_aN   "1.000 g\\n"  reads 1.000 g
+        2  common  99.999_aN  "12.000 g\\n"  reads 12.000 g
+
+    event            times  lines near
+    crossing zero        0          0%
+    changing range       0          0%
+    switching units      0          0%
+
+    Fault 1: a digit is extra (1 line in 1 shape)
+      bursts at line   4
+      crossing zero    no
+      changing range   no
+      switching units  no
+      finding 1        1 line  offset 24, line 4  "123.000 g\\n"
+
+    1 finding in 1 fault.
+
+    """
+  with_tool(() => {
+    expect run_command("--faults", "{grams}123.000 g\n{grams}12.000 g\n12.000 g\n")
+      == CommandResult { exit_code: 1, stdout }
+  })
+}
+
+test "a line that lost its LF or was cut off still never ended" with scenarios {
+  line = "+  1.000 g\r\n"
+  input = "{line}{line}+  1.000 g\rOL\r\nOL\r\nOL\r\n{line}+  1.0{line}{line}"
+  stdout = """
+    8 lines in 4 shapes. A shape is rare if it has at most 1 line.
+
+    lines  status  shape         first line
+        4  common  +__9.999_aRN  "+  1.000 g\\r\\n"  reads 1.000 g
+        2  common  AARN          "OL\\r\\n"  reads nothing
+
+    event            times  lines near
+    crossing zero        0          0%
+    changing range       0          0%
+    switching units      0          0%
+
+    Finding 1: 1 line
+      first line       "+  1.000 g\\rOL\\r\\n"
+      found at         offset 24, line 3
+      shape            +__9.999_aRAARN
+      slipped from     AARN  (2 lines)
+      slip             it follows 11 bytes of a line that never ended
+      crossing zero    no
+      changing range   no
+      switching units  no
+
+    Finding 2: 1 line
+      first line       "+  1.0+  1.000 g\\r\\n"
+      found at         offset 59, line 7
+      shape            +__9.9+__9.999_aRN
+      slipped from     +__9.999_aRN  (4 lines)
+      slip             it follows 6 bytes of a line that never ended
+      crossing zero    no
+      changing range   no
+      switching units  no
+
+    2 findings.
+
+    """
+  with_tool(() => {
+    expect run_command("", input) == CommandResult { exit_code: 1, stdout }
+  })
+}
