@@ -70,6 +70,22 @@ test "padding with anything else in it may still be a line that never ended" {
   expect nearest(rare, usuals, [])?.is_joined == true
 }
 
+test "a line that never ended beats just the slips that are dearer, or that lose the tie" {
+  (first, second) = ("+__9.9_aRN", "-__9.999_aaRN")
+
+  // The prices of the first line's starts, from 2 bytes up to all but its LF.
+  for at, price in [3, 4, 5, 5, 5, 5, 2, 2] {
+    front = first[..at + 2]
+    for changed, back in ["_-_9.999", "X__9.999", "XX_9.999", "XXX9.999", "XXXX.999", "XXXXX999"] {
+      (rival, rival_cost) = ("{front}{back}_aaRN", 1 + changed)
+      shapes: List<Str> = [first, second, rival]
+      expect source(front + second, shapes) == if price <= rival_cost { 1 } else { 2 }
+      expect source(front + second, shapes, neighbors: [2])
+        == if price < rival_cost { 1 } else { 2 }
+    }
+  }
+}
+
 // One byte of noise overwrites a symbol, adds one or drops one.
 fn damaged(noise: [u8]) -> List<u8> {
   var shape = copy "AA,+__9.99_aRN".bytes
