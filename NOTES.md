@@ -61,6 +61,8 @@ SPEC.md is a short brief. These are the answers that the program assumes.
 - A shape is left unexplained unless more than half of the line is unchanged, not counting its
   ending. A symbol that only moved is unchanged. But any start or end of a usual shape is explained,
   unless it's only an ending, and so are two joined lines.
+- A line that never ended is two or more bytes that begin a usual shape, followed by a whole usual
+  shape. Its price is in README.md. Only shapes that the capture has count toward that.
 - Bytes that are only blanks and tabs are never a line that didn't end. They're ordinary slips.
 - A slip's columns are those of the usual shape, and count from 1.
 - The reading is the last number that has a decimal point or a unit, and isn't part of a date or a

@@ -22,6 +22,10 @@ The report lists the common shapes and the events, and then has a finding for ea
       changing range   no
       switching units  no
 
+The cheapest explanation wins. A slip costs 1, and 1 more for each symbol that's added, lost or
+replaced. A line that never ended costs 2 if it has all of a common or approved shape up to its
+ending, as when only an LF was lost. A shorter start costs 1, and 1 more for each byte, but at most 5.
+
 Luck alone says "coincides" up to once in 100, so among thousands of findings, some will. A shape's
 lines that come close together are one burst, and count only once toward that.
 
@@ -108,7 +112,8 @@ and all other punctuation stands for itself. A wrong value in a right shape isn'
   of a unit such as `g/cm3` aren't read. Such lines get the right shapes and findings, but may give
   the wrong events.
 - A whole number has no marked digit. `12[3] g` reads nothing, and `12/3 g` is passed over as a date.
-- Extra padding after a leading sign may be taken for a line that never ended.
+- A cut-off start and a small slip can still be taken for each other, since shapes can't always tell
+  them apart. Extra padding after a leading sign may be taken for a line that never ended.
 - A line with no unit is taken to be in its neighbor's. So `1.000 g`, `5.00`, `5.00 ct` is a change
   of range as well as a switch of units.
 - For "can't tell", only the first line is looked at, and only for a dip below zero. A finding may

@@ -4,8 +4,10 @@ import ./slips { Bounds, Slip }
 const ending = ascii_set("RN")
 const padding_symbol = ascii_set("_T")
 
-// What it costs to lose the end of a line, however much of it. That's the same as for one symbol.
-const joining_cost = 2
+// A line that lost only its ending costs the same as one symbol. A shorter start costs what any
+// extra symbols do, up to a limit.
+const lost_ending_cost = 2
+const max_cut_off_cost = 5
 
 // A shape that's common or approved, and that the capture has.
 pub data Usual { group: Int, shape: List<u8>, lines: Int, tally: Tally }
@@ -35,6 +37,7 @@ pub data Explanation {
   usual: read Usual,
   slips: List<Slip>,
   is_joined: Bool,  // the only slip is the start of another line, which never ended
+  cost: Int,
 }
 
 // Takes the cheapest explanation. Ties go to a shape in `neighbors`, the groups of the lines around
@@ -78,7 +81,7 @@ pub simd fn nearest(rare: [u8], usuals: [Usual], neighbors: [Int]) -> Explanatio
 // No explanation from this usual shape costs less.
 inline fn least_cost(rare: [u8], usual: Usual, changed: Size) -> Int {
   may_be_joined = rare.size > usual.shape.size and rare.ends_with(usual.shape)
-  if may_be_joined { min(1 + changed, joining_cost) } else { 1 + changed }
+  if may_be_joined { min(1 + changed, lost_ending_cost) } else { 1 + changed }
 }
 
 // The lowest rank wins.
@@ -90,10 +93,20 @@ fn Usual.rank(self, cost: Int, neighbors: [Int]) -> Rank {
   (cost, not neighbors.has(@group), -@lines, @group)
 }
 
-fn Explanation.rank(self, neighbors: [Int]) -> Rank { @usual.rank(@cost(), neighbors) }
+fn Explanation.rank(self, neighbors: [Int]) -> Rank { @usual.rank(@cost, neighbors) }
 
-fn Explanation.cost(self) -> Int {
-  if @is_joined { joining_cost } else { slips.cost(@slips) }
+// Returns none if the symbols can't be a line that never ended.
+fn joining_cost(front: [u8], usuals: [Usual]) -> Int? {
+  if front.size <= 1 or front.all(symbol => padding_symbol.has(symbol)) { return none }
+
+  var cost: Int? = none
+  for usual in usuals {
+    if not usual.shape.starts_with(front) { continue }
+    if front.size >= body_size(usual.shape) { return lost_ending_cost }
+    cost = min(1 + front.size, max_cut_off_cost)
+  }
+
+  cost
 }
 
 fn from_usual(rare: [u8], usual: Usual, usuals: [Usual], bounds: Bounds) -> Explanation? {
@@ -103,11 +116,11 @@ fn from_usual(rare: [u8], usual: Usual, usuals: [Usual], bounds: Bounds) -> Expl
 
   (rare_body, usual_body) = (body_size(rare), body_size(usual.shape))
   if rare_body == 0 or usual_body == 0 { return none }
-  if rare.strip_suffix(usual.shape) is some(front)
-      and front.size > 1
-      and not front.all(symbol => padding_symbol.has(symbol))
-      and usuals.any(other => other.shape.starts_with(front)) {
-    return Explanation { usual, slips: [Slip { at: 0, change: :extra(front) }], is_joined: true }
+
+  // No slips from the same shape can add that many symbols for less.
+  if rare.strip_suffix(usual.shape) is some(front) and joining_cost(front, usuals) is some(cost) {
+    slip = Slip { at: 0, change: :extra(front) }
+    return Explanation { usual, slips: [slip], is_joined: true, cost }
   }
 
   // A capture often begins and ends in the middle of a line, and then any part of it will do.
@@ -121,7 +134,7 @@ fn from_usual(rare: [u8], usual: Usual, usuals: [Usual], bounds: Bounds) -> Expl
   shared_ending = min(rare.size - rare_body, usual.shape.size - usual_body)
   if not is_part and 2 * (kept - shared_ending) <= longer { return none }
 
-  Explanation { usual, slips: found, is_joined: false }
+  Explanation { usual, cost: slips.cost(found), slips: found, is_joined: false }
 }
 
 fn body_size(shape: [u8]) -> Size { shape.trim_end_chars(ending).size }

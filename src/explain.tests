@@ -35,8 +35,16 @@ test "a line that the capture begins or ends in is related to a whole one" {
 
 test "a line that never ended is told from the one that follows it" {
   usuals = usuals_of(["-9.99_aRN", "+9.99_aRN"])
-  found = try nearest(each("-9.+9.99_aRN", "-9.99_aR+9.99_aRN"), usuals, [])
+  found = try nearest("-9.99_aR+9.99_aRN", usuals, [])
   expect found.is_joined and found.usual.group == 1
+}
+
+test "a start of three bytes ties with three extra symbols" {
+  usuals = usuals_of(["-9.99_aRN", "+9.99_aRN"])
+  found = try nearest("-9.+9.99_aRN", usuals, [1])
+  expect found.is_joined and found.usual.group == 1
+  expect (try nearest("-9.+9.99_aRN", usuals, [])).slips
+    == [Slip { at: 3, change: :extra("+9.".bytes) }]
 }
 
 test "noise before a line isn't taken for another line" {
@@ -55,7 +63,7 @@ test "any blanks and tabs before a line are ordinary slips, at their ordinary co
     rare = padding[..extra] + usual
     found = try nearest(rare, usuals, [])
     expect not found.is_joined and found.slips == slips.between(usual, rare)
-    expect found.cost() == 1 + extra
+    expect found.cost == 1 + extra
   }
 }
 
