@@ -29,6 +29,26 @@ test "more than half of the line has to be unchanged, not counting its ending" {
   expect source("AAAXXRN", ["AAA99RN"]) == 0
 }
 
+fn cost_from(usual: Str, rare: Str) -> Int? {
+  usuals = usuals_of([usual])
+  nearest(rare, usuals, [])?.cost
+}
+
+test "slips that leave too little unchanged don't rule out dearer ones" {
+  // Replacing the first three symbols would cost 4.
+  expect cost_from("+_9_aN", "XX+_aN") == 6
+}
+
+test "a damaged ending doesn't count against the rest of the line" {
+  expect cost_from("99RN", "99RXN") == 2
+  expect cost_from("999N", "9X9R") == 4
+}
+
+test "two slips are told apart in a line of 1,000 bytes, even if its usual shape is longer" {
+  label = "A".repeat(994)
+  expect cost_from("{label}99__999N", "{label}999_9N") == 4
+}
+
 test "a line that the capture begins or ends in is related to a whole one" {
   expect source(each("AA,", "A", "_aRN", "AA,+9.99_aR"), ["AA,+9.99_aRN"]) == 0
 }

@@ -1317,3 +1317,38 @@ test "a line that lost its LF or was cut off still never ended" with scenarios {
     expect run_command("", input) == CommandResult { exit_code: 1, stdout }
   })
 }
+
+test "a very short line gets its cheapest explanation" with scenarios {
+  whole = "12\r\n".repeat(3)
+  input = "{whole}-12\n{whole}"
+  stdout = """
+    9 lines in 3 shapes. A shape is rare if it has at most 1 line.
+
+    lines  status  shape    first line
+        6  common  99RN     "12\\r\\n"  reads nothing
+        2  common  -9.99RN  "-1.25\\r\\n"  reads -1.25
+
+    event            times  lines near
+    crossing zero        0          0%
+    changing range       0          0%
+    switching units      0          0%
+
+    Finding 1: 1 line
+      first line       "-12\\n"
+      found at         offset 12, line 4
+      shape            -99N
+      slipped from     99RN  (6 lines)
+      slip             a minus sign is extra at column 1
+      slip             a CR is missing at column 3
+      crossing zero    no
+      changing range   no
+      switching units  no
+
+    1 finding.
+
+    """
+  with_tool(() => {
+    expect run_command("", input + "-1.25\r\n-1.25\r\n") == CommandResult { exit_code: 1, stdout }
+    expect run_command("", input).stdout.cut_text("Finding").1 == stdout.cut_text("Finding").1
+  })
+}
