@@ -1,3 +1,5 @@
+import random { Rng }
+
 // Each shape's group is its position, and the earlier ones have more lines.
 fn usuals_of(shapes: [Str]) -> List<Usual> {
   List.filled_by(shapes.size, at => Usual.new(at, shapes[at], 100 - at))
@@ -137,4 +139,62 @@ test "stopping early finds what trying every shape does" (noises: List<List<u8>>
 
   candidates = usuals.filter_map(usual => from_usual(rare, usual, usuals, Bounds {}))
   expect nearest(rare, usuals, [2]) == candidates.min_by(found => found.rank([2]))
+}
+
+fn any_symbols(edit rng: Rng, count: Size) -> List<u8> {
+  List.filled_by(count, _ => "9_-."[rng.below(4)])
+}
+
+// A symbol of a shape that's being damaged. It counts if it's an original one, outside the ending.
+data Traced { symbol: u8, counts: Bool }
+
+// Moves or swaps symbols, or changes up to `most` of them, and returns what that costs.
+fn make_slip(edit shape: List<Traced>, edit rng: Rng, most: Size) -> Int {
+  if shape.size > 1 and rng.below(3) == 0 {
+    (at, other) = (rng.below(shape.size), rng.below(shape.size))
+    if rng.below(2) == 0 {
+      shape.swap(at, other)
+    } else {
+      moved = shape.remove(at)
+      shape.insert(other, moved)
+    }
+
+    return 1
+  }
+
+  at = rng.below(shape.size + 1)
+  (lost, added) = (min(rng.below(most + 1), shape.size - at), rng.below(most + 1))
+  shape.remove_range(at, at + lost)
+  for symbol in any_symbols(edit rng, added) { shape.insert(at, Traced { symbol, counts: false }) }
+  if lost + added == 0 { 0 } else { 1 + max(lost, added) }
+}
+
+test "slips that leave most of a line unchanged never get a dearer explanation, or none" (
+  seed: u64,
+) {
+  var rng = random.new(seed)
+  end = each("N", "RN")
+  for _ in 0..500 {
+    shapes = List.filled_by(3, _ => {
+      size = 1 + rng.below(8)
+      concat([any_symbols(edit rng, size), end])
+    })
+
+    usuals = List.filled_by(1 + rng.below(3), at => Usual.new(at, shapes[at], at))
+    traced = shapes[0].map(symbol => Traced { symbol, counts: symbol is not 'R' | 'N' })
+
+    // One of the two slips is small, as one is in any pair that costs up to 4.
+    cut = rng.below(traced.size)
+    (front_most, back_most) = [(1, 1), (2, 4), (4, 2)][rng.below(3)]
+    var front = copy traced[..cut], back = copy traced[cut..]
+    made = make_slip(edit front, edit rng, front_most) + make_slip(edit back, edit rng, back_most)
+
+    rare = (front + back).map(it => it.symbol)
+    longer = max(rare.trim_end_chars(ascii_set("RN")).size, shapes[0].size - end.size)
+    found = nearest(rare, usuals, [])
+    is_one_line = rare.find_or_end('N') >= rare.size - 1
+    if is_one_line and 2 * (front + back).count(it => it.counts) > longer {
+      expect found is some(explanation) and explanation.cost <= made
+    }
+  }
 }
