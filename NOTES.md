@@ -3,6 +3,10 @@
 ## Open questions
 SPEC.md is a short brief. These are the answers that the program assumes.
 
+- **Can three or four slips explain a finding?** No. An explanation has one slip or two, and rule 17
+  is about those, though three moves would cost only 3.
+- **Are all dearer slips looked for?** No. If two cost over 4 together and both touch more than two
+  symbols, they may be run together, and can then leave too little unchanged to explain the line.
 - **Is a shape that's both approved and suspect a finding?** No. It stays in the table as approved.
   A suspect shape counts as rare, and SPEC.md says that an approved one is never flagged for that.
 - **Which classes are there?** Digit, capital, small letter, blank, tab, CR, LF, other control byte
@@ -40,6 +44,8 @@ SPEC.md is a short brief. These are the answers that the program assumes.
 15. `--suspect` never changes the shapes or their counts, or whether a shape that I didn't list is a
     finding.
 16. Every shape on every list that I give counts, or I get an error.
+17. In a line of up to 1,000 bytes, if slips that cost up to 4 explain a finding and leave more than
+    half unchanged, I never get a dearer explanation, or none.
 
 ## Other rules
 - A last line with no ending is a line, and so is an empty one.
@@ -61,6 +67,8 @@ SPEC.md is a short brief. These are the answers that the program assumes.
 - A shape is left unexplained unless more than half of the line is unchanged, not counting its
   ending. A symbol that only moved is unchanged. But any start or end of a usual shape is explained,
   unless it's only an ending, and so are two joined lines.
+- That half is of the longer of the two shapes. Slips that leave too little unchanged don't rule out
+  others that leave enough, even dearer ones.
 - A line that never ended is two or more bytes that begin a usual shape, followed by a whole usual
   shape. Its price is in README.md. Only shapes that the capture has count toward that.
 - Bytes that are only blanks and tabs are never a line that didn't end. They're ordinary slips.

@@ -27,6 +27,11 @@ pub fn is_symbol(byte: u8) -> Bool { symbol_of(byte) == byte or "_UHTRNCX".has(b
 // No shape that a capture can have is refused in a list.
 claim every byte: u8 { is_symbol(symbol_of(byte)) }
 
+const ending = ascii_set("RN")
+
+// The size of a shape without its ending.
+pub fn body_size(shape: [u8]) -> Size { shape.trim_end_chars(ending).size }
+
 table name_of(symbol: u8) -> Str? {
   '9'  => "a digit"
   'A'  => "a capital"

@@ -1,7 +1,7 @@
 // Relates a rare shape to the usual one that it most likely slipped from.
+import ./classes { body_size }
 import ./slips { Bounds, Slip }
 
-const ending = ascii_set("RN")
 const padding_symbol = ascii_set("_T")
 
 // A line that lost only its ending costs the same as one symbol. A shorter start costs what any
@@ -123,18 +123,13 @@ fn from_usual(rare: [u8], usual: Usual, usuals: [Usual], bounds: Bounds) -> Expl
     return Explanation { usual, slips: [slip], is_joined: true, cost }
   }
 
-  // A capture often begins and ends in the middle of a line, and then any part of it will do.
+  // Any shape can be turned into any other, so most of the line has to be left as it was. But a
+  // capture often begins and ends in the middle of a line, and then any part of it will do.
   is_part = usual.shape.starts_with(rare) or usual.shape.ends_with(rare)
-  longer = max(rare_body, usual_body)
-  if not is_part and 2 * min(rare_body, usual_body) <= longer { return none }
-
-  // Any shape can be turned into any other, so most of the line has to be left as it was.
-  found = slips.between(usual.shape, rare, bounds)
-  kept = usual.shape.size - found.sum(slip => slip.change.symbols_lost())
+  min_unchanged = if is_part { 0 } else { max(rare_body, usual_body) / 2 + 1 }
   shared_ending = min(rare.size - rare_body, usual.shape.size - usual_body)
-  if not is_part and 2 * (kept - shared_ending) <= longer { return none }
+  if min(rare.size, usual.shape.size) - shared_ending < min_unchanged { return none }
 
+  found = try slips.between(usual.shape, rare, Bounds { ..bounds, min_unchanged })
   Explanation { usual, cost: slips.cost(found), slips: found, is_joined: false }
 }
-
-fn body_size(shape: [u8]) -> Size { shape.trim_end_chars(ending).size }

@@ -148,8 +148,10 @@ fn any_symbols(edit rng: Rng, count: Size) -> List<u8> {
 // A symbol of a shape that's being damaged. It counts if it's an original one, outside the ending.
 data Traced { symbol: u8, counts: Bool }
 
-// Moves or swaps symbols, or changes up to `most` of them, and returns what that costs.
-fn make_slip(edit shape: List<Traced>, edit rng: Rng, most: Size) -> Int {
+data Made { cost: Int, touched: Int }
+
+// Moves or swaps symbols, or changes up to `most` of them.
+fn make_slip(edit shape: List<Traced>, edit rng: Rng, most: Size) -> Made {
   if shape.size > 1 and rng.below(3) == 0 {
     (at, other) = (rng.below(shape.size), rng.below(shape.size))
     if rng.below(2) == 0 {
@@ -159,14 +161,15 @@ fn make_slip(edit shape: List<Traced>, edit rng: Rng, most: Size) -> Int {
       shape.insert(other, moved)
     }
 
-    return 1
+    return Made { cost: 1, touched: (at - other).abs() + 1 }
   }
 
   at = rng.below(shape.size + 1)
   (lost, added) = (min(rng.below(most + 1), shape.size - at), rng.below(most + 1))
   shape.remove_range(at, at + lost)
   for symbol in any_symbols(edit rng, added) { shape.insert(at, Traced { symbol, counts: false }) }
-  if lost + added == 0 { 0 } else { 1 + max(lost, added) }
+  touched = max(lost, added)
+  Made { cost: if touched == 0 { 0 } else { 1 + touched }, touched }
 }
 
 test "slips that leave most of a line unchanged never get a dearer explanation, or none" (
@@ -182,14 +185,19 @@ test "slips that leave most of a line unchanged never get a dearer explanation, 
 
     usuals = List.filled_by(1 + rng.below(3), at => Usual.new(at, shapes[at], at))
     traced = shapes[0].map(symbol => Traced { symbol, counts: symbol is not 'R' | 'N' })
-
-    // One of the two slips is small, as one is in any pair that costs up to 4.
     cut = rng.below(traced.size)
     (front_most, back_most) = [(1, 1), (2, 4), (4, 2)][rng.below(3)]
     var front = copy traced[..cut], back = copy traced[cut..]
-    made = make_slip(edit front, edit rng, front_most) + make_slip(edit back, edit rng, back_most)
+    first = make_slip(edit front, edit rng, front_most)
+    second = make_slip(edit back, edit rng, back_most)
+    made = first.cost + second.cost
+
+    // These may be run together, as NOTES.md says.
+    if made > 4 and min(first.touched, second.touched) > 2 { continue }
 
     rare = (front + back).map(it => it.symbol)
+    if usuals.any(usual => usual.shape == rare) { continue }
+
     longer = max(rare.trim_end_chars(ascii_set("RN")).size, shapes[0].size - end.size)
     found = nearest(rare, usuals, [])
     is_one_line = rare.find_or_end('N') >= rare.size - 1

@@ -22,7 +22,8 @@ fn slip_text(slip: Slip) -> Text {
 }
 
 fn worded(rare: Str) -> Text {
-  slips.between("-__9.9_a_RN", rare).map(slip => slip_text(slip)).join("; ")
+  found = slips.between("-__9.9_a_RN", rare) else panic("any account is allowed")
+  found.map(slip => slip_text(slip)).join("; ")
 }
 
 test "slips are put in words, with columns that count from 1" {

@@ -1,4 +1,5 @@
 // Describes how one shape differs from another, as one slip or two.
+import ./classes { body_size }
 
 // Two slips are told apart if one of them touches no more symbols than this.
 const small_slip = 2
@@ -70,31 +71,51 @@ pub spec fn turn_into(slips: [Slip], usual: [u8], rare: [u8]) -> Bool {
   }
 }
 
-// What a caller can say to shorten the search.
+// What a caller asks of an account, and can say to shorten the search.
 pub data Bounds {
+  min_unchanged: Size = 0,          // an account that leaves fewer symbols is passed over
   changed: Size = 0,                // at least this many symbols were added, lost or replaced
-  max_cost: Int = Int.max_value(),  // if every account costs more, any will do
+  max_cost: Int = Int.max_value(),  // if every account costs more, any will do, or none
 }
 
-// Returns the cheapest account that it finds. A tie goes to two slips, which leave more unchanged.
-pub fn between(usual: [u8], rare: [u8], bounds: Bounds = Bounds {}) -> List<Slip> {
-  claim turn_into(result, usual, rare)
+inline fn Bounds.allow(self, slips: [Slip], usual: [u8], rare: [u8]) -> Bool {
+  unchanged(slips, usual, rare) >= @min_unchanged
+}
+
+// How many symbols the slips leave or only move, apart from an ending that the shapes still share.
+fn unchanged(slips: [Slip], usual: [u8], rare: [u8]) -> Int {
+  usual_body = body_size(usual)
+  var kept = usual.size, ending_kept = usual.size - usual_body
+  for slip in slips {
+    lost = slip.change.symbols_lost()
+    kept -= lost
+    ending_kept -= max(slip.at + lost, usual_body) - max(slip.at, usual_body)
+  }
+
+  kept - min(ending_kept, rare.size - body_size(rare))
+}
+
+// Returns the cheapest account that it finds, of those that leave enough unchanged. A tie goes to
+// two slips.
+pub fn between(usual: [u8], rare: [u8], bounds: Bounds = Bounds {}) -> List<Slip>? {
+  claim if result is some(found) { turn_into(found, usual, rare) }
 
   shorter = min(usual.size, rare.size)
   shared = Shared { start: shared_start(usual, rare), end: shared_end(usual, rare) }
   (start, end) = (shared.start, min(shared.end, shorter - shared.start))
   only = one_slip(usual, rare, Shared { start, end }) else return []
-  least = 2 + bounds.changed
-  quick = pair_at_ends(usual, rare, shared, least, min(only.change.cost(), bounds.max_cost))
-  to_beat = if quick is some(pair) { cost(pair) } else { only.change.cost() }
-  match pair_anywhere(usual, rare, shared, least, min(to_beat - 1, bounds.max_cost)) else quick {
+  is_allowed = bounds.allow([only], usual, rare)
+  only_cost = if is_allowed { only.change.cost() } else { Int.max_value() }
+  quick = pair_at_ends(usual, rare, shared, bounds, min(only_cost, bounds.max_cost))
+  to_beat = if quick is some(pair) { cost(pair) } else { only_cost }
+  match pair_anywhere(usual, rare, shared, bounds, min(to_beat - 1, bounds.max_cost)) else quick {
     some([first, second]) => [first, second]
-    none => [only]
+    none => if is_allowed { [only] } else { none }
   }
 }
 
-// Only takes a pair that costs up to `most`, and stops at one that costs `least`.
-fn pair_at_ends(usual: [u8], rare: [u8], shared: Shared, least: Int, most: Int) -> [Slip; 2]? {
+// Only takes a pair that costs up to `most`, and stops at one that no other could beat.
+fn pair_at_ends(usual: [u8], rare: [u8], shared: Shared, bounds: Bounds, most: Int) -> [Slip; 2]? {
   proved require shared.holds_for(usual, rare)
   claim if result is some(pair) { turn_into(pair, usual, rare) }
 
@@ -105,12 +126,14 @@ fn pair_at_ends(usual: [u8], rare: [u8], shared: Shared, least: Int, most: Int) 
       early = (start + removed, start + added)
       late = (usual.size - end - removed, rare.size - end - added)
       for (usual_cut, rare_cut) in [late, early] {
-        if limit < least { return best }
+        if limit < 2 + bounds.changed { return best }
         if least_with_shift(usual, rare, rare_cut - usual_cut) > limit { continue }
 
         pair = two_slips(usual, rare, shared, usual_cut, rare_cut) else continue
         pair_cost = pair[0].change.cost() + pair[1].change.cost()
-        if pair_cost <= limit { (limit, best) = (pair_cost - 1, pair) }
+        if pair_cost <= limit and bounds.allow(pair, usual, rare) {
+          (limit, best) = (pair_cost - 1, pair)
+        }
       }
     }
   }
@@ -119,22 +142,24 @@ fn pair_at_ends(usual: [u8], rare: [u8], shared: Shared, least: Int, most: Int) 
 }
 
 // The same, for a cheap pair on the two sides of any cut.
-fn pair_anywhere(usual: [u8], rare: [u8], shared: Shared, least: Int, most: Int) -> [Slip; 2]? {
+fn pair_anywhere(usual: [u8], rare: [u8], shared: Shared, bounds: Bounds, most: Int) -> [Slip; 2]? {
   proved require shared.holds_for(usual, rare)
   claim if result is some(pair) { turn_into(pair, usual, rare) }
 
-  if usual.size > longest_searched { return none }
+  if min(usual.size, rare.size) > longest_searched { return none }
 
   var limit = min(most, cheap_pair), best: [Slip; 2]? = none
   for shift in 2 - cheap_pair..cheap_pair - 1 {
     for cut in max(-shift, 0)..min(usual.size, rare.size - shift) + 1 {
-      if limit < max(least, least_with_shift(usual, rare, shift)) { break }
+      if limit < max(2 + bounds.changed, least_with_shift(usual, rare, shift)) { break }
 
       // Cutting after a symbol that they share is no better than cutting before it.
       if usual.get(cut - 1) is some(symbol) and rare.get(cut + shift - 1) == symbol { continue }
 
       pair = two_slips(usual, rare, shared, cut, cut + shift) else continue
-      if cost(pair) <= limit { (limit, best) = (cost(pair) - 1, pair) }
+      if cost(pair) <= limit and bounds.allow(pair, usual, rare) {
+        (limit, best) = (cost(pair) - 1, pair)
+      }
     }
   }
 
@@ -252,7 +277,7 @@ inline fn Change.cost(self) -> Int {
 
 pub fn cost(slips: [Slip]) -> Int { slips.sum(slip => slip.change.cost()) }
 
-pub fn Change.symbols_lost(self) -> Int {
+fn Change.symbols_lost(self) -> Int {
   match self {
     :missing(symbols) | :replaced(symbols, _) => symbols.size
     else => 0

@@ -52,7 +52,7 @@ test "a symbol that's moved anywhere is found as one move" {
     var rare = copy usual.bytes
     symbol = rare.remove(from)
     rare.insert(to, symbol)
-    expect cost(between(usual, rare)) == if rare == usual.bytes { 0 } else { 1 }
+    expect cost(try between(usual, rare)) == if rare == usual.bytes { 0 } else { 1 }
   }
 }
 
@@ -144,6 +144,6 @@ test "no account costs more than the two slips that were really made" (seed: u64
   for cut in 1..usual.size {
     var front = copy usual[..cut], back = copy usual[cut..]
     made = make_slip(edit front, edit rng) + make_slip(edit back, edit rng)
-    expect cost(between(usual, front + back)) <= made
+    expect cost(try between(usual, front + back)) <= made
   }
 }
