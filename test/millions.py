@@ -178,6 +178,14 @@ assert {fault_name(suspected[shape]) for shape in wrong} == {
 # So is the commonest shape, which flickers with its twin at zero.
 survey(clean, suspects=["AA,+____9.999_aaRN"])
 
+# If every minus sign is misplaced, only the faulty lines show that the balance ever left zero.
+dipping = ([b"+  0.00 g\n"] * 49_999 + [b"  -0.01 g\n"]) * 20
+assert survey(dipping)["__-9.99_aN"]["crossing zero"].startswith("can't tell")
+
+# It's no dip if the balance was below zero already, even a million lines earlier.
+below = [b"-  5.00 g\n"] * 1_000 + [b"OL\n", b"Err\n"] * 500_000 + [b"  -0.01 g\n"]
+assert survey(below)["__-9.99_aN"]["crossing zero"] == "no"
+
 # A marked last place, and a temperature outside the reading's columns, change no event.
 weights = [line[:-2] for line in clean]
 events = event_rows(run(0, "--rare", "0", stdin=b"\n".join(weights)))

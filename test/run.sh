@@ -47,6 +47,11 @@ for list in missing folder; do
   diff /dev/null out
 done
 
+# The program's limits let it read each of several lists.
+printf '# wrong\raN\r' > letters
+expect_exit 1 "$PROGRAM" --rare 0 --suspect letters --suspect nothing in
+expect_text out 'Finding 1: 2 lines'
+
 to_full_disk() { "$@" > /dev/full; }
 if [ -c /dev/full ]; then
   expect_exit 3 to_full_disk "$PROGRAM" in
