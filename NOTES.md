@@ -7,8 +7,6 @@ SPEC.md is a short brief. These are the answers that the program assumes.
   is about those, though three moves would cost only 3.
 - **Are all dearer slips looked for?** No. If two cost over 4 together and both touch more than two
   symbols, they may be run together, and can then leave too little unchanged to explain the line.
-- **Is a shape that's both approved and suspect a finding?** No. It stays in the table as approved.
-  A suspect shape counts as rare, and SPEC.md says that an approved one is never flagged for that.
 - **Which classes are there?** Digit, capital, small letter, blank, tab, CR, LF, other control byte
   and non-ASCII byte. Each punctuation mark is a class of its own, so that a wrong sign or a comma
   for a point shows. The line's ending is part of its shape, so that a lost CR shows too.

@@ -24,7 +24,7 @@ The report lists the common shapes and the events, and then has a finding for ea
 
 The cheapest explanation wins. A slip costs 1, and 1 more for each symbol that's added, lost or
 replaced. A line that never ended costs 2 if it has all of a common or approved shape up to its
-ending, as when only an LF was lost. A shorter start costs 1, and 1 more for each byte, but at most 5.
+ending, as when only an LF was lost. A shorter start costs 1, and 1 more for each byte, up to 5.
 
 Luck alone says "coincides" up to once in 100, so among thousands of findings, some will. A shape's
 lines that come close together are one burst, and count only once toward that.
@@ -110,7 +110,7 @@ and all other punctuation stands for itself. A wrong value in a right shape isn'
 ## Limits
 - A sign after the number, a separator of thousands, an exponent, quoted fields and the second part
   of a unit such as `g/cm3` aren't read. Such lines get the right shapes and findings, but may give
-  the wrong events.
+  the wrong events. Some other formats are misread too, such as `12:00:01,1,000 g`.
 - A whole number has no marked digit. `12[3] g` reads nothing, and `12/3 g` is passed over as a date.
 - A cut-off start and a small slip can still be taken for each other, since shapes can't always tell
   them apart. Extra padding after a leading sign may be taken for a line that never ended.
@@ -124,6 +124,15 @@ and all other punctuation stands for itself. A wrong value in a right shape isn'
   100 "could be chance".
 - A sign that changed places with another symbol hasn't "moved" for the order of faults. Only the
   slips `a plus sign moved` and `a minus sign moved` count.
+- An explanation has one slip or two. Two that cost over 4 together may be run together if both touch
+  more than two symbols, which can leave a short line unexplained.
+- Behind a logger's time, a lost LF isn't called a line that never ended.
+- Lines more than two windows apart are separate evidence, so a short spell of cable noise
+  "coincides" more often than once in 100. The verdict goes by bursts, but its share is of lines.
+- A long run of suspect lines is all near any event that lies across it, which weakens other
+  findings' verdicts.
+- A listed shape needs its ending, or it's another shape.
+- A pipe that's cut short looks like a whole capture. A file that's been partly read counts as a pipe.
 - There's no cap on explaining. Every rare shape is tried, however long that takes.
 
 ## Speed
@@ -167,6 +176,9 @@ passes in src/plain_pass.stet and src/plain_events.stet.
   one finding for each rare shape that isn't approved, with the fewest lines first, and none for any
   other shape. The exit code after a whole report is 1 just when there's a finding.
 - **The limit** is the one from `--rare`, or else one in 10,000 of the lines, rounded up.
+- **Lists.** Every shape that's read from any of an option's lists counts, and no other does. If
+  reading one fails, the exit code is 2. Which shapes a list's text has is only tested, and so is
+  that each use of the option is kept.
 - **Suspects.** A suspect list never changes whether a shape that isn't on it is a finding.
 - **Faults.** Every finding is in exactly one fault, once, and no other shape is in any. A fault's
   count is the sum of its findings', and `stray bytes` comes last. `--faults` prints the same report
@@ -192,12 +204,14 @@ passes in src/plain_pass.stet and src/plain_events.stet.
   would be, and that a marked last place changes no event.
 - That blanks and tabs alone are never called a line that didn't end.
 - That every line near an event is marked, the counts and shares of lines near, and the verdicts.
+- That the cheapest explanation is chosen, and the price of a line that never ended.
+- Which findings and faults say "can't tell".
 - That findings with equal counts come in the capture's order.
 - Which name a finding takes, the rest of the faults' order, and that each row shows its finding's
   own number, count, line and offset.
 - That a fault's bursts and verdicts are those that its lines would have in one shape.
 - That a suspect shape's finding and fault are worded and judged as a rare one's are.
-- Reading the options and the two lists, and that the capture and line ending are those asked for.
+- Reading the options and the lists, and that the capture and line ending are those asked for.
 - The list that `--shapes` prints, the report's wording and its tables, and that lost output is
   noticed.
 

@@ -1,4 +1,6 @@
 # Reviews
+Nothing here is still open. Both bugs are fixed, and so are the dropped lists, the lists with CR alone
+and the `no` for a hidden dip. The owner settled the other points as built.
 
 ## 2027-01-08, at 49b3fef
 No bug was found.
