@@ -4,25 +4,37 @@ import server/scenarios { CommandResult, run_command, start_command }
 import ./plain
 import ./samples
 
+with scenarios
+
 const readings = "-1.5 g\n+1.5 g\n+2.0 g\n"
 const list = "-9.9_aN\nAAN  # overload\n"
 
-fn with_tool(scene: fn()) {
-  scenarios.run(main, autostart: false, files: [("capture", readings), ("list", list)], scene)
-}
+// Each file's name and contents.
+type Files = List<(Str, [u8])>
 
-test "shapes are listed with the commonest first" with scenarios {
-  with_tool(() => {
-    listed = CommandResult { stdout: "+9.9_aN  # 2\n-9.9_aN  # 1\n" }
-    expect run_command("--shapes capture") == listed
-    expect run_command("--shapes", input: readings) == listed
-    expect run_command("--shapes -", input: readings) == listed
-    expect run_command("--shapes --cr", input: "1 g\r2 g\r")
-      == CommandResult { stdout: "9_aR  # 2\n" }
+fn with_tool(files: Files, scene: fn()) {
+  scenarios.run(main, autostart: false, files: [("readings", readings), ("list", list)], () => {
+    for (name, contents) in files { scenarios.write_file(name, contents) }
+    scene()
   })
 }
 
-test "a rare shape is a finding, with its first line and where that is" with scenarios {
+// Runs the tool on a machine that has these files, as well as `readings` and `list`.
+fn run(arguments: Str, input: [u8] = [], files: Files = []) -> CommandResult {
+  var ended = CommandResult {}
+  with_tool(files, () => { ended = run_command(arguments, input) })
+  ended
+}
+
+test "shapes are listed with the commonest first" {
+  listed = CommandResult { stdout: "+9.9_aN  # 2\n-9.9_aN  # 1\n" }
+  expect run("--shapes readings") == listed
+  expect run("--shapes", input: readings) == listed
+  expect run("--shapes -", input: readings) == listed
+  expect run("--shapes --cr", input: "1 g\r2 g\r") == CommandResult { stdout: "9_aR  # 2\n" }
+}
+
+test "a rare shape is a finding, with its first line and where that is" {
   stdout = """
     3 lines in 2 shapes. A shape is rare if it has at most 1 line.
 
@@ -47,12 +59,10 @@ test "a rare shape is a finding, with its first line and where that is" with sce
     1 finding.
 
     """
-  with_tool(() => {
-    expect run_command("capture") == CommandResult { exit_code: 1, stdout }
-  })
+  expect run("readings") == CommandResult { exit_code: 1, stdout }
 }
 
-test "approved shapes are listed, even if they're never seen, and aren't findings" with scenarios {
+test "approved shapes are listed, even if they're never seen, and aren't findings" {
   stdout = """
     3 lines in 2 shapes. A shape is rare if it has at most 1 line.
 
@@ -69,39 +79,31 @@ test "approved shapes are listed, even if they're never seen, and aren't finding
     0 findings.
 
     """
-  with_tool(() => {
-    expect run_command("--approved list capture") == CommandResult { stdout }
-  })
+  expect run("--approved list readings") == CommandResult { stdout }
 }
 
-test "an approved list that's missing or has a mistake is an error" with scenarios {
-  with_tool(() => {
-    missing = "shape-survey: the approved list: \"x\": no such file or folder\n"
-    expect run_command("--approved x capture") == CommandResult { exit_code: 2, stderr: missing }
+test "an approved list that's missing or has a mistake is an error" {
+  missing = "shape-survey: the approved list: \"x\": no such file or folder\n"
+  expect run("--approved x readings") == CommandResult { exit_code: 2, stderr: missing }
 
-    mistaken = run_command("--approved capture capture")
-    expect mistaken.exit_code == 2 and mistaken.stdout == ""
-    expect mistaken.stderr.contains("line 1, column 2: this isn't the symbol of a class")
-  })
+  mistaken = run("--approved readings readings")
+  expect mistaken.exit_code == 2 and mistaken.stdout == ""
+  expect mistaken.stderr.contains("line 1, column 2: this isn't the symbol of a class")
 }
 
-test "the user can say how many lines are rare" with scenarios {
-  with_tool(() => {
-    expect run_command("--rare 0 capture").exit_code == 0
-    expect run_command("--rare 2 capture").stdout.ends_with("\n2 findings.\n")
-    expect run_command("--rare -1 capture").exit_code == 2
-  })
+test "the user can say how many lines are rare" {
+  expect run("--rare 0 readings").exit_code == 0
+  expect run("--rare 2 readings").stdout.ends_with("\n2 findings.\n")
+  expect run("--rare -1 readings").exit_code == 2
 }
 
-test "the default limit goes by the capture's lines" with scenarios {
+test "the default limit goes by the capture's lines" {
   input = "?\n?\n" + "1 g\n".repeat(9_998)
-  with_tool(() => {
-    expect run_command("", input).exit_code == 0
-    expect run_command("", input + "1 g\n").exit_code == 1
-  })
+  expect run("", input).exit_code == 0
+  expect run("", input + "1 g\n").exit_code == 1
 }
 
-test "each finding has its own count and evidence, against its own event's share" with scenarios {
+test "each finding has its own count and evidence, against its own event's share" {
   (above, below) = ("1 g\n".repeat(50), "-1 g\n".repeat(50))
   input = above + "?\n" + below + "?\n" + below + "!\n" + "-1 t\n".repeat(40) + "-1 g\n".repeat(7)
   findings = """
@@ -126,29 +128,23 @@ test "each finding has its own count and evidence, against its own event's share
     2 findings.
 
     """
-  with_tool(() => {
-    expect run_command("--rare 2", input).stdout.last_bytes(findings.size) == findings
-  })
+  expect run("--rare 2", input).stdout.last_bytes(findings.size) == findings
 }
 
-test "a finding whose lines come in bursts says how many of those are near" with scenarios {
+test "a finding whose lines come in bursts says how many of those are near" {
   input = "1 g\n".repeat(48) + "?\n?\n?\n" + "-1 g\n".repeat(48) + "?\n"
-  with_tool(() => {
-    expect run_command("--rare 4", input).stdout
-      .contains("could be chance: 3 of 4 near, in 1 of 2 bursts, against 9.0% of all lines\n")
-  })
+  expect run("--rare 4", input).stdout
+    .contains("could be chance: 3 of 4 near, in 1 of 2 bursts, against 9.0% of all lines\n")
 }
 
-test "the user can say how near an event a line has to be" with scenarios {
+test "the user can say how near an event a line has to be" {
   input = "1 g\n".repeat(500) + "?\n1 g\n1 g\n" + "1 kg\n".repeat(497)
-  with_tool(() => {
-    expect run_command("--window 2", input).stdout.contains("switching units  no\n")
-    expect run_command("", input).stdout
-      .contains("switching units  coincides: 1 of 1 near, against 0.60% of all lines\n")
-  })
+  expect run("--window 2", input).stdout.contains("switching units  no\n")
+  expect run("", input).stdout
+    .contains("switching units  coincides: 1 of 1 near, against 0.60% of all lines\n")
 }
 
-test "the table shows which number was taken for the reading" with scenarios {
+test "the table shows which number was taken for the reading" {
   input = "+ 1.000 g  21.5 C\n- 1.000 g  21.5 C\n- 1.000 g  21.6 C\n- 5.000 ct 21.6 C\n"
   stdout = """
     4 lines in 3 shapes. A shape is rare if it has at most 0 lines.
@@ -166,12 +162,10 @@ test "the table shows which number was taken for the reading" with scenarios {
     0 findings.
 
     """
-  with_tool(() => {
-    expect run_command("--rare 0 --window 1", input) == CommandResult { stdout }
-  })
+  expect run("--rare 0 --window 1", input) == CommandResult { stdout }
 }
 
-test "the user can say which columns have the reading" with scenarios {
+test "the user can say which columns have the reading" {
   input = "+ 1.000 g  21.5 C\n- 1.000 g  21.5 C\n- 1.000 g  21.6 C\n- 5.000 ct 21.6 C\n"
   stdout = """
     4 lines in 3 shapes. A shape is rare if it has at most 0 lines.
@@ -189,12 +183,10 @@ test "the user can say which columns have the reading" with scenarios {
     0 findings.
 
     """
-  with_tool(() => {
-    expect run_command("--reading 1-10 --rare 0 --window 1", input) == CommandResult { stdout }
-  })
+  expect run("--reading 1-10 --rare 0 --window 1", input) == CommandResult { stdout }
 }
 
-test "a fault outside those columns is found, and a short line gives what it has" with scenarios {
+test "a fault outside those columns is found, and a short line gives what it has" {
   input = "10:00:01-0012.50 g\n10:00:02-0012.50 g\n10;00:03-0012.50 g\n10:00:04+0012.50 g\n"
     + "10:00:05+0012.50 g\nv1.0\nv1.0\n10:00:06+0012.50 g\n"
     + "10:00:07+0012.51\n10:00:08+0012.52\n"
@@ -225,12 +217,10 @@ test "a fault outside those columns is found, and a short line gives what it has
     1 finding.
 
     """
-  with_tool(() => {
-    expect run_command("--reading 9-99 --window 1", input) == CommandResult { exit_code: 1, stdout }
-  })
+  expect run("--reading 9-99 --window 1", input) == CommandResult { exit_code: 1, stdout }
 }
 
-test "the columns have to be two whole numbers in order, from 1" with scenarios {
+test "the columns have to be two whole numbers in order, from 1" {
   columns = each(
     "9-3",
     "2-1",
@@ -249,13 +239,11 @@ test "the columns have to be two whole numbers in order, from 1" with scenarios 
     "",
     "100000000000000000001-100000000000000000000",
   )
-  with_tool(() => {
-    refused = run_command("capture --reading {columns}")
-    expect refused.exit_code == 2 and refused.stdout == "" and refused.stderr.contains("--reading")
-  })
+  refused = run("readings --reading {columns}")
+  expect refused.exit_code == 2 and refused.stdout == "" and refused.stderr.contains("--reading")
 }
 
-test "the columns may be a single one, or go any distance past the line's end" with scenarios {
+test "the columns may be a single one, or go any distance past the line's end" {
   far = "100000000000000000000"
   (columns, reading) = each(
     (Text("3-3"), "nothing"),
@@ -263,24 +251,14 @@ test "the columns may be a single one, or go any distance past the line's end" w
     ("1-{far}", "1.5 g"),
     ("{far}-{far}", "nothing"),
   )
-  with_tool(() => {
-    expect run_command("--reading {columns} capture").stdout.contains("  reads {reading}\n")
-  })
-}
-
-fn report_on(capture: [u8], options: Str) -> Text {
-  scenarios.write_file("capture", capture)
-  run = run_command("{options} capture")
-  expect run.stderr == ""
-  run.stdout
+  expect run("--reading {columns} readings").stdout.contains("  reads {reading}\n")
 }
 
 fn event_rows(report: Str) -> Text {
   report.cut_text("\nevent  ").1 else panic("the report has no events")
 }
 
-test "the events are those of the columns, as if they were the whole line" (seed: u64)
-    with scenarios {
+test "the events are those of the columns, as if they were the whole line" (seed: u64) {
   (soak, columns) = samples.soak_and_columns(seed)
   cut_out = plain.lines_of(soak, '\n').flat_map(line => {
     concat([
@@ -289,10 +267,11 @@ test "the events are those of the columns, as if they were the whole line" (seed
     ])
   })
 
-  with_tool(() => {
-    expect event_rows(report_on(soak, "--rare 0 --reading {columns.from + 1}-{columns.to}"))
-      == event_rows(report_on(cut_out, "--rare 0"))
-  })
+  reading = "--reading {columns.from + 1}-{columns.to}"
+  in_columns = run("--rare 0 {reading} capture", files: [("capture", soak)])
+  alone = run("--rare 0 capture", files: [("capture", cut_out)])
+  expect in_columns.stderr == "" and alone.stderr == ""
+  expect event_rows(in_columns.stdout) == event_rows(alone.stdout)
 }
 
 // The rows that give a shape, its count or its first line, without what that reads.
@@ -303,17 +282,20 @@ fn shape_rows(report: Str) -> List<Text> {
     .map(row => Text(row.cut_text("  reads ").0))
 }
 
-test "the columns change no shape, count or finding" (seed: u64) with scenarios {
+test "the columns change no shape, count or finding" (seed: u64) {
   (soak, columns) = samples.soak_and_columns(seed)
   reading = "--reading {columns.from + 1}-{columns.to}"
-  with_tool(() => {
-    expect report_on(soak, "--shapes {reading}") == report_on(soak, "--shapes")
-    expect shape_rows(report_on(soak, "--rare 3 {reading}"))
-      == shape_rows(report_on(soak, "--rare 3"))
-  })
+  files: Files = [("capture", soak)]
+  listed = run("--shapes capture", files: files)
+  expect listed.stderr == "" and run("--shapes {reading} capture", files: files) == listed
+
+  in_columns = run("--rare 3 {reading} capture", files: files)
+  whole = run("--rare 3 capture", files: files)
+  expect in_columns.stderr == "" and whole.stderr == ""
+  expect shape_rows(in_columns.stdout) == shape_rows(whole.stdout)
 }
 
-test "a last digit in brackets is part of the reading" with scenarios {
+test "a last digit in brackets is part of the reading" {
   input = "+ 0.00[0] g\n+ 0.00[1] g\n+   90.00 g\n+   90.00 g\n+ 5.00[5] ct\n"
   stdout = """
     5 lines in 3 shapes. A shape is rare if it has at most 0 lines.
@@ -331,12 +313,10 @@ test "a last digit in brackets is part of the reading" with scenarios {
     0 findings.
 
     """
-  with_tool(() => {
-    expect run_command("--rare 0 --window 1", input) == CommandResult { stdout }
-  })
+  expect run("--rare 0 --window 1", input) == CommandResult { stdout }
 }
 
-test "so is one after a slash" with scenarios {
+test "so is one after a slash" {
   input = "- 0.00/1 g\n- 0.00/0 g\n+ 0.00/0 g\n+  0.000 g\n+ 0.00/0 ct\n"
   stdout = """
     5 lines in 4 shapes. A shape is rare if it has at most 0 lines.
@@ -355,12 +335,10 @@ test "so is one after a slash" with scenarios {
     0 findings.
 
     """
-  with_tool(() => {
-    expect run_command("--rare 0 --window 1", input) == CommandResult { stdout }
-  })
+  expect run("--rare 0 --window 1", input) == CommandResult { stdout }
 }
 
-test "extra padding is an ordinary slip" with scenarios {
+test "extra padding is an ordinary slip" {
   input = "    1.000 g\r\n    1.000 g\r\n      1.000 g\r\n    1.000 g\r\n"
   stdout = """
     4 lines in 2 shapes. A shape is rare if it has at most 1 line.
@@ -386,44 +364,35 @@ test "extra padding is an ordinary slip" with scenarios {
     1 finding.
 
     """
-  with_tool(() => {
-    expect run_command("", input) == CommandResult { exit_code: 1, stdout }
-  })
+  expect run("", input) == CommandResult { exit_code: 1, stdout }
 }
 
-test "an empty capture is an error, from a file or a pipe" with scenarios {
+test "an empty capture is an error, from a file or a pipe" {
   command = each("", "--shapes ", "--cr ", "--approved list ") + each("", "-", "capture")
-  with_tool(() => {
-    scenarios.write_file("capture", "")
-    expect run_command(command, input: "")
-      == CommandResult { exit_code: 2, stderr: "shape-survey: the capture is empty\n" }
-  })
+  expect run(command, input: "", files: [("capture", "")])
+    == CommandResult { exit_code: 2, stderr: "shape-survey: the capture is empty\n" }
 }
 
-test "a lone line ending is still a line" with scenarios {
-  with_tool(() => {
-    expect run_command("--shapes", input: "\n") == CommandResult { stdout: "N  # 1\n" }
-    expect run_command("--shapes --cr", input: "\r") == CommandResult { stdout: "R  # 1\n" }
-    expect run_command("", input: "\n").exit_code == 1
-  })
+test "a lone line ending is still a line" {
+  expect run("--shapes", input: "\n") == CommandResult { stdout: "N  # 1\n" }
+  expect run("--shapes --cr", input: "\r") == CommandResult { stdout: "R  # 1\n" }
+  expect run("", input: "\n").exit_code == 1
 }
 
-test "a capture that's missing is an error" with scenarios {
-  with_tool(() => {
-    expect run_command("x")
-      == CommandResult { exit_code: 2, stderr: "shape-survey: \"x\": no such file or folder\n" }
-  })
+test "a capture that's missing is an error" {
+  expect run("x")
+    == CommandResult { exit_code: 2, stderr: "shape-survey: \"x\": no such file or folder\n" }
 }
 
-test "a reader that goes away ends the tool with 141" with scenarios {
-  with_tool(() => {
-    process = start_command("capture")
+test "a reader that goes away ends the tool with 141" {
+  with_tool([], () => {
+    process = start_command("readings")
     process.close_output()
     expect process.wait_for_exit(1m) == 141
   })
 }
 
-test "a slip that occurs once in each unit is one fault, which coincides" with scenarios {
+test "a slip that occurs once in each unit is one fault, which coincides" {
   input = "+  5.00 g\n".repeat(10)
     + "  -5.00 g\n"
     + "-  5.00 g\n".repeat(10)
@@ -461,13 +430,11 @@ test "a slip that occurs once in each unit is one fault, which coincides" with s
     3 findings in 1 fault.
 
     """
-  with_tool(() => {
-    scenarios.write_file("capture", input)
-    expect run_command("--faults --window 1 capture") == CommandResult { exit_code: 1, stdout }
-  })
+  expect run("--faults --window 1 capture", files: [("capture", input)])
+    == CommandResult { exit_code: 1, stdout }
 }
 
-test "with no findings there are no faults" with scenarios {
+test "with no findings there are no faults" {
   input = "+  5.000 g\n+  5.000 g\n"
   stdout = """
     2 lines in 1 shape. A shape is rare if it has at most 1 line.
@@ -483,19 +450,15 @@ test "with no findings there are no faults" with scenarios {
     0 findings in 0 faults.
 
     """
-  with_tool(() => {
-    expect run_command("--faults", input) == CommandResult { stdout }
-  })
+  expect run("--faults", input) == CommandResult { stdout }
 }
 
-test "faults and a list of shapes can't both be asked for" with scenarios {
-  with_tool(() => {
-    refused = run_command("--faults --shapes", input: "+  5.000 g\n")
-    expect refused.exit_code == 2 and refused.stdout == "" and refused.stderr.contains("--faults")
-  })
+test "faults and a list of shapes can't both be asked for" {
+  refused = run("--faults --shapes", input: "+  5.000 g\n")
+  expect refused.exit_code == 2 and refused.stdout == "" and refused.stderr.contains("--faults")
 }
 
-test "a fault's burst can have lines of several shapes" with scenarios {
+test "a fault's burst can have lines of several shapes" {
   input = "+ 5.00 g\n+ 5.00 g\n+ 5,00 g\n+ 15.00 g\n+ 15,00 g\n+ 15.00 g\n"
     + "- 15.00 g\n".repeat(4)
     + "- 15,00 g\n- 15.00 g\n"
@@ -524,12 +487,10 @@ test "a fault's burst can have lines of several shapes" with scenarios {
     3 findings in 1 fault.
 
     """
-  with_tool(() => {
-    expect run_command("--faults --window 1", input) == CommandResult { exit_code: 1, stdout }
-  })
+  expect run("--faults --window 1", input) == CommandResult { exit_code: 1, stdout }
 }
 
-test "each finding takes the first name that fits" with scenarios {
+test "each finding takes the first name that fits" {
   input = "+  5.000 g\n+  5.0\u{1}0 g\n+  5.000 g\nErr 54\n+  5.000 g\n+  5.000 \u{7f}\n"
     + "+  5.000 g\n+  5.+  5.000 g\n+  5.000 g\n\u{2}\u{3}\n+  5.000 g\n+  5.00 g\n"
     + "+  5.000 g\nOL\n+  5.000 g\n  +5.000 g\n+  5.000 g\n+  5,000 G\n+  5.000 g\n"
@@ -592,12 +553,10 @@ test "each finding takes the first name that fits" with scenarios {
     9 findings in 6 faults.
 
     """
-  with_tool(() => {
-    expect run_command("--faults --window 0", input) == CommandResult { exit_code: 1, stdout }
-  })
+  expect run("--faults --window 0", input) == CommandResult { exit_code: 1, stdout }
 }
 
-test "only the first three and the last three of many bursts are shown" with scenarios {
+test "only the first three and the last three of many bursts are shown" {
   input = "+  5.000 g\n+  5.000 g\n+  5.000 G\n".repeat(7)
     + "+  5.000 G\n"
     + "+  5.000 g\n+  5.000 g\n+  5,000 g\n".repeat(6)
@@ -629,13 +588,10 @@ test "only the first three and the last three of many bursts are shown" with sce
     2 findings in 2 faults.
 
     """
-  with_tool(() => {
-    expect run_command("--faults --rare 8 --window 0", input)
-      == CommandResult { exit_code: 1, stdout }
-  })
+  expect run("--faults --rare 8 --window 0", input) == CommandResult { exit_code: 1, stdout }
 }
 
-test "a finding's row says what it coincides with on its own" with scenarios {
+test "a finding's row says what it coincides with on its own" {
   input = "+  5.000 g\n".repeat(20)
     + "+ 90.00 g\n"
     + "+  90.00 g\n".repeat(20)
@@ -675,13 +631,10 @@ test "a finding's row says what it coincides with on its own" with scenarios {
     3 findings in 2 faults.
 
     """
-  with_tool(() => {
-    expect run_command("--faults --rare 4 --window 1", input)
-      == CommandResult { exit_code: 1, stdout }
-  })
+  expect run("--faults --rare 4 --window 1", input) == CommandResult { exit_code: 1, stdout }
 }
 
-test "bytes are stray only if the usual shape has fewer" with scenarios {
+test "bytes are stray only if the usual shape has fewer" {
   input = "+  5.0 µg\n+  5.0 µg\n  +5.0 µg\n+  5.0 µg\n +15.0 µg\n+  5.0 µg\n+  5.0 µµg\n"
     + "+  5.0 µg\n+  5.0 µ\n+  5.0 µg\n"
   stdout = """
@@ -720,11 +673,8 @@ test "bytes are stray only if the usual shape has fewer" with scenarios {
     3 findings in 3 faults.
 
     """
-  with_tool(() => {
-    scenarios.write_file("approved", "__+9.9_XXaN\n")
-    expect run_command("--faults --window 0 --approved approved", input)
-      == CommandResult { exit_code: 1, stdout }
-  })
+  expect run("--faults --window 0 --approved approved", input, [("approved", "__+9.9_XXaN\n")])
+    == CommandResult { exit_code: 1, stdout }
 }
 
 // A fault's row for a finding, as far as its first line's text, from the finding's own rows.
@@ -734,37 +684,28 @@ fn row_of(finding: Str) -> Text {
   "  finding {number.pad_end(9)}{lines}  {found_at[19..]}  {first_line[19..]}"
 }
 
-test "faults have each finding once, and change no shape, event or exit code" (seed: u64)
-    with scenarios {
+test "faults have each finding once, and change no shape, event or exit code" (seed: u64) {
   options = each("", "--rare 40 --window 0", "--rare 9 --reading 2-9", "--cr", "--approved list")
   capture = samples.soak(seed)
-  with_tool(() => {
-    scenarios.write_file("capture", capture)
-    (apart, gathered) =
-      (run_command("{options} capture"), run_command("{options} --faults capture"))
-    expect gathered.exit_code == apart.exit_code and gathered.stderr == ""
-    expect run_command("{options} --faults", input: capture) == gathered
+  apart = run("{options} capture", files: [("capture", capture)])
+  gathered = run("{options} --faults capture", files: [("capture", capture)])
+  expect gathered.exit_code == apart.exit_code and gathered.stderr == ""
+  expect run("{options} --faults", input: capture) == gathered
 
-    // The last line is left out.
-    findings = apart.stdout.trim_end().cut_last('\n').0.split_text("\nFinding ")
-    expect gathered.stdout.trim_end().cut_last('\n').0.cut_text("\nFault ").0 == findings[0]
+  // The last line is left out.
+  findings = apart.stdout.trim_end().cut_last('\n').0.split_text("\nFinding ")
+  expect gathered.stdout.trim_end().cut_last('\n').0.cut_text("\nFault ").0 == findings[0]
 
-    rows = gathered.stdout.lines()
-      .filter(row => row.starts_with("  finding "))
-      .map(row => Text(row.cut_text("  coincides with ").0))
-    expect rows.sorted() == findings[1..].map(finding => row_of(finding)).sorted()
-  })
+  rows = gathered.stdout.lines()
+    .filter(row => row.starts_with("  finding "))
+    .map(row => Text(row.cut_text("  coincides with ").0))
+  expect rows.sorted() == findings[1..].map(finding => row_of(finding)).sorted()
 }
 
 const sound = "+  5.00 g\n"
 const late_sign = "  +5.00 g\n"
 
-fn run_with_suspects(suspects: Str, options: Str, input: Str = "") -> CommandResult {
-  scenarios.write_file("listed", suspects)
-  run_command("--suspect listed {options}", input)
-}
-
-test "a suspect shape leaves the table, and is a finding like any other" with scenarios {
+test "a suspect shape leaves the table, and is a finding like any other" {
   input = (sound.repeat(8) + late_sign).repeat(3) + sound.repeat(2)
   stdout = """
     29 lines in 2 shapes. A shape is rare if it has at most 1 line or is suspect.
@@ -790,13 +731,11 @@ test "a suspect shape leaves the table, and is a finding like any other" with sc
     1 finding.
 
     """
-  with_tool(() => {
-    expect run_with_suspects("__+9.99_aN  # 3\n", "", input)
-      == CommandResult { exit_code: 1, stdout }
-  })
+  expect run("--suspect suspects", input, [("suspects", "__+9.99_aN  # 3\n")])
+    == CommandResult { exit_code: 1, stdout }
 }
 
-test "a shape that's listed twice, or is rare already, has one finding" with scenarios {
+test "a shape that's listed twice, or is rare already, has one finding" {
   suspects = "# seen on the bench\n\n__+9.99_aN\nAAN  # 2\n__+9.99_aN\n__+9.99_AN\n"
   capture = sound.repeat(4)
     + "OL\nOL\n"
@@ -848,13 +787,11 @@ test "a shape that's listed twice, or is rare already, has one finding" with sce
     3 findings.
 
     """
-  with_tool(() => {
-    scenarios.write_file("capture", capture)
-    expect run_with_suspects(suspects, "capture") == CommandResult { exit_code: 1, stdout }
-  })
+  expect run("--suspect suspects capture", files: [("suspects", suspects), ("capture", capture)])
+    == CommandResult { exit_code: 1, stdout }
 }
 
-test "a suspect shape joins the fault of its name" with scenarios {
+test "a suspect shape joins the fault of its name" {
   input = (sound.repeat(8) + late_sign).repeat(2)
     + sound.repeat(6)
     + "+  5.00 ct\n".repeat(6)
@@ -883,13 +820,11 @@ test "a suspect shape joins the fault of its name" with scenarios {
     2 findings in 1 fault.
 
     """
-  with_tool(() => {
-    expect run_with_suspects("__+9.99_aN\n", "--faults", input)
-      == CommandResult { exit_code: 1, stdout }
-  })
+  expect run("--suspect suspects --faults", input, [("suspects", "__+9.99_aN\n")])
+    == CommandResult { exit_code: 1, stdout }
 }
 
-test "even the commonest shape can be suspect, with no other rare" with scenarios {
+test "even the commonest shape can be suspect, with no other rare" {
   input = sound + late_sign.repeat(6) + sound + "OL\n"
   stdout = """
     9 lines in 3 shapes. A shape is rare if it has at most 0 lines or is suspect.
@@ -916,13 +851,11 @@ test "even the commonest shape can be suspect, with no other rare" with scenario
     1 finding.
 
     """
-  with_tool(() => {
-    expect run_with_suspects("__+9.99_aN\n", "--rare 0", input)
-      == CommandResult { exit_code: 1, stdout }
-  })
+  expect run("--suspect suspects --rare 0", input, [("suspects", "__+9.99_aN\n")])
+    == CommandResult { exit_code: 1, stdout }
 }
 
-test "a suspect list with none of the capture's shapes changes only the first line" with scenarios {
+test "a suspect list with none of the capture's shapes changes only the first line" {
   suspects = each("__+9.99_aN\n", "", "# none yet\n")
   stdout = """
     5 lines in 1 shape. A shape is rare if it has at most 1 line or is suspect.
@@ -938,37 +871,29 @@ test "a suspect list with none of the capture's shapes changes only the first li
     0 findings.
 
     """
-  with_tool(() => {
-    expect run_with_suspects(suspects, "", sound.repeat(5)) == CommandResult { stdout }
-  })
+  expect run("--suspect suspects", sound.repeat(5), [("suspects", suspects)])
+    == CommandResult { stdout }
 }
 
-test "a suspect shape is listed among the shapes like any other" with scenarios {
-  with_tool(() => {
-    expect run_with_suspects("__+9.99_aN\n", "--shapes", sound.repeat(3) + late_sign.repeat(2))
-      == CommandResult { stdout: "+__9.99_aN  # 3\n__+9.99_aN  # 2\n" }
-  })
+test "a suspect shape is listed among the shapes like any other" {
+  expect run("--suspect suspects --shapes", sound.repeat(3) + late_sign.repeat(2), [
+    ("suspects", "__+9.99_aN\n"),
+  ]) == CommandResult { stdout: "+__9.99_aN  # 3\n__+9.99_aN  # 2\n" }
 }
 
-test "a suspect list that's missing or has a mistake is an error" with scenarios {
+test "a suspect list that's missing or has a mistake is an error" {
   view = each("", "--shapes", "--faults")
   missing = "shape-survey: the suspect list: \"x\": no such file or folder\n"
   mistaken =
     "shape-survey: the suspect list: \"line 1, column 4: this isn't the symbol of a class\"\n"
-  with_tool(() => {
-    expect run_command("--suspect x {view} capture")
-      == CommandResult { exit_code: 2, stderr: missing }
-    expect run_with_suspects("__+5.00_gN\n", view, sound.repeat(3))
-      == CommandResult { exit_code: 2, stderr: mistaken }
-  })
+  expect run("--suspect x {view} readings") == CommandResult { exit_code: 2, stderr: missing }
+  expect run("--suspect suspects {view}", sound.repeat(3), [("suspects", "__+5.00_gN\n")])
+    == CommandResult { exit_code: 2, stderr: mistaken }
 }
 
-test "a shape that's on both lists stays in the table as approved" with scenarios {
-  with_tool(() => {
-    stdout =
-      run_command("--approved list capture").stdout.replace("1 line.", "1 line or is suspect.")
-    expect run_command("--approved list --suspect list capture") == CommandResult { stdout }
-  })
+test "a shape that's on both lists stays in the table as approved" {
+  stdout = run("--approved list readings").stdout.replace("1 line.", "1 line or is suspect.")
+  expect run("--approved list --suspect list readings") == CommandResult { stdout }
 }
 
 // Leaves out the first line and the table's statuses, with their padding.
@@ -978,8 +903,7 @@ fn without_statuses(report: Str) -> List<Text> {
   })
 }
 
-test "suspect shapes are reported as rare ones are, and flag no other" (seed: u64, picks: u8)
-    with scenarios {
+test "suspect shapes are reported as rare ones are, and flag no other" (seed: u64, picks: u8) {
   options = each("", "--faults", "--window 0 --reading 2-9")
   capture = samples.soak(seed)
   var suspects: Text = "", unflagged: Text = ""
@@ -992,18 +916,16 @@ test "suspect shapes are reported as rare ones are, and flag no other" (seed: u6
     }
   }
 
-  with_tool(() => {
-    scenarios.write_file("capture", capture)
-    found = run_with_suspects(suspects, "--rare 2 {options} capture")
-    expect run_command("--suspect listed --rare 2 {options}", input: capture) == found
-    expect run_with_suspects(suspects, "--shapes capture") == run_command("--shapes capture")
+  files: Files = [("capture", capture), ("suspects", suspects), ("unflagged", unflagged)]
+  found = run("--suspect suspects --rare 2 {options} capture", files: files)
+  expect run("--suspect suspects --rare 2 {options}", input: capture, files: files) == found
+  expect run("--suspect suspects --shapes capture", files: files)
+    == run("--shapes capture", files: files)
 
-    // The same shapes are flagged without the option, if every shape is rare and the rest approved.
-    scenarios.write_file("unflagged", unflagged)
-    as_rare = run_command("--approved unflagged --rare {capture.size} {options} capture")
-    expect found.exit_code == as_rare.exit_code and found.stderr == ""
-    expect without_statuses(found.stdout) == without_statuses(as_rare.stdout)
-  })
+  // The same shapes are flagged without the option, if every shape is rare and the rest approved.
+  as_rare = run("--approved unflagged --rare {capture.size} {options} capture", files: files)
+  expect found.exit_code == as_rare.exit_code and found.stderr == ""
+  expect without_statuses(found.stdout) == without_statuses(as_rare.stdout)
 }
 
 // Two of its shapes are wrong but common, and two are sound but rare.
@@ -1050,22 +972,21 @@ const mixed_report = """
 
   """
 
-test "each kind of list can be given several times" with scenarios {
+test "each kind of list can be given several times" {
   options = each(
     "--suspect signs --approved overload --suspect commas --approved errors",
     "--approved errors --approved overload --suspect commas --suspect signs",
   )
-  with_tool(() => {
-    scenarios.write_file("signs", "__+9.99_aN")
-    scenarios.write_file("commas", "+__9,99_aN\n")
-    scenarios.write_file("overload", "AAN\n")
-    scenarios.write_file("errors", "Aaa_9N\n")
-    expect run_command(options, input: mixed_capture)
-      == CommandResult { exit_code: 1, stdout: mixed_report }
-  })
+  files: Files = [
+    ("signs", "__+9.99_aN"),
+    ("commas", "+__9,99_aN\n"),
+    ("overload", "AAN\n"),
+    ("errors", "Aaa_9N\n"),
+  ]
+  expect run(options, mixed_capture, files) == CommandResult { exit_code: 1, stdout: mixed_report }
 }
 
-test "shapes count the same however they're dealt out among lists" (seed: u64) with scenarios {
+test "shapes count the same however they're dealt out among lists" (seed: u64) {
   (option, rare) = each(("--suspect", 0), ("--approved", 1_000))
   capture = samples.soak(seed)
   var rng = random.new(seed), lists = List.filled(2 + rng.below(3), List<Text>())
@@ -1073,40 +994,40 @@ test "shapes count the same however they're dealt out among lists" (seed: u64) w
     for _ in 0..rng.below(3) { lists[rng.below(lists.size)].push(group.shape.utf8_lossy()) }
   }
 
-  with_tool(() => {
-    var options = "--rare {rare}"
-    for at, shapes in lists {
-      scenarios.write_file("part{at}", shapes.join("\n"))
-      options.add(" {option} part{at}")
-    }
+  parts = List.filled_by(lists.size, at => (Text("part{at}"), lists[at].join("\n")))
+  whole = lists.flat_map(shapes => shapes).join("\n")
+  var options = "--rare {rare}", files: Files = [("capture", capture), ("whole", whole)]
+  for (name, shapes) in parts {
+    files.push((name, shapes))
+    options.add(" {option} {name}")
+  }
 
-    scenarios.write_file("whole", lists.flat_map(shapes => shapes).join("\n"))
-    expect report_on(capture, options) == report_on(capture, "--rare {rare} {option} whole")
-  })
+  dealt_out = run("{options} capture", files: files)
+  expect dealt_out.stderr == ""
+  expect dealt_out == run("--rare {rare} {option} whole capture", files: files)
 }
 
-test "a bad list is an error that names it, wherever it is among the others" with scenarios {
-  (kind, bad) = (each("approved", "suspect"), each("missing", "capture"))
+test "a bad list is an error that names it, wherever it is among the others" {
+  (kind, bad) = (each("approved", "suspect"), each("missing", "readings"))
   var files: List<Str> = ["list", "list"]
   files.insert(each(0..=2), bad)
-  with_tool(() => {
-    run = run_command(files.map(file => Text("--{kind} {file}")).join(" "), input: readings)
-    expect run.exit_code == 2 and run.stdout == ""
-    expect run.stderr.replace("\"", "").starts_with("shape-survey: the {kind} list: {bad}: ")
-  })
+  refused = run(files.map(file => Text("--{kind} {file}")).join(" "), input: readings)
+  expect refused.exit_code == 2 and refused.stdout == ""
+  expect refused.stderr.replace("\"", "").starts_with("shape-survey: the {kind} list: {bad}: ")
 }
 
-test "a list's lines may end with CR alone" with scenarios {
-  with_tool(() => {
-    scenarios.write_file("suspect", "# wrong shapes\r__+9.99_aN  # 3\r+__9,99_aN  # 2\r")
-    scenarios.write_file("approved", "# sound\r\nAAN\rAaa_9N\r")
-    expect run_command("--suspect suspect --approved approved", input: mixed_capture)
-      == CommandResult { exit_code: 1, stdout: mixed_report }
-    expect run_with_suspects("# wrong\r9_aR\r", "--cr", "1 g\r1 g\r").exit_code == 1
-  })
+test "a list's lines may end with CR alone" {
+  files: Files = [
+    ("suspect", "# wrong shapes\r__+9.99_aN  # 3\r+__9,99_aN  # 2\r"),
+    ("approved", "# sound\r\nAAN\rAaa_9N\r"),
+  ]
+  expect run("--suspect suspect --approved approved", mixed_capture, files)
+    == CommandResult { exit_code: 1, stdout: mixed_report }
+  expect run("--suspect suspects --cr", "1 g\r1 g\r", [("suspects", "# wrong\r9_aR\r")]).exit_code
+    == 1
 }
 
-test "a finding that dips below zero can't be said not to cross it" with scenarios {
+test "a finding that dips below zero can't be said not to cross it" {
   (resting, below) = ("+  0.00 g\n", "-  5.00 g\n")
   input = [
     resting.repeat(4) + "  -0.01 g\n",
@@ -1170,12 +1091,10 @@ test "a finding that dips below zero can't be said not to cross it" with scenari
     4 findings.
 
     """
-  with_tool(() => {
-    expect run_command("--window 1", input) == CommandResult { exit_code: 1, stdout }
-  })
+  expect run("--window 1", input) == CommandResult { exit_code: 1, stdout }
 }
 
-test "a fault's dip goes by its earliest line" with scenarios {
+test "a fault's dip goes by its earliest line" {
   (above, below) = ("+  1.00 g\n".repeat(4), "-  5.00 g\n")
   input = [
     above + " -12.00 g\n",
@@ -1206,13 +1125,11 @@ test "a fault's dip goes by its earliest line" with scenarios {
     2 findings in 1 fault.
 
     """
-  with_tool(() => {
-    expect run_with_suspects("__-9.99_aN\n", "--faults --window 1", input)
-      == CommandResult { exit_code: 1, stdout }
-  })
+  expect run("--suspect suspects --faults --window 1", input, [("suspects", "__-9.99_aN\n")])
+    == CommandResult { exit_code: 1, stdout }
 }
 
-test "a small slip isn't blamed on a line that never ended" with scenarios {
+test "a small slip isn't blamed on a line that never ended" {
   carats = "+  1.000 ct\n".repeat(3)
   stdout = """
     9 lines in 3 shapes. A shape is rare if it has at most 1 line.
@@ -1239,13 +1156,10 @@ test "a small slip isn't blamed on a line that never ended" with scenarios {
     1 finding.
 
     """
-  with_tool(() => {
-    expect run_command("", "{carats}+  1.000 CT\n{carats}OL\nOL\n")
-      == CommandResult { exit_code: 1, stdout }
-  })
+  expect run("", "{carats}+  1.000 CT\n{carats}OL\nOL\n") == CommandResult { exit_code: 1, stdout }
 }
 
-test "nor is an extra digit" with scenarios {
+test "nor is an extra digit" {
   grams = "1.000 g\n".repeat(3)
   stdout = """
     9 lines in 3 shapes. A shape is rare if it has at most 1 line.
@@ -1269,13 +1183,11 @@ test "nor is an extra digit" with scenarios {
     1 finding in 1 fault.
 
     """
-  with_tool(() => {
-    expect run_command("--faults", "{grams}123.000 g\n{grams}12.000 g\n12.000 g\n")
-      == CommandResult { exit_code: 1, stdout }
-  })
+  expect run("--faults", "{grams}123.000 g\n{grams}12.000 g\n12.000 g\n")
+    == CommandResult { exit_code: 1, stdout }
 }
 
-test "a line that lost its LF or was cut off still never ended" with scenarios {
+test "a line that lost its LF or was cut off still never ended" {
   line = "+  1.000 g\r\n"
   input = "{line}{line}+  1.000 g\rOL\r\nOL\r\nOL\r\n{line}+  1.0{line}{line}"
   stdout = """
@@ -1313,12 +1225,10 @@ test "a line that lost its LF or was cut off still never ended" with scenarios {
     2 findings.
 
     """
-  with_tool(() => {
-    expect run_command("", input) == CommandResult { exit_code: 1, stdout }
-  })
+  expect run("", input) == CommandResult { exit_code: 1, stdout }
 }
 
-test "a very short line gets its cheapest explanation" with scenarios {
+test "a very short line gets its cheapest explanation" {
   whole = "12\r\n".repeat(3)
   input = "{whole}-12\n{whole}"
   stdout = """
@@ -1347,8 +1257,6 @@ test "a very short line gets its cheapest explanation" with scenarios {
     1 finding.
 
     """
-  with_tool(() => {
-    expect run_command("", input + "-1.25\r\n-1.25\r\n") == CommandResult { exit_code: 1, stdout }
-    expect run_command("", input).stdout.cut_text("Finding").1 == stdout.cut_text("Finding").1
-  })
+  expect run("", input + "-1.25\r\n-1.25\r\n") == CommandResult { exit_code: 1, stdout }
+  expect run("", input).stdout.cut_text("Finding").1 == stdout.cut_text("Finding").1
 }
