@@ -26,6 +26,27 @@ fn run(arguments: Str, input: [u8] = [], files: Files = []) -> CommandResult {
   ended
 }
 
+// How many times an event happened, and the share of lines near it.
+type EventRow = (Int, Str)
+
+fn event_table(
+  zero: EventRow = (0, "0%"),
+  range: EventRow = (0, "0%"),
+  unit: EventRow = (0, "0%"),
+) -> Text {
+  """
+    event            times  lines near
+    crossing zero    {zero.0.with_commas().pad_start(5)}  {zero.1.pad_start(10)}
+    changing range   {range.0.with_commas().pad_start(5)}  {range.1.pad_start(10)}
+    switching units  {unit.0.with_commas().pad_start(5)}  {unit.1.pad_start(10)}
+    """
+}
+
+// A finding's or a fault's rows for the events. The caller indents the first.
+fn verdicts(zero: Str = "no", range: Str = "no", unit: Str = "no") -> Text {
+  "crossing zero    {zero}\n  changing range   {range}\n  switching units  {unit}"
+}
+
 test "shapes are listed with the commonest first" {
   listed = CommandResult { stdout: "+9.9_aN  # 2\n-9.9_aN  # 1\n" }
   expect run("--shapes readings") == listed
@@ -34,6 +55,7 @@ test "shapes are listed with the commonest first" {
   expect run("--shapes --cr", input: "1 g\r2 g\r") == CommandResult { stdout: "9_aR  # 2\n" }
 }
 
+// This one report is written out in full.
 test "a rare shape is a finding, with its first line and where that is" {
   stdout = """
     3 lines in 2 shapes. A shape is rare if it has at most 1 line.
@@ -71,10 +93,7 @@ test "approved shapes are listed, even if they're never seen, and aren't finding
         1  approved  -9.9_aN  "-1.5 g\\n"  reads -1.5 g
         0  approved  AAN      never seen
 
-    event            times  lines near
-    crossing zero        1        100%
-    changing range       0          0%
-    switching units      0          0%
+    {event_table(zero: (1, "100%"))}
 
     0 findings.
 
@@ -112,18 +131,14 @@ test "each finding has its own count and evidence, against its own event's share
       found at         offset 704, line 153
       shape            !N
       slipped from     no common or approved shape
-      crossing zero    no
-      changing range   no
-      switching units  could be chance: 1 of 1 near, against 6.5% of all lines
+      {verdicts(unit: "could be chance: 1 of 1 near, against 6.5% of all lines")}
 
     Finding 2: 2 lines
       first line       "?\\n"
       found at         offset 200, line 51
       shape            ?N
       slipped from     no common or approved shape
-      crossing zero    could be chance: 1 of 2 near, against 3.5% of all lines
-      changing range   no
-      switching units  no
+      {verdicts(zero: "could be chance: 1 of 2 near, against 3.5% of all lines")}
 
     2 findings.
 
@@ -154,10 +169,7 @@ test "the table shows which number was taken for the reading" {
         1  common  +_9.999_a__99.9_AN  "+ 1.000 g  21.5 C\\n"  reads 21.5 C
         1  common  -_9.999_aa_99.9_AN  "- 5.000 ct 21.6 C\\n"  reads 21.6 C
 
-    event            times  lines near
-    crossing zero        0          0%
-    changing range       0          0%
-    switching units      0          0%
+    {event_table()}
 
     0 findings.
 
@@ -175,10 +187,7 @@ test "the user can say which columns have the reading" {
         1  common  +_9.999_a__99.9_AN  "+ 1.000 g  21.5 C\\n"  reads 1.000 g
         1  common  -_9.999_aa_99.9_AN  "- 5.000 ct 21.6 C\\n"  reads -5.000 ct
 
-    event            times  lines near
-    crossing zero        1         50%
-    changing range       0          0%
-    switching units      1         50%
+    {event_table(zero: (1, "50%"), unit: (1, "50%"))}
 
     0 findings.
 
@@ -199,10 +208,7 @@ test "a fault outside those columns is found, and a short line gives what it has
         2  common  a9.9N                "v1.0\\n"  reads nothing
         2  common  99:99:99+9999.99N    "10:00:07+0012.51\\n"  reads 0012.51
 
-    event            times  lines near
-    crossing zero        1         30%
-    changing range       0          0%
-    switching units      0          0%
+    {event_table(zero: (1, "30%"))}
 
     Finding 1: 1 line
       first line       "10;00:03-0012.50 g\\n"
@@ -210,9 +216,7 @@ test "a fault outside those columns is found, and a short line gives what it has
       shape            99;99:99-9999.99_aN
       slipped from     99:99:99-9999.99_aN  (2 lines)
       slip             `:` became `;` at column 3
-      crossing zero    could be chance: 1 of 1 near, against 30% of all lines
-      changing range   no
-      switching units  no
+      {verdicts(zero: "could be chance: 1 of 1 near, against 30% of all lines")}
 
     1 finding.
 
@@ -305,10 +309,7 @@ test "a last digit in brackets is part of the reading" {
         2  common  +___99.99_aN   "+   90.00 g\\n"  reads 90.00 g
         1  common  +_9.99[9]_aaN  "+ 5.00[5] ct\\n"  reads 5.00[5] ct
 
-    event            times  lines near
-    crossing zero        1         40%
-    changing range       1         40%
-    switching units      1         40%
+    {event_table(zero: (1, "40%"), range: (1, "40%"), unit: (1, "40%"))}
 
     0 findings.
 
@@ -327,10 +328,7 @@ test "so is one after a slash" {
         1  common  +__9.999_aN   "+  0.000 g\\n"  reads 0.000 g
         1  common  +_9.99/9_aaN  "+ 0.00/0 ct\\n"  reads 0.00/0 ct
 
-    event            times  lines near
-    crossing zero        1         40%
-    changing range       0          0%
-    switching units      1         40%
+    {event_table(zero: (1, "40%"), unit: (1, "40%"))}
 
     0 findings.
 
@@ -346,10 +344,7 @@ test "extra padding is an ordinary slip" {
     lines  status  shape          first line
         3  common  ____9.999_aRN  "    1.000 g\\r\\n"  reads 1.000 g
 
-    event            times  lines near
-    crossing zero        0          0%
-    changing range       0          0%
-    switching units      0          0%
+    {event_table()}
 
     Finding 1: 1 line
       first line       "      1.000 g\\r\\n"
@@ -357,9 +352,7 @@ test "extra padding is an ordinary slip" {
       shape            ______9.999_aRN
       slipped from     ____9.999_aRN  (3 lines)
       slip             `__` is extra at column 5
-      crossing zero    no
-      changing range   no
-      switching units  no
+      {verdicts()}
 
     1 finding.
 
@@ -413,16 +406,11 @@ test "a slip that occurs once in each unit is one fault, which coincides" {
        10  common  +__9.99_aaaN  "+  5.00 ozt\\n"  reads 5.00 ozt
        10  common  -__9.99_aaaN  "-  5.00 ozt\\n"  reads -5.00 ozt
 
-    event            times  lines near
-    crossing zero        3         14%
-    changing range       0          0%
-    switching units      2        6.3%
+    {event_table(zero: (3, "14%"), unit: (2, "6.3%"))}
 
     Fault 1: a minus sign moved (3 lines in 3 shapes)
       bursts at line   11, 32, 53
-      crossing zero    coincides: 3 of 3 near, against 14% of all lines
-      changing range   no
-      switching units  no
+      {verdicts(zero: "coincides: 3 of 3 near, against 14% of all lines")}
       finding 1        1 line  offset 100, line 11  "  -5.00 g\\n"
       finding 2        1 line  offset 320, line 32  "  -5.00 ct\\n"
       finding 3        1 line  offset 561, line 53  "  -5.00 ozt\\n"
@@ -442,10 +430,7 @@ test "with no findings there are no faults" {
     lines  status  shape        first line
         2  common  +__9.999_aN  "+  5.000 g\\n"  reads 5.000 g
 
-    event            times  lines near
-    crossing zero        0          0%
-    changing range       0          0%
-    switching units      0          0%
+    {event_table()}
 
     0 findings in 0 faults.
 
@@ -470,16 +455,11 @@ test "a fault's burst can have lines of several shapes" {
         2  common  +_9.99_aN   "+ 5.00 g\\n"  reads 5.00 g
         2  common  +_99.99_aN  "+ 15.00 g\\n"  reads 15.00 g
 
-    event            times  lines near
-    crossing zero        1         17%
-    changing range       0          0%
-    switching units      0          0%
+    {event_table(zero: (1, "17%"))}
 
     Fault 1: a point became a comma (3 lines in 3 shapes)
       bursts at line   3, 11
-      crossing zero    no
-      changing range   no
-      switching units  no
+      {verdicts()}
       finding 1        1 line  offset 18, line 3  "+ 5,00 g\\n"
       finding 2        1 line  offset 37, line 5  "+ 15,00 g\\n"
       finding 3        1 line  offset 97, line 11  "- 15,00 g\\n"
@@ -500,52 +480,37 @@ test "each finding takes the first name that fits" {
     lines  status  shape        first line
        10  common  +__9.999_aN  "+  5.000 g\\n"  reads 5.000 g
 
-    event            times  lines near
-    crossing zero        0          0%
-    changing range       0          0%
-    switching units      0          0%
+    {event_table()}
 
     Fault 1: a plus sign moved (1 line in 1 shape)
       bursts at line   16
-      crossing zero    no
-      changing range   no
-      switching units  no
+      {verdicts()}
       finding 8        1 line  offset 149, line 16  "  +5.000 g\\n"
 
     Fault 2: unexplained (2 lines in 2 shapes)
       bursts at line   4, 14
-      crossing zero    no
-      changing range   no
-      switching units  no
+      {verdicts()}
       finding 2        1 line  offset 33, line 4  "Err 54\\n"
       finding 7        1 line  offset 135, line 14  "OL\\n"
 
     Fault 3: a line never ended (1 line in 1 shape)
       bursts at line   8
-      crossing zero    no
-      changing range   no
-      switching units  no
+      {verdicts()}
       finding 4        1 line  offset 73, line 8  "+  5.+  5.000 g\\n"
 
     Fault 4: a digit is missing (1 line in 1 shape)
       bursts at line   12
-      crossing zero    no
-      changing range   no
-      switching units  no
+      {verdicts()}
       finding 6        1 line  offset 114, line 12  "+  5.00 g\\n"
 
     Fault 5: a point became a comma and a small letter became a capital (1 line in 1 shape)
       bursts at line   18
-      crossing zero    no
-      changing range   no
-      switching units  no
+      {verdicts()}
       finding 9        1 line  offset 171, line 18  "+  5,000 G\\n"
 
     Fault 6: stray bytes (3 lines in 3 shapes)
       bursts at line   2, 6, 10
-      crossing zero    no
-      changing range   no
-      switching units  no
+      {verdicts()}
       finding 1        1 line  offset 11, line 2  "+  5.0\\x010 g\\n"
       finding 3        1 line  offset 51, line 6  "+  5.000 \\x7f\\n"
       finding 5        1 line  offset 100, line 10  "\\x02\\x03\\n"
@@ -566,23 +531,16 @@ test "only the first three and the last three of many bursts are shown" {
     lines  status  shape        first line
        26  common  +__9.999_aN  "+  5.000 g\\n"  reads 5.000 g
 
-    event            times  lines near
-    crossing zero        0          0%
-    changing range       0          0%
-    switching units      0          0%
+    {event_table()}
 
     Fault 1: a small letter became a capital (8 lines in 1 shape)
       bursts at line   3, 6, 9, ..., 15, 18, 21
-      crossing zero    no
-      changing range   no
-      switching units  no
+      {verdicts()}
       finding 2        8 lines  offset 22, line 3  "+  5.000 G\\n"
 
     Fault 2: a point became a comma (6 lines in 1 shape)
       bursts at line   25, 28, 31, 34, 37, 40
-      crossing zero    no
-      changing range   no
-      switching units  no
+      {verdicts()}
       finding 1        6 lines  offset 264, line 25  "+  5,000 g\\n"
 
     2 findings in 2 faults.
@@ -608,23 +566,16 @@ test "a finding's row says what it coincides with on its own" {
        49  common  +__9.999_aN  "+  5.000 g\\n"  reads 5.000 g
        20  common  +__99.99_aN  "+  90.00 g\\n"  reads 90.00 g
 
-    event            times  lines near
-    crossing zero        0          0%
-    changing range       2        7.9%
-    switching units      0          0%
+    {event_table(range: (2, "7.9%"))}
 
     Fault 1: a small letter became a capital (4 lines in 1 shape)
       bursts at line   64
-      crossing zero    no
-      changing range   no
-      switching units  no
+      {verdicts()}
       finding 3        4 lines  offset 690, line 64  "+  5.000 G\\n"
 
     Fault 2: a blank is missing (3 lines in 2 shapes)
       bursts at line   21, 42, 53
-      crossing zero    no
-      changing range   could be chance: 2 of 3 near, against 7.9% of all lines
-      switching units  no
+      {verdicts(range: "could be chance: 2 of 3 near, against 7.9% of all lines")}
       finding 2        2 lines  offset 220, line 21  "+ 90.00 g\\n"  coincides with changing range
       finding 1        1 line  offset 570, line 53  "+ 5.000 g\\n"
 
@@ -644,30 +595,21 @@ test "bytes are stray only if the usual shape has fewer" {
         6  common    +__9.9_XXaN  "+  5.0 \\xc2\\xb5g\\n"  reads 5.0 \\xc2\\xb5g
         1  approved  __+9.9_XXaN  "  +5.0 \\xc2\\xb5g\\n"  reads 5.0 \\xc2\\xb5g
 
-    event            times  lines near
-    crossing zero        0          0%
-    changing range       0          0%
-    switching units      0          0%
+    {event_table()}
 
     Fault 1: a plus sign moved and a blank became a digit (1 line in 1 shape)
       bursts at line   5
-      crossing zero    no
-      changing range   no
-      switching units  no
+      {verdicts()}
       finding 1        1 line  offset 44, line 5  " +15.0 \\xc2\\xb5g\\n"
 
     Fault 2: a small letter is missing (1 line in 1 shape)
       bursts at line   9
-      crossing zero    no
-      changing range   no
-      switching units  no
+      {verdicts()}
       finding 3        1 line  offset 90, line 9  "+  5.0 \\xc2\\xb5\\n"
 
     Fault 3: stray bytes (1 line in 1 shape)
       bursts at line   7
-      crossing zero    no
-      changing range   no
-      switching units  no
+      {verdicts()}
       finding 2        1 line  offset 66, line 7  "+  5.0 \\xc2\\xb5\\xc2\\xb5g\\n"
 
     3 findings in 3 faults.
@@ -713,10 +655,7 @@ test "a suspect shape leaves the table, and is a finding like any other" {
     lines  status  shape       first line
        26  common  +__9.99_aN  "+  5.00 g\\n"  reads 5.00 g
 
-    event            times  lines near
-    crossing zero        0          0%
-    changing range       0          0%
-    switching units      0          0%
+    {event_table()}
 
     Finding 1: 3 lines
       first line       "  +5.00 g\\n"
@@ -724,9 +663,7 @@ test "a suspect shape leaves the table, and is a finding like any other" {
       shape            __+9.99_aN
       slipped from     +__9.99_aN  (26 lines)
       slip             a plus sign moved from column 1 to 3
-      crossing zero    no
-      changing range   no
-      switching units  no
+      {verdicts()}
 
     1 finding.
 
@@ -749,10 +686,7 @@ test "a shape that's listed twice, or is rare already, has one finding" {
     lines  status  shape       first line
        10  common  +__9.99_aN  "+  5.00 g\\n"  reads 5.00 g
 
-    event            times  lines near
-    crossing zero        0          0%
-    changing range       0          0%
-    switching units      0          0%
+    {event_table()}
 
     Finding 1: 1 line
       first line       "  +5.00 G\\n"
@@ -761,18 +695,14 @@ test "a shape that's listed twice, or is rare already, has one finding" {
       slipped from     +__9.99_aN  (10 lines)
       slip             a plus sign moved from column 1 to 3
       slip             a small letter became a capital at column 9
-      crossing zero    no
-      changing range   no
-      switching units  no
+      {verdicts()}
 
     Finding 2: 2 lines
       first line       "OL\\n"
       found at         offset 40, line 5
       shape            AAN
       slipped from     no common or approved shape
-      crossing zero    no
-      changing range   no
-      switching units  no
+      {verdicts()}
 
     Finding 3: 2 lines
       first line       "  +5.00 g\\n"
@@ -780,9 +710,7 @@ test "a shape that's listed twice, or is rare already, has one finding" {
       shape            __+9.99_aN
       slipped from     +__9.99_aN  (10 lines)
       slip             a plus sign moved from column 1 to 3
-      crossing zero    no
-      changing range   no
-      switching units  no
+      {verdicts()}
 
     3 findings.
 
@@ -804,16 +732,11 @@ test "a suspect shape joins the fault of its name" {
        22  common  +__9.99_aN   "+  5.00 g\\n"  reads 5.00 g
         9  common  +__9.99_aaN  "+  5.00 ct\\n"  reads 5.00 ct
 
-    event            times  lines near
-    crossing zero        0          0%
-    changing range       0          0%
-    switching units      1         18%
+    {event_table(unit: (1, "18%"))}
 
     Fault 1: a plus sign moved (3 lines in 2 shapes)
       bursts at line   9, 18, 31
-      crossing zero    no
-      changing range   no
-      switching units  no
+      {verdicts()}
       finding 2        2 lines  offset 80, line 9  "  +5.00 g\\n"
       finding 1        1 line  offset 306, line 31  "  +5.00 ct\\n"
 
@@ -833,10 +756,7 @@ test "even the commonest shape can be suspect, with no other rare" {
         2  common  +__9.99_aN  "+  5.00 g\\n"  reads 5.00 g
         1  common  AAN         "OL\\n"  reads nothing
 
-    event            times  lines near
-    crossing zero        0          0%
-    changing range       0          0%
-    switching units      0          0%
+    {event_table()}
 
     Finding 1: 6 lines
       first line       "  +5.00 g\\n"
@@ -844,9 +764,7 @@ test "even the commonest shape can be suspect, with no other rare" {
       shape            __+9.99_aN
       slipped from     +__9.99_aN  (2 lines)
       slip             a plus sign moved from column 1 to 3
-      crossing zero    no
-      changing range   no
-      switching units  no
+      {verdicts()}
 
     1 finding.
 
@@ -863,10 +781,7 @@ test "a suspect list with none of the capture's shapes changes only the first li
     lines  status  shape       first line
         5  common  +__9.99_aN  "+  5.00 g\\n"  reads 5.00 g
 
-    event            times  lines near
-    crossing zero        0          0%
-    changing range       0          0%
-    switching units      0          0%
+    {event_table()}
 
     0 findings.
 
@@ -943,10 +858,7 @@ const mixed_report = """
       1  approved  AAN         "OL\\n"  reads nothing
       1  approved  Aaa_9N      "Err 1\\n"  reads nothing
 
-  event            times  lines near
-  crossing zero        0          0%
-  changing range       0          0%
-  switching units      0          0%
+  {event_table()}
 
   Finding 1: 2 lines
     first line       "+  1,00 g\\n"
@@ -954,9 +866,7 @@ const mixed_report = """
     shape            +__9,99_aN
     slipped from     +__9.99_aN  (7 lines)
     slip             a point became a comma at column 5
-    crossing zero    no
-    changing range   no
-    switching units  no
+    {verdicts()}
 
   Finding 2: 3 lines
     first line       "  +1.00 g\\n"
@@ -964,9 +874,7 @@ const mixed_report = """
     shape            __+9.99_aN
     slipped from     +__9.99_aN  (7 lines)
     slip             a plus sign moved from column 1 to 3
-    crossing zero    no
-    changing range   no
-    switching units  no
+    {verdicts()}
 
   2 findings.
 
@@ -1043,10 +951,7 @@ test "a finding that dips below zero can't be said not to cross it" {
        10  common  +__9.99_aN  "+  0.00 g\\n"  reads 0.00 g
         8  common  -__9.99_aN  "-  5.00 g\\n"  reads -5.00 g
 
-    event            times  lines near
-    crossing zero        1        9.1%
-    changing range       0          0%
-    switching units      0          0%
+    {event_table(zero: (1, "9.1%"))}
 
     Finding 1: 1 line
       first line       "  -0.01 g\\n"
@@ -1054,9 +959,7 @@ test "a finding that dips below zero can't be said not to cross it" {
       shape            __-9.99_aN
       slipped from     -__9.99_aN  (8 lines)
       slip             a minus sign moved from column 1 to 3
-      crossing zero    can't tell: its first line reads below zero
-      changing range   no
-      switching units  no
+      {verdicts(zero: "can't tell: its first line reads below zero")}
 
     Finding 2: 1 line
       first line       "-  0.00 G\\n"
@@ -1064,9 +967,7 @@ test "a finding that dips below zero can't be said not to cross it" {
       shape            -__9.99_AN
       slipped from     -__9.99_aN  (8 lines)
       slip             a small letter became a capital at column 9
-      crossing zero    no
-      changing range   no
-      switching units  no
+      {verdicts()}
 
     Finding 3: 1 line
       first line       " - 5.00 g\\n"
@@ -1074,9 +975,7 @@ test "a finding that dips below zero can't be said not to cross it" {
       shape            _-_9.99_aN
       slipped from     -__9.99_aN  (8 lines)
       slip             a minus sign moved from column 1 to 2
-      crossing zero    no
-      changing range   no
-      switching units  no
+      {verdicts()}
 
     Finding 4: 1 line
       first line       "   5.00 g\\n"
@@ -1084,9 +983,7 @@ test "a finding that dips below zero can't be said not to cross it" {
       shape            ___9.99_aN
       slipped from     -__9.99_aN  (8 lines)
       slip             a minus sign became a blank at column 1
-      crossing zero    no
-      changing range   no
-      switching units  no
+      {verdicts()}
 
     4 findings.
 
@@ -1109,16 +1006,11 @@ test "a fault's dip goes by its earliest line" {
         6  common  -__9.99_aN  "-  5.00 g\\n"  reads -5.00 g
         2  common  -_99.99_aN  "- 12.00 g\\n"  reads -12.00 g
 
-    event            times  lines near
-    crossing zero        1         10%
-    changing range       0          0%
-    switching units      0          0%
+    {event_table(zero: (1, "10%"))}
 
     Fault 1: a minus sign moved (4 lines in 2 shapes)
       bursts at line   5, 14
-      crossing zero    can't tell: its first line reads below zero
-      changing range   no
-      switching units  no
+      {verdicts(zero: "can't tell: its first line reads below zero")}
       finding 2        3 lines  offset 130, line 14  "  -5.00 g\\n"
       finding 1        1 line  offset 40, line 5  " -12.00 g\\n"
 
@@ -1138,10 +1030,7 @@ test "a small slip isn't blamed on a line that never ended" {
         6  common  +__9.999_aaN  "+  1.000 ct\\n"  reads 1.000 ct
         2  common  AAN           "OL\\n"  reads nothing
 
-    event            times  lines near
-    crossing zero        0          0%
-    changing range       0          0%
-    switching units      0          0%
+    {event_table()}
 
     Finding 1: 1 line
       first line       "+  1.000 CT\\n"
@@ -1149,9 +1038,7 @@ test "a small slip isn't blamed on a line that never ended" {
       shape            +__9.999_AAN
       slipped from     +__9.999_aaN  (6 lines)
       slip             `aa` became `AA` at column 10
-      crossing zero    no
-      changing range   no
-      switching units  no
+      {verdicts()}
 
     1 finding.
 
@@ -1168,16 +1055,11 @@ test "nor is an extra digit" {
         6  common  9.999_aN   "1.000 g\\n"  reads 1.000 g
         2  common  99.999_aN  "12.000 g\\n"  reads 12.000 g
 
-    event            times  lines near
-    crossing zero        0          0%
-    changing range       0          0%
-    switching units      0          0%
+    {event_table()}
 
     Fault 1: a digit is extra (1 line in 1 shape)
       bursts at line   4
-      crossing zero    no
-      changing range   no
-      switching units  no
+      {verdicts()}
       finding 1        1 line  offset 24, line 4  "123.000 g\\n"
 
     1 finding in 1 fault.
@@ -1197,10 +1079,7 @@ test "a line that lost its LF or was cut off still never ended" {
         4  common  +__9.999_aRN  "+  1.000 g\\r\\n"  reads 1.000 g
         2  common  AARN          "OL\\r\\n"  reads nothing
 
-    event            times  lines near
-    crossing zero        0          0%
-    changing range       0          0%
-    switching units      0          0%
+    {event_table()}
 
     Finding 1: 1 line
       first line       "+  1.000 g\\rOL\\r\\n"
@@ -1208,9 +1087,7 @@ test "a line that lost its LF or was cut off still never ended" {
       shape            +__9.999_aRAARN
       slipped from     AARN  (2 lines)
       slip             it follows 11 bytes of a line that never ended
-      crossing zero    no
-      changing range   no
-      switching units  no
+      {verdicts()}
 
     Finding 2: 1 line
       first line       "+  1.0+  1.000 g\\r\\n"
@@ -1218,9 +1095,7 @@ test "a line that lost its LF or was cut off still never ended" {
       shape            +__9.9+__9.999_aRN
       slipped from     +__9.999_aRN  (4 lines)
       slip             it follows 6 bytes of a line that never ended
-      crossing zero    no
-      changing range   no
-      switching units  no
+      {verdicts()}
 
     2 findings.
 
@@ -1238,10 +1113,7 @@ test "a very short line gets its cheapest explanation" {
         6  common  99RN     "12\\r\\n"  reads nothing
         2  common  -9.99RN  "-1.25\\r\\n"  reads -1.25
 
-    event            times  lines near
-    crossing zero        0          0%
-    changing range       0          0%
-    switching units      0          0%
+    {event_table()}
 
     Finding 1: 1 line
       first line       "-12\\n"
@@ -1250,9 +1122,7 @@ test "a very short line gets its cheapest explanation" {
       slipped from     99RN  (6 lines)
       slip             a minus sign is extra at column 1
       slip             a CR is missing at column 3
-      crossing zero    no
-      changing range   no
-      switching units  no
+      {verdicts()}
 
     1 finding.
 
