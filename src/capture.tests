@@ -31,11 +31,11 @@ fn identical_census(a: Census, b: Census) -> Bool {
     == (b.groups, b.groups.keys(), b.units, b.lines, b.bytes, samples.line_states(b))
 }
 
-test "it doesn't matter where the pieces are cut" (scraps: List<Scrap>, buffer: u8, part: u8) {
+test "readings count the same wherever they're cut" (scraps: List<Scrap>, buffer: u8, part: u8) {
   expect_same_as_whole(plain.capture_of(scraps), each('\n', '\r'), Int(buffer) + 1, Int(part) + 1)
 }
 
-test "nor does it in a soak test" (seed: u64, buffer: u8, part: u8) {
+test "a soak test counts the same wherever the pieces are cut" (seed: u64, buffer: u8, part: u8) {
   expect_same_as_whole(samples.soak(seed), '\n', 50 + 7 * Int(buffer), 300 + 21 * Int(part))
 }
 

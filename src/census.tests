@@ -33,7 +33,7 @@ test "a soak test is counted as by a plain pass" (seed: u64) {
   expect_plain_census(samples.soak(seed), each('\n', '\r'))
 }
 
-test "so it is whichever columns have the reading" (seed: u64) {
+test "a soak test is counted as by a plain pass, whichever columns have the reading" (seed: u64) {
   (soak, columns) = samples.soak_and_columns(seed)
   expect_plain_census(soak, '\n', columns)
 }

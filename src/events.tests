@@ -147,7 +147,7 @@ test "events are found as by reading each line" (scraps: List<Scrap>, doubted: S
   expect_plain_events(capture, census, [plain.shape_of(doubted.text)], each(0, 1, 3))
 }
 
-test "a soak test's events are too, whichever shapes are doubted" (seed: u64, doubts: u8) {
+test "a soak test's events are found as by reading each usual line" (seed: u64, doubts: u8) {
   capture = samples.soak(seed)
   census = samples.census_in_parts(capture, seed)
   var doubted = List<List<u8>>()

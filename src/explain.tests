@@ -89,7 +89,7 @@ test "any blanks and tabs before a line are ordinary slips, at their ordinary co
   }
 }
 
-test "so a shape with nearly as much padding is the nearer one" {
+test "a line with extra padding slipped from the shape that has nearly as much" {
   expect source("______9.999_aN", ["____9.999_aN", "_____9.999_aN"], neighbors: [0]) == 1
 }
 

@@ -22,7 +22,7 @@ test "a sign or a point moves past its neighbor, and not the other way round" {
   expect between("99.9N", "9.99N") == only(1, :moved_left('.', "9".bytes))
 }
 
-test "that holds for any neighbor on either side, and a sign moves past a point" {
+test "a sign or a point moves past any neighbor on either side, and a sign past a point" {
   mover: u8 = each('+', '-', '.')
   for neighbor in u8('!')..='~' {
     if neighbor == mover or neighbor is '+' | '-' { continue }
