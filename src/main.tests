@@ -1,6 +1,7 @@
 // These tests run the real main on a simulated machine. So do those in scenes/, which has a file
 // for each subject.
 import server/scenarios { CommandResult, run_command, start_command }
+import ./scenes/expected { event_table, verdicts }
 
 with scenarios
 
@@ -71,6 +72,35 @@ test "shapes are listed with the commonest first" {
   expect run("--shapes", input: readings) == listed
   expect run("--shapes -", input: readings) == listed
   expect run("--shapes --cr", input: "1 g\r2 g\r") == CommandResult { stdout: "9_aR  # 2\n" }
+}
+
+test "a listed shape has a symbol for each byte, so it holds no blank or comment" {
+  expect run("--shapes -", input: "ID_7 #2\n\n1.5\t\"g\"\n\n")
+    == CommandResult { stdout: "N  # 2\nAAU9_H9N  # 1\n9.9T\"a\"N  # 1\n" }
+}
+
+test "a capture's lines may end with CR alone" {
+  stdout = """
+    4 lines in 2 shapes. A shape is rare if it has at most 1 line.
+
+    lines  status  shape      first line
+        3  common  +_9.99_aR  "+ 1.00 g\\r"  reads 1.00 g
+
+    {event_table()}
+
+    Finding 1: 1 line
+      first line       "+ 1.0 g\\r"
+      found at         offset 18, line 3
+      shape            +_9.9_aR
+      slipped from     +_9.99_aR  (3 lines)
+      slip             a digit is missing at column 6
+      {verdicts()}
+
+    1 finding.
+
+    """
+  expect run("--cr", input: "+ 1.00 g\r+ 1.00 g\r+ 1.0 g\r+ 1.00 g\r")
+    == CommandResult { exit_code: 1, stdout }
 }
 
 test "a lone line ending is still a line" {

@@ -5,6 +5,38 @@ import ./expected { event_table, verdicts }
 
 with scenarios
 
+test "a swap gives both its columns, and a last line that's cut off lacks the rest" {
+  stdout = """
+    5 lines in 3 shapes. A shape is rare if it has at most 1 line.
+
+    lines  status  shape      first line
+        3  common  +_9.99_aN  "+ 1.00 g\\n"  reads 1.00 g
+
+    {event_table()}
+
+    Finding 1: 1 line
+      first line       "  1.00+g\\n"
+      found at         offset 18, line 3
+      shape            __9.99+aN
+      slipped from     +_9.99_aN  (3 lines)
+      slip             a plus sign at column 1 changed places with a blank at 7
+      {verdicts()}
+
+    Finding 2: 1 line
+      first line       "+ 1."
+      found at         offset 36, line 5
+      shape            +_9.
+      slipped from     +_9.99_aN  (3 lines)
+      slip             `99_aN` is missing at column 5
+      {verdicts()}
+
+    2 findings.
+
+    """
+  expect run("", input: "+ 1.00 g\n+ 1.00 g\n  1.00+g\n+ 1.00 g\n+ 1.")
+    == CommandResult { exit_code: 1, stdout }
+}
+
 test "a line that lost its LF or was cut off is one that never ended" {
   line = "+  1.000 g\r\n"
   input = "{line}{line}+  1.000 g\rOL\r\nOL\r\nOL\r\n{line}+  1.0{line}{line}"

@@ -35,6 +35,32 @@ test "a finding whose lines come in bursts says how many of those are near" {
     .contains("could be chance: 3 of 4 near, in 1 of 2 bursts, against 9.0% of all lines\n")
 }
 
+test "two lines at a crossing and one elsewhere could be chance" {
+  (above, comma) = ("+ 1.00 g\n", "+ 1,00 g\n")
+  input = above.repeat(2) + comma + above.repeat(6) + comma.repeat(2) + "- 1.00 g\n".repeat(9)
+  stdout = """
+    20 lines in 3 shapes. A shape is rare if it has at most 3 lines.
+
+    lines  status  shape      first line
+        9  common  -_9.99_aN  "- 1.00 g\\n"  reads -1.00 g
+        8  common  +_9.99_aN  "+ 1.00 g\\n"  reads 1.00 g
+
+    {event_table(zero: (1, "20%"))}
+
+    Finding 1: 3 lines
+      first line       "+ 1,00 g\\n"
+      found at         offset 18, line 3
+      shape            +_9,99_aN
+      slipped from     +_9.99_aN  (8 lines)
+      slip             a point became a comma at column 4
+      {verdicts(zero: "could be chance: 2 of 3 near, in 1 of 2 bursts, against 20% of all lines")}
+
+    1 finding.
+
+    """
+  expect run("--rare 3 --window 1", input) == CommandResult { exit_code: 1, stdout }
+}
+
 test "the user can say how near an event a line has to be" {
   input = "1 g\n".repeat(500) + "?\n1 g\n1 g\n" + "1 kg\n".repeat(497)
   expect run("--window 2", input).stdout.contains("switching units  no\n")

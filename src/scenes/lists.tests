@@ -25,6 +25,25 @@ test "approved shapes are listed, even if they're never seen, and aren't finding
   expect run("--approved list readings") == CommandResult { stdout }
 }
 
+test "shapes that are never seen are listed once each, in the order that they were given" {
+  stdout = """
+    3 lines in 1 shape. A shape is rare if it has at most 1 line.
+
+    lines  status    shape      first line
+        3  common    +_9.99_aN  "+ 1.00 g\\n"  reads 1.00 g
+        0  approved  Aaa_9N     never seen
+        0  approved  AAN        never seen
+
+    {event_table()}
+
+    0 findings.
+
+    """
+  files: Files = [("errors", "Aaa_9N\n"), ("overload", "AAN\nAaa_9N\n")]
+  expect run("--approved errors --approved overload", "+ 1.00 g\n".repeat(3), files)
+    == CommandResult { stdout }
+}
+
 test "a shape that's on both lists stays in the table as approved" {
   stdout = run("--approved list readings").stdout.replace("1 line.", "1 line or is suspect.")
   expect run("--approved list --suspect list readings") == CommandResult { stdout }
@@ -56,6 +75,13 @@ test "a bad list is an error that names it, wherever it is among the others" {
   refused = run(files.map(file => Text("--{kind} {file}")).join(" "), input: readings)
   expect refused.exit_code == 2 and refused.stdout == ""
   expect refused.stderr.replace("\"", "").starts_with("shape-survey: the {kind} list: {bad}: ")
+}
+
+test "a mistake in a second list is given by its file, line and column" {
+  files: Files = [("signs", "__+9.99_aN\n"), ("commas", "# commas\r\n+_1,00_aN\r\n")]
+  refused = run("--suspect signs --suspect commas", "+ 1.00 g\n".repeat(3), files)
+  expect refused.exit_code == 2 and refused.stdout == ""
+  expect refused.stderr.replace("\"", "").contains("commas: line 2, column 3: ")
 }
 
 // Two of its shapes are wrong but common, and two are sound but rare.
