@@ -45,7 +45,7 @@ data Hits {
   places: F64 = 0.0,
 }
 
-// The evidence for each pool, which is some doubted groups that are judged as one. The pools are
+// The evidence for each pool, which is some flagged groups that are judged as one. The pools are
 // dealt out in turn to several hands, and each hand is gathered on a core of its own.
 pub type Gathered { hands: List<Hand> }
 
@@ -61,11 +61,11 @@ pub fn Gathered.burst_starts(self, pool: Size) -> [Int] {
   @hands[pool % hands].starts[pool / hands].first_items(@of(pool).bursts)
 }
 
-// Each group is its own pool, which is empty unless the group is doubted.
-pub fn gather(census: Census, is_doubted: [Bool], timelines: [Timeline], window: Size) -> Gathered {
+// Each group is its own pool, which is empty unless the group is flagged.
+pub fn gather(census: Census, is_flagged: [Bool], timelines: [Timeline], window: Size) -> Gathered {
   pool_of =
-    List.filled_by(is_doubted.size, group => if is_doubted[group] { u32(group) } else { none })
-  gather_pools(census, pool_of, is_doubted.size, timelines, window, keeps_starts: false)
+    List.filled_by(is_flagged.size, group => if is_flagged[group] { u32(group) } else { none })
+  gather_pools(census, pool_of, is_flagged.size, timelines, window, keeps_starts: false)
 }
 
 // `pool_of` has each group's pool, if it's in one.

@@ -70,11 +70,11 @@ test "the lines near an event are counted as one by one" (scraps: List<Scrap>, s
   }
 
   census = Census.of(capture, '\n')
-  trusted = each(-1..2)
-  is_doubted = List.filled_by(census.groups.size, group => group != trusted)
-  if 0 <= trusted < expected.size { expected.value_at(trusted) = 0 }
-  counted = gather(census, is_doubted, [Timeline { event: :zero, near }], 0)
-  expect List.filled_by(is_doubted.size, group => counted.of(group).hits[0].lines)
+  usual = each(-1..2)
+  is_flagged = List.filled_by(census.groups.size, group => group != usual)
+  if 0 <= usual < expected.size { expected.value_at(usual) = 0 }
+  counted = gather(census, is_flagged, [Timeline { event: :zero, near }], 0)
+  expect List.filled_by(is_flagged.size, group => counted.of(group).hits[0].lines)
     == expected.values()
 }
 

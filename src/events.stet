@@ -17,8 +17,8 @@ pub table Event | title: Str {
 pub data Stretch { from: Int, to: Int }
 
 // Where one kind of event happened. The stretches are in order, and don't touch. They have every
-// line that's near an event, and no other doubted line. A restless capture has millions of events,
-// so a stretch may also take in the trusted lines between them.
+// line that's near an event, and no other flagged line. A restless capture has millions of events,
+// so a stretch may also take in the usual lines between them.
 pub data Timeline {
   event: Event,
   times: Int = 0,
@@ -31,11 +31,11 @@ pub type Side = below | zero | above
 
 pub data Reading { side: Side, places: Int, unit: u32? }
 
-// The layouts of the trusted groups that have a number.
-type Trusted = Map<u32, Layout>
+// The layouts of the usual groups that have a number.
+type Layouts = Map<u32, Layout>
 
-fn Reading.of(state: State, trusted: Trusted) -> Reading? {
-  found = try trusted.get(state.group)
+fn Reading.of(state: State, layouts: Layouts) -> Reading? {
+  found = try layouts.get(state.group)
   Reading {
     side: if state.is_zero { :zero } else if found.has_minus { :below } else { :above },
     places: found.places,
@@ -59,33 +59,33 @@ type Tracker {
   range: Timeline = Timeline { event: :range },
   unit: Timeline = Timeline { event: :unit },
   readings: Ends? = none,
-  units: Ends? = none,   // of the readings that show one
-  doubted_end: Int = 0,  // no line from here on is doubted
+  units: Ends? = none,  // of the readings that show one
+  unread_end: Int = 0,  // every line from here on has a reading
   start: ProofOnly<Int> = proof_only(0),
   all: ProofOnly<Readings>,  // of the whole capture
 }
 
-// Returns a timeline for each event, in order. The doubted groups aren't read, so a faulty line is
+// Returns a timeline for each event, in order. The flagged groups aren't read, so a flagged line is
 // never its own evidence. An event lies between two readings, and what's near it is any line
 // between them and `window` lines on each side.
-pub fn find(census: Census, is_doubted: [Bool], window: Size) -> List<Timeline> {
+pub fn find(census: Census, is_flagged: [Bool], window: Size) -> List<Timeline> {
   proved require census.has_history()
 
-  // Each timeline counts just the events that reading each trusted line finds.
+  // Each timeline counts just the events that reading each usual line finds.
   claim result.map(timeline => timeline.event) == [Event.zero, :range, :unit]
-  claim every timeline in result { Readings.of(census, is_doubted, window).bear_out(timeline) }
+  claim every timeline in result { Readings.of(census, is_flagged, window).bear_out(timeline) }
 
-  all: ProofOnly<Readings> = proof_only(Readings.of(census, is_doubted, window))
-  trusted = find_trusted(census, is_doubted)
+  all: ProofOnly<Readings> = proof_only(Readings.of(census, is_flagged, window))
+  layouts = usual_layouts(census, is_flagged)
   prove every at, section in census.sections {
-    read_as(all, section.start, section.states(), trusted)
+    read_as(all, section.start, section.states(), layouts)
   } by {
     history.section_is_in_place(census.sections, at)
   }
 
   parts =
-    parallel.map(census.sections, section => track(section, trusted, window, census.lines, all))
-  var whole = Tracker { window, capture_lines: census.lines, doubted_end: census.lines, all }
+    parallel.map(census.sections, section => track(section, layouts, window, census.lines, all))
+  var whole = Tracker { window, capture_lines: census.lines, unread_end: census.lines, all }
   whole.zero.near.reserve_exact(parts.sum(part => part.zero.near.size + 1))
   for at, part in parts {
     invariant whole.is_right_up_to(history.states_in(census.sections[..at]).size)
@@ -105,39 +105,40 @@ pub fn find(census: Census, is_doubted: [Bool], window: Size) -> List<Timeline> 
   [take whole.zero, take whole.range, take whole.unit]
 }
 
-fn find_trusted(census: Census, is_doubted: [Bool]) -> Trusted {
-  require is_doubted.size == census.groups.size
+fn usual_layouts(census: Census, is_flagged: [Bool]) -> Layouts {
+  require is_flagged.size == census.groups.size
   claim every group: u32 {
-    result.get(group) == if is_doubted.get(group) == false { census.layout_of(group) } else { none }
+    result.get(group) == if is_flagged.get(group) == false { census.layout_of(group) } else { none }
   }
 
-  var trusted = Map<u32, Layout>()
-  for group, doubted in is_doubted {
+  var layouts = Map<u32, Layout>()
+  for group, flagged in is_flagged {
     invariant every done: u32 {
-      trusted.get(done)
-        == if done < group and not is_doubted[done] { census.layout_of(done) } else { none }
+      layouts.get(done)
+        == if done < group and not is_flagged[done] { census.layout_of(done) } else { none }
     }
 
-    if not doubted and census.layout_of(group) is some(found) { trusted[u32(group)] = found }
+    if not flagged and census.layout_of(group) is some(found) { layouts[u32(group)] = found }
   }
 
-  trusted
+  layouts
 }
 
 // What the lines of a kind read. Twins that read alike but for their side are taken a flicker at a
 // time, and have the reading of a `plus` line that isn't zero, and the side of such a `minus` line.
-type Meaning = steady(Reading?) | flickering(Reading, minus_side: Side) | partly_doubted(Twins)
+// Other twins are mixed, as they are if one is flagged.
+type Meaning = steady(Reading?) | flickering(Reading, minus_side: Side) | mixed(Twins)
 
-fn Meaning.of(kind: Kind, trusted: Trusted) -> Meaning {
+fn Meaning.of(kind: Kind, layouts: Layouts) -> Meaning {
   match kind {
-    :steady(state) => :steady(Reading.of(state, trusted))
+    :steady(state) => :steady(Reading.of(state, layouts))
     :flickering(twins) => {
-      if Reading.of(twins.state(false, false), trusted) is some(plus)
-          and Reading.of(twins.state(true, false), trusted) is some(minus)
+      if Reading.of(twins.state(false, false), layouts) is some(plus)
+          and Reading.of(twins.state(true, false), layouts) is some(minus)
           and (plus.places, plus.unit) == (minus.places, minus.unit) {
         :flickering(plus, minus.side)
       } else {
-        :partly_doubted(twins)
+        :mixed(twins)
       }
     }
   }
@@ -145,22 +146,22 @@ fn Meaning.of(kind: Kind, trusted: Trusted) -> Meaning {
 
 simd fn track(
   section: Section,
-  trusted: Trusted,
+  layouts: Layouts,
   window: Size,
   capture_lines: Int,
   all: ProofOnly<Readings>,
 ) -> Tracker {
   proved require all.window == window and section.is_complete()
-  proved require read_as(all, section.start, section.states(), trusted)
+  proved require read_as(all, section.start, section.states(), layouts)
   claim result.all == all and result.start == section.start
   claim result.is_right_up_to(section.start + section.states().size)
 
-  meanings = section.kinds.map(kind => Meaning.of(kind, trusted))
+  meanings = section.kinds.map(kind => Meaning.of(kind, layouts))
   var place = Place { line: section.start }
   var tracker = Tracker {
     window,
     capture_lines,
-    doubted_end: place.line,
+    unread_end: place.line,
     start: proof_only(place.line),
     all,
   }
@@ -169,8 +170,8 @@ simd fn track(
     invariant place.line == section.start + section.states_of(section.runs[..at]).size
     invariant place.flicker == section.flickers_of(section.runs[..at])
 
-    proof run_is_read(all, section, at, trusted)
-    tracker.add_run(section, run, place, meanings[run.kind], trusted)
+    proof run_is_read(all, section, at, layouts)
+    tracker.add_run(section, run, place, meanings[run.kind], layouts)
     place = section.place_after(run, place)
   }
 
@@ -183,11 +184,11 @@ inline fn Tracker.add_run(
   run: Run,
   place: Place,
   meaning: Meaning,
-  trusted: Trusted,
+  layouts: Layouts,
 ) {
-  proved require section.kinds.get(run.kind) is some(kind) and meaning == Meaning.of(kind, trusted)
+  proved require section.kinds.get(run.kind) is some(kind) and meaning == Meaning.of(kind, layouts)
   proved require run.lines > 0 and @is_right_up_to(place.line)
-  proved require read_as(@all, place.line, section.run_states(run, place.flicker), trusted)
+  proved require read_as(@all, place.line, section.run_states(run, place.flicker), layouts)
   claim @is_right_up_to(place.line + run.lines)
 
   end = place.line + run.lines
@@ -201,18 +202,18 @@ inline fn Tracker.add_run(
 
         below = lines_below(flicker, reading.side, minus_side)
         proof if section.kind_of(run) is :flickering(twins) {
-          flicker_is_read(@all, section, run, place, twins, start, trusted)
-          flicker_has_sides(@all, flicker, twins, start, lines, trusted, reading, minus_side)
+          flicker_is_read(@all, section, run, place, twins, start, layouts)
+          flicker_has_sides(@all, flicker, twins, start, lines, layouts, reading, minus_side)
         }
 
         @add_flicker(reading, flicker.nonzero, below, start, lines)
       },
     )
-    :partly_doubted(twins) => section.each_flicker(run, place, (flicker, start, lines) => {
+    :mixed(twins) => section.each_flicker(run, place, (flicker, start, lines) => {
       invariant @is_right_up_to(min(start, end))
 
-      proof flicker_is_read(@all, section, run, place, twins, start, trusted)
-      @add_stretches(flicker, twins, start, lines, trusted)
+      proof flicker_is_read(@all, section, run, place, twins, start, layouts)
+      @add_stretches(flicker, twins, start, lines, layouts)
     })
   }
 }
@@ -223,14 +224,14 @@ inline fn Tracker.add_stretches(
   twins: Twins,
   start: Int,
   lines: FlickerLines,
-  trusted: Trusted,
+  layouts: Layouts,
 ) {
   proved require @is_right_up_to(start)
-    and flicker_reads(@all, flicker, twins, start, lines, trusted)
+    and flicker_reads(@all, flicker, twins, start, lines, layouts)
   claim @is_right_up_to(start + lines)
 
   flicker.each_stretch(twins, start, lines, (state, from, to) => {
-    @add_lines(Reading.of(state, trusted), from, to)
+    @add_lines(Reading.of(state, layouts), from, to)
   })
 }
 
@@ -254,7 +255,7 @@ inline fn crossings_in(nonzero: u64, below: u64, lines: FlickerLines) -> u64 {
   ((below ^ (below >> 1)) | (nonzero ^ (nonzero >> 1))) & ((u64(1) << (lines - 1)) - 1)
 }
 
-// Finds all the crossings of zero in a flicker of trusted lines at once.
+// Finds all the crossings of zero in a flicker of usual lines at once.
 inline fn Tracker.add_flicker(
   edit self,
   reading: Reading,
@@ -281,7 +282,7 @@ inline fn Tracker.add_flicker(
   near = @around(Stretch { from: start + low + 1, to: start + high + 1 })
   prove has_bit(crossings, low) and has_bit(crossings, high)
   proof long_event_is_supported(@all, start + low + 1, start + high + 1, near)
-  @zero.add(near, @doubted_end, @all)
+  @zero.add(near, @unread_end, @all)
   @zero.times += crossings.count_ones() - 1
   between = (u64(1) << high) - (u64(1) << low)
   reached = spread(crossings, min(2 * @window, flicker_lines))
@@ -310,15 +311,15 @@ inline fn Tracker.add_lines(edit self, reading: Reading?, start: Int, end: Int) 
     proof nothing_happens(@all, :zero, it, start, end)
     @add_alike(Ends { first: it, start, last: it, end })
   } else {
-    @doubted_end = end
+    @unread_end = end
   }
 }
 
-// Adds trusted lines that differ only in their sides, but not the crossings of zero among them.
+// Adds usual lines that differ only in their sides, but not the crossings of zero among them.
 inline fn Tracker.add_alike(edit self, next: Ends) {
   proved require @is_right_up_to(next.start) and are_alike(@all, next.first, next.start, next.end)
   proved require are_ends(next, @all, :zero, next.start, next.end)
-  claim @knows_doubted(next.end) and @has_tracked(:zero, next.end, times_within(next, @all, :zero))
+  claim @knows_unread(next.end) and @has_tracked(:zero, next.end, times_within(next, @all, :zero))
   claim @has_tracked(:range, next.end, 0) and @has_tracked(:unit, next.end, 0)
 
   proof nothing_happens(@all, :range, next.first, next.start, next.end)
@@ -343,8 +344,8 @@ inline fn Tracker.add_readings(edit self, next: Ends) {
   (seen.last, seen.end) = (next.last, next.end)
   proof ends_join(@all, :zero, earlier, next)
   proof ends_join(@all, :range, earlier, next)
-  if next.first.side != before.side { @zero.add(@around(gap), @doubted_end, @all) }
-  if next.first.changes_range(before) { @range.add(@around(gap), @doubted_end, @all) }
+  if next.first.side != before.side { @zero.add(@around(gap), @unread_end, @all) }
+  if next.first.changes_range(before) { @range.add(@around(gap), @unread_end, @all) }
 }
 
 inline fn Tracker.add_units(edit self, next: Ends) {
@@ -360,7 +361,7 @@ inline fn Tracker.add_units(edit self, next: Ends) {
   (before, gap) = (seen.last.unit, Stretch { from: seen.end, to: next.start })
   (seen.last, seen.end) = (next.last, next.end)
   proof ends_join(@all, :unit, earlier, next)
-  if next.first.unit != before { @unit.add(@around(gap), @doubted_end, @all) }
+  if next.first.unit != before { @unit.add(@around(gap), @unread_end, @all) }
 }
 
 inline fn Tracker.around(self, lines: Stretch) -> Stretch {
@@ -370,7 +371,7 @@ inline fn Tracker.around(self, lines: Stretch) -> Stretch {
 // Adds the tracker of the lines that come next in the capture.
 fn Tracker.append(edit self, next: Tracker, end: ProofOnly<Int>) {
   proved require @is_right_up_to(next.start) and next.is_right_up_to(end)
-  proved require next.all == @all and end <= @doubted_end
+  proved require next.all == @all and end <= @unread_end
   claim @is_right_up_to(end)
 
   if next.readings is some(readings) { @add_readings(readings) }
@@ -381,13 +382,13 @@ fn Tracker.append(edit self, next: Tracker, end: ProofOnly<Int>) {
 }
 
 // Adds an event, given the lines that are near it.
-inline fn Timeline.add(edit self, near: Stretch, doubted_end: Int, all: ProofOnly<Readings>) {
+inline fn Timeline.add(edit self, near: Stretch, unread_end: Int, all: ProofOnly<Readings>) {
   proved require @is_supported(all, @event) and all.support(@event, near)
-  proved require every line in doubted_end..near.from { all.lines.get(line) is not some(none) }
+  proved require every line in unread_end..near.from { all.lines.get(line) is not some(none) }
   claim @is_supported(all, @event) and @times == old @times + 1
 
   @times += 1
-  if edit @near.last() is some(last) and last.to >= min(near.from, doubted_end) {
+  if edit @near.last() is some(last) and last.to >= min(near.from, unread_end) {
     @lines_near += near.to - max(near.from, last.to)
     @clusters += Int(near.from > last.to)
     last.to = near.to

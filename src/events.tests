@@ -3,13 +3,13 @@ import ./plain { Scrap }
 import ./samples
 import ./layout
 
-// Trusts every shape but those with a `?`. Draws the capture with a `!` for each line that's near.
+// Flags just the shapes with a `?`. Draws the capture with a `!` for each line that's near.
 // Each line is a section, so no stretch takes in any others.
 fn drawn(event: Event, lines: [Str], window: Size = 1) -> Text {
   var census = Census.new()
   for line in lines { census.append(Census.of("{line}\n", '\n')) }
-  is_doubted = census.groups.map((shape, _) => shape.has('?'))
-  near = near_lines(find(census, is_doubted, window)[Int(event)], census.lines)
+  is_flagged = census.groups.map((shape, _) => shape.has('?'))
+  near = near_lines(find(census, is_flagged, window)[Int(event)], census.lines)
   near.map(is_near => if is_near { '!' } else { u8('.') }).utf8_lossy()
 }
 
@@ -52,7 +52,7 @@ test "the window reaches both ways, and takes in the lines between the two readi
   expect drawn(:zero, lines, window: 1 << 56) == "!!!!!!!!"
 }
 
-test "a faulty line is never its own evidence" {
+test "a flagged line is never its own evidence" {
   expect drawn(each(Event.all), ["-1.5 g", "?1.55 kg", "-1.5 g"]) == "..."
 }
 
@@ -109,17 +109,17 @@ fn plain_happens(event: Event, a: PlainReading, b: PlainReading) -> Bool {
   }
 }
 
-fn expect_plain_events(capture: [u8], census: Census, doubted: [List<u8>], window: Size) {
+fn expect_plain_events(capture: [u8], census: Census, flagged: [List<u8>], window: Size) {
   lines = plain.lines_of(capture, '\n')
-  doubted_lines = lines.map(line => doubted.has(plain.shape_of(line)))
-  var trusted = List<PlainReading>()
+  flagged_lines = lines.map(line => flagged.has(plain.shape_of(line)))
+  var usual = List<PlainReading>()
   for at, line in lines {
-    if not doubted_lines[at] and plain_reading(at, line) is some(reading) { trusted.push(reading) }
+    if not flagged_lines[at] and plain_reading(at, line) is some(reading) { usual.push(reading) }
   }
 
-  timelines = find(census, census.groups.map((shape, _) => doubted.has(shape)), window)
+  timelines = find(census, census.groups.map((shape, _) => flagged.has(shape)), window)
   for event in Event.all {
-    readings = trusted.filter(reading => event != :unit or not reading.unit.is_empty())
+    readings = usual.filter(reading => event != :unit or not reading.unit.is_empty())
     var near = List.filled(lines.size, false), times = 0, clusters = 0, last_event = 0
     for next in 1..readings.size {
       if not plain_happens(event, readings[next - 1], readings[next]) { continue }
@@ -136,24 +136,24 @@ fn expect_plain_events(capture: [u8], census: Census, doubted: [List<u8>], windo
     expect timeline.event == event and timeline.times == times and timeline.clusters == clusters
     expect timeline.lines_near == near.count(is_near => is_near)
     for at, is_in_stretch in near_lines(timeline, lines.size) {
-      if near[at] or doubted_lines[at] { expect is_in_stretch == near[at] }
+      if near[at] or flagged_lines[at] { expect is_in_stretch == near[at] }
     }
   }
 }
 
-test "events are found as by reading each line" (scraps: List<Scrap>, doubted: Scrap) {
+test "events are found as by reading each line" (scraps: List<Scrap>, flagged: Scrap) {
   capture = plain.capture_of(scraps)
   census = Census.of(capture, '\n')
-  expect_plain_events(capture, census, [plain.shape_of(doubted.text)], each(0, 1, 3))
+  expect_plain_events(capture, census, [plain.shape_of(flagged.text)], each(0, 1, 3))
 }
 
 test "a soak test's events are found as by reading each usual line" (seed: u64, doubts: u8) {
   capture = samples.soak(seed)
   census = samples.census_in_parts(capture, seed)
-  var doubted = List<List<u8>>()
+  var flagged = List<List<u8>>()
   for at, shape in census.groups.keys() {
-    if ((doubts >> (2 * (at % 4))) & 3) == 3 { doubted.push(shape) }
+    if ((doubts >> (2 * (at % 4))) & 3) == 3 { flagged.push(shape) }
   }
 
-  for window in [0, 1, 3, 7, 31, 100] { expect_plain_events(capture, census, doubted, window) }
+  for window in [0, 1, 3, 7, 31, 100] { expect_plain_events(capture, census, flagged, window) }
 }

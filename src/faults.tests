@@ -85,11 +85,11 @@ test "a fault with more lines than the limit is never its own evidence" {
   expect fault.lines == 2 and fault.coincidences[0].verdict == :no
 }
 
-// The numbers of the marked lines that have no other within two windows before them.
-fn plain_burst_starts(is_marked: [Bool], window: Int) -> List<Int> {
+// The numbers of a fault's lines that have no other within two windows before them.
+fn plain_burst_starts(is_in_fault: [Bool], window: Int) -> List<Int> {
   List
-    .filled_by(is_marked.size, at => at)
-    .filter(at => is_marked[at] and not is_marked[max(at - 2 * window - 1, 0)..at].has(true))
+    .filled_by(is_in_fault.size, at => at)
+    .filter(at => is_in_fault[at] and not is_in_fault[max(at - 2 * window - 1, 0)..at].has(true))
     .map(at => at + 1)
 }
 
@@ -102,9 +102,9 @@ test "a fault is judged as if all its lines had one rare shape" (seed: u64, rare
   approved = Set.of(census.groups.keys().filter(shape => census.groups[shape].lines > rare_lines))
   for fault in find(census, survey, window) {
     shapes = fault.findings.map(at => copy census.groups.key_at(survey.flagged[at]))
-    is_faulty = lines.map(line => shapes.has(plain.shape_of(line)))
+    is_in_fault = lines.map(line => shapes.has(plain.shape_of(line)))
     as_one = List.filled_by(lines.size, at => {
-      if not is_faulty[at] { return copy lines[at] }
+      if not is_in_fault[at] { return copy lines[at] }
       concat(["?-{Int(plain.is_below_zero(lines[at]) == true)} g\n"])
     })
 
@@ -114,7 +114,7 @@ test "a fault is judged as if all its lines had one rare shape" (seed: u64, rare
     expect (fault.lines, fault.bursts, fault.coincidences)
       == (finding.lines, finding.bursts, finding.coincidences)
 
-    starts = plain_burst_starts(is_faulty, window)
+    starts = plain_burst_starts(is_in_fault, window)
     expect fault.burst_starts
       == if starts.size <= 6 { starts } else { starts[..3] + starts.last_items(3) }
   }

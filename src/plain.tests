@@ -64,11 +64,11 @@ pub fn is_below_zero(line: [u8], columns: Span = layout.whole_line) -> Bool? {
   found.has_minus and text[found.number.from..found.number.to].any(byte => byte is '1'..='9')
 }
 
-// Says whether the last line reads below zero, and the last sound reading before it doesn't.
-pub fn ends_in_dip(lines: [List<u8>], faulty_shapes: [List<u8>], columns: Span) -> Bool {
-  sound = lines.filter(line => not faulty_shapes.has(shape_of(line)))
+// Says whether the last line reads below zero, and the last usual reading before it doesn't.
+pub fn ends_in_dip(lines: [List<u8>], flagged_shapes: [List<u8>], columns: Span) -> Bool {
+  usual = lines.filter(line => not flagged_shapes.has(shape_of(line)))
   is_below_zero(lines[lines.size - 1], columns) == true
-    and sound.filter_map(line => is_below_zero(line, columns)).last() != true
+    and usual.filter_map(line => is_below_zero(line, columns)).last() != true
 }
 
 // Generated captures are made of these, so that shapes repeat and lines cross the vector blocks.

@@ -6,16 +6,16 @@ import ./history { State }
 import ./layout
 import ./plain_pass
 
-// What each line reads, which is nothing if it's doubted or has no number.
+// What each line reads, which is nothing if it's flagged or has no number.
 pub spec data Readings { lines: List<Reading?>, window: Int }
 
-pub spec fn Readings.of(census: Census, is_doubted: [Bool], window: Int) -> Readings {
-  lines = history.states_in(census.sections).map(state => reading_of(state, census, is_doubted))
+pub spec fn Readings.of(census: Census, is_flagged: [Bool], window: Int) -> Readings {
+  lines = history.states_in(census.sections).map(state => reading_of(state, census, is_flagged))
   Readings { lines, window }
 }
 
-pub spec fn reading_of(state: State, census: Census, is_doubted: [Bool]) -> Reading? {
-  if state.group >= census.groups.size or is_doubted.get(state.group) != false { return none }
+pub spec fn reading_of(state: State, census: Census, is_flagged: [Bool]) -> Reading? {
+  if state.group >= census.groups.size or is_flagged.get(state.group) != false { return none }
   found = layout.find_in(census.groups.key_at(state.group), census.columns) else return none
   Reading {
     side: if state.is_zero { :zero } else if found.has_minus { :below } else { :above },
@@ -75,20 +75,20 @@ pub spec fn Readings.support(self, event: Event, stretch: Stretch) -> Bool {
   }
 }
 
-// Says whether the timeline counts just these lines' events, and puts no doubted line near another.
+// Says whether the timeline counts just these lines' events, and puts no flagged line near another.
 pub spec fn Readings.bear_out(self, timeline: Timeline) -> Bool {
   timeline.times == @times(timeline.event, 0, @lines.size)
     and every stretch in timeline.near { @support(timeline.event, stretch) }
 }
 
-// Whatever a line with a doubted shape seems to say, it's no evidence of anything.
-pub proof fn doubted_lines_read_nothing(census: Census, is_doubted: [Bool], group: Size, at: Size) {
-  require census.has_history(), group < census.groups.size, is_doubted.get(group) == true
+// Whatever a line with a flagged shape seems to say, it's no evidence of anything.
+pub proof fn flagged_lines_read_nothing(census: Census, is_flagged: [Bool], group: Size, at: Size) {
+  require census.has_history(), group < census.groups.size, is_flagged.get(group) == true
   require at < census.lines, plain_pass.shape_of(census.counted[at]) == census.groups.key_at(group)
-  claim every window: Size { Readings.of(census, is_doubted, window).lines[at] is none }
+  claim every window: Size { Readings.of(census, is_flagged, window).lines[at] is none }
 }
 
-// While the trusted lines stay on one side of zero, a line that lost its sign neither counts as a
+// While the usual lines stay on one side of zero, a line that lost its sign neither counts as a
 // crossing nor is put near one.
 pub proof fn lost_sign_is_no_crossing(all: Readings, timeline: Timeline, side: Side) {
   require all.bear_out(timeline), timeline.event == :zero

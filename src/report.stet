@@ -156,7 +156,7 @@ fn usual_table(census: Census, rules: Rules) -> Text {
     group = census.groups.value_at(at)
     shape = census.groups.key_at(at)
     status = rules.status(shape, group.lines)
-    if status == :rare { continue }
+    if status == :flagged { continue }
 
     var example: Text = ""
     add_quoted(edit example, group.first.text)

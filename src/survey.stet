@@ -1,4 +1,5 @@
-// Decides which shapes are rare, and makes a finding of each.
+// Decides which shapes are flagged, and makes a finding of each. A shape is flagged if it's rare or
+// suspect, and isn't approved. The capture's other shapes are usual, and so are their lines.
 import ./census { Census, Line, Neighbors }
 import ./coincidence { Coincidence, Evidence, Gathered }
 import ./dips
@@ -17,7 +18,7 @@ pub data Rules {
   window: Size = 0,
 }
 
-pub type Status = approved | common | rare
+pub type Status = approved | common | flagged
 
 pub data Finding {
   shape: [u8],
@@ -49,7 +50,7 @@ pub fn default_rare_lines(capture_lines: Size) -> Size {
 // A suspect shape is rare however many lines it has, but an approved one is never flagged.
 pub fn Rules.status(self, shape: [u8], lines: Int) -> Status {
   if @approved.has(shape) { return :approved }
-  if lines <= @rare_lines or @suspect?.has(shape) == true { :rare } else { :common }
+  if lines <= @rare_lines or @suspect?.has(shape) == true { :flagged } else { :common }
 }
 
 pub spec fn Rules.suspects(self, shape: [u8]) -> Bool {
@@ -93,17 +94,17 @@ pub fn Survey.of(census: Census, rules: Rules) -> Survey {
 
   claim every usual in result.usuals { is_usual(census, rules, usual) }
 
-  // A faulty line is never its own evidence: the events are those of the lines with no finding.
-  spec has_finding =
+  // A flagged line is never its own evidence: the events are those of the usual lines.
+  spec should_be_flagged =
     range_list(0, census.groups.size).map(group => deserves_finding(census, rules, group))
   claim result.timelines.map(timeline => timeline.event) == [Event.zero, :range, :unit]
   claim every timeline in result.timelines {
-    Readings.of(census, has_finding, rules.window).bear_out(timeline)
+    Readings.of(census, should_be_flagged, rules.window).bear_out(timeline)
   }
 
   var flagged = List<Int>()
   var usuals = List<Usual>()
-  var is_rare = List.filled(census.groups.size, false)
+  var is_flagged = List.filled(census.groups.size, false)
   for group in 0..census.groups.size {
     invariant every earlier in flagged { earlier < group }
     invariant every j, later in flagged {
@@ -112,19 +113,19 @@ pub fn Survey.of(census: Census, rules: Rules) -> Survey {
 
     shape = census.groups.key_at(group)
     lines = census.groups.value_at(group).lines
-    if rules.status(shape, lines) == :rare {
+    if rules.status(shape, lines) == :flagged {
       flagged.push(group)
-      is_rare[group] = true
+      is_flagged[group] = true
     } else {
       usuals.push(Usual.new(group, shape, lines))
     }
   }
 
   flagged.sort_by_int(group => census.groups.value_at(group).lines)
-  prove is_rare == has_finding
-  timelines = events.find(census, is_rare, rules.window)
-  evidence = coincidence.gather(census, is_rare, timelines, rules.window)
-  begins_in_dip = dips.find(census, is_rare)
+  prove is_flagged == should_be_flagged
+  timelines = events.find(census, is_flagged, rules.window)
+  evidence = coincidence.gather(census, is_flagged, timelines, rules.window)
+  begins_in_dip = dips.find(census, is_flagged)
   Survey { timelines, flagged, usuals, evidence, neighbors: census.neighbors(), begins_in_dip }
 }
 

@@ -178,7 +178,7 @@ fn events_with_fault(seed: u64, place: u16, fault: Str) -> (List<(Int, Int)>, Li
   (survey.timelines.map(timeline => (timeline.times, timeline.lines_near)), found)
 }
 
-test "what a faulty line seems to read changes no event, and no verdict but for a dip" (
+test "what a flagged line seems to read changes no event, and no verdict but for a dip" (
   seed: u64,
   place: u16,
 ) {
@@ -261,9 +261,9 @@ test "with no line near an event, the answer is no, unless a finding begins in a
 
   survey = Survey.of(census, Rules { rare_lines: 1, suspect, window: each(0, 3) })
   findings = survey.findings(census)
-  faulty_shapes = findings.map(finding => copy finding.shape)
+  flagged_shapes = findings.map(finding => copy finding.shape)
   for finding in findings {
-    is_dip = plain.ends_in_dip(lines[..finding.first.number], faulty_shapes, columns)
+    is_dip = plain.ends_in_dip(lines[..finding.first.number], flagged_shapes, columns)
     for found in finding.coincidences {
       is_hidden = found.event == :zero and is_dip
       expect (found.verdict == :no) == (found.lines_near == 0 and not is_hidden)
@@ -272,7 +272,7 @@ test "with no line near an event, the answer is no, unless a finding begins in a
   }
 }
 
-test "a dip goes by the last sound reading, however far back that is" {
+test "a dip goes by the last usual reading, however far back that is" {
   (reading, verdict) =
     each(("-1.5 g\n", coincidence.Verdict.no), ("-0.0 g\n", :hidden_dip), ("", :hidden_dip))
   census = Census.of(reading.repeat(2) + "OL\n".repeat(70_000) + " -1.5 g\n-1.5 G\n", '\n')

@@ -38,20 +38,20 @@ spec fn Tracker.has_tracked(self, event: Event, to: Int, owed: Int) -> Bool {
     and timeline.is_supported(@all, event)
 }
 
-spec fn Tracker.knows_doubted(self, to: Int) -> Bool {
+spec fn Tracker.knows_unread(self, to: Int) -> Bool {
   @window == @all.window
-    and every line in @doubted_end..to { @all.lines.get(line) is not some(none) }
+    and every line in @unread_end..to { @all.lines.get(line) is not some(none) }
 }
 
 spec fn Tracker.is_right_up_to(self, to: Int) -> Bool {
-  @knows_doubted(to)
+  @knows_unread(to)
     and @has_tracked(:zero, to, 0)
     and @has_tracked(:range, to, 0)
     and @has_tracked(:unit, to, 0)
 }
 
 spec fn Tracker.is_ready_for(self, event: Event, next: Ends) -> Bool {
-  @knows_doubted(next.start)
+  @knows_unread(next.start)
     and @has_tracked(event, next.start, 0)
     and are_ends(next, @all, event, next.start, next.end)
 }
@@ -102,9 +102,9 @@ proof fn nothing_happens(all: Readings, event: Event, like: Reading, from: Int, 
 }
 
 // Says whether the lines from `start` read as these states do.
-spec fn read_as(all: Readings, start: Int, states: [State], trusted: Trusted) -> Bool {
+spec fn read_as(all: Readings, start: Int, states: [State], layouts: Layouts) -> Bool {
   0 <= start <= all.lines.size - states.size and every line in start..start + states.size {
-    all.lines[line] == Reading.of(states[line - start], trusted)
+    all.lines[line] == Reading.of(states[line - start], layouts)
   }
 }
 
@@ -164,7 +164,7 @@ proof fn crossings_are_counted(all: Readings, start: Int, crossings: u64, bits: 
   }
 }
 
-// Between two events with only trusted lines between them, any other line is near one of the two.
+// Between two events with only usual lines between them, any other line is near one of the two.
 proof fn long_event_is_supported(all: Readings, first: Int, last: Int, near: Stretch) {
   require all.happens_at(:zero, first), all.happens_at(:zero, last), all.window >= 0
   require every line in first..last { all.lines.get(line) is not some(none) }
@@ -172,12 +172,12 @@ proof fn long_event_is_supported(all: Readings, first: Int, last: Int, near: Str
   claim all.support(:zero, near)
 }
 
-proof fn run_is_read(all: Readings, section: Section, at: Size, trusted: Trusted) {
-  require at < section.runs.size, read_as(all, section.start, section.states(), trusted)
+proof fn run_is_read(all: Readings, section: Section, at: Size, layouts: Layouts) {
+  require at < section.runs.size, read_as(all, section.start, section.states(), layouts)
 
   spec earlier = section.runs[..at]
   spec states = section.run_states(section.runs[at], section.flickers_of(earlier))
-  claim read_as(all, section.start + section.states_of(earlier).size, states, trusted)
+  claim read_as(all, section.start + section.states_of(earlier).size, states, layouts)
 
   history.early_runs_come_first(section, at + 1)
 }
@@ -188,10 +188,10 @@ spec fn flicker_reads(
   twins: Twins,
   start: Int,
   lines: Int,
-  trusted: Trusted,
+  layouts: Layouts,
 ) -> Bool {
   0 <= start <= all.lines.size - lines and every line in start..start + lines {
-    all.lines[line] == Reading.of(flicker.state(twins, line - start), trusted)
+    all.lines[line] == Reading.of(flicker.state(twins, line - start), layouts)
   }
 }
 
@@ -202,13 +202,13 @@ proof fn flicker_is_read(
   place: Place,
   twins: Twins,
   start: Int,
-  trusted: Trusted,
+  layouts: Layouts,
 ) {
   spec done = start - place.line
   spec at = place.flicker + done / flicker_lines
 
   require section.kind_of(run) == :flickering(twins),
-    read_as(all, place.line, section.run_states(run, place.flicker), trusted)
+    read_as(all, place.line, section.run_states(run, place.flicker), layouts)
   require 0 <= done < run.lines, done % flicker_lines == 0, at < section.flickers.size
 
   claim flicker_reads(
@@ -217,7 +217,7 @@ proof fn flicker_is_read(
     twins,
     start,
     min(run.lines - done, flicker_lines),
-    trusted,
+    layouts,
   )
 }
 
@@ -227,12 +227,12 @@ proof fn flicker_has_sides(
   twins: Twins,
   start: Int,
   lines: FlickerLines,
-  trusted: Trusted,
+  layouts: Layouts,
   like: Reading,
   minus_side: Side,
 ) {
-  require flicker_reads(all, flicker, twins, start, lines, trusted)
-  require Meaning.of(:flickering(twins), trusted) == :flickering(like, minus_side)
+  require flicker_reads(all, flicker, twins, start, lines, layouts)
+  require Meaning.of(:flickering(twins), layouts) == :flickering(like, minus_side)
 
   spec below = lines_below(flicker, like.side, minus_side)
   claim have_sides(all, start, lines, like, flicker.nonzero, below)

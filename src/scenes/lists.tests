@@ -84,7 +84,7 @@ test "a mistake in a second list is given by its file, line and column" {
   expect refused.stderr.replace("\"", "").contains("commas: line 2, column 3: ")
 }
 
-// Two of its shapes are wrong but common, and two are sound but rare.
+// Two of its shapes are wrong but common, and two are right but rare.
 const mixed_capture = "+  1.00 g\n".repeat(4)
   + "  +1.00 g\n".repeat(3)
   + "+  1.00 g\n"

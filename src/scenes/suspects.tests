@@ -7,11 +7,11 @@ import ./expected { event_table, verdicts }
 
 with scenarios
 
-const sound = "+  5.00 g\n"
+const usual = "+  5.00 g\n"
 const late_sign = "  +5.00 g\n"
 
 test "a suspect shape leaves the table, and is a finding like any other" {
-  input = (sound.repeat(8) + late_sign).repeat(3) + sound.repeat(2)
+  input = (usual.repeat(8) + late_sign).repeat(3) + usual.repeat(2)
   stdout = """
     29 lines in 2 shapes. A shape is rare if it has at most 1 line or is suspect.
 
@@ -37,12 +37,12 @@ test "a suspect shape leaves the table, and is a finding like any other" {
 
 test "a shape that's listed twice, or is rare already, has one finding" {
   suspects = "# seen on the bench\n\n__+9.99_aN\nAAN  # 2\n__+9.99_aN\n__+9.99_AN\n"
-  capture = sound.repeat(4)
+  capture = usual.repeat(4)
     + "OL\nOL\n"
-    + sound.repeat(2)
+    + usual.repeat(2)
     + late_sign.repeat(2)
     + "  +5.00 G\n"
-    + sound.repeat(4)
+    + usual.repeat(4)
   stdout = """
     15 lines in 4 shapes. A shape is rare if it has at most 1 line or is suspect.
 
@@ -83,8 +83,8 @@ test "a shape that's listed twice, or is rare already, has one finding" {
 }
 
 test "a suspect shape joins the fault of its name" {
-  input = (sound.repeat(8) + late_sign).repeat(2)
-    + sound.repeat(6)
+  input = (usual.repeat(8) + late_sign).repeat(2)
+    + usual.repeat(6)
     + "+  5.00 ct\n".repeat(6)
     + "  +5.00 ct\n"
     + "+  5.00 ct\n".repeat(3)
@@ -111,7 +111,7 @@ test "a suspect shape joins the fault of its name" {
 }
 
 test "even the commonest shape can be suspect, with no other rare" {
-  input = sound + late_sign.repeat(6) + sound + "OL\n"
+  input = usual + late_sign.repeat(6) + usual + "OL\n"
   stdout = """
     9 lines in 3 shapes. A shape is rare if it has at most 0 lines or is suspect.
 
@@ -149,12 +149,12 @@ test "a suspect list with none of the capture's shapes changes only the first li
     0 findings.
 
     """
-  expect run("--suspect suspects", sound.repeat(5), [("suspects", suspects)])
+  expect run("--suspect suspects", usual.repeat(5), [("suspects", suspects)])
     == CommandResult { stdout }
 }
 
 test "a suspect shape is listed among the shapes like any other" {
-  expect run("--suspect suspects --shapes", sound.repeat(3) + late_sign.repeat(2), [
+  expect run("--suspect suspects --shapes", usual.repeat(3) + late_sign.repeat(2), [
     ("suspects", "__+9.99_aN\n"),
   ]) == CommandResult { stdout: "+__9.99_aN  # 3\n__+9.99_aN  # 2\n" }
 }
