@@ -6,7 +6,7 @@ import ./census { Census }
 import ./classes { LineEnd }
 import ./history { Flicker, KindNumbers, Recorder, State, Twins, flicker_lines }
 import ./layout { Layout, Span }
-import ./marks { row_bytes }
+import ./lookups { row_bytes }
 import ./patterns { Model, Pattern, Patterns, Sign }
 import ./plain_pass { is_one_line, lines_of, shape_of }
 
@@ -72,7 +72,7 @@ pub simd fn Counter.add(edit self, text: [u8]) -> Size {
   while at + row_bytes <= text.size {
     if @recorder.is_section_full() { @start_section() }
     spec (before, start) = (self, at)
-    if @patterns.find(marks.row_at(text, at), @line_end) is some(pattern) {
+    if @patterns.find(lookups.row_at(text, at), @line_end) is some(pattern) {
       at = @follow(pattern, text, at)
     } else {
       at += @add_first_line(text[at..]) else break
@@ -158,14 +158,14 @@ fn Counter.add_first_line(edit self, text: [u8]) -> Size? {
   claim (result else 0) <= text.size and @has_added(old self, text[..result else 0])
   claim if result is none { not text.has(@line_end) and @shape == shape_of(text) }
 
-  marks.first_shape(text, @line_end, edit @shape)
+  lookups.first_shape(text, @line_end, edit @shape)
   line = text[..@shape.size]
   if line.last() != @line_end { return none }
 
   before = @last?.group
   state = @add_line(line)
   if line.size <= row_bytes <= text.size and @deserves_pattern(state.group, state.group == before) {
-    @add_pattern(line, state, patterns.slot_of(marks.row_at(text, 0), @line_end))
+    @add_pattern(line, state, patterns.slot_of(lookups.row_at(text, 0), @line_end))
   }
 
   line.size

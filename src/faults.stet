@@ -71,7 +71,7 @@ pub fn find(census: Census, survey: Survey, window: Size) -> List<Fault> {
     }
   })
 
-  faults.sort_by(fault => (fault.class(), -fault.lines, fault.burst_starts[0]))
+  faults.sort_by(fault => (fault.tier(), -fault.lines, fault.burst_starts[0]))
   faults
 }
 
@@ -119,8 +119,8 @@ fn lines_at(census: Census, survey: Survey, at: Int) -> Int {
   census.groups.value_at(survey.flagged[at]).lines
 }
 
-// The lowest class comes first.
-fn Fault.class(self) -> Int {
+// The lowest tier comes first in the report.
+fn Fault.tier(self) -> Int {
   if @name is :stray_bytes { return 2 }
   if @name is :slips(_, true) or @coincidences.any(it => it.verdict == :coincides) { 0 } else { 1 }
 }

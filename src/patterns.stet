@@ -3,11 +3,11 @@ part proofs/patterns
 
 import masks
 import ./classes
-import ./columns { Column, LineBytes, LinesInRow, max_lines_in_row }
 import ./history { Flicker, Twins, flicker_lines, max_run_lines }
 import ./layout { Span }
-import ./marks { Allowed, Row, row_bytes }
+import ./lookups { Allowed, Row, row_bytes }
 import ./plain_pass
+import ./row_masks { ColumnMask, LineBytes, LinesInRow, max_lines_in_row }
 
 const max_patterns = 128
 const slot_bits = 9
@@ -65,8 +65,8 @@ pub type Pattern {
   floor: Row,  // only a minus sign, or a reading's digit that isn't 0, is above this
   line_ends: u64,
   numbers: u64,
-  after_number: Column,
-  sign: Column,
+  after_number: ColumnMask,
+  sign: ColumnMask,
   lines_in_row: LinesInRow,
   pub readonly line_bytes: LineBytes,
   pub readonly twins: Twins,
@@ -74,7 +74,7 @@ pub type Pattern {
 }
   // Each part agrees with the model.
   claim @model.twins == @twins and @model.text.size == @line_bytes
-  claim @lines_in_row == columns.lines_in_row(@line_bytes)
+  claim @lines_in_row == row_masks.lines_in_row(@line_bytes)
   claim every k in 0..row_bytes {
     if k < @lines_in_row * @line_bytes {
       @model.lane(k % @line_bytes) == Lane {
@@ -84,7 +84,7 @@ pub type Pattern {
     }
   }
   claim every k in 0..row_bytes { has_bit(@numbers, k) == is_in_number(@floor[k]) }
-  claim columns.measures_lines(@line_ends, @line_bytes)
+  claim row_masks.measures_lines(@line_ends, @line_bytes)
   claim if @model.sign is some(sign) {
     sign.column < @model.number.from and @sign.is_at(sign.column, @line_bytes)
   }
@@ -95,7 +95,7 @@ pub fn Pattern.of(model: Model) -> Pattern {
   claim result.model == model
 
   line_bytes = model.text.size
-  lines = columns.lines_in_row(line_bytes)
+  lines = row_masks.lines_in_row(line_bytes)
   lanes = model.lanes(lines * line_bytes)
   var barred = [u8(0); row_bytes], like = [u8(0); row_bytes]
   var fixed = [u8(0); row_bytes], floor = [u8(0); row_bytes]
@@ -109,10 +109,14 @@ pub fn Pattern.of(model: Model) -> Pattern {
     like,
     fixed,
     floor,
-    line_ends: Column.of(line_bytes - 1, line_bytes).bits,
+    line_ends: ColumnMask.of(line_bytes - 1, line_bytes).bits,
     numbers: masks.bitmask_x64(k => is_in_number(floor[k])),
-    after_number: Column.of(model.number.to, line_bytes),
-    sign: if model.sign is some(sign) { Column.of(sign.column, line_bytes) } else { Column {} },
+    after_number: ColumnMask.of(model.number.to, line_bytes),
+    sign: if model.sign is some(sign) {
+      ColumnMask.of(sign.column, line_bytes)
+    } else {
+      ColumnMask {}
+    },
     lines_in_row: lines,
     line_bytes,
     twins: model.twins,
@@ -185,7 +189,7 @@ pub inline fn Pattern.read_steady(self, text: [u8], start: Size) -> Steady {
 
   step = @lines_in_row * @line_bytes
   end = min(start + (max_run_lines - max_lines_in_row) * @line_bytes, text.size - row_bytes + 1)
-  first = @states(marks.row_at(text, start)) & (@line_ends ^ (@line_ends - 1))
+  first = @states(lookups.row_at(text, start)) & (@line_ends ^ (@line_ends - 1))
   (has_minus, is_zero) = ((first & @sign.bits) != 0, (first & @after_number.bits) == 0)
   expected = (@sign.bits * u64(Int(has_minus))) | (@after_number.bits * u64(Int(not is_zero)))
   var at = start
@@ -197,7 +201,7 @@ pub inline fn Pattern.read_steady(self, text: [u8], start: Size) -> Steady {
     // Each line so far fits, with the first one's sign.
     invariant @are_steady_lines(text, start, done, has_minus)
 
-    row = marks.row_at(text, at)
+    row = lookups.row_at(text, at)
     (misfits, states) = (@misfits(row), @states(row) & (@sign.bits | @after_number.bits))
     spec stops = misfits | (states ^ expected)
     proof steady_row(self, text, start, done, row, has_minus, expected, stops)
@@ -237,7 +241,7 @@ pub inline fn Pattern.read_flicker(self, text: [u8], start: Size) -> (Flicker, S
 
     proof row_has_room(taken, @lines_in_row, @line_bytes)
     spec before = minus
-    row = marks.row_at(text, at)
+    row = lookups.row_at(text, at)
     states = @states(row)
     nonzero = (nonzero >> @lines_in_row) | (@after_number.gather(states) & top)
     minus = (minus >> @lines_in_row) | (@sign.gather(states) & top)
@@ -272,7 +276,7 @@ pub fn Patterns.new() -> Patterns { Patterns {} }
 
 // Returns the slot for the row's first line.
 pub inline fn slot_of(row: Row, line_end: u8) -> Size {
-  ends = marks.line_ends(row, line_end)
+  ends = lookups.line_ends(row, line_end)
   outline = (masks.bitmask_x64(k => row[k].is_digit()) | ends) & (ends ^ (ends -% 1))
   Int((outline *% 0x9e37_79b9_7f4a_7c15) >> (64 - slot_bits))
 }

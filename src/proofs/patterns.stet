@@ -11,7 +11,7 @@ spec fn Pattern.lines_before(self, stops: u64) -> Int {
 }
 
 proof fn first_stop_splits_lanes(mask: u64, stops: u64) {
-  spec before = columns.lanes_before(stops.trailing_zeros())
+  spec before = row_masks.lanes_before(stops.trailing_zeros())
   claim (mask & ~stops & (stops -% 1)) == (mask & before)
   claim (mask & (stops | (0 -% stops))) == (mask & ~before)
 }
@@ -32,8 +32,8 @@ proof fn lanes_give_shape(model: Model, line: [u8], has_minus: Bool) {
   prove every column, byte in line {
     classes.symbol_of(byte) == model.shape(has_minus)[column]
   } by {
-    marks.class_is_kept(model.text[column], byte)
-    if model.sign is some(sign) { marks.sign_is_kept(sign.plus, byte) }
+    lookups.class_is_kept(model.text[column], byte)
+    if model.sign is some(sign) { lookups.sign_is_kept(sign.plus, byte) }
   }
 }
 
@@ -197,7 +197,7 @@ proof fn flicker_row(
         lane_of(line - taken, sign.column, pattern.line_bytes, lines)
         lane = (line - taken) * pattern.line_bytes + sign.column
         prove has_bit(pattern.sign.bits, lane)
-        prove columns.is_gathered(
+        prove row_masks.is_gathered(
           signs,
           pattern.states(row) & pattern.sign.bits,
           sign.column,

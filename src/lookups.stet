@@ -1,4 +1,4 @@
-// The vector lookups, which replace each byte with its class and mark the line ends.
+// The vector lookups, which replace each byte with its class and find the line ends.
 import masks
 import ./classes
 import ./plain_pass

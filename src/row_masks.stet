@@ -1,7 +1,7 @@
 // A row holds several lines of one size. These pick the same column of each line out of its masks.
-part proofs/columns
+part proofs/row_masks
 
-import ./marks { row_bytes }
+import ./lookups { row_bytes }
 
 // Every count up to this divides a flicker's lines.
 pub const max_lines_in_row = 6
@@ -18,9 +18,9 @@ pub fn lines_in_row(line_bytes: LineBytes) -> LinesInRow {
 
 // One bit of a row's mask for each of its lines, and the factor that brings those bits together at
 // the top of a word.
-pub data Column { bits: u64 = 0, factor: u64 = 0 }
+pub data ColumnMask { bits: u64 = 0, factor: u64 = 0 }
 
-pub fn Column.of(column: Size, line_bytes: LineBytes) -> Column {
+pub fn ColumnMask.of(column: Size, line_bytes: LineBytes) -> ColumnMask {
   require column < line_bytes
   claim result.is_at(column, line_bytes)
 
@@ -30,11 +30,11 @@ pub fn Column.of(column: Size, line_bytes: LineBytes) -> Column {
 }
 
 // The product's other terms overflow, or land apart from each other lower down.
-fn make(column: Size, line_bytes: LineBytes) -> Column {
+fn make(column: Size, line_bytes: LineBytes) -> ColumnMask {
   require column < line_bytes
 
   lines = lines_in_row(line_bytes)
-  var found = Column {}
+  var found = ColumnMask {}
   for line in 0..lines {
     at = line * line_bytes + column
     found.bits |= u64(1) << at
@@ -44,7 +44,7 @@ fn make(column: Size, line_bytes: LineBytes) -> Column {
   found
 }
 
-pub inline fn Column.gather(self, mask: u64) -> u64 { (mask & @bits) *% @factor }
+pub inline fn ColumnMask.gather(self, mask: u64) -> u64 { (mask & @bits) *% @factor }
 
 // Says whether the mask has this column of each line, and nothing else.
 pub spec fn is_column(mask: u64, column: Size, line_bytes: LineBytes) -> Bool {
@@ -75,7 +75,7 @@ pub fn lanes_before(lane: Size) -> u64 {
   if lane < row_bytes { (u64(1) << lane) - 1 } else { u64.max_value() }
 }
 
-pub spec fn Column.is_at(self, column: Size, line_bytes: LineBytes) -> Bool {
+pub spec fn ColumnMask.is_at(self, column: Size, line_bytes: LineBytes) -> Bool {
   is_column(@bits, column, line_bytes)
     and (every mask: u64 { is_gathered(@gather(mask), mask & @bits, column, line_bytes) })
     and (column != line_bytes - 1 or measures_lines(@bits, line_bytes))

@@ -1,6 +1,6 @@
 // The prover can't multiply two unknown words. But there are only 2,080 columns, with a few bits
 // each, so the build tries them all.
-part of columns
+part of row_masks
 
 const trial = Trial.run()
 
@@ -23,7 +23,7 @@ fn check_size(line_bytes: LineBytes) -> Bool {
   every column in 0..line_bytes { make(column, line_bytes).check(column, line_bytes) }
 }
 
-fn Column.check(self, column: Size, line_bytes: LineBytes) -> Bool {
+fn ColumnMask.check(self, column: Size, line_bytes: LineBytes) -> Bool {
   claim if result { @is_at(column, line_bytes) }
 
   check_bits(@bits, column, line_bytes)
@@ -51,7 +51,7 @@ fn check_ends(ends: u64, line_bytes: LineBytes) -> Bool {
 }
 
 // Counts down through the subsets of its bits.
-fn Column.check_gather(self, column: Size, line_bytes: LineBytes) -> Bool {
+fn ColumnMask.check_gather(self, column: Size, line_bytes: LineBytes) -> Bool {
   claim if result {
     every mask: u64 { is_gathered(@gather(mask), mask & @bits, column, line_bytes) }
   }

@@ -7,7 +7,7 @@ fn shape_of(text: [u8], line_end: u8 = '\n') -> List<u8> {
   shape
 }
 
-fn expect_plain_marks(text: [u8], line_end: u8) {
+fn expect_plain_lookups(text: [u8], line_end: u8) {
   for at in 0..text.size - row_bytes + 1 by row_bytes {
     row = row_at(text, at)
     (symbols, ends) = (symbols_of(row), line_ends(row, line_end))
@@ -32,15 +32,18 @@ test "a reading's shape" {
 
 test "every byte gets its class in every lane" {
   // 257 leaves 1 when it's divided by 64, so each round moves the bytes along by one lane.
-  expect_plain_marks(List.filled_by(257 * 64, at => u8.wrap(at % 257)), each('\n', '\r'))
+  expect_plain_lookups(List.filled_by(257 * 64, at => u8.wrap(at % 257)), each('\n', '\r'))
 }
 
 test "a text may end anywhere in a block" {
-  for size in 0..=130 { expect_plain_marks("1\n".repeat(65).bytes[..size], '\n') }
+  for size in 0..=130 { expect_plain_lookups("1\n".repeat(65).bytes[..size], '\n') }
 }
 
-test "any bytes are marked as a plain loop would" (text: List<u8>, line_end: u8) {
-  expect_plain_marks(text, line_end)
+test "any bytes get the classes and line ends that a plain loop gives" (
+  text: List<u8>,
+  line_end: u8,
+) {
+  expect_plain_lookups(text, line_end)
 }
 
 test "a lane allows just the bytes that it should" {
