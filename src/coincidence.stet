@@ -26,15 +26,15 @@ pub data Coincidence {
   verdict: Verdict,
 }
 
-// What the lines of one pool have shown. Lines that are close enough to be near the same event are
-// one piece of evidence, a burst.
+// What the lines of a group or a pool have shown. Lines that are close enough to be near the same
+// event are one piece of evidence, a burst.
 pub type Evidence {
   pub readonly bursts: Int = 0,
   burst: Stretch = Stretch { from: 0, to: 0 },  // the latest
   hits: [Hits; 3] = [Hits {}; 3],               // by event
 }
 
-// How much of a pool is near one kind of event.
+// How much of the evidence is near one kind of event.
 data Hits {
   lines: Int = 0,
   bursts: Int = 0,
@@ -45,27 +45,32 @@ data Hits {
   places: F64 = 0.0,
 }
 
-// The evidence for each pool, which is some flagged groups that are judged as one. The pools are
-// dealt out in turn to several hands, and each hand is gathered on a core of its own.
-pub type Gathered { hands: List<Hand> }
-
-// Findings don't show where their bursts begin, and thousands of them are gathered faster without.
-data Hand { evidence: List<Evidence>, starts: List<Starts> }
-
-// The numbers of the lines at which the first few and the last few bursts begin.
-type Starts = [Int; kept_bursts]
-
-pub fn Gathered.of(self, pool: Size) -> Evidence { @hands[pool % hands].evidence[pool / hands] }
-
-pub fn Gathered.burst_starts(self, pool: Size) -> [Int] {
-  @hands[pool % hands].starts[pool / hands].first_items(@of(pool).bursts)
+// Some flagged groups that are judged as one. A lone group has just its Evidence, since a finding
+// doesn't show where its bursts begin, and thousands of them are gathered faster without.
+pub type Pool {
+  pub readonly evidence: Evidence = Evidence {},
+  starts: [Int; kept_bursts] = [0; kept_bursts],
 }
 
-// Each group is its own pool, which is empty unless the group is flagged.
-pub fn gather(census: Census, is_flagged: [Bool], timelines: [Timeline], window: Size) -> Gathered {
-  pool_of =
+// The numbers of the lines at which the first few and the last few bursts begin.
+pub fn Pool.burst_starts(self) -> [Int] { @starts.first_items(@evidence.bursts) }
+
+// The items are dealt out in turn to several hands, and each hand is gathered on a core of its own.
+pub type Gathered<T> { hands: List<List<T>> }
+
+pub fn Gathered.of(self, at: Size) -> read T { @hands[at % hands][at / hands] }
+
+// Returns the evidence of each group, which is empty unless the group is flagged.
+pub fn gather_groups(
+  census: Census,
+  is_flagged: [Bool],
+  timelines: [Timeline],
+  window: Size,
+) -> Gathered<Evidence> {
+  item_of =
     List.filled_by(is_flagged.size, group => if is_flagged[group] { u32(group) } else { none })
-  gather_pools(census, pool_of, is_flagged.size, timelines, window, keeps_starts: false)
+  sweep = Sweep { timelines, window, capture_lines: census.lines }
+  gather(census, item_of, is_flagged.size, Evidence {}, sweep)
 }
 
 // `pool_of` has each group's pool, if it's in one.
@@ -75,56 +80,70 @@ pub fn gather_pools(
   pools: Size,
   timelines: [Timeline],
   window: Size,
-  keeps_starts: Bool = true,
-) -> Gathered {
-  size = pools.ceil_div(hands)
+) -> Gathered<Pool> {
+  gather(census, pool_of, pools, Pool {}, Sweep { timelines, window, capture_lines: census.lines })
+}
+
+// Follows the events from the start of the capture to its end.
+data Sweep {
+  timelines: [Timeline],
+  window: Size,
+  capture_lines: Int,
+  next: [Int; 3] = [0; 3],  // for each event, the first stretch that hasn't been passed
+}
+
+// Takes its lines in the capture's order.
+trait Gatherer {
+  add_lines(edit self, start: Int, end: Int, edit sweep: Sweep)
+}
+
+fn gather<T: Gatherer + Copy>(
+  census: Census,
+  item_of: [u32?],
+  items: Size,
+  empty: T,
+  from_start: Sweep,
+) -> Gathered<T> {
   Gathered {
-    hands: parallel.filled_by(min(hands, pools), at => {
-      is_wanted = pool_of.map(it => it is some(pool) and Int(pool) % hands == at)
-      var hand = Hand {
-        evidence: List.filled(size, Evidence {}),
-        starts: List.filled(if keeps_starts { size } else { 0 }, [0; kept_bursts]),
+    hands: parallel.filled_by(min(hands, items), at => {
+      is_wanted = item_of.map(it => it is some(item) and Int(item) % hands == at)
+      var hand = List.filled(items.ceil_div(hands), empty), sweep = from_start
+      for section in census.sections {
+        section.each_stretch(is_wanted, (state, start, end) => {
+          item = item_of[state.group] else panic("a wanted group has an item")
+          hand[Int(item) / hands].add_lines(start, end, edit sweep)
+        })
       }
 
-      hand.gather(census, is_wanted, pool_of, timelines, window)
       hand
     }),
   }
 }
 
-fn Hand.gather(
-  edit self,
-  census: Census,
-  is_wanted: [Bool],
-  pool_of: [u32?],
-  timelines: [Timeline],
-  window: Size,
-) {
-  var next = [0; 3]
-  for section in census.sections {
-    section.each_stretch(is_wanted, (state, start, end) => {
-      at = Int(pool_of[state.group] else panic("a wanted group is in a pool")) / hands
-      edit evidence = @evidence[at]
-      evidence.add_lines(start, end, timelines, window, census.lines)
-      if evidence.burst.from == start and edit @starts.get(at) is some(starts) {
-        keep_start(edit starts, evidence.bursts, start + 1)
+Evidence is Gatherer {
+  inline fn add_lines(edit self, start: Int, end: Int, edit sweep: Sweep) {
+    @add_to_burst(start, end, sweep)
+    for timeline in sweep.timelines {
+      event = Int(timeline.event)
+      while timeline.near.get(sweep.next[event]) is some(stretch) and stretch.from < end {
+        lines_near = min(stretch.to, end) - max(stretch.from, start)
+        if lines_near > 0 { @hits[event].add(lines_near, @bursts) }
+        if stretch.to > end { break }
+        sweep.next[event] += 1
       }
+    }
+  }
+}
 
-      for timeline in timelines {
-        event = Int(timeline.event)
-        while timeline.near.get(next[event]) is some(stretch) and stretch.from < end {
-          lines_near = min(stretch.to, end) - max(stretch.from, start)
-          if lines_near > 0 { evidence.hits[event].add(lines_near, evidence.bursts) }
-          if stretch.to > end { break }
-          next[event] += 1
-        }
-      }
-    })
+Pool is Gatherer {
+  inline fn add_lines(edit self, start: Int, end: Int, edit sweep: Sweep) {
+    @evidence.add_lines(start, end, edit sweep)
+    if @evidence.burst.from == start { keep_start(edit @starts, @evidence.bursts, start + 1) }
   }
 }
 
 // Bursts count from 1.
-fn keep_start(edit starts: Starts, burst: Int, line_number: Int) {
+fn keep_start(edit starts: [Int; kept_bursts], burst: Int, line_number: Int) {
   if burst > kept_bursts {
     for at in end_bursts..kept_bursts - 1 { starts[at] = starts[at + 1] }
   }
@@ -133,22 +152,15 @@ fn keep_start(edit starts: Starts, burst: Int, line_number: Int) {
 }
 
 // Begins a burst with these lines, or makes the latest one longer.
-inline fn Evidence.add_lines(
-  edit self,
-  start: Int,
-  end: Int,
-  timelines: [Timeline],
-  window: Size,
-  capture_lines: Int,
-) {
-  if @bursts == 0 or start - @burst.to > 2 * window {
+inline fn Evidence.add_to_burst(edit self, start: Int, end: Int, sweep: Sweep) {
+  if @bursts == 0 or start - @burst.to > 2 * sweep.window {
     @bursts += 1
     @burst = Stretch { from: start, to: start }
   }
 
-  for timeline in timelines {
-    before = places_near(timeline, @burst.to - @burst.from, window, capture_lines)
-    after = places_near(timeline, end - @burst.from, window, capture_lines)
+  for timeline in sweep.timelines {
+    before = sweep.places_near(timeline, @burst.to - @burst.from)
+    after = sweep.places_near(timeline, end - @burst.from)
     @hits[Int(timeline.event)].places += after - before
   }
 
@@ -157,11 +169,11 @@ inline fn Evidence.add_lines(
 
 // In at most how many places a burst of this length would be near an event. It needs only to touch
 // a cluster. Even with no window, a fault in either of an event's own two readings is near it.
-inline fn places_near(timeline: Timeline, length: Int, window: Size, capture_lines: Int) -> F64 {
+inline fn Sweep.places_near(self, timeline: Timeline, length: Int) -> F64 {
   if length == 0 { return 0.0 }
 
-  reach = length - 1 + if window == 0 { 2 } else { 0 }
-  min(F64(timeline.lines_near) + F64(timeline.clusters) * F64(reach), F64(capture_lines))
+  reach = length - 1 + if @window == 0 { 2 } else { 0 }
+  min(F64(timeline.lines_near) + F64(timeline.clusters) * F64(reach), F64(@capture_lines))
 }
 
 inline fn Hits.add(edit self, lines: Int, burst: Int) {

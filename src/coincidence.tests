@@ -49,7 +49,7 @@ test "lines that fall at random are seldom said to coincide" {
 
 test "lines that could be near the same event are one burst" {
   census = Census.of("?\n?\n1\n1\n?\n1\n1\n1\n?\n", '\n')
-  expect [0, 1, 2].map(window => gather(census, [true, false], [], window).of(0).bursts)
+  expect [0, 1, 2].map(window => gather_groups(census, [true, false], [], window).of(0).bursts)
     == [3, 2, 1]
 }
 
@@ -73,7 +73,7 @@ test "the lines near an event are counted as one by one" (scraps: List<Scrap>, s
   usual = each(-1..2)
   is_flagged = List.filled_by(census.groups.size, group => group != usual)
   if 0 <= usual < expected.size { expected.value_at(usual) = 0 }
-  counted = gather(census, is_flagged, [Timeline { event: :zero, near }], 0)
+  counted = gather_groups(census, is_flagged, [Timeline { event: :zero, near }], 0)
   expect List.filled_by(is_flagged.size, group => counted.of(group).hits[0].lines)
     == expected.values()
 }
@@ -83,7 +83,7 @@ test "a burst can have lines of several groups, if they're in one pool" {
   timeline = Timeline { event: :zero, near: [Stretch { from: 0, to: 5 }] }
   gathered = gather_pools(census, [1, 1, none, 0], 2, [timeline], 0)
   expect [0, 1]
-      .map(pool => gathered.of(pool))
+      .map(pool => gathered.of(pool).evidence)
       .map(it => (it.bursts, it.hits[0].bursts, it.hits[0].lines))
     == [(1, 1, 1), (3, 1, 2)]
 }
@@ -94,5 +94,6 @@ test "the first three and the last three bursts are known by their first lines" 
   all = List.filled_by(bursts, at => 2 + 3 * at)
   pool_of: List<u32?> = [none, 0]
   gathered = gather_pools(census, pool_of.first_items(census.groups.size), 1, [], 0)
-  expect gathered.burst_starts(0) == if bursts <= 6 { all } else { all[..3] + all[bursts - 3..] }
+  expect gathered.of(0).burst_starts()
+    == if bursts <= 6 { all } else { all[..3] + all[bursts - 3..] }
 }

@@ -59,14 +59,14 @@ pub fn find(census: Census, survey: Survey, window: Size) -> List<Fault> {
   gathered = coincidence.gather_pools(census, pool_of, by_name.size, survey.timelines, window)
   var faults = List.filled_by(by_name.size, pool => {
     findings = by_name.value_at(pool)
-    evidence = gathered.of(pool)
+    evidence = gathered.of(pool).evidence
     earliest = findings.map(at => survey.flagged[at]).min() else panic("a fault has a finding")
     Fault {
       name: by_name.key_at(pool),
       findings,
       lines: findings.sum(at => lines_at(census, survey, at)),
       bursts: evidence.bursts,
-      burst_starts: gathered.burst_starts(pool),
+      burst_starts: gathered.of(pool).burst_starts(),
       coincidences: survey.judge(census, evidence, earliest),
     }
   })

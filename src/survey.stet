@@ -34,9 +34,9 @@ pub type Survey {
   pub readonly timelines: List<Timeline>,
   pub readonly flagged: List<Int>,  // groups, the rarest first, and then in the capture's order
   usuals: List<Usual>,
-  evidence: Gathered,
-  neighbors: List<Neighbors>,  // by group
-  begins_in_dip: List<Bool>,   // by group
+  evidence: Gathered<Evidence>,  // by group
+  neighbors: List<Neighbors>,    // by group
+  begins_in_dip: List<Bool>,     // by group
 }
 
 // Rounds up, so that a shape with one line is rare in a capture of any length.
@@ -124,7 +124,7 @@ pub fn Survey.of(census: Census, rules: Rules) -> Survey {
   flagged.sort_by_int(group => census.groups.value_at(group).lines)
   prove is_flagged == should_be_flagged
   timelines = events.find(census, is_flagged, rules.window)
-  evidence = coincidence.gather(census, is_flagged, timelines, rules.window)
+  evidence = coincidence.gather_groups(census, is_flagged, timelines, rules.window)
   begins_in_dip = dips.find(census, is_flagged)
   Survey { timelines, flagged, usuals, evidence, neighbors: census.neighbors(), begins_in_dip }
 }
