@@ -26,6 +26,13 @@ pub data Coincidence {
   verdict: Verdict,
 }
 
+// What's made of the lines of a finding or a fault.
+pub data Judgment {
+  lines: Int,
+  bursts: Int,
+  coincidences: List<Coincidence>,  // one for each event
+}
+
 // What the lines of a group or a pool have shown. Lines that are close enough to be near the same
 // event are one piece of evidence, a burst.
 pub type Evidence {
@@ -184,17 +191,22 @@ inline fn Hits.add(edit self, lines: Int, burst: Int) {
 
 pub fn Evidence.judge(self, event: Event, capture_lines: Int, begins_in_dip: Bool) -> Coincidence {
   hits = @hits[Int(event)]
-  var verdict = verdict_on(hits.bursts, @bursts, hits.places / F64(capture_lines) / F64(@bursts))
-  if verdict == :no and event == :zero and begins_in_dip { verdict = :hidden_dip }
+  lucky_share = hits.places / F64(capture_lines) / F64(@bursts)
+  verdict =
+    verdict_on(hits.bursts, @bursts, lucky_share, may_be_hidden: event == :zero and begins_in_dip)
   Coincidence { event, lines_near: hits.lines, bursts_near: hits.bursts, verdict }
 }
 
-// `usual_share` is the share of bursts that luck would put near the event. If they differ in
-// length, they stray less far from that share than equal bursts would (Hoeffding, 1956).
-fn verdict_on(near: Int, bursts: Int, usual_share: F64) -> Verdict {
-  if near == 0 { return :no }
-  if F64(near) <= usual_share * F64(bursts) { return :by_chance }
-  if chance_of_at_least(near, bursts, usual_share) < max_chance { :coincides } else { :by_chance }
+// `lucky_share` is the share of bursts that luck would put near the event. If they differ in
+// length, they stray less far from that share than equal bursts would (Hoeffding, 1956). An event
+// may be hidden if only these lines could have shown it.
+fn verdict_on(near: Int, bursts: Int, lucky_share: F64, may_be_hidden: Bool = false) -> Verdict {
+  if near == 0 {
+    return if may_be_hidden { :hidden_dip } else { :no }
+  }
+
+  if F64(near) <= lucky_share * F64(bursts) { return :by_chance }
+  if chance_of_at_least(near, bursts, lucky_share) < max_chance { :coincides } else { :by_chance }
 }
 
 // The tail of the binomial distribution.

@@ -16,32 +16,32 @@ test "more bursts are more evidence, unless they do no better than other lines" 
 }
 
 test "bursts coincide just when luck would put as many near less than once in 100" {
-  usual_share = each(0.000_001, 0.003, 0.02, 0.3, 0.97)
+  lucky_share = each(0.000_001, 0.003, 0.02, 0.3, 0.97)
   var chances: List<F64> = [1.0]  // of each count of bursts near
   for bursts in 1..=60 {
     chances = List.filled_by(bursts + 1, near => {
-      (chances.get(near) else 0.0) * (1.0 - usual_share)
-        + (chances.get(near - 1) else 0.0) * usual_share
+      (chances.get(near) else 0.0) * (1.0 - lucky_share)
+        + (chances.get(near - 1) else 0.0) * lucky_share
     })
 
     for near in 1..=bursts {
       expected: Verdict = if chances[near..].sum() < 0.01 { :coincides } else { :by_chance }
-      expect verdict_on(near, bursts, usual_share) == expected
+      expect verdict_on(near, bursts, lucky_share) == expected
     }
   }
 }
 
 test "lines that fall at random are seldom said to coincide" {
-  usual_share = each(0.002, 0.05, 0.5)
+  lucky_share = each(0.002, 0.05, 0.5)
   lines = each(1, 5, 40)
   var rng = random.new(7), mistakes = 0
   for _ in 0..2_000 {
     var near = 0
     for _ in 0..lines {
-      if rng.float() < usual_share { near += 1 }
+      if rng.float() < lucky_share { near += 1 }
     }
 
-    if verdict_on(near, lines, usual_share) == :coincides { mistakes += 1 }
+    if verdict_on(near, lines, lucky_share) == :coincides { mistakes += 1 }
   }
 
   expect mistakes <= 20

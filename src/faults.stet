@@ -2,18 +2,16 @@
 import parallel
 import ./census { Census }
 import ./classes { named }
-import ./coincidence { Coincidence }
+import ./coincidence { Judgment }
 import ./explain { Explanation }
 import ./slips { Change }
 import ./survey { Survey }
 
 pub data Fault {
   name: Name,
-  findings: List<Int>,  // positions among the flagged groups, with the most lines first
-  lines: Int,
-  bursts: Int,
-  burst_starts: List<Int>,          // the line numbers of the first few and the last few
-  coincidences: List<Coincidence>,  // one for each event
+  findings: List<Int>,      // positions among the flagged groups, with the most lines first
+  burst_starts: List<Int>,  // the line numbers of the first few and the last few
+  judgment: Judgment,
 }
 
 // Findings with the same name are one fault.
@@ -30,7 +28,7 @@ spec fn are_named(findings: [Int], name: Name, census: Census, survey: Survey) -
 
 // Returns the faults in the report's order. They're judged by the survey's own events, so however
 // many lines a fault has, none of them is read.
-pub fn find(census: Census, survey: Survey, window: Size) -> List<Fault> {
+pub fn find(census: Census, survey: Survey) -> List<Fault> {
   // Every finding is in a fault, and nothing else is.
   claim every at in 0..survey.flagged.size {
     any fault in result { fault.findings.has(at) }
@@ -44,7 +42,8 @@ pub fn find(census: Census, survey: Survey, window: Size) -> List<Fault> {
   }
 
   claim every fault in result {
-    fault.lines == fault.findings.sum(at => census.groups.value_at(survey.flagged[at]).lines)
+    fault.judgment.lines
+      == fault.findings.sum(at => census.groups.value_at(survey.flagged[at]).lines)
   }
 
   // However noisy the cable is, it never buries another fault.
@@ -56,22 +55,20 @@ pub fn find(census: Census, survey: Survey, window: Size) -> List<Fault> {
     for at in by_name.value_at(pool) { pool_of[survey.flagged[at]] = u32(pool) }
   }
 
-  gathered = coincidence.gather_pools(census, pool_of, by_name.size, survey.timelines, window)
+  gathered =
+    coincidence.gather_pools(census, pool_of, by_name.size, survey.timelines, survey.window)
   var faults = List.filled_by(by_name.size, pool => {
     findings = by_name.value_at(pool)
-    evidence = gathered.of(pool).evidence
-    earliest = findings.map(at => survey.flagged[at]).min() else panic("a fault has a finding")
+    groups = findings.map(at => survey.flagged[at])
     Fault {
       name: by_name.key_at(pool),
       findings,
-      lines: findings.sum(at => lines_at(census, survey, at)),
-      bursts: evidence.bursts,
       burst_starts: gathered.of(pool).burst_starts(),
-      coincidences: survey.judge(census, evidence, earliest),
+      judgment: survey.judge(census, groups, gathered.of(pool).evidence),
     }
   })
 
-  faults.sort_by(fault => (fault.tier(), -fault.lines, fault.burst_starts[0]))
+  faults.sort_by(fault => (fault.tier(), -fault.judgment.lines, fault.burst_starts[0]))
   faults
 }
 
@@ -122,7 +119,9 @@ fn lines_at(census: Census, survey: Survey, at: Int) -> Int {
 // The lowest tier comes first in the report.
 fn Fault.tier(self) -> Int {
   if @name is :stray_bytes { return 2 }
-  if @name is :slips(_, true) or @coincidences.any(it => it.verdict == :coincides) { 0 } else { 1 }
+
+  coincides = @judgment.coincidences.any(it => it.verdict == :coincides)
+  if coincides or @name is :slips(_, true) { 0 } else { 1 }
 }
 
 fn Name.of(shape: [u8], explanation: Explanation?) -> Name {

@@ -45,7 +45,7 @@ test "a sign has moved if either slip says so" {
 
 fn faults_in(capture: Str, rare_lines: Size) -> List<Fault> {
   census = Census.of(capture, '\n')
-  find(census, Survey.of(census, Rules { rare_lines, window: 1 }), 1)
+  find(census, Survey.of(census, Rules { rare_lines, window: 1 }))
 }
 
 test "faults that coincide or move a sign come first, and stray bytes last" {
@@ -62,7 +62,7 @@ test "faults that coincide or move a sign come first, and stray bytes last" {
   ].join("")
 
   faults = faults_in(capture, 4)
-  expect faults.map(fault => (Text(fault.name.words()), fault.lines)) == [
+  expect faults.map(fault => (Text(fault.name.words()), fault.judgment.lines)) == [
     ("a digit is missing", 2),
     ("a minus sign moved", 1),
     ("a small letter became a capital", 3),
@@ -70,19 +70,19 @@ test "faults that coincide or move a sign come first, and stray bytes last" {
     ("a point became a comma", 2),
     ("stray bytes", 4),
   ]
-  expect faults[5].coincidences[0].verdict == :coincides
+  expect faults[5].judgment.coincidences[0].verdict == :coincides
 }
 
 test "a fault's findings come with the most lines first, and then the earliest" {
   [fault] = faults_in("?\n!\n!\n*\n*\n%\n", 2) else panic("there should be one fault")
-  expect fault.findings == [2, 3, 0, 1] and fault.lines == 6
+  expect fault.findings == [2, 3, 0, 1] and fault.judgment.lines == 6
 }
 
 test "a fault with more lines than the limit is never its own evidence" {
   census = Census.of("-1.5 g\n-1.5 ct\n1.5 g\n-1.5 g\n1.5 ct\n-1.5 ct\n", '\n')
   survey = Survey.of(census, Rules { rare_lines: 1, window: 3 })
-  [fault] = find(census, survey, 3) else panic("there should be one fault")
-  expect fault.lines == 2 and fault.coincidences[0].verdict == :no
+  [fault] = find(census, survey) else panic("there should be one fault")
+  expect fault.judgment.lines == 2 and fault.judgment.coincidences[0].verdict == :no
 }
 
 // The numbers of a fault's lines that have no other within two windows before them.
@@ -100,7 +100,7 @@ test "a fault is judged as if all its lines had one rare shape" (seed: u64, rare
   census = samples.census_in_parts(capture, seed)
   survey = Survey.of(census, Rules { rare_lines, window })
   approved = Set.of(census.groups.keys().filter(shape => census.groups[shape].lines > rare_lines))
-  for fault in find(census, survey, window) {
+  for fault in find(census, survey) {
     shapes = fault.findings.map(at => copy census.groups.key_at(survey.flagged[at]))
     is_in_fault = lines.map(line => shapes.has(plain.shape_of(line)))
     as_one = List.filled_by(lines.size, at => {
@@ -111,8 +111,7 @@ test "a fault is judged as if all its lines had one rare shape" (seed: u64, rare
     one_census = Census.of(as_one.flat_map(line => line), '\n')
     finding = Survey.of(one_census, Rules { rare_lines: lines.size, approved, window })
       .finding(one_census, try one_census.groups.position("?-9_aN"))
-    expect (fault.lines, fault.bursts, fault.coincidences)
-      == (finding.lines, finding.bursts, finding.coincidences)
+    expect fault.judgment == finding.judgment
 
     starts = plain_burst_starts(is_in_fault, window)
     expect fault.burst_starts

@@ -3,7 +3,7 @@ import parallel
 import unicode
 import ./census { Census, Group }
 import ./classes { named }
-import ./coincidence { Coincidence, end_bursts }
+import ./coincidence { Judgment, end_bursts }
 import ./events { Timeline }
 import ./explain { Explanation }
 import ./faults { Fault }
@@ -202,7 +202,7 @@ fn event_table(timelines: [Timeline], lines: Int) -> Text {
 }
 
 fn word_finding(number: Int, finding: Finding, shares: [Text]) -> Text {
-  var out = "\nFinding {number}: {counted(finding.lines, "line")}"
+  var out = "\nFinding {number}: {counted(finding.judgment.lines, "line")}"
   start_row(edit out, "first line")
   add_quoted(edit out, finding.first.text)
   start_row(edit out, "found at")
@@ -210,14 +210,14 @@ fn word_finding(number: Int, finding: Finding, shares: [Text]) -> Text {
   start_row(edit out, "shape")
   add_symbols(edit out, finding.shape)
   add_explanation(edit out, finding.explanation)
-  add_verdicts(edit out, finding.coincidences, finding.lines, finding.bursts, shares)
+  add_verdicts(edit out, finding.judgment, shares)
   out.add("\n")
   out
 }
 
 // The same report, with the findings gathered into faults.
 pub fn print_faults(edit output: Output, census: Census, rules: Rules, survey: Survey) {
-  spec all = faults.find(census, survey, rules.window)
+  spec all = faults.find(census, survey)
   claim output.printed
     == old output.printed
       + summary(census, rules, survey).bytes
@@ -226,7 +226,7 @@ pub fn print_faults(edit output: Output, census: Census, rules: Rules, survey: S
   claim never uses Stdout except [Output.print]
   claim never uses Output.new
 
-  found = faults.find(census, survey, rules.window)
+  found = faults.find(census, survey)
   output.print(summary(census, rules, survey))
   print_all(edit output, word_faults(found, census, survey))
   output.print(last_fault_line(survey, found))
@@ -248,12 +248,12 @@ fn word_faults(found: [Fault], census: Census, survey: Survey) -> List<Text> {
 
 fn word_fault(number: Int, fault: Fault, census: Census, survey: Survey, shares: [Text]) -> Text {
   var out = "\nFault {number}: {fault.name.words()}"
-  out.add(" ({counted(fault.lines, "line")} in {counted(fault.findings.size, "shape")})")
+  out.add(" ({counted(fault.judgment.lines, "line")} in {counted(fault.findings.size, "shape")})")
   start_row(edit out, "bursts at line")
   var starts = fault.burst_starts.map(line => Text("{line}"))
-  if starts.size < fault.bursts { starts.insert(end_bursts, "...") }
+  if starts.size < fault.judgment.bursts { starts.insert(end_bursts, "...") }
   out.add(starts.join(", "))
-  add_verdicts(edit out, fault.coincidences, fault.lines, fault.bursts, shares)
+  add_verdicts(edit out, fault.judgment, shares)
   for at in fault.findings { add_finding_row(edit out, census, survey, at) }
   out.add("\n")
   out
@@ -265,18 +265,13 @@ fn add_finding_row(edit out: Text, census: Census, survey: Survey, at: Int) {
   start_row(edit out, "finding {at + 1}")
   out.add("{counted(lines, "line")}  offset {first.offset}, line {first.number}  ")
   add_quoted(edit out, first.text)
-  for found in survey.judge(census, survey.evidence_of(group), group) {
+  for found in survey.judge_group(census, group).coincidences {
     if found.verdict == :coincides { out.add("  coincides with {found.event.title}") }
   }
 }
 
-fn add_verdicts(
-  edit out: Text,
-  coincidences: [Coincidence],
-  lines: Int,
-  bursts: Int,
-  shares: [Text],
-) {
+fn add_verdicts(edit out: Text, judgment: Judgment, shares: [Text]) {
+  Judgment { lines, bursts, coincidences } = judgment
   for found in coincidences {
     start_row(edit out, found.event.title)
     out.add(found.verdict.words)

@@ -1,7 +1,7 @@
 // Decides which shapes are flagged, and makes a finding of each. A shape is flagged if it's rare or
 // suspect, and isn't approved. The capture's other shapes are usual, and so are their lines.
 import ./census { Census, Line, Neighbors }
-import ./coincidence { Coincidence, Evidence, Gathered }
+import ./coincidence { Evidence, Gathered, Judgment }
 import ./dips
 import ./events { Event, Timeline }
 import ./explain { Explanation, Usual }
@@ -20,17 +20,11 @@ pub data Rules {
 
 pub type Status = approved | common | flagged
 
-pub data Finding {
-  shape: [u8],
-  lines: Int,
-  bursts: Int,
-  first: read Line,
-  explanation: Explanation?,
-  coincidences: List<Coincidence>,  // one for each event
-}
+pub data Finding { shape: [u8], first: read Line, explanation: Explanation?, judgment: Judgment }
 
 // A noisy capture has thousands of findings, so each is made only when it's about to be shown.
 pub type Survey {
+  pub readonly window: Size,
   pub readonly timelines: List<Timeline>,
   pub readonly flagged: List<Int>,  // groups, the rarest first, and then in the capture's order
   usuals: List<Usual>,
@@ -97,6 +91,7 @@ pub fn Survey.of(census: Census, rules: Rules) -> Survey {
   // A flagged line is never its own evidence: the events are those of the usual lines.
   spec should_be_flagged =
     range_list(0, census.groups.size).map(group => deserves_finding(census, rules, group))
+  claim result.window == rules.window
   claim result.timelines.map(timeline => timeline.event) == [Event.zero, :range, :unit]
   claim every timeline in result.timelines {
     Readings.of(census, should_be_flagged, rules.window).bear_out(timeline)
@@ -126,14 +121,22 @@ pub fn Survey.of(census: Census, rules: Rules) -> Survey {
   timelines = events.find(census, is_flagged, rules.window)
   evidence = coincidence.gather_groups(census, is_flagged, timelines, rules.window)
   begins_in_dip = dips.find(census, is_flagged)
-  Survey { timelines, flagged, usuals, evidence, neighbors: census.neighbors(), begins_in_dip }
+  Survey {
+    window: rules.window,
+    timelines,
+    flagged,
+    usuals,
+    evidence,
+    neighbors: census.neighbors(),
+    begins_in_dip,
+  }
 }
 
 // Makes the finding for one of the flagged groups.
 pub fn Survey.finding(self, census: Census, group: Int) -> Finding {
   require 0 <= group < census.groups.size
   claim result.shape == census.groups.key_at(group)
-  claim result.lines == census.groups.value_at(group).lines
+  claim result.judgment.lines == census.groups.value_at(group).lines
   claim result.first == census.groups.value_at(group).first
   claim if result.explanation is some(explanation) {
     @usuals.has(explanation.usual)
@@ -141,23 +144,31 @@ pub fn Survey.finding(self, census: Census, group: Int) -> Finding {
   }
 
   shape = census.groups.key_at(group)
-  lines = census.groups.value_at(group).lines
-  evidence = @evidence.of(group)
   Finding {
     shape,
-    lines,
-    bursts: evidence.bursts,
     first: census.groups.value_at(group).first,
     explanation: explain.nearest(shape, @usuals, @neighbors[group].groups()),
-    coincidences: @judge(census, evidence, group),
+    judgment: @judge_group(census, group),
   }
 }
 
-pub fn Survey.evidence_of(self, group: Size) -> Evidence { @evidence.of(group) }
+pub fn Survey.judge_group(self, census: Census, group: Int) -> Judgment {
+  claim result.lines == census.groups.value_at(group).lines
 
-// Returns a coincidence for each event. `earliest` is the group of the first line that's judged.
-pub fn Survey.judge(self, census: Census, evidence: Evidence, earliest: Int) -> List<Coincidence> {
-  @timelines.map(timeline => evidence.judge(timeline.event, census.lines, @begins_in_dip[earliest]))
+  @judge(census, [group], @evidence.of(group))
+}
+
+// Judges the lines of these groups as one, by the evidence that was gathered from them all.
+pub fn Survey.judge(self, census: Census, groups: [Int], evidence: Evidence) -> Judgment {
+  claim result.lines == groups.sum(group => census.groups.value_at(group).lines)
+
+  earliest = groups.min() else panic("there's a group to judge")
+  begins_in_dip = @begins_in_dip[earliest]
+  Judgment {
+    lines: groups.sum(group => census.groups.value_at(group).lines),
+    bursts: evidence.bursts,
+    coincidences: @timelines.map(it => evidence.judge(it.event, census.lines, begins_in_dip)),
+  }
 }
 
 // A finding never slipped from a rare or suspect shape, or from an approved one that the census

@@ -57,7 +57,7 @@ test "a fault at each crossing of zero coincides with that, and with nothing els
   census = Census.of(swing.repeat(3), '\n')
   survey = Survey.of(census, Rules { rare_lines: 3, window: 1 })
   [finding] = survey.findings(census) else panic("there should be one finding")
-  expect finding.coincidences.map(it => (it.event, it.lines_near, it.verdict))
+  expect finding.judgment.coincidences.map(it => (it.event, it.lines_near, it.verdict))
     == [(:zero, 3, :coincides), (:range, 0, :no), (:unit, 0, :no)]
   expect survey.timelines.map(timeline => timeline.lines_near) == [13, 0, 0]
 }
@@ -66,8 +66,8 @@ test "several faults at one crossing are only one piece of evidence" {
   faults = "?\n1.5 g\n?\n-1.5 g\n?\n"
   census = Census.of("1.5 g\n".repeat(20) + faults + "-1.5 g\n".repeat(20), '\n')
   survey = Survey.of(census, Rules { rare_lines: 3, window: 3 })
-  expect survey.findings(census)[0].coincidences[0]
-    == Coincidence { event: :zero, lines_near: 3, bursts_near: 1, verdict: :by_chance }
+  expect survey.findings(census)[0].judgment.coincidences[0]
+    == coincidence.Coincidence { event: :zero, lines_near: 3, bursts_near: 1, verdict: :by_chance }
 }
 
 // Readings whose sign changes after every `period` lines.
@@ -82,7 +82,7 @@ fn zero_verdict(census: Census, window: Size = 3) -> coincidence.Verdict {
   approved: Set<List<u8>> = Set.of(["+9.N".bytes, "-9.N".bytes])
   survey = Survey.of(census, Rules { rare_lines: census.lines, approved, window })
   [finding] = survey.findings(census) else panic("there should be one finding")
-  finding.coincidences[0].verdict
+  finding.judgment.coincidences[0].verdict
 }
 
 test "one long burst at a crossing doesn't outweigh several faults elsewhere" {
@@ -118,7 +118,7 @@ test "luck of exactly 1 in 100 could be chance, whatever a burst's lines seem to
   approved: Set<List<u8>> = Set.of(["AAN".bytes])
   survey = Survey.of(census, Rules { rare_lines: 2, approved, window: 3 })
   expect census.lines == 1_000 and survey.timelines[0].lines_near == 9
-  expect survey.findings(census)[0].coincidences[0].verdict == :by_chance
+  expect survey.findings(census)[0].judgment.coincidences[0].verdict == :by_chance
 }
 
 test "a fault coincides even if only some of its lines are near, when luck would seldom do that" {
@@ -162,14 +162,18 @@ test "a verdict goes by the bursts that are near, whichever are the longest" (se
 
 // Puts a line into a soak test whose own shapes are all approved, and says what's found of events.
 // Where that line is in a dip, "can't tell" stands for "no".
-fn events_with_fault(seed: u64, place: u16, fault: Str) -> (List<(Int, Int)>, List<Coincidence>) {
+fn events_with_fault(
+  seed: u64,
+  place: u16,
+  fault: Str,
+) -> (List<(Int, Int)>, List<coincidence.Coincidence>) {
   var lines = plain.lines_of(samples.soak(seed), '\n')
   approved = Set.of(lines.map(line => plain.shape_of(line)))
   lines.insert(Int(place) % lines.size, fault.bytes)
   census = samples.census_in_parts(lines.flat_map(line => line), seed)
   survey = Survey.of(census, Rules { rare_lines: 1, approved, window: 3 })
   [finding] = survey.findings(census) else panic("there should be one finding")
-  var found = copy finding.coincidences
+  var found = copy finding.judgment.coincidences
   if plain.ends_in_dip(lines[..finding.first.number], [finding.shape], layout.whole_line) {
     expect found[0].verdict != :no
     if found[0].verdict == :hidden_dip { found[0].verdict = :no }
@@ -196,7 +200,7 @@ test "each finding has a real line, at its exact offset" (scraps: List<Scrap>, r
     expect text == lines[number - 1]
     expect offset == lines[..number - 1].sum(line => line.size)
     expect finding.shape == plain.shape_of(text)
-    expect finding.lines == lines.count(line => plain.shape_of(line) == finding.shape)
+    expect finding.judgment.lines == lines.count(line => plain.shape_of(line) == finding.shape)
   }
 }
 
@@ -224,7 +228,7 @@ test "a suspect line that lost its sign doesn't count as crossing zero" {
 
   survey = Survey.of(census, Rules { rare_lines: 1, suspect: shapes(["9.9_aN"]) })
   expect survey.timelines[0].times == 0
-  expect survey.findings(census)[0].coincidences[0].verdict == :no
+  expect survey.findings(census)[0].judgment.coincidences[0].verdict == :no
 }
 
 test "a suspect shape with thousands of bursts is still judged against luck" {
@@ -238,8 +242,8 @@ test "a suspect shape with thousands of bursts is still judged against luck" {
 
   census = census_of(lines)
   survey = Survey.of(census, Rules { rare_lines: 1, suspect: shapes(["?N"]), window: 3 })
-  expect survey.findings(census)[0].coincidences[0]
-    == Coincidence { event: :zero, lines_near: near, bursts_near: near, verdict }
+  expect survey.findings(census)[0].judgment.coincidences[0]
+    == coincidence.Coincidence { event: :zero, lines_near: near, bursts_near: near, verdict }
 }
 
 test "with no line near an event, the answer is no, unless a finding begins in a dip" (
@@ -264,7 +268,7 @@ test "with no line near an event, the answer is no, unless a finding begins in a
   flagged_shapes = findings.map(finding => copy finding.shape)
   for finding in findings {
     is_dip = plain.ends_in_dip(lines[..finding.first.number], flagged_shapes, columns)
-    for found in finding.coincidences {
+    for found in finding.judgment.coincidences {
       is_hidden = found.event == :zero and is_dip
       expect (found.verdict == :no) == (found.lines_near == 0 and not is_hidden)
       expect (found.verdict == :hidden_dip) == (found.lines_near == 0 and is_hidden)
@@ -277,5 +281,6 @@ test "a dip goes by the last usual reading, however far back that is" {
     each(("-1.5 g\n", coincidence.Verdict.no), ("-0.0 g\n", :hidden_dip), ("", :hidden_dip))
   census = Census.of(reading.repeat(2) + "OL\n".repeat(70_000) + " -1.5 g\n-1.5 G\n", '\n')
   survey = Survey.of(census, Rules { rare_lines: 1 })
-  expect survey.findings(census).map(it => it.coincidences[0].verdict) == [verdict, verdict]
+  expect survey.findings(census).map(it => it.judgment.coincidences[0].verdict)
+    == [verdict, verdict]
 }
