@@ -33,20 +33,24 @@ inline fn Tally.symbols_changed(self, other: Tally) -> Size {
   total.ceil_div(2)
 }
 
-pub data Explanation {
-  usual: read Usual,
-  slips: List<Slip>,
-  is_joined: Bool,  // the only slip is the start of another line, which never ended
-  cost: Int,
+pub data Explanation { usual: read Usual, cause: Cause, cost: Int }
+
+// The usual line either has slips, or is whole and follows the start of another that never ended.
+pub type Cause = slipped(List<Slip>) | never_ended(front: [u8])
+
+// Says whether the cause, and nothing else, turns the usual shape into the rare one.
+pub spec fn Explanation.accounts_for(self, rare: [u8]) -> Bool {
+  match @cause {
+    :slipped(found) => slips.turn_into(found, @usual.shape, rare)
+    :never_ended(front) => rare == front + @usual.shape
+  }
 }
 
 // Takes the cheapest explanation. Ties go to a shape in `neighbors`, the groups of the lines around
 // the rare one, and then to the shape with more lines.
 pub simd fn nearest(rare: [u8], usuals: [Usual], neighbors: [Int]) -> Explanation? {
   from rare, usuals
-  claim if result is some(found) {
-    usuals.has(found.usual) and slips.turn_into(found.slips, found.usual.shape, rare)
-  }
+  claim if result is some(found) { usuals.has(found.usual) and found.accounts_for(rare) }
 
   // A noisy capture has thousands of shapes, so try the likeliest first, and then only those that
   // could still win.
@@ -110,17 +114,14 @@ fn joining_cost(front: [u8], usuals: [Usual]) -> Int? {
 }
 
 fn from_usual(rare: [u8], usual: Usual, usuals: [Usual], bounds: Bounds) -> Explanation? {
-  claim if result is some(found) {
-    found.usual == usual and slips.turn_into(found.slips, usual.shape, rare)
-  }
+  claim if result is some(found) { found.usual == usual and found.accounts_for(rare) }
 
   (rare_body, usual_body) = (body_size(rare), body_size(usual.shape))
   if rare_body == 0 or usual_body == 0 { return none }
 
   // No slips from the same shape can add that many symbols for less.
   if rare.strip_suffix(usual.shape) is some(front) and joining_cost(front, usuals) is some(cost) {
-    slip = Slip { at: 0, change: :extra(front) }
-    return Explanation { usual, slips: [slip], is_joined: true, cost }
+    return Explanation { usual, cause: :never_ended(front), cost }
   }
 
   // Any shape can be turned into any other, so most of the line has to be left as it was. But a
@@ -131,5 +132,5 @@ fn from_usual(rare: [u8], usual: Usual, usuals: [Usual], bounds: Bounds) -> Expl
   if min(rare.size, usual.shape.size) - shared_ending < min_unchanged { return none }
 
   found = try slips.between(usual.shape, rare, Bounds { ..bounds, min_unchanged })
-  Explanation { usual, cost: slips.cost(found), slips: found, is_joined: false }
+  Explanation { usual, cost: slips.cost(found), cause: :slipped(found) }
 }

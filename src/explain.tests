@@ -58,21 +58,21 @@ test "a line that the capture begins or ends in is related to a whole one" {
 test "a line that never ended is told from the one that follows it" {
   usuals = usuals_of(["-9.99_aRN", "+9.99_aRN"])
   found = try nearest("-9.99_aR+9.99_aRN", usuals, [])
-  expect found.is_joined and found.usual.group == 1
+  expect found.cause == :never_ended("-9.99_aR".bytes) and found.usual.group == 1
 }
 
 test "a start of three bytes ties with three extra symbols" {
   usuals = usuals_of(["-9.99_aRN", "+9.99_aRN"])
   found = try nearest("-9.+9.99_aRN", usuals, [1])
-  expect found.is_joined and found.usual.group == 1
-  expect (try nearest("-9.+9.99_aRN", usuals, [])).slips
-    == [Slip { at: 3, change: :extra("+9.".bytes) }]
+  expect found.cause == :never_ended("-9.".bytes) and found.usual.group == 1
+  expect (try nearest("-9.+9.99_aRN", usuals, [])).cause
+    == :slipped([Slip { at: 3, change: :extra("+9.".bytes) }])
 }
 
 test "noise before a line isn't taken for another line" {
   usuals = usuals_of(["+9.99_aRN"])
   found = try nearest("XX+9.99_aRN", usuals, [])
-  expect not found.is_joined and found.slips == [Slip { at: 0, change: :extra("XX".bytes) }]
+  expect found.cause == :slipped([Slip { at: 0, change: :extra("XX".bytes) }])
 }
 
 test "any blanks and tabs before a line are ordinary slips, at their ordinary cost" (
@@ -84,7 +84,7 @@ test "any blanks and tabs before a line are ordinary slips, at their ordinary co
   for extra in 1..=padding.size {
     rare = padding[..extra] + usual
     found = try nearest(rare, usuals, [])
-    expect not found.is_joined and found.slips == slips.between(usual, rare)
+    expect found.cause == :slipped(try slips.between(usual, rare))
     expect found.cost == 1 + extra
   }
 }
@@ -97,7 +97,7 @@ test "padding with anything else in it may still be a line that never ended" {
   front = each("__9", "-__", "_T_R", "UU")
   usuals = usuals_of(["__9.99_aRN", front + "N"])
   rare = front + "__9.99_aRN"
-  expect nearest(rare, usuals, [])?.is_joined == true
+  expect nearest(rare, usuals, [])?.cause is some(:never_ended(_))
 }
 
 test "a line that never ended beats just the slips that are dearer, or that lose the tie" {

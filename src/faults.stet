@@ -129,11 +129,11 @@ fn Name.of(shape: [u8], explanation: Explanation?) -> Name {
     return if stray_symbols(shape) > 0 { :stray_bytes } else { :unexplained }
   }
 
-  if found.is_joined { return :never_ended }
+  :slipped(made) = found.cause else return :never_ended
   if stray_symbols(shape) > stray_symbols(found.usual.shape) { return :stray_bytes }
 
-  words = found.slips.map(slip => without_columns(slip.change)).join(" and ")
-  :slips(words, found.slips.any(slip => moves_sign(slip.change)))
+  words = made.map(slip => without_columns(slip.change)).join(" and ")
+  :slips(words, made.any(slip => moves_sign(slip.change)))
 }
 
 pub fn Name.words(self) -> Str {

@@ -291,18 +291,22 @@ fn add_explanation(edit out: Text, explanation: Explanation?) {
   found = explanation else return out.add("no common or approved shape")
   add_symbols(edit out, found.usual.shape)
   out.add("  ({counted(found.usual.lines, "line")})")
-  for slip in found.slips {
-    start_row(edit out, "slip")
-    add_slip(edit out, slip, found.is_joined)
+  match found.cause {
+    :slipped(made) => for slip in made {
+      start_row(edit out, "slip")
+      add_slip(edit out, slip)
+    }
+    :never_ended(front) => {
+      start_row(edit out, "slip")
+      out.add("it follows {counted(front.size, "byte")} of a line that never ended")
+    }
   }
 }
 
 // Columns are those of the usual shape, and count from 1.
-fn add_slip(edit out: Text, slip: Slip, is_joined: Bool) {
+fn add_slip(edit out: Text, slip: Slip) {
   column = slip.at + 1
   match slip.change {
-    :extra(symbols) if is_joined =>
-      out.add("it follows {counted(symbols.size, "byte")} of a line that never ended")
     :extra(symbols) => out.add("{named(symbols)} is extra at column {column}")
     :missing(symbols) => out.add("{named(symbols)} is missing at column {column}")
     :replaced(usual, rare) => out.add("{named(usual)} became {named(rare)} at column {column}")

@@ -17,7 +17,7 @@ test "no byte of a capture reaches the terminal as a control code" (line: List<u
 
 fn slip_text(slip: Slip) -> Text {
   var out: Text = ""
-  add_slip(edit out, slip, false)
+  add_slip(edit out, slip)
   out
 }
 

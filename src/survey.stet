@@ -6,7 +6,6 @@ import ./dips
 import ./events { Event, Timeline }
 import ./explain { Explanation, Usual }
 import ./plain_events { Readings }
-import ./slips
 
 // Unless the user gives a count, a shape is rare if it has one line in this many, or fewer.
 const rare_share = 10_000
@@ -139,8 +138,7 @@ pub fn Survey.finding(self, census: Census, group: Int) -> Finding {
   claim result.judgment.lines == census.groups.value_at(group).lines
   claim result.first == census.groups.value_at(group).first
   claim if result.explanation is some(explanation) {
-    @usuals.has(explanation.usual)
-      and slips.turn_into(explanation.slips, explanation.usual.shape, result.shape)
+    @usuals.has(explanation.usual) and explanation.accounts_for(result.shape)
   }
 
   shape = census.groups.key_at(group)
