@@ -1,9 +1,9 @@
 // Gathers the findings into faults, by name, and judges the lines of each fault together.
 import parallel
 import ./census { Census }
-import ./classes { named }
 import ./coincidence { Judgment }
 import ./explain { Explanation }
+import ./slip_words
 import ./slips { Change }
 import ./survey { Survey }
 
@@ -132,7 +132,7 @@ fn Name.of(shape: [u8], explanation: Explanation?) -> Name {
   :slipped(made) = found.cause else return :never_ended
   if stray_symbols(shape) > stray_symbols(found.usual.shape) { return :stray_bytes }
 
-  words = made.map(slip => without_columns(slip.change)).join(" and ")
+  words = made.map(slip => slip_words.without_columns(slip.change)).join(" and ")
   :slips(words, made.any(slip => moves_sign(slip.change)))
 }
 
@@ -146,16 +146,6 @@ pub fn Name.words(self) -> Str {
 }
 
 fn stray_symbols(shape: [u8]) -> Int { shape.count(symbol => symbol is 'C' | 'X') }
-
-fn without_columns(change: Change) -> Text {
-  match change {
-    :extra(symbols) => "{named(symbols)} is extra"
-    :missing(symbols) => "{named(symbols)} is missing"
-    :replaced(usual, rare) => "{named(usual)} became {named(rare)}"
-    :moved_right(symbol, _) | :moved_left(symbol, _) => "{named([symbol])} moved"
-    :swapped(left, _, right) => "{named([left])} changed places with {named([right])}"
-  }
-}
 
 fn moves_sign(change: Change) -> Bool {
   change is :moved_right('+' | '-', _) | :moved_left('+' | '-', _)

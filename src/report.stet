@@ -2,14 +2,13 @@
 import parallel
 import unicode
 import ./census { Census, Group }
-import ./classes { named }
 import ./coincidence { Judgment, end_bursts }
 import ./events { Timeline }
 import ./explain { Explanation }
 import ./faults { Fault }
 import ./layout { Layout }
 import ./output { Output }
-import ./slips { Slip }
+import ./slip_words
 import ./survey { Finding, Rules, Survey }
 
 // Findings are worded on all cores, in batches. One round of batches is written while the next is
@@ -294,29 +293,11 @@ fn add_explanation(edit out: Text, explanation: Explanation?) {
   match found.cause {
     :slipped(made) => for slip in made {
       start_row(edit out, "slip")
-      add_slip(edit out, slip)
+      slip_words.add_with_columns(edit out, slip)
     }
     :never_ended(front) => {
       start_row(edit out, "slip")
       out.add("it follows {counted(front.size, "byte")} of a line that never ended")
-    }
-  }
-}
-
-// Columns are those of the usual shape, and count from 1.
-fn add_slip(edit out: Text, slip: Slip) {
-  column = slip.at + 1
-  match slip.change {
-    :extra(symbols) => out.add("{named(symbols)} is extra at column {column}")
-    :missing(symbols) => out.add("{named(symbols)} is missing at column {column}")
-    :replaced(usual, rare) => out.add("{named(usual)} became {named(rare)} at column {column}")
-    :moved_right(symbol, passed) =>
-      out.add("{named([symbol])} moved from column {column} to {column + passed.size}")
-    :moved_left(symbol, passed) =>
-      out.add("{named([symbol])} moved from column {column + passed.size} to {column}")
-    :swapped(left, between, right) => {
-      out.add("{named([left])} at column {column} changed places with {named([right])}")
-      out.add(" at {column + between.size + 1}")
     }
   }
 }
