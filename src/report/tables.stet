@@ -14,7 +14,7 @@ pub fn summary(census: Census, rules: Rules, survey: Survey) -> Text {
   out.add(" A shape is rare if it has at most {counted(rules.rare_lines, "line")}")
   out.add(if rules.suspect is none { ".\n" } else { " or is suspect.\n" })
   out.add(usual_table(census, rules))
-  if census.lines > 0 { out.add(event_table(survey.timelines, census.lines)) }
+  out.add(event_table(survey.timelines, census.lines))
   out
 }
 
