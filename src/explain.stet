@@ -1,6 +1,7 @@
 // Relates a rare shape to the usual one that it most likely slipped from.
 import ./classes { body_size }
-import ./slips { Bounds, Slip }
+import ./quota { Quota }
+import ./slips { Hints, Slip }
 
 const padding_symbol = ascii_set("_T")
 
@@ -64,17 +65,17 @@ pub simd fn nearest(rare: [u8], usuals: [Usual], neighbors: [Int]) -> Explanatio
     }
   }
 
-  var best = from_usual(rare, usuals[likeliest], usuals, Bounds { changed: fewest })
+  var best = from_usual(rare, usuals[likeliest], usuals, Hints { changed: fewest })
   var best_rank = best?.rank(neighbors) else no_rank
   for at, usual in usuals {
     least = least_cost(rare, usual, changed[at])
-    if at == likeliest or least > best_rank.0 { continue }
+    if at == likeliest or least > best_rank.cost { continue }
 
-    loses_ties = usual.rank(best_rank.0, neighbors) > best_rank
-    bounds = Bounds { changed: changed[at], max_cost: best_rank.0 - Int(loses_ties) }
-    if least > bounds.max_cost { continue }
+    loses_ties = usual.rank(best_rank.cost, neighbors) > best_rank
+    hints = Hints { changed: changed[at], max_cost: best_rank.cost - Int(loses_ties) }
+    if least > hints.max_cost { continue }
 
-    next = from_usual(rare, usual, usuals, bounds) else continue
+    next = from_usual(rare, usual, usuals, hints) else continue
     rank = next.rank(neighbors)
     if rank < best_rank { (best, best_rank) = (next, rank) }
   }
@@ -88,13 +89,20 @@ inline fn least_cost(rare: [u8], usual: Usual, changed: Size) -> Int {
   if may_be_joined { min(1 + changed, lost_ending_cost) } else { 1 + changed }
 }
 
-// The lowest rank wins.
-type Rank = (Int, Bool, Int, Int)
+// The lowest rank wins. The fields are compared in order.
+data Rank {
+  cost: Int,
+  is_distant: Bool,    // the usual shape isn't that of a line around the rare one
+  negated_lines: Int,  // so that the more common shape is lower
+  group: Int,
+}
 
-const no_rank: Rank = (Int.max_value(), true, 0, 0)
+Rank is Ordered
+
+const no_rank = Rank { cost: Int.max_value(), is_distant: true, negated_lines: 0, group: 0 }
 
 fn Usual.rank(self, cost: Int, neighbors: [Int]) -> Rank {
-  (cost, not neighbors.has(@group), -@lines, @group)
+  Rank { cost, is_distant: not neighbors.has(@group), negated_lines: -@lines, group: @group }
 }
 
 fn Explanation.rank(self, neighbors: [Int]) -> Rank { @usual.rank(@cost, neighbors) }
@@ -113,24 +121,17 @@ fn joining_cost(front: [u8], usuals: [Usual]) -> Int? {
   cost
 }
 
-fn from_usual(rare: [u8], usual: Usual, usuals: [Usual], bounds: Bounds) -> Explanation? {
+fn from_usual(rare: [u8], usual: Usual, usuals: [Usual], hints: Hints) -> Explanation? {
   claim if result is some(found) { found.usual == usual and found.accounts_for(rare) }
 
-  (rare_body, usual_body) = (body_size(rare), body_size(usual.shape))
-  if rare_body == 0 or usual_body == 0 { return none }
+  if body_size(rare) == 0 or body_size(usual.shape) == 0 { return none }
 
   // No slips from the same shape can add that many symbols for less.
   if rare.strip_suffix(usual.shape) is some(front) and joining_cost(front, usuals) is some(cost) {
     return Explanation { usual, cause: :never_ended(front), cost }
   }
 
-  // Any shape can be turned into any other, so most of the line has to be left as it was. But a
-  // capture often begins and ends in the middle of a line, and then any part of it will do.
-  is_part = usual.shape.starts_with(rare) or usual.shape.ends_with(rare)
-  min_unchanged = if is_part { 0 } else { max(rare_body, usual_body) / 2 + 1 }
-  shared_ending = min(rare.size - rare_body, usual.shape.size - usual_body)
-  if min(rare.size, usual.shape.size) - shared_ending < min_unchanged { return none }
-
-  found = try slips.between(usual.shape, rare, Bounds { ..bounds, min_unchanged })
+  quota = try Quota.of(usual.shape, rare)
+  found = try slips.between(usual.shape, rare, quota, hints)
   Explanation { usual, cost: slips.cost(found), cause: :slipped(found) }
 }

@@ -137,7 +137,7 @@ test "stopping early finds what trying every shape does" (noises: List<List<u8>>
   rare = concat([each("", "AA,+", "__"), damaged(noise)])
   if usuals.any(usual => usual.shape == rare) { return }
 
-  candidates = usuals.filter_map(usual => from_usual(rare, usual, usuals, Bounds {}))
+  candidates = usuals.filter_map(usual => from_usual(rare, usual, usuals, Hints {}))
   expect nearest(rare, usuals, [2]) == candidates.min_by(found => found.rank([2]))
 }
 

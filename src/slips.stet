@@ -1,5 +1,5 @@
 // Describes how one shape differs from another, as one slip or two.
-import ./classes { body_size }
+import ./quota { Quota }
 
 // Two slips are told apart if one of them touches no more symbols than this.
 const small_slip = 2
@@ -71,99 +71,104 @@ pub spec fn turn_into(slips: [Slip], usual: [u8], rare: [u8]) -> Bool {
   }
 }
 
-// What a caller asks of an account, and can say to shorten the search.
-pub data Bounds {
-  min_unchanged: Size = 0,          // an account that leaves fewer symbols is passed over
+// What a caller can say to shorten the search.
+pub data Hints {
   changed: Size = 0,                // at least this many symbols were added, lost or replaced
-  max_cost: Int = Int.max_value(),  // if every account costs more, any will do, or none
+  max_cost: Int = Int.max_value(),  // a dearer account is of no use
 }
 
-inline fn Bounds.allow(self, slips: [Slip], usual: [u8], rare: [u8]) -> Bool {
-  unchanged(slips, usual, rare) >= @min_unchanged
-}
-
-// How many symbols the slips leave or only move, apart from an ending that the shapes still share.
-fn unchanged(slips: [Slip], usual: [u8], rare: [u8]) -> Int {
-  usual_body = body_size(usual)
-  var kept = usual.size, ending_kept = usual.size - usual_body
-  for slip in slips {
-    lost = slip.change.symbols_lost()
-    kept -= lost
-    ending_kept -= max(slip.at + lost, usual_body) - max(slip.at, usual_body)
-  }
-
-  kept - min(ending_kept, rare.size - body_size(rare))
-}
-
-// Returns the cheapest account that it finds, of those that leave enough unchanged. A tie goes to
-// two slips.
-pub fn between(usual: [u8], rare: [u8], bounds: Bounds = Bounds {}) -> List<Slip>? {
+// Returns the cheapest account that it finds, of those that meet the quota. A tie goes to the first
+// that's offered, so the order here and in each loop below settles what a finding says.
+pub fn between(
+  usual: [u8],
+  rare: [u8],
+  quota: Quota = :waived,
+  hints: Hints = Hints {},
+) -> List<Slip>? {
   claim if result is some(found) { turn_into(found, usual, rare) }
 
-  shorter = min(usual.size, rare.size)
   shared = Shared { start: shared_start(usual, rare), end: shared_end(usual, rare) }
-  (start, end) = (shared.start, min(shared.end, shorter - shared.start))
-  only = one_slip(usual, rare, Shared { start, end }) else return []
-  is_allowed = bounds.allow([only], usual, rare)
-  only_cost = if is_allowed { only.change.cost() } else { Int.max_value() }
-  quick = pair_at_ends(usual, rare, shared, bounds, min(only_cost, bounds.max_cost))
-  to_beat = if quick is some(pair) { cost(pair) } else { only_cost }
-  match pair_anywhere(usual, rare, shared, bounds, min(to_beat - 1, bounds.max_cost)) else quick {
-    some([first, second]) => [first, second]
-    none => if is_allowed { [only] } else { none }
+  only = one_slip(usual, rare, shared.without_overlap(usual, rare)) else return []
+  var search = Search {
+    usual,
+    rare,
+    shared,
+    quota,
+    least_pair_cost: 2 + hints.changed,
+    max_cost: hints.max_cost,
+  }
+
+  // This only saves time, by passing over the pairs that the one slip will beat.
+  if search.would_take([only]) { search.max_cost = only.change.cost() }
+
+  search.offer_pairs_at_ends()
+  search.offer([only])
+  search.offer_pairs_anywhere()
+  take search.best
+}
+
+type Search {
+  usual: [u8],
+  rare: [u8],
+  shared: Shared,
+  quota: Quota,
+  least_pair_cost: Int,
+  max_cost: Int,  // of the next account that it takes
+  best: List<Slip>? = none,
+}
+  claim @shared.holds_for(@usual, @rare)
+  claim if @best is some(found) { turn_into(found, @usual, @rare) }
+
+inline fn Search.would_take(self, slips: [Slip]) -> Bool {
+  cost(slips) <= @max_cost and @quota.is_met_by(slips)
+}
+
+inline fn Search.offer(edit self, slips: [Slip]) {
+  from slips
+
+  proved require turn_into(slips, @usual, @rare)
+
+  if @would_take(slips) {
+    @best = copy slips
+    @max_cost = cost(slips) - 1
   }
 }
 
-// Only takes a pair that costs up to `most`, and stops at one that no other could beat.
-fn pair_at_ends(usual: [u8], rare: [u8], shared: Shared, bounds: Bounds, most: Int) -> [Slip; 2]? {
-  proved require shared.holds_for(usual, rare)
-  claim if result is some(pair) { turn_into(pair, usual, rare) }
-
-  (start, end) = (shared.start, min(shared.end, min(usual.size, rare.size) - shared.start))
-  var limit = most, best: [Slip; 2]? = none
+// Offers the pairs in which a small slip lies at one end of where the shapes differ. A tie goes to
+// the cut that gives that slip the most usual symbols, then the most rare ones, and then to the
+// late end.
+inline fn Search.offer_pairs_at_ends(edit self) {
+  Shared { start, end } = @shared.without_overlap(@usual, @rare)
   for removed in reverse 0..small_slip + 1 {
     for added in reverse 0..small_slip + 1 {
       early = (start + removed, start + added)
-      late = (usual.size - end - removed, rare.size - end - added)
+      late = (@usual.size - end - removed, @rare.size - end - added)
       for (usual_cut, rare_cut) in [late, early] {
-        if limit < 2 + bounds.changed { return best }
-        if least_with_shift(usual, rare, rare_cut - usual_cut) > limit { continue }
+        if @max_cost < @least_pair_cost { return }
+        if @max_cost < least_with_shift(@usual, @rare, rare_cut - usual_cut) { continue }
 
-        pair = two_slips(usual, rare, shared, usual_cut, rare_cut) else continue
-        pair_cost = pair[0].change.cost() + pair[1].change.cost()
-        if pair_cost <= limit and bounds.allow(pair, usual, rare) {
-          (limit, best) = (pair_cost - 1, pair)
-        }
+        if two_slips(@usual, @rare, @shared, usual_cut, rare_cut) is some(pair) { @offer(pair) }
       }
     }
   }
-
-  best
 }
 
-// The same, for a cheap pair on the two sides of any cut.
-fn pair_anywhere(usual: [u8], rare: [u8], shared: Shared, bounds: Bounds, most: Int) -> [Slip; 2]? {
-  proved require shared.holds_for(usual, rare)
-  claim if result is some(pair) { turn_into(pair, usual, rare) }
+// Offers the cheap pairs on the two sides of any cut. A tie goes to the lowest shift from the usual
+// shape's cut to the rare one's, and then to the earliest cut.
+inline fn Search.offer_pairs_anywhere(edit self) {
+  if min(@usual.size, @rare.size) > longest_searched { return }
 
-  if min(usual.size, rare.size) > longest_searched { return none }
-
-  var limit = min(most, cheap_pair), best: [Slip; 2]? = none
+  @max_cost = min(@max_cost, cheap_pair)
   for shift in 2 - cheap_pair..cheap_pair - 1 {
-    for cut in max(-shift, 0)..min(usual.size, rare.size - shift) + 1 {
-      if limit < max(2 + bounds.changed, least_with_shift(usual, rare, shift)) { break }
+    for cut in max(-shift, 0)..min(@usual.size, @rare.size - shift) + 1 {
+      if @max_cost < max(@least_pair_cost, least_with_shift(@usual, @rare, shift)) { break }
 
       // Cutting after a symbol that they share is no better than cutting before it.
-      if usual.get(cut - 1) is some(symbol) and rare.get(cut + shift - 1) == symbol { continue }
+      if @usual.get(cut - 1) is some(symbol) and @rare.get(cut + shift - 1) == symbol { continue }
 
-      pair = two_slips(usual, rare, shared, cut, cut + shift) else continue
-      if cost(pair) <= limit and bounds.allow(pair, usual, rare) {
-        (limit, best) = (cost(pair) - 1, pair)
-      }
+      if two_slips(@usual, @rare, @shared, cut, cut + shift) is some(pair) { @offer(pair) }
     }
   }
-
-  best
 }
 
 // On each side of a cut, a difference in size takes symbols that were added or lost.
@@ -178,6 +183,11 @@ spec fn Shared.holds_for(self, a: [u8], b: [u8]) -> Bool {
   max(@start, @end) <= min(a.size, b.size)
     and a[..@start] == b[..@start]
     and a[a.size - @end..] == b[b.size - @end..]
+}
+
+// The start keeps any symbols that both ends have.
+inline fn Shared.without_overlap(self, a: [u8], b: [u8]) -> Shared {
+  Shared { start: @start, end: min(@end, min(a.size, b.size) - @start) }
 }
 
 // Returns a slip from each side of a cut, if the shapes differ on both sides. On each side, it
@@ -277,7 +287,7 @@ inline fn Change.cost(self) -> Int {
 
 pub fn cost(slips: [Slip]) -> Int { slips.sum(slip => slip.change.cost()) }
 
-fn Change.symbols_lost(self) -> Int {
+pub fn Change.symbols_lost(self) -> Int {
   match self {
     :missing(symbols) | :replaced(symbols, _) => symbols.size
     else => 0
