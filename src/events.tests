@@ -147,13 +147,15 @@ test "events are found as by reading each line" (scraps: List<Scrap>, flagged: S
   expect_plain_events(capture, census, [plain.shape_of(flagged.text)], each(0, 1, 3))
 }
 
-test "a soak test's events are found as by reading each usual line" (seed: u64, doubts: u8) {
+test "a soak test's events are found as by reading each usual line" (
+  seed: u64,
+  picks: u8,
+  more_picks: u8,
+) {
   capture = samples.soak(seed)
   census = samples.census_in_parts(capture, seed)
-  var flagged = List<List<u8>>()
-  for at, shape in census.groups.keys() {
-    if ((doubts >> (2 * (at % 4))) & 3) == 3 { flagged.push(shape) }
-  }
 
+  // With few shapes flagged, both of a flicker's twins are more often read.
+  flagged = samples.picked_shapes(capture, each(picks, picks & more_picks)).keys()
   for window in [0, 1, 3, 7, 31, 100] { expect_plain_events(capture, census, flagged, window) }
 }

@@ -42,6 +42,11 @@ pub fn groups_of(capture: [u8], line_end: u8) -> List<PlainGroup> {
   groups
 }
 
+// A short line gives those columns that it has.
+pub fn in_columns(line: [u8], columns: Span) -> [u8] {
+  line[min(columns.from, line.size)..min(columns.to, line.size)]
+}
+
 pub data LineState { shape: List<u8>, unit: List<u8>, is_zero: Bool }
 
 pub fn states_of(
@@ -51,7 +56,7 @@ pub fn states_of(
 ) -> List<LineState> {
   lines_of(capture, line_end).map(line => {
     shape = shape_of(line)
-    text = line[min(columns.from, line.size)..min(columns.to, line.size)]
+    text = in_columns(line, columns)
     found = layout.find(shape_of(text)) else return LineState { shape, unit: [], is_zero: true }
     is_zero = not text[found.number.from..found.number.to].any(byte => byte is '1'..='9')
     LineState { shape, unit: text[found.unit.from..found.unit.to], is_zero }
@@ -59,7 +64,7 @@ pub fn states_of(
 }
 
 pub fn is_below_zero(line: [u8], columns: Span = layout.whole_line) -> Bool? {
-  text = line[min(columns.from, line.size)..min(columns.to, line.size)]
+  text = in_columns(line, columns)
   found = try layout.find(shape_of(text))
   found.has_minus and text[found.number.from..found.number.to].any(byte => byte is '1'..='9')
 }

@@ -41,6 +41,16 @@ pub fn soak_and_columns(seed: u64) -> (List<u8>, Span) {
   (weights.replace("\n", "  21.5 C\n"), Span { from: max(to - 1 - rng.below(16), 0), to })
 }
 
+// Some of the capture's shapes. Each bit picks every eighth of them.
+pub fn picked_shapes(capture: [u8], picks: u8) -> Set<List<u8>> {
+  var shapes = Set<List<u8>>()
+  for at, group in plain.groups_of(capture, '\n') {
+    if ((picks >> (at % 8)) & 1) == 1 { shapes.add(group.shape) }
+  }
+
+  shapes
+}
+
 // Counts a capture in parts of a few lines or many, so that it has several sections.
 pub fn census_in_parts(capture: [u8], seed: u64, columns: Span = layout.whole_line) -> Census {
   var rng = random.new(seed), census = Census.new(columns)

@@ -1,4 +1,5 @@
 import random
+import ./coincidence { Coincidence, Verdict }
 import ./layout
 import ./plain { Scrap }
 import ./samples
@@ -67,7 +68,7 @@ test "several faults at one crossing are only one piece of evidence" {
   census = Census.of("1.5 g\n".repeat(20) + faults + "-1.5 g\n".repeat(20), '\n')
   survey = Survey.of(census, Rules { rare_lines: 3, window: 3 })
   expect survey.findings(census)[0].judgment.coincidences[0]
-    == coincidence.Coincidence { event: :zero, lines_near: 3, bursts_near: 1, verdict: :by_chance }
+    == Coincidence { event: :zero, lines_near: 3, bursts_near: 1, verdict: :by_chance }
 }
 
 // Readings whose sign changes after every `period` lines.
@@ -78,7 +79,7 @@ fn swings(lines: Size, period: Size) -> List<Text> {
 fn census_of(lines: [Text]) -> Census { Census.of(lines.join("\n") + "\n", '\n') }
 
 // Says whether the lines that were garbled to a `?` coincide with crossing zero.
-fn zero_verdict(census: Census, window: Size = 3) -> coincidence.Verdict {
+fn zero_verdict(census: Census, window: Size = 3) -> Verdict {
   approved: Set<List<u8>> = Set.of(["+9.N".bytes, "-9.N".bytes])
   survey = Survey.of(census, Rules { rare_lines: census.lines, approved, window })
   [finding] = survey.findings(census) else panic("there should be one finding")
@@ -150,7 +151,7 @@ test "a fault coincides in at most 1 in 100 of the places where it could fall" (
 
 test "a verdict goes by the bursts that are near, whichever are the longest" (seed: u64) {
   // Luck puts a burst of up to 12 lines at a crossing between 1 and 4 times in 100.
-  (near, far, verdict) = each((1, 4, coincidence.Verdict.by_chance), (3, 2, :coincides))
+  (near, far, verdict) = each((1, 4, Verdict.by_chance), (3, 2, :coincides))
   var rng = random.new(seed), lines = swings(4_000, 500)
   for burst in 1..=near + far {
     at = 500 * burst + if burst <= near { 0 } else { 250 }
@@ -162,11 +163,7 @@ test "a verdict goes by the bursts that are near, whichever are the longest" (se
 
 // Puts a line into a soak test whose own shapes are all approved, and says what's found of events.
 // Where that line is in a dip, "can't tell" stands for "no".
-fn events_with_fault(
-  seed: u64,
-  place: u16,
-  fault: Str,
-) -> (List<(Int, Int)>, List<coincidence.Coincidence>) {
+fn events_with_fault(seed: u64, place: u16, fault: Str) -> (List<(Int, Int)>, List<Coincidence>) {
   var lines = plain.lines_of(samples.soak(seed), '\n')
   approved = Set.of(lines.map(line => plain.shape_of(line)))
   lines.insert(Int(place) % lines.size, fault.bytes)
@@ -233,8 +230,7 @@ test "a suspect line that lost its sign doesn't count as crossing zero" {
 
 test "a suspect shape with thousands of bursts is still judged against luck" {
   // A fifth of the lines are near a crossing, so luck puts 400 of 2,000 there, give or take 18.
-  (near, verdict) =
-    each((420, coincidence.Verdict.by_chance), (500, :coincides), (2_000, :coincides))
+  (near, verdict) = each((420, Verdict.by_chance), (500, :coincides), (2_000, :coincides))
   var lines = swings(60_030, 30)
   for burst in 1..=2_000 {
     lines[30 * burst + if burst <= near { 1 } else { 15 }] = "?"
@@ -243,7 +239,7 @@ test "a suspect shape with thousands of bursts is still judged against luck" {
   census = census_of(lines)
   survey = Survey.of(census, Rules { rare_lines: 1, suspect: shapes(["?N"]), window: 3 })
   expect survey.findings(census)[0].judgment.coincidences[0]
-    == coincidence.Coincidence { event: :zero, lines_near: near, bursts_near: near, verdict }
+    == Coincidence { event: :zero, lines_near: near, bursts_near: near, verdict }
 }
 
 test "with no line near an event, the answer is no, unless a finding begins in a dip" (
@@ -258,11 +254,7 @@ test "with no line near an event, the answer is no, unless a finding begins in a
 
   lines = plain.lines_of(capture, '\n')
   census = samples.census_in_parts(capture, seed, columns)
-  var suspect = Set<List<u8>>()
-  for at, shape in census.groups.keys() {
-    if ((picks >> (at % 8)) & 1) == 1 { suspect.add(shape) }
-  }
-
+  suspect = samples.picked_shapes(capture, picks)
   survey = Survey.of(census, Rules { rare_lines: 1, suspect, window: each(0, 3) })
   findings = survey.findings(census)
   flagged_shapes = findings.map(finding => copy finding.shape)
@@ -277,8 +269,7 @@ test "with no line near an event, the answer is no, unless a finding begins in a
 }
 
 test "a dip goes by the last usual reading, however far back that is" {
-  (reading, verdict) =
-    each(("-1.5 g\n", coincidence.Verdict.no), ("-0.0 g\n", :hidden_dip), ("", :hidden_dip))
+  (reading, verdict) = each(("-1.5 g\n", Verdict.no), ("-0.0 g\n", :hidden_dip), ("", :hidden_dip))
   census = Census.of(reading.repeat(2) + "OL\n".repeat(70_000) + " -1.5 g\n-1.5 G\n", '\n')
   survey = Survey.of(census, Rules { rare_lines: 1 })
   expect survey.findings(census).map(it => it.judgment.coincidences[0].verdict)

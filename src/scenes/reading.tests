@@ -149,13 +149,8 @@ fn event_rows(report: Str) -> Text {
 
 test "the events are those of the reading's columns, taken as the whole line" (seed: u64) {
   (soak, columns) = samples.soak_and_columns(seed)
-  cut_out = plain.lines_of(soak, '\n').flat_map(line => {
-    concat([
-      line[min(columns.from, line.size)..min(columns.to, line.size)].trim_end_chars("\n"),
-      "\n",
-    ])
-  })
-
+  cut_out = plain.lines_of(soak, '\n')
+    .flat_map(line => concat([plain.in_columns(line, columns).trim_end_chars("\n"), "\n"]))
   reading = "--reading {columns.from + 1}-{columns.to}"
   in_columns = run("--rare 0 {reading} capture", files: [("capture", soak)])
   alone = run("--rare 0 capture", files: [("capture", cut_out)])

@@ -169,24 +169,21 @@ fn without_statuses(report: Str) -> List<Text> {
 test "suspect shapes are reported as rare ones are, and flag no other" (seed: u64, picks: u8) {
   options = each("", "--faults", "--window 0 --reading 2-9")
   capture = samples.soak(seed)
-  var suspects: Text = "", unflagged: Text = ""
-  for at, group in plain.groups_of(capture, '\n') {
+  picked = samples.picked_shapes(capture, picks)
+  var suspects: Text = "", others: Text = ""
+  for group in plain.groups_of(capture, '\n') {
     entry = "{group.shape.utf8_lossy()}\n"
-    if ((picks >> (at % 8)) & 1) == 1 {
-      suspects.add(entry)
-    } else if group.lines > 2 {
-      unflagged.add(entry)
-    }
+    if picked.has(group.shape) { suspects.add(entry) } else if group.lines > 2 { others.add(entry) }
   }
 
-  files: Files = [("capture", capture), ("suspects", suspects), ("unflagged", unflagged)]
+  files: Files = [("capture", capture), ("suspects", suspects), ("others", others)]
   found = run("--suspect suspects --rare 2 {options} capture", files: files)
   expect run("--suspect suspects --rare 2 {options}", input: capture, files: files) == found
   expect run("--suspect suspects --shapes capture", files: files)
     == run("--shapes capture", files: files)
 
   // The same shapes are flagged without the option, if every shape is rare and the rest approved.
-  as_rare = run("--approved unflagged --rare {capture.size} {options} capture", files: files)
+  as_rare = run("--approved others --rare {capture.size} {options} capture", files: files)
   expect found.exit_code == as_rare.exit_code and found.stderr == ""
   expect without_statuses(found.stdout) == without_statuses(as_rare.stdout)
 }
