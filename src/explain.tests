@@ -1,4 +1,5 @@
-import random { Rng }
+import random
+import ./damage { Damaged, Noise }
 
 // Each shape's group is its position, and the earlier ones have more lines.
 fn usuals_of(shapes: [Str]) -> List<Usual> {
@@ -116,61 +117,26 @@ test "a line that never ended beats just the slips that are dearer, or that lose
   }
 }
 
-// One byte of noise overwrites a symbol, adds one or drops one.
-fn damaged(noise: [u8]) -> List<u8> {
-  var shape = copy "AA,+__9.99_aRN".bytes
-  for byte in noise.first_items(3) {
-    at = Int(byte) % shape.size
-    symbol = "-_9.X"[byte % 5]
-    match byte % 3 {
-      0 => shape[at] = symbol
-      1 => shape.insert(at, symbol)
-      else => _ = shape.remove(at)
-    }
-  }
-
-  shape
+fn with_noise(noises: [Noise]) -> List<u8> {
+  var damaged = Damaged("AA,+__9.99_aRN")
+  for noise in noises.first_items(3) { damaged.add_noise(noise) }
+  damaged.shape()
 }
 
-test "stopping early finds what trying every shape does" (noises: List<List<u8>>, noise: List<u8>) {
-  usuals = List.filled_by(noises.size, at => Usual.new(at, damaged(noises[at]), at % 3))
-  rare = concat([each("", "AA,+", "__"), damaged(noise)])
+test "stopping early finds what trying every shape does" (
+  noises: List<List<Noise>>,
+  noise: List<Noise>,
+) {
+  usuals = List.filled_by(noises.size, at => Usual.new(at, with_noise(noises[at]), at % 3))
+  rare = concat([each("", "AA,+", "__"), with_noise(noise)])
   if usuals.any(usual => usual.shape == rare) { return }
 
   candidates = usuals.filter_map(usual => from_usual(rare, usual, usuals, Hints {}))
   expect nearest(rare, usuals, [2]) == candidates.min_by(found => found.rank([2]))
 }
 
-fn any_symbols(edit rng: Rng, count: Size) -> List<u8> {
-  List.filled_by(count, _ => "9_-."[rng.below(4)])
-}
-
-// A symbol of a shape that's being damaged. It counts if it's an original one, outside the ending.
-data Traced { symbol: u8, counts: Bool }
-
-data Made { cost: Int, touched: Int }
-
-// Moves or swaps symbols, or changes up to `most` of them.
-fn make_slip(edit shape: List<Traced>, edit rng: Rng, most: Size) -> Made {
-  if shape.size > 1 and rng.below(3) == 0 {
-    (at, other) = (rng.below(shape.size), rng.below(shape.size))
-    if rng.below(2) == 0 {
-      shape.swap(at, other)
-    } else {
-      moved = shape.remove(at)
-      shape.insert(other, moved)
-    }
-
-    return Made { cost: 1, touched: (at - other).abs() + 1 }
-  }
-
-  at = rng.below(shape.size + 1)
-  (lost, added) = (min(rng.below(most + 1), shape.size - at), rng.below(most + 1))
-  shape.remove_range(at, at + lost)
-  for symbol in any_symbols(edit rng, added) { shape.insert(at, Traced { symbol, counts: false }) }
-  touched = max(lost, added)
-  Made { cost: if touched == 0 { 0 } else { 1 + touched }, touched }
-}
+// With so few, short shapes are often alike.
+const few_symbols = "9_-."
 
 test "slips that leave most of a line unchanged never get a dearer explanation, or none" (
   seed: u64,
@@ -180,28 +146,27 @@ test "slips that leave most of a line unchanged never get a dearer explanation, 
   for _ in 0..500 {
     shapes = List.filled_by(3, _ => {
       size = 1 + rng.below(8)
-      concat([any_symbols(edit rng, size), end])
+      concat([damage.any_of(few_symbols, size, edit rng), end])
     })
 
     usuals = List.filled_by(1 + rng.below(3), at => Usual.new(at, shapes[at], at))
-    traced = shapes[0].map(symbol => Traced { symbol, counts: symbol is not 'R' | 'N' })
-    cut = rng.below(traced.size)
+    cut = rng.below(shapes[0].size)
     (front_most, back_most) = [(1, 1), (2, 4), (4, 2)][rng.below(3)]
-    var front = copy traced[..cut], back = copy traced[cut..]
-    first = make_slip(edit front, edit rng, front_most)
-    second = make_slip(edit back, edit rng, back_most)
+    var front = Damaged(shapes[0][..cut]), back = Damaged(shapes[0][cut..])
+    first = front.make_slip(edit rng, front_most, few_symbols)
+    second = back.make_slip(edit rng, back_most, few_symbols)
     made = first.cost + second.cost
 
-    // These may be run together, as NOTES.md says.
+    // These may be run together, as README.md says.
     if made > 4 and min(first.touched, second.touched) > 2 { continue }
 
-    rare = (front + back).map(it => it.symbol)
+    rare = front.shape() + back.shape()
     if usuals.any(usual => usual.shape == rare) { continue }
 
     longer = max(rare.trim_end_chars(ascii_set("RN")).size, shapes[0].size - end.size)
     found = nearest(rare, usuals, [])
     is_one_line = rare.find_or_end('N') >= rare.size - 1
-    if is_one_line and 2 * (front + back).count(it => it.counts) > longer {
+    if is_one_line and 2 * (front.unchanged() + back.unchanged()) > longer {
       expect found is some(explanation) and explanation.cost <= made
     }
   }

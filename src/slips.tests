@@ -1,4 +1,5 @@
-import random { Rng }
+import random
+import ./damage { Damaged, Noise }
 
 fn only(at: Size, take change: Change) -> List<Slip> { [Slip { at, change }] }
 
@@ -109,41 +110,24 @@ fn plain_between(usual: [u8], rare: [u8]) -> List<Slip> {
   best
 }
 
-test "the slips are those of a plain search" (noise: [u16; 4]) {
+test "the slips are those of a plain search" (noises: [Noise; 4]) {
   usual = each("9_9", "AA,+__9.99_aRN", "9999-99-99_99:99:99.999_AA,+____9.999_aaRN")
-  var rare = copy usual.bytes
-  for number in noise {
-    (at, symbol) = (Int(number) / 15 % (rare.size + 1), "-_9.X"[number % 5])
-    if number % 3 != 0 and at < rare.size { _ = rare.remove(at) }
-    if number % 3 != 1 { rare.insert(at, symbol) }
-    expect between(usual, rare) == plain_between(usual, rare)
+  var rare = Damaged(usual)
+  for noise in noises {
+    rare.add_noise(noise)
+    expect between(usual, rare.shape()) == plain_between(usual, rare.shape())
   }
-}
-
-// Moves, swaps, replaces, loses or adds one symbol, and returns what that costs.
-fn make_slip(edit shape: List<u8>, edit rng: Rng) -> Int {
-  (at, other, symbol) = (rng.below(shape.size), rng.below(shape.size), "-_9.X"[rng.below(5)])
-  kind = rng.below(5)
-  match kind {
-    0 => {
-      moved = shape.remove(at)
-      shape.insert(other, moved)
-    }
-    1 => shape.swap(at, other)
-    2 => shape[at] = symbol
-    3 => _ = shape.remove(at)
-    else => shape.insert(at, symbol)
-  }
-
-  if kind <= 1 { 1 } else { 2 }
 }
 
 test "no account costs more than the two slips that were really made" (seed: u64) {
   usual = each("AA,+___99.999_a_RN", "9999-99-99_99:99:99.999_AA,+____9.999_aaRN").bytes
   var rng = random.new(seed)
   for cut in 1..usual.size {
-    var front = copy usual[..cut], back = copy usual[cut..]
-    made = make_slip(edit front, edit rng) + make_slip(edit back, edit rng)
-    expect cost(try between(usual, front + back)) <= made
+    // Some slips leave their side as it was, so each cut has several tries.
+    for _ in 0..3 {
+      var front = Damaged(usual[..cut]), back = Damaged(usual[cut..])
+      made = front.make_slip(edit rng, most: 1).cost + back.make_slip(edit rng, most: 1).cost
+      expect cost(try between(usual, front.shape() + back.shape())) <= made
+    }
   }
 }
