@@ -19,8 +19,8 @@ There are none.
    events or the exit code.
 10. With no shape rare, marking the last place of every reading changes no count of events. Marks
     take up columns, so `--reading` has to be as much wider.
-11. Every finding is in exactly one fault, with its real line and exact offset, and no other shape is
-    in any. A fault's count is the sum of its findings'.
+11. Every finding is in exactly one fault, with its real line and exact offset, and no other shape
+    is in any. A fault's count is the sum of its findings'.
 12. A fault's bursts and verdicts are just what they'd be if all its lines had one rare shape, even
     if it has more lines than the limit for rare.
 13. Every shape on every list that I give counts, or I get an error.
@@ -45,10 +45,10 @@ A usual shape is one that the capture has, and that's common or approved.
 - A tie in cost goes to the shape of the lines around the rare one, and then to the more common
   shape. Those are the line before its first, and the next line within 65,535 that has another shape
   or unit, or reaches or leaves zero.
-- Slips have to leave more than half of the longer shape unchanged, not counting its ending. A symbol
-  that only moved is unchanged. Slips that leave too little don't rule out others that leave enough,
-  even dearer ones. But any start or end of a usual shape is explained, unless it's only an ending,
-  and so are two joined lines.
+- Slips have to leave more than half of the longer shape unchanged, not counting its ending. A
+  symbol that only moved is unchanged. Slips that leave too little don't rule out others that leave
+  enough, even dearer ones. But any start or end of a usual shape is explained, unless it's only an
+  ending, and so are two joined lines.
 - A line that never ended is two or more bytes that begin a usual shape and aren't only blanks and
   tabs, followed by a whole usual shape.
 - A slip's columns are those of the usual shape, and count from 1.
@@ -59,7 +59,8 @@ A usual shape is one that the capture has, and that's common or approved.
   or a semicolon.
 - A digit after a slash is a marked place unless another digit follows it, or the rest of a date or
   a time. So `08.01/27` and `8.1/2/2027` are passed over.
-- Reaching zero and leaving it both count as crossing it, since the printed sign can change at either.
+- Reaching zero and leaving it both count as crossing it, since the printed sign can change at
+  either.
 - A change of range is a change in the number of decimal places, in the same unit.
 - A line with no unit doesn't switch units. The switch lies between the two lines that show one.
 - A line is near an event if it's between the two readings, or within the window on either side.
@@ -68,8 +69,6 @@ A usual shape is one that the capture has, and that's common or approved.
 - A shape's lines within two windows of each other are one burst, which is near an event if any of
   its lines is. The longer a burst is, the likelier that is to happen by luck, which for bursts of
   several lines is estimated on the high side.
-- A shape coincides with an event if luck would put as many of its bursts near one less than once in
-  100. If fewer are near, it "could be chance", and if none is, the answer is "no".
 
 ### Faults
 - A fault's name has its slips in the order of their columns, so the same two slips in the other
